@@ -13,6 +13,19 @@ fn log_in(name: Str) -> TestClient {
     .with_login(anonymous().post("/login", "name={name}&password={name}+password", :form))
 }
 
+fn add_member(by: TestClient, name: Str, role: Str) -> Reply {
+  member = json.object().put("name", name).put("password", "{name} password").put("role", role)
+  by.post("/members", member.finish())
+}
+
+// Returns a writer and a maintainer.
+fn team() -> (TestClient, TestClient) {
+  admin = log_in("admin")
+  expect add_member(admin, "wendy", "writer").status() == 201
+  expect add_member(admin, "max", "maintainer").status() == 201
+  (log_in("wendy"), log_in("max"))
+}
+
 data TestDocument is json.Json { path: Text, text: Text }
 
 fn upload(client: TestClient, documents: [(Str, Str)]) -> Reply {
@@ -36,5 +49,35 @@ test "an upload needs a login and a valid path" {
   with_server(() => {
     expect upload(anonymous(), [("a.md", "")]).status() == 401
     expect upload(log_in("admin"), [("../a.md", "")]).status() == 400
+  })
+}
+
+test "nobody can give a role above their own, and a writer can't add anyone" {
+  with_server(() => {
+    (writer, maintainer) = team()
+    expect add_member(writer, "ann", "writer").status() == 403
+    expect add_member(maintainer, "ann", "admin").status() == 403
+    expect add_member(maintainer, "ann", "maintainer").status() == 201
+    expect writer.get("/members").text_at("members.3.role") == "maintainer"
+  })
+}
+
+test "a member is removed only by someone who outranks them, and is then shut out" {
+  with_server(() => {
+    (writer, maintainer) = team()
+    listed = writer.get("/members")
+    expect maintainer.delete("/members/{listed.text_at("members.0.id")}").status() == 403
+    expect maintainer.delete("/members/{listed.text_at("members.1.id")}").status() == 204
+    expect upload(writer, [("a.md", "")]).status() == 401
+  })
+}
+
+test "a member can replace the password that they were given" {
+  with_server(() => {
+    (writer, _) = team()
+    passwords = `{"old_password":"wendy password","new_password":"only wendy knows"}`
+    expect writer.post("/password", passwords).status() == 200
+    expect anonymous().post("/login", "name=wendy&password=wendy+password", :form).status() == 401
+    expect anonymous().post("/login", "name=wendy&password=only+wendy+knows", :form).status() == 200
   })
 }
