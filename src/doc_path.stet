@@ -1,4 +1,5 @@
 // The names of documents. A folder isn't stored, and exists for as long as a document is in it.
+import unicode
 
 pub const max_size = 512
 pub const max_depth = 32
@@ -13,4 +14,36 @@ fn is_valid(path: Str) -> Bool {
     and not path.has_controls()
     and not path.has('\\')
     and path.split('/').all(name => name != "" and name != "." and name != "..")
+}
+
+// Two names have the same key if they differ only in letter case, or in whether an accent is a
+// character of its own. Some file systems can't tell such names apart.
+pub fn case_key(name: Str) -> Text {
+  if name.bytes.is_ascii() { return name.lower_ascii() }
+  unicode.nfd(unicode.fold_full(unicode.nfd(name)))
+}
+
+// The ways in which two documents can't both be in a tree.
+pub type Clash =
+  | same_path
+  | letter_case      // Their names, or those of two folders above them, differ only in case.
+  | file_and_folder  // One needs a folder where the other is a file.
+
+pub fn clash(a: Str, b: Str) -> Clash? { clash_of_names(a.split('/').list(), b.split('/').list()) }
+
+fn clash_of_names(a: [Str], b: [Str]) -> Clash? {
+  shared = shared_depth(a, b)
+  if shared == a.size and shared == b.size { return :same_path }
+  if shared == a.size or shared == b.size { return :file_and_folder }
+  if case_key(a[shared]) == case_key(b[shared]) { :letter_case } else { none }
+}
+
+// Returns how many names two paths begin with in common.
+pub fn shared_depth(a: [Str], b: [Str]) -> Size {
+  claim result <= a.size and result <= b.size and a[..result] == b[..result]
+  claim result == a.size or result == b.size or a[result] != b[result]
+
+  var depth = 0
+  while depth < a.size and depth < b.size and a[depth] == b[depth] { depth += 1 }
+  depth
 }

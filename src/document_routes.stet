@@ -1,9 +1,9 @@
 // The routes for storing and reading documents.
-import error
 import json { Json }
 import server/http { Created, Reply, Request, Response, SignedIn }
 import server/verbs { Verbs }
 import ./doc_path { DocPath }
+import ./layout { DocId }
 import ./state { database }
 
 pub fn add_routes(edit router: http.Router<Text>) {
@@ -14,17 +14,17 @@ pub fn add_routes(edit router: http.Router<Text>) {
 
 data NewDocument is Json { path: DocPath, text: Text }
 data Upload is Json { documents: List<NewDocument> }
-data Listed is Json { path: Text }
+data Listed is Json { id: DocId, path: Text }
 data Added is Json { documents: List<Listed> }
 
 // Adds all of the documents, or none of them.
 fn add(caller: SignedIn<Text>, request: Request, upload: Upload) -> Response {
   database.write(request, caller, (state, _) => {
-    for document in upload.documents {
-      if state.texts.has(document.path) { fail error.conflict(code: "collision") }
-      state.texts.insert(document.path, document.text)
+    var documents = List<Listed>()
+    for new in upload.documents {
+      documents.push(Listed { id: state.tree.add(new.path, new.text), path: new.path })
     }
 
-    Created(Added { documents: upload.documents.map(new => Listed { path: new.path }) }).respond()
+    Created(Added { documents }).respond()
   })
 }

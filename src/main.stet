@@ -1,6 +1,8 @@
 // A service that renames and moves a team's documents in bulk, and repairs the links between them.
 
 import cores
+import error
+import json
 import settings
 import system
 import server/auth
@@ -21,6 +23,21 @@ fn add_routes(edit router: http.Router<Text>) {
 
 fn sign_in(request: http.SignInRequest) -> auth.SignIn<Text> {
   members.identify_caller(request, database.members())
+}
+
+// An error's sentence may quote a path or a pattern, which is sent to the caller but isn't logged.
+fn error_response(request: http.Request, failure: error.Error) -> http.Response {
+  (sentence, values) = failure.sentence() else return http.coded_errors(request, failure)
+  message = fill_in(sentence, Map.of_pairs(values))
+  body = json.object().put("error", failure.client_code()).put("message", message)
+  http.json(failure.status, body.finish())
+}
+
+// This makes one pass, since a value may have braces of its own.
+fn fill_in(sentence: Str, values: Map<Text, Text>) -> Text {
+  (start, rest) = sentence.cut('{')
+  (name, end) = (rest else return start).cut('}')
+  "{start}{values[name]}{fill_in(end else panic("a placeholder is closed"), values)}"
 }
 
 // HOSTS lists the names that the server answers to, and DATA is the folder for its data.
@@ -48,7 +65,7 @@ fn main() {
         port,
         http_config,
         sign_in,
-        http.coded_errors,
+        error_response,
         add_routes,
         store: database.upkeep(),
       )

@@ -81,3 +81,15 @@ test "a member can replace the password that they were given" {
     expect anonymous().post("/login", "name=wendy&password=only+wendy+knows", :form).status() == 200
   })
 }
+
+test "an upload that collides is refused, and is told with what" {
+  with_server(() => {
+    admin = log_in("admin")
+    expect upload(admin, [("Docs/a.md", "")]).status() == 201
+    for path in ["Docs/A.md", "docs/b.md", "Docs", "Docs/a.md/\{other}"] {
+      refusal = upload(admin, [(path, "")])
+      expect refusal.status() == 409 and refusal.text_at("error") == "collision"
+      expect refusal.text_at("message") == "{path} collides with Docs/a.md"
+    }
+  })
+}

@@ -1,9 +1,9 @@
 // The stored data, and the rules that every change to it has to pass.
 import server/saved_state { Tx }
 import server/store
-import ./doc_path { DocPath }
+import ./tree { Tree }
 
-pub type State { pub texts: store.Table<DocPath, Text> = store.Table() }
+pub type State { pub tree: Tree = Tree() }
 pub State is store.Tables
 
 pub const database = saved_state.Database<State>.new()
@@ -13,8 +13,9 @@ pub State is saved_state.Stored {
 
   fn rules(before: State, after: State, edit tx: Tx) {
     // A new table won't compile until it's listed here.
-    State { texts } = after
+    State { tree } = after
 
-    tx.guard_rule("no file is overwritten", texts.all_old_rows(before.texts, _ => false))
+    tx.guard_rule("no file is overwritten", tree.texts.all_old_rows(before.tree.texts, _ => false))
+    tx.guard_rule("no two names collide", tree.layout.stays_free_of_clashes(before.tree.layout))
   }
 }

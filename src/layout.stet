@@ -1,0 +1,64 @@
+// Where each document is. A document keeps its id wherever it moves.
+import server/store
+import ./doc_path { Clash, DocPath }
+
+pub type DocId = Int
+
+pub data PathIndexes { key: store.Index<Text> }
+
+pub PathIndexes is store.Indexes<DocId, DocPath> {
+  fn add_keys(edit self, _id: DocId, path: DocPath) { @key.add_unique(sort_key(path)) }
+}
+
+// A slash sorts first here, so that a folder's documents come straight after the folder's name.
+fn sort_key(path: Str) -> Text { doc_path.case_key(path).replace("/", "\u{1}") }
+
+// A copy is cheap, so a preview tries its moves on one.
+pub type Layout {
+  pub paths: store.Table<DocId, DocPath, store.InMemory, PathIndexes> = store.Table(),
+}
+
+pub Layout is store.Tables
+
+pub fn Layout.path(self, id: DocId) -> DocPath {
+  @paths.get(id) else panic("the id is a document's")
+}
+
+// The path has to match exactly, including its case.
+pub fn Layout.find(self, path: Str) -> DocId? {
+  (id, found) = try @paths.find(it => it.key, sort_key(path))
+  if found == path { id } else { none }
+}
+
+pub data Obstacle { id: DocId, path: DocPath, clash: Clash }
+
+// Returns a document that keeps another from being put at `path`.
+pub fn Layout.obstacle(self, path: Str) -> Obstacle? {
+  key = sort_key(path)
+  if @paths.find(it => it.key, key) is some((id, twin)) { return obstacle_at(id, twin, path) }
+  @clashing_neighbor(path, key)
+}
+
+// Paths that share a name sort together, and those already here don't clash with each other. So if
+// any of them clashes with `path`, the nearest one on that side does too.
+fn Layout.clashing_neighbor(self, path: Str, key: Str) -> Obstacle? {
+  earlier = @paths.all_by(it => it.key).before(key).reversed().limit(1).to_list()
+  later = @paths.all_by(it => it.key).after(key).limit(1).to_list()
+  for (id, neighbor) in earlier + later {
+    if obstacle_at(id, neighbor, path) is some(found) { return found }
+  }
+
+  none
+}
+
+fn obstacle_at(id: DocId, taken: DocPath, wanted: Str) -> Obstacle? {
+  Obstacle { id, path: taken, clash: try doc_path.clash(taken, wanted) }
+}
+
+// Returns whether the documents that were added or moved since `before` clash with nothing. The
+// unique index covers those whose whole keys are the same.
+pub fn Layout.stays_free_of_clashes(self, before: Layout) -> Bool {
+  @paths.all_changes(before.paths, (_, _, new) => {
+    new is not some(path) or @clashing_neighbor(path, sort_key(path)) is none
+  })
+}

@@ -1,0 +1,34 @@
+// Generated paths, made from so few names that they often clash.
+import ./doc_path { DocPath }
+
+pub table Name | spelling: Str {
+  a            | "a"
+  capital_a    | "A"
+  a_dash       | "a-"
+  b            | "b"
+  c            | "c.md"
+}
+
+pub data SamplePath { top: Name?, middle: Name?, name: Name }
+
+pub fn SamplePath.path(self) -> DocPath {
+  [@top, @middle, some(@name)].filter_map(name => name?.spelling).join("/")
+}
+
+// A plain model of a clash, for ASCII paths. It compares every file and folder that one path needs
+// with every one that the other does.
+pub fn cannot_coexist(a: Str, b: Str) -> Bool {
+  needed_names(a).any(x => needed_names(b).any(y => {
+    are_one_folder = x == y and x != a and y != b
+    x.lower_ascii() == y.lower_ascii() and not are_one_folder
+  }))
+}
+
+fn needed_names(path: Str) -> List<Text> {
+  var names: List<Text> = [path]
+  for at, byte in path.bytes {
+    if byte == '/' { names.push(path[..at]) }
+  }
+
+  names
+}
