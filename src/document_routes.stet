@@ -1,4 +1,5 @@
 // The routes for storing and reading documents.
+import error
 import json { Json }
 import server/http { Created, Reply, Request, Response, SignedIn }
 import server/verbs { Verbs }
@@ -7,15 +8,19 @@ import ./layout { DocId }
 import ./state { database }
 
 pub fn add_routes(edit router: http.Router<Text>) {
+  router.read("GET /documents", list)
+  router.read("GET /document", show)
+  router.write("DELETE /document", remove)
   router.with(http.Options { max_body: 8 << 20, time_limit: 60s }, group => {
     group.write("POST /documents", add)
+    group.write("PUT /document", replace_text)
   })
 }
 
 data NewDocument is Json { path: DocPath, text: Text }
 data Upload is Json { documents: List<NewDocument> }
 data Listed is Json { id: DocId, path: Text }
-data Added is Json { documents: List<Listed> }
+data Listing is Json { documents: List<Listed> }
 
 // Adds all of the documents, or none of them.
 fn add(caller: SignedIn<Text>, request: Request, upload: Upload) -> Response {
@@ -25,6 +30,46 @@ fn add(caller: SignedIn<Text>, request: Request, upload: Upload) -> Response {
       documents.push(Listed { id: state.tree.add(new.path, new.text), path: new.path })
     }
 
-    Created(Added { documents }).respond()
+    Created(Listing { documents }).respond()
+  })
+}
+
+// In order of path, whatever its case.
+fn list(_: SignedIn<Text>, request: Request) -> Listing {
+  database.read(request, state => {
+    rows = state.tree.layout.paths.all_by(it => it.key).to_list()
+    Listing { documents: rows.map(((id, path)) => Listed { id, path }) }
+  })
+}
+
+// The path goes in the query, since the library refuses some valid names, such as "..;", in a URL's
+// own path.
+data At is http.Query { path: DocPath }
+
+data DocumentView is Json { id: DocId, path: Text, version: Text, text: Text }
+
+fn show(_: SignedIn<Text>, request: Request, at: At) -> DocumentView {
+  database.read(request, state => {
+    id = error.found(state.tree.layout.find(at.path))
+    DocumentView { id, path: at.path, version: state.tree.version(id), text: state.tree.text(id) }
+  })
+}
+
+data NewText is Json { version: Text, text: Text }
+data Saved is Json { version: Text }
+
+fn replace_text(caller: SignedIn<Text>, request: Request, at: At, new: NewText) -> Response {
+  database.write(request, caller, (state, _) => {
+    id = state.tree.replace_text(at.path, new.version, new.text)
+    http.json_of(200, Saved { version: state.tree.version(id) })
+  })
+}
+
+data Seen is http.Query { path: DocPath, version: Text }
+
+fn remove(caller: SignedIn<Text>, request: Request, seen: Seen) -> Response {
+  database.write(request, caller, (state, _) => {
+    state.tree.remove(seen.path, seen.version)
+    http.empty(204)
   })
 }

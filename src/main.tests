@@ -1,5 +1,6 @@
 // These tests run the real server on a simulated network, disk and clock.
 import json
+import tasks
 import server/scenarios { Reply, TestClient, anonymous, as_user, kill, start }
 
 with scenarios
@@ -31,6 +32,17 @@ data TestDocument is json.Json { path: Text, text: Text }
 fn upload(client: TestClient, documents: [(Str, Str)]) -> Reply {
   listed = documents.map(((path, text)) => TestDocument { path, text })
   client.post("/documents", json.object().put("documents", listed).finish())
+}
+
+fn paths_of(listing: Reply) -> List<Text> {
+  List.filled_by(listing.int_at("documents.size"), i => listing.text_at("documents.{i}.path"))
+}
+
+fn save(client: TestClient, path: Str, version: Str, text: Str) -> Reply {
+  client.put(
+    "/document?path={path}",
+    json.object().put("version", version).put("text", text).finish(),
+  )
 }
 
 test "an upload survives a crash, and another can't overwrite it" {
@@ -91,5 +103,47 @@ test "an upload that collides is refused, and is told with what" {
       expect refusal.status() == 409 and refusal.text_at("error") == "collision"
       expect refusal.text_at("message") == "{path} collides with Docs/a.md"
     }
+  })
+}
+
+test "documents are listed, read, edited and deleted" {
+  with_server(() => {
+    admin = log_in("admin")
+    expect upload(admin, [("b.md", "one\r\n"), ("C.md", ""), ("a/z.md", "")]).status() == 201
+    expect paths_of(admin.get("/documents")) == ["a/z.md", "b.md", "C.md"]
+    expect admin.get("/document?path=B.md").status() == 404
+
+    first = admin.get("/document?path=b.md")
+    expect first.text_at("text") == "one\r\n"
+    version = save(admin, "b.md", first.text_at("version"), "two").text_at("version")
+    expect admin.get("/document?path=b.md").text_at("text") == "two"
+
+    expect admin.delete("/document?path=b.md&version={first.text_at("version")}").status() == 409
+    expect admin.delete("/document?path=b.md&version={version}").status() == 204
+    expect paths_of(admin.get("/documents")) == ["a/z.md", "C.md"]
+  })
+}
+
+test "a document with an odd name can be read" {
+  with_server(() => {
+    admin = log_in("admin")
+    for path in ["a b/é#?.md", "100%.md", "%2e%2e/%2F", "a;b:c", "...", " x ", "a./b.", "..;/a"] {
+      expect upload(admin, [(path, path)]).status() == 201
+      expect admin.get("/document?path={path.percent_encode()}").text_at("text") == path
+    }
+  })
+}
+
+test "of two edits to one version, just one is saved" {
+  with_server(() => {
+    admin = log_in("admin")
+    expect upload(admin, [("a.md", "")]).status() == 201
+    version = admin.get("/document?path=a.md").text_at("version")
+    statuses = simulate(only: [], () => {
+      tasks.map_index(2, i => save(admin, "a.md", version, "{i}").status())
+    })
+
+    expect statuses.sorted() == [200, 409]
+    expect admin.get("/document?path=a.md").text_at("text") == "{statuses.find(200) else -1}"
   })
 }

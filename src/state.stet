@@ -15,7 +15,6 @@ pub State is saved_state.Stored {
     // A new table won't compile until it's listed here.
     State { tree } = after
 
-    tx.guard_rule("no file is overwritten", tree.texts.all_old_rows(before.tree.texts, _ => false))
     tx.guard_rule("no two names collide", tree.layout.stays_free_of_clashes(before.tree.layout))
   }
 }
