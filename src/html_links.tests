@@ -1,0 +1,32 @@
+fn links_in(page: Str) -> List<Text> {
+  var spans = List<Span>()
+  add_links(edit spans, page, 0)
+  spans.map(span => "{page[span.start..span.end]}")
+}
+
+expect links_in(`<a HREF="a.md">x</a><img alt=">" src='b.png'><a href=c>`) == ["a.md", "b.png", "c"]
+expect links_in(`<a href=" a b.md ">`) == ["a b.md"]
+expect links_in(`<img srcset="a.png 1x, b,c.png 2x,d, e">`) == ["a.png", "b,c.png", "d", "e"]
+
+test "a link ends before its query or fragment, however that's spelled" {
+  expect links_in("<a href='a.md{each("#top", "?x=1&amp;y#z", "&#35;top", "&quest;")}'>")
+    == ["a.md"]
+  expect links_in("<a href='a&#38;b.md'>") == ["a&#38;b.md"]
+}
+
+test "an address that can't name another file is left out" {
+  address = each("", "#top", "?page=2", "https://example.com/a.md", "//host/a", "mailto:a@b")
+  expect links_in("<a href='{address}'>") == []
+}
+
+test "what only looks like a link is left out" {
+  page = each(
+    `href="a.md"`,
+    `<!-- <a href="a.md"> -->`,
+    `<script>write('<a href="a.md">')</script>`,
+    `<p title='<a href="a.md">' data-href="a.md">`,
+    `<a href="a.md"`,
+  )
+
+  expect links_in("<a href=first.md>{page}") == ["first.md"]
+}

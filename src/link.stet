@@ -1,0 +1,62 @@
+// A link's address, as it's written and as a browser reads it.
+import html
+
+pub type Syntax = markdown | html
+
+// Where the address of a link is in a document's bytes.
+pub data Span { start: Size, end: Size, syntax: Syntax }
+
+// Returns what the escape at the start of `written` stands for, and how many bytes it takes.
+fn read_escape(written: [u8], syntax: Syntax) -> (Text, Int)? {
+  match written {
+    ['\\', next, ..] if syntax is :markdown and is_punctuation(next) => ("{Char(next)}", 2)
+    ['\\', ..] if syntax is :html => ("/", 1)
+    ['&', ..] => {
+      (text, size) = try html.parse_reference(written[1..], in_attribute: true)
+      if syntax is :markdown and written[size] != ';' { return none }
+      (text, size + 1)
+    }
+    else => none
+  }
+}
+
+pub fn is_punctuation(byte: u8) -> Bool { byte is '!'..='/' | ':'..='@' | '['..='`' | '{'..='~' }
+
+// Undoes the escapes of an address as far as its ?query or #fragment. Returns that part, and how
+// many bytes it takes in `written`.
+fn unescape_path(written: [u8], syntax: Syntax) -> (List<u8>, Size) {
+  var path = List<u8>(), at = 0
+  while at < written.size and written[at] is not '?' | '#' {
+    if read_escape(written[at..], syntax) is some((text, size)) {
+      if text == "?" or text == "#" { break }
+      path.extend(text)
+      at += size
+    } else {
+      path.push(written[at])
+      at += 1
+    }
+  }
+
+  (path, at)
+}
+
+const scheme_bytes = ascii_set_where(c => c is 'a'..='z' | 'A'..='Z' | '0'..='9' | '+' | '-' | '.')
+
+// Whether the address names a scheme or a host, and so leads out of the tree.
+fn is_external(address: [u8]) -> Bool {
+  has_scheme =
+    address.first()?.is_letter() == true and address.get(address.skip(0, scheme_bytes)) == ':'
+
+  has_scheme or address.starts_with("//")
+}
+
+// Adds the path of the address at `span`, unless it can't name a file in the tree. The query and
+// the fragment are left out, so that they stay as they are like any other text.
+pub fn add_address(edit spans: List<Span>, source: [u8], span: Span) {
+  written = source[span.start..span.end].trim_start()
+  start = span.end - written.size
+  (path, size) = unescape_path(written.trim_end(), span.syntax)
+  if not path.is_empty() and not is_external(path) {
+    spans.push(Span { start, end: start + size, syntax: span.syntax })
+  }
+}
