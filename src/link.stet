@@ -42,13 +42,12 @@ fn unescape_path(written: [u8], syntax: Syntax) -> (List<u8>, Size) {
 
 const scheme_bytes = ascii_set_where(c => c is 'a'..='z' | 'A'..='Z' | '0'..='9' | '+' | '-' | '.')
 
-// Whether the address names a scheme or a host, and so leads out of the tree.
-fn is_external(address: [u8]) -> Bool {
-  has_scheme =
-    address.first()?.is_letter() == true and address.get(address.skip(0, scheme_bytes)) == ':'
-
-  has_scheme or address.starts_with("//")
+pub fn has_scheme(address: [u8]) -> Bool {
+  address.first()?.is_letter() == true and address.get(address.skip(0, scheme_bytes)) == ':'
 }
+
+// Whether the address names a scheme or a host, and so leads out of the tree.
+fn is_external(address: [u8]) -> Bool { has_scheme(address) or address.starts_with("//") }
 
 // Adds the path of the address at `span`, unless it can't name a file in the tree. The query and
 // the fragment are left out, so that they stay as they are like any other text.

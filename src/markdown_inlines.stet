@@ -1,0 +1,140 @@
+// Finds the links in one paragraph, heading or table cell of Markdown. In each function, `source`
+// ends where that block does.
+import unicode
+import ./html_links
+import ./link { Span }
+import ./markdown_syntax as syntax
+import ./markdown_syntax { blanks }
+
+// A line such as `[setup]: guides/setup.md "Setting up"`.
+pub data Definition { label: Text, address: Span, end: Size }
+
+const spaces = ascii_set(" \t")
+
+pub fn definition(source: [u8], start: Size) -> Definition? {
+  open = source.skip(start, blanks)
+  colon = try syntax.label_end(source, open)
+  if source.get(colon) != ':' { return none }
+
+  label = label_key(source[open + 1..colon - 1])
+  from = source.skip(colon + 1, blanks)
+  (address, end) = try syntax.destination(source, from)
+  if label == "" or end == from { return none }
+  if syntax.title_end(source, end) is some(title_end) and ends_line(source, title_end) {
+    return Definition { label, address, end: title_end }
+  }
+
+  if ends_line(source, end) { Definition { label, address, end } } else { none }
+}
+
+fn ends_line(source: [u8], at: Size) -> Bool {
+  source.get(source.skip(at, spaces)) is none | some('\r' | '\n')
+}
+
+const max_label_size = 4 * 999  // CommonMark allows 999 characters.
+
+// Labels match whatever their case and spacing. One that's blank or too long gets "".
+fn label_key(label: [u8]) -> Text {
+  if label.size > max_label_size { return "" }
+  unicode.fold_full(label.utf8_lossy()).words().list().join(" ")
+}
+
+// `labels` are the ones that the document defines.
+pub fn add_links(edit spans: List<Span>, source: [u8], start: Size, labels: Set<Text>) {
+  last_runs = last_backtick_runs(source, start)
+  var at = start, brackets = Brackets {}, may_have_comment = true
+  while at < source.size {
+    match source[at..] {
+      ['`', ..] => at = skip_code(source, at, last_runs)
+      ['<', '!', '-', '-', ..] if may_have_comment => match source[at + 2..].find_bytes("-->") {
+        some(offset) => at += offset + 5
+        none => may_have_comment = false
+      }
+      ['<', ..] => if syntax.tag_end(source, at) is some(end) {
+        html_links.add_links(edit spans, source[..end], at)
+        at = end
+      } else {
+        at = syntax.autolink_end(source, at) else at + 1
+      }
+      ['!', '[', ..] => {
+        brackets.open.push(Bracket { at: at + 1, is_image: true })
+        at += 2
+      }
+      ['[', ..] => {
+        brackets.open.push(Bracket { at, is_image: false })
+        at += 1
+      }
+      [']', ..] => at = brackets.close(edit spans, source, at, labels)
+      else => at += syntax.character_size(source, at)
+    }
+  }
+}
+
+// Returns where the last run of each length starts, so that a run with no match needs no search.
+fn last_backtick_runs(source: [u8], start: Size) -> Map<Int, Int> {
+  var runs = Map<Int, Int>(), at = start
+  while source[at..].find('`') is some(offset) {
+    run = at + offset
+    at = source.skip(run, "`")
+    runs[at - run] = run
+  }
+
+  runs
+}
+
+// Code ends at the next run of as many backticks as began it. With none, the backticks are text.
+fn skip_code(source: [u8], start: Size, last_runs: Map<Int, Int>) -> Size {
+  var at = source.skip(start, "`")
+  length = at - start
+  if last_runs.get(length) is not some(last) or last <= start { return at }
+  loop {
+    run = at + (source[at..].find('`') else panic("a later run has this length"))
+    at = source.skip(run, "`")
+    if at - run == length { return at }
+  }
+}
+
+data Bracket { at: Size, is_image: Bool }
+
+// A link can't be inside another, so a bracket that opened before `last_link` can only be an
+// image's.
+type Brackets { open: List<Bracket> = [], last_link: Size = 0 }
+
+// Handles the ] at `at`, and returns where the text resumes.
+fn Brackets.close(
+  edit self,
+  edit spans: List<Span>,
+  source: [u8],
+  at: Size,
+  labels: Set<Text>,
+) -> Size {
+  opener = @open.pop() else return at + 1
+  if not opener.is_image and opener.at < @last_link { return at + 1 }
+
+  end = if inline_target(source, at + 1) is some((address, target_end)) {
+    link.add_address(edit spans, source, address)
+    target_end
+  } else {
+    reference_end(source, opener.at, at + 1, labels) else return at + 1
+  }
+
+  if not opener.is_image { @last_link = opener.at }
+  end
+}
+
+// Reads `(address "title")`.
+fn inline_target(source: [u8], start: Size) -> (Span, Size)? {
+  if source.get(start) != '(' { return none }
+  (address, end) = try syntax.destination(source, source.skip(start + 1, blanks))
+  close = source.skip(syntax.title_end(source, end) else end, blanks)
+  if source.get(close) == ')' { (address, close + 1) } else { none }
+}
+
+// Reads the rest of `[text][label]`, `[label][]` or `[label]`, if the label is defined.
+fn reference_end(source: [u8], text_start: Size, text_end: Size, labels: Set<Text>) -> Size? {
+  if labels.is_empty() { return none }
+  end = syntax.label_end(source, text_end) else text_end
+  start = if end > text_end + 2 { text_end } else { text_start }
+  label_end = try syntax.label_end(source, start)
+  if labels.has(label_key(source[start + 1..label_end - 1])) { end } else { none }
+}
