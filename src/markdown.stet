@@ -1,0 +1,233 @@
+// Finds the links in a Markdown document, by dividing it into blocks as CommonMark does. That tells
+// an indented paragraph of a list from indented code, whose text has to be left alone.
+import ./html_links
+import ./link { Span }
+import ./markdown_inlines as inlines
+import ./markdown_lines as lines
+import ./markdown_lines { Fence, HtmlEnd }
+import ./markdown_syntax as syntax
+
+const line_breaks = ascii_set("\r\n")
+const byte_order_mark = "\u{feff}"
+
+// Returns the links in the order that they're written.
+pub fn find_links(text: Str) -> List<Span> {
+  var reader = Reader { source: copy text.bytes }
+  var start = if text.starts_with(byte_order_mark) { byte_order_mark.size } else { 0 }
+  while start < text.size {
+    end = start + (text.bytes[start..].find_in(line_breaks) else text.size - start)
+    reader.read_line(Line.new(text.bytes[..end], start))
+    start = end + if text.bytes[end..].starts_with("\r\n") { 2 } else { 1 }
+  }
+
+  links_in_blocks(reader.source, reader.blocks)
+}
+
+fn links_in_blocks(source: [u8], take blocks: List<Block>) -> List<Span> {
+  // A label may be defined after it's used, so the definitions are read first.
+  var spans = List<Span>(), labels = Set<Text>()
+  for edit block in blocks {
+    while block.kind is :paragraph
+        and inlines.definition(source[..block.end], block.start) is some(found) {
+      labels.add(found.label)
+      link.add_address(edit spans, source, found.address)
+      block.start = found.end
+    }
+  }
+
+  for Block { kind, start, end } in blocks {
+    match kind {
+      :paragraph | :phrase => inlines.add_links(edit spans, source[..end], start, labels)
+      :html => html_links.add_links(edit spans, source[..end], start)
+    }
+  }
+
+  spans.sort_by_int(span => span.start)
+  spans
+}
+
+// A phrase is a heading or a table's cell.
+type BlockKind = paragraph | phrase | html
+data Block { kind: BlockKind, start: Size, end: Size }
+
+// The part of a line that's still to be read. `source` ends where the line does, and `at` is its
+// next byte that isn't a space. The containers so far have taken up the columns before `margin`.
+type Line { source: [u8], at: Size, column: Int = 0, margin: Int = 0 }
+
+const tab_size = 4
+const code_indent = 4
+
+fn Line.new(source: [u8], start: Size) -> Line {
+  var line = Line { source, at: start }
+  line.advance(0)
+  line
+}
+
+fn Line.rest(self) -> [u8] { @source[@at..] }
+
+fn Line.is_blank(self) -> Bool { @at == @source.size }
+
+fn Line.is_indented(self) -> Bool { @column - @margin >= code_indent }
+
+// Passes a marker and the spaces after it.
+fn Line.advance(edit self, marker_size: Size) {
+  @at += marker_size
+  @column += marker_size
+  while @source.get(@at) is some(byte) and byte is ' ' | '\t' {
+    @column += if byte == '\t' { tab_size - @column % tab_size } else { 1 }
+    @at += 1
+  }
+}
+
+// An indented container is a list's item or an aside, with the indent that its text needs.
+type Container = quote | indented(Int)
+
+// Each line is tried against every open container, so a deeper marker is read as text.
+const max_containers = 100
+
+// The block that the next line may continue. An open paragraph or HTML is the last of `blocks`.
+type Open = nothing | paragraph(last_line: Size) | rows | code(Fence) | html(HtmlEnd)
+
+// A quote's > is blanked out in `source`, so that a link can run over several of its lines.
+type Reader {
+  source: List<u8>,
+  blocks: List<Block> = [],
+  containers: List<Container> = [],
+  open: Open = :nothing,
+}
+
+fn Reader.read_line(edit self, take line: Line) {
+  var depth = @continue_containers(edit line)
+  if depth == @containers.size and @continue_verbatim(line) { return }
+
+  while depth < max_containers and @open_container(edit line, depth) is some(container) {
+    @close_to(depth)
+    @containers.push(container)
+    depth += 1
+  }
+
+  @read_text(line, depth)
+}
+
+fn Reader.close_to(edit self, depth: Size) {
+  @containers.truncate(depth)
+  @open = :nothing
+}
+
+// Returns how many of the open containers the line is in.
+fn Reader.continue_containers(edit self, edit line: Line) -> Size {
+  for depth in 0..@containers.size {
+    match @containers[depth] {
+      :quote => if not @pass_quote_mark(edit line) { return depth }
+      :indented(width) => {
+        if not line.is_blank() and line.column - line.margin < width { return depth }
+        line.margin += width
+      }
+    }
+  }
+
+  @containers.size
+}
+
+fn Reader.pass_quote_mark(edit self, edit line: Line) -> Bool {
+  if line.is_indented() or not line.rest().starts_with(">") { return false }
+  @source[line.at] = ' '
+  after_mark = line.column + 1
+  line.advance(1)
+  line.margin = min(line.column, after_mark + 1)
+  true
+}
+
+fn Reader.open_container(edit self, edit line: Line, depth: Size) -> Container? {
+  if line.is_indented() { return none }
+  if @pass_quote_mark(edit line) { return :quote }
+  if lines.aside_marker_size(line.rest()) is some(size) {
+    line.advance(size)
+    line.margin = line.column
+    return :indented(code_indent)
+  }
+
+  size =
+    try lines.list_marker_size(line.rest(), @open is :paragraph(_) and depth == @containers.size)
+  outer_margin = line.margin
+  line.margin = line.column + size + 1
+  line.advance(size)
+  if not line.is_blank() and not line.is_indented() { line.margin = line.column }
+  :indented(line.margin - outer_margin)
+}
+
+// Returns whether the line belongs to an open block of code or HTML.
+fn Reader.continue_verbatim(edit self, line: Line) -> Bool {
+  is_over = match @open {
+    :nothing | :paragraph(_) | :rows => return false
+    :code(fence) => not line.is_indented() and fence.is_closed_by(line.rest())
+    :html(ending) => {
+      @blocks[@blocks.size - 1].end = line.source.size
+      match ending {
+        :blank_line => line.is_blank()
+        :line_with(closer) => line.rest().lower_ascii().contains(closer)
+      }
+    }
+  }
+
+  if is_over { @open = :nothing }
+  true
+}
+
+// Reads what's left of a line that's inside `depth` containers.
+fn Reader.read_text(edit self, line: Line, depth: Size) {
+  if line.is_blank() { return @close_to(depth) }
+  if not line.is_indented() and @open_special_block(line, depth) { return }
+
+  end = line.source.size
+  if @open is :paragraph(_) {
+    // A paragraph goes on even in a line that leaves out its containers' marks.
+    @blocks[@blocks.size - 1].end = end
+    @open = :paragraph(line.at)
+  } else if line.is_indented() {
+    @close_to(depth)
+  } else if @open is :rows and depth == @containers.size {
+    @add_cells(line.at, end)
+  } else {
+    @close_to(depth)
+    @blocks.push(Block { kind: :paragraph, start: line.at, end })
+    @open = :paragraph(line.at)
+  }
+}
+
+// Returns whether the line begins something other than a paragraph.
+fn Reader.open_special_block(edit self, line: Line, depth: Size) -> Bool {
+  (text, start, end) = (line.rest(), line.at, line.source.size)
+  is_under_text = @open is :paragraph(_) and depth == @containers.size
+  if lines.is_rule(text) or (is_under_text and lines.is_underline(text)) {
+    @close_to(depth)
+  } else if lines.is_heading(text) {
+    @close_to(depth)
+    @blocks.push(Block { kind: :phrase, start, end })
+  } else if lines.opening_fence(text) is some(fence) {
+    @close_to(depth)
+    @open = :code(fence)
+  } else if lines.opening_html(text, @open is :paragraph(_)) is some(ending) {
+    @close_to(depth)
+    @blocks.push(Block { kind: :html, start, end })
+    @open = :html(ending)
+    _ = @continue_verbatim(line)  // It may end on this same line.
+  } else if is_under_text and @open is :paragraph(header) and lines.is_delimiter_row(text) {
+    header_end = replace(edit @blocks[@blocks.size - 1].end, header)
+    @add_cells(header, header_end)
+    @open = :rows
+  } else {
+    return false
+  }
+
+  true
+}
+
+fn Reader.add_cells(edit self, row_start: Size, row_end: Size) {
+  var start = row_start
+  while start < row_end {
+    end = syntax.find_unescaped(@source[..row_end], start, "|") else row_end
+    @blocks.push(Block { kind: :phrase, start, end })
+    start = end + 1
+  }
+}

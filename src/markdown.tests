@@ -1,0 +1,59 @@
+fn links_in(text: Str) -> List<Text> {
+  find_links(text).map(span => "{text[span.start..span.end]}")
+}
+
+expect links_in("[1](a)\n\n[two]: b\n[three]: <c> 'title'\n# [4](d)") == ["a", "b", "c", "d"]
+
+test "a link is found in any kind of block, with any line ending" {
+  text = each(
+    "\u{feff}[x]: a.md",
+    "text\n    [x](a.md)",
+    "- item\n\n    [x](a.md)",
+    "1. one\n   - two\n\n\t\t[x](a.md)",
+    "> quote\n    [x](a.md)",
+    "> [two\n> lines](\n> a.md)",
+    "> - [x]:\n>   a.md",
+    "> ```\n[x](a.md)",
+    "- ```\n  code\n\n[x](a.md)",
+    "````\n```\n````\n[x](a.md)",
+    "``` `\n[x](a.md)",
+    "a `\n\n[x](a.md) `",
+    "- a `\n- [x](a.md) `",
+    "title `\n===\n[x](a.md) `",
+    "| ` | b |\n|---|---|\n| ` | [x](a.md) ` |",
+    "| [x](a.md) |\n|:-:|",
+    "<div>\n    <a\n href='a.md'>\n</div>",
+    "<details>\n\n[x](a.md)",
+    "<!-- note -->\n[x](a.md)",
+    "<b>bold</b>\n[x](a.md)",
+    "[^1]: note\n\n    [x](a.md)",
+    "!!! note\n\n    [x](a.md)",
+  )
+
+  expect links_in(text.replace("\n", each("\n", "\r\n", "\r"))) == ["a.md"]
+}
+
+test "code, comments and plain text have no links" {
+  text = each(
+    "    [x](a.md)",
+    "text\n\n\t[x](a.md)",
+    "# title\n    [x](a.md)",
+    "* * *\n    [x](a.md)",
+    "- item\n\n      [x](a.md)",
+    "-     [x](a.md)",
+    ">     [x](a.md)",
+    "```md\n[x](a.md)\n\n[x]: a.md",
+    "~~~\n```\n    ~~~\n[x](a.md)\n~~~",
+    "1. item\n\n    ```\n    <a href='a.md'>\n    ```",
+    "> ```\n> [x](a.md)\n> ```",
+    "<!--\n\n[x](a.md) <a href='a.md'>\n\n-->",
+    "<pre>\n\n[x](a.md)\n</pre>",
+    "<div>\n[x](a.md)\n</div>",
+    "text\n[x]: a.md",
+    "[^1]: a.md",
+    "[x\n\ny](a.md)",
+    "[x][later](a.md)\n\n[later]: https://example.com",
+  )
+
+  expect links_in(text.replace("\n", each("\n", "\r\n"))) == []
+}
