@@ -3,6 +3,7 @@ import error
 import json { Json }
 import server/http { Created, Reply, Request, Response, SignedIn }
 import server/verbs { Verbs }
+import ./content
 import ./doc_path { DocPath }
 import ./layout { DocId }
 import ./state { database }
@@ -24,10 +25,11 @@ data Listing is Json { documents: List<Listed> }
 
 // Adds all of the documents, or none of them.
 fn add(caller: SignedIn<Text>, request: Request, upload: Upload) -> Response {
+  bodies = request.compute(() => upload.documents.map(new => content.read(new.path, new.text)))
   database.write(request, caller, (state, _) => {
     var documents = List<Listed>()
-    for new in upload.documents {
-      documents.push(Listed { id: state.tree.add(new.path, new.text), path: new.path })
+    for i, new in upload.documents {
+      documents.push(Listed { id: state.tree.add(new.path, bodies[i]), path: new.path })
     }
 
     Created(Listing { documents }).respond()
@@ -59,8 +61,9 @@ data NewText is Json { version: Text, text: Text }
 data Saved is Json { version: Text }
 
 fn replace_text(caller: SignedIn<Text>, request: Request, at: At, new: NewText) -> Response {
+  body = request.compute(() => content.read(at.path, new.text))
   database.write(request, caller, (state, _) => {
-    id = state.tree.replace_text(at.path, new.version, new.text)
+    id = state.tree.replace_text(at.path, new.version, body)
     http.json_of(200, Saved { version: state.tree.version(id) })
   })
 }

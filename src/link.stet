@@ -3,6 +3,9 @@ import html
 
 pub type Syntax = markdown | html
 
+// The path in a link's address, exactly as the document has it.
+pub data Link { written: Text, syntax: Syntax }
+
 // Where the address of a link is in a document's bytes.
 pub data Span { start: Size, end: Size, syntax: Syntax }
 

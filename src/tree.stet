@@ -3,12 +3,15 @@ import codec
 import error
 import sha256
 import server/store
+import ./content { Content }
 import ./doc_path { DocPath }
 import ./layout { DocId, Layout }
+import ./link { Link }
 
 pub type Tree {
   pub readonly layout: Layout = Layout {},
-  pub readonly texts: store.Table<DocId, Text> = store.Table(),
+  pub readonly prose: store.Table<DocId, List<Text>> = store.Table(),
+  pub readonly links: store.Table<DocId, List<Link>> = store.Table(),
   last_id: DocId = 0,
 }
 
@@ -16,7 +19,7 @@ pub Tree is store.Tables
 
 pub fn Tree.new() -> Tree { Tree {} }
 
-pub fn Tree.add(edit self, path: DocPath, text: Str) -> DocId {
+pub fn Tree.add(edit self, path: DocPath, take body: Content) -> DocId {
   if @layout.obstacle(path) is some(other) {
     fail error.with_sentence(error.conflict(code: "collision"), `{path} collides with {other}`, [
       ("path", path),
@@ -26,11 +29,25 @@ pub fn Tree.add(edit self, path: DocPath, text: Str) -> DocId {
 
   @last_id += 1
   @layout.paths.insert(@last_id, path)
-  @texts.insert(@last_id, text)
+  @put_content(@last_id, body)
   @last_id
 }
 
-pub fn Tree.text(self, id: DocId) -> Text { @texts.get(id) else panic("the id is a document's") }
+fn Tree.put_content(edit self, id: DocId, take body: Content) {
+  Content { prose, links } = take body
+  @prose.put(id, prose)
+  @links.put(id, links)
+}
+
+pub fn Tree.links_of(self, id: DocId) -> List<Link> {
+  @links.get(id) else panic("the id is a document's")
+}
+
+pub fn Tree.content(self, id: DocId) -> Content {
+  Content { prose: @prose.get(id) else panic("the id is a document's"), links: @links_of(id) }
+}
+
+pub fn Tree.text(self, id: DocId) -> Text { @content(id).text() }
 
 // This changes whenever the document is edited or moved, and no two documents share one. So an edit
 // that was begun before a move can't undo its repairs, or land on a document that took this path.
@@ -38,16 +55,17 @@ pub fn Tree.version(self, id: DocId) -> Text {
   codec.hex(sha256.sha256("{id}\n{@layout.path(id)}\n{@text(id)}")[..16])
 }
 
-pub fn Tree.replace_text(edit self, path: Str, version: Str, text: Str) -> DocId {
+pub fn Tree.replace_text(edit self, path: Str, version: Str, take body: Content) -> DocId {
   id = @find_version(path, version)
-  @texts.put(id, text)
+  @put_content(id, body)
   id
 }
 
 pub fn Tree.remove(edit self, path: Str, version: Str) {
   id = @find_version(path, version)
   @layout.paths.remove(id)
-  @texts.remove(id)
+  @prose.remove(id)
+  @links.remove(id)
 }
 
 fn Tree.find_version(self, path: Str, version: Str) -> DocId {

@@ -1,0 +1,65 @@
+// A document's text is kept in two parts: its links, and the prose around them. A move replaces
+// links, and has no need to write the prose at all.
+import ./html_links
+import ./link { Link, Span }
+import ./markdown
+
+// There's a piece of prose before each link, and one at the end.
+pub data Content { prose: List<Text>, links: List<Link> } where prose.size == links.size + 1
+
+const html_endings: List<Text> = [".html", ".htm", ".xhtml"]
+
+pub fn is_html(path: Str) -> Bool {
+  html_endings.any(ending => path.lower_ascii().ends_with(ending))
+}
+
+pub fn read(path: Str, text: Str) -> Content {
+  claim result.bytes() == text.bytes
+
+  if not is_html(path) { return cut(text, markdown.find_links(text)) }
+  var spans = List<Span>()
+  html_links.add_links(edit spans, text, 0)
+  cut(text, spans)
+}
+
+fn cut(text: Str, spans: [Span]) -> Content {
+  claim result.bytes() == text.bytes
+
+  var prose = List<Text>(), links = List<Link>(), at = 0
+  for span in spans {
+    invariant prose.size == links.size and 0 <= at <= text.size
+    invariant woven(prose, links) == text.bytes[..at]
+
+    prose.push(text[at..span.start])
+    links.push(Link { written: text[span.start..span.end], syntax: span.syntax })
+    at = span.end
+  }
+
+  prose.push(text[at..])
+  Content { prose, links }
+}
+
+pub fn Content.text(self) -> Text {
+  claim result.bytes == @bytes()
+
+  var text = ""
+  for i, each in @links {
+    invariant text.bytes == woven(@prose[..i], @links[..i])
+
+    text.add(@prose[i])
+    text.add(each.written)
+  }
+
+  text + @prose[@links.size]
+}
+
+pub spec fn Content.bytes(self) -> [u8] {
+  woven(@prose[..@links.size], @links) + @prose[@links.size].bytes
+}
+
+// Each piece of prose, followed by its link.
+spec fn woven(prose: [Text], links: [Link]) -> [u8] {
+  if prose.is_empty() or links.is_empty() { return [] }
+  earlier = woven(prose[..prose.size - 1], links[..links.size - 1])
+  earlier + prose[prose.size - 1].bytes + links[links.size - 1].written.bytes
+}

@@ -1,0 +1,27 @@
+test "a document is read as HTML or as Markdown, by its name" {
+  text = "é [x](a.md#top)\n\n    <a href='b.md'>"
+  expect read("notes.txt", text).prose == ["é [x](", "#top)\n\n    <a href='b.md'>"]
+  expect read("page.HTML", text).links == [Link { written: "b.md", syntax: :html }]
+}
+
+const fragments: List<Text> = [
+  "[", "]", "](", ")", "(", "![", "]:", "a.md", "é", "#", "&", "&#35;", "\\", "`", "```", "<", ">",
+  "<a href=", "<img srcset=", "<div>", "<script>", "<!--", "-->", "\"", "'", ",", " ", "    ", "\t",
+  "\n", "\n", "\r", "- ", "1. ", "> ", "|", "|-|", "===", "[^1]:", "!!! ", "[x](b)",
+]
+
+test "any jumble of markup reads back exactly" (picks: List<u8>, is_page: Bool) {
+  text = picks.map(pick => fragments[pick % fragments.size]).join("")
+  expect read(if is_page { "a.html" } else { "a.md" }, text).text() == text
+}
+
+test "so does every short one" {
+  for a in fragments {
+    for b in fragments {
+      for c in fragments {
+        text = "[x]({a}{b}{c})"
+        expect read("a.md", text).text() == text and read("a.html", text[4..]).text() == text[4..]
+      }
+    }
+  }
+}
