@@ -35,9 +35,12 @@ fn error_response(request: http.Request, failure: error.Error) -> http.Response 
 
 // This makes one pass, since a value may have braces of its own.
 fn fill_in(sentence: Str, values: Map<Text, Text>) -> Text {
-  (start, rest) = sentence.cut('{')
-  (name, end) = (rest else return start).cut('}')
-  "{start}{values[name]}{fill_in(end else panic("a placeholder is closed"), values)}"
+  pieces = sentence.split('{').map(piece => match piece.cut('}') {
+    (name, some(rest)) => "{values[name]}{rest}"
+    (start, none) => "{start}"
+  })
+
+  pieces.join("")
 }
 
 // HOSTS lists the names that the server answers to, and DATA is the folder for its data.
