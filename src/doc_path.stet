@@ -16,6 +16,13 @@ fn is_valid(path: Str) -> Bool {
     and path.split('/').all(name => name != "" and name != "." and name != "..")
 }
 
+// The folders that a document is in, from the top.
+pub fn folders_of(path: Str) -> List<Str> {
+  var names = path.split('/').list()
+  _ = names.pop()
+  names
+}
+
 // Two names have the same key if they differ only in letter case, or in whether an accent is a
 // character of its own. Some file systems can't tell such names apart.
 pub fn case_key(name: Str) -> Text {

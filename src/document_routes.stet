@@ -6,11 +6,13 @@ import server/verbs { Verbs }
 import ./content
 import ./doc_path { DocPath }
 import ./layout { DocId }
+import ./route
 import ./state { database }
 
 pub fn add_routes(edit router: http.Router<Text>) {
   router.read("GET /documents", list)
   router.read("GET /document", show)
+  router.read("GET /document/links", show_links)
   router.write("DELETE /document", remove)
   router.with(http.Options { max_body: 8 << 20, time_limit: 60s }, group => {
     group.write("POST /documents", add)
@@ -54,6 +56,23 @@ fn show(_: SignedIn<Text>, request: Request, at: At) -> DocumentView {
   database.read(request, state => {
     id = error.found(state.tree.layout.find(at.path))
     DocumentView { id, path: at.path, version: state.tree.version(id), text: state.tree.text(id) }
+  })
+}
+
+data LinkView { link: Text, reaches: Text? }
+LinkView is Json { writes_null = true }
+data LinkList is Json { links: List<LinkView> }
+
+fn show_links(_: SignedIn<Text>, request: Request, at: At) -> LinkList {
+  database.read(request, state => {
+    links = state.tree.links_of(error.found(state.tree.layout.find(at.path)))
+    paths = state.tree.layout.all_paths()
+    LinkList {
+      links: links.map(link => LinkView {
+        link: link.written,
+        reaches: route.reach(link, at.path, paths),
+      }),
+    }
   })
 }
 

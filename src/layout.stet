@@ -24,6 +24,8 @@ pub fn Layout.path(self, id: DocId) -> DocPath {
   @paths.get(id) else panic("the id is a document's")
 }
 
+pub fn Layout.all_paths(self) -> Set<Text> { Set.of(@paths.all().map(row => "{row.value()}")) }
+
 // The path has to match exactly, including its case.
 pub fn Layout.find(self, path: Str) -> DocId? {
   (id, found) = try @paths.find(it => it.key, sort_key(path))

@@ -62,3 +62,8 @@ pub fn add_address(edit spans: List<Span>, source: [u8], span: Span) {
     spans.push(Span { start, end: start + size, syntax: span.syntax })
   }
 }
+
+// Returns the path with all its escapes undone, or none if that isn't text.
+pub fn Link.decoded(self) -> Text? {
+  unescape_path(@written, @syntax).0.percent_decode_lenient().into_text()
+}

@@ -147,3 +147,12 @@ test "of two edits to one version, just one is saved" {
     expect admin.get("/document?path=a.md").text_at("text") == "{statuses.find(200) else -1}"
   })
 }
+
+test "a document's links are listed with what they reach" {
+  with_server(() => {
+    admin = log_in("admin")
+    expect upload(admin, [("a/b.md", "[c](../c.md#top) [d](d.md)"), ("c.md", "")]).status() == 201
+    expect admin.get("/document/links?path=a/b.md").json_at("links")
+      == `[{"link":"../c.md","reaches":"c.md"},{"link":"d.md","reaches":null}]`
+  })
+}

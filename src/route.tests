@@ -1,0 +1,22 @@
+const paths = Set.of<Text>([
+  "README.md", "a/from.md", "a/b.md", "a/b (1)&é.md", "a/100%", "c/index.md", "c/README.md",
+  "d/e.md",
+])
+
+fn reached(written: Str) -> Text? {
+  reach(Link { written, syntax: :markdown }, "a/from.md", paths)
+}
+
+expect reached(each("b.md", "./b.md", "../a/b.md", "/a/b.md", "x/..//b.md", "%62.md")) == "a/b.md"
+expect reached(each("b%20(1)%26%C3%A9.md", `b \(1\)&amp;&eacute;.md`)) == "a/b (1)&é.md"
+expect reached(each("100%", "100%25")) == "a/100%"
+expect reach(Link { written: `..\d\e.md`, syntax: :html }, "a/from.md", paths) == "d/e.md"
+
+test "a link to a folder reaches its index page" {
+  expect reached(each("../c", "../c/", "/c/.")) == "c/index.md"
+  expect reached(each("..", "/")) == "README.md"
+}
+
+test "a broken link reaches nothing" {
+  expect reached(each("B.md", "b", "b.md/", "../d/", "../../a/b.md", "/../a/b.md", "%ff")) is none
+}
