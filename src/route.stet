@@ -1,4 +1,5 @@
-// Which document a link reaches.
+// Which document a link reaches, and how to write a link that reaches a given one.
+import unicode
 import ./doc_path
 import ./link { Link }
 
@@ -21,6 +22,40 @@ pub fn parse(address: Str) -> Route {
 pub fn Route.follow(self, folders: [Str]) -> List<Str>? {
   depth = if @is_rooted { 0 } else { folders.size }
   if @ups > depth { none } else { folders[..depth - @ups] + @names }
+}
+
+// Returns the shortest route from inside `folders` to `target`.
+pub fn between(folders: [Str], target: [Str], is_rooted: Bool, ends_in_slash: Bool) -> Route {
+  claim result.follow(folders) is some(place) and place == target
+
+  if is_rooted {
+    return Route { is_rooted, ups: 0, names: target, ends_in_slash }
+  }
+
+  shared = doc_path.shared_depth(folders, target)
+  Route { is_rooted, ups: folders.size - shared, names: target[shared..], ends_in_slash }
+}
+
+// The address is safe anywhere that a link can be written, in Markdown or HTML, quoted or not.
+pub fn Route.address(self, starts_with_dot: Bool) -> Text {
+  var steps = List.filled<Text>(@ups, "..") + @names.map(name => escape(name))
+  if not @is_rooted and @ups == 0 and (starts_with_dot or steps.is_empty()) { steps.insert(0, ".") }
+  if @ends_in_slash { steps.push("") }
+  if @is_rooted { "/{steps.join("/")}" } else { steps.join("/") }
+}
+
+// Letters of every script are left readable.
+fn escape(name: Str) -> Text {
+  var escaped = ""
+  for char in name.chars {
+    if char is 'a'..='z' | '0'..='9' | '-' | '.' | '_' | '+' | '@' or unicode.is_letter(char) {
+      escaped.push_char(char)
+    } else {
+      escaped.add("{char}".percent_encode())
+    }
+  }
+
+  escaped
 }
 
 // A link to a folder reaches the first of these that the folder has.
