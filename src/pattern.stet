@@ -10,6 +10,8 @@ pub table Mistake | advice: Str {
   unknown_kind    | "a capture's kind is digits or path"
   unknown_casing  | "a capture's case is lower or upper"
   bad_width       | "a counter's width is from 1 to 9"
+  folder_and_file | "`from` and `to` both end in a slash to move a folder, or else neither does"
+  leading_slash   | "`from` doesn't begin with a slash"
 }
 
 type Token = literal(Text) | field(name: Text, option: Text?)
@@ -77,11 +79,16 @@ pub fn Pattern.parse(written: Str) -> Pattern {
   Pattern { parts, names }
 }
 
+// A quick test, which rules out most paths.
+pub fn Pattern.may_match_start_of(self, path: Str) -> Bool {
+  @parts.first() is not some(:literal(prefix)) or path.starts_with(prefix)
+}
+
 // Returns the text of each part, if the whole path matches. Earlier captures take as little as they
 // can. A part never tries the same end twice, since what follows has already failed from there, so
 // this takes at most one step for each part and byte.
 pub fn Pattern.split(self, path: Str) -> List<Str>? {
-  if @parts.first() is some(:literal(prefix)) and not path.starts_with(prefix) { return none }
+  if not @may_match_start_of(path) { return none }
   if @parts.last() is some(:literal(suffix)) and not path.ends_with(suffix) { return none }
 
   // Part i runs from bounds[i] to bounds[i + 1].

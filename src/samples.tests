@@ -1,6 +1,14 @@
-// Generated paths, made from so few names that they often clash.
+// Helpers that several modules' tests share.
 import ./doc_path { DocPath }
+import ./layout { Layout }
 
+pub fn layout_of(paths: [Str]) -> Layout {
+  var made = Layout {}
+  for id, path in paths { made.paths.insert(id, path) }
+  made
+}
+
+// Generated paths are made from so few names that they often clash.
 pub table Name | spelling: Str {
   a            | "a"
   capital_a    | "A"
