@@ -8,6 +8,7 @@ pub type Reason =
   | same_path
   | letter_case
   | file_and_folder
+  | links_would_change  // Afterward the document wouldn't be read as having the same links.
 
 pub table reason_for(clash: Clash) -> Reason {
   :same_path       => :same_path

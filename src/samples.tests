@@ -1,10 +1,19 @@
 // Helpers that several modules' tests share.
+import ./content
 import ./doc_path { DocPath }
 import ./layout { Layout }
+import ./tree { Tree }
 
 pub fn layout_of(paths: [Str]) -> Layout {
   var made = Layout {}
   for id, path in paths { made.paths.insert(id, path) }
+  made
+}
+
+// Each document is given as its path and its text. Their ids count up from 1.
+pub fn tree_of(documents: [(Str, Str)]) -> Tree {
+  var made = Tree()
+  for (path, text) in documents { _ = made.add(path, content.read(path, text)) }
   made
 }
 

@@ -43,8 +43,12 @@ pub fn Tree.links_of(self, id: DocId) -> List<Link> {
   @links.get(id) else panic("the id is a document's")
 }
 
+pub fn Tree.prose_of(self, id: DocId) -> List<Text> {
+  @prose.get(id) else panic("the id is a document's")
+}
+
 pub fn Tree.content(self, id: DocId) -> Content {
-  Content { prose: @prose.get(id) else panic("the id is a document's"), links: @links_of(id) }
+  Content { prose: @prose_of(id), links: @links_of(id) }
 }
 
 pub fn Tree.text(self, id: DocId) -> Text { @content(id).text() }

@@ -1,0 +1,60 @@
+// Works out all that a set of moves would do to the tree, without changing it.
+import ./conflict { Conflict }
+import ./content { Content }
+import ./layout { DocId }
+import ./link { Link }
+import ./rehearsal { Schedule }
+import ./renames { Proposal }
+import ./repair { Relocation }
+import ./tree { Tree }
+
+// A document's links, of which `repaired` have been rewritten.
+pub data Relinked { id: DocId, links: List<Link>, repaired: Size }
+
+// The schedule and the links are only filled in if there are no conflicts.
+pub data Preview {
+  conflicts: List<Conflict>,
+  schedule: Schedule = Schedule {},
+  relinked: List<Relinked> = [],
+}
+
+pub fn of(tree: Tree, proposal: Proposal) -> Preview {
+  (after, collisions) = rehearsal.place(tree.layout, proposal.moves)
+  if not proposal.conflicts.is_empty() or not collisions.is_empty() {
+    return Preview { conflicts: proposal.conflicts + collisions }
+  }
+
+  moved = Map.of(proposal.moves, move => ("{move.from}", "{move.to}"))
+  (relinked, conflicts) = relink(tree, Relocation(tree.layout.all_paths(), moved))
+  if not conflicts.is_empty() { return Preview { conflicts } }
+  Preview { conflicts, schedule: rehearsal.schedule(tree.layout, after, proposal.moves), relinked }
+}
+
+// A document that stays where it is may link to one that moves, so every one is looked at.
+fn relink(tree: Tree, relocation: Relocation) -> (List<Relinked>, List<Conflict>) {
+  var relinked = List<Relinked>(), conflicts = List<Conflict>()
+  for (id, path) in tree.layout.paths.all().to_list() {
+    to = relocation.new_path(path)
+    old_links = tree.links_of(id)
+    links = old_links.map(written => relocation.repair(written, path))
+    if links == old_links and content.is_html(to) == content.is_html(path) { continue }
+
+    if not reads_back(Content { prose: tree.prose_of(id), links }, to) {
+      conflicts.push(Conflict { reason: :links_would_change, path, to })
+    } else if links != old_links {
+      var repaired = 0
+      for i, written in links {
+        if written != old_links[i] { repaired += 1 }
+      }
+
+      relinked.push(Relinked { id, links, repaired })
+    }
+  }
+
+  (relinked, conflicts)
+}
+
+// Whether a reader of the new text would find just these links. That fails if a new name makes
+// Markdown into HTML, or if an old address had a bracket or a quote that paired with one outside
+// it.
+fn reads_back(body: Content, path: Str) -> Bool { content.read(path, body.text()) == body }

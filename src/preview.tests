@@ -1,0 +1,33 @@
+import ./renames { Rename }
+import ./samples { tree_of }
+
+fn preview_of(documents: [(Str, Str)], from: Str, to: Str) -> Preview {
+  sample = tree_of(documents)
+  of(sample, renames.propose([Rename { from, to }], sample.layout))
+}
+
+test "links are repaired in documents that move and in those that stay" {
+  documents = [("a.md", "[b](b.md) [gone](gone.md)"), ("b.md", "[a](a.md)"), ("c.md", "[b](b.md)")]
+  found = preview_of(documents, "a.md", "x/a.md")
+  expect found.conflicts == [] and found.schedule.steps.size == 1
+  expect found.relinked.map(each => (each.id, each.repaired)) == [(1, 1), (2, 1)]
+  expect found.relinked.flat_map(each => each.links.map(one => one.written))
+    == ["../b.md", "gone.md", "x/a.md"]
+}
+
+test "every conflict over names is listed at once" {
+  found = preview_of([("..md", ""), ("a", ""), ("a.md", "")], `{name}.md`, `{name}`)
+  expect found.conflicts.map(each => each.reason) == [:invalid_path, :same_path]
+}
+
+test "a document can become HTML only if that leaves it the same links" {
+  expect preview_of([("a.md", "<a href='a.md'>")], "a.md", "a.html").conflicts == []
+  expect preview_of([("a.md", "[b](b.md)"), ("b.md", "")], "a.md", "a.html").conflicts
+    == [Conflict { reason: :links_would_change, path: "a.md", to: "a.html" }]
+}
+
+test "a repair that would change how the text around it is read is refused" {
+  // Only the quote in the address keeps this from being a tag, which would hide the link.
+  found = preview_of([("a.md", `x <i title="[b](b"c)">`), (`b"c`, "")], `b"c`, "b")
+  expect found.conflicts == [Conflict { reason: :links_would_change, path: "a.md", to: "a.md" }]
+}
