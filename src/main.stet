@@ -12,12 +12,14 @@ import server/members
 import server/saved_state
 import ./accounts
 import ./document_routes
+import ./plan_routes
 import ./roles { Role }
 import ./state { database }
 
 fn add_routes(edit router: http.Router<Text>) {
   accounts.add_routes(edit router)
   document_routes.add_routes(edit router)
+  plan_routes.add_routes(edit router)
   router.health("/healthz", () => true)
 }
 

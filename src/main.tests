@@ -45,6 +45,13 @@ fn save(client: TestClient, path: Str, version: Str, text: Str) -> Reply {
   )
 }
 
+data TestRename is json.Json { from: Text, to: Text }
+
+fn stage(client: TestClient, renames: [(Str, Str)]) -> Reply {
+  listed = renames.map(((from, to)) => TestRename { from, to })
+  client.post("/plans", json.object().put("renames", listed).finish())
+}
+
 test "an upload survives a crash, and another can't overwrite it" {
   with_server(() => {
     admin = log_in("admin")
@@ -154,5 +161,63 @@ test "a document's links are listed with what they reach" {
     expect upload(admin, [("a/b.md", "[c](../c.md#top) [d](d.md)"), ("c.md", "")]).status() == 201
     expect admin.get("/document/links?path=a/b.md").json_at("links")
       == `[{"link":"../c.md","reaches":"c.md"},{"link":"d.md","reaches":null}]`
+  })
+}
+
+test "a staged swap is previewed, and moves nothing" {
+  with_server(() => {
+    (writer, _) = team()
+    expect upload(writer, [("a.md", "[b](b.md)"), ("b.md", "B")]).status() == 201
+    plan = stage(writer, [("a.md", "b.md"), ("b.md", "a.md"), ("typo.md", "c.md")])
+    expect plan.status() == 201 and plan.text_at("status") == "ready"
+    expect plan.json_at("matches") == "[1,1,0]" and plan.int_at("links_to_repair") == 1
+    expect plan.json_at("swaps") == `[{"from":"a.md","via":".moving-1","to":"b.md"}]`
+    expect plan.int_at("steps.size") == 3
+
+    kill()
+    start([])
+    expect writer.get("/plans/{plan.text_at("id")}").body == plan.body
+    expect writer.get("/document?path=b.md").text_at("text") == "B"
+  })
+}
+
+test "a preview follows the tree as it changes" {
+  with_server(() => {
+    (writer, _) = team()
+    expect upload(writer, [("old/a.md", "")]).status() == 201
+    plan = "/plans/{stage(writer, [("old/", "new/")]).text_at("id")}"
+
+    expect upload(writer, [("other.md", "")]).status() == 201
+    expect writer.get(plan).text_at("status") == "ready"
+    expect upload(writer, [("new/A.md", "")]).status() == 201
+    expect writer.get(plan).text_at("status") == "blocked"
+    expect writer.get(plan).json_at("conflicts")
+      == `[{"reason":"letter_case","path":"old/a.md","to":"new/a.md","other":"new/A.md"}]`
+    expect upload(writer, [("old/b.md", "")]).status() == 201
+    expect writer.get(plan).text_at("status") == "stale"
+  })
+}
+
+test "a pattern that can't be read is refused with advice" {
+  with_server(() => {
+    refusal = stage(log_in("admin"), [("a", "b"), (`{a}`, `{b}`)])
+    expect refusal.status() == 400 and refusal.text_at("error") == "bad_pattern"
+    expect refusal.text_at("message") == "renames[1]: `to` uses a name that `from` doesn't capture"
+  })
+}
+
+test "a plan is withdrawn by its author or a maintainer, which makes room for another" {
+  with_server(() => {
+    (writer, maintainer) = team()
+    ids = List.filled_by(20, _ => stage(writer, [("a", "b")]).text_at("id"))
+    expect stage(writer, [("a", "b")]).text_at("error") == "too_many_plans"
+    newest = stage(maintainer, [("a", "b")]).text_at("id")
+    expect writer.get("/plans").text_at("plans.0.id") == newest
+
+    expect writer.delete("/plans/{newest}").status() == 403
+    expect writer.delete("/plans/{ids[0]}").status() == 204
+    expect maintainer.delete("/plans/{ids[1]}").status() == 204
+    expect writer.get("/plans/{ids[1]}").status() == 404
+    expect stage(writer, [("a", "b")]).status() == 201
   })
 }

@@ -12,3 +12,5 @@ pub Role is Json
 pub fn Role.at_level(level: Int) -> Role {
   Role.all.first_where(role => role.level == level) else panic("members are only given these roles")
 }
+
+pub fn can_maintain(level: Int) -> Bool { level >= Role.maintainer.level }

@@ -1,0 +1,114 @@
+// The routes for staging and previewing plans.
+import error
+import json { Json }
+import server/http { Created, Reply, Request, Response, SignedIn }
+import server/verbs { Verbs }
+import ./conflict { Conflict }
+import ./plans { Details, Plan }
+import ./preview
+import ./rehearsal { Step, Swap }
+import ./renames { BadRename, Move, Proposal, Rename }
+import ./state { database }
+import ./tree { Tree }
+
+pub fn add_routes(edit router: http.Router<Text>) {
+  router.read("GET /plans", list)
+  router.write("DELETE /plans/:id", withdraw)
+
+  // These go through the whole tree.
+  router.with(http.Options { max_body: 2 << 20, time_limit: 60s }, group => {
+    group.write("POST /plans", stage)
+    group.read("GET /plans/:id", show)
+  })
+}
+
+type Status = ready | blocked | stale
+
+// A stale plan has only its renames, and the moves that they once came to.
+data PlanView is Json {
+  id: Text = "",
+  status: Status,
+  renames: List<Rename>,
+  moves: List<Move>,
+  matches: List<Int>? = none,
+  conflicts: List<Conflict>? = none,
+  swaps: List<Swap>? = none,
+  steps: List<Step>? = none,
+  links_to_repair: Int? = none,
+}
+
+fn preview_view(tree: Tree, asked: [Rename], proposal: Proposal) -> PlanView {
+  found = preview.of(tree, proposal)
+  view = PlanView {
+    status: :blocked,
+    renames: asked,
+    moves: proposal.moves,
+    matches: proposal.matches,
+    conflicts: found.conflicts,
+  }
+
+  if not found.conflicts.is_empty() { return view }
+  PlanView {
+    ..view,
+    status: :ready,
+    swaps: found.schedule.swaps,
+    steps: found.schedule.steps,
+    links_to_repair: found.relinked.sum(document => document.repaired),
+  }
+}
+
+type Renames = List<Rename> where 1 <= it.size <= 1_000
+data NewPlan is Json { renames: Renames }
+
+// The tree may change between the read and the write, as it may at any time later. So nothing
+// that's read here is relied on when the plan is accepted.
+fn stage(caller: SignedIn<Text>, request: Request, new: NewPlan) -> Response {
+  view = database.read(request, state => {
+    proposal = renames.propose(new.renames, state.tree.layout) catch bad { fail refusal_of(bad) }
+    preview_view(state.tree, new.renames, proposal)
+  })
+
+  database.write(request, caller, (state, tx) => {
+    id = state.plans.stage(edit tx, Details { renames: view.renames, moves: view.moves })
+    Created(PlanView { ..view, id }).respond()
+  })
+}
+
+fn refusal_of(bad: BadRename) -> error.Error {
+  values: List<(Text, Text)> = [("index", "{bad.index}"), ("advice", bad.mistake.advice)]
+  error.with_sentence(error.bad_request(code: "bad_pattern"), `renames[{index}]: {advice}`, values)
+}
+
+fn show(_: SignedIn<Text>, request: Request, id: Str) -> PlanView {
+  database.read(request, state => {
+    details = state.plans.details_of(id)
+    proposal = details.proposal(state.tree.layout)
+      else return PlanView { id, status: :stale, renames: details.renames, moves: details.moves }
+
+    PlanView { ..preview_view(state.tree, details.renames, proposal), id }
+  })
+}
+
+type PageSize = Int where 1 <= it <= 200
+data Wanted is http.Query { from: Text = "", limit: PageSize = 50 }
+data Listed is Json { id: Text, author: Text, staged_at: Moment }
+data Listing { plans: List<Listed>, next: Text? }
+Listing is Json { writes_null = true }
+
+// Newest first.
+fn list(_: SignedIn<Text>, request: Request, wanted: Wanted) -> Listing {
+  database.read(request, state => {
+    page = state.plans.staged.all().reversed().page(wanted.from, wanted.limit, (id, plan) => {
+      Listed { id, author: plan.author, staged_at: plan.staged_at }
+    })
+
+    Listing { plans: page.items, next: page.next }
+  })
+}
+
+fn withdraw(caller: SignedIn<Text>, request: Request, id: Str) -> Response {
+  database.write(request, caller, (state, tx) => {
+    state.plans.withdraw(tx, id)
+    http.empty(204)
+  })
+}
