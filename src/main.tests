@@ -52,6 +52,19 @@ fn stage(client: TestClient, renames: [(Str, Str)]) -> Reply {
   client.post("/plans", json.object().put("renames", listed).finish())
 }
 
+fn accept(client: TestClient, plan: Reply) -> Reply {
+  client.post("/plans/{plan.text_at("id")}/accept", "")
+}
+
+fn text_of(client: TestClient, path: Str) -> Text {
+  client.get("/document?path={path.percent_encode()}").text_at("text")
+}
+
+// Returns every document as "path: text".
+fn everything(client: TestClient) -> List<Text> {
+  paths_of(client.get("/documents")).map(path => "{path}: {text_of(client, path)}")
+}
+
 test "an upload survives a crash, and another can't overwrite it" {
   with_server(() => {
     admin = log_in("admin")
@@ -219,5 +232,71 @@ test "a plan is withdrawn by its author or a maintainer, which makes room for an
     expect maintainer.delete("/plans/{ids[1]}").status() == 204
     expect writer.get("/plans/{ids[1]}").status() == 404
     expect stage(writer, [("a", "b")]).status() == 201
+  })
+}
+
+test "a maintainer accepts a plan once, which moves the files and repairs their links" {
+  with_server(() => {
+    (writer, maintainer) = team()
+    documents = [
+      ("README.md", "See [setup](guides/setup.md#mac \"Setup\"), not `guides/setup.md`.\r\n"),
+      ("guides/setup.md", "[Home](../README.md), [use]\n\n[use]: ./use.html"),
+      ("guides/use.html", "<a href='setup.md?print'>setup.md</a>"),
+    ]
+
+    expect upload(writer, documents).status() == 201
+    plan = stage(writer, [(`guides/{name}`, `manual/en/{#:2}-{name}`)])
+    expect accept(writer, plan).status() == 403
+    expect accept(maintainer, plan).json_at("map")
+      == `{"guides/setup.md":"manual/en/01-setup.md","guides/use.html":"manual/en/02-use.html"}`
+    expect everything(writer) == [
+      "manual/en/01-setup.md: [Home](../../README.md), [use]\n\n[use]: ./02-use.html",
+      "manual/en/02-use.html: <a href='01-setup.md?print'>setup.md</a>",
+      "README.md: See [setup](manual/en/01-setup.md#mac \"Setup\"), not `guides/setup.md`.\r\n",
+    ]
+
+    expect accept(maintainer, plan).text_at("error") == "accepted"
+    expect maintainer.delete("/plans/{plan.text_at("id")}").text_at("error") == "accepted"
+    record = writer.get("/plans/{plan.text_at("id")}")
+    expect record.text_at("status") == "accepted"
+      and record.json_at("moves") == plan.json_at("moves")
+    expect writer.get("/plans").text_at("plans.0.accepted.by")
+      == writer.get("/members").text_at("members.2.id")
+  })
+}
+
+test "a plan that's blocked or stale can't be accepted" {
+  with_server(() => {
+    admin = log_in("admin")
+    expect upload(admin, [("a/1", "one")]).status() == 201
+    expect accept(admin, stage(admin, [("a/", "a/b/")])).text_at("error") == "blocked"
+
+    plan = stage(admin, [("a/", "b/")])
+    expect upload(admin, [("B/2", "two")]).status() == 201
+    expect accept(admin, plan).text_at("error") == "blocked"
+    expect upload(admin, [("a/3", "three")]).status() == 201
+    expect accept(admin, plan).text_at("error") == "stale"
+    expect everything(admin) == ["a/1: one", "a/3: three", "B/2: two"]
+  })
+}
+
+test "a link that's written after the preview is repaired too" {
+  with_server(() => {
+    admin = log_in("admin")
+    expect upload(admin, [("a", "")]).status() == 201
+    plan = stage(admin, [("a", "b")])
+    expect upload(admin, [("c", "[x](a)")]).status() == 201
+    expect accept(admin, plan).status() == 200
+    expect everything(admin) == ["b: ", "c: [x](b)"]
+  })
+}
+
+test "an edit begun before a swap can't land on the other document, even one with the same text" {
+  with_server(() => {
+    admin = log_in("admin")
+    expect upload(admin, [("a", "same"), ("b", "same")]).status() == 201
+    version = admin.get("/document?path=a").text_at("version")
+    expect accept(admin, stage(admin, [("a", "b"), ("b", "a")])).status() == 200
+    expect save(admin, "a", version, "edited").text_at("error") == "outdated"
   })
 }

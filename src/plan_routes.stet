@@ -1,10 +1,10 @@
-// The routes for staging and previewing plans.
+// The routes for staging, previewing and accepting plans.
 import error
 import json { Json }
-import server/http { Created, Reply, Request, Response, SignedIn }
+import server/http { Created, Reply, Request, Response, SignedIn, Staff }
 import server/verbs { Verbs }
 import ./conflict { Conflict }
-import ./plans { Details, Plan }
+import ./plans { Acceptance, Details }
 import ./preview
 import ./rehearsal { Step, Swap }
 import ./renames { BadRename, Move, Proposal, Rename }
@@ -19,12 +19,14 @@ pub fn add_routes(edit router: http.Router<Text>) {
   router.with(http.Options { max_body: 2 << 20, time_limit: 60s }, group => {
     group.write("POST /plans", stage)
     group.read("GET /plans/:id", show)
+    group.write("POST /plans/:id/accept", accept)
   })
 }
 
-type Status = ready | blocked | stale
+type Status = ready | blocked | stale | accepted
 
-// A stale plan has only its renames, and the moves that they once came to.
+// A plan that's stale or accepted has only its renames, and the moves that they came to when
+// staged.
 data PlanView is Json {
   id: Text = "",
   status: Status,
@@ -82,16 +84,26 @@ fn refusal_of(bad: BadRename) -> error.Error {
 fn show(_: SignedIn<Text>, request: Request, id: Str) -> PlanView {
   database.read(request, state => {
     details = state.plans.details_of(id)
-    proposal = details.proposal(state.tree.layout)
-      else return PlanView { id, status: :stale, renames: details.renames, moves: details.moves }
-
+    staged = PlanView { id, status: :stale, renames: details.renames, moves: details.moves }
+    if state.plans.get(id).accepted is not none { return PlanView { ..staged, status: :accepted } }
+    proposal = details.proposal(state.tree.layout) else return staged
     PlanView { ..preview_view(state.tree, details.renames, proposal), id }
+  })
+}
+
+data Moved is Json { map: Map<Text, Text> }
+
+// It's all one change, so nobody sees some files moved and others not, even after a crash.
+fn accept(caller: Staff<Text>, request: Request, id: Str) -> Response {
+  database.write(request, caller, (state, tx) => {
+    moves = state.plans.accept(edit state.tree, tx, id)
+    http.json_of(200, Moved { map: renames.path_map(moves) })
   })
 }
 
 type PageSize = Int where 1 <= it <= 200
 data Wanted is http.Query { from: Text = "", limit: PageSize = 50 }
-data Listed is Json { id: Text, author: Text, staged_at: Moment }
+data Listed is Json { id: Text, author: Text, staged_at: Moment, accepted: Acceptance? }
 data Listing { plans: List<Listed>, next: Text? }
 Listing is Json { writes_null = true }
 
@@ -99,7 +111,7 @@ Listing is Json { writes_null = true }
 fn list(_: SignedIn<Text>, request: Request, wanted: Wanted) -> Listing {
   database.read(request, state => {
     page = state.plans.staged.all().reversed().page(wanted.from, wanted.limit, (id, plan) => {
-      Listed { id, author: plan.author, staged_at: plan.staged_at }
+      Listed { id, author: plan.author, staged_at: plan.staged_at, accepted: plan.accepted }
     })
 
     Listing { plans: page.items, next: page.next }

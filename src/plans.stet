@@ -1,14 +1,18 @@
 // The plans that writers have staged.
 import error
+import json { Json }
 import server/saved_state { Tx }
 import server/store
 import ./layout { Layout }
+import ./preview
 import ./renames { Move, Proposal, Rename }
 import ./roles
+import ./tree { Tree }
 
 pub const max_open_plans = 20  // for each member
 
-pub data Plan { author: Text, staged_at: Moment }
+pub data Acceptance is Json { by: Text, at: Moment }
+pub data Plan { author: Text, staged_at: Moment, accepted: Acceptance? = none }
 
 // What the writer asked for, and the moves that it came to when it was staged.
 pub data Details { renames: List<Rename>, moves: List<Move> }
@@ -16,7 +20,9 @@ pub data Details { renames: List<Rename>, moves: List<Move> }
 pub data PlanIndexes { open_by_author: store.Index<Text> }
 
 pub PlanIndexes is store.Indexes<Text, Plan> {
-  fn add_keys(edit self, _id: Text, plan: Plan) { @open_by_author.add(plan.author) }
+  fn add_keys(edit self, _id: Text, plan: Plan) {
+    if plan.accepted is none { @open_by_author.add(plan.author) }
+  }
 }
 
 // The details may be large, so they're kept apart from what a list shows.
@@ -30,6 +36,16 @@ pub Plans is store.Tables
 pub fn Plans.new() -> Plans { Plans {} }
 
 pub fn Plans.get(self, id: Str) -> Plan { error.found(@staged.get(id)) }
+
+// An accepted plan is kept as it is, as the record of what moved.
+pub fn Plans.get_open(self, id: Str) -> Plan {
+  plan = @get(id)
+  if plan.accepted is not none {
+    fail error.conflict("The plan has been accepted.", code: "accepted")
+  }
+
+  plan
+}
 
 pub fn Plans.details_of(self, id: Str) -> Details { error.found(@details.get(id)) }
 
@@ -48,12 +64,50 @@ pub fn Plans.stage(edit self, edit tx: Tx, take details: Details) -> Text {
 }
 
 pub fn Plans.withdraw(edit self, tx: Tx, id: Str) {
-  if @get(id).author != tx.user_id and not roles.can_maintain(tx.role) {
+  if @get_open(id).author != tx.user_id and not roles.can_maintain(tx.role) {
     fail error.forbidden("Only its author or a maintainer can withdraw a plan.")
   }
 
   @staged.remove(id)
   @details.remove(id)
+}
+
+// Returns the moves that were made. Links are repaired in the documents as they are now, so those
+// may have been edited since the preview.
+pub fn Plans.accept(edit self, edit tree: Tree, tx: Tx, id: Str) -> List<Move> {
+  // Only a maintainer accepts a plan, and only once.
+  claim if succeeds { tx.role >= 1 }
+  claim if succeeds { old @staged.row(id) is some(was) and was.accepted is none }
+  claim if succeeds { @staged.row(id) is some(now) and now.accepted is not none }
+
+  // The moves are those that were staged, and a refusal leaves the tree as it was.
+  claim if succeeds {
+    old @details.row(id) is some(staged) and result == staged.moves
+  }
+
+  claim if succeeds { tree.is_after(result, old tree) }
+  claim if fails { identical(tree, old tree) }
+
+  if not roles.can_maintain(tx.role) {
+    fail error.forbidden("Only a maintainer can accept a plan.")
+  }
+
+  plan = @get_open(id)
+  proposal = @details_of(id).proposal(tree.layout) else fail stale()
+  found = preview.of(tree, proposal)
+  if not found.conflicts.is_empty() { fail blocked() }
+
+  tree.reorganize(proposal.moves, found.relinked)
+  @staged.put(id, Plan { ..plan, accepted: Acceptance { by: tx.user_id, at: tx.now } })
+  proposal.moves
+}
+
+pub fn stale() -> error.Error {
+  error.conflict("The renames no longer come to the same moves. Stage them again.", code: "stale")
+}
+
+pub fn blocked() -> error.Error {
+  error.conflict("The plan has conflicts, which its preview lists.", code: "blocked")
 }
 
 // Returns none if the plan is stale: its renames no longer come to the moves that were previewed,

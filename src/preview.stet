@@ -1,15 +1,10 @@
 // Works out all that a set of moves would do to the tree, without changing it.
 import ./conflict { Conflict }
 import ./content { Content }
-import ./layout { DocId }
-import ./link { Link }
 import ./rehearsal { Schedule }
 import ./renames { Proposal }
 import ./repair { Relocation }
-import ./tree { Tree }
-
-// A document's links, of which `repaired` have been rewritten.
-pub data Relinked { id: DocId, links: List<Link>, repaired: Size }
+import ./tree { Relinked, Tree }
 
 // The schedule and the links are only filled in if there are no conflicts.
 pub data Preview {
@@ -24,7 +19,7 @@ pub fn of(tree: Tree, proposal: Proposal) -> Preview {
     return Preview { conflicts: proposal.conflicts + collisions }
   }
 
-  moved = Map.of(proposal.moves, move => ("{move.from}", "{move.to}"))
+  moved = renames.path_map(proposal.moves)
   (relinked, conflicts) = relink(tree, Relocation(tree.layout.all_paths(), moved))
   if not conflicts.is_empty() { return Preview { conflicts } }
   Preview { conflicts, schedule: rehearsal.schedule(tree.layout, after, proposal.moves), relinked }

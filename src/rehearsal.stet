@@ -40,6 +40,7 @@ pub data Schedule { steps: List<Step> = [], swaps: List<Swap> = [] }
 pub fn schedule(before: Layout, after: Layout, moves: [Move]) -> Schedule {
   var stage = Stage { now: copy before, after: copy after }
   for move in moves {
+    // allow(lost-edit): Only the schedule is wanted from this dry run.
     if stage.now.path(move.id) != move.to { stage.bring_home(move.id) }
   }
 

@@ -20,6 +20,11 @@ pub data Rename is Json {
 
 pub data Move is Json { id: DocId, from: DocPath, to: DocPath }
 
+// From old paths to new.
+pub fn path_map(moves: [Move]) -> Map<Text, Text> {
+  Map.of(moves, move => ("{move.from}", "{move.to}"))
+}
+
 // `matches` has the number of documents that each rename applied to.
 pub data Proposal { moves: List<Move> = [], conflicts: List<Conflict> = [], matches: List<Int> }
 

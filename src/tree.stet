@@ -7,6 +7,7 @@ import ./content { Content }
 import ./doc_path { DocPath }
 import ./layout { DocId, Layout }
 import ./link { Link }
+import ./renames { Move }
 
 pub type Tree {
   pub readonly layout: Layout = Layout {},
@@ -79,4 +80,43 @@ fn Tree.find_version(self, path: Str, version: Str) -> DocId {
   }
 
   id
+}
+
+// A document's links, of which `repaired` have been rewritten.
+pub data Relinked { id: DocId, links: List<Link>, repaired: Size }
+
+// The moves take effect together, in one change to the store, so a swap needs no temporary name
+// here.
+pub fn Tree.reorganize(edit self, moves: [Move], relinked: [Relinked]) {
+  claim @is_after(moves, old self)
+
+  spec before = @layout.paths
+  for done, move in moves {
+    invariant every id: DocId { (@layout.paths.row(id) is none) == (before.row(id) is none) }
+    invariant every id: DocId {
+      has_followed(moves[..done], id, before.row(id), @layout.paths.row(id))
+    }
+
+    if not @layout.paths.has(move.id) { panic("a move is of a document") }
+    @layout.paths.put(move.id, move.to)
+  }
+
+  for document in relinked { @links.put(document.id, document.links) }
+}
+
+// No document is lost or added, none has its prose touched, and each has followed the moves.
+pub spec fn Tree.is_after(self, moves: [Move], before: Tree) -> Bool {
+  identical(@prose, before.prose) and every id: DocId {
+    (@layout.paths.row(id) is none) == (before.layout.paths.row(id) is none)
+      and has_followed(moves, id, before.layout.paths.row(id), @layout.paths.row(id))
+  }
+}
+
+// A document ends up where a move sends it, or else stays where it was.
+spec fn has_followed(moves: [Move], id: DocId, was: DocPath?, now: DocPath?) -> Bool {
+  if moves.any(move => move.id == id) {
+    moves.any(move => move.id == id and now == move.to)
+  } else {
+    now == was
+  }
 }
