@@ -1,7 +1,12 @@
-// The stored data, and the rules that every change to it has to pass.
+// The stored data, and the rules that every change to it has to pass. The rules compare the tables
+// before and after, and share none of the planner's bookkeeping, so they also catch its mistakes.
 import server/saved_state { Tx }
 import server/store
+import ./layout { Layout }
 import ./plans { Plans }
+import ./renames { Move }
+import ./roles
+import ./route
 import ./tree { Tree }
 
 pub type State { pub tree: Tree = Tree(), pub plans: Plans = Plans() }
@@ -17,5 +22,75 @@ pub State is saved_state.Stored {
     State { tree, plans: _ } = after
 
     tx.guard_rule("no two names collide", tree.layout.stays_free_of_clashes(before.tree.layout))
+
+    accepted = newly_accepted(before.plans, after.plans)
+    tx.guard_rule(
+      "only a maintainer accepts a plan",
+      accepted.is_empty() or roles.can_maintain(tx.role),
+    )
+
+    is_kept = after.plans.staged.all_old_rows(before.plans.staged, plan => plan.accepted is none)
+    tx.guard_rule("an accepted plan is final", is_kept)
+
+    if accepted.is_empty() {
+      tx.guard_rule(
+        "nothing moves until a plan is accepted",
+        has_no_moves(before.tree.layout, tree.layout),
+      )
+      return
+    }
+
+    moves = accepted.flat_map(id => before.plans.details_of(id).moves)
+    tx.guard_rule("just what was previewed moves", has_just(moves, before.tree.layout, tree.layout))
+    tx.guard_rule(
+      "a move leaves the prose alone",
+      tree.prose.all_changes(before.tree.prose, (_, _, _) => false),
+    )
+    tx.guard_rule("every link reaches the same document", keeps_links(before.tree, tree))
   }
+}
+
+fn newly_accepted(before: Plans, after: Plans) -> List<Text> {
+  var ids = List<Text>()
+  _ = after.staged.all_changes(before.staged, (id, _, plan) => {
+    if plan?.accepted is not none { ids.push(id) }
+    true
+  })
+
+  ids
+}
+
+fn has_no_moves(before: Layout, after: Layout) -> Bool {
+  after.paths.all_changes(before.paths, (_, was, now) => was is none or now is none)
+}
+
+// Whether each move was made, and no other document was moved, added or removed.
+fn has_just(moves: [Move], before: Layout, after: Layout) -> Bool {
+  ids = Set.of(moves.map(move => move.id))
+  moves.all(move => before.paths.get(move.id) == move.from and after.paths.get(move.id) == move.to)
+    and after.paths.all_changes(before.paths, (id, _, _) => ids.has(id))
+}
+
+// Whether each link that worked reaches the document with the same id, and the rest are unchanged.
+fn keeps_links(before: Tree, after: Tree) -> Bool {
+  (old_paths, new_paths) = (before.layout.all_paths(), after.layout.all_paths())
+  old_ids = Map.of(before.layout.paths.all().to_list(), ((id, path)) => ("{path}", id))
+  new_ids = Map.of(after.layout.paths.all().to_list(), ((id, path)) => ("{path}", id))
+  for old_path, id in old_ids {
+    new_path = after.layout.paths.get(id) else return false
+    (old_links, new_links) = (before.links_of(id), after.links_of(id))
+    if new_links.size != old_links.size { return false }
+
+    for i, old_link in old_links {
+      is_kept = match route.reach(old_link, old_path, old_paths) {
+        none => new_links[i] == old_link
+        some(target) => route.reach(new_links[i], new_path, new_paths) is some(reached)
+          and new_ids[reached] == old_ids[target]
+      }
+
+      if not is_kept { return false }
+    }
+  }
+
+  true
 }

@@ -1,0 +1,84 @@
+// These tests break each rule in `State.rules` on purpose. The routes never do, so nothing else
+// would notice if a rule were weakened or removed.
+import ./content
+import ./link { Link }
+import ./plans { Details }
+import ./renames { Rename }
+import ./samples { tree_of }
+import ./tree { Relinked }
+
+// Starts with a staged plan to swap a and b, and returns the rule that a change by this role
+// breaks.
+fn broken_rule(role: Int, change: fn(edit State, Str)) -> Text? {
+  var before = State {
+    tree: tree_of([("a", "A"), ("b", "B"), ("c", "[a](a) [gone](z)"), ("d/e", "")]),
+  }
+
+  var tx = saved_state.fake_tx("ann", Moment.epoch(), role)
+  swap = [Rename { from: "a", to: "b" }, Rename { from: "b", to: "a" }]
+  moves = renames.propose(swap, before.tree.layout).moves
+  id = before.plans.stage(edit tx, Details { renames: swap, moves })
+
+  var after = copy before
+  change(edit after, id)
+  saved_state.run_rules(before, after, edit tx)
+  (tx.broken_rule?.text()).map(line => copy Str(line))
+}
+
+fn State.accept(edit self, id: Str) {
+  _ = @plans.accept(edit @tree, saved_state.fake_tx("max", Moment.epoch(), 1), id)
+}
+
+fn broken_by_accepting_and(change: fn(edit Tree)) -> Text? {
+  broken_rule(1, (state, id) => {
+    state.accept(id)
+    change(edit state.tree)
+  })
+}
+
+test "only a maintainer accepts a plan" {
+  expect broken_rule(1, (state, id) => state.accept(id)) is none
+  expect broken_rule(0, (state, id) => state.accept(id)) == "only a maintainer accepts a plan"
+}
+
+test "nothing moves until a plan is accepted" {
+  expect broken_rule(
+    1,
+    (state, _) => state.tree.reorganize([Move { id: 1, from: "a", to: "x" }], []),
+  ) == "nothing moves until a plan is accepted"
+}
+
+test "no two names collide" {
+  move = Move { id: 1, from: "a", to: each("D/f", "d", "b/f") }
+  expect broken_rule(1, (state, _) => state.tree.reorganize([move], [])) == "no two names collide"
+}
+
+test "just what was previewed moves" {
+  rule = "just what was previewed moves"
+  move = each(Move { id: 4, from: "d/e", to: "x" }, Move { id: 2, from: "a", to: "x" })
+  expect broken_by_accepting_and(edited => edited.reorganize([move], [])) == rule
+  expect broken_by_accepting_and(edited => edited.remove("d/e", edited.version(4))) == rule
+}
+
+test "a move leaves the prose alone" {
+  rule = broken_by_accepting_and(edited => {
+    _ = edited.replace_text("b", edited.version(1), content.read("b", "changed"))
+  })
+
+  expect rule == "a move leaves the prose alone"
+}
+
+test "every link reaches the same document" {
+  addresses: List<Text> = each(["a", "z"], ["nowhere", "z"], ["b", "y"], ["b"])
+  links = addresses.map(written => Link { written, syntax: :markdown })
+  expect broken_by_accepting_and(
+    edited => edited.reorganize([], [Relinked { id: 3, links, repaired: 1 }])
+  ) == "every link reaches the same document"
+}
+
+test "an accepted plan is final" {
+  var before = State {}, tx = saved_state.fake_tx("max", Moment.epoch(), 1)
+  before.accept(before.plans.stage(edit tx, Details { renames: [], moves: [] }))
+  saved_state.run_rules(before, State {}, edit tx)
+  expect tx.broken_rule?.text() == "an accepted plan is final"
+}
