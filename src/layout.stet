@@ -11,7 +11,7 @@ pub PathIndexes is store.Indexes<DocId, DocPath> {
 }
 
 // A slash sorts first here, so that a folder's documents come straight after the folder's name.
-fn sort_key(path: Str) -> Text { doc_path.case_key(path).replace("/", "\u{1}") }
+pub fn sort_key(path: Str) -> Text { doc_path.case_key(path).replace("/", "\u{1}") }
 
 // A copy is cheap, so a preview tries its moves on one.
 pub type Layout {

@@ -300,3 +300,25 @@ test "an edit begun before a swap can't land on the other document, even one wit
     expect save(admin, "a", version, "edited").text_at("error") == "outdated"
   })
 }
+
+test "a preview shows the resulting tree, and each link that's repaired or already broken" {
+  with_server(() => {
+    admin = log_in("admin")
+    documents = [("a", "[x](b) [x](c) [x](gone)"), ("b", ""), ("c", "[x](c)")]
+    expect upload(admin, documents).status() == 201
+    plan = stage(admin, [("b", "z/b")])
+    address = "/plans/{plan.text_at("id")}"
+    expect admin.get("{address}/tree").json_at("documents")
+      == `[{"id":1,"path":"a"},{"id":3,"path":"c"},{"id":2,"path":"z/b","was":"b"}]`
+    expect admin.get("{address}/links").json_at("documents")
+      == `[{"path":"a","repairs":[{"from":"b","to":"z/b"}],"broken":["gone"]}]`
+
+    blocked = "/plans/{stage(admin, [("b", "a")]).text_at("id")}"
+    expect paths_of(admin.get("{blocked}/tree")) == ["a", "a", "c"]
+    expect admin.get("{blocked}/links").text_at("error") == "blocked"
+
+    expect accept(admin, plan).status() == 200
+    expect admin.get("{address}/tree").text_at("error") == "accepted"
+    expect admin.get("{blocked}/tree").text_at("error") == "stale"
+  })
+}

@@ -4,12 +4,14 @@ import json { Json }
 import server/http { Created, Reply, Request, Response, SignedIn, Staff }
 import server/verbs { Verbs }
 import ./conflict { Conflict }
+import ./layout { DocId }
 import ./plans { Acceptance, Details }
 import ./preview
 import ./rehearsal { Step, Swap }
 import ./renames { BadRename, Move, Proposal, Rename }
-import ./state { database }
-import ./tree { Tree }
+import ./route
+import ./state { database, State }
+import ./tree { Relinked, Tree }
 
 pub fn add_routes(edit router: http.Router<Text>) {
   router.read("GET /plans", list)
@@ -19,6 +21,8 @@ pub fn add_routes(edit router: http.Router<Text>) {
   router.with(http.Options { max_body: 2 << 20, time_limit: 60s }, group => {
     group.write("POST /plans", stage)
     group.read("GET /plans/:id", show)
+    group.read("GET /plans/:id/tree", show_tree)
+    group.read("GET /plans/:id/links", show_links)
     group.write("POST /plans/:id/accept", accept)
   })
 }
@@ -88,6 +92,60 @@ fn show(_: SignedIn<Text>, request: Request, id: Str) -> PlanView {
     if state.plans.get(id).accepted is not none { return PlanView { ..staged, status: :accepted } }
     proposal = details.proposal(state.tree.layout) else return staged
     PlanView { ..preview_view(state.tree, details.renames, proposal), id }
+  })
+}
+
+fn open_proposal(state: State, id: Str) -> Proposal {
+  _ = state.plans.get_open(id)
+  state.plans.details_of(id).proposal(state.tree.layout) else fail plans.stale()
+}
+
+data Placed is Json { id: DocId, path: Text, was: Text? }
+data TreeView is Json { documents: List<Placed> }
+
+// A blocked plan has a tree too, in which documents may share a path.
+fn show_tree(_: SignedIn<Text>, request: Request, id: Str) -> TreeView {
+  database.read(request, state => {
+    moved = renames.path_map(open_proposal(state, id).moves)
+    documents = state.tree.layout.paths.all()
+      .to_list()
+      .map(((document, path)) => match moved.get(path) {
+        some(to) => Placed { id: document, path: to, was: path }
+        none => Placed { id: document, path, was: none }
+      })
+
+    TreeView { documents: documents.sorted_by(placed => layout.sort_key(placed.path)) }
+  })
+}
+
+data Repair is Json { from: Text, to: Text }
+
+// `broken` has the links that reach no document now, and so are left as they are.
+data DocumentLinks is Json { path: Text, repairs: List<Repair> = [], broken: List<Text> = [] }
+data LinksView is Json { documents: List<DocumentLinks> }
+
+fn show_links(_: SignedIn<Text>, request: Request, id: Str) -> LinksView {
+  database.read(request, state => {
+    found = preview.of(state.tree, open_proposal(state, id))
+    if not found.conflicts.is_empty() { fail plans.blocked() }
+    LinksView { documents: link_report(state.tree, found.relinked) }
+  })
+}
+
+fn link_report(tree: Tree, relinked: [Relinked]) -> List<DocumentLinks> {
+  repaired = Map.of(relinked, document => (document.id, document.links))
+  paths = tree.layout.all_paths()
+  tree.layout.paths.all_by(it => it.key).to_list().filter_map(((id, path)) => {
+    var entry = DocumentLinks { path }
+    for i, link in tree.links_of(id) {
+      if repaired.get(id) is some(links) and links[i] != link {
+        entry.repairs.push(Repair { from: link.written, to: links[i].written })
+      } else if route.reach(link, path, paths) is none {
+        entry.broken.push(link.written)
+      }
+    }
+
+    if entry.repairs.is_empty() and entry.broken.is_empty() { none } else { entry }
   })
 }
 

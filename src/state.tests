@@ -22,7 +22,7 @@ fn broken_rule(role: Int, change: fn(edit State, Str)) -> Text? {
   var after = copy before
   change(edit after, id)
   saved_state.run_rules(before, after, edit tx)
-  (tx.broken_rule?.text()).map(line => copy Str(line))
+  tx.broken_rule.map(broken => "{broken.text()}")
 }
 
 fn State.accept(edit self, id: Str) {
