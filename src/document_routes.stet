@@ -3,11 +3,13 @@ import error
 import json { Json }
 import server/http { Created, Reply, Request, Response, SignedIn }
 import server/verbs { Verbs }
-import ./content
+import ./content { Content }
 import ./doc_path { DocPath }
 import ./layout { DocId }
+import ./quota
 import ./route
 import ./state { database }
+import ./tree
 
 pub fn add_routes(edit router: http.Router<Text>) {
   router.read("GET /documents", list)
@@ -25,9 +27,15 @@ data Upload is Json { documents: List<NewDocument> }
 data Listed is Json { id: DocId, path: Text }
 data Listing is Json { documents: List<Listed> }
 
+// A text that's plainly too large is refused before it's parsed.
+fn read_body(path: Str, text: Str) -> Content {
+  if text.size > quota.max_document_bytes { fail tree.too_large() }
+  content.read(path, text)
+}
+
 // Adds all of the documents, or none of them.
 fn add(caller: SignedIn<Text>, request: Request, upload: Upload) -> Response {
-  bodies = request.compute(() => upload.documents.map(new => content.read(new.path, new.text)))
+  bodies = request.compute(() => upload.documents.map(new => read_body(new.path, new.text)))
   database.write(request, caller, (state, _) => {
     var documents = List<Listed>()
     for i, new in upload.documents {
@@ -80,7 +88,7 @@ data NewText is Json { version: Text, text: Text }
 data Saved is Json { version: Text }
 
 fn replace_text(caller: SignedIn<Text>, request: Request, at: At, new: NewText) -> Response {
-  body = request.compute(() => content.read(at.path, new.text))
+  body = request.compute(() => read_body(at.path, new.text))
   database.write(request, caller, (state, _) => {
     id = state.tree.replace_text(at.path, new.version, body)
     http.json_of(200, Saved { version: state.tree.version(id) })

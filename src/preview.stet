@@ -1,6 +1,7 @@
 // Works out all that a set of moves would do to the tree, without changing it.
 import ./conflict { Conflict }
 import ./content { Content }
+import ./quota
 import ./rehearsal { Schedule }
 import ./renames { Proposal }
 import ./repair { Relocation }
@@ -27,14 +28,23 @@ pub fn of(tree: Tree, proposal: Proposal) -> Preview {
 
 // A document that stays where it is may link to one that moves, so every one is looked at.
 fn relink(tree: Tree, relocation: Relocation) -> (List<Relinked>, List<Conflict>) {
-  var relinked = List<Relinked>(), conflicts = List<Conflict>()
+  var relinked = List<Relinked>(), conflicts = List<Conflict>(), link_bytes = 0
   for (id, path) in tree.layout.paths.all().to_list() {
     to = relocation.new_path(path)
     old_links = tree.links_of(id)
     links = old_links.map(written => relocation.repair(written, path))
+    link_bytes += quota.link_bytes(links)
+    if link_bytes > quota.tree_limit.link_bytes {
+      conflicts.push(Conflict { reason: :too_large, path, to })
+      break
+    }
+
     if links == old_links and content.is_html(to) == content.is_html(path) { continue }
 
-    if not reads_back(Content { prose: tree.prose_of(id), links }, to) {
+    body = Content { prose: tree.prose_of(id), links }
+    if not quota.usage_of(body).fits_in_document() {
+      conflicts.push(Conflict { reason: :too_large, path, to })
+    } else if not reads_back(body, to) {
       conflicts.push(Conflict { reason: :links_would_change, path, to })
     } else if links != old_links {
       var repaired = 0

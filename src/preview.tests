@@ -31,3 +31,17 @@ test "a repair that would change how the text around it is read is refused" {
   found = preview_of([("a.md", `x <i title="[b](b"c)">`), (`b"c`, "")], `b"c`, "b")
   expect found.conflicts == [Conflict { reason: :links_would_change, path: "a.md", to: "a.md" }]
 }
+
+test "a move can't take a document over its limit" {
+  text = "[b](b)".pad_end((1 << 20) - 1)
+  expect preview_of([("a", text), ("b", "")], "b", "bb").conflicts == []
+  expect preview_of([("a", text), ("b", "")], "b", "bbb").conflicts
+    == [Conflict { reason: :too_large, path: "a", to: "a" }]
+}
+
+test "nor can it take the tree's links over theirs" {
+  set_time_limit(120s)
+  (paths, text) = (List.filled_by(28, i => "{i}"), "[](0)".repeat(600))
+  found = preview_of(paths.map(path => (path[..], text[..])), "0", "!".repeat(512))
+  expect found.conflicts == [Conflict { reason: :too_large, path: "27", to: "27" }]
+}

@@ -7,12 +7,14 @@ import ./content { Content }
 import ./doc_path { DocPath }
 import ./layout { DocId, Layout }
 import ./link { Link }
+import ./quota { Usage }
 import ./renames { Move }
 
 pub type Tree {
   pub readonly layout: Layout = Layout {},
   pub readonly prose: store.Table<DocId, List<Text>> = store.Table(),
   pub readonly links: store.Table<DocId, List<Link>> = store.Table(),
+  pub readonly usage: Usage = Usage {},
   last_id: DocId = 0,
 }
 
@@ -35,9 +37,20 @@ pub fn Tree.add(edit self, path: DocPath, take body: Content) -> DocId {
 }
 
 fn Tree.put_content(edit self, id: DocId, take body: Content) {
+  added = quota.usage_of(body)
+  if not added.fits_in_document() { fail too_large() }
+  @usage = @usage.plus(added)
+  if not @usage.fits_in_tree() {
+    fail error.conflict("The tree is at its limit.", code: "tree_full")
+  }
+
   Content { prose, links } = take body
   @prose.put(id, prose)
   @links.put(id, links)
+}
+
+pub fn too_large() -> error.Error {
+  error.new(413, "A document may have 1 MiB of text and 20,000 links.", code: "too_large")
 }
 
 pub fn Tree.links_of(self, id: DocId) -> List<Link> {
@@ -62,12 +75,14 @@ pub fn Tree.version(self, id: DocId) -> Text {
 
 pub fn Tree.replace_text(edit self, path: Str, version: Str, take body: Content) -> DocId {
   id = @find_version(path, version)
+  @usage = @usage.minus(quota.usage_of(@content(id)))
   @put_content(id, body)
   id
 }
 
 pub fn Tree.remove(edit self, path: Str, version: Str) {
   id = @find_version(path, version)
+  @usage = @usage.minus(quota.usage_of(@content(id)))
   @layout.paths.remove(id)
   @prose.remove(id)
   @links.remove(id)
@@ -101,7 +116,10 @@ pub fn Tree.reorganize(edit self, moves: [Move], relinked: [Relinked]) {
     @layout.paths.put(move.id, move.to)
   }
 
-  for document in relinked { @links.put(document.id, document.links) }
+  for document in relinked {
+    @usage.link_bytes += quota.link_bytes(document.links) - quota.link_bytes(@links_of(document.id))
+    @links.put(document.id, document.links)
+  }
 }
 
 // No document is lost or added, none has its prose touched, and each has followed the moves.

@@ -1,0 +1,37 @@
+import ./samples { tree_of }
+
+fn Tree.write(edit self, path: Str, text: Str) { _ = @add(path, content.read(path, text)) }
+
+test "usage follows every kind of change" {
+  var sample = tree_of([("a", "[x](b)"), ("b", "text")])
+  expect sample.usage == Usage { documents: 2, prose_bytes: 9, links: 1, link_bytes: 1 }
+  sample.reorganize(
+    [],
+    [Relinked { id: 1, links: [Link { written: "./b", syntax: :markdown }], repaired: 1 }],
+  )
+  _ = sample.replace_text("b", sample.version(2), content.read("b", "[](aa)"))
+  expect sample.usage == Usage { documents: 2, prose_bytes: 9, links: 2, link_bytes: 5 }
+  sample.remove("a", sample.version(1))
+  expect sample.usage == Usage { documents: 1, prose_bytes: 4, links: 1, link_bytes: 2 }
+}
+
+test "a document may have 1 MiB of text and 20,000 links" {
+  (piece, most) = each(("x", 1 << 20), ("[](a)", 20_000))
+  var sample = Tree()
+  sample.write("a", piece.repeat(most))
+  expect sample.write("b", piece.repeat(most + 1)) fails error.Error { status: 413, .. }
+}
+
+test "the tree takes a document that just fits, and then no more" {
+  limit = quota.tree_limit
+  usage = each(
+    Usage { documents: limit.documents - 1 },
+    Usage { prose_bytes: limit.prose_bytes - 4 },
+    Usage { links: limit.links - 1 },
+    Usage { link_bytes: limit.link_bytes - 1 },
+  )
+
+  var sample = Tree { usage }
+  sample.write("a", "[](a)")
+  expect sample.write("b", "[](a)") fails error.Error { status: 409, .. }
+}
