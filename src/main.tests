@@ -1,6 +1,8 @@
 // These tests run the real server on a simulated network, disk and clock.
 import json
 import tasks
+import server/access_test { Customer }
+import server/request_search
 import server/scenarios { Reply, TestClient, anonymous, as_user, kill, start }
 
 with scenarios
@@ -321,4 +323,91 @@ test "a preview shows the resulting tree, and each link that's repaired or alrea
     expect admin.get("{address}/tree").text_at("error") == "accepted"
     expect admin.get("{blocked}/tree").text_at("error") == "stale"
   })
+}
+
+const before_swap: List<Text> = ["a: first [x](b)", "b: second [x](a)"]
+const after_swap: List<Text> = ["a: second [x](b)", "b: first [x](a)"]
+
+fn stage_swap(client: TestClient) -> Reply { stage(client, [("a", "b"), ("b", "a")]) }
+
+fn upload_pair(client: TestClient) {
+  expect upload(client, [("a", "first [x](b)"), ("b", "second [x](a)")]).status() == 201
+}
+
+test "of two plans for one swap, each accepted twice at once, just one swap happens" {
+  with_server(() => {
+    admin = log_in("admin")
+    upload_pair(admin)
+    plans = [stage_swap(admin), stage_swap(admin)]
+    statuses =
+      simulate(only: [], () => tasks.map_index(4, i => accept(admin, plans[i % 2]).status()))
+    expect statuses.sorted() == [200, 409, 409, 409]
+    expect everything(admin) == after_swap
+  })
+}
+
+test "when an upload races a move for one name, the loser is refused" {
+  with_server(() => {
+    admin = log_in("admin")
+    expect upload(admin, [("a", "old")]).status() == 201
+    plan = stage(admin, [("a", "b")])
+    statuses = simulate(only: [], () => tasks.map_index(2, i => {
+      if i == 0 { accept(admin, plan).status() } else { upload(admin, [("b", "new")]).status() }
+    }))
+
+    outcome = (statuses, everything(admin))
+    expect outcome == ([200, 409], ["b: old"]) or outcome == ([409, 201], ["a: old", "b: new"])
+  })
+}
+
+test "whatever fails, a swap is made whole or not at all, and a retry doesn't swap it back" {
+  with_server(() => {
+    admin = log_in("admin")
+    upload_pair(admin)
+    plan = stage_swap(admin)
+    retrying = admin.with_header("idempotency-key", "swap")
+    reply = simulate(() => accept(retrying, plan))
+
+    is_accepted = admin.get("/plans/{plan.text_at("id")}").text_at("status") == "accepted"
+    if reply.end is :status(200) { expect is_accepted }
+    expect everything(admin) == if is_accepted { after_swap } else { before_swap }
+
+    expect accept(retrying, plan).json_at("map") == `{"a":"b","b":"a"}`
+    expect everything(admin) == after_swap
+  })
+}
+
+// Everyone shares the one tree, so a "customer" is just some members and a folder that they use.
+// This sends each route a request that works, for the next two tests to vary.
+fn set_up_customer(name: Str) -> Customer {
+  admin = log_in("admin")
+  expect add_member(admin, "{name}-m", "maintainer").status() == 201
+  maintainer = log_in("{name}-m")
+  expect add_member(maintainer, "{name}-w", "writer").status() == 201
+  writer = log_in("{name}-w")
+
+  (a, b, c) = ("{name}/a", "{name}/b", "{name}/c")
+  expect upload(writer, [(a, "{name} [x](b)"), (b, name), (c, name)]).status() == 201
+  version = writer.get("/document?path={c}").text_at("version")
+  edited = save(writer, c, version, "by {name}").text_at("version")
+  expect writer.delete("/document?path={c}&version={edited}").status() == 204
+  expect accept(maintainer, stage(writer, [(a, b), (b, a)])).status() == 200
+  expect writer.get("/document/links?path={b}").status() == 200
+  plan = stage(writer, [("{name}/", "{name}2/")]).text_at("id")
+  expect writer.get("/plans/{plan}/tree").status() == 200
+  expect writer.get("/plans/{plan}/links").status() == 200
+
+  Customer {
+    people: [maintainer, writer],
+    refused: [(writer, "POST /plans/:id/accept"), (writer, "POST DELETE /members/*")],
+  }
+}
+
+test "a guest is shown nothing, and a writer can't do a maintainer's work" {
+  set_time_limit(5m)
+  access_test.run(with_server, set_up_customer, [:shared("/*")])
+}
+
+test "no sequence of requests breaks a rule or causes a panic" (seed: request_search.Seed) {
+  request_search.run(with_server, seed, set_up_customer)
 }
