@@ -16,7 +16,7 @@ pub fn add_routes(edit router: http.Router<Text>) {
   router.read("GET /document", show)
   router.read("GET /document/links", show_links)
   router.write("DELETE /document", remove)
-  router.with(http.Options { max_body: 8 << 20, time_limit: 60s }, group => {
+  router.with(http.Options { max_body: 8 << 20, time_limit: 60s, cpu: 10s }, group => {
     group.write("POST /documents", add)
     group.write("PUT /document", replace_text)
   })

@@ -17,13 +17,16 @@ pub fn add_routes(edit router: http.Router<Text>) {
   router.read("GET /plans", list)
   router.write("DELETE /plans/:id", withdraw)
 
-  // These go through the whole tree.
-  router.with(http.Options { max_body: 2 << 20, time_limit: 60s }, group => {
+  // These go through the whole tree, which takes about half of this memory if it has the longest
+  // paths.
+  router.with(http.Options { max_body: 2 << 20, time_limit: 120s, memory: 1 << 30 }, group => {
     group.write("POST /plans", stage)
     group.read("GET /plans/:id", show)
     group.read("GET /plans/:id/tree", show_tree)
     group.read("GET /plans/:id/links", show_links)
-    group.write("POST /plans/:id/accept", accept)
+
+    // Other writes wait for this one, which is the price of moving everything at once.
+    group.with(http.Options { cpu: 60s }, long => long.write("POST /plans/:id/accept", accept))
   })
 }
 

@@ -1,0 +1,76 @@
+#!/usr/bin/env python3
+"""Sends the built server the costliest input that each limit allows. It takes a few minutes. Run it
+in an empty folder, with the program's path in PROGRAM and a free port in PORT."""
+import os
+import sys
+
+sys.path.insert(0, os.path.join(os.path.dirname(os.path.abspath(__file__)), "..", "test"))
+from full_tree import DOCUMENTS, Server, reorganize
+
+MIB = 1 << 20
+
+
+def most_text():
+    reorganize(prose_bytes=256 * MIB)
+
+
+def hostile_markup():
+    pieces = ["[", "![", "[](", "[](<", "[a](b '", "[a](b (", "[a][", "]", "<!--", "<a ", "<a b='",
+              "<a b=c ", "<x:", "&", "\\", "> ", "- ", "- \n", "\n", "|", "a\n|-|\n", "[a]: b 'c\n",
+              "[^", "[a]", "<div>\n\n", "<script>"]
+    texts = [("[d]: e\n\nx " + piece * MIB)[:MIB] for piece in pieces]
+    texts += [(piece * MIB)[:MIB] for piece in pieces]
+    texts.append("".join("`" * n + " " for n in range(1, 1400)))
+    texts.append("- " * (MIB // 4) + "a" + "\n" * (MIB // 4))
+    texts.append("[d]: e\n\n" + "[" * (MIB // 3) + "]" * (MIB // 3))
+    texts.append("[](" + "&a" * (MIB // 3) + ")")
+    texts.append("<a " + " ".join(f"a{n}" for n in range(140_000)) + ">")
+    texts.append("<img srcset='" + "a," * (MIB // 3) + "'>")
+    with Server() as server:
+        for ending in ["md", "html"]:
+            for number, text in enumerate(texts):
+                document = {"path": f"{number}.{ending}", "text": text}
+                server.timed("POST", "/documents", {"documents": [document]}, 201)
+                assert server.text(document["path"]) == text
+
+
+def densest_uploads():
+    with Server() as server:
+        dense = [{"path": f"{n}", "text": "[](0)" * 20_000} for n in range(80)]
+        assert server.timed("POST", "/documents", {"documents": dense}, 409)["error"] == "tree_full"
+        server.timed("POST", "/documents", {"documents": dense[:25]}, 201)
+        plan = server.timed("POST", "/plans", {"renames": [{"from": "0", "to": "x" * 45}]}, 201)
+        server.timed("GET", f"/plans/{plan['id']}/links")
+        assert server.timed("POST", f"/plans/{plan['id']}/accept")["map"] == {"0": "x" * 45}
+
+
+def most_uploaded_at_once():
+    folder = ("é" * 5 + "/") * 31
+    with Server() as server:
+        documents = [{"path": f"{folder}{'é' * 20}{n}", "text": ""} for n in range(DOCUMENTS)]
+        server.timed("POST", "/documents", {"documents": documents}, 201)
+
+
+def longest_paths():
+    # Only the folder's case changes, so every document needs a temporary name.
+    folder = ("é" * 7 + "/") * 31
+    name = lambda n: f"{'é' * 21}{n:05}"
+    with Server() as server:
+        documents = {folder + name(n): f"[]({name(0)})" * 25 for n in range(DOCUMENTS)}
+        server.upload(documents, batch=4000)
+        renames = [{"from": f"{{a:path}}/{{b:path}}x{n}{{c}}/", "to": "x/"} for n in range(3)]
+        renames += [{"from": f"{folder}x{n}", "to": "x"} for n in range(996)]
+        renames.append({"from": "{top}/{rest:path}é{n:digits}", "to": "{top:upper}/{rest}è{n}"})
+        plan = server.timed("POST", "/plans", {"renames": renames}, 201)
+        assert len(plan["swaps"]) == DOCUMENTS and plan["links_to_repair"] == 25 * DOCUMENTS
+        for view in ["", "/tree", "/links"]:
+            server.timed("GET", f"/plans/{plan['id']}{view}")
+        assert len(server.timed("POST", f"/plans/{plan['id']}/accept")["map"]) == DOCUMENTS
+        assert len(server.timed("GET", "/documents")["documents"]) == DOCUMENTS
+
+
+for case in [hostile_markup, densest_uploads, most_uploaded_at_once, longest_paths, most_text]:
+    if len(sys.argv) == 1 or case.__name__ in sys.argv:
+        print(case.__name__)
+        os.environ["DATA"] = case.__name__
+        case()
