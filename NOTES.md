@@ -2,9 +2,14 @@
 
 ## Open questions
 - **Which markup do the documents use?** The spec only says "text files". A file named .html, .htm
-  or .xhtml is read as HTML, and any other as Markdown. Links in reStructuredText, AsciiDoc or wiki
-  brackets aren't seen, so they aren't repaired.
+  or .xhtml is read as HTML, and any other as Markdown. Links in reStructuredText, AsciiDoc, CSS or
+  wiki brackets aren't seen, so they aren't repaired.
+- **What does it take for a link to have "worked"?** Here it has to name a stored document in its
+  exact case, or a folder that has an index page. Some sites also serve a link that leaves out the
+  extension, a bare folder, or a picture that's kept elsewhere. Those are listed as broken in a
+  plan's links and left as written, so they may stop working on such a site.
 - **Is there one team, or several?** One server keeps one tree, which all its members share.
+- **May a maintainer accept their own plan?** They may.
 
 ## What must always hold
 1. Every link that worked before a move reaches the same document afterward.
@@ -13,3 +18,23 @@
 4. Text outside the links stays exactly the same.
 5. Nothing moves until a maintainer accepts, and then just what was previewed moves, all of it, once.
 6. A folder is never moved inside itself.
+
+## Other rules
+- Names also collide if they differ only in how an accent is encoded. Case is Unicode's, so ß is ss.
+- A path has no empty, `.` or `..` name, no backslash and no control character.
+- A folder exists only while a document is in it. One that moves onto another merges with it, unless
+  two documents collide.
+- A rename's `to` is a place in the resulting tree. So `a/` to `b/a/` with `b/` to `a/b/` is allowed.
+- Only a folder's rename can be inside itself. To push a folder's files down a level, rename the
+  files, as in `a/{rest:path}` to `a/b/{rest}`.
+- A collision is never resolved by making up a name. The writer changes the renames, as by a counter.
+- If a folder's rename matches several folders above a document, the outermost one moves.
+- A link that starts with a slash starts at the top of the tree. HTML's `<base>` is ignored.
+- A folder's index page is the first that it has of index.md, README.md and index.html.
+- A repaired link keeps its query, its fragment and any leading `/` or `./`. A link to a folder stays
+  one while its document is that folder's index page. Odd characters are percent-encoded.
+- Markdown is CommonMark, with GitHub's tables and footnotes and MkDocs' admonitions and tabs.
+- Editing a document doesn't make a plan stale. Links are repaired as they are when it's accepted.
+- Deleting a document is allowed even if others link to it.
+- Nobody signs up. A maintainer adds members in roles up to their own, and removes those below it.
+  A removed member's documents and plans stay.
