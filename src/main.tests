@@ -381,6 +381,7 @@ test "whatever fails, a swap is made whole or not at all, and a retry doesn't sw
 // This sends each route a request that works, for the next two tests to vary.
 fn set_up_customer(name: Str) -> Customer {
   admin = log_in("admin")
+  expect add_member(admin, "{name}-a", "admin").status() == 201
   expect add_member(admin, "{name}-m", "maintainer").status() == 201
   maintainer = log_in("{name}-m")
   expect add_member(maintainer, "{name}-w", "writer").status() == 201
