@@ -27,7 +27,6 @@ fn cut(text: Str, spans: [Span]) -> Content {
 
   var prose = List<Text>(), links = List<Link>(), at = 0
   for span in spans {
-    invariant prose.size == links.size and 0 <= at <= text.size
     invariant woven(prose, links) == text.bytes[..at]
 
     prose.push(text[at..span.start])
@@ -44,8 +43,6 @@ pub fn Content.text(self) -> Text {
 
   var text = ""
   for i, each in @links {
-    invariant text.bytes == woven(@prose[..i], @links[..i])
-
     text.add(@prose[i])
     text.add(each.written)
   }

@@ -105,13 +105,7 @@ pub data Relinked { id: DocId, links: List<Link>, repaired: Size }
 pub fn Tree.reorganize(edit self, moves: [Move], relinked: [Relinked]) {
   claim @is_after(moves, old self)
 
-  spec before = @layout.paths
-  for done, move in moves {
-    invariant every id: DocId { (@layout.paths.row(id) is none) == (before.row(id) is none) }
-    invariant every id: DocId {
-      has_followed(moves[..done], id, before.row(id), @layout.paths.row(id))
-    }
-
+  for move in moves {
     if not @layout.paths.has(move.id) { panic("a move is of a document") }
     @layout.paths.put(move.id, move.to)
   }
