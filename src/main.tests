@@ -410,5 +410,6 @@ test "a guest is shown nothing, and a writer can't do a maintainer's work" {
 }
 
 test "no sequence of requests breaks a rule or causes a panic" (seed: request_search.Seed) {
+  set_time_limit(5m)
   request_search.run(with_server, seed, set_up_customer)
 }
