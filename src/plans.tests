@@ -1,6 +1,8 @@
 // Reorganizes generated trees, and judges the result by a model that reads only paths and texts.
 import ./content
 import ./samples { SamplePath, cannot_coexist }
+import ./site { Place }
+import ./state { State }
 
 // Each document links to every one, in these forms by turns. The ~ stands for the address.
 const forms: List<Text> = [
@@ -21,21 +23,6 @@ fn text_with(number: Int, addresses: [Text]) -> Text {
   }
 
   text
-}
-
-// Returns the addresses in a text, if all the rest is just what `text_with` wrote.
-fn addresses_in(text: Str, number: Int, count: Int) -> List<Text> {
-  pieces = text_with(number, List.filled(count, "~")).split_text("~").map(piece => "{piece}")
-  var rest = text.strip_prefix(pieces[0]) else panic("the text has changed")
-  var addresses = List<Text>()
-  for piece in pieces[1..] {
-    (address, after) = rest.cut_text(piece)
-    addresses.push(address)
-    rest = after else panic("the text has changed")
-  }
-
-  expect rest == ""
-  addresses
 }
 
 fn resolve(from: Str, address: Str) -> Text {
@@ -90,7 +77,105 @@ test "an accepted plan keeps every document, every link and all other text" (
   for number, path in targets {
     expect (moved.get(sources[number]) else sources[number]) == path
     text = tree.text(tree.layout.find(path) else panic("the document has moved"))
-    expect addresses_in(text, number, targets.size).map(address => resolve(path, address))
-      == targets
+    blank = text_with(number, List.filled(targets.size, "~"))
+    expect site.addresses_in(text, blank).map(address => resolve(path, address)) == targets
+  }
+}
+
+// A document of the model site. It links to every place, in the spellings that `turn` chooses.
+data Page { from: Place, to: Place?, turn: u8 }
+type Pages = List<Page> where it.size <= 10
+
+fn Page.end(self) -> Place { @to else @from }
+
+fn Page.addresses(self) -> List<Text> { site.addresses_from(@from, @turn) }
+
+fn Page.blank(self, number: Int) -> Text { site.blank_text(@from, number, @addresses().size) }
+
+// Uploads the pages, and stages their moves.
+fn staged_site(pages: [Page]) -> (State, Text) {
+  var state = State {}, tx = saved_state.fake_tx("wendy", Moment.epoch(), 0)
+  for number, page in pages {
+    text = site.filled_in(page.blank(number), page.addresses())
+    _ = state.tree.add(page.from.path(), content.read(page.from.path(), text))
+  }
+
+  asked = pages.map(page => Rename { from: page.from.path(), to: page.end().path() })
+  moves = renames.propose(asked, state.tree.layout).moves
+  id = state.plans.stage(edit tx, Details { renames: asked, moves })
+  (state, id)
+}
+
+fn expect_blocked(pages: [Page]) {
+  var (state, id) = staged_site(pages)
+  tx = saved_state.fake_tx("max", Moment.epoch(), 1)
+  code = {
+    _ = state.plans.accept(edit state.tree, tx, id)
+    "none"
+  } catch refusal {
+    "{refusal.client_code()}"
+  }
+
+  expect code == "blocked"
+}
+
+fn expect_reorganized(pages: [Page]) {
+  (before, id) = staged_site(pages)
+  var after = copy before, tx = saved_state.fake_tx("max", Moment.epoch(), 1)
+  _ = after.plans.accept(edit after.tree, tx, id)
+  saved_state.run_rules(before, after, edit tx)
+  expect tx.broken_rule is none and after.tree.layout.paths.size() == pages.size
+
+  (sources, targets) = (pages.map(page => page.from.path()), pages.map(page => page.end().path()))
+  for number, page in pages {
+    text = after.tree.text(after.tree.layout.find(targets[number]) else panic("it has moved"))
+    new_addresses = site.addresses_in(text, page.blank(number))
+    for i, address in page.addresses() {
+      wanted = site.reached(sources[number], address, sources)
+      if wanted is none or site.reached(targets[number], address, targets) == wanted {
+        expect new_addresses[i] == address
+      } else {
+        expect site.reached(targets[number], new_addresses[i], targets) == wanted
+        expect new_addresses[i].starts_with("/") == address.starts_with("/")
+      }
+    }
+  }
+}
+
+test "a site with pages, links to folders and broken links is reorganized, or else refused" (
+  pages: Pages,
+) {
+  set_time_limit(120s)
+  var kept = List<Page>()
+  for page in pages {
+    if kept.any(other => cannot_coexist(other.from.path(), page.from.path())) { continue }
+    collides = kept.any(other => cannot_coexist(other.end().path(), page.end().path()))
+    if collides or page.from.is_page() != page.end().is_page() {
+      expect_blocked(kept + [page])
+    } else {
+      kept.push(page)
+    }
+  }
+
+  expect_reorganized(kept)
+}
+
+test "wherever one document goes, the links to its old and new folders are kept" {
+  set_time_limit(120s)
+  readme = Page { from: Place { folder: :a, file: :readme }, to: none, turn: 0 }
+  home = Page { from: Place { folder: :inner, file: :index_page }, to: none, turn: 1 }
+  moved = Page {
+    from: Place { folder: each(site.Folder.top, :a, :inner, :odd), file: :index },
+    to: Place {
+      folder: each(site.Folder.top, :a, :inner, :odd),
+      file: each(site.File.index, :like_folder),
+    },
+    turn: 2,
+  }
+
+  if moved.end().path() == "a/b" {
+    expect_blocked([readme, home, moved])
+  } else {
+    expect_reorganized([readme, home, moved])
   }
 }

@@ -1,0 +1,143 @@
+// A model of a small site, written from NOTES.md. It reads only paths and texts, and calls none of
+// the code that finds, follows or repairs links.
+
+// There are so few places that index pages often come and go, and names often collide.
+pub table Folder | spelling: Str {
+  top            | ""
+  a              | "a/"
+  inner          | "a/b/"
+  capital        | "A/"
+  odd            | "é: (#?%41&amp;'\">)/"
+}
+
+pub table File | spelling: Str {
+  index        | "index.md"
+  readme       | "README.md"
+  index_page   | "index.html"
+  page         | "page.HTM"
+  small_readme | "readme.md"
+  like_folder  | "b"
+}
+
+pub data Place { folder: Folder, file: File }
+
+pub fn Place.path(self) -> Text { "{@folder.spelling}{@file.spelling}" }
+
+pub fn Place.is_page(self) -> Bool { @file is :index_page | :page }
+
+// Returns an address for every file and folder that there could be, so most of them are broken.
+// `turn` chooses how each is spelled.
+pub fn addresses_from(place: Place, turn: Int) -> List<Text> {
+  var addresses: List<Text> = [".", "./", "..", "../", "/", "gone", "%ff", "../../../index.md"]
+  for folder in Folder.all {
+    if folder != :top {
+      addresses.push(spell(place.folder, folder.spelling.trim_suffix("/"), turn))
+    }
+
+    for name in File.all.map(file => "{file.spelling}") + ["", "b/", "page", "index.md/"] {
+      addresses.push(spell(place.folder, "{folder.spelling}{name}", turn + addresses.size))
+    }
+  }
+
+  addresses
+}
+
+fn spell(from: Folder, path: Str, turn: Int) -> Text {
+  to_top = "../".repeat(from.spelling.count("/"))
+  shortest = if path.strip_prefix(from.spelling) is some(rest) { "{rest}" } else { to_top + path }
+  address = match turn % 5 {
+    0 => "/{path}"
+    1 => "./{shortest}"
+    2 => "x/../{to_top}{path}"
+    3 => to_top + path
+    else => shortest
+  }
+
+  if address == "" {
+    "."
+  } else {
+    address.split('/').map(name => name.percent_encode()).join("/")
+  }
+}
+
+// Returns the position in `paths` of the document that the address reaches.
+pub fn reached(from: Str, address: Str, paths: [Text]) -> Size? {
+  decoded = try address.percent_decode()
+  var folder = if decoded.starts_with("/") { "" } else { above(from) }
+  var last = ""
+  for name in decoded.split('/') {
+    last = name
+    if name == ".." {
+      if folder == "" { return none }
+      folder = above(folder.trim_suffix("/"))
+    } else if name != "." and name != "" {
+      folder.add("{name}/")
+    }
+  }
+
+  if last is not "" | "." | ".." and paths.find(folder.trim_suffix("/")) is some(at) { return at }
+  paths.find("{folder}index.md")
+    else paths.find("{folder}README.md")
+    else paths.find("{folder}index.html")
+}
+
+fn above(path: Str) -> Text {
+  if path.cut_last('/') is (folder, some(_)) { "{folder}/" } else { "" }
+}
+
+// The ~ stands for the address.
+const page_forms: List<Text> = [
+  `<a href="~#top">x</a>`,
+  `<IMG alt=">" SRC='~?a&amp;b'>`,
+  "\t\t<a\r\nhref=~ class=x>`",
+  `<img srcset="//host/a 1x, ~ 2x">`,
+  `<video poster=" ~ "></video>`,
+]
+
+const markdown_forms: List<Text> = [
+  "[x](~ 'title')",
+  "> - ![é](<~#top>)\r",
+  "[label]: ~?query",
+  `<div><a href="~">x</a></div>`,
+  "| a |\n|-|\n| [x](~) |",
+]
+
+// Each of these would be a link in the other kind of document.
+const page_decoys = `[x](index.md) <!-- <a href=b> --><script>"<a href='/'>"</script>`
+const markdown_decoys = "`<a href=index.md>`\n\n    <a href=/>"
+
+// A document's text, with a ~ for each of its addresses.
+pub fn blank_text(place: Place, number: Int, count: Int) -> Text {
+  var text = "Document {number}\n\n{if place.is_page() { page_decoys } else { markdown_decoys }}"
+  for i in 0..count {
+    at = (number + i) % 5
+    text.add("\n\n{if place.is_page() { page_forms[at] } else { markdown_forms[at] }}\n\nbetween")
+  }
+
+  text
+}
+
+pub fn filled_in(blank: Str, addresses: [Text]) -> Text {
+  var text = ""
+  for i, piece in blank.split('~').list() {
+    if i > 0 { text.add(addresses[i - 1]) }
+    text.add(piece)
+  }
+
+  text
+}
+
+// Returns the addresses in a text, if all the rest of it is just as in `blank`.
+pub fn addresses_in(text: Str, blank: Str) -> List<Text> {
+  pieces = blank.split('~').list()
+  var rest = text.strip_prefix(pieces[0]) else panic("the text has changed")
+  var addresses = List<Text>()
+  for piece in pieces[1..] {
+    (address, after) = rest.cut_text(piece)
+    addresses.push(address)
+    rest = after else panic("the text has changed")
+  }
+
+  expect rest == ""
+  addresses
+}
