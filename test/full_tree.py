@@ -42,7 +42,7 @@ class Server:
         response = self.connection.getresponse()
         reply = response.read()
         assert response.status == status, (method, path, response.status, reply[:300])
-        return json.loads(reply)
+        return json.loads(reply) if reply else None
 
     def timed(self, method, path, body=None, status=200):
         start = time.monotonic()
