@@ -1,4 +1,6 @@
 // Which document a link reaches, and how to write a link that reaches a given one.
+part proofs/route
+
 import unicode
 import ./doc_path
 import ./link { Link }
@@ -8,8 +10,19 @@ import ./link { Link }
 pub data Route { is_rooted: Bool, ups: Size, names: List<Str>, ends_in_slash: Bool }
 
 pub fn parse(address: Str) -> Route {
+  spec steps = address.bytes.parts('/')
+  claim result.ups == ups_in(steps) and result.names == names_in(steps)
+  claim result.is_rooted == address.starts_with("/")
+  claim result.ends_in_slash == not is_name(steps[steps.size - 1])
+
   var ups = 0, names = List<Str>(), ends_in_slash = false
   for name in address.split('/') {
+    spec done = steps.size - _rest.remaining().size
+
+    invariant 0 <= done <= steps.size and _rest.remaining() == steps[done..]
+    invariant ups == ups_in(steps[..done]) and names == names_in(steps[..done])
+    invariant if done > 0 { ends_in_slash == not is_name(steps[done - 1]) }
+
     ends_in_slash = name is "" | "." | ".."
     if name == ".." and names.pop() is none { ups += 1 }
     if not ends_in_slash { names.push(name) }
@@ -63,16 +76,60 @@ const index_pages: List<Text> = ["index.md", "README.md", "index.html"]
 
 // Returns the one of `paths` that the link reaches from the document at `from`.
 pub fn reach(written: Link, from: Str, paths: Set<Text>) -> Text? {
-  claim if result is some(path) { paths.has(path) }
+  claim match result {
+    some(path) => paths.has(path) and every other in paths { prefers(written, from, path, other) }
+    none => every other in paths { rank(written, from, other) is none }
+  }
 
   address = try written.decoded()
   route = parse(address)
-  place = (try route.follow(doc_path.folders_of(from))).join("/")
+  proof walk_is_short(start_of(address, from), address.bytes.parts('/'))
+  names = try route.follow(doc_path.folders_of(from))
+  prove walk(start_of(address, from), address.bytes.parts('/')) is some(end) and end == names
+  place = names.join("/")
   if not route.ends_in_slash and paths.has(place) { return place }
   for page in index_pages {
-    path = if place == "" { page } else { "{place}/{page}" }
+    path = if names.is_empty() { page } else { "{place}/{page}" }
     if paths.has(path) { return path }
   }
 
   none
 }
+
+// The rest of this file says what a link reaches, as NOTES.md does, without the code above. Only
+// undoing the link's escapes is shared.
+
+// Whether the link can mean `path`, and would sooner mean that than `other`.
+pub spec fn prefers(written: Link, from: Str, path: Str, other: Str) -> Bool {
+  rank(written, from, path) is some(place)
+    and (path == other or rank(written, from, other) is not some(rival) or place < rival)
+}
+
+// A link means the file that it names, or else an index page of the folder that it names. This is
+// where `path` comes among those.
+pub spec fn rank(written: Link, from: Str, path: Str) -> Int? {
+  address = try written.decoded()
+  steps = address.bytes.parts('/')
+  place = try walk(start_of(address, from), steps)
+  if is_name(steps[steps.size - 1]) and path == place.join("/") { return 0 }
+  if path == (place + ["index.md".bytes]).join("/") { return 1 }
+  if path == (place + ["README.md".bytes]).join("/") { return 2 }
+  if path == (place + ["index.html".bytes]).join("/") { return 3 }
+  none
+}
+
+spec fn start_of(address: Str, from: Str) -> List<List<u8>> {
+  names = from.bytes.parts('/')
+  if address.starts_with("/") { [] } else { names[..names.size - 1] }
+}
+
+// Takes one step at a time, and returns none if any leaves the tree.
+spec fn walk(start: List<List<u8>>, steps: List<List<u8>>) -> List<List<u8>>? {
+  step = steps.last() else return start
+  here = try walk(start, steps[..steps.size - 1])
+  if is_name(step) { return here + [step] }
+  if step != ".." { return here }
+  if here.is_empty() { none } else { here[..here.size - 1] }
+}
+
+spec fn is_name(step: [u8]) -> Bool { step != "" and step != "." and step != ".." }
