@@ -65,5 +65,28 @@ pub fn add_address(edit spans: List<Span>, source: [u8], span: Span) {
 
 // Returns the path with all its escapes undone, or none if that isn't text.
 pub fn Link.decoded(self) -> Text? {
-  unescape_path(@written, @syntax).0.percent_decode_lenient().into_text()
+  claim match result {
+    some(text) => @address() is some(address) and address == text
+    none => @address() is none
+  }
+
+  if @written.bytes.any(byte => byte is '\\' | '&' | '?' | '#') {
+    (try @unescaped()).percent_decode_lenient().into_text()
+  } else {
+    @written.percent_decode_lenient().into_text()
+  }
+}
+
+fn Link.unescaped(self) -> List<u8>? { unescape_path(@written, @syntax).0 }
+
+// The path that a browser would ask for.
+pub spec fn Link.address(self) -> List<u8>? {
+  path = if is_plain(@written) { @written.bytes } else { try @unescaped() }
+  decoded = path.percent_decoded_leniently(false)
+  if is_utf8(decoded) { decoded } else { none }
+}
+
+// Neither Markdown nor HTML reads an escape in it, and it has no query or fragment.
+pub spec fn is_plain(written: [u8]) -> Bool {
+  every byte in written { byte is not '\\' | '&' | '?' | '#' }
 }

@@ -1,5 +1,3 @@
-import ./doc_path { DocPath }
-
 const paths = Set.of<Text>(["a/from.md", "a/b.md", "c/README.md", "c/other.md"])
 
 // Repairs a link in a/from.md.
