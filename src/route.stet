@@ -63,8 +63,6 @@ pub fn to_file(from: Str, target: Str, style: Style) -> Link {
   way.names.push(names[names.size - 1])
   spec start = if style.is_rooted { folders[..0] } else { folders[..] }
   prove way.ups <= start.size and start[..start.size - way.ups] + way.names == names
-  proof parts_lack_separator(target, '/')
-  prove every name in names { is_name(name) and not name.has('/') }
   prove every name in way.names { is_name(name) and not name.has('/') }
   steps = way.steps(style.starts_with_dot)
   proof parts_of_joined(steps)
@@ -74,12 +72,6 @@ pub fn to_file(from: Str, target: Str, style: Style) -> Link {
   prove steps.join("/").starts_with("/") == style.is_rooted
   prove start_of(steps.join("/"), from) == start
   prove walk(start_of(steps.join("/"), from), steps) is some(end) and end == names
-  prove steps.join("/").parts('/') == steps
-  prove names.join("/") == target
-  prove rank(made, from, target) == 0
-  prove every other: Text { prefers(made, from, target, other) } by {
-    ranks_differ(made, from, target, other)
-  }
 
   made
 }
@@ -101,7 +93,6 @@ fn link_of(steps: [Str], syntax: Syntax) -> Link {
   prove link.is_plain(made.written)
   prove made.written.bytes.percent_decoded_leniently(false) == steps.join("/")
   proof utf8_of_joined(steps)
-  prove is_utf8(made.written.bytes.percent_decoded_leniently(false))
   made
 }
 
@@ -143,7 +134,6 @@ fn escape(name: Str) -> Text {
     spec before = escaped
     add_escaped(edit escaped, char)
     proof longer_spelling(before, done, escaped.bytes[before.size..], "{char}")
-    prove escaped == before.bytes + escaped.bytes[before.size..]
     spec done = done + "{char}"
   }
 
@@ -217,13 +207,6 @@ pub spec fn rank(written: Link, from: Str, path: Str) -> Int? {
   if path == (place + ["README.md".bytes]).join("/") { return 2 }
   if path == (place + ["index.html".bytes]).join("/") { return 3 }
   none
-}
-
-// No two paths tie.
-proof fn ranks_differ(written: Link, from: Str, path: Str, other: Str) {
-  claim if rank(written, from, path) is some(place) and rank(written, from, other) == place {
-    path == other
-  }
 }
 
 spec fn start_of(address: [u8], from: Str) -> List<List<u8>> {

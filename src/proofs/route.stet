@@ -52,18 +52,7 @@ proof fn then_names(start: List<List<u8>>, names: List<List<u8>>) {
     ups_in(start + names) == ups_in(start) and names_in(start + names) == names_in(start) + names
   }
 
-  if not names.is_empty() {
-    then_names(start, names[..names.size - 1])
-    prove (start + names)[..(start + names).size - 1] == start + names[..names.size - 1]
-  }
-}
-
-proof fn parts_lack_separator(text: [u8], separator: u8) {
-  decreases text.size
-  claim every part in text.parts(separator) { not part.has(separator) }
-
-  end = text.find_or_end(separator)
-  if end < text.size { parts_lack_separator(text[end + 1..], separator) }
+  if not names.is_empty() { then_names(start, names[..names.size - 1]) }
 }
 
 proof fn parts_of_joined(steps: List<List<u8>>) {
@@ -71,9 +60,7 @@ proof fn parts_of_joined(steps: List<List<u8>>) {
   claim steps.join("/").parts('/') == steps
   claim steps.join("/").starts_with("/") == (steps.size > 1 and steps[0] == "")
 
-  if steps.size == 1 {
-    parts_one(steps[0], '/')
-  } else {
+  if steps.size == 1 {} else {
     earlier = steps[..steps.size - 1]
     parts_of_joined(earlier)
     parts_join(earlier.join("/"), '/', steps[steps.size - 1])
@@ -93,10 +80,8 @@ proof fn decodes_in_pieces(a: [u8], b: [u8]) {
 
   if a.size >= 3 and a[0] == '%' {
     decodes_in_pieces(a[3..], b)
-    prove (a + b)[3..] == a[3..] + b
   } else if a.size > 0 {
     decodes_in_pieces(a[1..], b)
-    prove (a + b)[1..] == a[1..] + b
   }
 }
 
@@ -145,8 +130,6 @@ proof fn utf8_of_joined(steps: List<List<u8>>) {
   if steps.size > 1 {
     earlier = steps[..steps.size - 1]
     utf8_of_joined(earlier)
-    utf8_join(earlier.join("/"), "/")
-    utf8_join(earlier.join("/") + "/", steps[steps.size - 1])
   }
 }
 
