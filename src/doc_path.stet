@@ -26,6 +26,8 @@ pub fn folders_of(path: Str) -> List<Str> {
 // Two names have the same key if they differ only in letter case, or in whether an accent is a
 // character of its own. Some file systems can't tell such names apart.
 pub fn case_key(name: Str) -> Text {
+  claim if name.bytes.is_ascii() { result == name.lower_ascii() }
+
   if name.bytes.is_ascii() { return name.lower_ascii() }
   unicode.nfd(unicode.fold_full(unicode.nfd(name)))
 }

@@ -29,3 +29,17 @@ test "names that differ only in case clash, in any script and at any level" {
 
   expect clash(a, b) == :letter_case and clash(b, a) == :letter_case
 }
+
+// The planner and the store's rule share `case_key`, so this judges it by Unicode's other tables.
+test "every character has the key of its other cases, and keeps it inside a path" {
+  set_time_limit(120s)
+  for code in 0..0x2_0000 {  // No character after these has a case.
+    name = "{Char.of(u32(code)) else continue}"
+    key = case_key(name)
+    expect case_key(unicode.lower(name)) == key and case_key(unicode.nfd(name)) == key
+
+    // Only Turkish has I as the capital of the dotless ı, and Unicode's folding keeps them apart.
+    expect (case_key(unicode.upper(name)) == key) == (name != "ı")
+    expect case_key("É/{name}/{name}") == "e\u{301}/{key}/{key}" and key.has('/') == (name == "/")
+  }
+}

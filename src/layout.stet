@@ -1,6 +1,7 @@
 // Where each document is. A document keeps its id wherever it moves.
 import server/store
 import ./doc_path { Clash, DocPath }
+import ./taken_names { collide }
 
 pub type DocId = Int
 
@@ -63,4 +64,14 @@ pub fn Layout.stays_free_of_clashes(self, before: Layout) -> Bool {
   @paths.all_changes(before.paths, (_, _, new) => {
     new is not some(path) or @clashing_neighbor(path, sort_key(path)) is none
   })
+}
+
+pub spec fn Layout.has_no_collision(self) -> Bool {
+  every a: DocId {
+    every b: DocId {
+      if a != b and @paths.row(a) is some(one) and @paths.row(b) is some(other) {
+        not collide(one, other)
+      }
+    }
+  }
 }

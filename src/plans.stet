@@ -88,6 +88,9 @@ pub fn Plans.accept(edit self, edit tree: Tree, tx: Tx, id: Str) -> List<Move> {
   claim if succeeds { tree.is_after(result, old tree) }
   claim if fails { identical(tree, old tree) }
 
+  // No two documents end at one path, at paths that differ only in case, or one inside the other.
+  claim if succeeds { tree.layout.has_no_collision() }
+
   if not roles.can_maintain(tx.role) {
     fail error.forbidden("Only a maintainer can accept a plan.")
   }

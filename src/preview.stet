@@ -15,6 +15,12 @@ pub data Preview {
 }
 
 pub fn of(tree: Tree, proposal: Proposal) -> Preview {
+  claim if result.conflicts.is_empty() {
+    every moved: Tree {
+      if moved.is_after(proposal.moves, tree) { moved.layout.has_no_collision() }
+    }
+  }
+
   (after, collisions) = rehearsal.place(tree.layout, proposal.moves)
   if not proposal.conflicts.is_empty() or not collisions.is_empty() {
     return Preview { conflicts: proposal.conflicts + collisions }

@@ -4,15 +4,32 @@ import ./conflict { Conflict }
 import ./doc_path { DocPath }
 import ./layout { DocId, Layout }
 import ./renames { Move }
+import ./taken_names { TakenNames, collide }
 
 // Returns the layout after the moves, which lacks any document whose move collides. A name that
 // another document is leaving is free.
 pub fn place(before: Layout, moves: [Move]) -> (Layout, List<Conflict>) {
+  claim result.0.has_no_collision()
+  claim if result.1.is_empty() { has_made(moves, before, result.0) }
+
   var after = copy before, collisions = List<Conflict>()
   for move in moves { after.paths.remove(move.id) }
 
-  for move in moves {
-    if after.obstacle(move.to) is some(obstacle) {
+  var taken = names_in(after)
+  for done, move in moves {
+    invariant after.has_no_collision() and has_all(taken, after)
+    invariant if collisions.is_empty() {
+      every made in moves[..done] { after.paths.row(made.id) == made.to }
+    }
+
+    invariant every id: DocId {
+      moves.any(each => each.id == id) or after.paths.row(id) == before.paths.row(id)
+    }
+
+    if taken.add(move.to) {
+      after.paths.insert(move.id, move.to)
+    } else {
+      obstacle = after.obstacle(move.to) else panic("the index sees the same collision")
       reason = conflict.reason_for(obstacle.clash)
       collisions.push(Conflict {
         reason,
@@ -20,12 +37,38 @@ pub fn place(before: Layout, moves: [Move]) -> (Layout, List<Conflict>) {
         to: move.to,
         other: before.path(obstacle.id),
       })
-    } else {
-      after.paths.insert(move.id, move.to)
     }
   }
 
   (after, collisions)
+}
+
+fn names_in(saved: Layout) -> TakenNames {
+  claim saved.has_no_collision() and has_all(result, saved)
+
+  var taken = TakenNames()
+  rows = saved.paths.all().to_list()
+  for done, (_, path) in rows {
+    invariant every i in 0..done { taken.has(rows[i].1) }
+    invariant every i in 0..done {
+      every j in 0..done { i == j or not collide(rows[i].1, rows[j].1) }
+    }
+
+    if not taken.add(path) { panic("the store never saves names that collide") }
+  }
+
+  taken
+}
+
+spec fn has_all(taken: TakenNames, placed: Layout) -> Bool {
+  every id: DocId { placed.paths.row(id) is not some(path) or taken.has(path) }
+}
+
+// Each move's document is where that sends it, and the rest are where they were.
+pub spec fn has_made(moves: [Move], before: Layout, after: Layout) -> Bool {
+  (every move in moves { after.paths.row(move.id) == move.to }) and every id: DocId {
+    moves.any(move => move.id == id) or after.paths.row(id) == before.paths.row(id)
+  }
 }
 
 pub data Step is Json { from: Text, to: Text }
