@@ -79,6 +79,8 @@ pub fn Pattern.parse(written: Str) -> Pattern {
   Pattern { parts, names }
 }
 
+pub spec fn Pattern.matches(self, path: Str) -> Bool { @split(path) is not none }
+
 // A quick test, which rules out most paths.
 pub fn Pattern.may_match_start_of(self, path: Str) -> Bool {
   @parts.first() is not some(:literal(prefix)) or path.starts_with(prefix)
@@ -88,6 +90,8 @@ pub fn Pattern.may_match_start_of(self, path: Str) -> Bool {
 // can. A part never tries the same end twice, since what follows has already failed from there, so
 // this takes at most one step for each part and byte.
 pub fn Pattern.split(self, path: Str) -> List<Str>? {
+  claim if result is not none { @may_match_start_of(path) }
+
   if not @may_match_start_of(path) { return none }
   if @parts.last() is some(:literal(suffix)) and not path.ends_with(suffix) { return none }
 

@@ -91,6 +91,22 @@ pub fn Plans.accept(edit self, edit tree: Tree, tx: Tx, id: Str) -> List<Move> {
   // No two documents end at one path, at paths that differ only in case, or one inside the other.
   claim if succeeds { tree.layout.has_no_collision() }
 
+  // No folder is moved inside itself.
+  claim if succeeds and old @details.row(id) is some(staged) {
+    every move in result { not move.nests_a_folder(staged.renames) }
+  }
+
+  // A maintainer's acceptance of an open plan is refused just when it's stale or has a conflict.
+  claim if tx.role >= 1
+      and old @staged.row(id) is some(was)
+      and was.accepted is none
+      and old @details.row(id) is some(staged) {
+    succeeds
+      == (staged.proposal((old tree).layout) is some(current)
+        and current.conflicts.is_empty()
+        and preview.of(old tree, current).conflicts.is_empty())
+  }
+
   if not roles.can_maintain(tx.role) {
     fail error.forbidden("Only a maintainer can accept a plan.")
   }
@@ -117,6 +133,11 @@ pub fn blocked() -> error.Error {
 // because documents have since been added, deleted or moved.
 pub fn Details.proposal(self, layout: Layout) -> Proposal? {
   claim if result is some(current) { current.moves == @moves }
+  claim if result is not none {
+    every move in @moves {
+      layout.paths.row(move.id) == move.from and not move.nests_a_folder(@renames)
+    }
+  }
 
   fresh = renames.propose(@renames, layout) catch _ { panic("the renames were read when staged") }
   if fresh.moves == @moves { fresh } else { none }

@@ -15,6 +15,7 @@ pub data Preview {
 }
 
 pub fn of(tree: Tree, proposal: Proposal) -> Preview {
+  claim if result.conflicts.is_empty() { proposal.conflicts.is_empty() }
   claim if result.conflicts.is_empty() {
     every moved: Tree {
       if moved.is_after(proposal.moves, tree) { moved.layout.has_no_collision() }

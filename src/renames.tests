@@ -64,3 +64,19 @@ test "a rename that can't be read is refused by its position" {
   expect propose(renames, Layout {}) fails BadRename { index: 1, mistake: :folder_and_file }
   expect conflicts([], "/a", "b") fails BadRename { index: 0, mistake: :leading_slash }
 }
+
+test "a folder that a pattern puts inside itself blocks the plan, though the others could move" {
+  rename = Rename { from: `{name}/`, to: each(`a/{name}/`, `A/{#}/`) }
+  expect propose([rename], layout_of(["a/x", "b/x"])).conflicts
+      .map(found => (found.reason, found.path))
+    == [(:inside_itself, "a/")]
+}
+
+test "a document may go deeper in its folder, unless that's by the folder's own rename" {
+  expect moves(["a/x"], [Rename { from: `a/{rest:path}`, to: `a/b/{rest}` }]) == ["a/x > a/b/x"]
+  expect moves(["a/c/x"], [Rename { from: "a/c/", to: "a/b/c/" }]) == ["a/c/x > a/b/c/x"]
+  expect moves(
+    ["a/x", "b/y"],
+    [Rename { from: "a/", to: "b/a/" }, Rename { from: "b/", to: "a/b/" }],
+  ) == ["a/x > b/a/x", "b/y > a/b/y"]
+}
