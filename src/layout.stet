@@ -1,6 +1,8 @@
 // Where each document is. A document keeps its id wherever it moves.
 import server/store
 import ./doc_path { Clash, DocPath }
+import ./link { Link }
+import ./route { prefers }
 import ./taken_names { collide }
 
 pub type DocId = Int
@@ -25,7 +27,18 @@ pub fn Layout.path(self, id: DocId) -> DocPath {
   @paths.get(id) else panic("the id is a document's")
 }
 
-pub fn Layout.all_paths(self) -> Set<Text> { Set.of(@paths.all().map(row => "{row.value()}")) }
+pub fn Layout.all_paths(self) -> Set<Text> {
+  claim @is_listed_by(result)
+
+  rows = @paths.all().to_list()
+  listed = rows.map(((_, path)) => "{path}")
+  prove every i in 0..rows.size { @paths.row(rows[i].0) is some(same) and same == listed[i] }
+  prove every path in listed {
+    any id: DocId { @paths.row(id) is some(same) and same == path }
+  }
+
+  Set.of(listed)
+}
 
 // The path has to match exactly, including its case.
 pub fn Layout.find(self, path: Str) -> DocId? {
@@ -73,5 +86,27 @@ pub spec fn Layout.has_no_collision(self) -> Bool {
         not collide(one, other)
       }
     }
+  }
+}
+
+pub spec fn Layout.has_distinct_paths(self) -> Bool {
+  every a: DocId {
+    every b: DocId {
+      a == b or @paths.row(a) is none or @paths.row(a) != @paths.row(b)
+    }
+  }
+}
+
+pub spec fn Layout.is_listed_by(self, listed: Set<Text>) -> Bool {
+  (every id: DocId { @paths.row(id) is not some(path) or listed.has(path) })
+    and every path in listed {
+      any id: DocId { @paths.row(id) is some(same) and same == path }
+    }
+}
+
+// Whether a link in the document `holder` reaches the document `target`.
+pub spec fn Layout.leads(self, written: Link, holder: DocId, target: DocId) -> Bool {
+  @paths.row(holder) is some(from) and @paths.row(target) is some(path) and every id: DocId {
+    @paths.row(id) is not some(other) or prefers(written, from, path, other)
   }
 }

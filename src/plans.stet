@@ -91,6 +91,9 @@ pub fn Plans.accept(edit self, edit tree: Tree, tx: Tx, id: Str) -> List<Move> {
   // No two documents end at one path, at paths that differ only in case, or one inside the other.
   claim if succeeds { tree.layout.has_no_collision() }
 
+  // Every link that worked reaches the same document, and every other is left as it was.
+  claim if succeeds and (old tree).layout.has_distinct_paths() { tree.keeps_links_of(old tree) }
+
   // No folder is moved inside itself.
   claim if succeeds and old @details.row(id) is some(staged) {
     every move in result { not move.nests_a_folder(staged.renames) }

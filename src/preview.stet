@@ -1,10 +1,15 @@
 // Works out all that a set of moves would do to the tree, without changing it.
+part proofs/preview
+
 import ./conflict { Conflict }
 import ./content { Content }
+import ./layout { DocId, Layout }
+import ./link { Link }
 import ./quota
 import ./rehearsal { Schedule }
-import ./renames { Proposal }
+import ./renames { Move, Proposal }
 import ./repair { Relocation }
+import ./route
 import ./tree { Relinked, Tree }
 
 // The schedule and the links are only filled in if there are no conflicts.
@@ -22,24 +27,57 @@ pub fn of(tree: Tree, proposal: Proposal) -> Preview {
     }
   }
 
+  claim if result.conflicts.is_empty()
+      and tree.layout.has_distinct_paths()
+      and every move in proposal.moves { tree.layout.paths.row(move.id) == move.from } {
+    every moved: Tree {
+      if moved.is_after(proposal.moves, tree) and moved.has_links(result.relinked, tree) {
+        moved.keeps_links_of(tree)
+      }
+    }
+  }
+
   (after, collisions) = rehearsal.place(tree.layout, proposal.moves)
   if not proposal.conflicts.is_empty() or not collisions.is_empty() {
     return Preview { conflicts: proposal.conflicts + collisions }
   }
 
-  moved = renames.path_map(proposal.moves)
-  (relinked, conflicts) = relink(tree, Relocation(tree.layout.all_paths(), moved))
+  relocation = Relocation(tree.layout.all_paths(), renames.path_map(proposal.moves))
+  (relinked, conflicts) = relink(tree, relocation)
   if not conflicts.is_empty() { return Preview { conflicts } }
+
+  prove every moved: Tree {
+    if tree.layout.has_distinct_paths()
+        and (every move in proposal.moves { tree.layout.paths.row(move.id) == move.from })
+        and moved.is_after(proposal.moves, tree)
+        and moved.has_links(relinked, tree) {
+      moved.keeps_links_of(tree)
+    }
+  } by {
+    prove rehearsal.has_made(proposal.moves, tree.layout, moved.layout)
+    follows_the_moves(relocation, proposal.moves, tree.layout, moved.layout)
+    keeps_every_link(relocation, relinked, tree, moved)
+  }
+
   Preview { conflicts, schedule: rehearsal.schedule(tree.layout, after, proposal.moves), relinked }
 }
 
 // A document that stays where it is may link to one that moves, so every one is looked at.
 fn relink(tree: Tree, relocation: Relocation) -> (List<Relinked>, List<Conflict>) {
+  claim if result.1.is_empty() { repairs_all(relocation, result.0, tree) }
+
   var relinked = List<Relinked>(), conflicts = List<Conflict>(), link_bytes = 0
-  for (id, path) in tree.layout.paths.all().to_list() {
+  rows = tree.layout.paths.all().to_list()
+  for done, (id, path) in rows {
+    invariant every document in relinked { repairs(relocation, tree, document.id, document.links) }
+    invariant if conflicts.is_empty() {
+      every i in 0..done { is_seen_to(relocation, relinked, tree, rows[i].0) }
+    }
+
     to = relocation.new_path(path)
     old_links = tree.links_of(id)
     links = old_links.map(written => relocation.repair(written, path))
+    prove repairs(relocation, tree, id, links)
     link_bytes += quota.link_bytes(links)
     if link_bytes > quota.tree_limit.link_bytes {
       conflicts.push(Conflict { reason: :too_large, path, to })

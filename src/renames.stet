@@ -22,6 +22,11 @@ pub data Move is Json { id: DocId, from: DocPath, to: DocPath }
 
 // From old paths to new.
 pub fn path_map(moves: [Move]) -> Map<Text, Text> {
+  claim every move in moves { result.has(move.from) }
+  claim every from, to in result {
+    any move in moves { move.from == from and move.to == to }
+  }
+
   Map.of(moves, move => ("{move.from}", "{move.to}"))
 }
 

@@ -15,6 +15,10 @@ pub type Relocation {
 pub fn Relocation.new(take before: Set<Text>, take moved: Map<Text, Text>) -> Relocation {
   proved require every path in before { DocPath.of(path) is not none }
   proved require every _, path in moved { DocPath.of(path) is not none }
+  claim identical(result.before, before) and identical(result.moved, moved)
+  claim every path in result.after {
+    any was in result.before { result.destination(was) == path }
+  }
 
   after = Set.of(before.map(path => "{moved.get(path) else path}"))
   Relocation { before, after, moved }

@@ -104,6 +104,7 @@ pub data Relinked { id: DocId, links: List<Link>, repaired: Size }
 // here.
 pub fn Tree.reorganize(edit self, moves: [Move], relinked: [Relinked]) {
   claim @is_after(moves, old self)
+  claim @has_links(relinked, old self)
 
   for move in moves {
     if not @layout.paths.has(move.id) { panic("a move is of a document") }
@@ -131,4 +132,33 @@ spec fn has_followed(moves: [Move], id: DocId, was: DocPath?, now: DocPath?) -> 
   } else {
     now == was
   }
+}
+
+// Each document has the links that are listed for it, or else those that it had.
+pub spec fn Tree.has_links(self, relinked: [Relinked], before: Tree) -> Bool {
+  every id: DocId {
+    if relinked.any(document => document.id == id) {
+      relinked.any(document => document.id == id and @links.row(id) == document.links)
+    } else {
+      @links.row(id) == before.links.row(id)
+    }
+  }
+}
+
+// Each document has as many links as it had, and each of them is kept.
+pub spec fn Tree.keeps_links_of(self, before: Tree) -> Bool {
+  every id: DocId {
+    if before.layout.paths.row(id) is not none and before.links.row(id) is some(was) {
+      @links.row(id) is some(now)
+        and now.size == was.size
+        and every i in 0..was.size { is_kept(id, was[i], before.layout, now[i], @layout) }
+    }
+  }
+}
+
+// A link that worked reaches the same document, and one that was broken is left as it was.
+pub spec fn is_kept(holder: DocId, was: Link, before: Layout, now: Link, after: Layout) -> Bool {
+  (every target: DocId {
+    if before.leads(was, holder, target) { after.leads(now, holder, target) }
+  }) and (now == was or any target: DocId { before.leads(was, holder, target) })
 }

@@ -1,0 +1,131 @@
+part of preview
+
+// Whether `links` are the document's own, each of them repaired.
+spec fn repairs(relocation: Relocation, before: Tree, id: DocId, links: [Link]) -> Bool {
+  before.layout.paths.row(id) is some(path)
+    and before.links.row(id) is some(was)
+    and links.size == was.size
+    and every i in 0..was.size { relocation.keeps(was[i], path, links[i]) }
+}
+
+// The document is listed, or else its links are right as they are.
+spec fn is_seen_to(relocation: Relocation, relinked: [Relinked], before: Tree, id: DocId) -> Bool {
+  relinked.any(document => document.id == id)
+    or before.links.row(id) is some(was) and repairs(relocation, before, id, was)
+}
+
+spec fn repairs_all(relocation: Relocation, relinked: [Relinked], before: Tree) -> Bool {
+  (every document in relinked { repairs(relocation, before, document.id, document.links) })
+    and every id: DocId {
+      before.layout.paths.row(id) is none or is_seen_to(relocation, relinked, before, id)
+    }
+}
+
+// Whether the relocation, which only knows paths, describes how the documents have moved.
+spec fn describes(relocation: Relocation, before: Layout, after: Layout) -> Bool {
+  before.is_listed_by(relocation.before)
+    and after.is_listed_by(relocation.after)
+    and every id: DocId {
+      match before.paths.row(id) {
+        some(was) => after.paths.row(id) is some(now) and now == relocation.destination(was)
+        none => after.paths.row(id) is none
+      }
+    }
+}
+
+proof fn follows_the_moves(relocation: Relocation, moves: [Move], before: Layout, after: Layout) {
+  require before.has_distinct_paths(), before.is_listed_by(relocation.before)
+  require every move in moves { before.paths.row(move.id) == move.from }
+  require rehearsal.has_made(moves, before, after)
+  require every move in moves { relocation.moved.has(move.from) }
+  require every from, to in relocation.moved {
+    any move in moves { move.from == from and move.to == to }
+  }
+
+  require every path in relocation.after {
+    any was in relocation.before { relocation.destination(was) == path }
+  }
+
+  claim describes(relocation, before, after)
+
+  prove every id: DocId {
+    if before.paths.row(id) is some(was) {
+      after.paths.row(id) is some(now) and now == relocation.destination(was)
+    }
+  }
+}
+
+proof fn leads_by_path(
+  layout: Layout,
+  paths: Set<Text>,
+  written: Link,
+  holder: DocId,
+  target: DocId,
+) {
+  require layout.is_listed_by(paths)
+  claim layout.leads(written, holder, target)
+    == (layout.paths.row(holder) is some(from)
+      and layout.paths.row(target) is some(path)
+      and route.reaches(written, from, paths, path))
+}
+
+proof fn keeps_one_link(
+  relocation: Relocation,
+  holder: DocId,
+  was: Link,
+  before: Layout,
+  now: Link,
+  after: Layout,
+) {
+  require describes(relocation, before, after)
+  require before.paths.row(holder) is some(from) and relocation.keeps(was, from, now)
+  claim tree.is_kept(holder, was, before, now, after)
+
+  prove every target: DocId {
+    if before.leads(was, holder, target) { after.leads(now, holder, target) }
+  } by {
+    leads_by_path(before, relocation.before, was, holder, target)
+    leads_by_path(after, relocation.after, now, holder, target)
+  }
+
+  prove every target: DocId {
+    if before.paths.row(holder) is some(from)
+        and before.paths.row(target) is some(path)
+        and route.reaches(was, from, relocation.before, path) {
+      before.leads(was, holder, target)
+    }
+  } by {
+    leads_by_path(before, relocation.before, was, holder, target)
+  }
+}
+
+proof fn keeps_every_link(relocation: Relocation, relinked: [Relinked], before: Tree, after: Tree) {
+  require describes(relocation, before.layout, after.layout)
+  require repairs_all(relocation, relinked, before), after.has_links(relinked, before)
+  claim after.keeps_links_of(before)
+
+  prove every id: DocId {
+    if before.layout.paths.row(id) is not none {
+      after.links.row(id) is some(now) and repairs(relocation, before, id, now)
+    }
+  }
+
+  prove every id: DocId {
+    if before.layout.paths.row(id) is not none
+        and before.links.row(id) is some(was)
+        and after.links.row(id) is some(now) {
+      now.size == was.size and every i in 0..was.size {
+        tree.is_kept(id, was[i], before.layout, now[i], after.layout)
+      }
+    }
+  } by {
+    if before.links.row(id) is some(had) and after.links.row(id) is some(has) {
+      prove repairs(relocation, before, id, has)
+      prove every i in 0..had.size {
+        tree.is_kept(id, had[i], before.layout, has[i], after.layout)
+      } by {
+        keeps_one_link(relocation, id, had[i], before.layout, has[i], after.layout)
+      }
+    }
+  }
+}
