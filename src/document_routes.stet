@@ -38,7 +38,11 @@ fn add(caller: SignedIn<Text>, request: Request, upload: Upload) -> Response {
   bodies = request.compute(() => upload.documents.map(new => read_body(new.path, new.text)))
   database.write(request, caller, (state, _) => {
     var documents = List<Listed>()
+    spec before = state.tree.layout
     for i, new in upload.documents {
+      invariant state.tree.layout.keeps_all_of(before)
+      invariant if before.has_distinct_paths() { state.tree.layout.has_distinct_paths() }
+
       documents.push(Listed { id: state.tree.add(new.path, bodies[i]), path: new.path })
     }
 

@@ -50,6 +50,10 @@ pub data Obstacle { id: DocId, path: DocPath, clash: Clash }
 
 // Returns a document that keeps another from being put at `path`.
 pub fn Layout.obstacle(self, path: Str) -> Obstacle? {
+  claim every id: DocId {
+    if @paths.row(id) is some(taken) and taken == path { result is not none }
+  }
+
   key = sort_key(path)
   if @paths.find(it => it.key, key) is some((id, twin)) { return obstacle_at(id, twin, path) }
   @clashing_neighbor(path, key)
@@ -94,6 +98,22 @@ pub spec fn Layout.has_distinct_paths(self) -> Bool {
     every b: DocId {
       a == b or @paths.row(a) is none or @paths.row(a) != @paths.row(b)
     }
+  }
+}
+
+pub proof fn no_collision_means_distinct(placed: Layout) {
+  claim if placed.has_no_collision() { placed.has_distinct_paths() }
+
+  prove every id: DocId {
+    if placed.paths.row(id) is some(path) { collide(path, path) }
+  } by {
+    if placed.paths.row(id) is some(found) { taken_names.same_names_collide(found, found) }
+  }
+}
+
+pub spec fn Layout.keeps_all_of(self, before: Layout) -> Bool {
+  every id: DocId {
+    before.paths.row(id) is not some(was) or @paths.row(id) == was
   }
 }
 

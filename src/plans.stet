@@ -89,7 +89,9 @@ pub fn Plans.accept(edit self, edit tree: Tree, tx: Tx, id: Str) -> List<Move> {
   claim if fails { identical(tree, old tree) }
 
   // No two documents end at one path, at paths that differ only in case, or one inside the other.
-  claim if succeeds { tree.layout.has_no_collision() }
+  claim if succeeds {
+    tree.layout.has_no_collision() and tree.layout.has_distinct_paths()
+  }
 
   // Every link that worked reaches the same document, and every other is left as it was.
   claim if succeeds and (old tree).layout.has_distinct_paths() { tree.keeps_links_of(old tree) }
@@ -120,6 +122,7 @@ pub fn Plans.accept(edit self, edit tree: Tree, tx: Tx, id: Str) -> List<Move> {
   if not found.conflicts.is_empty() { fail blocked() }
 
   tree.reorganize(proposal.moves, found.relinked)
+  proof layout.no_collision_means_distinct(tree.layout)
   @staged.put(id, Plan { ..plan, accepted: Acceptance { by: tx.user_id, at: tx.now } })
   proposal.moves
 }

@@ -179,3 +179,19 @@ test "wherever one document goes, the links to its old and new folders are kept"
     expect_reorganized([readme, home, moved])
   }
 }
+
+// The other rules are broken on purpose in state.tests, but only this module can edit the details.
+test "the store refuses to change what a plan was staged with, even once it's accepted" {
+  var (before, id) = staged_site([])
+  var tx = saved_state.fake_tx("max", Moment.epoch(), 1)
+  if each(false, true) { _ = before.plans.accept(edit before.tree, tx, id) }
+
+  var after = copy before
+  after.plans.details.remove(id)
+  if each(false, true) {
+    after.plans.details.insert(id, Details { renames: [Rename { from: "a", to: "b" }], moves: [] })
+  }
+
+  saved_state.run_rules(before, after, edit tx)
+  expect tx.broken_rule?.text() == "a plan stays as it was staged"
+}

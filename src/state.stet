@@ -23,31 +23,63 @@ pub State is saved_state.Stored {
 
     tx.guard_rule("no two names collide", tree.layout.stays_free_of_clashes(before.tree.layout))
 
-    accepted = newly_accepted(before.plans, after.plans)
-    tx.guard_rule(
+    by_maintainer = tx.keeps_rule(
       "only a maintainer accepts a plan",
-      accepted.is_empty() or roles.can_maintain(tx.role),
+      after.plans.staged.all_changes(before.plans.staged, (_, _, plan) => {
+        plan?.accepted is none or roles.can_maintain(tx.role)
+      }),
     )
+    proved require by_maintainer
 
-    is_kept = after.plans.staged.all_old_rows(before.plans.staged, plan => plan.accepted is none)
-    tx.guard_rule("an accepted plan is final", is_kept)
+    is_final = tx.keeps_rule(
+      "an accepted plan is final",
+      after.plans.staged.all_old_rows(before.plans.staged, plan => plan.accepted is none),
+    )
+    proved require is_final
 
-    if accepted.is_empty() {
-      tx.guard_rule(
+    is_as_staged =
+      tx.keeps_rule("a plan stays as it was staged", keeps_details(before.plans, after.plans))
+    proved require is_as_staged
+
+    // The proof that a move keeps links starts from this.
+    if not tx.skips_proof {
+      proved require if before.tree.layout.has_distinct_paths() { tree.layout.has_distinct_paths() }
+    }
+
+    if not accepts_a_plan(before.plans, after.plans) {
+      is_still = tx.keeps_rule(
         "nothing moves until a plan is accepted",
         has_no_moves(before.tree.layout, tree.layout),
       )
+      proved require is_still
       return
     }
 
-    moves = accepted.flat_map(id => before.plans.details_of(id).moves)
+    moves =
+      newly_accepted(before.plans, after.plans).flat_map(id => before.plans.details_of(id).moves)
     tx.guard_rule("just what was previewed moves", has_just(moves, before.tree.layout, tree.layout))
-    tx.guard_rule(
+
+    keeps_prose = tx.keeps_rule(
       "a move leaves the prose alone",
       tree.prose.all_changes(before.tree.prose, (_, _, _) => false),
     )
+    proved require keeps_prose
+
     tx.guard_rule("every link reaches the same document", keeps_links(before.tree, tree))
   }
+}
+
+pub proof fn new_state_has_distinct_paths() { claim State {}.tree.layout.has_distinct_paths() }
+
+fn accepts_a_plan(before: Plans, after: Plans) -> Bool {
+  not after.staged.all_changes(before.staged, (_, _, plan) => plan?.accepted is none)
+}
+
+// A plan's renames and moves are written once, and only go when the plan itself does.
+fn keeps_details(before: Plans, after: Plans) -> Bool {
+  after.details.all_changes(before.details, (id, was, now) => {
+    (was is none and not before.staged.has(id)) or (now is none and not after.staged.has(id))
+  })
 }
 
 fn newly_accepted(before: Plans, after: Plans) -> List<Text> {

@@ -23,6 +23,10 @@ pub Tree is store.Tables
 pub fn Tree.new() -> Tree { Tree {} }
 
 pub fn Tree.add(edit self, path: DocPath, take body: Content) -> DocId {
+  // It moves nothing, and overwrites nothing.
+  claim @layout.keeps_all_of((old self).layout)
+  claim if (old self).layout.has_distinct_paths() { @layout.has_distinct_paths() }
+
   if @layout.obstacle(path) is some(other) {
     fail error.with_sentence(error.conflict(code: "collision"), `{path} collides with {other}`, [
       ("path", path),
