@@ -15,8 +15,22 @@ pub fn is_html(path: Str) -> Bool {
 
 pub fn read(path: Str, text: Str) -> Content {
   claim result.bytes() == text.bytes
+  claim is_reading(is_html(path), result.prose, result.links)
 
-  if not is_html(path) { return cut(text, markdown.find_links(text)) }
+  read_as(is_html(path), text)
+}
+
+// Whether these are just the links that reading the document would find, and the prose around them.
+pub spec fn is_reading(is_page: Bool, prose: [Text], links: [Link]) -> Bool {
+  any text: Text {
+    read_as(is_page, text).prose == prose and read_as(is_page, text).links == links
+  }
+}
+
+fn read_as(is_page: Bool, text: Str) -> Content {
+  claim result.bytes() == text.bytes
+
+  if not is_page { return cut(text, markdown.find_links(text)) }
   var spans = List<Span>()
   html_links.add_links(edit spans, text, 0)
   cut(text, spans)

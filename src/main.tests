@@ -293,6 +293,21 @@ test "a link that's written after the preview is repaired too" {
   })
 }
 
+test "an edited document's links are found again, as HTML or as Markdown by its name" {
+  with_server(() => {
+    admin = log_in("admin")
+    expect upload(admin, [("a", ""), ("c.html", "<a href=c.md>"), ("c.md", "[x](c.md)")]).status()
+      == 201
+    for path in ["c.html", "c.md"] {
+      version = admin.get("/document?path={path}").text_at("version")
+      expect save(admin, path, version, "[x](a) `<a href=a>`").status() == 200
+    }
+
+    expect accept(admin, stage(admin, [("a", "b")])).status() == 200
+    expect everything(admin) == ["b: ", "c.html: [x](a) `<a href=b>`", "c.md: [x](b) `<a href=a>`"]
+  })
+}
+
 test "an edit begun before a swap can't land on the other document, even one with the same text" {
   with_server(() => {
     admin = log_in("admin")

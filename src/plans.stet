@@ -96,6 +96,11 @@ pub fn Plans.accept(edit self, edit tree: Tree, tx: Tx, id: Str) -> List<Move> {
   // Every link that worked reaches the same document, and every other is left as it was.
   claim if succeeds and (old tree).layout.has_distinct_paths() { tree.keeps_links_of(old tree) }
 
+  // The stored links are still those of the text.
+  claim if succeeds and (old tree).layout.has_distinct_paths() and (old tree).has_true_links() {
+    tree.has_true_links()
+  }
+
   // No folder is moved inside itself.
   claim if succeeds and old @details.row(id) is some(staged) {
     every move in result { not move.nests_a_folder(staged.renames) }

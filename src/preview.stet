@@ -37,6 +37,17 @@ pub fn of(tree: Tree, proposal: Proposal) -> Preview {
     }
   }
 
+  claim if result.conflicts.is_empty()
+      and tree.layout.has_distinct_paths()
+      and tree.has_true_links()
+      and every move in proposal.moves { tree.layout.paths.row(move.id) == move.from } {
+    every moved: Tree {
+      if moved.is_after(proposal.moves, tree) and moved.has_links(result.relinked, tree) {
+        moved.has_true_links()
+      }
+    }
+  }
+
   (after, collisions) = rehearsal.place(tree.layout, proposal.moves)
   if not proposal.conflicts.is_empty() or not collisions.is_empty() {
     return Preview { conflicts: proposal.conflicts + collisions }
@@ -51,12 +62,13 @@ pub fn of(tree: Tree, proposal: Proposal) -> Preview {
         and (every move in proposal.moves { tree.layout.paths.row(move.id) == move.from })
         and moved.is_after(proposal.moves, tree)
         and moved.has_links(relinked, tree) {
-      moved.keeps_links_of(tree)
+      moved.keeps_links_of(tree) and (moved.has_true_links() or not tree.has_true_links())
     }
   } by {
     prove rehearsal.has_made(proposal.moves, tree.layout, moved.layout)
     follows_the_moves(relocation, proposal.moves, tree.layout, moved.layout)
     keeps_every_link(relocation, relinked, tree, moved)
+    keeps_links_true(relocation, relinked, tree, moved)
   }
 
   Preview { conflicts, schedule: rehearsal.schedule(tree.layout, after, proposal.moves), relinked }
@@ -77,7 +89,6 @@ fn relink(tree: Tree, relocation: Relocation) -> (List<Relinked>, List<Conflict>
     to = relocation.new_path(path)
     old_links = tree.links_of(id)
     links = old_links.map(written => relocation.repair(written, path))
-    prove repairs(relocation, tree, id, links)
     link_bytes += quota.link_bytes(links)
     if link_bytes > quota.tree_limit.link_bytes {
       conflicts.push(Conflict { reason: :too_large, path, to })
@@ -107,4 +118,10 @@ fn relink(tree: Tree, relocation: Relocation) -> (List<Relinked>, List<Conflict>
 // Whether a reader of the new text would find just these links. That fails if a new name makes
 // Markdown into HTML, or if an old address had a bracket or a quote that paired with one outside
 // it.
-fn reads_back(body: Content, path: Str) -> Bool { content.read(path, body.text()) == body }
+fn reads_back(body: Content, path: Str) -> Bool {
+  claim if result {
+    content.is_reading(content.is_html(path), body.prose, body.links)
+  }
+
+  content.read(path, body.text()) == body
+}

@@ -166,3 +166,14 @@ pub spec fn is_kept(holder: DocId, was: Link, before: Layout, now: Link, after: 
     if before.leads(was, holder, target) { after.leads(now, holder, target) }
   }) and (now == was or any target: DocId { before.leads(was, holder, target) })
 }
+
+// Each document's stored links are the ones that a reader of its text would find.
+pub spec fn Tree.has_true_links(self) -> Bool {
+  every id: DocId {
+    if @layout.paths.row(id) is some(path) {
+      @prose.row(id) is some(prose)
+        and @links.row(id) is some(links)
+        and content.is_reading(content.is_html(path), prose, links)
+    }
+  }
+}

@@ -6,6 +6,12 @@ spec fn repairs(relocation: Relocation, before: Tree, id: DocId, links: [Link]) 
     and before.links.row(id) is some(was)
     and links.size == was.size
     and every i in 0..was.size { relocation.keeps(was[i], path, links[i]) }
+    and (reads_as(content.is_html(relocation.destination(path)), before, id, links)
+      or links == was and content.is_html(relocation.destination(path)) == content.is_html(path))
+}
+
+spec fn reads_as(is_page: Bool, before: Tree, id: DocId, links: [Link]) -> Bool {
+  before.prose.row(id) is some(prose) and content.is_reading(is_page, prose, links)
 }
 
 // The document is listed, or else its links are right as they are.
@@ -126,6 +132,18 @@ proof fn keeps_every_link(relocation: Relocation, relinked: [Relinked], before: 
       } by {
         keeps_one_link(relocation, id, had[i], before.layout, has[i], after.layout)
       }
+    }
+  }
+}
+
+proof fn keeps_links_true(relocation: Relocation, relinked: [Relinked], before: Tree, after: Tree) {
+  require describes(relocation, before.layout, after.layout), identical(after.prose, before.prose)
+  require repairs_all(relocation, relinked, before), after.has_links(relinked, before)
+  claim if before.has_true_links() { after.has_true_links() }
+
+  prove every id: DocId {
+    if before.layout.paths.row(id) is not none {
+      after.links.row(id) is some(now) and repairs(relocation, before, id, now)
     }
   }
 }
