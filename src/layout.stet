@@ -33,9 +33,6 @@ pub fn Layout.all_paths(self) -> Set<Text> {
   rows = @paths.all().to_list()
   listed = rows.map(((_, path)) => "{path}")
   prove every i in 0..rows.size { @paths.row(rows[i].0) is some(same) and same == listed[i] }
-  prove every path in listed {
-    any id: DocId { @paths.row(id) is some(same) and same == path }
-  }
 
   Set.of(listed)
 }
@@ -103,12 +100,6 @@ pub spec fn Layout.has_distinct_paths(self) -> Bool {
 
 pub proof fn no_collision_means_distinct(placed: Layout) {
   claim if placed.has_no_collision() { placed.has_distinct_paths() }
-
-  prove every id: DocId {
-    if placed.paths.row(id) is some(path) { collide(path, path) }
-  } by {
-    if placed.paths.row(id) is some(found) { taken_names.same_names_collide(found, found) }
-  }
 }
 
 pub spec fn Layout.keeps_all_of(self, before: Layout) -> Bool {

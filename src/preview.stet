@@ -65,7 +65,6 @@ pub fn of(tree: Tree, proposal: Proposal) -> Preview {
       moved.keeps_links_of(tree) and (moved.has_true_links() or not tree.has_true_links())
     }
   } by {
-    prove rehearsal.has_made(proposal.moves, tree.layout, moved.layout)
     follows_the_moves(relocation, proposal.moves, tree.layout, moved.layout)
     keeps_every_link(relocation, relinked, tree, moved)
     keeps_links_true(relocation, relinked, tree, moved)

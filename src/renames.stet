@@ -90,10 +90,6 @@ fn apply_first(edit renamers: List<Renamer>, path: Str) -> (Size, Renamed)? {
   }
 
   for index in 0..renamers.size {
-    invariant renamers.size == old renamers.size
-    invariant every i in 0..renamers.size { renamers[i].rename == (old renamers)[i].rename }
-    invariant every i in 0..index { not renamers[i].rename.applies_to(path) }
-
     if renamers[index].apply(path) is some(renamed) { return (index, renamed) }
   }
 

@@ -69,7 +69,6 @@ pub fn to_file(from: Str, target: Str, style: Style) -> Link {
   proof walk_is_short(start_of(steps.join("/"), from), steps)
   proof parts_rejoin(target, names, "/")
   made = link_of(steps, style.syntax)
-  prove steps.join("/").starts_with("/") == style.is_rooted
   prove start_of(steps.join("/"), from) == start
   prove walk(start_of(steps.join("/"), from), steps) is some(end) and end == names
 

@@ -73,26 +73,8 @@ spec fn key_of(name: [u8]) -> Text? { case_key(try name.utf8()) }
 pub proof fn same_names_collide(a: Str, b: Str) {
   claim if have_same_keys(a.bytes.parts('/'), b.bytes.parts('/')) { collide(a, b) }
   claim collide(a, a)
-
-  same_keys_collide(a.bytes.parts('/'), b.bytes.parts('/'))
-  same_keys_collide(a.bytes.parts('/'), a.bytes.parts('/'))
 }
 
 spec fn have_same_keys(a: [[u8]], b: [[u8]]) -> Bool {
   every i in 0..min(a.size, b.size) { key_of(a[i]) == key_of(b[i]) }
-}
-
-proof fn same_keys_collide(a: [[u8]], b: [[u8]]) {
-  decreases a.size
-  claim if have_same_keys(a, b) { names_collide(a, b) }
-
-  if a.size > 0 and b.size > 0 and have_same_keys(a, b) {
-    prove key_of(a[0]) == key_of(b[0])
-    prove every i in 0..min(a.size, b.size) - 1 { key_of(a[1..][i]) == key_of(b[1..][i]) } by {
-      prove key_of(a[i + 1]) == key_of(b[i + 1])
-    }
-
-    prove have_same_keys(a[1..], b[1..])
-    same_keys_collide(a[1..], b[1..])
-  }
 }

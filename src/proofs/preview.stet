@@ -91,17 +91,6 @@ proof fn keeps_one_link(
     if before.leads(was, holder, target) { after.leads(now, holder, target) }
   } by {
     leads_by_path(before, relocation.before, was, holder, target)
-    leads_by_path(after, relocation.after, now, holder, target)
-  }
-
-  prove every target: DocId {
-    if before.paths.row(holder) is some(from)
-        and before.paths.row(target) is some(path)
-        and route.reaches(was, from, relocation.before, path) {
-      before.leads(was, holder, target)
-    }
-  } by {
-    leads_by_path(before, relocation.before, was, holder, target)
   }
 }
 
@@ -109,12 +98,6 @@ proof fn keeps_every_link(relocation: Relocation, relinked: [Relinked], before: 
   require describes(relocation, before.layout, after.layout)
   require repairs_all(relocation, relinked, before), after.has_links(relinked, before)
   claim after.keeps_links_of(before)
-
-  prove every id: DocId {
-    if before.layout.paths.row(id) is not none {
-      after.links.row(id) is some(now) and repairs(relocation, before, id, now)
-    }
-  }
 
   prove every id: DocId {
     if before.layout.paths.row(id) is not none
@@ -126,7 +109,6 @@ proof fn keeps_every_link(relocation: Relocation, relinked: [Relinked], before: 
     }
   } by {
     if before.links.row(id) is some(had) and after.links.row(id) is some(has) {
-      prove repairs(relocation, before, id, has)
       prove every i in 0..had.size {
         tree.is_kept(id, had[i], before.layout, has[i], after.layout)
       } by {
@@ -140,10 +122,4 @@ proof fn keeps_links_true(relocation: Relocation, relinked: [Relinked], before: 
   require describes(relocation, before.layout, after.layout), identical(after.prose, before.prose)
   require repairs_all(relocation, relinked, before), after.has_links(relinked, before)
   claim if before.has_true_links() { after.has_true_links() }
-
-  prove every id: DocId {
-    if before.layout.paths.row(id) is not none {
-      after.links.row(id) is some(now) and repairs(relocation, before, id, now)
-    }
-  }
 }
