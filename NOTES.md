@@ -20,7 +20,8 @@
 6. A folder is never moved inside itself.
 
 ## Other rules
-- Names also collide if they differ only in how an accent is encoded. Case is Unicode's, so ß is ss.
+- Names also collide if they differ only in how an accent is encoded. Case is Unicode's, so ß is ss,
+  but the Turkish dotless ı is neither i nor I.
 - A path has no empty, `.` or `..` name, no backslash and no control character.
 - A folder exists only while a document is in it. One that moves onto another merges with it, unless
   two documents collide.
@@ -30,6 +31,8 @@
 - A collision is never resolved by making up a name. The writer changes the renames, as by a counter.
 - If a folder's rename matches several folders above a document, the outermost one moves.
 - A link that starts with a slash starts at the top of the tree. HTML's `<base>` is ignored.
+- A link is followed as on a disk, once its escapes are undone. So `%2F` is a slash, two slashes inside
+  a path count as one, and a link that climbs above the top of the tree is broken.
 - A folder's index page is the first that it has of index.md, README.md and index.html.
 - A repaired link keeps its query, its fragment and any leading `/` or `./`. A link to a folder stays
   one while its document is that folder's index page. Odd characters are percent-encoded.

@@ -92,25 +92,47 @@ Moving every document of a full tree took about 4 seconds, or 17 with the longes
 
 ## What's proved, and what's only checked or tested
 
-**Proved**
-- Accepting a plan works only for a maintainer, and only if it hasn't been accepted. It makes just the
-  moves that were staged, and loses no document. A refusal leaves the tree as it was.
-- Dividing a text into its links and the prose around them loses no byte, and accepting a plan changes
-  no prose. Telling links from prose is only tested.
-- Repairing a link leaves it as it is if it's broken, or if it still reaches its document.
+**Proved of accepting a plan**
+- It works only for a maintainer, and only once. It makes just the moves that were staged, loses no
+  document and changes no prose. A refusal leaves the tree as it was.
+- Every link that was found, and that worked, reaches the same document afterward, and a broken one is
+  left as it was. What a link reaches is defined apart from the code that repairs it, which is proved
+  to agree. Finding links, and undoing Markdown's and HTML's escapes in them, are only tested.
+- No two documents end at one path, with one as a folder of the other, or under names that differ
+  only in case. Which names those are is proved for ASCII, and only tested for the rest of Unicode.
+- No folder's rename leaves a document deeper inside that same folder. Matching a pattern is only
+  tested, and so is catching a folder that's spelled in another case, as in `a/` to `A/b/`.
+- A maintainer's acceptance of an open plan is refused just when the plan is stale or its preview has
+  a conflict. That a preview lists no false conflict, and doesn't panic, is only tested.
+
+**Proved of every route,** and checked again as each change is saved
+- Only a maintainer accepts a plan. A plan's renames and moves never change, and an accepted plan is
+  never altered or withdrawn.
+- No document moves unless a plan is accepted, and a change that accepts one touches no prose.
+- No change gives two documents exactly the same path.
+
+**Proved of the parts**
+- Dividing a text into its links and the prose around them loses no byte.
+- Repairing a link leaves it as it is if it still reaches its document.
+
+The proofs take the store's word for how its tables behave, and say nothing of a request that panics,
+which saves nothing.
 
 **Checked at run time,** so that a mistake saves nothing
-- Every link that was found, and that worked, reaches the same document after a move. That's checked
-  as each link is repaired, and again for the whole tree before the change is saved.
-- A rewritten document is read again, and has to have the same prose and just the repaired links.
-- No change leaves two names that collide, moves a document without an accepted plan, or alters an
-  accepted plan.
+- A document that's rewritten, or that changes between Markdown and HTML, is read again, and has to
+  have the same prose and just the repaired links. It's proved that no such document escapes this.
+- No change leaves two names that collide. For a plan that's a second opinion, which shares only
+  case-folding with the planner. An upload is refused by the same search that this check makes.
+- A change that accepts a plan makes just its moves, and keeps every link, whichever route made it.
 
 **Only tested**
-- Finding links and working out what they reach, and which names count as colliding.
-- Patterns, counters, folders moved inside themselves, and the order of a preview's steps. Matching,
-  collisions, steps and whole reorganizations are compared with plain models.
-- That a plan without conflicts is accepted, and is saved whole or not at all through races, crashes
-  and disk faults.
+- Finding links, and that an upload or an edit stores those of the text that was sent.
+- Patterns, counters and the order of a preview's steps, and that a repaired link keeps its style.
+- That a preview shows what accepting then does, and that a plan is saved whole or not at all through
+  races, crashes and disk faults.
 - Sign-in, roles and the limits. test/full_tree.py and slow/extremes.py run the largest inputs through
   the built server.
+
+Matching, collisions, steps and whole reorganizations are compared with plain models, which cover
+Markdown, HTML pages, links to folders and broken links. test/python_reading.py has Python's own HTML
+parser, URL rules and Unicode tables judge the built server. No other Markdown parser is compared.
