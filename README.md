@@ -120,7 +120,8 @@ which saves nothing.
 
 **Checked at run time,** so that a mistake saves nothing
 - A document that's rewritten, or that changes between Markdown and HTML, is read again, and has to
-  have the same prose and just the repaired links. It's proved that no such document escapes this.
+  have the same prose and just the repaired links. Given that check, it's proved that accepting a plan
+  leaves the stored links those of the text, if they were before.
 - No change leaves two names that collide. For a plan that's a second opinion, which shares only
   case-folding with the planner. An upload is refused by the same search that this check makes.
 - A change that accepts a plan makes just its moves, and keeps every link, whichever route made it.
