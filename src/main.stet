@@ -9,6 +9,7 @@ import server/auth
 import server/config
 import server/http
 import server/members
+import server/rules
 import server/saved_state
 import ./accounts
 import ./document_routes
@@ -45,6 +46,14 @@ fn fill_in(sentence: Str, values: Map<Text, Text>) -> Text {
   pieces.join("")
 }
 
+// Links are stored when a document is saved, and the release that saved it may have missed some.
+fn read_documents_again() {
+  misread = database.state().tree.misread()
+  for id in misread {
+    database.change(rules.no_caller(), (state, _) => state.tree.read_again(id))
+  }
+}
+
 // HOSTS lists the names that the server answers to, and DATA is the folder for its data.
 fn main() {
   system.private_file_modes()  // so that this machine's other users can't read what it saves
@@ -61,6 +70,7 @@ fn main() {
   http_config.validate(host)
   with saved_state.Store = database.open() {
     members.add_admin_from_env("ADMIN_NAME", "ADMIN_PASSWORD", database, Role.admin.level)
+    read_documents_again()
 
     // Up to four cores serve requests. They share what's provided above, and each has its own
     // copy of anything that's created inside this call.

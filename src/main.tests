@@ -4,12 +4,13 @@ import tasks
 import server/access_test { Customer }
 import server/request_search
 import server/scenarios { Reply, TestClient, anonymous, as_user, kill, start }
+import ./content
 
 with scenarios
 
-fn with_server(scene: fn()) {
-  scenarios.run(main, settings: ["ADMIN_NAME=admin", "ADMIN_PASSWORD=admin password"], scene)
-}
+const first_admin: List<Str> = ["ADMIN_NAME=admin", "ADMIN_PASSWORD=admin password"]
+
+fn with_server(scene: fn()) { scenarios.run(main, settings: first_admin, scene) }
 
 fn log_in(name: Str) -> TestClient {
   as_user(name)
@@ -305,6 +306,27 @@ test "an edited document's links are found again, as HTML or as Markdown by its 
 
     expect accept(admin, stage(admin, [("a", "b")])).status() == 200
     expect everything(admin) == ["b: ", "c.html: [x](a) `<a href=b>`", "c.md: [x](b) `<a href=a>`"]
+  })
+}
+
+// Saves a document as a release would that didn't see its link, and then runs this one.
+fn main_after_older_release() -> u8 {
+  with saved_state.Store = database.open() {
+    unread = content.Content { prose: ["[x](a)"], links: [] }
+    _ = database.change(rules.no_caller(), (state, _) => state.tree.add("c", unread))
+  } catch _ {
+    return 1
+  }
+
+  main()
+}
+
+test "a link that an older release missed is repaired" {
+  scenarios.run(main_after_older_release, settings: first_admin, () => {
+    admin = log_in("admin")
+    expect upload(admin, [("a", "")]).status() == 201
+    expect accept(admin, stage(admin, [("a", "b")])).status() == 200
+    expect everything(admin) == ["b: ", "c: [x](b)"]
   })
 }
 

@@ -41,17 +41,32 @@ pub fn Tree.add(edit self, path: DocPath, take body: Content) -> DocId {
 }
 
 fn Tree.put_content(edit self, id: DocId, take body: Content) {
-  added = quota.usage_of(body)
-  if not added.fits_in_document() { fail too_large() }
-  @usage = @usage.plus(added)
+  if not quota.usage_of(body).fits_in_document() { fail too_large() }
+  @store_content(id, body)
   if not @usage.fits_in_tree() {
     fail error.conflict("The tree is at its limit.", code: "tree_full")
   }
+}
 
+fn Tree.store_content(edit self, id: DocId, take body: Content) {
+  @usage = @usage.plus(quota.usage_of(body))
   Content { prose, links } = take body
   @prose.put(id, prose)
   @links.put(id, links)
 }
+
+// The documents in which another release found other links than this one does.
+pub fn Tree.misread(self) -> List<DocId> {
+  @layout.paths.all().keys().filter(id => @fresh_content(id) != @content(id))
+}
+
+// The text stays the same. No limit applies, since the document is already in the tree.
+pub fn Tree.read_again(edit self, id: DocId) {
+  @usage = @usage.minus(quota.usage_of(@content(id)))
+  @store_content(id, @fresh_content(id))
+}
+
+fn Tree.fresh_content(self, id: DocId) -> Content { content.read(@layout.path(id), @text(id)) }
 
 pub fn too_large() -> error.Error {
   error.new(413, "A document may have 1 MiB of text and 20,000 links.", code: "too_large")

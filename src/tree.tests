@@ -35,3 +35,19 @@ test "the tree takes a document that just fits, and then no more" {
   sample.write("a", "[](a)")
   expect sample.write("b", "[](a)") fails error.Error { status: 409, .. }
 }
+
+test "a misread document is read again, with the same text and version, even in a full tree" {
+  text = "[x](b) `[x](c)` [x](d)"
+  var sample = Tree { usage: Usage { links: quota.tree_limit.links - 1 } }
+  sample.write("b", "")
+  wrong = Link { written: "c", syntax: :markdown }
+  id = sample.add("a", Content { prose: ["[x](b) `[x](", ")` [x](d)"], links: [wrong] })
+  version = sample.version(id)
+  expect sample.misread() == [id]
+
+  sample.read_again(id)
+  expect sample.misread() == [] and sample.links_of(id).map(found => found.written) == ["b", "d"]
+  expect sample.text(id) == text and sample.version(id) == version
+  expect sample.usage
+    == Usage { documents: 2, prose_bytes: 20, links: quota.tree_limit.links + 1, link_bytes: 2 }
+}
