@@ -30,3 +30,12 @@ test "what only looks like a link is left out" {
 
   expect links_in("<a href=first.md>{page}") == ["first.md"]
 }
+
+test "an element that closes itself doesn't hide the links after it" {
+  empty = each(`<svg><title/></svg>`, `<script src="//host/a.js"/>`)
+  expect links_in("{empty}<a href='a.md'>") == ["a.md"]
+}
+
+test "a sample in a CDATA section isn't a link" {
+  expect links_in(`<pre><![CDATA[<p><a href="a.md">]]></pre>`) == []
+}
