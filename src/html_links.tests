@@ -39,3 +39,39 @@ test "an element that closes itself doesn't hide the links after it" {
 test "a sample in a CDATA section isn't a link" {
   expect links_in(`<pre><![CDATA[<p><a href="a.md">]]></pre>`) == []
 }
+
+// What an element may hold: more markup, or text that isn't read as markup.
+table Element | tag: Str   | holds_text: Bool {
+  paragraph   | "p"        | false
+  picture     | "svg"      | false
+  code        | "code"     | false
+  no_script   | "noscript" | false
+  script      | "script"   | true
+  style       | "STYLE"    | true
+  title       | "title"    | true
+  text_area   | "textarea" | true
+  example     | "xmp"      | true
+}
+
+type Piece = link | comment | cdata | stray_cdata | empty(Element) | full(Element)
+
+test "a page's links are those of its pieces, whatever comes before them" (pieces: List<Piece>) {
+  var page = "", wanted = List<Text>()
+  for i, piece in pieces {
+    inner = "<b><a href='{i}'>x</a></b>"
+    (markup, is_link) = match piece {
+      :link => (inner, true)
+      :comment => ("<!--{inner}-->", false)
+      :cdata => ("<![CDATA[{inner}]]>", false)
+      :stray_cdata if not pieces[i..].has(:cdata) => ("<![CDATA[>{inner}", true)
+      :stray_cdata => continue
+      :empty(element) => ("<{element.tag} id='{i}'/>", false)
+      :full(element) => ("<{element.tag} id=/>{inner}</{element.tag}>", not element.holds_text)
+    }
+
+    page.add(markup)
+    if is_link { wanted.push("{i}") }
+  }
+
+  expect links_in(page) == wanted
+}
