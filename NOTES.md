@@ -36,6 +36,7 @@
 - A folder's index page is the first that it has of index.md, README.md and index.html.
 - A repaired link keeps its query, its fragment and any leading `/` or `./`. A link to a folder stays
   one while its document is that folder's index page. Odd characters are percent-encoded.
+- As in SVG and XHTML, a tag that ends in `/>` is empty, and a CDATA section is text.
 - Markdown is CommonMark, with GitHub's tables and footnotes and MkDocs' admonitions and tabs.
 - Editing a document doesn't make a plan stale. Links are repaired as they are when it's accepted.
 - Deleting a document is allowed even if others link to it.

@@ -8,6 +8,7 @@ const fragments: List<Text> = [
   "[", "]", "](", ")", "(", "![", "]:", "a.md", "é", "#", "&", "&#35;", "\\", "`", "```", "<", ">",
   "<a href=", "<img srcset=", "<div>", "<script>", "<!--", "-->", "\"", "'", ",", " ", "    ", "\t",
   "\n", "\n", "\r", "- ", "1. ", "> ", "|", "|-|", "===", "[^1]:", "!!! ", "[x](b)",
+  "<![CDATA[", "]]>", "/>",
 ]
 
 test "any jumble of markup reads back exactly" (picks: List<u8>, is_page: Bool) {

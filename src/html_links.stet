@@ -1,13 +1,19 @@
-// Finds the links in HTML, whether it's a whole page or a part of a Markdown document.
+// Finds the links in HTML, whether it's a whole page or a part of a Markdown document. Any of it
+// may be SVG or XHTML, where <title/> is empty and a CDATA section is text.
 import html/scan
 import ./link { Span }
 
 // Adds the links from `start` to the end of `source`.
 pub fn add_links(edit spans: List<Span>, source: [u8], start: Size) {
-  var at = start
+  var at = start, may_have_cdata = true
   while at < source.size {
     at = match scan.markup_at(source, at) {
       :start_tag => add_element(edit spans, source, at)
+      :comment if may_have_cdata and source[at..].starts_with("<![CDATA[") => {
+        size = source[at..].find_bytes("]]>")
+        may_have_cdata = size is not none
+        at + (size else 0)
+      }
       :comment => scan.comment(source, at).end
       :end_tag | :empty_end_tag | :text => scan.text_end(source, at)
     }
@@ -15,7 +21,7 @@ pub fn add_links(edit spans: List<Span>, source: [u8], start: Size) {
 }
 
 // These hold text, even where it looks like a tag.
-const raw_text_elements: List<Text> = ["script", "style", "textarea", "title"]
+const raw_text_elements: List<Text> = ["script", "style", "textarea", "title", "xmp"]
 
 // Adds the links in the start tag at `start`, and returns where markup resumes.
 fn add_element(edit spans: List<Span>, source: [u8], start: Size) -> Size {
@@ -32,7 +38,8 @@ fn add_element(edit spans: List<Span>, source: [u8], start: Size) -> Size {
   }
 
   name = source[start + 1..tag.name_end].utf8_lossy().lower_ascii()
-  if raw_text_elements.has(name) { scan.raw_text_end(source, tag.end, name) } else { tag.end }
+  if tag.is_self_closing or not raw_text_elements.has(name) { return tag.end }
+  scan.raw_text_end(source, tag.end, name)
 }
 
 const blanks = ascii_set(" \t\r\n")
