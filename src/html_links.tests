@@ -75,3 +75,11 @@ test "a page's links are those of its pieces, whatever comes before them" (piece
 
   expect links_in(page) == wanted
 }
+
+test "a page that redirects has a link to where it leads" {
+  expect links_in(`<meta http-equiv="refresh" content="0; URL=a.html">`) == ["a.html"]
+}
+
+test "only an object's data is a link" {
+  expect links_in(`<div data="a.md"><object data="b.md">`) == ["b.md"]
+}
