@@ -83,3 +83,63 @@ test "a page that redirects has a link to where it leads" {
 test "only an object's data is a link" {
   expect links_in(`<div data="a.md"><object data="b.md">`) == ["b.md"]
 }
+
+// These are written from HTML's index of attributes, and its steps for a refresh. The ~ stands for
+// an address.
+const tags_with_address: List<Text> = [
+  `<a href="~">`,
+  `<area href="~">`,
+  `<link href="~">`,
+  `<use xlink:href="~">`,
+  `<img src="~">`,
+  `<iframe src="~">`,
+  `<track src="~">`,
+  `<video poster="~">`,
+  `<object data="~">`,
+  `<source srcset="~ 2x">`,
+  `<link imagesrcset="//host/a 1x, ~ 2x">`,
+  `<form action="~">`,
+  `<button formaction="~">`,
+  `<input formaction="~">`,
+  `<blockquote cite="~">`,
+  `<q cite="~">`,
+  `<ins cite="~">`,
+  `<del cite="~">`,
+  `<img longdesc="~">`,
+  `<body background="~">`,
+  `<td background="~">`,
+  `<meta http-equiv="refresh" content="0;url=~">`,
+  `<meta content=" 1.5 , url = '~' x" http-equiv=refresh>`,
+  `<meta http-equiv=refresh content="5 ~">`,
+  `<meta http-equiv=refresh content=".5;'~">`,
+]
+
+const tags_with_text: List<Text> = [
+  `<a title="~" name="~" download="~">`,
+  `<img alt="~">`,
+  `<input value="~">`,
+  `<div data="~">`,
+  `<div action="~" cite="~" background="~">`,
+  `<meta name="refresh" content="0;url=~">`,
+  `<meta http-equiv="expires" content="0;url=~">`,
+  `<p http-equiv="refresh" content="0;url=~">`,
+  `<meta http-equiv="refresh" content="~">`,
+  `<meta http-equiv="refresh" content="5~">`,
+  `<meta http-equiv="refresh" content=";url=~">`,
+  `<meta http-equiv="refresh" content="30">`,
+]
+
+fn with_quotes_swapped(tag: Str) -> Text {
+  tag.split('"').map(part => part.replace("'", "\"")).join("'")
+}
+
+test "an attribute is a link just where a browser takes it for an address" {
+  for tag in tags_with_address + tags_with_text {
+    for spelled in [tag, tag.upper_ascii(), with_quotes_swapped(tag)] {
+      for (address, path) in [("url.md", "url.md"), ("../a;b.md?c=d#e", "../a;b.md")] {
+        wanted: List<Text> = if tags_with_address.has(tag) { [path] } else { [] }
+        expect (spelled, links_in(spelled.replace("~", address))) == (spelled, wanted)
+      }
+    }
+  }
+}
