@@ -78,8 +78,9 @@ A preview has the plan's `moves`, how many documents each rename `matches`, and 
 - `stale`: the tree has changed so that the renames no longer come to the same moves. Stage them again.
 - `accepted`: it's kept as the record of what moved.
 
-The links that are repaired are Markdown's links, images and reference definitions, and HTML's `href`,
-`src`, `srcset`, `poster` and `data`. Code and comments are left alone.
+The links that are repaired are Markdown's links, images and reference definitions, HTML's attributes
+that hold addresses, such as `href`, `src`, `srcset` and a form's `action`, and a redirect by
+`<meta http-equiv="refresh">`. Code, styles and comments are left alone.
 
 ## Limits
 

@@ -5,10 +5,55 @@ test "a document is read as HTML or as Markdown, by its name" {
 }
 
 const fragments: List<Text> = [
-  "[", "]", "](", ")", "(", "![", "]:", "a.md", "é", "#", "&", "&#35;", "\\", "`", "```", "<", ">",
-  "<a href=", "<img srcset=", "<div>", "<script>", "<!--", "-->", "\"", "'", ",", " ", "    ", "\t",
-  "\n", "\n", "\r", "- ", "1. ", "> ", "|", "|-|", "===", "[^1]:", "!!! ", "[x](b)",
-  "<![CDATA[", "]]>", "/>",
+  "[",
+  "]",
+  "](",
+  ")",
+  "(",
+  "![",
+  "]:",
+  "a.md",
+  "é",
+  "#",
+  "&",
+  "&#35;",
+  "\\",
+  "`",
+  "```",
+  "<",
+  ">",
+  "<a href=",
+  "<img srcset=",
+  "<div>",
+  "<script>",
+  "<!--",
+  "-->",
+  "\"",
+  "'",
+  ",",
+  " ",
+  "    ",
+  "\t",
+  "\n",
+  "\n",
+  "\r",
+  "- ",
+  "1. ",
+  "> ",
+  "|",
+  "|-|",
+  "===",
+  "[^1]:",
+  "!!! ",
+  "[x](b)",
+  "<![CDATA[",
+  "]]>",
+  "/>",
+  "<meta ",
+  "content=",
+  "http-equiv=refresh ",
+  "0;",
+  "url=",
 ]
 
 test "any jumble of markup reads back exactly" (picks: List<u8>, is_page: Bool) {

@@ -92,6 +92,7 @@ const page_forms: List<Text> = [
   "\t\t<a\r\nhref=~ class=x>`",
   `<img srcset="//host/a 1x, ~ 2x">`,
   `<video poster=" ~ "></video>`,
+  `<svg><title/></svg><meta http-equiv="refresh" content="0; url='~'">`,
 ]
 
 const markdown_forms: List<Text> = [
@@ -109,9 +110,9 @@ const markdown_decoys = "`<a href=index.md>`\n\n    <a href=/>"
 // A document's text, with a ~ for each of its addresses.
 pub fn blank_text(place: Place, number: Int, count: Int) -> Text {
   var text = "Document {number}\n\n{if place.is_page() { page_decoys } else { markdown_decoys }}"
+  forms = if place.is_page() { page_forms } else { markdown_forms }
   for i in 0..count {
-    at = (number + i) % 5
-    text.add("\n\n{if place.is_page() { page_forms[at] } else { markdown_forms[at] }}\n\nbetween")
+    text.add("\n\n{forms[(number + i) % forms.size]}\n\nbetween")
   }
 
   text
