@@ -57,3 +57,16 @@ test "code, comments and plain text have no links" {
 
   expect links_in(text.replace("\n", each("\n", "\r\n"))) == []
 }
+
+test "a link is found in an admonition or a tab, however that's opened" {
+  text =
+    each("!!!note\n\n    [x](a.md)", "===+ \"Linux\"\n\n    [x](a.md)", "!!! note\n    [x]: a.md")
+
+  expect links_in(text) == ["a.md"]
+}
+
+test "what only resembles a block doesn't change how the next lines are read" {
+  expect links_in("!!! Never do this:\n\n    [x](a.md)") == []
+  expect links_in("-\n\n    [x](a.md)") == []
+  expect links_in("one\n-|-\n    [x](a.md)") == ["a.md"]
+}
