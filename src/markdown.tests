@@ -70,3 +70,62 @@ test "what only resembles a block doesn't change how the next lines are read" {
   expect links_in("-\n\n    [x](a.md)") == []
   expect links_in("one\n-|-\n    [x](a.md)") == ["a.md"]
 }
+
+// The first line of each kind of container, and what begins the lines inside it.
+const containers: List<(Text, Text)> = [
+  ("", ""),
+  (">", "> "),
+  ("-", "  "),
+  ("10.", "    "),
+  ("- item\n", "  "),
+  ("[^1]: note\n", "    "),
+  ("!!! note", "    "),
+  ("!!!note", "    "),
+  ("!!! tip inline end \"A ` and a [\"  \n", "    "),
+  ("!!! remarque-générale \"\"", "    "),
+  ("???faq\n", "    "),
+  ("???+ note \"A `\"", "    "),
+  ("??? \"Title\"\n", "    "),
+  ("=== \"A `\"", "    "),
+  ("===! \"Tab\"\n", "    "),
+  ("===+ \"Tab\"\n", "    "),
+  ("===!+ \"Tab\"", "    "),
+]
+
+// Each of these blocks has the link a.md, and b.md is only ever text.
+const blocks: List<Text> = [
+  "[x](a.md) `[x](b.md)`",
+  "[x]: a.md",
+  "# [x](a.md)",
+  "2. [x]: a.md",
+  "    [x](b.md)\n\n[x](a.md)",
+  "```\n[x](b.md)\n```\n[x](a.md)",
+  "<img src=a.md>\n[x](b.md)",
+  "` | [x](a.md) `\n-|-",
+  "| ` | [x](a.md) ` | \\| |\n:-: | - | -:",
+  "!!! note \"[x](a.md)\"\n\n        [x](b.md)",
+  // The rest begin with something that only resembles a container or a table.
+  "!!! Never do this:\n\n    [x](b.md)\n\n[x](a.md)",
+  "??? why ???\n\n    [x](b.md)\n\n[x](a.md)",
+  "=== \"Tab\" ===\n\n    [x](b.md)\n\n[x](a.md)",
+  "*\n\n    [x](b.md)\n\n[x](a.md)",
+  "` | [x](b.md) | `\n|-|-|\n    [x](a.md)",
+  "` | [x](b.md) `\n|-|- -|\n    [x](a.md)",
+  "` | [x](b.md) `\n|-||\n    [x](a.md)",
+]
+
+fn inside(container: (Text, Text), text: Str) -> Text {
+  (opener, indent) = container
+  opener + text.lines().map(line => "\n{indent}{line}").join("")
+}
+
+test "a block has the same links whatever it's inside" {
+  for outer in containers {
+    for inner in containers[1..] {
+      for block in blocks {
+        text = inside(outer, inside(inner, block))
+        expect (text, links_in(text)) == (text, ["a.md"])
+      }
+    }
+  }
+}
