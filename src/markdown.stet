@@ -46,7 +46,7 @@ fn links_in_blocks(source: [u8], take blocks: List<Block>) -> List<Span> {
   spans
 }
 
-// A phrase is a heading or a table's cell.
+// A phrase is a heading, an aside's first line or a table's cell.
 type BlockKind = paragraph | phrase | html
 data Block { kind: BlockKind, start: Size, end: Size }
 
@@ -79,8 +79,9 @@ fn Line.advance(edit self, marker_size: Size) {
   }
 }
 
-// An indented container is a list's item or an aside, with the indent that its text needs.
-type Container = quote | indented(Int)
+// An indented container is a list's item or an aside, with the indent that its text needs. An item
+// that's still empty is different only in that a blank line ends it.
+type Container = quote | indented(Int) | empty_item(Int)
 
 // Each line is tried against every open container, so a deeper marker is read as text.
 const max_containers = 100
@@ -119,9 +120,11 @@ fn Reader.continue_containers(edit self, edit line: Line) -> Size {
   for depth in 0..@containers.size {
     match @containers[depth] {
       :quote => if not @pass_quote_mark(edit line) { return depth }
-      :indented(width) => {
+      :empty_item(_) if line.is_blank() => return depth
+      :indented(width) | :empty_item(width) => {
         if not line.is_blank() and line.column - line.margin < width { return depth }
         line.margin += width
+        @containers[depth] = :indented(width)
       }
     }
   }
@@ -141,7 +144,13 @@ fn Reader.pass_quote_mark(edit self, edit line: Line) -> Bool {
 fn Reader.open_container(edit self, edit line: Line, depth: Size) -> Container? {
   if line.is_indented() { return none }
   if @pass_quote_mark(edit line) { return :quote }
-  if lines.aside_marker_size(line.rest()) is some(size) {
+  if lines.opens_aside(line.rest()) {
+    @blocks.push(Block { kind: :phrase, start: line.at, end: line.source.size })
+    line.advance(line.rest().size)
+    return :indented(code_indent)
+  }
+
+  if lines.footnote_marker_size(line.rest()) is some(size) {
     line.advance(size)
     line.margin = line.column
     return :indented(code_indent)
@@ -152,7 +161,8 @@ fn Reader.open_container(edit self, edit line: Line, depth: Size) -> Container? 
   outer_margin = line.margin
   line.margin = line.column + size + 1
   line.advance(size)
-  if not line.is_blank() and not line.is_indented() { line.margin = line.column }
+  if line.is_blank() { return :empty_item(line.margin - outer_margin) }
+  if not line.is_indented() { line.margin = line.column }
   :indented(line.margin - outer_margin)
 }
 
@@ -212,7 +222,9 @@ fn Reader.open_special_block(edit self, line: Line, depth: Size) -> Bool {
     @blocks.push(Block { kind: :html, start, end })
     @open = :html(ending)
     _ = @continue_verbatim(line)  // It may end on this same line.
-  } else if is_under_text and @open is :paragraph(header) and lines.is_delimiter_row(text) {
+  } else if is_under_text
+      and @open is :paragraph(header)
+      and lines.is_delimiter_row(text, @source[header..@blocks[@blocks.size - 1].end]) {
     header_end = replace(edit @blocks[@blocks.size - 1].end, header)
     @add_cells(header, header_end)
     @open = :rows

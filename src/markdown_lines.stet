@@ -20,14 +20,36 @@ pub fn list_marker_size(line: [u8], in_paragraph: Bool) -> Size? {
   if in_paragraph and line[size..].trim().is_empty() { none } else { size }
 }
 
-// GitHub's "[^1]:", or the line that opens a MkDocs admonition or tab. Their text is indented like
-// code, but isn't code.
-pub fn aside_marker_size(line: [u8]) -> Size? {
-  if line.starts_with("[^") and syntax.label_end(line, 0) is some(end) and line.get(end) == ':' {
-    return end + 1
+// GitHub's "[^1]:".
+pub fn footnote_marker_size(line: [u8]) -> Size? {
+  if not line.starts_with("[^") { return none }
+  end = try syntax.label_end(line, 0)
+  if line.get(end) == ':' { end + 1 } else { none }
+}
+
+// The line that opens a MkDocs admonition or tab, as in `!!! note "Title"` or `=== "Linux"`.
+pub fn opens_aside(line: [u8]) -> Bool {
+  if line is not ['!' | '?' | '=', ..] { return false }
+  opener = line.trim_end()
+  head = opener[..opener.find_or_end('"')]
+  has_title = opener.size >= head.size + 2 and opener.ends_with("\"")
+  if head.size < opener.size and not has_title { return false }
+
+  if head.strip_prefix("===") is some(flags) {
+    return has_title and flags.utf8_lossy().trim_end() is "" | "!" | "+" | "!+" | "+!"
   }
 
-  if ["!!! ", "??? ", "???+ ", `=== "`].any(marker => line.starts_with(marker)) { 3 } else { none }
+  kinds = head.strip_prefix("!!!")
+    else head.strip_prefix("???+")
+    else head.strip_prefix("???")
+    else return false
+
+  (has_title or not kinds.is_empty()) and kinds.all(byte => is_in_kind(byte))
+}
+
+// An admonition's kinds are words in any script, such as "tip inline".
+fn is_in_kind(byte: u8) -> Bool {
+  byte.is_letter() or byte.is_digit() or byte is ' ' | '-' | '_' or byte > 0x7f
 }
 
 pub fn is_rule(line: [u8]) -> Bool {
@@ -48,9 +70,29 @@ pub fn is_heading(line: [u8]) -> Bool {
 
 const delimiter_bytes = ascii_set(" \t|:-")
 
-// The row under a table's header, as in "|---|:-:|".
-pub fn is_delimiter_row(line: [u8]) -> Bool {
-  line.skip(0, delimiter_bytes) == line.size and line.has('|') and line.has('-')
+// The row under a table's header, as in "|---|:-:|". It has a cell for each of the header's.
+pub fn is_delimiter_row(line: [u8], header: [u8]) -> Bool {
+  if line.skip(0, delimiter_bytes) < line.size or not line.has('|') { return false }
+  cells = cells_of(line)
+  cells.size == cells_of(header).size and cells.all(cell => is_delimiter(cell.utf8_lossy().trim()))
+}
+
+fn is_delimiter(cell: Str) -> Bool {
+  dashes = cell.trim_prefix(":").trim_suffix(":")
+  not dashes.is_empty() and dashes.bytes.all(byte => byte == '-')
+}
+
+// A row may begin and end with a |, which makes no cell.
+fn cells_of(line: [u8]) -> List<[u8]> {
+  row = line.trim_end()
+  var cells = List<[u8]>(), start = if row.starts_with("|") { 1 } else { 0 }
+  while start < row.size {
+    end = syntax.find_unescaped(row, start, "|") else row.size
+    cells.push(row[start..end])
+    start = end + 1
+  }
+
+  cells
 }
 
 pub data Fence { mark: u8, size: Size }
