@@ -18,6 +18,11 @@ test "a counter numbers documents in reading order" {
     == ["p2.md > 010.md", "p003.md > 015.md", "p10.md > 020.md", "Q.md > 025.md"]
 }
 
+test "a counter finishes one folder before the next, even if they have the same number" {
+  expect moves(["1/b", "01/c", "01/a"], [Rename { from: `{folder}/{name}`, to: `{#}` }])
+    == ["01/a > 1", "01/c > 2", "1/b > 3"]
+}
+
 test "a counter can start again in each folder" {
   rename = Rename { from: `{folder:path}/{name}`, to: `{folder}/{#}`, count_per_folder: true }
   expect moves(["a/x", "a/y/x", "a/z", "b/x"], [rename])
