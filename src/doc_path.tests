@@ -43,3 +43,11 @@ test "every character has the key of its other cases, and keeps it inside a path
     expect case_key("É/{name}/{name}") == "e\u{301}/{key}/{key}" and key.has('/') == (name == "/")
   }
 }
+
+test "reading order has no ties, and keeps each folder's documents together" {
+  names: List<Text> = ["1", "01", "2", "10", "a", "a1", "a01", "a.md", "a-", "B", "é"]
+  paths = names.flat_map(folder => ["{folder}"] + names.map(name => "{folder}/{name}"))
+  sorted = paths.sorted_by(path => reading_order(path))
+  expect sorted == paths.reversed().sorted_by(path => reading_order(path))
+  expect sorted.chunks_by(path => "{path.cut('/').0}").size == names.size
+}
