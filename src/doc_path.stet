@@ -57,20 +57,23 @@ pub fn shared_depth(a: [Str], b: [Str]) -> Size {
   depth
 }
 
-// Sorts paths as a person would, ignoring case and putting "2.md" before "10.md".
+// Sorts paths as a person would, ignoring case and putting "2.md" before "10.md". Names that are
+// then alike, such as "01" and "1", go by their spelling.
 pub fn reading_order(path: Str) -> List<u8> {
-  folded = case_key(path).into_bytes()
   var key = List<u8>()
-  for run in folded.chunks_by(byte => byte.is_digit()) {
-    if run[0].is_digit() {
-      number = run[run.skip(0, "0")..]
-      key.extend("0{number.size.zero_pad(3)}")
-      key.extend(number)
-    } else {
-      for byte in run {
-        key.push(if byte == '/' { 0 } else { byte })
+  for name in path.split('/') {
+    folded = case_key(name).into_bytes()
+    for run in folded.chunks_by(byte => byte.is_digit()) {
+      if run[0].is_digit() {
+        number = run[run.skip(0, "0")..]
+        key.extend("0{number.size.zero_pad(3)}")
+        key.extend(number)
+      } else {
+        key.extend(run)
       }
     }
+
+    key.extend("\u{0}{name}\u{0}")
   }
 
   key
