@@ -3,6 +3,7 @@
 in an empty folder, with the program's path in PROGRAM and a free port in PORT."""
 import os
 import sys
+import time
 
 sys.path.insert(0, os.path.join(os.path.dirname(os.path.abspath(__file__)), "..", "test"))
 from full_tree import DOCUMENTS, Server, reorganize
@@ -69,7 +70,23 @@ def longest_paths():
         assert len(server.timed("GET", "/documents")["documents"]) == DOCUMENTS
 
 
-for case in [hostile_markup, densest_uploads, most_uploaded_at_once, longest_paths, most_text]:
+def most_renames():
+    def seconds_to_stage(pattern):
+        to = "new/" if pattern.endswith("/") else "new"
+        renames = [{"from": pattern.replace("~", f"old{n}"), "to": to} for n in range(1000)]
+        start = time.monotonic()
+        server.timed("POST", "/plans", {"renames": renames}, 201)
+        return time.monotonic() - start
+
+    with Server() as server:
+        paths = [f"docs/product{n % 20}/section{n % 400}/some-title-{n}.md" for n in range(DOCUMENTS)]
+        server.upload(dict.fromkeys(paths, ""), batch=4000)
+        plain = seconds_to_stage("~/{name}")
+        assert seconds_to_stage("{folder:path}/{a}-~-{b}.md") < 20 * plain
+
+
+for case in [hostile_markup, densest_uploads, most_uploaded_at_once, most_renames, longest_paths,
+             most_text]:
     if len(sys.argv) == 1 or case.__name__ in sys.argv:
         print(case.__name__)
         os.environ["DATA"] = case.__name__
