@@ -82,7 +82,13 @@ def most_renames():
         paths = [f"docs/product{n % 20}/section{n % 400}/some-title-{n}.md" for n in range(DOCUMENTS)]
         server.upload(dict.fromkeys(paths, ""), batch=4000)
         plain = seconds_to_stage("~/{name}")
-        assert seconds_to_stage("{folder:path}/{a}-~-{b}.md") < 20 * plain
+
+        # A word that no path has rules a rename out quickly, wherever in the pattern it is.
+        starts = ["docs/{a}/", "{a:path}/", "{a:path}/{b}-"]
+        ends = [".md", "/{c}", "-{c}-{d}.md", "-{c}/"]
+        times = {start + "~" + end: seconds_to_stage(start + "~" + end)
+                 for start in starts for end in ends}
+        assert max(times.values()) < 20 * plain, times
 
 
 for case in [hostile_markup, densest_uploads, most_uploaded_at_once, most_renames, longest_paths,
