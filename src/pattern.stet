@@ -94,6 +94,7 @@ pub fn Pattern.split(self, path: Str) -> List<Str>? {
 
   if not @may_match_start_of(path) { return none }
   if @parts.last() is some(:literal(suffix)) and not path.ends_with(suffix) { return none }
+  if not @has_literals_in(path) { return none }
 
   // Part i runs from bounds[i] to bounds[i + 1].
   var bounds = List.filled(@parts.size + 1, 0), at = 0
@@ -108,6 +109,16 @@ pub fn Pattern.split(self, path: Str) -> List<Str>? {
   }
 
   List.filled_by(@parts.size, i => path[bounds[i]..bounds[i + 1]])
+}
+
+// This is much quicker than trying the captures, and rules out most of the paths that are left.
+fn Pattern.has_literals_in(self, path: Str) -> Bool {
+  var rest = path.bytes
+  for part in @parts {
+    if part is :literal(text) { rest = rest.cut_bytes(text).1 else return false }
+  }
+
+  true
 }
 
 // Returns the first place after `last_tried` where the part can end.
