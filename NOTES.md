@@ -2,14 +2,23 @@
 
 ## Open questions
 - **Which markup do the documents use?** The spec only says "text files". A file named .html, .htm
-  or .xhtml is read as HTML, and any other as Markdown. Links in reStructuredText, AsciiDoc, CSS or
-  wiki brackets aren't seen, so they aren't repaired.
+  or .xhtml is read as HTML, and any other as Markdown. Links in reStructuredText, AsciiDoc, CSS,
+  scripts, `srcdoc` or wiki brackets aren't seen, so a move breaks them without listing them. Nor
+  are those in MkDocs' `<figure markdown>`, or indented under a definition list's term. Front matter
+  is read as Markdown too.
+- **Does any page use `<base href>`?** Its other links are still followed from the page's own folder,
+  as a browser wouldn't, so a move can break them or rewrite them wrongly. The alternatives are to
+  follow the base, or to refuse such pages.
 - **What does it take for a link to have "worked"?** Here it has to name a stored document in its
   exact case, or a folder that has an index page. Some sites also serve a link that leaves out the
   extension, a bare folder, or a picture that's kept elsewhere. Those are listed as broken in a
-  plan's links and left as written, so they may stop working on such a site.
+  plan's links and left as written, so they may stop working on such a site: `![](img/a.png)` does
+  when its page changes folder. The alternative is to rewrite them to lead to the same place as
+  before. An address with a line break in it counts as broken too, though a browser drops that.
 - **Is there one team, or several?** One server keeps one tree, which all its members share.
 - **May a maintainer accept their own plan?** They may.
+- **Are writers trusted with the server's time?** Nothing limits how often they stage plans, and one
+  that's built to be slow keeps a core busy for 2 minutes before it's refused. Others are still served.
 
 ## What must always hold
 1. Every link that worked before a move reaches the same document afterward.
@@ -30,7 +39,7 @@
   files, as in `a/{rest:path}` to `a/b/{rest}`.
 - A collision is never resolved by making up a name. The writer changes the renames, as by a counter.
 - If a folder's rename matches several folders above a document, the outermost one moves.
-- A link that starts with a slash starts at the top of the tree. HTML's `<base>` is ignored.
+- A link that starts with a slash starts at the top of the tree.
 - A link is followed as on a disk, once its escapes are undone. So `%2F` is a slash, two slashes inside
   a path count as one, and a link that climbs above the top of the tree is broken.
 - A folder's index page is the first that it has of index.md, README.md and index.html.
@@ -38,7 +47,10 @@
   one while its document is that folder's index page. Odd characters are percent-encoded.
 - As in SVG and XHTML, a tag that ends in `/>` is empty, and a CDATA section is text.
 - Markdown is CommonMark, with GitHub's tables and footnotes and MkDocs' admonitions and tabs.
+- A counter takes names that have the same number, such as `01` and `1`, in order of spelling.
 - Editing a document doesn't make a plan stale. Links are repaired as they are when it's accepted.
+- A new release finds the links of stored documents again. If that takes the tree over a limit,
+  nothing is lost, but uploads and edits are refused until it's back under.
 - Deleting a document is allowed even if others link to it.
 - Nobody signs up. A maintainer adds members in roles up to their own, and removes those below it.
   A removed member's documents and plans stay.

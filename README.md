@@ -28,7 +28,8 @@ The two `ADMIN_` settings create the first member. In another shell:
 
 Every route but login and `GET /healthz` needs a member's token. Errors look like
 `{"error": "code", "message": "…"}`. A write to documents or plans can be retried safely under an
-`idempotency-key` header.
+`idempotency-key` header. If its reply was too large to keep, the retry gets 409 `already_done`, and
+`GET /plans/:id` has an accepted plan's moves.
 
 | Route | What it does |
 |-|-|
@@ -71,7 +72,8 @@ Every route but login and `GET /healthz` needs a member's token. Errors look lik
 A preview has the plan's `moves`, how many documents each rename `matches`, and a `status`:
 
 - `ready`: its `steps` put the moves in an order that never lands on a name in use, for anyone who
-  mirrors the tree on a disk. Its `swaps` are the documents that need a temporary name for that.
+  mirrors the tree on a disk and removes each folder as it empties. Its `swaps` are the documents that
+  need a temporary name for that.
 - `blocked`: each of its `conflicts` has a `reason`. That's `same_path`, `letter_case` or
   `file_and_folder` for a collision, or else `inside_itself`, `invalid_path`, `too_large` or
   `links_would_change` (as when a new name would turn Markdown into HTML).
@@ -80,7 +82,7 @@ A preview has the plan's `moves`, how many documents each rename `matches`, and 
 
 The links that are repaired are Markdown's links, images and reference definitions, HTML's attributes
 that hold addresses, such as `href`, `src`, `srcset` and a form's `action`, and a redirect by
-`<meta http-equiv="refresh">`. Code, styles and comments are left alone.
+`<meta http-equiv="refresh">`. Code, scripts, styles and comments are left alone.
 
 ## Limits
 
@@ -89,7 +91,8 @@ document has at most 1 MiB and 20,000 links, and a path 512 bytes and 32 levels.
 8 MiB. A plan has at most 1,000 renames, and a member 20 open plans.
 
 Moving every document of a full tree took about 4 seconds, or 17 with the longest paths, and under
-700 MB of memory. Other writes wait meanwhile.
+700 MB of memory. Other writes wait meanwhile. Each start reads every document again, which took
+about a second for a full tree.
 
 ## What's proved, and what's only checked or tested
 
@@ -99,6 +102,7 @@ Moving every document of a full tree took about 4 seconds, or 17 with the longes
 - Every link that was found, and that worked, reaches the same document afterward, and a broken one is
   left as it was. What a link reaches is defined apart from the code that repairs it, which is proved
   to agree. Finding links, and undoing Markdown's and HTML's escapes in them, are only tested.
+  NOTES.md's open questions list the links that aren't found, or aren't followed as a site would.
 - No two documents end at one path, with one as a folder of the other, or under names that differ
   only in case. Which names those are is proved for ASCII, and only tested for the rest of Unicode.
 - No folder's rename leaves a document deeper inside that same folder. Matching a pattern is only
@@ -128,7 +132,8 @@ which saves nothing.
 - A change that accepts a plan makes just its moves, and keeps every link, whichever route made it.
 
 **Only tested**
-- Finding links, and that an upload or an edit stores those of the text that was sent.
+- Finding links, that an upload or an edit stores those of the text that was sent, and that a start
+  finds again those that an older release stored.
 - Patterns, counters and the order of a preview's steps, and that a repaired link keeps its style.
 - That a preview shows what accepting then does, and that a plan is saved whole or not at all through
   races, crashes and disk faults.
