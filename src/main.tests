@@ -309,6 +309,30 @@ test "an edited document's links are found again, as HTML or as Markdown by its 
   })
 }
 
+fn rename(client: TestClient, from: Str, to: Str) {
+  expect accept(client, stage(client, [(from, to)])).status() == 200
+}
+
+fn links_of(client: TestClient, path: Str) -> Text {
+  client.get("/document/links?path={path}").json_at("links")
+}
+
+const code_sample = "t[k](README) h[0](event)"
+
+test "source code has no links, and a text file can't lose its own by becoming code" {
+  with_server(() => {
+    admin = log_in("admin")
+    documents = [("g/x.py", code_sample), ("g/n.txt", code_sample), ("g/README", "")]
+    expect upload(admin, documents).status() == 201
+    expect accept(admin, stage(admin, [("g/x.py", "x.py"), ("g/n.txt", "n.txt")])).status() == 200
+    expect text_of(admin, "x.py") == code_sample and links_of(admin, "x.py") == "[]"
+    expect text_of(admin, "n.txt") == "t[k](g/README) h[0](event)"
+
+    expect stage(admin, [("n.txt", "n.py")]).text_at("conflicts.0.reason") == "links_would_change"
+    expect stage(admin, [("n.txt", "n.md")]).text_at("status") == "ready"
+  })
+}
+
 // Saves a document as a release would that didn't see its link, and then runs this one.
 fn main_after_older_release() -> u8 {
   with saved_state.Store = database.open() {
