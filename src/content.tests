@@ -4,6 +4,24 @@ test "a document is read as HTML or as Markdown, by its name" {
   expect read("page.HTML", text).links == [Link { written: "b.md", syntax: :html }]
 }
 
+// Markdown, HTML and any other file each have their own links in this.
+const mixed_text = "[x](markdown) `<a href=html>`"
+
+test "only the ending of a document's own name says how it's read, whatever its case" {
+  (names, wanted) = each(
+    ("a.md a.markdown a.mdx a.qmd a.Rmd a.txt a.py.md .md README html", "markdown"),
+    ("a.html a.htm a.xhtml a.svg a.md.html", "html"),
+    ("a.py a.css a.js a.rst a.adoc a.xml a.cmd a.mdown a.md.bak a.md. .gitignore", ""),
+  )
+
+  for name in names.words() {
+    for path in ["{name}", name.upper_ascii(), "v1.0/{name}", "a.md/{name}", "a.html/{name}"] {
+      found = read(path, mixed_text).links.map(each => each.written).join(" ")
+      expect (path, found) == (path, wanted)
+    }
+  }
+}
+
 const fragments: List<Text> = [
   "[",
   "]",
