@@ -1,11 +1,8 @@
 # Notes
 
 ## Open questions
-- **Which markup do the documents use?** The spec only says "text files". A file named .html, .htm
-  or .xhtml is read as HTML, and any other as Markdown. Links in reStructuredText, AsciiDoc, CSS,
-  scripts, `srcdoc` or wiki brackets aren't seen, so a move breaks them without listing them. Nor
-  are those in MkDocs' `<figure markdown>`, or indented under a definition list's term. Front matter
-  is read as Markdown too.
+- **Do documents use more of MkDocs?** Links in `<figure markdown>`, or indented under a definition
+  list's term, aren't seen.
 - **Does any page use `<base href>`?** Its other links are still followed from the page's own folder,
   as a browser wouldn't, so a move can break them or rewrite them wrongly. The alternatives are to
   follow the base, or to refuse such pages.
@@ -15,10 +12,6 @@
   plan's links and left as written, so they may stop working on such a site: `![](img/a.png)` does
   when its page changes folder. The alternative is to rewrite them to lead to the same place as
   before. An address with a line break in it counts as broken too, though a browser drops that.
-- **Is there one team, or several?** One server keeps one tree, which all its members share.
-- **May a maintainer accept their own plan?** They may.
-- **Are writers trusted with the server's time?** Nothing limits how often they stage plans, and one
-  that's built to be slow keeps a core busy for 2 minutes before it's refused. Others are still served.
 
 ## What must always hold
 1. Every link that worked before a move reaches the same document afterward.
@@ -47,10 +40,14 @@
   one while its document is that folder's index page. Odd characters are percent-encoded.
 - As in SVG and XHTML, a tag that ends in `/>` is empty, and a CDATA section is text.
 - Markdown is CommonMark, with GitHub's tables and footnotes and MkDocs' admonitions and tabs.
+- Front matter is read as Markdown, and `</pre>` doesn't end a script.
 - A counter takes names that have the same number, such as `01` and `1`, in order of spelling.
 - Editing a document doesn't make a plan stale. Links are repaired as they are when it's accepted.
 - A new release finds the links of stored documents again. If that takes the tree over a limit,
   nothing is lost, but uploads and edits are refused until it's back under.
 - Deleting a document is allowed even if others link to it.
+- A server has one team, whose members all share its tree. A maintainer may accept their own plan.
+- Writers are trusted with the server's time. Nothing limits how often they stage plans, and one
+  that's built to be slow keeps a core busy for 2 minutes before it's refused.
 - Nobody signs up. A maintainer adds members in roles up to their own, and removes those below it.
   A removed member's documents and plans stay.

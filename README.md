@@ -76,13 +76,27 @@ A preview has the plan's `moves`, how many documents each rename `matches`, and 
   need a temporary name for that.
 - `blocked`: each of its `conflicts` has a `reason`. That's `same_path`, `letter_case` or
   `file_and_folder` for a collision, or else `inside_itself`, `invalid_path`, `too_large` or
-  `links_would_change` (as when a new name would turn Markdown into HTML).
+  `links_would_change` (as when a new ending would give a document other links, or none).
 - `stale`: the tree has changed so that the renames no longer come to the same moves. Stage them again.
 - `accepted`: it's kept as the record of what moved.
+
+## Links
+
+A document is read by the ending of its name, whatever the letter case.
+
+| Ending | Read as |
+|-|-|
+| .md, .markdown, .mdx, .qmd, .rmd | Markdown |
+| .html, .htm, .xhtml, .svg | HTML |
+| .txt, or a name with no dot | Markdown |
+| Any other | Text that has no links |
 
 The links that are repaired are Markdown's links, images and reference definitions, HTML's attributes
 that hold addresses, such as `href`, `src`, `srcset` and a form's `action`, and a redirect by
 `<meta http-equiv="refresh">`. Code, scripts, styles and comments are left alone.
+
+**Links in reStructuredText, AsciiDoc, CSS, scripts, `srcdoc` and wiki brackets aren't seen,** so a move
+can break them without listing them.
 
 ## Limits
 

@@ -7,32 +7,47 @@ import ./markdown
 // There's a piece of prose before each link, and one at the end.
 pub data Content { prose: List<Text>, links: List<Link> } where prose.size == links.size + 1
 
-const html_endings: List<Text> = [".html", ".htm", ".xhtml"]
+// Any other file, such as source code, has no links.
+pub type Format = markdown | html | other
 
-pub fn is_html(path: Str) -> Bool {
-  html_endings.any(ending => path.lower_ascii().ends_with(ending))
+pub fn format_of(path: Str) -> Format {
+  match ending_of(path) {
+    ".md" | ".markdown" | ".mdx" | ".qmd" | ".rmd" | ".txt" | "" => :markdown
+    ".html" | ".htm" | ".xhtml" | ".svg" => :html
+    else => :other
+  }
+}
+
+// This is in lower case, and is empty if the document's own name has no dot.
+fn ending_of(path: Str) -> Text {
+  name = path.cut_last('/').1 else path
+  if name.cut_last('.').1 is some(ending) { ".{ending.lower_ascii()}" } else { "" }
 }
 
 pub fn read(path: Str, text: Str) -> Content {
   claim result.bytes() == text.bytes
-  claim is_reading(is_html(path), result.prose, result.links)
+  claim is_reading(format_of(path), result.prose, result.links)
 
-  read_as(is_html(path), text)
+  read_as(format_of(path), text)
 }
 
 // Whether these are just the links that reading the document would find, and the prose around them.
-pub spec fn is_reading(is_page: Bool, prose: [Text], links: [Link]) -> Bool {
+pub spec fn is_reading(format: Format, prose: [Text], links: [Link]) -> Bool {
   any text: Text {
-    read_as(is_page, text).prose == prose and read_as(is_page, text).links == links
+    read_as(format, text).prose == prose and read_as(format, text).links == links
   }
 }
 
-fn read_as(is_page: Bool, text: Str) -> Content {
+fn read_as(format: Format, text: Str) -> Content {
   claim result.bytes() == text.bytes
 
-  if not is_page { return cut(text, markdown.find_links(text)) }
   var spans = List<Span>()
-  html_links.add_links(edit spans, text, 0)
+  match format {
+    :markdown => spans = markdown.find_links(text)
+    :html => html_links.add_links(edit spans, text, 0)
+    :other => {}
+  }
+
   cut(text, spans)
 }
 

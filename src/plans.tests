@@ -48,7 +48,7 @@ test "an accepted plan keeps every document, every link and all other text" (
   var kept = List<Sample>(), sources = List<Text>(), targets = List<Text>()
   for sample in samples {
     from = sample.from.path()
-    to = "{(sample.to else sample.from).path()}{if sample.is_odd { " (é#?%&'\">)" } else { "" }}"
+    to = "{(sample.to else sample.from).path()}{if sample.is_odd { " (é#?%&'\">).md" } else { "" }}"
     if sources.any(other => cannot_coexist(other, from)) { continue }
     if targets.any(other => cannot_coexist(other, to)) { continue }
     kept.push(sample)

@@ -94,7 +94,7 @@ fn relink(tree: Tree, relocation: Relocation) -> (List<Relinked>, List<Conflict>
       break
     }
 
-    if links == old_links and content.is_html(to) == content.is_html(path) { continue }
+    if links == old_links and content.format_of(to) == content.format_of(path) { continue }
 
     body = Content { prose: tree.prose_of(id), links }
     if not quota.usage_of(body).fits_in_document() {
@@ -114,12 +114,11 @@ fn relink(tree: Tree, relocation: Relocation) -> (List<Relinked>, List<Conflict>
   (relinked, conflicts)
 }
 
-// Whether a reader of the new text would find just these links. That fails if a new name makes
-// Markdown into HTML, or if an old address had a bracket or a quote that paired with one outside
-// it.
+// Whether a reader of the new text would find just these links. That can fail if a new name gives
+// it another format, or if an old address had a bracket or a quote that paired with one outside it.
 fn reads_back(body: Content, path: Str) -> Bool {
   claim if result {
-    content.is_reading(content.is_html(path), body.prose, body.links)
+    content.is_reading(content.format_of(path), body.prose, body.links)
   }
 
   content.read(path, body.text()) == body

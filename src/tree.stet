@@ -188,7 +188,7 @@ pub spec fn Tree.has_true_links(self) -> Bool {
     if @layout.paths.row(id) is some(path) {
       @prose.row(id) is some(prose)
         and @links.row(id) is some(links)
-        and content.is_reading(content.is_html(path), prose, links)
+        and content.is_reading(content.format_of(path), prose, links)
     }
   }
 }

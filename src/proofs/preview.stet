@@ -6,12 +6,13 @@ spec fn repairs(relocation: Relocation, before: Tree, id: DocId, links: [Link]) 
     and before.links.row(id) is some(was)
     and links.size == was.size
     and every i in 0..was.size { relocation.keeps(was[i], path, links[i]) }
-    and (reads_as(content.is_html(relocation.destination(path)), before, id, links)
-      or links == was and content.is_html(relocation.destination(path)) == content.is_html(path))
+    and (reads_as(content.format_of(relocation.destination(path)), before, id, links)
+      or links == was
+        and content.format_of(relocation.destination(path)) == content.format_of(path))
 }
 
-spec fn reads_as(is_page: Bool, before: Tree, id: DocId, links: [Link]) -> Bool {
-  before.prose.row(id) is some(prose) and content.is_reading(is_page, prose, links)
+spec fn reads_as(format: content.Format, before: Tree, id: DocId, links: [Link]) -> Bool {
+  before.prose.row(id) is some(prose) and content.is_reading(format, prose, links)
 }
 
 // The document is listed, or else its links are right as they are.
