@@ -333,6 +333,38 @@ test "source code has no links, and a text file can't lose its own by becoming c
   })
 }
 
+test "links to what isn't stored lead to the same places after their page moves" {
+  with_server(() => {
+    admin = log_in("admin")
+    fixed = `[r](/img/x.png) [t]({{site.url}}/x)`
+    text = "![x](../img/x.png) [d](../d/) [s](../../src/m.c#L3) {fixed}"
+    expect upload(admin, [("g/a.md", text)]).status() == 201
+    plan = stage(admin, [("g/a.md", "m/n/a.md")])
+    expect plan.int_at("links_to_repair") == 3
+
+    listed = admin.get("/plans/{plan.text_at("id")}/links")
+    expect listed.json_at("documents.0.repairs")
+      == `[{"from":"../img/x.png","to":"../../img/x.png"},{"from":"../d/","to":"../../d/"},`
+        + `{"from":"../../src/m.c","to":"../../../src/m.c"}]`
+    expect listed.json_at("documents.0.broken")
+      == `["../img/x.png","../d/","../../src/m.c","/img/x.png","{{site.url}}/x"]`
+
+    expect accept(admin, plan).status() == 200
+    expect text_of(admin, "m/n/a.md")
+      == "![x](../../img/x.png) [d](../../d/) [s](../../../src/m.c#L3) {fixed}"
+  })
+}
+
+test "a folder's rename doesn't move what isn't stored" {
+  with_server(() => {
+    admin = log_in("admin")
+    fixed = "![q](../img/q.png)"
+    expect upload(admin, [("g/a.md", "![p](img/p.png) {fixed}"), ("g/b.md", "")]).status() == 201
+    rename(admin, "g/", "m/")
+    expect text_of(admin, "m/a.md") == "![p](../g/img/p.png) {fixed}"
+  })
+}
+
 // Saves a document as a release would that didn't see its link, and then runs this one.
 fn main_after_older_release() -> u8 {
   with saved_state.Store = database.open() {
