@@ -131,12 +131,18 @@ fn expect_reorganized(pages: [Page]) {
     text = after.tree.text(after.tree.layout.find(targets[number]) else panic("it has moved"))
     new_addresses = site.addresses_in(text, page.blank(number))
     for i, address in page.addresses() {
-      wanted = site.reached(sources[number], address, sources)
-      if wanted is none or site.reached(targets[number], address, targets) == wanted {
-        expect new_addresses[i] == address
+      (from, to, new_address) = (sources[number], targets[number], new_addresses[i])
+      expect new_address.starts_with("/") == address.starts_with("/")
+      if site.reached(from, address, sources) is some(wanted) {
+        expect site.reached(to, new_address, targets) == wanted
+        if site.reached(to, address, targets) == wanted { expect new_address == address }
+      } else if site.is_left(page.from, address) {
+        expect new_address == address
       } else {
-        expect site.reached(targets[number], new_addresses[i], targets) == wanted
-        expect new_addresses[i].starts_with("/") == address.starts_with("/")
+        expect site.named(to, new_address) == site.named(from, address)
+        expect new_address.ends_with("/") == address.ends_with("/")
+        expect not site.is_left(page.from, new_address)  // or the next move would break it
+        if site.named(to, address) == site.named(from, address) { expect new_address == address }
       }
     }
   }

@@ -29,6 +29,7 @@ pub fn Place.is_page(self) -> Bool { @file is :index_page | :page }
 // `turn` chooses how each is spelled.
 pub fn addresses_from(place: Place, turn: Int) -> List<Text> {
   var addresses: List<Text> = [".", "./", "..", "../", "/", "gone", "%ff", "../../../index.md"]
+  addresses.extend(["../../a/b/", "/../a", "../caf%E9/x.png", "@site/x", "$x", "../@x", "a/%7Ex"])
   for folder in Folder.all {
     if folder != :top {
       addresses.push(spell(place.folder, folder.spelling.trim_suffix("/"), turn))
@@ -60,22 +61,32 @@ fn spell(from: Folder, path: Str, turn: Int) -> Text {
   }
 }
 
-// Returns the position in `paths` of the document that the address reaches.
-pub fn reached(from: Str, address: Str, paths: [Text]) -> Size? {
-  decoded = try address.percent_decode()
-  var folder = if decoded.starts_with("/") { "" } else { above(from) }
-  var last = ""
-  for name in decoded.split('/') {
-    last = name
-    if name == ".." {
-      if folder == "" { return none }
+// Returns the path that the address names, with a slash after each name. It begins with a ../ for
+// each level above the top of the tree. Bytes that aren't text are left encoded.
+pub fn named(from: Str, address: Str) -> Text {
+  var folder = if address.starts_with("/") { "" } else { above(from) }
+  for name in address.split('/') {
+    if name == ".." and folder != "" and not folder.ends_with("../") {
       folder = above(folder.trim_suffix("/"))
     } else if name != "." and name != "" {
-      folder.add("{name}/")
+      folder.add("{name.percent_decode() else name.upper_ascii()}/")
     }
   }
 
-  if last is not "" | "." | ".." and paths.find(folder.trim_suffix("/")) is some(at) { return at }
+  folder
+}
+
+// Whether an address that reaches no document is to be left as it's written, wherever its page
+// goes.
+pub fn is_left(from: Place, address: Str) -> Bool {
+  from.file is :like_folder or address[0] is '/' | '@' | '$' | '~'
+}
+
+// Returns the position in `paths` of the document that the address reaches.
+pub fn reached(from: Str, address: Str, paths: [Text]) -> Size? {
+  folder = named(from, address)
+  names_file = (address.cut_last('/').1 else address) is not "" | "." | ".."
+  if names_file and paths.find(folder.trim_suffix("/")) is some(at) { return at }
   paths.find("{folder}index.md")
     else paths.find("{folder}README.md")
     else paths.find("{folder}index.html")

@@ -49,6 +49,12 @@ def reached(path, address, paths):
     return next((choice for choice in choices if choice in paths), None)
 
 
+def named(path, address):
+    """The tree is deep inside this site, so that a link can climb above its top."""
+    url = urlsplit(urljoin(ROOT + "above/" * 9 + quote(path), address))
+    return url.netloc, unquote(url.path).rstrip("/")
+
+
 def collide(paths):
     spellings = {}
     for number, path in enumerate(paths):
@@ -84,7 +90,8 @@ def expect_links_kept(before, after, moved):
         for was, now in zip(old.links, new.links, strict=True):
             target = reached(path, was, before)
             if target is None:
-                assert now == was, (path, was, now)
+                assert named(moved[path], now) == named(path, was), (path, was, now)
+                assert now == was or named(moved[path], was) != named(path, was), (path, was, now)
             else:
                 assert reached(moved[path], now, after) == moved[target], (path, was, now)
 
