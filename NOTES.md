@@ -6,12 +6,8 @@
 - **Does any page use `<base href>`?** Its other links are still followed from the page's own folder,
   as a browser wouldn't, so a move can break them or rewrite them wrongly. The alternatives are to
   follow the base, or to refuse such pages.
-- **What does it take for a link to have "worked"?** Here it has to name a stored document in its
-  exact case, or a folder that has an index page. Some sites also serve a link that leaves out the
-  extension, a bare folder, or a picture that's kept elsewhere. Those are listed as broken in a
-  plan's links and left as written, so they may stop working on such a site: `![](img/a.png)` does
-  when its page changes folder. The alternative is to rewrite them to lead to the same place as
-  before. An address with a line break in it counts as broken too, though a browser drops that.
+- **Does a `{` in a link's query or fragment make it a placeholder?** Here only its path counts, so the
+  path in `../a.png?v={{version}}` is rewritten, and the rest stays.
 
 ## What must always hold
 1. Every link that worked before a move reaches the same document afterward.
@@ -20,6 +16,8 @@
 4. Text outside the links stays exactly the same.
 5. Nothing moves until a maintainer accepts, and then just what was previewed moves, all of it, once.
 6. A folder is never moved inside itself.
+7. A relative link to something that isn't stored leads to the same place afterward, unless README.md
+   says that it stays as written.
 
 ## Other rules
 - Names also collide if they differ only in how an accent is encoded. Case is Unicode's, so ß is ss,
@@ -34,10 +32,11 @@
 - If a folder's rename matches several folders above a document, the outermost one moves.
 - A link that starts with a slash starts at the top of the tree.
 - A link is followed as on a disk, once its escapes are undone. So `%2F` is a slash, two slashes inside
-  a path count as one, and a link that climbs above the top of the tree is broken.
+  a path count as one, and a link that climbs above the top of the tree reaches no document.
 - A folder's index page is the first that it has of index.md, README.md and index.html.
 - A repaired link keeps its query, its fragment and any leading `/` or `./`. A link to a folder stays
   one while its document is that folder's index page. Odd characters are percent-encoded.
+- A broken link that would come to begin with `@` or `~` gets a `./`, so it isn't taken for a placeholder.
 - As in SVG and XHTML, a tag that ends in `/>` is empty, and a CDATA section is text.
 - Markdown is CommonMark, with GitHub's tables and footnotes and MkDocs' admonitions and tabs.
 - Front matter is read as Markdown, and `</pre>` doesn't end a script.

@@ -88,12 +88,18 @@ A document is read by the ending of its name, whatever the letter case.
 |-|-|
 | .md, .markdown, .mdx, .qmd, .rmd | Markdown |
 | .html, .htm, .xhtml, .svg | HTML |
-| .txt, or a name with no dot | Markdown |
+| .txt, or a name with no dot | Markdown, but if it has such a name before a move, its broken links stay as written |
 | Any other | Text that has no links |
 
 The links that are repaired are Markdown's links, images and reference definitions, HTML's attributes
 that hold addresses, such as `href`, `src`, `srcset` and a form's `action`, and a redirect by
 `<meta http-equiv="refresh">`. Code, scripts, styles and comments are left alone.
+
+A link that reaches no stored document, such as one to a picture that's kept elsewhere, is listed as
+`broken`. If it's relative, it names the same place after a move, even above the top of the tree. Only
+stored documents move, so a folder's rename doesn't move that place. If the link has to change, it's
+rewritten by the shortest way, and is also in `repairs` and `links_to_repair`. But if it holds `{`, `<`
+or a line break, or begins with `@`, `~` or `$`, it may be a placeholder, and stays as written.
 
 **Links in reStructuredText, AsciiDoc, CSS, scripts, `srcdoc` and wiki brackets aren't seen,** so a move
 can break them without listing them.
@@ -113,10 +119,11 @@ about a second for a full tree.
 **Proved of accepting a plan**
 - It works only for a maintainer, and only once. It makes just the moves that were staged, loses no
   document and changes no prose. A refusal leaves the tree as it was.
-- Every link that was found, and that worked, reaches the same document afterward, and a broken one is
-  left as it was. What a link reaches is defined apart from the code that repairs it, which is proved
-  to agree. Finding links, and undoing Markdown's and HTML's escapes in them, are only tested.
-  NOTES.md's open questions list the links that aren't found, or aren't followed as a site would.
+- Every link that was found, and that worked, reaches the same document afterward. A broken one names
+  the same place, and is only rewritten if it has to be, or else it's one that stays as written, and
+  does. Where a link leads is defined apart from the code that repairs it, which is proved to agree.
+  Finding links, undoing Markdown's and HTML's escapes in them, and telling which may be placeholders
+  or plain text are only tested.
 - No two documents end at one path, with one as a folder of the other, or under names that differ
   only in case. Which names those are is proved for ASCII, and only tested for the rest of Unicode.
 - No folder's rename leaves a document deeper inside that same folder. Matching a pattern is only
@@ -138,7 +145,7 @@ The proofs take the store's word for how its tables behave, and say nothing of a
 which saves nothing.
 
 **Checked at run time,** so that a mistake saves nothing
-- A document that's rewritten, or that changes between Markdown and HTML, is read again, and has to
+- A document that's rewritten, or whose new ending has it read another way, is read again, and has to
   have the same prose and just the repaired links. Given that check, it's proved that accepting a plan
   leaves the stored links those of the text, if they were before.
 - No change leaves two names that collide. For a plan that's a second opinion, which shares only
@@ -148,7 +155,8 @@ which saves nothing.
 **Only tested**
 - Finding links, that an upload or an edit stores those of the text that was sent, and that a start
   finds again those that an older release stored.
-- Patterns, counters and the order of a preview's steps, and that a repaired link keeps its style.
+- Patterns, counters and the order of a preview's steps, and that a repaired link keeps its style and
+  takes the shortest way.
 - That a preview shows what accepting then does, and that a plan is saved whole or not at all through
   races, crashes and disk faults.
 - Sign-in, roles and the limits. test/full_tree.py and slow/extremes.py run the largest inputs through

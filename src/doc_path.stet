@@ -48,7 +48,7 @@ fn clash_of_names(a: [Str], b: [Str]) -> Clash? {
 }
 
 // Returns how many names two paths begin with in common.
-pub fn shared_depth(a: [Str], b: [Str]) -> Size {
+pub fn shared_depth<Name: Equal>(a: [Name], b: [Name]) -> Size {
   claim result <= a.size and result <= b.size and a[..result] == b[..result]
   claim result == a.size or result == b.size or a[result] != b[result]
 

@@ -82,7 +82,7 @@ fn show_links(_: SignedIn<Text>, request: Request, at: At) -> LinkList {
     LinkList {
       links: links.map(link => LinkView {
         link: link.written,
-        reaches: route.reach(link, at.path, paths),
+        reaches: route.reach(link, route.folder_of(at.path), paths),
       }),
     }
   })

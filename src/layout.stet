@@ -2,7 +2,7 @@
 import server/store
 import ./doc_path { Clash, DocPath }
 import ./link { Link }
-import ./route { prefers }
+import ./route { Place, prefers }
 import ./taken_names { collide }
 
 pub type DocId = Int
@@ -115,9 +115,9 @@ pub spec fn Layout.is_listed_by(self, listed: Set<Text>) -> Bool {
     }
 }
 
-// Whether a link in the document `holder` reaches the document `target`.
-pub spec fn Layout.leads(self, written: Link, holder: DocId, target: DocId) -> Bool {
-  @paths.row(holder) is some(from) and @paths.row(target) is some(path) and every id: DocId {
+// Whether a link that's followed from the folder `from` reaches the document `target`.
+pub spec fn Layout.leads(self, written: Link, from: Place, target: DocId) -> Bool {
+  @paths.row(target) is some(path) and every id: DocId {
     @paths.row(id) is not some(other) or prefers(written, from, path, other)
   }
 }

@@ -63,27 +63,29 @@ pub fn add_address(edit spans: List<Span>, source: [u8], span: Span) {
   }
 }
 
-// Returns the path with all its escapes undone, or none if that isn't text.
-pub fn Link.decoded(self) -> Text? {
-  claim match result {
-    some(text) => @address() is some(address) and address == text
-    none => @address() is none
-  }
+// A site's generator may replace such a link, as it does {{site.url}}/a.png or @site/a.png.
+pub fn Link.may_be_placeholder(self) -> Bool {
+  @written.bytes.first() is some('@' | '~' | '$')
+    or @written.bytes.any(byte => byte is '{' | '<' | '\r' | '\n')
+}
+
+// Returns the path with all its escapes undone, which needn't be text.
+pub fn Link.decoded(self) -> List<u8> {
+  claim result == @address()
 
   if @written.bytes.any(byte => byte is '\\' | '&' | '?' | '#') {
-    (try @unescaped()).percent_decode_lenient().into_text()
+    @unescaped().percent_decode_lenient()
   } else {
-    @written.percent_decode_lenient().into_text()
+    @written.percent_decode_lenient()
   }
 }
 
-fn Link.unescaped(self) -> List<u8>? { unescape_path(@written, @syntax).0 }
+fn Link.unescaped(self) -> List<u8> { unescape_path(@written, @syntax).0 }
 
 // The path that a browser would ask for.
-pub spec fn Link.address(self) -> List<u8>? {
-  path = if is_plain(@written) { @written.bytes } else { try @unescaped() }
-  decoded = path.percent_decoded_leniently(false)
-  if is_utf8(decoded) { decoded } else { none }
+pub spec fn Link.address(self) -> List<u8> {
+  path = if is_plain(@written) { @written.bytes } else { @unescaped() }
+  path.percent_decoded_leniently(false)
 }
 
 // Neither Markdown nor HTML reads an escape in it, and it has no query or fragment.

@@ -123,7 +123,7 @@ fn show_tree(_: SignedIn<Text>, request: Request, id: Str) -> TreeView {
 
 data Repair is Json { from: Text, to: Text }
 
-// `broken` has the links that reach no document now, and so are left as they are.
+// `broken` has the links that reach no document now. One that's rewritten is in `repairs` too.
 data DocumentLinks is Json { path: Text, repairs: List<Repair> = [], broken: List<Text> = [] }
 data LinksView is Json { documents: List<DocumentLinks> }
 
@@ -140,12 +140,13 @@ fn link_report(tree: Tree, relinked: [Relinked]) -> List<DocumentLinks> {
   paths = tree.layout.all_paths()
   tree.layout.paths.all_by(it => it.key).to_list().filter_map(((id, path)) => {
     var entry = DocumentLinks { path }
+    folder = route.folder_of(path)
     for i, link in tree.links_of(id) {
       if repaired.get(id) is some(links) and links[i] != link {
         entry.repairs.push(Repair { from: link.written, to: links[i].written })
-      } else if route.reach(link, path, paths) is none {
-        entry.broken.push(link.written)
       }
+
+      if route.reach(link, folder, paths) is none { entry.broken.push(link.written) }
     }
 
     if entry.repairs.is_empty() and entry.broken.is_empty() { none } else { entry }

@@ -9,7 +9,7 @@ import ./quota
 import ./rehearsal { Schedule }
 import ./renames { Move, Proposal }
 import ./repair { Relocation }
-import ./route
+import ./route { Place }
 import ./tree { Relinked, Tree }
 
 // The schedule and the links are only filled in if there are no conflicts.
@@ -87,7 +87,7 @@ fn relink(tree: Tree, relocation: Relocation) -> (List<Relinked>, List<Conflict>
 
     to = relocation.new_path(path)
     old_links = tree.links_of(id)
-    links = old_links.map(written => relocation.repair(written, path))
+    links = relocation.repair_all(old_links, path)
     link_bytes += quota.link_bytes(links)
     if link_bytes > quota.tree_limit.link_bytes {
       conflicts.push(Conflict { reason: :too_large, path, to })

@@ -10,9 +10,9 @@ test "links are repaired in documents that move and in those that stay" {
   documents = [("a.md", "[b](b.md) [gone](gone.md)"), ("b.md", "[a](a.md)"), ("c.md", "[b](b.md)")]
   found = preview_of(documents, "a.md", "x/a.md")
   expect found.conflicts == [] and found.schedule.steps.size == 1
-  expect found.relinked.map(each => (each.id, each.repaired)) == [(1, 1), (2, 1)]
+  expect found.relinked.map(each => (each.id, each.repaired)) == [(1, 2), (2, 1)]
   expect found.relinked.flat_map(each => each.links.map(one => one.written))
-    == ["../b.md", "gone.md", "x/a.md"]
+    == ["../b.md", "../gone.md", "x/a.md"]
 }
 
 test "every conflict over names is listed at once" {

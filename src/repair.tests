@@ -3,7 +3,7 @@ const paths = Set.of<Text>(["a/from.md", "a/b.md", "c/README.md", "c/other.md"])
 // Repairs a link in a/from.md.
 fn repaired(written: Str, moves: List<(Text, Text)>) -> Text {
   Relocation(paths, Map.of_pairs(moves))
-    .repair(Link { written, syntax: :markdown }, "a/from.md").written
+    .repair_all([Link { written, syntax: :markdown }], "a/from.md")[0].written
 }
 
 expect repaired("b.md", [("a/b.md", "x/y/b.md")]) == "../x/y/b.md"
@@ -26,8 +26,45 @@ test "a link to a folder names the file once that isn't the folder's index page"
   expect repaired("../c/", [("c/other.md", "c/index.md")]) == "../c/README.md"
 }
 
-test "a link that's broken, or that still works, keeps its spelling" {
-  expect repaired("gone.md", [("a/from.md", "from.md")]) == "gone.md"
+test "a link to what isn't stored takes the shortest way to the same place, in its own style" {
+  (written, to, wanted) = each(
+    ("x/../p.png", "from.md", "a/p.png"),
+    ("./p.png", "from.md", "./a/p.png"),
+    ("./p.png", "a/x/from.md", "../p.png"),
+    ("./../../p.png", "from.md", "../p.png"),
+    ("../../a/b.md", "from.md", "../a/b.md"),
+    ("x/", "a/x/from.md", "./"),
+    ("../", "from.md", "./"),
+    (".", "x/from.md", "../a"),
+    ("p (1).png", "from.md", "a/p%20%281%29.png"),
+    ("caf%E9.png", "from.md", "a/caf%E9.png"),
+    ("p@2x~$.png", "from.md", "a/p@2x~%24.png"),
+    ("../@2x/p.png", "from.md", "./@2x/p.png"),
+  )
+
+  expect repaired(written, [("a/from.md", to)]) == wanted
+}
+
+test "what may be a placeholder stays as written, unless it reaches a document" {
+  written = each(`{{url}}/p.png`, `x/{p}`, "x/<name>", "p\n.png", "p\r.png", "@site/p", "~/p", "$p")
+  expect repaired(written, [("a/from.md", "from.md")]) == written
+  expect repaired("@x/../b.md", [("a/from.md", "from.md")]) == "a/b.md"
+}
+
+test "what may be plain text before the move keeps the links that reach no document" {
+  (from, to, wanted) = each(
+    ("a/n.TXT", "n.md", "event"),
+    ("a.b/NOTES", "n.md", "event"),
+    ("a/n.md", "n.txt", "a/event"),
+  )
+
+  relocation = Relocation(Set.of<Text>([from]), Map.of_pairs<Text, Text>([(from, to)]))
+  links = relocation.repair_all([Link { written: "event", syntax: :markdown }], from)
+  expect links[0].written == wanted
+}
+
+test "a link that still leads where it did keeps its spelling" {
+  expect repaired("x/../../%70.png", [("a/from.md", "d/from.md")]) == "x/../../%70.png"
   expect repaired("x/../%62.md", [("a/from.md", "d/from.md"), ("a/b.md", "d/b.md")])
     == "x/../%62.md"
 }
@@ -36,5 +73,6 @@ test "a link can be written to any name" (name: Text, is_html: Bool) {
   target = DocPath.of("a/{name}x") else return
   working = Link { written: "b.md", syntax: if is_html { :html } else { :markdown } }
   relocation = Relocation(paths, Map.of_pairs<Text, Text>([("a/b.md", target)]))
-  expect reach(relocation.repair(working, "a/from.md"), "a/from.md", relocation.after) == target
+  links = relocation.repair_all([working], "a/from.md")
+  expect reach(links[0], folder_of("a/from.md"), relocation.after) == target
 }

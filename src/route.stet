@@ -1,89 +1,114 @@
-// Which document a link reaches, and how to write a link that reaches a given one.
+// Where a link leads and which document it reaches, and how to write a link that leads somewhere.
 part proofs/route
 
 import unicode
 import ./doc_path { DocPath }
 import ./link { Link, Syntax }
 
-// The way from a folder to a file or another folder. It starts from the top of the tree if it's
-// rooted, goes up `ups` levels, and then goes down through `names`.
-pub data Route { is_rooted: Bool, ups: Size, names: List<Str>, ends_in_slash: Bool }
+// The names that lead from the top of the tree to a file or a folder, stored or not. A place
+// outside the tree begins with a ".." for each level that it's above the top.
+pub type Place = List<[u8]>
 
-pub fn parse(address: Str) -> Route {
-  spec steps = address.bytes.parts('/')
-  claim result.ups == ups_in(steps) and result.names == names_in(steps)
-  claim result.is_rooted == address.starts_with("/")
-  claim result.ends_in_slash == not is_name(steps[steps.size - 1])
+pub fn folder_of(path: Str) -> Place {
+  claim result == folder_above(path)
+  claim if DocPath.of(path) is not none { is_place(result) }
 
-  var ups = 0, names = List<Str>(), ends_in_slash = false
-  for name in address.split('/') {
+  var names = path.bytes.split('/').list()
+  _ = names.pop()
+  names
+}
+
+// Returns the place that an address names from inside the folder `from`.
+pub fn follow(address: [u8], from: Place) -> Place {
+  spec steps = address.parts('/')
+  claim result == walk(start_of(address, from), steps)
+  claim if is_place(from) { is_place(result) } by {
+    walks_to_a_place(start_of(address, from), steps)
+  }
+
+  var place: Place = if address.starts_with("/") { [] } else { from }
+  for step in address.split('/') {
     spec done = steps.size - _rest.remaining().size
 
     invariant 0 <= done <= steps.size and _rest.remaining() == steps[done..]
-    invariant ups == ups_in(steps[..done]) and names == names_in(steps[..done])
-    invariant if done > 0 { ends_in_slash == not is_name(steps[done - 1]) }
+    invariant place == walk(start_of(address, from), steps[..done])
 
-    ends_in_slash = name is "" | "." | ".."
-    if name == ".." and names.pop() is none { ups += 1 }
-    if not ends_in_slash { names.push(name) }
+    if step == ".." and place.last() is some(name) and name != ".." {
+      _ = place.pop()
+    } else if step != "" and step != "." {
+      place.push(step)
+    }
   }
 
-  Route { is_rooted: address.starts_with("/"), ups, names, ends_in_slash }
+  place
 }
 
-// Returns none if the route climbs out of the tree.
-pub fn Route.follow(self, folders: [Str]) -> List<Str>? {
-  depth = if @is_rooted { 0 } else { folders.size }
-  if @ups > depth { none } else { folders[..depth - @ups] + @names }
-}
+// An address that ends in a slash, "." or ".." can only name a folder.
+fn ends_in_name(address: [u8]) -> Bool {
+  spec steps = address.parts('/')
+  claim result == is_name(steps[steps.size - 1])
 
-// Returns the shortest route from inside `folders` to `target`.
-fn between(folders: [Str], target: [Str], is_rooted: Bool, ends_in_slash: Bool) -> Route {
-  claim result.follow(folders) is some(place) and place == target
-
-  if is_rooted {
-    return Route { is_rooted, ups: 0, names: target, ends_in_slash }
-  }
-
-  shared = doc_path.shared_depth(folders, target)
-  Route { is_rooted, ups: folders.size - shared, names: target[shared..], ends_in_slash }
+  address.split('/').last() is some(step) and step != "" and step != "." and step != ".."
 }
 
 // How a link is written, apart from where it leads.
 pub data Style { syntax: Syntax, is_rooted: Bool, starts_with_dot: Bool }
 
-// Returns a link that names the document at `target`, for the one at `from` to hold.
-pub fn to_file(from: Str, target: Str, style: Style) -> Link {
+// Returns a link that names the document at `target` from inside the folder `from`.
+pub fn to_file(from: Place, target: Str, style: Style) -> Link {
   proved require DocPath.of(target) is not none
   claim rank(result, from, target) == 0
   claim every other: Text { prefers(result, from, target, other) }
 
-  (folders, names) = (doc_path.folders_of(from), target.split('/').list())
-  var way = between(folders, names[..names.size - 1], style.is_rooted, ends_in_slash: false)
-  way.names.push(names[names.size - 1])
-  spec start = if style.is_rooted { folders[..0] } else { folders[..] }
-  prove way.ups <= start.size and start[..start.size - way.ups] + way.names == names
-  prove every name in way.names { is_name(name) and not name.has('/') }
-  steps = way.steps(style.starts_with_dot)
+  names = target.bytes.split('/').list()
+  shared = doc_path.shared_depth(from, names[..names.size - 1])
+  steps = steps_between(from, names, shared, style)
+  prove is_place(names)
   proof parts_of_joined(steps)
-  proof walk_is_short(start_of(steps.join("/"), from), steps)
   proof parts_rejoin(target, names, "/")
   made = link_of(steps, style.syntax)
-  prove start_of(steps.join("/"), from) == start
-  prove walk(start_of(steps.join("/"), from), steps) is some(end) and end == names
-
+  prove place_of(made, from) == names
   made
 }
 
-// What this reaches depends on which index pages the folder has.
-pub fn to_folder(from: Str, folder: [Str], style: Style, ends_in_slash: Bool) -> Link {
-  way = between(doc_path.folders_of(from), folder, style.is_rooted, ends_in_slash)
-  link_of(way.steps(style.starts_with_dot), style.syntax)
+// What this reaches depends on what's stored there, such as a folder's index pages.
+pub fn to_place(from: Place, place: Place, style: Style, ends_in_slash: Bool) -> Link {
+  claim if is_place(place) { place_of(result, from) == place }
+
+  var steps = steps_between(from, place, doc_path.shared_depth(from, place), style)
+  if ends_in_slash or steps.last() == "" { steps.push("") }
+  prove if is_place(place) { is_way(steps, from, place) }
+  proof parts_of_joined(steps)
+  link_of(steps, style.syntax)
+}
+
+// The parts between the slashes of an address that goes up from `from` until just `shared` of its
+// names are left, and then down to `place`. No way leads down to the top of the tree from above it,
+// so that takes a leading slash.
+fn steps_between(from: Place, place: Place, shared: Size, style: Style) -> List<[u8]> {
+  proved require shared <= from.size and shared <= place.size and from[..shared] == place[..shared]
+  claim if is_place(place) { is_way(result, from, place) }
+  claim if shared < place.size { result.last() == place.last() }
+
+  if style.is_rooted or from[shared..].has("..") {
+    proof walks_down(place, 0)
+    proof walks_in_pieces([], ["".bytes], place)
+    return ["".bytes] + place
+  }
+
+  ups = List.filled(from.size - shared, "..".bytes)
+  proof walks_up(from, ups)
+  proof walks_down(place, shared)
+  proof walks_in_pieces(from, ups, place[shared..])
+  steps = ups + place[shared..]
+  proof walks_in_pieces(from, [".".bytes], steps)
+  needs_dot = steps.is_empty() or (style.starts_with_dot and steps[0] != "..")
+  if needs_dot { [".".bytes] + steps } else { steps }
 }
 
 // The address is safe anywhere that a link can be written, in Markdown or HTML, quoted or not.
-fn link_of(steps: [Str], syntax: Syntax) -> Link {
-  claim result.address() is some(address) and address == steps.join("/")
+fn link_of(steps: [[u8]], syntax: Syntax) -> Link {
+  claim result.address() == steps.join("/")
 
   escaped = steps.map(step => escape(step))
   proof joined_spelling(escaped, steps)
@@ -91,40 +116,14 @@ fn link_of(steps: [Str], syntax: Syntax) -> Link {
   made = Link { written: escaped.join("/"), syntax }
   prove link.is_plain(made.written)
   prove made.written.bytes.percent_decoded_leniently(false) == steps.join("/")
-  proof utf8_of_joined(steps)
   made
 }
 
-// The parts between the slashes of its address.
-fn Route.steps(self, starts_with_dot: Bool) -> List<Str> {
-  claim if @is_to_file() {
-    result.size > 0
-      and (every step in result { not step.has('/') })
-      and (result[0] == "") == @is_rooted
-      and is_name(result[result.size - 1])
-      and ups_in(result) == @ups
-      and names_in(result) == @names
-  }
-
-  start: List<Str> = if @is_rooted {
-    [""]
-  } else if @ups == 0 and (starts_with_dot or @names.is_empty()) {
-    ["."]
-  } else {
-    List.filled(@ups, "..")
-  }
-
-  proof only_ups(start)
-  proof then_names(start, @names)
-  var steps = start + @names
-  if @ends_in_slash or (@is_rooted and @names.is_empty()) { steps.push("") }
-  steps
-}
-
 // Letters of every script are left readable.
-fn escape(name: Str) -> Text {
-  claim spells(result, name)
+fn escape(step: [u8]) -> Text {
+  claim spells(result, step)
 
+  name = step.utf8() else return step.percent_encode()
   var escaped = ""
   spec var done: List<u8> = []
   for char in name.chars {
@@ -153,54 +152,60 @@ fn add_escaped(edit escaped: Text, char: Char) {
 // A link to a folder reaches the first of these that the folder has.
 const index_pages: List<Text> = ["index.md", "README.md", "index.html"]
 
-// Returns the one of `paths` that the link reaches from the document at `from`.
-pub fn reach(written: Link, from: Str, paths: Set<Text>) -> Text? {
+// Returns the one of `paths` that the link reaches from inside the folder `from`.
+pub fn reach(written: Link, from: Place, paths: Set<Text>) -> Text? {
   claim match result {
     some(path) => reaches(written, from, paths, path)
     none => every other in paths { rank(written, from, other) is none }
   }
 
-  address = try written.decoded()
-  route = parse(address)
-  proof walk_is_short(start_of(address, from), address.bytes.parts('/'))
-  names = try route.follow(doc_path.folders_of(from))
-  prove walk(start_of(address, from), address.bytes.parts('/')) is some(end) and end == names
+  address = written.decoded()
+  names = follow(address, from)
   place = names.join("/")
   proof joined_page(names, "index.md")
   proof joined_page(names, "README.md")
   proof joined_page(names, "index.html")
-  if not route.ends_in_slash and paths.has(place) { return place }
+  if ends_in_name(address) and stored(place, paths) is some(path) { return path }
   for page in index_pages {
-    path = if names.is_empty() { page } else { "{place}/{page}" }
-    if paths.has(path) { return path }
+    index = if names.is_empty() { copy page.bytes } else { (copy place) + "/".bytes + page.bytes }
+    if stored(index, paths) is some(path) { return path }
   }
 
   none
 }
 
-// The rest of this file says what a link reaches, as NOTES.md does, without the code above. Only
+fn stored(wanted: [u8], paths: Set<Text>) -> Text? {
+  claim match result {
+    some(found) => found == wanted and paths.has(found)
+    none => every other in paths { other != wanted }
+  }
+
+  path = try wanted.utf8()
+  if paths.has(path) { path } else { none }
+}
+
+// The rest of this file says where a link leads, as NOTES.md does, without the code above. Only
 // undoing Markdown's and HTML's escapes is shared.
 
-pub spec fn reaches(written: Link, from: Str, paths: Set<Text>, path: Str) -> Bool {
+pub spec fn reaches(written: Link, from: Place, paths: Set<Text>, path: Str) -> Bool {
   paths.has(path) and every other in paths { prefers(written, from, path, other) }
 }
 
 // Whether the link can mean `path`, and would sooner mean that than `other`.
-pub spec fn prefers(written: Link, from: Str, path: Str, other: Str) -> Bool {
+pub spec fn prefers(written: Link, from: Place, path: Str, other: Str) -> Bool {
   rank(written, from, path) is some(place)
     and (path == other or rank(written, from, other) is not some(rival) or place < rival)
 }
 
 // A link means the file that it names, or else an index page of the folder that it names. This is
 // where `path` comes among those.
-pub spec fn rank(written: Link, from: Str, path: Str) -> Int? {
+pub spec fn rank(written: Link, from: Place, path: Str) -> Int? {
   opaque
 
   claim result is not some(place) or place >= 0
 
-  address = try written.address()
-  steps = address.parts('/')
-  place = try walk(start_of(address, from), steps)
+  steps = written.address().parts('/')
+  place = place_of(written, from)
   if is_name(steps[steps.size - 1]) and path == place.join("/") { return 0 }
   if path == (place + ["index.md".bytes]).join("/") { return 1 }
   if path == (place + ["README.md".bytes]).join("/") { return 2 }
@@ -208,18 +213,43 @@ pub spec fn rank(written: Link, from: Str, path: Str) -> Int? {
   none
 }
 
-spec fn start_of(address: [u8], from: Str) -> List<List<u8>> {
-  names = from.bytes.parts('/')
-  if address.starts_with("/") { [] } else { names[..names.size - 1] }
+// A link that reaches no document names the same place from its new folder. It's unchanged if that
+// does so, if it may be a placeholder, or if its document leaves all such links alone.
+pub spec fn keeps_place(was: Link, from: Place, now: Link, to: Place, leaves_broken: Bool) -> Bool {
+  if leaves_broken or was.may_be_placeholder() or place_of(was, to) == place_of(was, from) {
+    now == was
+  } else {
+    place_of(now, to) == place_of(was, from)
+  }
 }
 
-// Takes one step at a time, and returns none if any leaves the tree.
-spec fn walk(start: List<List<u8>>, steps: List<List<u8>>) -> List<List<u8>>? {
+pub spec fn place_of(written: Link, from: Place) -> Place {
+  walk(start_of(written.address(), from), written.address().parts('/'))
+}
+
+pub spec fn folder_above(path: Str) -> Place {
+  names = path.bytes.parts('/')
+  names[..names.size - 1]
+}
+
+spec fn start_of(address: [u8], from: Place) -> Place {
+  if address.starts_with("/") { [] } else { from }
+}
+
+// Takes one step at a time.
+spec fn walk(start: Place, steps: Place) -> Place {
   step = steps.last() else return start
-  here = try walk(start, steps[..steps.size - 1])
+  here = walk(start, steps[..steps.size - 1])
   if is_name(step) { return here + [step] }
   if step != ".." { return here }
-  if here.is_empty() { none } else { here[..here.size - 1] }
+  if here.is_empty() or here[here.size - 1] == ".." { here + [step] } else { here[..here.size - 1] }
 }
 
 spec fn is_name(step: [u8]) -> Bool { step != "" and step != "." and step != ".." }
+
+pub spec fn is_place(names: Place) -> Bool {
+  every i in 0..names.size {
+    not names[i].has('/')
+      and (is_name(names[i]) or names[i] == ".." and (i == 0 or names[i - 1] == ".."))
+  }
+}

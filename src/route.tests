@@ -4,13 +4,15 @@ const paths = Set.of<Text>([
 ])
 
 fn reached(written: Str) -> Text? {
-  reach(Link { written, syntax: :markdown }, "a/from.md", paths)
+  reach(Link { written, syntax: :markdown }, folder_of("a/from.md"), paths)
 }
 
 expect reached(each("b.md", "./b.md", "../a/b.md", "/a/b.md", "x/..//b.md", "%62.md")) == "a/b.md"
 expect reached(each("b%20(1)%26%C3%A9.md", `b \(1\)&amp;&eacute;.md`)) == "a/b (1)&é.md"
 expect reached(each("100%", "100%25")) == "a/100%"
-expect reach(Link { written: `..\d\e.md`, syntax: :html }, "a/from.md", paths) == "d/e.md"
+
+expect reach(Link { written: `..\d\e.md`, syntax: :html }, folder_of("a/from.md"), paths)
+  == "d/e.md"
 
 test "a link to a folder reaches its index page" {
   expect reached(each("../c", "../c/", "/c/.")) == "c/index.md"

@@ -2,6 +2,7 @@
 // before and after, and share none of the planner's bookkeeping, so they also catch its mistakes.
 import server/saved_state { Tx }
 import server/store
+import ./content
 import ./layout { Layout }
 import ./plans { Plans }
 import ./renames { Move }
@@ -103,7 +104,8 @@ fn has_just(moves: [Move], before: Layout, after: Layout) -> Bool {
     and after.paths.all_changes(before.paths, (id, _, _) => ids.has(id))
 }
 
-// Whether each link that worked reaches the document with the same id, and the rest are unchanged.
+// Whether each link that worked reaches the document with the same id, and the rest name the
+// same places or are left as they're written.
 fn keeps_links(before: Tree, after: Tree) -> Bool {
   (old_paths, new_paths) = (before.layout.all_paths(), after.layout.all_paths())
   old_ids = Map.of(before.layout.paths.all().to_list(), ((id, path)) => ("{path}", id))
@@ -113,11 +115,15 @@ fn keeps_links(before: Tree, after: Tree) -> Bool {
     (old_links, new_links) = (before.links_of(id), after.links_of(id))
     if new_links.size != old_links.size { return false }
 
-    for i, old_link in old_links {
-      is_kept = match route.reach(old_link, old_path, old_paths) {
-        none => new_links[i] == old_link
-        some(target) => route.reach(new_links[i], new_path, new_paths) is some(reached)
-          and new_ids[reached] == old_ids[target]
+    (from, to) = (route.folder_of(old_path), route.folder_of(new_path))
+    leaves_broken = content.may_be_plain_text(old_path)
+    for i, was in old_links {
+      now = new_links[i]
+      is_kept = match route.reach(was, from, old_paths) {
+        some(target) =>
+          route.reach(now, to, new_paths) is some(reached) and new_ids[reached] == old_ids[target]
+        none if leaves_broken or was.may_be_placeholder() => now == was
+        none => route.follow(now.decoded(), to) == route.follow(was.decoded(), from)
       }
 
       if not is_kept { return false }

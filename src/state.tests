@@ -11,7 +11,13 @@ import ./tree { Relinked }
 // breaks.
 fn broken_rule(role: Int, change: fn(edit State, Str)) -> Text? {
   var before = State {
-    tree: tree_of([("a", "A"), ("b", "B"), ("c", "[a](a) [gone](z)"), ("d/e", "")]),
+    tree: tree_of([
+      ("a", "A"),
+      ("b", "B"),
+      ("c", "[a](a) [gone](z)"),
+      ("d/e", ""),
+      ("f.md", "![](p.png) [](@x)"),
+    ]),
   }
 
   var tx = saved_state.fake_tx("ann", Moment.epoch(), role)
@@ -73,6 +79,14 @@ test "every link reaches the same document" {
   links = addresses.map(written => Link { written, syntax: :markdown })
   expect broken_by_accepting_and(
     edited => edited.reorganize([], [Relinked { id: 3, links, repaired: 1 }])
+  ) == "every link reaches the same document"
+}
+
+test "a link to what isn't stored names the same place, and a placeholder is as it was" {
+  addresses: List<Text> = each(["q.png", "@x"], ["../p.png", "@x"], ["p.png", "./@x"])
+  links = addresses.map(written => Link { written, syntax: :markdown })
+  expect broken_by_accepting_and(
+    edited => edited.reorganize([], [Relinked { id: 5, links, repaired: 1 }])
   ) == "every link reaches the same document"
 }
 

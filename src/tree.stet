@@ -9,6 +9,7 @@ import ./layout { DocId, Layout }
 import ./link { Link }
 import ./quota { Usage }
 import ./renames { Move }
+import ./route { Place, folder_above }
 
 pub type Tree {
   pub readonly layout: Layout = Layout {},
@@ -167,19 +168,45 @@ pub spec fn Tree.has_links(self, relinked: [Relinked], before: Tree) -> Bool {
 // Each document has as many links as it had, and each of them is kept.
 pub spec fn Tree.keeps_links_of(self, before: Tree) -> Bool {
   every id: DocId {
-    if before.layout.paths.row(id) is not none and before.links.row(id) is some(was) {
-      @links.row(id) is some(now)
-        and now.size == was.size
-        and every i in 0..was.size { is_kept(id, was[i], before.layout, now[i], @layout) }
+    if before.layout.paths.row(id) is some(path) and before.links.row(id) is some(was) {
+      @layout.paths.row(id) is some(new_path)
+        and @links.row(id) is some(now)
+        and are_kept(was, path, before.layout, now, new_path, @layout)
     }
   }
 }
 
-// A link that worked reaches the same document, and one that was broken is left as it was.
-pub spec fn is_kept(holder: DocId, was: Link, before: Layout, now: Link, after: Layout) -> Bool {
+pub spec fn are_kept(
+  was: [Link],
+  path: Str,
+  before: Layout,
+  now: [Link],
+  new_path: Str,
+  after: Layout,
+) -> Bool {
+  opaque
+
+  now.size == was.size and every i in 0..was.size {
+    (from, to) = (folder_above(path), folder_above(new_path))
+    is_kept(was[i], from, before, now[i], to, after, content.may_be_plain_text(path))
+  }
+}
+
+// A link that worked reaches the same document, and any other keeps its place.
+pub spec fn is_kept(
+  was: Link,
+  from: Place,
+  before: Layout,
+  now: Link,
+  to: Place,
+  after: Layout,
+  leaves_broken: Bool,
+) -> Bool {
   (every target: DocId {
-    if before.leads(was, holder, target) { after.leads(now, holder, target) }
-  }) and (now == was or any target: DocId { before.leads(was, holder, target) })
+    if before.leads(was, from, target) { after.leads(now, to, target) }
+  })
+    and (route.keeps_place(was, from, now, to, leaves_broken)
+      or any target: DocId { before.leads(was, from, target) })
 }
 
 // Each document's stored links are the ones that a reader of its text would find.

@@ -4,8 +4,7 @@ part of preview
 spec fn repairs(relocation: Relocation, before: Tree, id: DocId, links: [Link]) -> Bool {
   before.layout.paths.row(id) is some(path)
     and before.links.row(id) is some(was)
-    and links.size == was.size
-    and every i in 0..was.size { relocation.keeps(was[i], path, links[i]) }
+    and relocation.keeps_all(was, path, links)
     and (reads_as(content.format_of(relocation.destination(path)), before, id, links)
       or links == was
         and content.format_of(relocation.destination(path)) == content.format_of(path))
@@ -66,32 +65,51 @@ proof fn leads_by_path(
   layout: Layout,
   paths: Set<Text>,
   written: Link,
-  holder: DocId,
+  from: Place,
   target: DocId,
 ) {
   require layout.is_listed_by(paths)
-  claim layout.leads(written, holder, target)
-    == (layout.paths.row(holder) is some(from)
-      and layout.paths.row(target) is some(path)
-      and route.reaches(written, from, paths, path))
+  claim layout.leads(written, from, target)
+    == (layout.paths.row(target) is some(path) and route.reaches(written, from, paths, path))
 }
 
 proof fn keeps_one_link(
   relocation: Relocation,
-  holder: DocId,
   was: Link,
+  from: Place,
   before: Layout,
   now: Link,
+  to: Place,
   after: Layout,
+  leaves_broken: Bool,
 ) {
-  require describes(relocation, before, after)
-  require before.paths.row(holder) is some(from) and relocation.keeps(was, from, now)
-  claim tree.is_kept(holder, was, before, now, after)
+  require describes(relocation, before, after), relocation.keeps(was, from, now, to, leaves_broken)
+  claim tree.is_kept(was, from, before, now, to, after, leaves_broken)
 
   prove every target: DocId {
-    if before.leads(was, holder, target) { after.leads(now, holder, target) }
+    if before.leads(was, from, target) { after.leads(now, to, target) }
   } by {
-    leads_by_path(before, relocation.before, was, holder, target)
+    leads_by_path(before, relocation.before, was, from, target)
+  }
+}
+
+proof fn keeps_one_document(
+  relocation: Relocation,
+  path: Str,
+  was: [Link],
+  before: Layout,
+  now: [Link],
+  after: Layout,
+) {
+  require describes(relocation, before, after), relocation.keeps_all(was, path, now)
+  claim tree.are_kept(was, path, before, now, relocation.destination(path), after)
+
+  (from, to) = (route.folder_above(path), route.folder_above(relocation.destination(path)))
+  leaves_broken = content.may_be_plain_text(path)
+  prove every i in 0..was.size {
+    tree.is_kept(was[i], from, before, now[i], to, after, leaves_broken)
+  } by {
+    keeps_one_link(relocation, was[i], from, before, now[i], to, after, leaves_broken)
   }
 }
 
@@ -101,20 +119,16 @@ proof fn keeps_every_link(relocation: Relocation, relinked: [Relinked], before: 
   claim after.keeps_links_of(before)
 
   prove every id: DocId {
-    if before.layout.paths.row(id) is not none
+    if before.layout.paths.row(id) is some(path)
         and before.links.row(id) is some(was)
         and after.links.row(id) is some(now) {
-      now.size == was.size and every i in 0..was.size {
-        tree.is_kept(id, was[i], before.layout, now[i], after.layout)
-      }
+      tree.are_kept(was, path, before.layout, now, relocation.destination(path), after.layout)
     }
   } by {
-    if before.links.row(id) is some(had) and after.links.row(id) is some(has) {
-      prove every i in 0..had.size {
-        tree.is_kept(id, had[i], before.layout, has[i], after.layout)
-      } by {
-        keeps_one_link(relocation, id, had[i], before.layout, has[i], after.layout)
-      }
+    if before.layout.paths.row(id) is some(from)
+        and before.links.row(id) is some(had)
+        and after.links.row(id) is some(has) {
+      keeps_one_document(relocation, from, had, before.layout, has, after.layout)
     }
   }
 }

@@ -1,66 +1,48 @@
 part of route
 
-// The names that are left once each ".." has canceled the one before it.
-spec fn names_in(steps: List<List<u8>>) -> List<List<u8>> {
-  step = steps.last() else return []
-  names = names_in(steps[..steps.size - 1])
-  if is_name(step) { return names + [step] }
-  if step == ".." and not names.is_empty() { names[..names.size - 1] } else { names }
+proof fn walks_in_pieces(start: Place, first: List<List<u8>>, second: List<List<u8>>) {
+  claim walk(start, first + second) == walk(walk(start, first), second)
+
+  if not second.is_empty() { walks_in_pieces(start, first, second[..second.size - 1]) }
 }
 
-// How many times a ".." has no name to cancel.
-spec fn ups_in(steps: List<List<u8>>) -> Int {
-  claim result >= 0
+proof fn walks_up(start: Place, steps: List<List<u8>>) {
+  require steps.size <= start.size, every step in steps { step == ".." }
+  require every i in start.size - steps.size..start.size { start[i] != ".." }
+  claim walk(start, steps) == start[..start.size - steps.size]
 
-  step = steps.last() else return 0
-  earlier = steps[..steps.size - 1]
-  ups_in(earlier) + if step == ".." and names_in(earlier).is_empty() { 1 } else { 0 }
+  if not steps.is_empty() { walks_up(start, steps[..steps.size - 1]) }
 }
 
-// Any walk comes to the same as going up some levels and then down through some names.
-proof fn walk_is_short(start: List<List<u8>>, steps: List<List<u8>>) {
-  claim match walk(start, steps) {
-    none => ups_in(steps) > start.size
-    some(end) =>
-      ups_in(steps) <= start.size and end == start[..start.size - ups_in(steps)] + names_in(steps)
-  }
+proof fn walks_down(place: Place, depth: Int) {
+  decreases place.size
+  require 0 <= depth <= place.size
+  claim if is_place(place) { walk(place[..depth], place[depth..]) == place }
 
-  if not steps.is_empty() { walk_is_short(start, steps[..steps.size - 1]) }
+  if depth < place.size { walks_down(place[..place.size - 1], depth) }
 }
 
-spec fn Route.is_to_file(self) -> Bool {
-  not @ends_in_slash
-    and not @names.is_empty()
-    and (@ups == 0 or not @is_rooted)
-    and every name in @names { is_name(name) and not name.has('/') }
+proof fn walks_to_a_place(start: Place, steps: List<List<u8>>) {
+  require is_place(start), every step in steps { not step.has('/') }
+  claim is_place(walk(start, steps))
+
+  if not steps.is_empty() { walks_to_a_place(start, steps[..steps.size - 1]) }
 }
 
-proof fn only_ups(steps: List<List<u8>>) {
-  claim if every step in steps { step == ".." } {
-    ups_in(steps) == steps.size and names_in(steps).is_empty()
-  }
-
-  claim if steps is [step] and (step == "" or step == ".") {
-    ups_in(steps) == 0 and names_in(steps).is_empty()
-  }
-
-  if not steps.is_empty() { only_ups(steps[..steps.size - 1]) }
-}
-
-proof fn then_names(start: List<List<u8>>, names: List<List<u8>>) {
-  claim if every name in names { is_name(name) } {
-    ups_in(start + names) == ups_in(start) and names_in(start + names) == names_in(start) + names
-  }
-
-  if not names.is_empty() { then_names(start, names[..names.size - 1]) }
+// Whether the address that these steps make leads from inside `from` to `place`.
+spec fn is_way(steps: List<List<u8>>, from: Place, place: Place) -> Bool {
+  steps.size > 0
+    and (every step in steps { not step.has('/') })
+    and walk(if steps[0] == "" { [] } else { from }, steps) == place
 }
 
 proof fn parts_of_joined(steps: List<List<u8>>) {
-  require steps.size > 0, every step in steps { not step.has('/') }
-  claim steps.join("/").parts('/') == steps
-  claim steps.join("/").starts_with("/") == (steps.size > 1 and steps[0] == "")
+  claim if steps.size > 0 and every step in steps { not step.has('/') } {
+    steps.join("/").parts('/') == steps
+      and steps.join("/").starts_with("/") == (steps.size > 1 and steps[0] == "")
+  }
 
-  if steps.size == 1 {} else {
+  if steps.size > 1 {
     earlier = steps[..steps.size - 1]
     parts_of_joined(earlier)
     parts_join(earlier.join("/"), '/', steps[steps.size - 1])
@@ -120,16 +102,6 @@ proof fn joined_spelling(written: List<List<u8>>, plain: List<List<u8>>) {
       written[last],
       plain[last],
     )
-  }
-}
-
-proof fn utf8_of_joined(steps: List<List<u8>>) {
-  require every step in steps { is_utf8(step) }
-  claim is_utf8(steps.join("/"))
-
-  if steps.size > 1 {
-    earlier = steps[..steps.size - 1]
-    utf8_of_joined(earlier)
   }
 }
 
