@@ -358,10 +358,25 @@ test "links to what isn't stored lead to the same places after their page moves"
 test "a folder's rename doesn't move what isn't stored" {
   with_server(() => {
     admin = log_in("admin")
-    fixed = "![q](../img/q.png)"
+    fixed = "![q](../img/q.png) [b](b) [h](b.html)"
     expect upload(admin, [("g/a.md", "![p](img/p.png) {fixed}"), ("g/b.md", "")]).status() == 201
     rename(admin, "g/", "m/")
     expect text_of(admin, "m/a.md") == "![p](../g/img/p.png) {fixed}"
+  })
+}
+
+test "a short link follows its document, and stays short while that reaches it" {
+  with_server(() => {
+    admin = log_in("admin")
+    documents = [("a.md", "[b](b) [h](b.html#x)"), ("b.md", ""), ("d.html", "")]
+    expect upload(admin, documents).status() == 201
+    expect links_of(admin, "a.md")
+      == `[{"link":"b","reaches":"b.md"},{"link":"b.html","reaches":"b.md"}]`
+
+    rename(admin, "b.md", "c.md")
+    expect text_of(admin, "a.md") == "[b](c) [h](c.html#x)"
+    rename(admin, "c.md", "d.md")
+    expect text_of(admin, "a.md") == "[b](d) [h](d.md#x)"
   })
 }
 
