@@ -174,7 +174,7 @@ test "wherever one document goes, the links to its old and new folders are kept"
     from: Place { folder: each(site.Folder.top, :a, :inner, :odd), file: :index },
     to: Place {
       folder: each(site.Folder.top, :a, :inner, :odd),
-      file: each(site.File.index, :like_folder),
+      file: each(site.File.index, :like_folder, :short),
     },
     turn: 2,
   }

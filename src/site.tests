@@ -17,6 +17,8 @@ pub table File | spelling: Str {
   page         | "page.HTM"
   small_readme | "readme.md"
   like_folder  | "b"
+  short        | "b.md"
+  two_endings  | "b.html.md"
 }
 
 pub data Place { folder: Folder, file: File }
@@ -24,6 +26,8 @@ pub data Place { folder: Folder, file: File }
 pub fn Place.path(self) -> Text { "{@folder.spelling}{@file.spelling}" }
 
 pub fn Place.is_page(self) -> Bool { @file is :index_page | :page }
+
+const other_names: List<Text> = ["", "b/", "page", "index.md/", "index", "README.html", "b.html"]
 
 // Returns an address for every file and folder that there could be, so most of them are broken.
 // `turn` chooses how each is spelled.
@@ -35,7 +39,7 @@ pub fn addresses_from(place: Place, turn: Int) -> List<Text> {
       addresses.push(spell(place.folder, folder.spelling.trim_suffix("/"), turn))
     }
 
-    for name in File.all.map(file => "{file.spelling}") + ["", "b/", "page", "index.md/"] {
+    for name in File.all.map(file => "{file.spelling}") + other_names {
       addresses.push(spell(place.folder, "{folder.spelling}{name}", turn + addresses.size))
     }
   }
@@ -87,9 +91,17 @@ pub fn reached(from: Str, address: Str, paths: [Text]) -> Size? {
   folder = named(from, address)
   names_file = (address.cut_last('/').1 else address) is not "" | "." | ".."
   if names_file and paths.find(folder.trim_suffix("/")) is some(at) { return at }
-  paths.find("{folder}index.md")
+  index = paths.find("{folder}index.md")
     else paths.find("{folder}README.md")
     else paths.find("{folder}index.html")
+
+  if index is not none or not names_file { return index }
+  served_as(folder, ".html/", paths) else served_as(folder, "/", paths)
+}
+
+// Returns the document that has this name once its .md is replaced by `ending`.
+fn served_as(name: Str, ending: Str, paths: [Text]) -> Size? {
+  paths.find_where(path => path.strip_suffix(".md") is some(stem) and "{stem}{ending}" == name)
 }
 
 fn above(path: Str) -> Text {
