@@ -34,6 +34,7 @@
 - A link is followed as on a disk, once its escapes are undone. So `%2F` is a slash, two slashes inside
   a path count as one, and a link that climbs above the top of the tree reaches no document.
 - A folder's index page is the first that it has of index.md, README.md and index.html.
+- A link's letter case has to match, in a short form too. `x.html` reaches x.md sooner than x.html.md.
 - A repaired link keeps its query, its fragment and any leading `/` or `./`. A link to a folder stays
   one while its document is that folder's index page. Odd characters are percent-encoded.
 - A broken link that would come to begin with `@` or `~` gets a `./`, so it isn't taken for a placeholder.

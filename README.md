@@ -95,6 +95,10 @@ The links that are repaired are Markdown's links, images and reference definitio
 that hold addresses, such as `href`, `src`, `srcset` and a form's `action`, and a redirect by
 `<meta http-equiv="refresh">`. Code, scripts, styles and comments are left alone.
 
+A link reaches the document that it names, or else the index page of the folder that it names. Failing
+those, `x` or `x.html` with no final slash reaches x.md. A repair keeps that short form if it reaches the
+right document, and otherwise gives the full name.
+
 A link that reaches no stored document, such as one to a picture that's kept elsewhere, is listed as
 `broken`. If it's relative, it names the same place after a move, even above the top of the tree. Only
 stored documents move, so a folder's rename doesn't move that place. If the link has to change, it's

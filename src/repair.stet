@@ -63,15 +63,28 @@ fn Relocation.repair(self, written: Link, from: Place, to: Place, leaves_broken:
 
   // A link that named a folder still does, if its document is still that folder's index page.
   address = written.decoded()
-  style = style_of(written, address)
-  if route.follow(address, from) == folder_of(target) {
+  (place, style) = (route.follow(address, from), style_of(written, address))
+  if place == folder_of(target) {
     to_folder = route.to_place(to, folder_of(new_target), style, address.ends_with("/"))
     if reach(to_folder, to, @after) == new_target { return to_folder }
+  }
+
+  // Likewise a short link stays short, if that reaches no other document first.
+  if short_ending(place, target) is some(ending) and new_target.strip_suffix(".md") is some(stem) {
+    short = route.to_file(to, "{stem}{ending}", style)
+    if reach(short, to, @after) == new_target { return short }
   }
 
   to_file = route.to_file(to, new_target, style)
   prove reaches(to_file, to, @after, new_target)
   to_file
+}
+
+// If `place` is short for `target`, returns what it has instead of the .md.
+fn short_ending(place: Place, target: Str) -> Text? {
+  name = place.join("/")
+  ending = try name.strip_prefix(try target.strip_suffix(".md"))
+  if ending == "" or ending == ".html" { ending.utf8_lossy() } else { none }
 }
 
 // Only stored documents move, so whatever else a link names is still where it was.

@@ -26,6 +26,17 @@ test "a link to a folder names the file once that isn't the folder's index page"
   expect repaired("../c/", [("c/other.md", "c/index.md")]) == "../c/README.md"
 }
 
+test "a short link stays short if that reaches its document, and otherwise names the file" {
+  expect repaired("./b", [("a/b.md", "a/x/y.md")]) == "./x/y"
+  expect repaired("/a/b.html", [("a/b.md", "x.md")]) == "/x.html"
+  expect repaired("b", [("a/from.md", "a/b/from.md")]) == "../b"
+  expect repaired("b", [("a/b.md", "a/b/index.md")]) == "b"
+  expect repaired("b", [("a/b.md", "c.md")]) == "../c.md"
+  expect repaired("b", [("a/b.md", "a/b.markdown")]) == "b.markdown"
+  expect repaired("b", [("c/other.md", each("a/b", "a/b/index.md"))]) == "b.md"
+  expect repaired("b", [("a/b.md", "a/.md")]) == ".md"
+}
+
 test "a link to what isn't stored takes the shortest way to the same place, in its own style" {
   (written, to, wanted) = each(
     ("x/../p.png", "from.md", "a/p.png"),

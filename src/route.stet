@@ -56,18 +56,23 @@ pub data Style { syntax: Syntax, is_rooted: Bool, starts_with_dot: Bool }
 
 // Returns a link that names the document at `target` from inside the folder `from`.
 pub fn to_file(from: Place, target: Str, style: Style) -> Link {
-  proved require DocPath.of(target) is not none
-  claim rank(result, from, target) == 0
-  claim every other: Text { prefers(result, from, target, other) }
+  spec is_path = DocPath.of(target) is not none
+  claim if is_path { rank(result, from, target) == 0 }
+  claim if is_path {
+    every other: Text { prefers(result, from, target, other) }
+  }
 
   names = target.bytes.split('/').list()
   shared = doc_path.shared_depth(from, names[..names.size - 1])
   steps = steps_between(from, names, shared, style)
-  prove is_place(names)
+  prove if is_path { is_place(names) and is_name(steps[steps.size - 1]) }
   proof parts_of_joined(steps)
   proof parts_rejoin(target, names, "/")
   made = link_of(steps, style.syntax)
-  prove place_of(made, from) == names
+  prove if is_path {
+    made.address().parts('/') == steps and place_of(made, from) == names
+  }
+
   made
 }
 
@@ -165,13 +170,20 @@ pub fn reach(written: Link, from: Place, paths: Set<Text>) -> Text? {
   proof joined_page(names, "index.md")
   proof joined_page(names, "README.md")
   proof joined_page(names, "index.html")
-  if ends_in_name(address) and stored(place, paths) is some(path) { return path }
+  may_be_file = ends_in_name(address)
+  if may_be_file and stored(place, paths) is some(path) { return path }
   for page in index_pages {
     index = if names.is_empty() { copy page.bytes } else { (copy place) + "/".bytes + page.bytes }
     if stored(index, paths) is some(path) { return path }
   }
 
-  none
+  // A site serves x.md as x.html or as x.
+  if not may_be_file { return none }
+  if place.strip_suffix(".html") is some(stem) and stored(stem + ".md".bytes, paths) is some(path) {
+    return path
+  }
+
+  stored(place + ".md".bytes, paths)
 }
 
 fn stored(wanted: [u8], paths: Set<Text>) -> Text? {
@@ -197,8 +209,8 @@ pub spec fn prefers(written: Link, from: Place, path: Str, other: Str) -> Bool {
     and (path == other or rank(written, from, other) is not some(rival) or place < rival)
 }
 
-// A link means the file that it names, or else an index page of the folder that it names. This is
-// where `path` comes among those.
+// A link means the file that it names, or else an index page of the folder that it names, or else
+// the Markdown file that it's short for. This is where `path` comes among those.
 pub spec fn rank(written: Link, from: Place, path: Str) -> Int? {
   opaque
 
@@ -206,10 +218,14 @@ pub spec fn rank(written: Link, from: Place, path: Str) -> Int? {
 
   steps = written.address().parts('/')
   place = place_of(written, from)
-  if is_name(steps[steps.size - 1]) and path == place.join("/") { return 0 }
+  (file, names_file) = (place.join("/"), is_name(steps[steps.size - 1]))
+  if names_file and path == file { return 0 }
   if path == (place + ["index.md".bytes]).join("/") { return 1 }
   if path == (place + ["README.md".bytes]).join("/") { return 2 }
   if path == (place + ["index.html".bytes]).join("/") { return 3 }
+  if not names_file { return none }
+  if file.ends_with(".html") and path == file[..file.size - ".html".size] + ".md".bytes { return 4 }
+  if path == file + ".md".bytes { return 5 }
   none
 }
 

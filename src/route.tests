@@ -19,6 +19,16 @@ test "a link to a folder reaches its index page" {
   expect reached(each("..", "/")) == "README.md"
 }
 
+test "a short link reaches a Markdown file, if it reaches nothing else" {
+  expect reached(each("b", "b.html", "/a/b", "./b%2Ehtml")) == "a/b.md"
+  expect reached(each("b/.", "b.html/", "b.htm", "b.HTML", "B")) is none
+
+  rivals: List<Text> = ["x.html", "x.html/index.html", "x.md", "x.html.md"]
+  first = each(0..4)
+  expect reach(Link { written: "x.html", syntax: :html }, [], Set.of(rivals[first..]))
+    == rivals[first]
+}
+
 test "a broken link reaches nothing" {
-  expect reached(each("B.md", "b", "b.md/", "../d/", "../../a/b.md", "/../a/b.md", "%ff")) is none
+  expect reached(each("B.md", "b/", "b.md/", "../d/", "../../a/b.md", "/../a/b.md", "%ff")) is none
 }
