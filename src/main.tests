@@ -380,6 +380,29 @@ test "a short link follows its document, and stays short while that reaches it" 
   })
 }
 
+test "a page's links are followed from its base, which is repaired like any link" {
+  with_server(() => {
+    admin = log_in("admin")
+    page = `<base href="g/"><a href="q.html">`
+    elsewhere = `<base href="https://example.com/"><a href="q.html">`
+    documents = [("p.html", page), ("e.html", elsewhere), ("g/q.html", ""), ("q.html", "")]
+    expect upload(admin, documents).status() == 201
+
+    rename(admin, "q.html", "z.html")
+    expect text_of(admin, "p.html") == page and text_of(admin, "e.html") == elsewhere
+    rename(admin, "g/q.html", "h/q.html")
+    expect text_of(admin, "p.html") == `<base href="g/"><a href="../h/q.html">`
+
+    plan = stage(admin, [("p.html", "k/p.html")])
+    expect admin.get("/plans/{plan.text_at("id")}/links").json_at("documents")
+      == `[{"path":"p.html","repairs":[{"from":"g/","to":"../g/"}],"broken":["g/"]}]`
+    expect accept(admin, plan).status() == 200
+    expect text_of(admin, "k/p.html") == `<base href="../g/"><a href="../h/q.html">`
+    expect links_of(admin, "k/p.html")
+      == `[{"link":"../g/","reaches":null},{"link":"../h/q.html","reaches":"h/q.html"}]`
+  })
+}
+
 // Saves a document as a release would that didn't see its link, and then runs this one.
 fn main_after_older_release() -> u8 {
   with saved_state.Store = database.open() {
