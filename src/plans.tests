@@ -82,15 +82,22 @@ test "an accepted plan keeps every document, every link and all other text" (
   }
 }
 
-// A document of the model site. It links to every place, in the spellings that `turn` chooses.
-data Page { from: Place, to: Place?, turn: u8 }
+// A document of the model site. It links to every place, in the spellings that `turn` chooses. If
+// it's HTML, `base` may choose one of those links to be its base.
+data Page { from: Place, to: Place?, turn: u8, base: u8? = none }
 type Pages = List<Page> where it.size <= 10
 
 fn Page.end(self) -> Place { @to else @from }
 
 fn Page.addresses(self) -> List<Text> { site.addresses_from(@from, @turn) }
 
-fn Page.blank(self, number: Int) -> Text { site.blank_text(@from, number, @addresses().size) }
+fn Page.base_position(self) -> Int? {
+  if @from.is_page() { (try @base) % @addresses().size } else { none }
+}
+
+fn Page.blank(self, number: Int) -> Text {
+  site.blank_text(@from, number, @addresses().size, @base_position())
+}
 
 // Uploads the pages, and stages their moves.
 fn staged_site(pages: [Page]) -> (State, Text) {
@@ -130,18 +137,33 @@ fn expect_reorganized(pages: [Page]) {
   for number, page in pages {
     text = after.tree.text(after.tree.layout.find(targets[number]) else panic("it has moved"))
     new_addresses = site.addresses_in(text, page.blank(number))
-    for i, address in page.addresses() {
-      (from, to, new_address) = (sources[number], targets[number], new_addresses[i])
+    (addresses, base) = (page.addresses(), page.base_position())
+    for i, address in addresses {
+      var from = sources[number], to = targets[number], is_left = site.is_left(page.from, address)
+      if base is some(at) and at != i {
+        is_unknown = site.may_be_placeholder(addresses[at])
+          and site.reached(from, addresses[at], sources) is none
+        is_left = is_left or is_unknown
+        from = site.seeming_path(from, addresses[at])
+        to = site.seeming_path(to, new_addresses[at])
+      }
+
+      new_address = new_addresses[i]
       expect new_address.starts_with("/") == address.starts_with("/")
       if site.reached(from, address, sources) is some(wanted) {
         expect site.reached(to, new_address, targets) == wanted
         if site.reached(to, address, targets) == wanted { expect new_address == address }
-      } else if site.is_left(page.from, address) {
+      } else if is_left {
         expect new_address == address
       } else {
         expect site.named(to, new_address) == site.named(from, address)
-        expect new_address.ends_with("/") == address.ends_with("/")
-        expect not site.is_left(page.from, new_address)  // or the next move would break it
+        if i == base and not site.has_last_name(address) {
+          expect not site.has_last_name(new_address)
+        } else {
+          expect new_address.ends_with("/") == address.ends_with("/")
+        }
+
+        expect not site.may_be_placeholder(new_address)  // or the next move would break it
         if site.named(to, address) == site.named(from, address) { expect new_address == address }
       }
     }
@@ -184,6 +206,21 @@ test "wherever one document goes, the links to its old and new folders are kept"
   } else {
     expect_reorganized([readme, home, moved])
   }
+}
+
+test "whatever a page's base is, its links are kept when it and an index page move" {
+  set_time_limit(120s)
+  from = Place { folder: :inner, file: :page }
+  base = u8(each(0..site.addresses_from(from, 4).size))
+  expect_reorganized([
+    Page { from, to: Place { folder: :odd, file: :page }, turn: 4, base },
+    Page {
+      from: Place { folder: :a, file: :index },
+      to: Place { folder: :inner, file: :short },
+      turn: 0,
+    },
+    Page { from: Place { folder: :top, file: :readme }, to: none, turn: 1 },
+  ])
 }
 
 // The other rules are broken on purpose in state.tests, but only this module can edit the details.

@@ -83,13 +83,25 @@ pub fn named(from: Str, address: Str) -> Text {
 // Whether an address that reaches no document is to be left as it's written, wherever its page
 // goes.
 pub fn is_left(from: Place, address: Str) -> Bool {
-  from.file is :like_folder or address[0] is '/' | '@' | '$' | '~'
+  from.file is :like_folder or address.starts_with("/") or may_be_placeholder(address)
+}
+
+pub fn may_be_placeholder(address: Str) -> Bool { address[0] is '@' | '$' | '~' }
+
+pub fn has_last_name(address: Str) -> Bool {
+  (address.cut_last('/').1 else address) is not "" | "." | ".."
+}
+
+// Returns the path that a browser takes a page to have, if this is its base.
+pub fn seeming_path(path: Str, base: Str) -> Text {
+  place = named(path, base)
+  if has_last_name(base) { place.trim_suffix("/") } else { place }
 }
 
 // Returns the position in `paths` of the document that the address reaches.
 pub fn reached(from: Str, address: Str, paths: [Text]) -> Size? {
   folder = named(from, address)
-  names_file = (address.cut_last('/').1 else address) is not "" | "." | ".."
+  names_file = has_last_name(address)
   if names_file and paths.find(folder.trim_suffix("/")) is some(at) { return at }
   index = paths.find("{folder}index.md")
     else paths.find("{folder}README.md")
@@ -130,12 +142,13 @@ const markdown_forms: List<Text> = [
 const page_decoys = `[x](index.md) <!-- <a href=b> --><script>"<a href='/'>"</script>`
 const markdown_decoys = "`<a href=index.md>`\n\n    <a href=/>"
 
-// A document's text, with a ~ for each of its addresses.
-pub fn blank_text(place: Place, number: Int, count: Int) -> Text {
+// A document's text, with a ~ for each of its addresses. The one at `base` is the page's base.
+pub fn blank_text(place: Place, number: Int, count: Int, base: Int?) -> Text {
   var text = "Document {number}\n\n{if place.is_page() { page_decoys } else { markdown_decoys }}"
   forms = if place.is_page() { page_forms } else { markdown_forms }
   for i in 0..count {
-    text.add("\n\n{forms[(number + i) % forms.size]}\n\nbetween")
+    form: Str = if i == base { `<base href="~">` } else { forms[(number + i) % forms.size] }
+    text.add("\n\n{form}\n\nbetween")
   }
 
   text

@@ -11,21 +11,23 @@ from full_tree import Server
 
 FOLDERS = ["a", "A", "straße", "STRASSE", "\u00e9 (1)", "e\u0301 (1)", "x&y#?", "ΟΔΟΣ", "οδος", "c:"]
 FILES = ["index.html", "Index.html", "page.html", "100%41.htm", "it's \"<b>\".html", "日本.xhtml"]
-ROOT = "http://site/top/"
+TOP = "/above" * 9 + "/"  # The tree is deep inside its site, so that a link can climb out of it.
 
 
 class Page(HTMLParser):
-    """`links` has the page's addresses, and `rest` all else that's in it."""
+    """`links` has the page's addresses, `base` says which is its base, and `rest` has all else."""
 
     def __init__(self, text):
         super().__init__()
-        self.links, self.rest = [], []
+        self.links, self.rest, self.base = [], [], None
         self.feed(text)
         self.close()
 
     def handle_starttag(self, tag, attributes):
         for name, value in attributes:
             if name in ("href", "src"):
+                if tag == "base" and self.base is None:
+                    self.base = len(self.links)
                 self.links.append(value)
                 value = urlsplit(value)[3:]  # the query and the fragment
             self.rest.append((tag, name, value))
@@ -35,24 +37,26 @@ class Page(HTMLParser):
 
     handle_comment = handle_endtag = handle_data
 
-
-def reached(path, address, paths):
-    url = urlsplit(urljoin(ROOT + quote(path), address))
-    place = unquote(url.path)
-    if url.netloc != "site":
-        return None
-    if not address.startswith("/"):
-        if not place.startswith("/top/"):
-            return None
-        place = place[len("/top"):]
-    choices = [place[1:], (place.rstrip("/") + "/index.html")[1:]]
-    return next((choice for choice in choices if choice in paths), None)
+    def url(self, path, number, address):
+        """Where the address would lead if it were that link of this page, at this path."""
+        url = "http://site" + TOP + quote(path)
+        if self.base not in (None, number):
+            url = follow(url, self.links[self.base])
+        return urlsplit(follow(url, address))
 
 
-def named(path, address):
-    """The tree is deep inside this site, so that a link can climb above its top."""
-    url = urlsplit(urljoin(ROOT + "above/" * 9 + quote(path), address))
+def follow(url, address):
+    return urljoin(url, TOP + address[1:] if address.startswith("/") else address)
+
+
+def named(url):
     return url.netloc, unquote(url.path).rstrip("/")
+
+
+def reached(url, paths):
+    place = unquote(url.path)
+    choices = [place, place.rstrip("/") + "/index.html"] if url.netloc == "site" else []
+    return next((path for choice in choices for path in paths if TOP + path == choice), None)
 
 
 def collide(paths):
@@ -79,7 +83,8 @@ def write_page(rng, path, paths):
         place = quote(rng.choice([target, target, folder, folder and folder + "/"]), safe="/&'()")
         start = rng.choice(["/", "./" + "../" * path.count("/"), "./", "https://elsewhere/"])
         address = escape(start + place + rng.choice(["", "#top", "?a=1&b=2#c"]))
-        text += rng.choice(['<a href="{}">x</a>', "<IMG\nSRC='{}' alt=page.html>"]).format(address)
+        forms = ['<a href="{}">x</a>', "<IMG\nSRC='{}' alt=page.html>", '<base href="{}">']
+        text += rng.choices(forms, weights=[10, 10, 1])[0].format(address)
     return text
 
 
@@ -87,13 +92,15 @@ def expect_links_kept(before, after, moved):
     for path, text in before.items():
         old, new = Page(text), Page(after[moved[path]])
         assert new.rest == old.rest, path
-        for was, now in zip(old.links, new.links, strict=True):
-            target = reached(path, was, before)
+        for number, (was, now) in enumerate(zip(old.links, new.links, strict=True)):
+            led, leads = old.url(path, number, was), new.url(moved[path], number, now)
+            target = reached(led, before)
             if target is None:
-                assert named(moved[path], now) == named(path, was), (path, was, now)
-                assert now == was or named(moved[path], was) != named(path, was), (path, was, now)
+                assert named(leads) == named(led), (path, was, now)
+                if named(new.url(moved[path], number, was)) == named(led):
+                    assert now == was, (path, was, now)
             else:
-                assert reached(moved[path], now, after) == moved[target], (path, was, now)
+                assert reached(leads, after) == moved[target], (path, was, now)
 
 
 def read_all(server):
