@@ -3,21 +3,21 @@
 ## Open questions
 - **Do documents use more of MkDocs?** Links in `<figure markdown>`, or indented under a definition
   list's term, aren't seen.
-- **Does any page use `<base href>`?** Its other links are still followed from the page's own folder,
-  as a browser wouldn't, so a move can break them or rewrite them wrongly. The alternatives are to
-  follow the base, or to refuse such pages.
+- **Where does a base such as `{{site.url}}/` lead?** Nobody here knows, so if a broken base may be a
+  placeholder, its page's broken links all stay as written.
 - **Does a `{` in a link's query or fragment make it a placeholder?** Here only its path counts, so the
   path in `../a.png?v={{version}}` is rewritten, and the rest stays.
 
 ## What must always hold
-1. Every link that worked before a move reaches the same document afterward.
+1. Every link that worked before a move, by a short form or a base too, reaches the same
+   document afterward.
 2. No file is overwritten or lost by a move.
 3. No two names in the tree differ only in letter case, whether they name files or folders.
 4. Text outside the links stays exactly the same.
 5. Nothing moves until a maintainer accepts, and then just what was previewed moves, all of it, once.
 6. A folder is never moved inside itself.
-7. A relative link to something that isn't stored leads to the same place afterward, unless README.md
-   says that it stays as written.
+7. A relative link to something that isn't stored leads to the same place afterward, unless it or its
+   base may be a placeholder, or it's in a .txt file or one whose name has no dot.
 
 ## Other rules
 - Names also collide if they differ only in how an accent is encoded. Case is Unicode's, so ß is ss,
@@ -38,6 +38,8 @@
 - A repaired link keeps its query, its fragment and any leading `/` or `./`. A link to a folder stays
   one while its document is that folder's index page. Odd characters are percent-encoded.
 - A broken link that would come to begin with `@` or `~` gets a `./`, so it isn't taken for a placeholder.
+- A base that ends in `.` or `..` gets a final slash if it comes to end in a name.
+- In Markdown a base is only another link, so a document with one can't change to or from HTML.
 - As in SVG and XHTML, a tag that ends in `/>` is empty, and a CDATA section is text.
 - Markdown is CommonMark, with GitHub's tables and footnotes and MkDocs' admonitions and tabs.
 - Front matter is read as Markdown, and `</pre>` doesn't end a script.

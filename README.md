@@ -105,6 +105,10 @@ stored documents move, so a folder's rename doesn't move that place. If the link
 rewritten by the shortest way, and is also in `repairs` and `links_to_repair`. But if it holds `{`, `<`
 or a line break, or begins with `@`, `~` or `$`, it may be a placeholder, and stays as written.
 
+An HTML document's first `<base href>` is followed as a browser follows it. The base is repaired like any
+link, and the page's other links are followed, and written, from where it leads. If it names another
+site, the page has no links here. If it's left as a placeholder, so are the page's other broken links.
+
 **Links in reStructuredText, AsciiDoc, CSS, scripts, `srcdoc` and wiki brackets aren't seen,** so a move
 can break them without listing them.
 
@@ -126,8 +130,8 @@ about a second for a full tree.
 - Every link that was found, and that worked, reaches the same document afterward. A broken one names
   the same place, and is only rewritten if it has to be, or else it's one that stays as written, and
   does. Where a link leads is defined apart from the code that repairs it, which is proved to agree.
-  Finding links, undoing Markdown's and HTML's escapes in them, and telling which may be placeholders
-  or plain text are only tested.
+  Finding links and bases, undoing Markdown's and HTML's escapes in them, and telling which may be
+  placeholders or plain text are only tested.
 - No two documents end at one path, with one as a folder of the other, or under names that differ
   only in case. Which names those are is proved for ASCII, and only tested for the rest of Unicode.
 - No folder's rename leaves a document deeper inside that same folder. Matching a pattern is only
@@ -167,5 +171,6 @@ which saves nothing.
   the built server.
 
 Matching, collisions, steps and whole reorganizations are compared with plain models, which cover
-Markdown, HTML pages, links to folders and broken links. test/python_reading.py has Python's own HTML
-parser, URL rules and Unicode tables judge the built server. No other Markdown parser is compared.
+Markdown, HTML pages, bases, short links, links to folders and broken links. test/python_reading.py has
+Python's own HTML parser, URL rules and Unicode tables judge the built server.
+No other Markdown parser is compared.

@@ -44,11 +44,10 @@ pub spec fn is_reading(format: Format, prose: [Text], links: [Link]) -> Bool {
 fn read_as(format: Format, text: Str) -> Content {
   claim result.bytes() == text.bytes
 
-  var spans = List<Span>()
-  match format {
-    :markdown => spans = markdown.find_links(text)
-    :html => html_links.add_links(edit spans, text, 0)
-    :other => {}
+  spans = match format {
+    :markdown => markdown.find_links(text)
+    :html => html_links.find_links(text)
+    :other => List<Span>()
   }
 
   cut(text, spans)
@@ -62,7 +61,12 @@ fn cut(text: Str, spans: [Span]) -> Content {
     invariant woven(prose, links) == text.bytes[..at]
 
     prose.push(text[at..span.start])
-    links.push(Link { written: text[span.start..span.end], syntax: span.syntax })
+    links.push(Link {
+      written: text[span.start..span.end],
+      syntax: span.syntax,
+      is_base: span.is_base,
+    })
+
     at = span.end
   }
 

@@ -3,11 +3,11 @@ import error
 import json { Json }
 import server/http { Created, Reply, Request, Response, SignedIn }
 import server/verbs { Verbs }
+import ./base
 import ./content { Content }
 import ./doc_path { DocPath }
 import ./layout { DocId }
 import ./quota
-import ./route
 import ./state { database }
 import ./tree
 
@@ -78,11 +78,11 @@ data LinkList is Json { links: List<LinkView> }
 fn show_links(_: SignedIn<Text>, request: Request, at: At) -> LinkList {
   database.read(request, state => {
     links = state.tree.links_of(error.found(state.tree.layout.find(at.path)))
-    paths = state.tree.layout.all_paths()
+    reached = base.reach_all(links, at.path, state.tree.layout.all_paths())
     LinkList {
-      links: links.map(link => LinkView {
-        link: link.written,
-        reaches: route.reach(link, route.folder_of(at.path), paths),
+      links: List.filled_by(links.size, i => LinkView {
+        link: links[i].written,
+        reaches: reached[i],
       }),
     }
   })

@@ -1,14 +1,45 @@
 // Finds the links in HTML, whether it's a whole page or a part of a Markdown document. Any of it
 // may be SVG or XHTML, where <title/> is empty and a CDATA section is text.
 import html/scan
-import ./link { Span }
+import ./link { Link, Span }
 
-// Adds the links from `start` to the end of `source`.
+// Returns the links of a whole page. If its base names another site, they all lead there.
+pub fn find_links(page: Str) -> List<Span> {
+  var spans = List<Span>()
+  href = read_markup(edit spans, page, 0) else return spans
+  address = Link { written: page[href.start..href.end].trim(), syntax: :html }.unescaped()
+  scheme = lower(address[..address.find(':') else 0])
+  if scheme is "data" | "javascript" { return spans }  // A browser ignores such a base.
+  if link.is_external(address) { return [] }
+
+  for edit span in spans { span.is_base = href.start <= span.start < href.end }
+  spans
+}
+
+// Adds the links from `start` to the end of `source`, in which a base is only another link.
 pub fn add_links(edit spans: List<Span>, source: [u8], start: Size) {
-  var at = start, may_have_cdata = true
+  _ = read_markup(edit spans, source, start)
+}
+
+// Returns the href of the first base that has one, and that isn't in a template.
+fn read_markup(edit spans: List<Span>, source: [u8], start: Size) -> Span? {
+  var at = start, may_have_cdata = true, base: Span? = none, open_templates = 0
   while at < source.size {
     at = match scan.markup_at(source, at) {
-      :start_tag => add_element(edit spans, source, at)
+      :start_tag => {
+        tag = start_tag(source, at) else break
+        add_addresses(edit spans, source, tag)
+        if tag.name == "template" and not tag.is_empty { open_templates += 1 }
+        if tag.name == "base" and base is none and open_templates == 0 {
+          base = tag.value(source, "href")
+        }
+
+        if tag.holds_text() { scan.raw_text_end(source, tag.end, tag.name) } else { tag.end }
+      }
+      :end_tag if open_templates > 0 and scan.is_end_tag(source, at, "template") => {
+        open_templates -= 1
+        scan.text_end(source, at)
+      }
       :comment if may_have_cdata and source[at..].starts_with("<![CDATA[") => {
         size = source[at..].find_bytes("]]>")
         may_have_cdata = size is not none
@@ -18,32 +49,46 @@ pub fn add_links(edit spans: List<Span>, source: [u8], start: Size) {
       :end_tag | :empty_end_tag | :text => scan.text_end(source, at)
     }
   }
+
+  base
+}
+
+data StartTag { name: Text, attributes: List<scan.Attribute>, is_empty: Bool, end: Size }
+
+// Returns none if `source` ends inside the tag.
+fn start_tag(source: [u8], start: Size) -> StartTag? {
+  var attributes = List<scan.Attribute>()
+  tag = try scan.tag(source, start + 1, edit attributes)
+  name = lower(source[start + 1..tag.name_end])
+  StartTag { name, attributes, is_empty: tag.is_self_closing, end: tag.end }
+}
+
+fn StartTag.value(self, source: [u8], name: Str) -> Span? {
+  found = try @attributes.first_where(attribute => {
+    source[attribute.name_start..attribute.name_end].equals_no_case_ascii(name)
+  })
+
+  Span { start: found.value_start, end: found.value_end, syntax: :html }
 }
 
 // These hold text, even where it looks like a tag.
-const raw_text_elements: List<Text> = ["script", "style", "textarea", "title", "xmp"]
+fn StartTag.holds_text(self) -> Bool {
+  not @is_empty and @name is "script" | "style" | "textarea" | "title" | "xmp"
+}
 
-// Adds the links in the start tag at `start`, and returns where markup resumes.
-fn add_element(edit spans: List<Span>, source: [u8], start: Size) -> Size {
-  var attributes = List<scan.Attribute>()
-  tag = scan.tag(source, start + 1, edit attributes) else return source.size
-  name = lower(source[start + 1..tag.name_end])
-  is_refresh = name == "meta" and attributes.any(attribute => {
-    lower(source[attribute.name_start..attribute.name_end]) == "http-equiv"
-      and lower(source[attribute.value_start..attribute.value_end]) == "refresh"
-  })
+fn add_addresses(edit spans: List<Span>, source: [u8], tag: StartTag) {
+  is_refresh = tag.name == "meta"
+    and tag.value(source, "http-equiv") is some(kind)
+    and lower(source[kind.start..kind.end]) == "refresh"
 
-  for attribute in attributes {
+  for attribute in tag.attributes {
     value = Span { start: attribute.value_start, end: attribute.value_end, syntax: :html }
     match lower(source[attribute.name_start..attribute.name_end]) {
       "srcset" | "imagesrcset" => add_source_set(edit spans, source[..value.end], value.start)
       "content" if is_refresh => add_redirect(edit spans, source[..value.end], value.start)
-      other => if is_address(other, name) { link.add_address(edit spans, source, value) }
+      other => if is_address(other, tag.name) { link.add_address(edit spans, source, value) }
     }
   }
-
-  if tag.is_self_closing or not raw_text_elements.has(name) { return tag.end }
-  scan.raw_text_end(source, tag.end, name)
 }
 
 fn lower(word: [u8]) -> Text { word.utf8_lossy().lower_ascii() }

@@ -40,6 +40,27 @@ test "a sample in a CDATA section isn't a link" {
   expect links_in(`<pre><![CDATA[<p><a href="a.md">]]></pre>`) == []
 }
 
+test "a page's base is the first that a browser would follow" {
+  (page, wanted) = each(
+    ("<a href=a><BASE HREF=' g/?x '><base href=h/>", "a base:g/ h/"),
+    ("<base target=_top><base src=a href=g/>", "a base:g/"),
+    ("<!-- <base href=a> --><title><base href=b></title><base href=g/>", "base:g/"),
+    ("<template><template></template><base href=a></template><base href=g/>", "a base:g/"),
+    ("<base href><base href=g/>", "g/"),
+    ("<base href='#top'><a href=a>", "a"),
+    ("<base href='JavaScript:x'><a href=a>", "a"),
+    ("<base href=g/><base href=//host/><a href=a>", "base:g/ a"),
+    ("<a href=a><base href=' https&colon;//host/'><a href=/b>", ""),
+    ("<base href=//host><a href=a>", ""),
+  )
+
+  found = find_links(page).map(span => {
+    "{if span.is_base { "base:" } else { "" }}{page[span.start..span.end]}"
+  })
+
+  expect found.join(" ") == wanted
+}
+
 // What an element may hold: more markup, or text that isn't read as markup.
 table Element | tag: Str   | holds_text: Bool {
   paragraph   | "p"        | false

@@ -3,11 +3,11 @@ import html
 
 pub type Syntax = markdown | html
 
-// The path in a link's address, exactly as the document has it.
-pub data Link { written: Text, syntax: Syntax }
+// The path in a link's address, exactly as the document has it. An HTML document may have one base.
+pub data Link { written: Text, syntax: Syntax, is_base: Bool = false }
 
 // Where the address of a link is in a document's bytes.
-pub data Span { start: Size, end: Size, syntax: Syntax }
+pub data Span { start: Size, end: Size, syntax: Syntax, is_base: Bool = false }
 
 // Returns what the escape at the start of `written` stands for, and how many bytes it takes.
 fn read_escape(written: [u8], syntax: Syntax) -> (Text, Int)? {
@@ -50,7 +50,7 @@ pub fn has_scheme(address: [u8]) -> Bool {
 }
 
 // Whether the address names a scheme or a host, and so leads out of the tree.
-fn is_external(address: [u8]) -> Bool { has_scheme(address) or address.starts_with("//") }
+pub fn is_external(address: [u8]) -> Bool { has_scheme(address) or address.starts_with("//") }
 
 // Adds the path of the address at `span`, unless it can't name a file in the tree. The query and
 // the fragment are left out, so that they stay as they are like any other text.
@@ -80,7 +80,7 @@ pub fn Link.decoded(self) -> List<u8> {
   }
 }
 
-fn Link.unescaped(self) -> List<u8> { unescape_path(@written, @syntax).0 }
+pub fn Link.unescaped(self) -> List<u8> { unescape_path(@written, @syntax).0 }
 
 // The path that a browser would ask for.
 pub spec fn Link.address(self) -> List<u8> {

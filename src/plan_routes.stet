@@ -3,13 +3,13 @@ import error
 import json { Json }
 import server/http { Created, Reply, Request, Response, SignedIn, Staff }
 import server/verbs { Verbs }
+import ./base
 import ./conflict { Conflict }
 import ./layout { DocId }
 import ./plans { Acceptance, Details }
 import ./preview
 import ./rehearsal { Step, Swap }
 import ./renames { BadRename, Move, Proposal, Rename }
-import ./route
 import ./state { database, State }
 import ./tree { Relinked, Tree }
 
@@ -140,13 +140,14 @@ fn link_report(tree: Tree, relinked: [Relinked]) -> List<DocumentLinks> {
   paths = tree.layout.all_paths()
   tree.layout.paths.all_by(it => it.key).to_list().filter_map(((id, path)) => {
     var entry = DocumentLinks { path }
-    folder = route.folder_of(path)
-    for i, link in tree.links_of(id) {
+    old_links = tree.links_of(id)
+    reached = base.reach_all(old_links, path, paths)
+    for i, link in old_links {
       if repaired.get(id) is some(links) and links[i] != link {
         entry.repairs.push(Repair { from: link.written, to: links[i].written })
       }
 
-      if route.reach(link, folder, paths) is none { entry.broken.push(link.written) }
+      if reached[i] is none { entry.broken.push(link.written) }
     }
 
     if entry.repairs.is_empty() and entry.broken.is_empty() { none } else { entry }

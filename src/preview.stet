@@ -1,6 +1,7 @@
 // Works out all that a set of moves would do to the tree, without changing it.
 part proofs/preview
 
+import ./base { origin }
 import ./conflict { Conflict }
 import ./content { Content }
 import ./layout { DocId, Layout }

@@ -26,6 +26,12 @@ test "a document can become HTML only if that leaves it the same links" {
     == [Conflict { reason: :links_would_change, path: "a.md", to: "a.html" }]
 }
 
+test "only HTML has a base, so a document with one can't change between that and Markdown" {
+  (from, to) = each(("a.html", "a.md"), ("a.md", "a.html"))
+  expect preview_of([(from, "<base href='g/'><a href='b.md'>")], from, to).conflicts
+    == [Conflict { reason: :links_would_change, path: from, to }]
+}
+
 test "a repair that would change how the text around it is read is refused" {
   // Only the quote in the address keeps this from being a tag, which would hide the link.
   found = preview_of([("a.md", `x <i title="[b](b"c)">`), (`b"c`, "")], `b"c`, "b")

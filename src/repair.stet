@@ -1,4 +1,5 @@
 // Rewrites a link so that it reaches the same document, or else names the same place, after a move.
+import ./base { origin }
 import ./content
 import ./doc_path { DocPath }
 import ./link { Link }
@@ -33,14 +34,40 @@ pub fn Relocation.repair_all(self, links: [Link], path: DocPath) -> List<Link> {
 
   new_path = @new_path(path)
   (from, to) = (folder_of(path), folder_of(new_path))
-  leaves_broken = content.may_be_plain_text(path)
-  links.map(written => @repair(written, from, to, leaves_broken))
+  leaves_broken = content.may_be_plain_text(path) or base.is_unknown(links, from, @before)
+  prove leaves_broken == @leaves_broken(links, path)
+
+  // The base goes first, since the other links are written from wherever it then leads.
+  rebased = links.map(written => {
+    if written.is_base { @repair(written, from, to, leaves_broken) } else { written }
+  })
+
+  (old_base, new_base) = (base.address(links), base.address(rebased))
+  (based_from, based_to) = (base.folder(old_base, from), base.folder(new_base, to))
+  repaired = rebased.map(written => {
+    if written.is_base { written } else { @repair(written, based_from, based_to, leaves_broken) }
+  })
+
+  prove every i in 0..links.size {
+    rebased[i].is_base == links[i].is_base and repaired[i].is_base == links[i].is_base
+  }
+
+  prove base.base_in(repaired) == base.base_in(rebased) by { base.has_same_base(repaired, rebased) }
+  prove every i in 0..links.size {
+    if links[i].is_base {
+      @keeps(links[i], from, repaired[i], to, leaves_broken)
+    } else {
+      @keeps(links[i], based_from, repaired[i], based_to, leaves_broken)
+    }
+  }
+
+  repaired
 }
 
 // The link is followed from the folder `from` before the move, and from `to` after it.
 fn Relocation.repair(self, written: Link, from: Place, to: Place, leaves_broken: Bool) -> Link {
   proved require route.is_place(from)
-  claim @keeps(written, from, result, to, leaves_broken)
+  claim @keeps(written, from, result, to, leaves_broken) and result.is_base == written.is_base
 
   // A link is left alone if it still works.
   claim every target in @before {
@@ -65,7 +92,7 @@ fn Relocation.repair(self, written: Link, from: Place, to: Place, leaves_broken:
   address = written.decoded()
   (place, style) = (route.follow(address, from), style_of(written, address))
   if place == folder_of(target) {
-    to_folder = route.to_place(to, folder_of(new_target), style, address.ends_with("/"))
+    to_folder = route.to_place(to, folder_of(new_target), style)
     if reach(to_folder, to, @after) == new_target { return to_folder }
   }
 
@@ -90,35 +117,55 @@ fn short_ending(place: Place, target: Str) -> Text? {
 // Only stored documents move, so whatever else a link names is still where it was.
 fn to_same_place(written: Link, from: Place, to: Place) -> Link {
   proved require route.is_place(from)
-  claim route.keeps_place(written, from, result, to, false)
+  claim route.keeps_place(written, from, result, to, false) and result.is_base == written.is_base
 
   address = written.decoded()
   place = route.follow(address, from)
   if written.may_be_placeholder() or route.follow(address, to) == place { return written }
 
-  (style, ends_in_slash) = (style_of(written, address), address.ends_with("/"))
-  shortest = route.to_place(to, place, style, ends_in_slash)
+  style = style_of(written, address)
+  shortest = route.to_place(to, place, style)
   if not shortest.may_be_placeholder() { return shortest }
 
   // The next move would take @2x/a.png for a placeholder, and break it.
-  route.to_place(to, place, Style { ..style, starts_with_dot: true }, ends_in_slash)
+  route.to_place(to, place, Style { ..style, starts_with_dot: true })
 }
 
 fn style_of(written: Link, address: [u8]) -> Style {
+  // A base of "." has to become "../g/", since a browser would drop the name from "../g".
+  final_slash: route.Slash = if address.ends_with("/") {
+    :always
+  } else if written.is_base and not route.ends_in_name(address) {
+    :after_name
+  } else {
+    :without
+  }
+
   Style {
     syntax: written.syntax,
+    is_base: written.is_base,
     is_rooted: address.starts_with("/"),
     starts_with_dot: address.starts_with("./"),
+    final_slash,
   }
 }
 
 pub spec fn Relocation.keeps_all(self, was: [Link], path: Str, now: [Link]) -> Bool {
   opaque
 
-  (from, to) = (folder_above(path), folder_above(@destination(path)))
   now.size == was.size and every i in 0..was.size {
-    @keeps(was[i], from, now[i], to, content.may_be_plain_text(path))
+    (from, to) = (origin(was[i], was, path), origin(now[i], now, @destination(path)))
+    @keeps(was[i], from, now[i], to, @leaves_broken(was, path))
   }
+}
+
+// A document's broken links stay as written if it may be plain text, or if its base may be a
+// placeholder, so that nobody knows where they lead.
+pub spec fn Relocation.leaves_broken(self, links: [Link], path: Str) -> Bool {
+  content.may_be_plain_text(path)
+    or base.base_in(links) is some(found)
+      and found.may_be_placeholder()
+      and every target in @before { not reaches(found, folder_above(path), @before, target) }
 }
 
 // A link that worked reaches the same document, and any other keeps its place.
@@ -130,6 +177,8 @@ pub spec fn Relocation.keeps(
   to: Place,
   leaves_broken: Bool,
 ) -> Bool {
+  opaque
+
   (every target in @before {
     if reaches(was, from, @before, target) { reaches(now, to, @after, @destination(target)) }
   })

@@ -80,6 +80,33 @@ test "a link that still leads where it did keeps its spelling" {
     == "x/../%62.md"
 }
 
+// Repairs the links of a/p.html, the first of which is its base.
+fn repaired_with_base(written: Str, from: Str, to: Str) -> Text {
+  addresses = written.words().list()
+  links = List.filled_by(addresses.size, i => {
+    Link { written: addresses[i], syntax: :html, is_base: i == 0 }
+  })
+
+  site = Set.of<Text>(["a/p.html", "a/b.md", "c/index.md", "c/d.md", "@e/f.md", "a/@g/index.md"])
+  relocation = Relocation(site, Map.of_pairs<Text, Text>([(from, to)]))
+  relocation.repair_all(links, "a/p.html").map(each => each.written).join(" ")
+}
+
+test "links are written from where the repaired base leads" {
+  expect repaired_with_base("../c/ d p.png /c/d.md", "c/index.md", "x/index.md")
+    == "../x/ ../c/d ../c/p.png /c/d.md"
+  expect repaired_with_base("../c/d.md index.md", "c/d.md", "d.md") == "../d.md c/index.md"
+  expect repaired_with_base("../c a/b.md", "a/b.md", "x.md") == "../c x.md"
+  expect repaired_with_base(". b.md p.png", "a/p.html", "x/p.html") == "../a/ b.md p.png"
+  expect repaired_with_base("../.. a/b.md", "a/p.html", "p.html") == ".. a/b.md"
+}
+
+test "under a base that may be a placeholder, only links that reach a document are rewritten" {
+  expect repaired_with_base(`{{url}}/ b.md p.png`, "a/p.html", "p.html") == `{{url}}/ b.md p.png`
+  expect repaired_with_base("@x/../../@e/ f.md", "a/p.html", "p.html") == "@x/../../@e/ /@e/f.md"
+  expect repaired_with_base("@g/ p.png", "a/@g/index.md", "a/index.md") == "./ ./@g/p.png"
+}
+
 test "a link can be written to any name" (name: Text, is_html: Bool) {
   target = DocPath.of("a/{name}x") else return
   working = Link { written: "b.md", syntax: if is_html { :html } else { :markdown } }

@@ -21,7 +21,7 @@ pub fn folder_of(path: Str) -> Place {
 // Returns the place that an address names from inside the folder `from`.
 pub fn follow(address: [u8], from: Place) -> Place {
   spec steps = address.parts('/')
-  claim result == walk(start_of(address, from), steps)
+  claim result == place_at(address, from)
   claim if is_place(from) { is_place(result) } by {
     walks_to_a_place(start_of(address, from), steps)
   }
@@ -44,19 +44,27 @@ pub fn follow(address: [u8], from: Place) -> Place {
 }
 
 // An address that ends in a slash, "." or ".." can only name a folder.
-fn ends_in_name(address: [u8]) -> Bool {
-  spec steps = address.parts('/')
-  claim result == is_name(steps[steps.size - 1])
+pub fn ends_in_name(address: [u8]) -> Bool {
+  claim result == has_last_name(address)
 
   address.split('/').last() is some(step) and step != "" and step != "." and step != ".."
 }
 
 // How a link is written, apart from where it leads.
-pub data Style { syntax: Syntax, is_rooted: Bool, starts_with_dot: Bool }
+pub data Style {
+  syntax: Syntax,
+  is_base: Bool,
+  is_rooted: Bool,
+  starts_with_dot: Bool,
+  final_slash: Slash,
+}
+
+pub type Slash = without | after_name | always
 
 // Returns a link that names the document at `target` from inside the folder `from`.
 pub fn to_file(from: Place, target: Str, style: Style) -> Link {
   spec is_path = DocPath.of(target) is not none
+  claim result.is_base == style.is_base
   claim if is_path { rank(result, from, target) == 0 }
   claim if is_path {
     every other: Text { prefers(result, from, target, other) }
@@ -68,7 +76,7 @@ pub fn to_file(from: Place, target: Str, style: Style) -> Link {
   prove if is_path { is_place(names) and is_name(steps[steps.size - 1]) }
   proof parts_of_joined(steps)
   proof parts_rejoin(target, names, "/")
-  made = link_of(steps, style.syntax)
+  made = link_of(steps, style)
   prove if is_path {
     made.address().parts('/') == steps and place_of(made, from) == names
   }
@@ -77,14 +85,22 @@ pub fn to_file(from: Place, target: Str, style: Style) -> Link {
 }
 
 // What this reaches depends on what's stored there, such as a folder's index pages.
-pub fn to_place(from: Place, place: Place, style: Style, ends_in_slash: Bool) -> Link {
+pub fn to_place(from: Place, place: Place, style: Style) -> Link {
+  claim result.is_base == style.is_base
   claim if is_place(place) { place_of(result, from) == place }
 
   var steps = steps_between(from, place, doc_path.shared_depth(from, place), style)
-  if ends_in_slash or steps.last() == "" { steps.push("") }
+  last = steps[steps.size - 1]
+  ends_in_slash = match style.final_slash {
+    :without => false
+    :after_name => ends_in_name(last)
+    :always => true
+  }
+
+  if ends_in_slash or last == "" { steps.push("") }  // The top of the tree is written as a slash.
   prove if is_place(place) { is_way(steps, from, place) }
   proof parts_of_joined(steps)
-  link_of(steps, style.syntax)
+  link_of(steps, style)
 }
 
 // The parts between the slashes of an address that goes up from `from` until just `shared` of its
@@ -112,13 +128,13 @@ fn steps_between(from: Place, place: Place, shared: Size, style: Style) -> List<
 }
 
 // The address is safe anywhere that a link can be written, in Markdown or HTML, quoted or not.
-fn link_of(steps: [[u8]], syntax: Syntax) -> Link {
-  claim result.address() == steps.join("/")
+fn link_of(steps: [[u8]], style: Style) -> Link {
+  claim result.address() == steps.join("/") and result.is_base == style.is_base
 
   escaped = steps.map(step => escape(step))
   proof joined_spelling(escaped, steps)
   proof strict_is_lenient(escaped.join("/"))
-  made = Link { written: escaped.join("/"), syntax }
+  made = Link { written: escaped.join("/"), syntax: style.syntax, is_base: style.is_base }
   prove link.is_plain(made.written)
   prove made.written.bytes.percent_decoded_leniently(false) == steps.join("/")
   made
@@ -216,9 +232,8 @@ pub spec fn rank(written: Link, from: Place, path: Str) -> Int? {
 
   claim result is not some(place) or place >= 0
 
-  steps = written.address().parts('/')
   place = place_of(written, from)
-  (file, names_file) = (place.join("/"), is_name(steps[steps.size - 1]))
+  (file, names_file) = (place.join("/"), has_last_name(written.address()))
   if names_file and path == file { return 0 }
   if path == (place + ["index.md".bytes]).join("/") { return 1 }
   if path == (place + ["README.md".bytes]).join("/") { return 2 }
@@ -239,8 +254,15 @@ pub spec fn keeps_place(was: Link, from: Place, now: Link, to: Place, leaves_bro
   }
 }
 
-pub spec fn place_of(written: Link, from: Place) -> Place {
-  walk(start_of(written.address(), from), written.address().parts('/'))
+pub spec fn place_of(written: Link, from: Place) -> Place { place_at(written.address(), from) }
+
+pub spec fn place_at(address: [u8], from: Place) -> Place {
+  walk(start_of(address, from), address.parts('/'))
+}
+
+pub spec fn has_last_name(address: [u8]) -> Bool {
+  steps = address.parts('/')
+  is_name(steps[steps.size - 1])
 }
 
 pub spec fn folder_above(path: Str) -> Place {

@@ -2,6 +2,7 @@
 // before and after, and share none of the planner's bookkeeping, so they also catch its mistakes.
 import server/saved_state { Tx }
 import server/store
+import ./base
 import ./content
 import ./layout { Layout }
 import ./plans { Plans }
@@ -115,10 +116,14 @@ fn keeps_links(before: Tree, after: Tree) -> Bool {
     (old_links, new_links) = (before.links_of(id), after.links_of(id))
     if new_links.size != old_links.size { return false }
 
-    (from, to) = (route.folder_of(old_path), route.folder_of(new_path))
-    leaves_broken = content.may_be_plain_text(old_path)
+    (old_base, new_base) = (base.address(old_links), base.address(new_links))
+    own = (route.folder_of(old_path), route.folder_of(new_path))
+    based = (base.folder(old_base, own.0), base.folder(new_base, own.1))
+    leaves_broken =
+      content.may_be_plain_text(old_path) or base.is_unknown(old_links, own.0, old_paths)
     for i, was in old_links {
       now = new_links[i]
+      (from, to) = if was.is_base { own } else { based }
       is_kept = match route.reach(was, from, old_paths) {
         some(target) =>
           route.reach(now, to, new_paths) is some(reached) and new_ids[reached] == old_ids[target]
@@ -126,7 +131,7 @@ fn keeps_links(before: Tree, after: Tree) -> Bool {
         none => route.follow(now.decoded(), to) == route.follow(was.decoded(), from)
       }
 
-      if not is_kept { return false }
+      if not is_kept or now.is_base != was.is_base { return false }
     }
   }
 

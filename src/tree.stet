@@ -3,6 +3,7 @@ import codec
 import error
 import sha256
 import server/store
+import ./base { origin }
 import ./content { Content }
 import ./doc_path { DocPath }
 import ./layout { DocId, Layout }
@@ -187,9 +188,17 @@ pub spec fn are_kept(
   opaque
 
   now.size == was.size and every i in 0..was.size {
-    (from, to) = (folder_above(path), folder_above(new_path))
-    is_kept(was[i], from, before, now[i], to, after, content.may_be_plain_text(path))
+    (from, to) = (origin(was[i], was, path), origin(now[i], now, new_path))
+    is_kept(was[i], from, before, now[i], to, after, leaves_broken_links(was, path, before))
   }
+}
+
+// Whether the document may be plain text, or has a broken base that may be a placeholder.
+pub spec fn leaves_broken_links(links: [Link], path: Str, before: Layout) -> Bool {
+  content.may_be_plain_text(path)
+    or base.base_in(links) is some(found)
+      and found.may_be_placeholder()
+      and every target: DocId { not before.leads(found, folder_above(path), target) }
 }
 
 // A link that worked reaches the same document, and any other keeps its place.

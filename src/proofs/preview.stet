@@ -104,12 +104,14 @@ proof fn keeps_one_document(
   require describes(relocation, before, after), relocation.keeps_all(was, path, now)
   claim tree.are_kept(was, path, before, now, relocation.destination(path), after)
 
-  (from, to) = (route.folder_above(path), route.folder_above(relocation.destination(path)))
-  leaves_broken = content.may_be_plain_text(path)
+  (new_path, leaves) = (relocation.destination(path), relocation.leaves_broken(was, path))
+  prove leaves == tree.leaves_broken_links(was, path, before)
   prove every i in 0..was.size {
-    tree.is_kept(was[i], from, before, now[i], to, after, leaves_broken)
+    (from, to) = (origin(was[i], was, path), origin(now[i], now, new_path))
+    tree.is_kept(was[i], from, before, now[i], to, after, leaves)
   } by {
-    keeps_one_link(relocation, was[i], from, before, now[i], to, after, leaves_broken)
+    (start, end) = (origin(was[i], was, path), origin(now[i], now, new_path))
+    keeps_one_link(relocation, was[i], start, before, now[i], end, after, leaves)
   }
 }
 
