@@ -403,6 +403,29 @@ test "a page's links are followed from its base, which is repaired like any link
   })
 }
 
+test "a comment or a script with a blank line in it isn't rewritten" {
+  with_server(() => {
+    admin = log_in("admin")
+    block = """
+      <div>
+      <!-- old
+
+      <a href="b.md">b</a>
+      -->
+      <script>
+      let s;
+
+      s = '<a href="b.md">';
+      </script>
+      </div>
+      """
+
+    expect upload(admin, [("a.md", "{block}\n\n[b](b.md)"), ("b.md", "")]).status() == 201
+    rename(admin, "b.md", "c.md")
+    expect text_of(admin, "a.md") == "{block}\n\n[b](c.md)"
+  })
+}
+
 // Saves a document as a release would that didn't see its link, and then runs this one.
 fn main_after_older_release() -> u8 {
   with saved_state.Store = database.open() {
