@@ -129,3 +129,37 @@ test "a block has the same links whatever it's inside" {
     }
   }
 }
+
+// A browser reads no markup between each of these pairs.
+const hiders: List<(Text, Text)> = [
+  ("<!--", "-->"),
+  ("<![CDATA[", "]]>"),
+  ("<script>", "</script>"),
+  ("<SCRIPT\n  defer\n  title='>'>", "</SCRIPT >"),
+  ("<style>", "</style>"),
+  ("<textarea>", "</textarea>"),
+]
+
+const link_like = "<a href=b.md> [x](b.md)"
+
+test "what a browser hides has no links, whatever it holds, and hides nothing after it" {
+  (opener, closer) = hiders[each(0..hiders.size)]
+  for start in ["<div>\n", "<p>text ", "<!-- note -->", "<img alt='<!--'>\n    "] {
+    for held in ["", "\n\n", "\n\n</pre></div>\n\n", "\n\n[x]: b.md\n\n- ", "\n\n```\n"] {
+      for container in containers[..6] {
+        block = "{start}{opener}{held}{link_like}\n{closer}<a href=a.md>\n\n[x](c.md)"
+        text = inside(container, block)
+        expect (text, links_in(text)) == (text, ["a.md", "c.md"])
+      }
+    }
+  }
+}
+
+test "a script in a paragraph has no links either" {
+  expect links_in("text <script>{link_like}</script> [x](a.md)") == ["a.md"]
+}
+
+test "a comment or a script that's never closed hides nothing past its block" {
+  opener = hiders[each(0..hiders.size)].0
+  expect links_in("<div>{opener}\n\n[x](a.md) {opener} [x](c.md)") == ["a.md", "c.md"]
+}
