@@ -42,6 +42,8 @@
 - In Markdown a base is only another link, so a document with one can't change to or from HTML.
 - As in SVG and XHTML, a tag that ends in `/>` is empty, and a CDATA section is text.
 - Markdown is CommonMark, with GitHub's tables and footnotes and MkDocs' admonitions and tabs.
+- A block of HTML in Markdown doesn't end inside a comment, a script or the like. One of those that's
+  never closed hides only the rest of its block.
 - Front matter is read as Markdown, and `</pre>` doesn't end a script.
 - A counter takes names that have the same number, such as `01` and `1`, in order of spelling.
 - Editing a document doesn't make a plan stale. Links are repaired as they are when it's accepted.

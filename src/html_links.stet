@@ -23,7 +23,7 @@ pub fn add_links(edit spans: List<Span>, source: [u8], start: Size) {
 
 // Returns the href of the first base that has one, and that isn't in a template.
 fn read_markup(edit spans: List<Span>, source: [u8], start: Size) -> Span? {
-  var at = start, may_have_cdata = true, base: Span? = none, open_templates = 0
+  var at = start, closers = Closers(), base: Span? = none, open_templates = 0
   while at < source.size {
     at = match scan.markup_at(source, at) {
       :start_tag => {
@@ -40,12 +40,7 @@ fn read_markup(edit spans: List<Span>, source: [u8], start: Size) -> Span? {
         open_templates -= 1
         scan.text_end(source, at)
       }
-      :comment if may_have_cdata and source[at..].starts_with("<![CDATA[") => {
-        size = source[at..].find_bytes("]]>")
-        may_have_cdata = size is not none
-        at + (size else 0)  // One that never ends is read again, as a comment.
-      }
-      :comment => scan.comment(source, at).end
+      :comment => closers.comment_end(source, at) else scan.comment(source, at).end
       :end_tag | :empty_end_tag | :text => scan.text_end(source, at)
     }
   }
@@ -53,10 +48,11 @@ fn read_markup(edit spans: List<Span>, source: [u8], start: Size) -> Span? {
   base
 }
 
-data StartTag { name: Text, attributes: List<scan.Attribute>, is_empty: Bool, end: Size }
+pub data StartTag { name: Text, attributes: List<scan.Attribute>, is_empty: Bool, end: Size }
 
-// Returns none if `source` ends inside the tag.
-fn start_tag(source: [u8], start: Size) -> StartTag? {
+// Returns none if the tag at `start` is an end tag, or if `source` ends inside it.
+pub fn start_tag(source: [u8], start: Size) -> StartTag? {
+  if source[start + 1] == '/' { return none }
   var attributes = List<scan.Attribute>()
   tag = try scan.tag(source, start + 1, edit attributes)
   name = lower(source[start + 1..tag.name_end])
@@ -76,7 +72,37 @@ fn StartTag.holds_text(self) -> Bool {
   not @is_empty and @name is "script" | "style" | "textarea" | "title" | "xmp"
 }
 
-fn add_addresses(edit spans: List<Span>, source: [u8], tag: StartTag) {
+// Finds where the comments and scripts of one text end. It remembers each closer that's missing
+// from the rest of that text, so that a run of openers doesn't take quadratic time.
+pub type Closers { missing: List<Text> = [] }
+
+pub fn Closers.new() -> Closers { Closers {} }
+
+// Returns none unless a comment or a CDATA section begins at `start`, and is closed.
+pub fn Closers.comment_end(edit self, source: [u8], start: Size) -> Size? {
+  rest = source[start..]
+  if rest.starts_with("<![CDATA[") and not @missing.has("]]>") {
+    if rest.find_bytes("]]>") is some(size) { return start + size + "]]>".size }
+    @missing.push("]]>")
+  } else if rest.starts_with("<!--") and not @missing.has("-->") {
+    end = scan.comment(source, start).end
+    if end < source.size or source.ends_with("-->") { return end }
+    @missing.push("-->")
+  }
+
+  none
+}
+
+// Returns where the element's end tag begins, if it holds text and has one.
+pub fn Closers.text_end(edit self, source: [u8], tag: StartTag) -> Size? {
+  if not tag.holds_text() or @missing.has(tag.name) { return none }
+  end = scan.raw_text_end(source, tag.end, tag.name)
+  if end < source.size { return end }
+  @missing.push(tag.name)
+  none
+}
+
+pub fn add_addresses(edit spans: List<Span>, source: [u8], tag: StartTag) {
   is_refresh = tag.name == "meta"
     and tag.value(source, "http-equiv") is some(kind)
     and lower(source[kind.start..kind.end]) == "refresh"

@@ -2,6 +2,7 @@
 // an indented paragraph of a list from indented code, whose text has to be left alone.
 import ./html_links
 import ./link { Span }
+import ./markdown_html { Scanner }
 import ./markdown_inlines as inlines
 import ./markdown_lines as lines
 import ./markdown_lines { Fence, HtmlEnd }
@@ -95,11 +96,12 @@ type Reader {
   blocks: List<Block> = [],
   containers: List<Container> = [],
   open: Open = :nothing,
+  html: Scanner = Scanner(),
 }
 
 fn Reader.read_line(edit self, take line: Line) {
   var depth = @continue_containers(edit line)
-  if depth == @containers.size and @continue_verbatim(line) { return }
+  if @continue_verbatim(line, depth == @containers.size) { return }
 
   while depth < max_containers and @open_container(edit line, depth) is some(container) {
     @close_to(depth)
@@ -167,21 +169,40 @@ fn Reader.open_container(edit self, edit line: Line, depth: Size) -> Container? 
 }
 
 // Returns whether the line belongs to an open block of code or HTML.
-fn Reader.continue_verbatim(edit self, line: Line) -> Bool {
-  is_over = match @open {
-    :nothing | :paragraph(_) | :rows => return false
-    :code(fence) => not line.is_indented() and fence.is_closed_by(line.rest())
-    :html(ending) => {
-      @blocks[@blocks.size - 1].end = line.source.size
-      match ending {
-        :blank_line => line.is_blank()
-        :line_with(closer) => line.rest().lower_ascii().contains(closer)
-      }
+fn Reader.continue_verbatim(edit self, line: Line, is_in_containers: Bool) -> Bool {
+  match @open {
+    :code(fence) if is_in_containers => if not line.is_indented()
+        and fence.is_closed_by(line.rest()) {
+      @open = :nothing
     }
+    :html(ending) if is_in_containers or @html.hides(line.at) => @read_html(line, ending)
+    else => return false
   }
 
-  if is_over { @open = :nothing }
   true
+}
+
+// Unlike in CommonMark, a block doesn't end inside a comment or a script, since a browser would
+// still hide the rest of that.
+fn Reader.read_html(edit self, line: Line, take ending: HtmlEnd) {
+  end = line.source.size
+  @html.read_to(@source, end)
+  @blocks[@blocks.size - 1].end = end
+
+  is_last_line = match ending {
+    :blank_line => line.is_blank() and not @html.hides(end + 1)
+    :line_with(closer) => line.rest().lower_ascii().contains(closer)
+  }
+
+  @open = if not is_last_line {
+    :html(ending)
+  } else if @html.hides(end + 1) {
+    :html(:line_with(""))  // It ends as soon as it can.
+  } else if @html.is_in_tag() and not line.is_blank() {
+    :html(:blank_line)
+  } else {
+    :nothing
+  }
 }
 
 // Reads what's left of a line that's inside `depth` containers.
@@ -220,8 +241,8 @@ fn Reader.open_special_block(edit self, line: Line, depth: Size) -> Bool {
   } else if lines.opening_html(text, @open is :paragraph(_)) is some(ending) {
     @close_to(depth)
     @blocks.push(Block { kind: :html, start, end })
-    @open = :html(ending)
-    _ = @continue_verbatim(line)  // It may end on this same line.
+    @html.start_at(start)
+    @read_html(line, ending)
   } else if is_under_text
       and @open is :paragraph(header)
       and lines.is_delimiter_row(text, @source[header..@blocks[@blocks.size - 1].end]) {

@@ -163,3 +163,8 @@ test "a comment or a script that's never closed hides nothing past its block" {
   opener = hiders[each(0..hiders.size)].0
   expect links_in("<div>{opener}\n\n[x](a.md) {opener} [x](c.md)") == ["a.md", "c.md"]
 }
+
+test "nor does one that's only shown as code" {
+  (opener, closer) = hiders[each(0..hiders.size)]
+  expect links_in("`{opener}`\n\n<div>\n\n[x](a.md) `{closer}`") == ["a.md"]
+}

@@ -42,7 +42,7 @@ fn label_key(label: [u8]) -> Text {
 // `labels` are the ones that the document defines.
 pub fn add_links(edit spans: List<Span>, source: [u8], start: Size, labels: Set<Text>) {
   last_runs = last_backtick_runs(source, start)
-  var at = start, brackets = Brackets {}, may_have_comment = true
+  var at = start, brackets = Brackets {}, may_have_comment = true, closers = html_links.Closers()
   while at < source.size {
     match source[at..] {
       ['`', ..] => at = skip_code(source, at, last_runs)
@@ -51,8 +51,12 @@ pub fn add_links(edit spans: List<Span>, source: [u8], start: Size, labels: Set<
         none => may_have_comment = false
       }
       ['<', ..] => if syntax.tag_end(source, at) is some(end) {
-        html_links.add_links(edit spans, source[..end], at)
-        at = end
+        at = if html_links.start_tag(source[..end], at) is some(tag) {
+          html_links.add_addresses(edit spans, source, tag)
+          closers.text_end(source, tag) else end
+        } else {
+          end
+        }
       } else {
         at = syntax.autolink_end(source, at) else at + 1
       }
