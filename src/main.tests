@@ -426,6 +426,37 @@ test "a comment or a script with a blank line in it isn't rewritten" {
   })
 }
 
+// The ~ stands for the address of each real link.
+const mkdocs_page = """
+  <figure markdown>
+    ![1](~)
+  </figure>
+
+  <div markdown="1">
+  [2](~) `[3](b.md)`
+  </div>
+
+  <div>
+  [4](b.md)
+  </div>
+
+  Term
+  :   One [5](~)
+
+      Two [6](~)
+
+          [7](b.md)
+  """
+
+test "links are repaired in MkDocs' Markdown elements and definitions, but not in their code" {
+  with_server(() => {
+    admin = log_in("admin")
+    expect upload(admin, [("a.md", mkdocs_page.replace("~", "b.md")), ("b.md", "")]).status() == 201
+    rename(admin, "b.md", "c.md")
+    expect text_of(admin, "a.md") == mkdocs_page.replace("~", "c.md")
+  })
+}
+
 // Saves a document as a release would that didn't see its link, and then runs this one.
 fn main_after_older_release() -> u8 {
   with saved_state.Store = database.open() {
