@@ -43,6 +43,9 @@ const fragments: List<Text> = [
   "<a href=",
   "<img srcset=",
   "<div>",
+  "<div markdown>",
+  "</div>",
+  ": ",
   "<script>",
   "<!--",
   "-->",

@@ -79,6 +79,8 @@ const containers: List<(Text, Text)> = [
   ("10.", "    "),
   ("- item\n", "  "),
   ("[^1]: note\n", "    "),
+  ("Term\n:   meaning\n", "    "),
+  ("Term\n\n: one\n:\ttwo\n", "    "),
   ("!!! note", "    "),
   ("!!!note", "    "),
   ("!!! tip inline end \"A ` and a [\"  \n", "    "),
@@ -167,4 +169,67 @@ test "a comment or a script that's never closed hides nothing past its block" {
 test "nor does one that's only shown as code" {
   (opener, closer) = hiders[each(0..hiders.size)]
   expect links_in("`{opener}`\n\n<div>\n\n[x](a.md) `{closer}`") == ["a.md"]
+}
+
+test "a colon only begins a definition under something, and before a space" {
+  expect links_in("{each(": text", "Term\n:text", "Term\n::: text")}\n\n    [x](b.md)") == []
+}
+
+// What's before and after some Markdown in an element.
+const elements: List<(Text, Text)> = [
+  ("<figure markdown>\n", "\n</figure>"),
+  ("<DIV class='a > b' MARKDOWN=\"1\">\n\n", "\n\n</Div>"),
+  ("<section\n  id=x\n  markdown=block>\n", "\n</section>"),
+  ("<my-card markdown=''>\n", "\n\n</my-card>"),
+  ("<details markdown>\n<summary>[x](b.md)</summary>\n", "\n</details>"),
+  ("<div markdown><div>\n[x](b.md)\n</div><hr>\n<!--\n\n</div> [x](b.md)-->\n", "\n</div>"),
+  ("<div markdown>\n<div markdown>`</div>`</div>\n```\n</div>\n<script>\n```\n", "\n</div>"),
+  ("<div markdown>\n<pre>\n\n[x](b.md)\n</pre>\n<script>'</div>'</script>\n", "\n</div>"),
+  ("<div>[x](b.md)\n<div markdown>\n", "\n</div>\n[x](b.md)</div>"),
+]
+
+test "a block has the same links in an element that holds Markdown, and HTML resumes after that" {
+  (before, after) = elements[each(0..elements.size)]
+  for container in containers {
+    // There an <img> is part of a paragraph, and doesn't begin a block of HTML.
+    for block in blocks.filter(each => not each.starts_with("<img")) {
+      text = inside(container, "{before}{block}{after}\n<br>\n[x](b.md)\n\n[x](c.md)")
+      expect (text, links_in(text)) == (text, ["a.md", "c.md"])
+    }
+  }
+}
+
+test "an element's Markdown begins and ends at its tags, wherever they are in a line" {
+  text = each(
+    "<p>[x](b.md)<span markdown>[x](a.md)</span>[x](b.md)</p>",
+    "<tr><td markdown>[x](a.md)</td><td>[x](b.md)</td><td markdown=0>[x](b.md)</td>",
+    "<div markdown>[x]: a.md</div>[x](b.md)",
+    "<div markdown># [x](a.md)</div>[x](b.md)",
+    "<div markdown>\n- a\n- [x](a.md)</div>[x](b.md)",
+    "<div markdown>\na | b\n-|-\n[x](a.md)</div> | [x](b.md)",
+    "<div markdown><p markdown>[x](a.md)</div>[x](b.md)",
+    "<div markdown>a <div>b</div> \\</div> <!--</div>--> `c\nd </div>` [x](a.md)</div>[x](b.md)",
+    "<div markdown>[a <span markdown>b</span>](a.md)</div>",
+    "<div markdown>\n<a name=x>\n![x](a.md)\n</a>\n</div>",
+    "<div markdown>a <script>\n\n{link_like}</script> [x](a.md)</div>",
+    "<div markdown>\n<script/>\n[x](a.md)\n</div>",
+    "<div markdown>\n\ntext</div> [x](a.md)",
+    "<div data-markdown><hr markdown><div markdown/>[x](b.md)<a href=a.md>",
+    "<pre markdown>[x](b.md)<a href=a.md></pre>",
+    "> <div markdown>[x](a.md)\n\n<br>\n[x](b.md)",
+  )
+
+  expect links_in(text.replace("\n", each("\n", "\r\n"))) == ["a.md"]
+}
+
+test "code in an element is indented further than its tag, and a span doesn't begin with code" {
+  text = each(
+    "<div>\n    <div markdown>\n      [x](a.md)\n\n        [x](b.md)\n    </div>\n[x](b.md)",
+    "  <div markdown>\n[x](a.md)\n\n    [x](b.md)",
+    "<figure markdown>\n    [x](b.md)\n    <img src=a.md>\n</figure>",
+    "<figure markdown=span>\n    ![x](a.md)\n</figure>",
+    "<td markdown>\n      [x](a.md)\n\n      [x](b.md)\n</td>",
+  )
+
+  expect links_in(text) == ["a.md"]
 }
