@@ -1,8 +1,6 @@
 # Notes
 
 ## Open questions
-- **Do documents use more of MkDocs?** Links in `<figure markdown>`, or indented under a definition
-  list's term, aren't seen.
 - **Where does a base such as `{{site.url}}/` lead?** Nobody here knows, so if a broken base may be a
   placeholder, its page's broken links all stay as written.
 - **Does a `{` in a link's query or fragment make it a placeholder?** Here only its path counts, so the
@@ -41,7 +39,10 @@
 - A base that ends in `.` or `..` gets a final slash if it comes to end in a name.
 - In Markdown a base is only another link, so a document with one can't change to or from HTML.
 - As in SVG and XHTML, a tag that ends in `/>` is empty, and a CDATA section is text.
-- Markdown is CommonMark, with GitHub's tables and footnotes and MkDocs' admonitions and tabs.
+- Markdown is CommonMark, with GitHub's tables and footnotes and MkDocs' admonitions, tabs and
+  definition lists.
+- As in MkDocs, a block of HTML inside an element that holds Markdown, such as a `<figcaption>`, needs a
+  `markdown` attribute of its own, and `<pre>` is always code. An indent counts from the element's tag.
 - A block of HTML in Markdown doesn't end inside a comment, a script or the like. One of those that's
   never closed hides only the rest of its block.
 - Front matter is read as Markdown, and `</pre>` doesn't end a script.

@@ -93,7 +93,8 @@ A document is read by the ending of its name, whatever the letter case.
 
 The links that are repaired are Markdown's links, images and reference definitions, HTML's attributes
 that hold addresses, such as `href`, `src`, `srcset` and a form's `action`, and a redirect by
-`<meta http-equiv="refresh">`. Code, scripts, styles and comments are left alone.
+`<meta http-equiv="refresh">`. A Markdown document's links may be in a definition list, or in an element
+with a `markdown` attribute other than "0". Code, scripts, styles and comments are left alone.
 
 A link reaches the document that it names, or else the index page of the folder that it names. Failing
 those, `x` or `x.html` with no final slash reaches x.md. A repair keeps that short form if it reaches the

@@ -19,7 +19,8 @@ def hostile_markup():
     pieces = ["[", "![", "[](", "[](<", "[a](b '", "[a](b (", "[a][", "]", "<!--", "<a ", "<a b='",
               "<a b=c ", "<x:", "&", "\\", "> ", "- ", "- \n", "\n", "|", "a\n|-|\n", "[a]: b 'c\n",
               "[^", "[a]", "<div>\n\n", "<script>", "<![CDATA[>", "<p><!--\n\n", "<p><script>\n\n",
-              "<p><![CDATA[\n\n", "> <p a\n", "<p a='\n\n"]
+              "<p><![CDATA[\n\n", "> <p a\n", "<p a='\n\n", "<p markdown>", "<p markdown>\n",
+              "<p markdown>!!! a</p>", "<p markdown>a<!--", "<p markdown>a<b c='</p>", "a\n: "]
     texts = [("[d]: e\n\nx " + piece * MIB)[:MIB] for piece in pieces]
     texts += [(piece * MIB)[:MIB] for piece in pieces]
     texts.append("".join("`" * n + " " for n in range(1, 1400)))

@@ -59,7 +59,7 @@ pub fn start_tag(source: [u8], start: Size) -> StartTag? {
   StartTag { name, attributes, is_empty: tag.is_self_closing, end: tag.end }
 }
 
-fn StartTag.value(self, source: [u8], name: Str) -> Span? {
+pub fn StartTag.value(self, source: [u8], name: Str) -> Span? {
   found = try @attributes.first_where(attribute => {
     source[attribute.name_start..attribute.name_end].equals_no_case_ascii(name)
   })
@@ -68,7 +68,7 @@ fn StartTag.value(self, source: [u8], name: Str) -> Span? {
 }
 
 // These hold text, even where it looks like a tag.
-fn StartTag.holds_text(self) -> Bool {
+pub fn StartTag.holds_text(self) -> Bool {
   not @is_empty and @name is "script" | "style" | "textarea" | "title" | "xmp"
 }
 
@@ -117,7 +117,7 @@ pub fn add_addresses(edit spans: List<Span>, source: [u8], tag: StartTag) {
   }
 }
 
-fn lower(word: [u8]) -> Text { word.utf8_lossy().lower_ascii() }
+pub fn lower(word: [u8]) -> Text { word.utf8_lossy().lower_ascii() }
 
 // A name that's also an everyday word only counts on the elements that HTML gives it to.
 fn is_address(attribute: Str, element: Str) -> Bool {

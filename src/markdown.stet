@@ -2,7 +2,7 @@
 // an indented paragraph of a list from indented code, whose text has to be left alone.
 import ./html_links
 import ./link { Span }
-import ./markdown_html { Scanner }
+import ./markdown_html { Element, Markup, Scanner }
 import ./markdown_inlines as inlines
 import ./markdown_lines as lines
 import ./markdown_lines { Fence, HtmlEnd }
@@ -80,9 +80,17 @@ fn Line.advance(edit self, marker_size: Size) {
   }
 }
 
-// An indented container is a list's item or an aside, with the indent that its text needs. An item
-// that's still empty is different only in that a blank line ends it.
-type Container = quote | indented(Int) | empty_item(Int)
+// Has the rest be read as if a line began at `start`.
+fn Line.resume_at(edit self, start: Size) {
+  @advance(start - @at)
+  @margin = @column
+}
+
+// An indented container is a list's item, an aside or a term's meaning, with the indent that its
+// text needs. An item that's still empty is different only in that a blank line ends it. An element
+// is one that holds Markdown, or is inside such a one, with the indent that all its lines so far
+// have.
+type Container = quote | indented(Int) | empty_item(Int) | element(Element, indent: Int)
 
 // Each line is tried against every open container, so a deeper marker is read as text.
 const max_containers = 100
@@ -97,11 +105,40 @@ type Reader {
   containers: List<Container> = [],
   open: Open = :nothing,
   html: Scanner = Scanner(),
+  tag_indent: Int = 0,                // of the line where the last tag began
+  is_html_interrupted: Bool = false,  // by an element's Markdown, with no blank line since
 }
 
 fn Reader.read_line(edit self, take line: Line) {
   var depth = @continue_containers(edit line)
-  if @continue_verbatim(line, depth == @containers.size) { return }
+  if depth == @containers.size { @begin_markdown(edit line) }
+  while @read_part(edit line, depth) is some(end) {
+    line.resume_at(end)
+    depth = @containers.size
+  }
+}
+
+// A line under a tag is Markdown if its element holds that. One that's indented as code stays HTML,
+// so that the links in its tags are still found.
+fn Reader.begin_markdown(edit self, edit line: Line) {
+  if @open is not :html(:blank_line) or line.is_blank() { return }
+  element = @markdown_element(line.at) else return
+  if element.holds is :span { line.margin = line.column }
+  if not line.is_indented() { @interrupt_html() }
+}
+
+// Returns where it stopped, if the line changes between HTML and Markdown.
+fn Reader.read_part(edit self, edit line: Line, continued: Size) -> Size? {
+  var depth = continued
+  match @open {
+    :code(fence) if depth == @containers.size => {
+      if not line.is_indented() and fence.is_closed_by(line.rest()) { @open = :nothing }
+      return none
+    }
+    :html(ending) if depth == @containers.size or @html.hides(line.at) =>
+      return @read_html(line, ending)
+    else => {}
+  }
 
   while depth < max_containers and @open_container(edit line, depth) is some(container) {
     @close_to(depth)
@@ -109,7 +146,9 @@ fn Reader.read_line(edit self, take line: Line) {
     depth += 1
   }
 
+  if line.is_blank() { @is_html_interrupted = false }
   @read_text(line, depth)
+  if @open is :html(ending) { @read_html(line, ending) } else { @read_tags_in_text(line) }
 }
 
 fn Reader.close_to(edit self, depth: Size) {
@@ -127,6 +166,10 @@ fn Reader.continue_containers(edit self, edit line: Line) -> Size {
         if not line.is_blank() and line.column - line.margin < width { return depth }
         line.margin += width
         @containers[depth] = :indented(width)
+      }
+      :element(_, _) => if edit @containers[depth] is :element(_, indent) {
+        if not line.is_blank() { indent = min(indent, line.column - line.margin) }
+        line.margin += indent
       }
     }
   }
@@ -152,7 +195,7 @@ fn Reader.open_container(edit self, edit line: Line, depth: Size) -> Container? 
     return :indented(code_indent)
   }
 
-  if lines.footnote_marker_size(line.rest()) is some(size) {
+  if lines.note_marker_size(line.rest(), may_follow_term: not @blocks.is_empty()) is some(size) {
     line.advance(size)
     line.margin = line.column
     return :indented(code_indent)
@@ -168,27 +211,24 @@ fn Reader.open_container(edit self, edit line: Line, depth: Size) -> Container? 
   :indented(line.margin - outer_margin)
 }
 
-// Returns whether the line belongs to an open block of code or HTML.
-fn Reader.continue_verbatim(edit self, line: Line, is_in_containers: Bool) -> Bool {
-  match @open {
-    :code(fence) if is_in_containers => if not line.is_indented()
-        and fence.is_closed_by(line.rest()) {
-      @open = :nothing
-    }
-    :html(ending) if is_in_containers or @html.hides(line.at) => @read_html(line, ending)
-    else => return false
-  }
-
-  true
-}
-
 // Unlike in CommonMark, a block doesn't end inside a comment or a script, since a browser would
 // still hide the rest of that.
-fn Reader.read_html(edit self, line: Line, take ending: HtmlEnd) {
+fn Reader.read_html(edit self, line: Line, take ending: HtmlEnd) -> Size? {
   end = line.source.size
-  @html.read_to(@source, end)
-  @blocks[@blocks.size - 1].end = end
+  if not @html.is_in_tag() { @tag_indent = line.column - line.margin }
+  while @html.next(@source, end) is some(markup) {
+    @follow(markup)
+    if @markdown_element(end + 1) is none { continue }
 
+    ending = :blank_line
+    if line.source.skip(@html.at, syntax.blanks) < end {
+      @blocks[@blocks.size - 1].end = @html.at
+      @interrupt_html()
+      return @html.at
+    }
+  }
+
+  @blocks[@blocks.size - 1].end = end
   is_last_line = match ending {
     :blank_line => line.is_blank() and not @html.hides(end + 1)
     :line_with(closer) => line.rest().lower_ascii().contains(closer)
@@ -203,6 +243,88 @@ fn Reader.read_html(edit self, line: Line, take ending: HtmlEnd) {
   } else {
     :nothing
   }
+
+  none
+}
+
+// Returns the element that makes the text at `position` Markdown, though it's in a block of HTML.
+fn Reader.markdown_element(self, position: Size) -> Element? {
+  if @html.is_in_tag() or @html.hides(position) { return none }
+  for container in reverse @containers {
+    if container is :element(element, _) and element.holds is not :as_around_it {
+      return if element.holds_markdown() { element } else { none }
+    }
+  }
+
+  none
+}
+
+fn Reader.interrupt_html(edit self) {
+  @open = :nothing
+  @is_html_interrupted = true
+}
+
+fn Reader.is_in_element(self) -> Bool { @containers.any(each => each is :element(_, _)) }
+
+fn Reader.depth_of(self, name: Str) -> Size? {
+  @containers.find_last_where(each => each is :element(element, _) and element.name == name)
+}
+
+// An element that changes nothing is only kept so that its end tag doesn't close another.
+fn Reader.follow(edit self, take markup: Markup) {
+  match take markup {
+    :opens(element) if @containers.size < max_containers => match element.holds {
+      :markdown | :span => @containers.push(:element(element, @tag_indent))
+      :html => if @is_in_element() { @containers.push(:element(element, 0)) }
+      :as_around_it => if @depth_of(element.name) is not none {
+        @containers.push(:element(element, 0))
+      }
+    }
+    :closes(name) => if @depth_of(name) is some(depth) { @containers.truncate(depth) }
+    :opens(_) | :other => {}
+  }
+}
+
+// Follows the tags in a line that was just read as Markdown. If HTML was interrupted, it resumes at
+// the element's end tag, or at a comment or a script that outlasts the line. This returns where.
+fn Reader.read_tags_in_text(edit self, line: Line) -> Size? {
+  if not @is_in_element() { return none }
+  (block, end) = (@blocks[@blocks.size - 1], line.source.size)
+  if block.end <= line.at { return none }  // The line has no text.
+  if block.start >= line.at { @html.start_at(line.at) }
+
+  while @html.next_in_text(@source, end) is some((markup, start)) {
+    ends_markdown = markup is :closes(name)
+      and @depth_of(name) is some(depth)
+      and @containers[depth..].any(each => each is :element(inner, _) and inner.holds_markdown())
+
+    if @is_html_interrupted and (ends_markdown or @html.hides(end + 1)) {
+      @resume_html(start)
+      return start
+    }
+
+    // An element that begins in the middle of some text doesn't change how that's read.
+    @follow(match markup {
+      :opens(element) => :opens(Element { ..element, holds: :as_around_it })
+      :closes(_) | :other => markup
+    })
+  }
+
+  none
+}
+
+fn Reader.resume_html(edit self, start: Size) {
+  while @blocks[@blocks.size - 1].start >= start { _ = @blocks.pop() }
+  edit text = @blocks[@blocks.size - 1]
+  text.end = min(text.end, start)
+  @open_html(start, :blank_line)
+}
+
+fn Reader.open_html(edit self, start: Size, take ending: HtmlEnd) {
+  @blocks.push(Block { kind: :html, start, end: start })
+  @open = :html(ending)
+  @html.start_at(start)
+  @is_html_interrupted = false
 }
 
 // Reads what's left of a line that's inside `depth` containers.
@@ -240,9 +362,7 @@ fn Reader.open_special_block(edit self, line: Line, depth: Size) -> Bool {
     @open = :code(fence)
   } else if lines.opening_html(text, @open is :paragraph(_)) is some(ending) {
     @close_to(depth)
-    @blocks.push(Block { kind: :html, start, end })
-    @html.start_at(start)
-    @read_html(line, ending)
+    @open_html(start, ending)
   } else if is_under_text
       and @open is :paragraph(header)
       and lines.is_delimiter_row(text, @source[header..@blocks[@blocks.size - 1].end]) {

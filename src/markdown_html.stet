@@ -1,13 +1,48 @@
 // Goes through the HTML in a Markdown document a line at a time, since its tags and comments affect
 // where a block ends.
 import html/scan
-import ./html_links { Closers }
+import ./html_links { Closers, StartTag }
+import ./markdown_lines as lines
 import ./markdown_syntax as syntax
 
+// How an element's content is read. A span is Markdown too, but can't begin with indented code.
+pub type Holds = markdown | span | html | as_around_it
+pub data Element { name: Text, holds: Holds }
+
+pub fn Element.holds_markdown(self) -> Bool { @holds is :markdown | :span }
+
+fn element_of(tag: StartTag, source: [u8]) -> Element? {
+  if tag.is_empty or void_tags.has(tag.name) { return none }
+  asked = tag.value(source, "markdown").map(value => source[value.start..value.end].utf8_lossy())
+  holds: Holds = match asked {
+    _ if tag.holds_text() or tag.name == "pre" => :html
+    none | some("0") => if lines.block_tags.has(tag.name) { :html } else { :as_around_it }
+    some("block") => :markdown
+    some("span") => :span
+    some(_) => if span_tags.has(tag.name) { :span } else { :markdown }
+  }
+
+  Element { name: tag.name, holds }
+}
+
+const void_tags: List<Text> = [
+  "area", "base", "br", "col", "embed", "hr", "img", "input", "link", "meta", "param", "source",
+  "track", "wbr",
+]
+
+const span_tags: List<Text> = [
+  "address", "dd", "dt", "h1", "h2", "h3", "h4", "h5", "h6", "legend", "li", "p", "summary", "td",
+  "th",
+]
+
+// The last of these is a comment or an empty element.
+pub type Markup = opens(Element) | closes(name: Text) | other
+
 pub type Scanner {
-  at: Size = 0,
+  pub readonly at: Size = 0,
   tag_start: Size? = none,  // of a tag that isn't finished yet
   hidden_end: Size = 0,     // of the last comment, or the text of the last script or the like
+  backticks: Size = 0,      // how many began the code span that's open
   closers: Closers = Closers(),
 }
 
@@ -17,6 +52,7 @@ pub fn Scanner.start_at(edit self, start: Size) {
   @at = start
   @tag_start = none
   @hidden_end = 0
+  @backticks = 0
 }
 
 pub fn Scanner.is_in_tag(self) -> Bool { @tag_start is not none }
@@ -24,37 +60,72 @@ pub fn Scanner.is_in_tag(self) -> Bool { @tag_start is not none }
 // Whether a comment or a script that has begun goes on as far as this.
 pub fn Scanner.hides(self, position: Size) -> Bool { position <= @hidden_end }
 
-// `source` is the whole document, but only its lines up to `end` have had their quotes' marks
-// blanked. So a tag is read an attribute at a time, and doesn't look ahead for its >.
-pub fn Scanner.read_to(edit self, source: [u8], end: Size) {
+const name_bytes = ascii_set_where(c => c > ' ' and c is not '/' | '>')
+
+// Returns the next markup in a line of HTML. `source` is the whole document, but only its lines up
+// to `end` have had their quotes' marks blanked, so a tag doesn't look ahead for its >.
+pub fn Scanner.next(edit self, source: [u8], end: Size) -> Markup? {
   while @at < end {
-    start = @tag_start else {
-      @pass_text(source, end)
-      continue
-    }
+    if @tag_start is some(start) {
+      byte = source[@at]
+      @at = if byte is '>' | '/' or byte.is_space() {
+        @at + 1
+      } else {
+        scan.attribute(source, @at).1
+      }
 
-    byte = source[@at]
-    @at = if byte is '>' | '/' or byte.is_space() { @at + 1 } else { scan.attribute(source, @at).1 }
-    if byte == '>' { @finish_tag(source, start) }
-  }
-}
-
-// Passes some text, a comment, or a tag's name.
-fn Scanner.pass_text(edit self, source: [u8], end: Size) {
-  match scan.markup_at(source, @at) {
-    :start_tag | :end_tag => {
+      if byte == '>' { return @finish_tag(source, start) }
+    } else if scan.markup_at(source, @at) is :start_tag | :end_tag {
       @tag_start = @at
-      @at = source.skip(@at + 2, syntax.tag_name_bytes)
+      @at = source.skip(@at + 2, name_bytes)
+    } else if @closers.comment_end(source, @at) is some(comment_end) {
+      @hide_to(comment_end)
+      return :other
+    } else {
+      @at = scan.text_end(source[..end], @at)
     }
-    :comment if @closers.comment_end(source, @at) is some(comment_end) => @hide_to(comment_end)
-    :comment | :empty_end_tag | :text => @at = scan.text_end(source[..end], @at)
   }
+
+  none
 }
 
-fn Scanner.finish_tag(edit self, source: [u8], start: Size) {
+// Returns the next markup in a line of Markdown, and where it starts. One in code doesn't count.
+pub fn Scanner.next_in_text(edit self, source: [u8], end: Size) -> (Markup, Size)? {
+  line = source[..end]
+  while @at < end {
+    start = @at
+    if line[start] == '`' {
+      @at = line.skip(start, "`")
+      if @backticks == 0 {
+        @backticks = @at - start
+      } else if @backticks == @at - start {
+        @backticks = 0
+      }
+    } else if @backticks > 0 {
+      @at += 1
+    } else if @closers.comment_end(source, start) is some(comment_end) {
+      @hide_to(comment_end)
+      return (:other, start)
+    } else if line[start] == '<' and syntax.tag_end(line, start) is some(tag_end) {
+      @at = tag_end
+      return (@finish_tag(source, start), start)
+    } else {
+      @at += syntax.character_size(line, start)
+    }
+  }
+
+  none
+}
+
+fn Scanner.finish_tag(edit self, source: [u8], start: Size) -> Markup {
   @tag_start = none
-  tag = html_links.start_tag(source[..@at], start) else return
+  if source[start..].strip_prefix("</") is some(rest) {
+    return :closes(html_links.lower(rest[..rest.skip(0, name_bytes)]))
+  }
+
+  tag = html_links.start_tag(source[..@at], start) else return :other
   if @closers.text_end(source, tag) is some(end) { @hide_to(end) }
+  if element_of(tag, source) is some(element) { :opens(element) } else { :other }
 }
 
 fn Scanner.hide_to(edit self, end: Size) {

@@ -20,8 +20,9 @@ pub fn list_marker_size(line: [u8], in_paragraph: Bool) -> Size? {
   if in_paragraph and line[size..].trim().is_empty() { none } else { size }
 }
 
-// GitHub's "[^1]:".
-pub fn footnote_marker_size(line: [u8]) -> Size? {
+// GitHub's "[^1]:", or the ":" before a term's meaning in a definition list.
+pub fn note_marker_size(line: [u8], may_follow_term: Bool) -> Size? {
+  if may_follow_term and line is [':', ' ' | '\t', ..] { return 1 }
   if not line.starts_with("[^") { return none }
   end = try syntax.label_end(line, 0)
   if line.get(end) == ':' { end + 1 } else { none }
@@ -117,7 +118,7 @@ pub type HtmlEnd = blank_line | line_with(Text)
 
 const verbatim_tags: List<Text> = ["pre", "script", "style", "textarea"]
 
-const block_tags = Set.of(
+pub const block_tags = Set.of(
   """
     address article aside base basefont blockquote body caption center col colgroup dd details dialog
     dir div dl dt fieldset figcaption figure footer form frame frameset h1 h2 h3 h4 h5 h6 head header
