@@ -72,6 +72,30 @@ def longest_paths():
         assert len(server.timed("GET", "/documents")["documents"]) == DOCUMENTS
 
 
+def carry_out(server, renames, links_to_repair):
+    plan = server.timed("POST", "/plans", {"renames": renames}, 201)
+    assert plan["links_to_repair"] == links_to_repair
+    server.timed("GET", f"/plans/{plan['id']}/links")
+    server.timed("POST", f"/plans/{plan['id']}/accept")
+
+
+def most_pictures():
+    folder = ("é" * 7 + "/") * 30
+    with Server() as server:
+        text = f"![]({'é' * 21}.png)" * 25
+        server.upload({f"{folder}{n}.md": text for n in range(DOCUMENTS)}, batch=4000)
+        renames = [{"from": folder + "{name}", "to": folder + "x/{name}"}]
+        carry_out(server, renames, links_to_repair=25 * DOCUMENTS)
+
+
+def longest_bases():
+    with Server() as server:
+        for number, base in enumerate(["a/" * 400_000, "a" * 800_000 + "/"] * 12):
+            server.upload({f"{number}.html": f"<base href={base}>" + "<a href=x>" * 19_999}, batch=1)
+        server.timed("GET", "/document/links?path=0.html")
+        carry_out(server, [{"from": "{name}", "to": "x/{name}"}], links_to_repair=24)
+
+
 def most_renames():
     def seconds_to_stage(pattern):
         to = "new/" if pattern.endswith("/") else "new"
@@ -94,7 +118,7 @@ def most_renames():
 
 
 for case in [hostile_markup, densest_uploads, most_uploaded_at_once, most_renames, longest_paths,
-             most_text]:
+             most_pictures, longest_bases, most_text]:
     if len(sys.argv) == 1 or case.__name__ in sys.argv:
         print(case.__name__)
         os.environ["DATA"] = case.__name__
