@@ -1,5 +1,6 @@
 // Which folder each of a document's links is followed from. A page's <base href> is followed from
 // the page's own folder, and its other links from where that leads, even those that come before it.
+import ./doc_path
 import ./link { Link }
 import ./route { Place, folder_above }
 
@@ -23,6 +24,7 @@ pub fn folder(base_address: [u8], own: Place) -> Place {
 
 // Nobody knows where a base leads if it reaches no document and may be a placeholder.
 pub fn is_unknown(links: [Link], own: Place, paths: Set<Text>) -> Bool {
+  proved require doc_path.are_short(paths)
   claim result
     == (base_in(links) is some(found)
       and found.may_be_placeholder()
@@ -34,6 +36,8 @@ pub fn is_unknown(links: [Link], own: Place, paths: Set<Text>) -> Bool {
 
 // Returns what each link of the document at `path` reaches.
 pub fn reach_all(links: [Link], path: Str, paths: Set<Text>) -> List<Text?> {
+  proved require doc_path.are_short(paths)
+
   (own, base_address) = (route.folder_of(path), address(links))
   based = folder(base_address, own)
   links.map(each => route.reach(each, if each.is_base { own } else { based }, paths))

@@ -16,6 +16,10 @@ fn is_valid(path: Str) -> Bool {
     and path.split('/').all(name => name != "" and name != "." and name != "..")
 }
 
+pub spec fn are_short(paths: Set<Text>) -> Bool {
+  every path in paths { path.size <= max_size }
+}
+
 // The folders that a document is in, from the top.
 pub fn folders_of(path: Str) -> List<Str> {
   var names = path.split('/').list()

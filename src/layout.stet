@@ -29,6 +29,7 @@ pub fn Layout.path(self, id: DocId) -> DocPath {
 
 pub fn Layout.all_paths(self) -> Set<Text> {
   claim @is_listed_by(result)
+  claim doc_path.are_short(result)
 
   rows = @paths.all().to_list()
   listed = rows.map(((_, path)) => "{path}")

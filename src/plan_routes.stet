@@ -127,11 +127,12 @@ data Repair is Json { from: Text, to: Text }
 data DocumentLinks is Json { path: Text, repairs: List<Repair> = [], broken: List<Text> = [] }
 data LinksView is Json { documents: List<DocumentLinks> }
 
-fn show_links(_: SignedIn<Text>, request: Request, id: Str) -> LinksView {
+// The reply may be 80 MB, so it's encoded inside the read, where other requests get their turns.
+fn show_links(_: SignedIn<Text>, request: Request, id: Str) -> Response {
   database.read(request, state => {
     found = preview.of(state.tree, open_proposal(state, id))
     if not found.conflicts.is_empty() { fail plans.blocked() }
-    LinksView { documents: link_report(state.tree, found.relinked) }
+    http.json_of(200, LinksView { documents: link_report(state.tree, found.relinked) })
   })
 }
 

@@ -13,6 +13,7 @@ pub type Relocation {
 }
   claim every path in @before { @after.has(@moved.get(path) else path) }
   claim every path in @after { DocPath.of(path) is not none }
+  claim doc_path.are_short(@before) and doc_path.are_short(@after)
 
 pub fn Relocation.new(take before: Set<Text>, take moved: Map<Text, Text>) -> Relocation {
   proved require every path in before { DocPath.of(path) is not none }
@@ -44,8 +45,9 @@ pub fn Relocation.repair_all(self, links: [Link], path: DocPath) -> List<Link> {
 
   (old_base, new_base) = (base.address(links), base.address(rebased))
   (based_from, based_to) = (base.folder(old_base, from), base.folder(new_base, to))
+  is_left = leaves_broken or based_from == based_to  // which saves following each of them twice
   repaired = rebased.map(written => {
-    if written.is_base { written } else { @repair(written, based_from, based_to, leaves_broken) }
+    if written.is_base { written } else { @repair(written, based_from, based_to, is_left) }
   })
 
   prove every i in 0..links.size {

@@ -175,12 +175,21 @@ const index_pages: List<Text> = ["index.md", "README.md", "index.html"]
 
 // Returns the one of `paths` that the link reaches from inside the folder `from`.
 pub fn reach(written: Link, from: Place, paths: Set<Text>) -> Text? {
+  proved require doc_path.are_short(paths)
   claim match result {
     some(path) => reaches(written, from, paths, path)
     none => every other in paths { rank(written, from, other) is none }
   }
 
   address = written.decoded()
+  if is_past_any_path(address, from) {
+    spec far = place_at(address, from)
+    proof joined_page(far, "index.md")
+    proof joined_page(far, "README.md")
+    proof joined_page(far, "index.html")
+    return none
+  }
+
   names = follow(address, from)
   place = names.join("/")
   proof joined_page(names, "index.md")
@@ -200,6 +209,26 @@ pub fn reach(written: Link, from: Place, paths: Set<Text>) -> Text? {
   }
 
   stored(place + ".md".bytes, paths)
+}
+
+// A name can't be this long and reach a document, even as x.html for x.md.
+const too_long = doc_path.max_size + ".html".size
+
+// A base can lead to a folder of any length. This rules out a link that's too short to climb back,
+// without the cost of following it from there.
+fn is_past_any_path(address: [u8], from: Place) -> Bool {
+  claim if result { place_at(address, from).join("/").size >= too_long }
+
+  if address.starts_with("/") or not is_too_long(from) { return false }
+  steps = address.split('/').list()
+  ups = steps.count(step => step == "..")
+  proof walk_keeps_start(from, address.parts('/'))
+  proof joined_size(place_at(address, from))
+  ups < from.size and is_too_long(from[..from.size - ups])
+}
+
+fn is_too_long(names: [[u8]]) -> Bool {
+  names.size > too_long or names.any(name => name.size >= too_long)
 }
 
 fn stored(wanted: [u8], paths: Set<Text>) -> Text? {

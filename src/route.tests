@@ -29,6 +29,13 @@ test "a short link reaches a Markdown file, if it reaches nothing else" {
     == rivals[first]
 }
 
+test "a link can climb back from a folder that's longer than any path" {
+  folder = each("a/".repeat(600), "{"a".repeat(600)}/a/a/")
+  (from, back) = (folder_of(folder), "../".repeat(folder.count("/")))
+  expect reach(Link { written: "e.md", syntax: :html }, from, paths) is none
+  expect reach(Link { written: "{each(back, "/")}d/e", syntax: :html }, from, paths) == "d/e.md"
+}
+
 test "a broken link reaches nothing" {
   expect reached(each("B.md", "b/", "b.md/", "../d/", "../../a/b.md", "/../a/b.md", "%ff")) is none
 }

@@ -121,6 +121,7 @@ fn keeps_links(before: Tree, after: Tree) -> Bool {
     based = (base.folder(old_base, own.0), base.folder(new_base, own.1))
     leaves_broken =
       content.may_be_plain_text(old_path) or base.is_unknown(old_links, own.0, old_paths)
+    is_still = based.0 == based.1
     for i, was in old_links {
       now = new_links[i]
       (from, to) = if was.is_base { own } else { based }
@@ -128,6 +129,7 @@ fn keeps_links(before: Tree, after: Tree) -> Bool {
         some(target) =>
           route.reach(now, to, new_paths) is some(reached) and new_ids[reached] == old_ids[target]
         none if leaves_broken or was.may_be_placeholder() => now == was
+        none if is_still and not was.is_base => now == was
         none => route.follow(now.decoded(), to) == route.follow(was.decoded(), from)
       }
 

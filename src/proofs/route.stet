@@ -29,6 +29,21 @@ proof fn walks_to_a_place(start: Place, steps: List<List<u8>>) {
   if not steps.is_empty() { walks_to_a_place(start, steps[..steps.size - 1]) }
 }
 
+proof fn walk_keeps_start(start: Place, steps: List<List<u8>>) {
+  spec kept = start.size - steps.count(step => step == "..")
+  claim walk(start, steps).size >= kept
+  claim every i in 0..kept { walk(start, steps).get(i) == start[i] }
+
+  if not steps.is_empty() { walk_keeps_start(start, steps[..steps.size - 1]) }
+}
+
+proof fn joined_size(names: Place) {
+  claim names.join("/").size >= names.size - 1
+  claim every name in names { names.join("/").size >= name.size }
+
+  if names.size > 1 { joined_size(names[..names.size - 1]) }
+}
+
 // Whether the address that these steps make leads from inside `from` to `place`.
 spec fn is_way(steps: List<List<u8>>, from: Place, place: Place) -> Bool {
   steps.size > 0
