@@ -61,9 +61,3 @@ spec fn folder_at(base_address: [u8], own: Place) -> Place {
   place = route.place_at(base_address, own)
   if route.has_last_name(base_address) { place[..place.size - 1] } else { place }
 }
-
-pub proof fn has_same_base(a: [Link], b: [Link]) {
-  require a.size == b.size
-  require every i in 0..a.size { a[i] == b[i] or not (a[i].is_base or b[i].is_base) }
-  claim base_in(a) == base_in(b)
-}

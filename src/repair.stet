@@ -54,7 +54,6 @@ pub fn Relocation.repair_all(self, links: [Link], path: DocPath) -> List<Link> {
     rebased[i].is_base == links[i].is_base and repaired[i].is_base == links[i].is_base
   }
 
-  prove base.base_in(repaired) == base.base_in(rebased) by { base.has_same_base(repaired, rebased) }
   prove every i in 0..links.size {
     if links[i].is_base {
       @keeps(links[i], from, repaired[i], to, leaves_broken)

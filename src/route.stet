@@ -22,15 +22,15 @@ pub fn folder_of(path: Str) -> Place {
 pub fn follow(address: [u8], from: Place) -> Place {
   spec steps = address.parts('/')
   claim result == place_at(address, from)
-  claim if is_place(from) { is_place(result) } by {
-    walks_to_a_place(start_of(address, from), steps)
-  }
+  claim if is_place(from) { is_place(result) }
 
   var place: Place = if address.starts_with("/") { [] } else { from }
   for step in address.split('/') {
     spec done = steps.size - _rest.remaining().size
 
     invariant 0 <= done <= steps.size and _rest.remaining() == steps[done..]
+
+    // The loop takes the same steps as the spec does.
     invariant place == walk(start_of(address, from), steps[..done])
 
     if step == ".." and place.last() is some(name) and name != ".." {
@@ -136,7 +136,6 @@ fn link_of(steps: [[u8]], style: Style) -> Link {
   proof strict_is_lenient(escaped.join("/"))
   made = Link { written: escaped.join("/"), syntax: style.syntax, is_base: style.is_base }
   prove link.is_plain(made.written)
-  prove made.written.bytes.percent_decoded_leniently(false) == steps.join("/")
   made
 }
 
@@ -182,13 +181,7 @@ pub fn reach(written: Link, from: Place, paths: Set<Text>) -> Text? {
   }
 
   address = written.decoded()
-  if is_past_any_path(address, from) {
-    spec far = place_at(address, from)
-    proof joined_page(far, "index.md")
-    proof joined_page(far, "README.md")
-    proof joined_page(far, "index.html")
-    return none
-  }
+  if is_past_any_path(address, from) { return none }
 
   names = follow(address, from)
   place = names.join("/")

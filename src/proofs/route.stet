@@ -22,13 +22,6 @@ proof fn walks_down(place: Place, depth: Int) {
   if depth < place.size { walks_down(place[..place.size - 1], depth) }
 }
 
-proof fn walks_to_a_place(start: Place, steps: List<List<u8>>) {
-  require is_place(start), every step in steps { not step.has('/') }
-  claim is_place(walk(start, steps))
-
-  if not steps.is_empty() { walks_to_a_place(start, steps[..steps.size - 1]) }
-}
-
 proof fn walk_keeps_start(start: Place, steps: List<List<u8>>) {
   spec kept = start.size - steps.count(step => step == "..")
   claim walk(start, steps).size >= kept
@@ -57,11 +50,7 @@ proof fn parts_of_joined(steps: List<List<u8>>) {
       and steps.join("/").starts_with("/") == (steps.size > 1 and steps[0] == "")
   }
 
-  if steps.size > 1 {
-    earlier = steps[..steps.size - 1]
-    parts_of_joined(earlier)
-    parts_join(earlier.join("/"), '/', steps[steps.size - 1])
-  }
+  if steps.size > 1 { parts_of_joined(steps[..steps.size - 1]) }
 }
 
 // Whether undoing every kind of escape in `written` gives `plain`.
