@@ -5,6 +5,8 @@
   placeholder, its page's broken links all stay as written.
 - **Does a `{` in a link's query or fragment make it a placeholder?** Here only its path counts, so the
   path in `../a.png?v={{version}}` is rewritten, and the rest stays.
+- **Is a plain `<figcaption>` in `<figure markdown>` Markdown too?** Here a block of HTML inside such an
+  element needs a `markdown` attribute of its own, as in MkDocs, so its Markdown links aren't seen.
 
 ## What must always hold
 1. Every link that worked before a move, by a short form or a base too, reaches the same
@@ -35,14 +37,16 @@
 - A link's letter case has to match, in a short form too. `x.html` reaches x.md sooner than x.html.md.
 - A repaired link keeps its query, its fragment and any leading `/` or `./`. A link to a folder stays
   one while its document is that folder's index page. Odd characters are percent-encoded.
-- A broken link that would come to begin with `@` or `~` gets a `./`, so it isn't taken for a placeholder.
+- A broken link that would come to begin with `@` or `~` gets a `./`, so that the next move doesn't
+  take it for a placeholder.
 - A base that ends in `.` or `..` gets a final slash if it comes to end in a name.
+- If a placeholder base comes to lead above the tree, its links to documents get a leading `/`.
 - In Markdown a base is only another link, so a document with one can't change to or from HTML.
 - As in SVG and XHTML, a tag that ends in `/>` is empty, and a CDATA section is text.
 - Markdown is CommonMark, with GitHub's tables and footnotes and MkDocs' admonitions, tabs and
   definition lists.
-- As in MkDocs, a block of HTML inside an element that holds Markdown, such as a `<figcaption>`, needs a
-  `markdown` attribute of its own, and `<pre>` is always code. An indent counts from the element's tag.
+- In an element that holds Markdown, an indent counts from the element's tag, and `<pre>` is always
+  code. Lines that are indented as code straight under a tag are HTML, or Markdown if it holds a span.
 - A block of HTML in Markdown doesn't end inside a comment, a script or the like. One of those that's
   never closed hides only the rest of its block.
 - Front matter is read as Markdown, and `</pre>` doesn't end a script.

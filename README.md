@@ -119,20 +119,21 @@ The tree holds 20,000 documents, with 500,000 links of 24 MiB in all, and 256 Mi
 document has at most 1 MiB and 20,000 links, and a path 512 bytes and 32 levels. An upload is at most
 8 MiB. A plan has at most 1,000 renames, and a member 20 open plans.
 
-Moving every document of a full tree took about 4 seconds, or 17 with the longest paths, and under
+Moving every document of a full tree took 6 to 8 seconds, or 20 with the longest paths, and under
 700 MB of memory. Other writes wait meanwhile. Each start reads every document again, which took
-about a second for a full tree.
+about a second for a full tree, or 8 when an older release had misread all of it. Back the data up
+before an upgrade, since a release that doesn't know about bases refuses what this one saves.
 
 ## What's proved, and what's only checked or tested
 
 **Proved of accepting a plan**
 - It works only for a maintainer, and only once. It makes just the moves that were staged, loses no
   document and changes no prose. A refusal leaves the tree as it was.
-- Every link that was found, and that worked, reaches the same document afterward. A broken one names
-  the same place, and is only rewritten if it has to be, or else it's one that stays as written, and
-  does. Where a link leads is defined apart from the code that repairs it, which is proved to agree.
-  Finding links and bases, undoing Markdown's and HTML's escapes in them, and telling which may be
-  placeholders or plain text are only tested.
+- Every link that was found, and that worked, reaches the same document afterward, by a short form or
+  a base too. A broken one stays as written where "Links" says so. Any other names the same place
+  afterward, and is only rewritten if it has to be. Where a link leads is defined apart from the code
+  that repairs it, which is proved to agree. Finding links and bases, undoing Markdown's and HTML's
+  escapes, spotting a placeholder and reading a name's ending are only tested.
 - No two documents end at one path, with one as a folder of the other, or under names that differ
   only in case. Which names those are is proved for ASCII, and only tested for the rest of Unicode.
 - No folder's rename leaves a document deeper inside that same folder. Matching a pattern is only
@@ -165,7 +166,7 @@ which saves nothing.
 - Finding links, that an upload or an edit stores those of the text that was sent, and that a start
   finds again those that an older release stored.
 - Patterns, counters and the order of a preview's steps, and that a repaired link keeps its style and
-  takes the shortest way.
+  its short form, and takes the shortest way.
 - That a preview shows what accepting then does, and that a plan is saved whole or not at all through
   races, crashes and disk faults.
 - Sign-in, roles and the limits. test/full_tree.py and slow/extremes.py run the largest inputs through
