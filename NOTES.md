@@ -1,12 +1,10 @@
 # Notes
 
 ## Open questions
-- **Where does a base such as `{{site.url}}/` lead?** Nobody here knows, so if a broken base may be a
-  placeholder, its page's broken links all stay as written.
-- **Does a `{` in a link's query or fragment make it a placeholder?** Here only its path counts, so the
-  path in `../a.png?v={{version}}` is rewritten, and the rest stays.
-- **Is a plain `<figcaption>` in `<figure markdown>` Markdown too?** Here a block of HTML inside such an
-  element needs a `markdown` attribute of its own, as in MkDocs, so its Markdown links aren't seen.
+- **In what order did an older release accept its plans?** It saved only the clock's time, to the
+  millisecond. Here they go by that, and then by the order of staging, unless a document's own moves show
+  otherwise. So if the clock was set back, or three plans share a millisecond, a path that two documents
+  left in that time may lead to the earlier one. Plans that this release accepts don't rely on the clock.
 
 ## What must always hold
 1. Every link that worked before a move, by a short form or a base too, reaches the same
@@ -18,6 +16,10 @@
 6. A folder is never moved inside itself.
 7. A relative link to something that isn't stored leads to the same place afterward, unless it or its
    base may be a placeholder, or it's in a .txt file or one whose name has no dot.
+8. An accepted undo puts every document that it doesn't skip back where it was before the plan, moves no
+   other, and loses no edit. Every rule that holds for a plan holds for an undo.
+9. A redirect leads in one step to the stored document that last moved away from that path, and never
+   hides a stored document.
 
 ## Other rules
 - Names also collide if they differ only in how an accent is encoded. Case is Unicode's, so ß is ss,
@@ -39,6 +41,7 @@
   one while its document is that folder's index page. Odd characters are percent-encoded.
 - A broken link that would come to begin with `@` or `~` gets a `./`, so that the next move doesn't
   take it for a placeholder.
+- Only a link's path can make it a placeholder, so the path in `../a.png?v={{version}}` is rewritten.
 - A base that ends in `.` or `..` gets a final slash if it comes to end in a name.
 - If a placeholder base comes to lead above the tree, its links to documents get a leading `/`.
 - In Markdown a base is only another link, so a document with one can't change to or from HTML.
@@ -47,11 +50,16 @@
   definition lists.
 - In an element that holds Markdown, an indent counts from the element's tag, and `<pre>` is always
   code. Lines that are indented as code straight under a tag are HTML, or Markdown if it holds a span.
+- A block of HTML inside such an element, as `<figcaption>` is, needs a `markdown` attribute of its own.
 - A block of HTML in Markdown doesn't end inside a comment, a script or the like. One of those that's
   never closed hides only the rest of its block.
 - Front matter is read as Markdown, and `</pre>` doesn't end a script.
 - A counter takes names that have the same number, such as `01` and `1`, in order of spelling.
 - Editing a document doesn't make a plan stale. Links are repaired as they are when it's accepted.
+- An undo's moves are in the order of the plan's. A document that moved away and came back isn't skipped.
+- `skipped` is worked out for each preview, so a reason may change without making the undo stale.
+- A plan may have several open undos. Accepting one makes the others stale.
+- Only `GET /document` says `moved`. For an old path, `GET /document/links` answers `not_found`.
 - A new release finds the links of stored documents again. If that takes the tree over a limit,
   nothing is lost, but uploads and edits are refused until it's back under.
 - Deleting a document is allowed even if others link to it.
