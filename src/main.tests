@@ -592,6 +592,176 @@ test "whatever fails, a swap is made whole or not at all, and a retry doesn't sw
   })
 }
 
+fn undo(client: TestClient, plan: Reply) -> Reply {
+  client.post("/plans/{plan.text_at("id")}/undo", "")
+}
+
+fn show(client: TestClient, plan: Reply) -> Reply { client.get("/plans/{plan.text_at("id")}") }
+
+// Stages a plan, accepts it, and returns its preview.
+fn carry_out(client: TestClient, renames: [(Str, Str)]) -> Reply {
+  plan = stage(client, renames)
+  expect accept(client, plan).status() == 200
+  plan
+}
+
+fn delete(client: TestClient, path: Str) {
+  version = client.get("/document?path={path}").text_at("version")
+  expect client.delete("/document?path={path}&version={version}").status() == 204
+}
+
+test "an undo puts a document back, keeps its edits, and repairs newer links too" {
+  with_server(() => {
+    (writer, maintainer) = team()
+    readme = "[s](guides/setup.md#linux)"
+    documents = [("README.md", readme), ("guides/setup.md", "[h](../README.md) ![p](img/p.png)")]
+    expect upload(writer, documents).status() == 201
+    plan = carry_out(maintainer, [(`guides/{n}.md`, `manual/en/{#:2}-{n}.md`)])
+    expect upload(writer, [("manual/en/new.md", "[s](01-setup.md)")]).status() == 201
+    setup = writer.get("/document?path=manual/en/01-setup.md")
+    edited = "{setup.text_at("text")} [n](new.md)"
+    expect save(writer, "manual/en/01-setup.md", setup.text_at("version"), edited).status() == 200
+
+    before = everything(writer)
+    back = undo(writer, plan)
+    expect back.status() == 201 and back.text_at("status") == "ready"
+    expect back.int_at("moves.size") == 1 and back.int_at("links_to_repair") == 5
+    for field in ["skipped", "renames", "matches"] { expect back.json_at(field) == "[]" }
+    expect show(writer, back).body == back.body and everything(writer) == before
+    address = "/plans/{back.text_at("id")}"
+    expect writer.get("{address}/tree").text_at("documents.0.was") == "manual/en/01-setup.md"
+    expect writer.get("{address}/links").int_at("documents.size") == 3
+
+    expect accept(writer, back).status() == 403
+    expect accept(maintainer, back).body == `{"map":{"manual/en/01-setup.md":"guides/setup.md"}}`
+    expect everything(writer) == [
+      "guides/setup.md: [h](../README.md) ![p](img/p.png) [n](../manual/en/new.md)",
+      "manual/en/new.md: [s](../../guides/setup.md)",
+      "README.md: {readme}",
+    ]
+  })
+}
+
+test "an undo swaps back, goes deeper into a folder, and can be undone in its turn" {
+  with_server(() => {
+    admin = log_in("admin")
+    expect upload(admin, [("a.md", "A"), ("b.md", "B"), (`g/h/{x}.md`, "")]).status() == 201
+    at_first = everything(admin)
+    plan = stage(admin, [("a.md", "b.md"), ("b.md", "a.md"), ("g/h/", "g/")])
+    too_early = undo(admin, plan)
+    expect too_early.status() == 409 and too_early.text_at("error") == "not_accepted"
+    expect accept(admin, plan).status() == 200
+
+    back = undo(admin, plan)
+    expect back.text_at("status") == "ready"
+    expect back.int_at("moves.size") == 3 and back.int_at("swaps.size") == 1
+    expect accept(admin, back).status() == 200 and everything(admin) == at_first
+
+    too_late = undo(admin, plan)
+    expect too_late.status() == 409 and too_late.text_at("error") == "nothing_to_undo"
+    expect admin.post("/plans/unknown/undo", "").status() == 404
+    expect admin.get("/plans").int_at("plans.size") == 2
+    expect undo(admin, back).json_at("moves") == plan.json_at("moves")
+  })
+}
+
+test "an undo skips what has moved or been deleted, and leaves a newcomer where it is" {
+  with_server(() => {
+    admin = log_in("admin")
+    expect upload(admin, [("g/a.md", "A"), ("g/b.md", "B"), ("g/c.md", "C")]).status() == 201
+    plan = carry_out(admin, [("g/", "m/")])
+    rename(admin, "m/b.md", "z.md")
+    delete(admin, "m/c.md")
+    expect upload(admin, [("m/c.md", "new")]).status() == 201
+
+    back = undo(admin, plan)
+    expect back.json_at("moves") == `[{"id":1,"from":"m/a.md","to":"g/a.md"}]`
+    expect back.json_at("skipped")
+      == `[{"path":"m/b.md","reason":"moved"},{"path":"m/c.md","reason":"deleted"}]`
+
+    delete(admin, "z.md")
+    expect show(admin, back).text_at("skipped.0.reason") == "deleted"
+    expect accept(admin, back).status() == 200
+    expect everything(admin) == ["g/a.md: A", "m/c.md: new"]
+  })
+}
+
+test "an undo follows the tree as it changes, and names its plan in every status" {
+  with_server(() => {
+    admin = log_in("admin")
+    expect upload(admin, [("a.md", "")]).status() == 201
+    plan = carry_out(admin, [("a.md", "b.md")])
+    expect not plan.contains("undoes") and not plan.contains("skipped")
+    expect not admin.get("/plans").contains("undoes")
+    expect upload(admin, [("A.md", "")]).status() == 201
+
+    back = undo(admin, plan)
+    expect back.text_at("conflicts.0.reason") == "letter_case" and back.json_at("skipped") == "[]"
+    expect accept(admin, back).status() == 409
+    delete(admin, "A.md")
+    ready = show(admin, back)
+    rename(admin, "b.md", "c.md")
+    stale = show(admin, back)
+    expect accept(admin, back).text_at("error") == "stale"
+    rename(admin, "c.md", "b.md")
+    expect accept(admin, back).status() == 200
+
+    views = [back, ready, stale, show(admin, back)]
+    expect views.map(view => view.text_at("status")) == ["blocked", "ready", "stale", "accepted"]
+    for view in views { expect view.text_at("undoes") == plan.text_at("id") }
+    expect admin.get("/plans").text_at("plans.2.undoes") == plan.text_at("id")
+  })
+}
+
+test "an undo is stale once a document that it skipped comes back" {
+  with_server(() => {
+    admin = log_in("admin")
+    expect upload(admin, [("g/a", ""), ("g/b", "")]).status() == 201
+    plan = carry_out(admin, [("g/", "m/")])
+    rename(admin, "m/b", "m/B")
+    back = undo(admin, plan)
+    expect back.json_at("skipped") == `[{"path":"m/b","reason":"moved"}]`
+    rename(admin, "m/B", "m/b")
+    expect show(admin, back).text_at("status") == "stale"
+  })
+}
+
+test "an undo counts among its author's open plans, and can be withdrawn" {
+  with_server(() => {
+    (writer, maintainer) = team()
+    upload_pair(writer)
+    plan = carry_out(maintainer, [("a", "c")])
+    ids = List.filled_by(20, _ => undo(writer, plan).text_at("id"))
+    expect undo(writer, plan).text_at("error") == "too_many_plans"
+    expect stage_swap(writer).text_at("error") == "too_many_plans"
+    expect writer.delete("/plans/{ids[0]}").status() == 204
+    expect undo(writer, plan).status() == 201
+  })
+}
+
+test "a retried undo gets its first reply, even when there's nothing left to undo" {
+  with_server(() => {
+    admin = log_in("admin")
+    upload_pair(admin)
+    plan = carry_out(admin, [("a", "c")])
+    retrying = admin.with_header("idempotency-key", "undo")
+    back = undo(retrying, plan)
+    expect accept(admin, back).status() == 200
+    expect undo(retrying, plan).body == back.body
+  })
+}
+
+test "of two undos of one swap, accepted at once, just one swaps it back" {
+  with_server(() => {
+    admin = log_in("admin")
+    upload_pair(admin)
+    plan = carry_out(admin, [("a", "b"), ("b", "a")])
+    undos = [undo(admin, plan), undo(admin, plan)]
+    statuses = simulate(only: [], () => tasks.map_index(2, i => accept(admin, undos[i]).status()))
+    expect statuses.sorted() == [200, 409] and everything(admin) == before_swap
+  })
+}
+
 // Everyone shares the one tree, so a "customer" is just some members and a folder that they use.
 // This sends each route a request that works, for the next two tests to vary.
 fn set_up_customer(name: Str) -> Customer {
@@ -607,7 +777,9 @@ fn set_up_customer(name: Str) -> Customer {
   version = writer.get("/document?path={c}").text_at("version")
   edited = save(writer, c, version, "by {name}").text_at("version")
   expect writer.delete("/document?path={c}&version={edited}").status() == 204
-  expect accept(maintainer, stage(writer, [(a, b), (b, a)])).status() == 200
+  swapped = stage(writer, [(a, b), (b, a)])
+  expect accept(maintainer, swapped).status() == 200
+  expect undo(writer, swapped).status() == 201
   expect writer.get("/document/links?path={b}").status() == 200
   plan = stage(writer, [("{name}/", "{name}2/")]).text_at("id")
   expect writer.get("/plans/{plan}/tree").status() == 200

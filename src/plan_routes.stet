@@ -1,4 +1,4 @@
-// The routes for staging, previewing and accepting plans.
+// The routes for staging, previewing, accepting and undoing plans.
 import error
 import json { Json }
 import server/http { Created, Reply, Request, Response, SignedIn, Staff }
@@ -12,6 +12,7 @@ import ./rehearsal { Step, Swap }
 import ./renames { BadRename, Move, Proposal, Rename }
 import ./state { database, State }
 import ./tree { Relinked, Tree }
+import ./undo
 
 pub fn add_routes(edit router: http.Router<Text>) {
   router.read("GET /plans", list)
@@ -21,6 +22,7 @@ pub fn add_routes(edit router: http.Router<Text>) {
   // paths.
   router.with(http.Options { max_body: 2 << 20, time_limit: 120s, memory: 1 << 30 }, group => {
     group.write("POST /plans", stage)
+    group.write("POST /plans/:id/undo", stage_undo)
     group.read("GET /plans/:id", show)
     group.read("GET /plans/:id/tree", show_tree)
     group.read("GET /plans/:id/links", show_links)
@@ -32,27 +34,31 @@ pub fn add_routes(edit router: http.Router<Text>) {
 
 type Status = ready | blocked | stale | accepted
 
-// A plan that's stale or accepted has only its renames, and the moves that they came to when
+// A plan that's stale or accepted has only what was asked for, and the moves that it came to when
 // staged.
 data PlanView is Json {
   id: Text = "",
   status: Status,
+  undoes: Text?,
   renames: List<Rename>,
   moves: List<Move>,
   matches: List<Int>? = none,
+  skipped: List<undo.Skipped>? = none,
   conflicts: List<Conflict>? = none,
   swaps: List<Swap>? = none,
   steps: List<Step>? = none,
   links_to_repair: Int? = none,
 }
 
-fn preview_view(tree: Tree, asked: [Rename], proposal: Proposal) -> PlanView {
-  found = preview.of(tree, proposal)
+fn preview_view(state: State, asked: [Rename], undoes: Text?, proposal: Proposal) -> PlanView {
+  found = preview.of(state.tree, proposal)
   view = PlanView {
     status: :blocked,
+    undoes,
     renames: asked,
     moves: proposal.moves,
     matches: proposal.matches,
+    skipped: undoes.map(other => undo.skipped(state.plans.moves_made_by(other), state.tree.layout)),
     conflicts: found.conflicts,
   }
 
@@ -74,11 +80,30 @@ data NewPlan is Json { renames: Renames }
 fn stage(caller: SignedIn<Text>, request: Request, new: NewPlan) -> Response {
   view = database.read(request, state => {
     proposal = renames.propose(new.renames, state.tree.layout) catch bad { fail refusal_of(bad) }
-    preview_view(state.tree, new.renames, proposal)
+    preview_view(state, new.renames, none, proposal)
   })
 
+  save(caller, request, view)
+}
+
+fn stage_undo(caller: SignedIn<Text>, request: Request, id: Str) -> Response {
+  view = database.read(request, state => {
+    preview_view(state, [], id, state.plans.propose_undo(id, state.tree.layout))
+  })
+
+  save(caller, request, view)
+}
+
+fn save(caller: SignedIn<Text>, request: Request, view: PlanView) -> Response {
   database.write(request, caller, (state, tx) => {
-    id = state.plans.stage(edit tx, Details { renames: view.renames, moves: view.moves })
+    // This is inside the write, so that a retry gets its first reply even once the undo is
+    // accepted.
+    if view.undoes is not none and view.moves.is_empty() {
+      fail error.conflict("No document is where the plan put it.", code: "nothing_to_undo")
+    }
+
+    details = Details { renames: view.renames, moves: view.moves, undoes: view.undoes }
+    id = state.plans.stage(edit tx, details)
     Created(PlanView { ..view, id }).respond()
   })
 }
@@ -91,16 +116,23 @@ fn refusal_of(bad: BadRename) -> error.Error {
 fn show(_: SignedIn<Text>, request: Request, id: Str) -> PlanView {
   database.read(request, state => {
     details = state.plans.details_of(id)
-    staged = PlanView { id, status: :stale, renames: details.renames, moves: details.moves }
+    staged = PlanView {
+      id,
+      status: :stale,
+      undoes: details.undoes,
+      renames: details.renames,
+      moves: details.moves,
+    }
+
     if state.plans.get(id).accepted is not none { return PlanView { ..staged, status: :accepted } }
-    proposal = details.proposal(state.tree.layout) else return staged
-    PlanView { ..preview_view(state.tree, details.renames, proposal), id }
+    proposal = state.plans.proposal(details, state.tree.layout) else return staged
+    PlanView { ..preview_view(state, details.renames, details.undoes, proposal), id }
   })
 }
 
 fn open_proposal(state: State, id: Str) -> Proposal {
   _ = state.plans.get_open(id)
-  state.plans.details_of(id).proposal(state.tree.layout) else fail plans.stale()
+  state.plans.proposal(state.plans.details_of(id), state.tree.layout) else fail plans.stale()
 }
 
 data Placed is Json { id: DocId, path: Text, was: Text? }
@@ -167,7 +199,15 @@ fn accept(caller: Staff<Text>, request: Request, id: Str) -> Response {
 
 type PageSize = Int where 1 <= it <= 200
 data Wanted is http.Query { from: Text = "", limit: PageSize = 50 }
-data Listed is Json { id: Text, author: Text, staged_at: Moment, accepted: Acceptance? }
+
+data Listed is Json {
+  id: Text,
+  author: Text,
+  staged_at: Moment,
+  accepted: Acceptance?,
+  undoes: Text?,
+}
+
 data Listing { plans: List<Listed>, next: Text? }
 Listing is Json { writes_null = true }
 
@@ -175,7 +215,8 @@ Listing is Json { writes_null = true }
 fn list(_: SignedIn<Text>, request: Request, wanted: Wanted) -> Listing {
   database.read(request, state => {
     page = state.plans.staged.all().reversed().page(wanted.from, wanted.limit, (id, plan) => {
-      Listed { id, author: plan.author, staged_at: plan.staged_at, accepted: plan.accepted }
+      undoes = state.plans.undone_by(id)
+      Listed { id, author: plan.author, staged_at: plan.staged_at, accepted: plan.accepted, undoes }
     })
 
     Listing { plans: page.items, next: page.next }

@@ -8,14 +8,17 @@ import ./preview
 import ./renames { Move, Proposal, Rename }
 import ./roles
 import ./tree { Tree }
+import ./undo
 
 pub const max_open_plans = 20  // for each member
 
 pub data Acceptance is Json { by: Text, at: Moment }
 pub data Plan { author: Text, staged_at: Moment, accepted: Acceptance? = none }
 
-// What the writer asked for, and the moves that it came to when it was staged.
-pub data Details { renames: List<Rename>, moves: List<Move> }
+// What the writer asked for, and the moves that it came to when it was staged. An undo has another
+// plan's id in place of renames.
+pub data Details { renames: List<Rename>, moves: List<Move>, undoes: Text? = none }
+  where undoes is none or renames.is_empty()
 
 pub data PlanIndexes { open_by_author: store.Index<Text> }
 
@@ -48,6 +51,24 @@ pub fn Plans.get_open(self, id: Str) -> Plan {
 }
 
 pub fn Plans.details_of(self, id: Str) -> Details { error.found(@details.get(id)) }
+
+// This doesn't copy the plan's moves, so a list can afford it.
+pub fn Plans.undone_by(self, id: Str) -> Text? {
+  try @details.read(id, details => copy details.undoes)
+}
+
+// What an undo of this plan would move now.
+pub fn Plans.propose_undo(self, id: Str, layout: Layout) -> Proposal {
+  if @get(id).accepted is none {
+    fail error.conflict("Only an accepted plan can be undone.", code: "not_accepted")
+  }
+
+  undo.propose(@moves_made_by(id), layout)
+}
+
+pub fn Plans.moves_made_by(self, id: Str) -> List<Move> {
+  @details.get(id)?.moves else panic("an accepted plan is kept")
+}
 
 pub fn Plans.stage(edit self, edit tx: Tx, take details: Details) -> Text {
   if @staged.count_by(it => it.open_by_author, tx.user_id) >= max_open_plans {
@@ -112,7 +133,7 @@ pub fn Plans.accept(edit self, edit tree: Tree, tx: Tx, id: Str) -> List<Move> {
       and was.accepted is none
       and old @details.row(id) is some(staged) {
     succeeds
-      == (staged.proposal((old tree).layout) is some(current)
+      == ((old self).proposal(staged, (old tree).layout) is some(current)
         and current.conflicts.is_empty()
         and preview.of(old tree, current).conflicts.is_empty())
   }
@@ -122,7 +143,7 @@ pub fn Plans.accept(edit self, edit tree: Tree, tx: Tx, id: Str) -> List<Move> {
   }
 
   plan = @get_open(id)
-  proposal = @details_of(id).proposal(tree.layout) else fail stale()
+  proposal = @proposal(@details_of(id), tree.layout) else fail stale()
   found = preview.of(tree, proposal)
   if not found.conflicts.is_empty() { fail blocked() }
 
@@ -140,16 +161,21 @@ pub fn blocked() -> error.Error {
   error.conflict("The plan has conflicts, which its preview lists.", code: "blocked")
 }
 
-// Returns none if the plan is stale: its renames no longer come to the moves that were previewed,
+// Returns none if the plan is stale: asking again wouldn't come to the moves that were previewed,
 // because documents have since been added, deleted or moved.
-pub fn Details.proposal(self, layout: Layout) -> Proposal? {
-  claim if result is some(current) { current.moves == @moves }
+pub fn Plans.proposal(self, staged: Details, layout: Layout) -> Proposal? {
+  claim if result is some(current) { current.moves == staged.moves }
   claim if result is not none {
-    every move in @moves {
-      layout.paths.row(move.id) == move.from and not move.nests_a_folder(@renames)
+    every move in staged.moves {
+      layout.paths.row(move.id) == move.from and not move.nests_a_folder(staged.renames)
     }
   }
 
-  fresh = renames.propose(@renames, layout) catch _ { panic("the renames were read when staged") }
-  if fresh.moves == @moves { fresh } else { none }
+  fresh = if staged.undoes is some(other) {
+    undo.propose(@moves_made_by(other), layout)
+  } else {
+    renames.propose(staged.renames, layout) catch _ { panic("the renames were read when staged") }
+  }
+
+  if fresh.moves == staged.moves { fresh } else { none }
 }
