@@ -8,6 +8,7 @@ import ./content { Content }
 import ./doc_path { DocPath }
 import ./layout { DocId }
 import ./quota
+import ./redirects { Redirect }
 import ./state { database }
 import ./tree
 
@@ -20,6 +21,12 @@ pub fn add_routes(edit router: http.Router<Text>) {
     group.write("POST /documents", add)
     group.write("PUT /document", replace_text)
   })
+
+  // A page may have to pass over many paths whose documents have been deleted.
+  router.with(
+    http.Options { time_limit: 60s },
+    group => group.read("GET /redirects", list_redirects),
+  )
 }
 
 data NewDocument is Json { path: DocPath, text: Text }
@@ -64,10 +71,31 @@ data At is http.Query { path: DocPath }
 
 data DocumentView is Json { id: DocId, path: Text, version: Text, text: Text }
 
-fn show(_: SignedIn<Text>, request: Request, at: At) -> DocumentView {
+fn show(_: SignedIn<Text>, request: Request, at: At) -> Response {
   database.read(request, state => {
+    if state.plans.redirects.target(at.path, state.tree.layout) is some(to) { return moved_to(to) }
+
     id = error.found(state.tree.layout.find(at.path))
-    DocumentView { id, path: at.path, version: state.tree.version(id), text: state.tree.text(id) }
+    (version, text) = (state.tree.version(id), state.tree.text(id))
+    http.json_of(200, DocumentView { id, path: at.path, version, text })
+  })
+}
+
+fn moved_to(path: Str) -> Response {
+  body = json.object().put("error", "moved").put("message", "The document has moved.")
+  http.json(404, body.put("to", path).finish())
+}
+
+type PageSize = Int where 1 <= it <= 10_000
+data Wanted is http.Query { from: Text = "", limit: PageSize = 1_000 }
+data RedirectList { redirects: List<Redirect>, next: Text? }
+RedirectList is Json { writes_null = true }
+
+// The reply may be 20 MB, so it's encoded inside the read, where other requests get their turns.
+fn list_redirects(_: SignedIn<Text>, request: Request, wanted: Wanted) -> Response {
+  database.read(request, state => {
+    page = state.plans.redirects.page(wanted.from, wanted.limit, state.tree.layout)
+    http.json_of(200, RedirectList { redirects: page.items, next: page.next })
   })
 }
 

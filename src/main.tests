@@ -610,6 +610,15 @@ fn delete(client: TestClient, path: Str) {
   expect client.delete("/document?path={path}&version={version}").status() == 204
 }
 
+// Returns a page's redirects, each as "from > to".
+fn redirects_in(page: Reply) -> List<Text> {
+  List.filled_by(page.int_at("redirects.size"), i => {
+    "{page.text_at("redirects.{i}.from")} > {page.text_at("redirects.{i}.to")}"
+  })
+}
+
+fn redirects(client: TestClient) -> List<Text> { redirects_in(client.get("/redirects")) }
+
 test "an undo puts a document back, keeps its edits, and repairs newer links too" {
   with_server(() => {
     (writer, maintainer) = team()
@@ -639,6 +648,8 @@ test "an undo puts a document back, keeps its edits, and repairs newer links too
       "manual/en/new.md: [s](../../guides/setup.md)",
       "README.md: {readme}",
     ]
+
+    expect redirects(writer) == ["manual/en/01-setup.md > guides/setup.md"]
   })
 }
 
@@ -650,7 +661,9 @@ test "an undo swaps back, goes deeper into a folder, and can be undone in its tu
     plan = stage(admin, [("a.md", "b.md"), ("b.md", "a.md"), ("g/h/", "g/")])
     too_early = undo(admin, plan)
     expect too_early.status() == 409 and too_early.text_at("error") == "not_accepted"
+    expect redirects(admin) == []
     expect accept(admin, plan).status() == 200
+    expect redirects(admin) == [`g/h/{x}.md > g/{x}.md`]
 
     back = undo(admin, plan)
     expect back.text_at("status") == "ready"
@@ -674,6 +687,13 @@ test "an undo skips what has moved or been deleted, and leaves a newcomer where 
     delete(admin, "m/c.md")
     expect upload(admin, [("m/c.md", "new")]).status() == 201
 
+    listed = redirects(admin)
+    expect listed == ["g/a.md > m/a.md", "g/b.md > z.md", "m/b.md > z.md"]
+    first = admin.get("/redirects?limit=2")
+    second = admin.get("/redirects?limit=2&from={first.text_at("next")}")
+    expect redirects_in(first) == listed[..2] and redirects_in(second) == listed[2..]
+    expect second.json_at("next") == "null"
+
     back = undo(admin, plan)
     expect back.json_at("moves") == `[{"id":1,"from":"m/a.md","to":"g/a.md"}]`
     expect back.json_at("skipped")
@@ -694,6 +714,7 @@ test "an undo follows the tree as it changes, and names its plan in every status
     expect not plan.contains("undoes") and not plan.contains("skipped")
     expect not admin.get("/plans").contains("undoes")
     expect upload(admin, [("A.md", "")]).status() == 201
+    expect redirects(admin) == ["a.md > b.md"]
 
     back = undo(admin, plan)
     expect back.text_at("conflicts.0.reason") == "letter_case" and back.json_at("skipped") == "[]"
@@ -759,6 +780,92 @@ test "of two undos of one swap, accepted at once, just one swaps it back" {
     undos = [undo(admin, plan), undo(admin, plan)]
     statuses = simulate(only: [], () => tasks.map_index(2, i => accept(admin, undos[i]).status()))
     expect statuses.sorted() == [200, 409] and everything(admin) == before_swap
+  })
+}
+
+test "an old path leads in one step to the document that last left it, or else nowhere" {
+  with_server(() => {
+    admin = log_in("admin")
+    expect upload(admin, [("a.md", "")]).status() == 201
+    rename(admin, "a.md", "b.md")
+    rename(admin, "b.md", "c.md")
+    kill()
+    start([])
+    expect redirects(admin) == ["a.md > c.md", "b.md > c.md"]
+    moved = admin.get("/document?path=a.md")
+    expect moved.status() == 404
+    expect moved.text_at("error") == "moved" and moved.text_at("to") == "c.md"
+
+    expect upload(admin, [("a.md", "new")]).status() == 201
+    expect redirects(admin) == ["b.md > c.md"] and text_of(admin, "a.md") == "new"
+    rename(admin, "a.md", "d.md")
+    expect redirects(admin) == ["a.md > d.md", "b.md > c.md"]
+    delete(admin, "d.md")
+    expect upload(admin, [("d.md", "another")]).status() == 201
+    expect redirects(admin) == ["b.md > c.md"]
+    gone = admin.get("/document?path=a.md")
+    expect gone.status() == 404 and gone.text_at("error") == "not_found"
+  })
+}
+
+test "redirects go by the order in which plans were accepted, not staged" {
+  with_server(() => {
+    admin = log_in("admin")
+    expect upload(admin, [("a.md", ""), ("b.md", "")]).status() == 201
+    first = stage(admin, [("a.md", "p.md")])
+    for _ in 0..2 { _ = carry_out(admin, [("a.md", "b.md"), ("b.md", "a.md")]) }
+    expect accept(admin, first).status() == 200
+    expect redirects(admin) == ["a.md > p.md"]
+  })
+}
+
+test "redirects are in the order of documents and then of bytes, up to 10,000 to a page" {
+  with_server(() => {
+    admin = log_in("admin")
+    paths: List<Text> = ["b", "a-", "B", "a/z", "a", "C", "end"]
+    expect upload(admin, [("b", "")]).status() == 201
+    for i in 1..paths.size { rename(admin, paths[i - 1], paths[i]) }
+
+    var cursor = ""
+    for path in ["a", "a/z", "a-", "B", "b"] {
+      page = admin.get("/redirects?limit=1&from={cursor}")
+      expect redirects_in(page) == ["{path} > end"]
+      cursor = page.text_at("next")
+    }
+
+    expect redirects_in(admin.get("/redirects?limit=10000&from={cursor}")) == ["C > end"]
+    for limit in [0, 10_001] { expect admin.get("/redirects?limit={limit}").status() == 400 }
+  })
+}
+
+test "no edit, deletion or link follows a redirect" {
+  with_server(() => {
+    admin = log_in("admin")
+    expect upload(admin, [("a.md", "A")]).status() == 201
+    rename(admin, "a.md", "b.md")
+    version = admin.get("/document?path=b.md").text_at("version")
+    expect save(admin, "a.md", version, "edited").text_at("error") == "not_found"
+    expect admin.delete("/document?path=a.md&version={version}").text_at("error") == "not_found"
+    expect admin.get("/document/links?path=a.md").text_at("error") == "not_found"
+
+    expect upload(admin, [("n.md", "[a](a.md)")]).status() == 201
+    expect links_of(admin, "n.md") == `[{"link":"a.md","reaches":null}]`
+    rename(admin, "b.md", "c.md")
+    expect everything(admin) == ["c.md: A", "n.md: [a](a.md)"]
+  })
+}
+
+test "whatever fails, an undo and its redirects are saved together or not at all" {
+  with_server(() => {
+    admin = log_in("admin")
+    expect upload(admin, [("a", "A")]).status() == 201
+    back = undo(admin, carry_out(admin, [("a", "b")]))
+    reply = simulate(() => accept(admin, back))
+
+    is_accepted = show(admin, back).text_at("status") == "accepted"
+    if reply.end is :status(200) { expect is_accepted }
+    expect everything(admin) == [if is_accepted { "a: A" } else { "b: A" }]
+    expect redirects(admin) == [if is_accepted { "b > a" } else { "a > b" }]
   })
 }
 

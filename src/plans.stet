@@ -5,6 +5,7 @@ import server/saved_state { Tx }
 import server/store
 import ./layout { Layout }
 import ./preview
+import ./redirects { Redirects }
 import ./renames { Move, Proposal, Rename }
 import ./roles
 import ./tree { Tree }
@@ -32,6 +33,7 @@ pub PlanIndexes is store.Indexes<Text, Plan> {
 pub type Plans {
   pub readonly staged: store.Table<Text, Plan, store.InMemory, PlanIndexes> = store.Table(),
   pub readonly details: store.Table<Text, Details> = store.Table(),
+  pub readonly redirects: Redirects = Redirects(),
 }
 
 pub Plans is store.Tables
@@ -150,6 +152,7 @@ pub fn Plans.accept(edit self, edit tree: Tree, tx: Tx, id: Str) -> List<Move> {
   tree.reorganize(proposal.moves, found.relinked)
   proof layout.no_collision_means_distinct(tree.layout)
   @staged.put(id, Plan { ..plan, accepted: Acceptance { by: tx.user_id, at: tx.now } })
+  @redirects.record(proposal.moves)
   proposal.moves
 }
 

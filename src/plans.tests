@@ -238,3 +238,14 @@ test "the store refuses to change what a plan was staged with, even once it's ac
   saved_state.run_rules(before, after, edit tx)
   expect tx.broken_rule?.text() == "a plan stays as it was staged"
 }
+
+test "the store refuses an acceptance that loses a redirect, or makes one up" {
+  from = Place { folder: :top, file: :short }
+  (before, id) = staged_site([Page { from, to: Place { ..from, folder: :a }, turn: 0 }])
+  var after = copy before, tx = saved_state.fake_tx("max", Moment.epoch(), 1)
+  _ = after.plans.accept(edit after.tree, tx, id)
+  after.plans.redirects.record([Move { id: 2, from: each("b.md", "other.md"), to: "x" }])
+
+  saved_state.run_rules(before, after, edit tx)
+  expect tx.broken_rule?.text() == "just the moves leave redirects"
+}

@@ -6,6 +6,7 @@ import ./base
 import ./content
 import ./layout { Layout }
 import ./plans { Plans }
+import ./redirects { Redirects }
 import ./renames { Move }
 import ./roles
 import ./route
@@ -68,6 +69,11 @@ pub State is saved_state.Stored {
     proved require keeps_prose
 
     tx.guard_rule("every link reaches the same document", keeps_links(before.tree, tree))
+
+    tx.guard_rule(
+      "just the moves leave redirects",
+      records_just(moves, before.plans.redirects, after.plans.redirects),
+    )
   }
 }
 
@@ -103,6 +109,13 @@ fn has_just(moves: [Move], before: Layout, after: Layout) -> Bool {
   ids = Set.of(moves.map(move => move.id))
   moves.all(move => before.paths.get(move.id) == move.from and after.paths.get(move.id) == move.to)
     and after.paths.all_changes(before.paths, (id, _, _) => ids.has(id))
+}
+
+// Whether each move's old path now has its document, and no other path has changed.
+fn records_just(moves: [Move], before: Redirects, after: Redirects) -> Bool {
+  left = renames.path_map(moves)
+  moves.all(move => after.departures.get(move.from) == move.id)
+    and after.departures.all_changes(before.departures, (path, _, _) => left.has(path))
 }
 
 // Whether each link that worked reaches the document with the same id, and the rest name the

@@ -1,0 +1,48 @@
+// Where each path that a document has moved away from leads today.
+import json { Json }
+import system
+import server/store
+import ./layout { DocId, Layout }
+import ./renames { Move }
+
+pub data DepartureIndexes { key: store.Index<Text> }
+
+// Paths that share a key come in the order of the table's own keys, which is by their bytes.
+pub DepartureIndexes is store.Indexes<Text, DocId> {
+  fn add_keys(edit self, path: Text, _id: DocId) { @key.add(layout.sort_key(path)) }
+}
+
+// `departures` has the document that last moved away from each path. Since it has ids and not
+// paths, there are no chains, and an upload or a deletion needn't touch it.
+pub type Redirects {
+  pub readonly departures: store.Table<Text, DocId, store.InMemory, DepartureIndexes> =
+    store.Table(),
+}
+
+pub Redirects is store.Tables
+
+pub fn Redirects.new() -> Redirects { Redirects {} }
+
+// Each plan's moves have to be recorded in the order that the plans were accepted.
+pub fn Redirects.record(edit self, moves: [Move]) {
+  for move in moves { @departures.put(move.from, move.id) }
+}
+
+pub fn Redirects.target(self, path: Str, placed: Layout) -> Text? {
+  today = try placed.paths.get(try @departures.get(path))
+  if placed.find(path) is none { today } else { none }
+}
+
+pub data Redirect is Json { from: Text, to: Text }
+
+// A page is only short if it's the last, however long its paths are.
+pub fn Redirects.page(self, cursor: Str, limit: Int, placed: Layout) -> store.Page<Redirect> {
+  @departures
+    .all_by(it => it.key)
+    .page(
+      cursor,
+      limit,
+      (from, _) => Redirect { from, to: try @target(from, placed) },
+      max_bytes: system.no_limit,
+    )
+}
