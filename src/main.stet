@@ -54,6 +54,14 @@ fn read_documents_again() {
   }
 }
 
+// Together these may be too much for one change. A start that's cut short goes on where it stopped.
+fn record_older_plans() {
+  unrecorded = database.state().plans.unrecorded()
+  for id in unrecorded {
+    database.change(rules.no_caller(), (state, _) => state.plans.record_older(id))
+  }
+}
+
 // HOSTS lists the names that the server answers to, and DATA is the folder for its data.
 fn main() {
   system.private_file_modes()  // so that this machine's other users can't read what it saves
@@ -71,6 +79,7 @@ fn main() {
   with saved_state.Store = database.open() {
     members.add_admin_from_env("ADMIN_NAME", "ADMIN_PASSWORD", database, Role.admin.level)
     read_documents_again()
+    record_older_plans()
 
     // Up to four cores serve requests. They share what's provided above, and each has its own
     // copy of anything that's created inside this call.

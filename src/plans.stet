@@ -3,6 +3,7 @@ import error
 import json { Json }
 import server/saved_state { Tx }
 import server/store
+import ./history
 import ./layout { Layout }
 import ./preview
 import ./redirects { Redirects }
@@ -155,6 +156,23 @@ pub fn Plans.accept(edit self, edit tree: Tree, tx: Tx, id: Str) -> List<Move> {
   @redirects.record(proposal.moves)
   proposal.moves
 }
+
+// Whether an older release, which kept no redirects, accepted plans that still have none.
+pub fn Plans.has_unrecorded(self) -> Bool {
+  @redirects.plans_recorded < @staged.size() - @staged.all_by(it => it.open_by_author).count()
+}
+
+// Those plans, in the order that they were accepted.
+pub fn Plans.unrecorded(self) -> List<Text> {
+  if not @has_unrecorded() { return [] }
+  accepted = @staged.all().to_list().filter_map(((id, plan)) => {
+    history.Accepted { id, at: (try plan.accepted).at, moves: @moves_made_by(id) }
+  })
+
+  history.order_of(accepted)[@redirects.plans_recorded..]
+}
+
+pub fn Plans.record_older(edit self, id: Str) { @redirects.record(@moves_made_by(id)) }
 
 pub fn stale() -> error.Error {
   error.conflict("The renames no longer come to the same moves. Stage them again.", code: "stale")

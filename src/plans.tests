@@ -249,3 +249,34 @@ test "the store refuses an acceptance that loses a redirect, or makes one up" {
   saved_state.run_rules(before, after, edit tx)
   expect tx.broken_rule?.text() == "just the moves leave redirects"
 }
+
+fn State.carry_out(edit self, edit tx: Tx, from: Str, to: Str) -> Text {
+  asked = [Rename { from, to }]
+  moves = renames.propose(asked, @tree.layout).moves
+  id = @plans.stage(edit tx, Details { renames: asked, moves })
+  _ = @plans.accept(edit @tree, tx, id)
+  id
+}
+
+test "an older release's plans are recorded one at a time, and then the store refuses any more" {
+  var state = State { tree: samples.tree_of([("a", "")]) }
+  var tx = saved_state.fake_tx("max", Moment.epoch(), 1)
+  ids = [state.carry_out(edit tx, "a", "b"), state.carry_out(edit tx, "b", "c")]
+  _ = state.plans.stage(edit tx, Details { renames: [], moves: [] })
+  expect state.plans.unrecorded() == []
+
+  state.plans.redirects = Redirects()
+  for done, id in ids {
+    expect state.plans.unrecorded() == ids[done..]
+    before = copy state
+    state.plans.record_older(id)
+    saved_state.run_rules(before, state, edit tx)
+    expect tx.broken_rule is none
+  }
+
+  recorded = copy state
+  expect recorded.plans.unrecorded() == []
+  state.plans.redirects.record([Move { id: 1, from: "x", to: "c" }])
+  saved_state.run_rules(recorded, state, edit tx)
+  expect tx.broken_rule?.text() == "only an accepted plan leaves redirects"
+}

@@ -17,6 +17,7 @@ pub DepartureIndexes is store.Indexes<Text, DocId> {
 pub type Redirects {
   pub readonly departures: store.Table<Text, DocId, store.InMemory, DepartureIndexes> =
     store.Table(),
+  pub readonly plans_recorded: Int = 0,
 }
 
 pub Redirects is store.Tables
@@ -26,6 +27,7 @@ pub fn Redirects.new() -> Redirects { Redirects {} }
 // Each plan's moves have to be recorded in the order that the plans were accepted.
 pub fn Redirects.record(edit self, moves: [Move]) {
   for move in moves { @departures.put(move.from, move.id) }
+  @plans_recorded += 1
 }
 
 pub fn Redirects.target(self, path: Str, placed: Layout) -> Text? {

@@ -55,6 +55,12 @@ pub State is saved_state.Stored {
         has_no_moves(before.tree.layout, tree.layout),
       )
       proved require is_still
+
+      tx.guard_rule(
+        "only an accepted plan leaves redirects",
+        records_just([], before.plans.redirects, after.plans.redirects)
+          or before.plans.has_unrecorded(),
+      )
       return
     }
 

@@ -58,6 +58,15 @@ class Server:
     def text(self, path):
         return self.call("GET", "/document?path=" + quote(path))["text"]
 
+    def redirects(self):
+        pairs, cursor = [], ""
+        while cursor is not None:
+            page = self.call("GET", "/redirects?limit=10000&from=" + cursor)
+            pairs += [(each["from"], each["to"]) for each in page["redirects"]]
+            cursor = page["next"]
+            assert cursor is None or len(page["redirects"]) == 10_000
+        return pairs
+
 
 def make_documents(prose_bytes):
     rng = random.Random(1)
