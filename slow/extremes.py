@@ -70,6 +70,14 @@ def longest_paths():
             server.timed("GET", f"/plans/{plan['id']}{view}")
         assert len(server.timed("POST", f"/plans/{plan['id']}/accept")["map"]) == DOCUMENTS
         assert len(server.timed("GET", "/documents")["documents"]) == DOCUMENTS
+        assert len(server.redirects()) == DOCUMENTS
+
+        undo = server.timed("POST", f"/plans/{plan['id']}/undo", status=201)
+        assert len(undo["swaps"]) == DOCUMENTS and undo["links_to_repair"] == 25 * DOCUMENTS
+        assert server.timed("GET", f"/plans/{undo['id']}") == undo
+        server.timed("POST", f"/plans/{undo['id']}/accept")
+        server.timed("GET", "/plans")
+        assert {to for _, to in server.redirects()} == set(documents)
 
 
 def carry_out(server, renames, links_to_repair):
