@@ -130,6 +130,15 @@ pub fn Plans.accept(edit self, edit tree: Tree, tx: Tx, id: Str) -> List<Move> {
     every move in result { not move.nests_a_folder(staged.renames) }
   }
 
+  // An undo puts back each document that it doesn't skip, and moves no other.
+  claim if succeeds and old @details.row(id) is some(staged) and staged.undoes is some(other) {
+    (old self).details.row(other) is some(undone)
+      and undo.has_taken_back(undone.moves, (old tree).layout, tree.layout)
+  }
+
+  // Each path that a document leaves is recorded as that document's.
+  claim if succeeds { @redirects.is_after(result, old @redirects) }
+
   // A maintainer's acceptance of an open plan is refused just when it's stale or has a conflict.
   claim if tx.role >= 1
       and old @staged.row(id) is some(was)
@@ -172,7 +181,10 @@ pub fn Plans.unrecorded(self) -> List<Text> {
   history.order_of(accepted)[@redirects.plans_recorded..]
 }
 
-pub fn Plans.record_older(edit self, id: Str) { @redirects.record(@moves_made_by(id)) }
+pub fn Plans.record_older(edit self, id: Str) {
+  if not @has_unrecorded() { panic("a plan is recorded just once") }
+  @redirects.record(@moves_made_by(id))
+}
 
 pub fn stale() -> error.Error {
   error.conflict("The renames no longer come to the same moves. Stage them again.", code: "stale")

@@ -26,11 +26,37 @@ pub fn Redirects.new() -> Redirects { Redirects {} }
 
 // Each plan's moves have to be recorded in the order that the plans were accepted.
 pub fn Redirects.record(edit self, moves: [Move]) {
+  claim @is_after(moves, old self)
+
   for move in moves { @departures.put(move.from, move.id) }
   @plans_recorded += 1
 }
 
+// A path has the document that a move took from it, or else the one that it had.
+pub spec fn Redirects.is_after(self, moves: [Move], before: Redirects) -> Bool {
+  every path: Text {
+    if moves.any(move => move.from == path) {
+      moves.any(move => move.from == path and @departures.row(path) == move.id)
+    } else {
+      @departures.row(path) == before.departures.row(path)
+    }
+  }
+}
+
 pub fn Redirects.target(self, path: Str, placed: Layout) -> Text? {
+  // It leads to where the path's last document is stored now.
+  claim if result is some(to) {
+    @departures.row(path) is some(id) and placed.paths.row(id) is some(stored) and stored == to
+  }
+
+  // It never hides a stored document, and so it never leads to another redirect.
+  spec is_free = every id: DocId { placed.paths.row(id) is not some(stored) or stored != path }
+  claim if result is not none { is_free }
+
+  claim if is_free and @departures.row(path) is some(id) and placed.paths.row(id) is not none {
+    result is not none
+  }
+
   today = try placed.paths.get(try @departures.get(path))
   if placed.find(path) is none { today } else { none }
 }

@@ -56,11 +56,12 @@ pub State is saved_state.Stored {
       )
       proved require is_still
 
-      tx.guard_rule(
+      keeps_redirects = tx.keeps_rule(
         "only an accepted plan leaves redirects",
         records_just([], before.plans.redirects, after.plans.redirects)
           or before.plans.has_unrecorded(),
       )
+      proved require keeps_redirects
       return
     }
 
