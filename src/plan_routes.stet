@@ -113,21 +113,24 @@ fn refusal_of(bad: BadRename) -> error.Error {
   error.with_sentence(error.bad_request(code: "bad_pattern"), `renames[{index}]: {advice}`, values)
 }
 
-fn show(_: SignedIn<Text>, request: Request, id: Str) -> PlanView {
-  database.read(request, state => {
-    details = state.plans.details_of(id)
-    staged = PlanView {
-      id,
-      status: :stale,
-      undoes: details.undoes,
-      renames: details.renames,
-      moves: details.moves,
-    }
+// A full tree's reply may be 90 MB, so it's encoded inside the read, which may take its time.
+fn show(_: SignedIn<Text>, request: Request, id: Str) -> Response {
+  database.read(request, state => http.json_of(200, view_of(state, id)))
+}
 
-    if state.plans.get(id).accepted is not none { return PlanView { ..staged, status: :accepted } }
-    proposal = state.plans.proposal(details, state.tree.layout) else return staged
-    PlanView { ..preview_view(state, details.renames, details.undoes, proposal), id }
-  })
+fn view_of(state: State, id: Str) -> PlanView {
+  details = state.plans.details_of(id)
+  staged = PlanView {
+    id,
+    status: :stale,
+    undoes: details.undoes,
+    renames: details.renames,
+    moves: details.moves,
+  }
+
+  if state.plans.get(id).accepted is not none { return PlanView { ..staged, status: :accepted } }
+  proposal = state.plans.proposal(details, state.tree.layout) else return staged
+  PlanView { ..preview_view(state, details.renames, details.undoes, proposal), id }
 }
 
 fn open_proposal(state: State, id: Str) -> Proposal {
