@@ -2,7 +2,8 @@
 
 An HTTP service that keeps a team's text documents, renames and moves them in bulk, and repairs the
 links between them. A writer stages a plan of rename patterns and gets a preview. A maintainer
-accepts it, and then all the files move and all the links are rewritten in one step.
+accepts it, and then all the files move and all the links are rewritten in one step. A plan can be
+undone, and each old path says where its document is today.
 
 ## Running it
 
@@ -24,6 +25,12 @@ The two `ADMIN_` settings create the first member. In another shell:
     api /plans/$PLAN/accept -X POST                 # {"map":{"guides/setup.md":"manual/en/01-setup.md"}}
     api '/document?path=README.md' | jq -r .text    # Start with [setup](manual/en/01-setup.md#linux).
 
+    api /redirects    # {"redirects":[{"from":"guides/setup.md","to":"manual/en/01-setup.md"}],"next":null}
+    api '/document?path=guides/setup.md'            # 404 {"error":"moved",…,"to":"manual/en/01-setup.md"}
+
+    UNDO=$(api /plans/$PLAN/undo -X POST | jq -r .id)
+    api /plans/$UNDO/accept -X POST                 # {"map":{"manual/en/01-setup.md":"guides/setup.md"}}
+
 ## Routes
 
 Every route but login and `GET /healthz` needs a member's token. Errors look like
@@ -39,7 +46,7 @@ Every route but login and `GET /healthz` needs a member's token. Errors look lik
 | `POST /members` `{name, password, role}`, `DELETE /members/:id` | For maintainers. The roles are `writer`, `maintainer` and `admin` |
 | `POST /documents` `{documents: [{path, text}]}` | Adds all of them, or none if one collides |
 | `GET /documents` | Lists the tree |
-| `GET /document?path=` | Returns a document's `text` and `version` |
+| `GET /document?path=` | Returns a document's `text` and `version`, or says where it has `moved` |
 | `GET /document/links?path=` | Lists its links, and the document that each reaches |
 | `PUT /document?path=` `{version, text}`, `DELETE /document?path=&version=` | Edits or deletes it, unless it has changed or moved since that version |
 | `POST /plans` `{renames: [{from, to}]}` | Stages a plan, and returns its preview |
@@ -49,6 +56,8 @@ Every route but login and `GET /healthz` needs a member's token. Errors look lik
 | `GET /plans/:id/links` | Lists the links that it would repair, and those that are already broken |
 | `POST /plans/:id/accept` | For maintainers. Carries it out, and returns the `map` from old paths to new |
 | `DELETE /plans/:id` | For its author or a maintainer. Withdraws it |
+| `POST /plans/:id/undo` | Stages a plan that takes an accepted one back, and returns its preview |
+| `GET /redirects?from=&limit=` | Lists old paths, and where each leads today. Pass a page's `next` as `from` |
 
 ## Renames
 
@@ -79,6 +88,31 @@ A preview has the plan's `moves`, how many documents each rename `matches`, and 
   `links_would_change` (as when a new ending would give a document other links, or none).
 - `stale`: the tree has changed so that the renames no longer come to the same moves. Stage them again.
 - `accepted`: it's kept as the record of what moved.
+
+## Undo
+
+An undo goes by document, and not by path. Each document that the plan moved, and that's now at the path
+that the plan gave it, returns to the path that it had just before. No other document moves. The plan's
+other documents are in the preview's `skipped`, each with the `path` that the plan gave it and a `reason`
+of `moved` or `deleted`. Edits are kept, and links are repaired as they are when the undo is accepted, so
+a link needn't get its old spelling back.
+
+An undo has `undoes`, the other plan's id, and its `renames` and `matches` are empty. It's `stale` when
+asking again would come to other moves, and it's never `inside_itself`. Otherwise it's a plan like any
+other, which a maintainer has to accept, and which can be undone in its turn. Asking to undo an open plan
+gets 409 `not_accepted`, and if nothing would move, the answer is 409 `nothing_to_undo`.
+
+## Redirects
+
+A redirect is `from` a path that an accepted plan or undo moved a document away from, `to` today's path of
+the document that last did so, in the order of acceptance. A path has none while a document is stored at
+exactly that path, or if the document that last left it has been deleted. They're listed in the order of
+`GET /documents`, and then by their bytes. A page's `limit` is 1 to 10,000, or 1,000 if it's left out.
+
+`GET /document` answers such a path with 404, `"error": "moved"` and the `to`. No edit, deletion or link
+follows a redirect, and an old path is free for uploads and moves.
+
+Undo and redirects also work for the plans that an older release accepted.
 
 ## Links
 
@@ -121,12 +155,13 @@ document has at most 1 MiB and 20,000 links, and a path 512 bytes and 32 levels.
 
 Moving every document of a full tree took 6 to 8 seconds, or 20 with the longest paths, and under
 700 MB of memory. Other writes wait meanwhile. Each start reads every document again, which took
-about a second for a full tree, or 8 when an older release had misread all of it. Back the data up
-before an upgrade, since a release that doesn't know about bases refuses what this one saves.
+about a second for a full tree, or 8 when an older release had misread all of it. Old paths are kept
+for good, in memory. Finding the 200,000 in an older release's plans took under a second, once. Back the
+data up before an upgrade, since a release that doesn't know about redirects refuses what this one saves.
 
 ## What's proved, and what's only checked or tested
 
-**Proved of accepting a plan**
+**Proved of accepting a plan,** or an undo
 - It works only for a maintainer, and only once. It makes just the moves that were staged, loses no
   document and changes no prose. A refusal leaves the tree as it was.
 - Every link that was found, and that worked, reaches the same document afterward, by a short form or
@@ -138,18 +173,23 @@ before an upgrade, since a release that doesn't know about bases refuses what th
   only in case. Which names those are is proved for ASCII, and only tested for the rest of Unicode.
 - No folder's rename leaves a document deeper inside that same folder. Matching a pattern is only
   tested, and so is catching a folder that's spelled in another case, as in `a/` to `A/b/`.
+- An undo puts back each document that's where its plan put it, and moves no other.
+- Each path that a document leaves is recorded as that document's, and no other path's record changes.
 - A maintainer's acceptance of an open plan is refused just when the plan is stale or its preview has
   a conflict. That a preview lists no false conflict, and doesn't panic, is only tested.
 
 **Proved of every route,** and checked again as each change is saved
-- Only a maintainer accepts a plan. A plan's renames and moves never change, and an accepted plan is
-  never altered or withdrawn.
+- Only a maintainer accepts a plan. A plan's renames, moves and `undoes` never change, and an accepted
+  plan is never altered or withdrawn.
 - No document moves unless a plan is accepted, and a change that accepts one touches no prose.
 - No change gives two documents exactly the same path.
+- Once an older release's plans are recorded, only accepting a plan changes who last left a path.
 
 **Proved of the parts**
 - Dividing a text into its links and the prose around them loses no byte.
 - Repairing a link leaves it as it is if it still reaches its document.
+- Looking up a path's redirect finds one just when no document is stored there and the one that's recorded
+  for it still exists. It leads to that document's present path.
 
 The proofs take the store's word for how its tables behave, and say nothing of a request that panics,
 which saves nothing.
@@ -160,7 +200,8 @@ which saves nothing.
   leaves the stored links those of the text, if they were before.
 - No change leaves two names that collide. For a plan that's a second opinion, which shares only
   case-folding with the planner. An upload is refused by the same search that this check makes.
-- A change that accepts a plan makes just its moves, and keeps every link, whichever route made it.
+- A change that accepts a plan makes and records just its moves, and keeps every link, whichever route
+  made it.
 
 **Only tested**
 - Finding links, that an upload or an edit stores those of the text that was sent, and that a start
@@ -169,10 +210,12 @@ which saves nothing.
   its short form, and takes the shortest way.
 - That a preview shows what accepting then does, and that a plan is saved whole or not at all through
   races, crashes and disk faults.
-- Sign-in, roles and the limits. test/full_tree.py and slow/extremes.py run the largest inputs through
-  the built server.
+- An undo's `skipped`, the order and pages of redirects, and working out the order in which an older
+  release accepted its plans (see NOTES.md). test/older_data.py starts on data that one really saved.
+- Sign-in, roles and the limits. test/full_tree.py, test/many_redirects.py and slow/extremes.py run the
+  largest inputs through the built server.
 
 Matching, collisions, steps and whole reorganizations are compared with plain models, which cover
-Markdown, HTML pages, bases, short links, links to folders and broken links. test/python_reading.py has
-Python's own HTML parser, URL rules and Unicode tables judge the built server.
-No other Markdown parser is compared.
+Markdown, HTML pages, bases, short links, links to folders and broken links. Undos and redirects are
+compared with a log of every move. test/python_reading.py has Python's own HTML parser, URL rules and
+Unicode tables judge the built server. No other Markdown parser is compared.
