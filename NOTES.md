@@ -1,15 +1,17 @@
 # Notes
 
 ## Open questions
-- **In what order did an older release accept its plans?** It saved only the clock's time, to the
-  millisecond. Here they go by that, and then by the order of staging, unless a document's own moves show
-  otherwise. So if the clock was set back, or three plans share a millisecond, a path that two documents
-  left in that time may lead to the earlier one. Plans that this release accepts don't rely on the clock.
+- **Should a link to a "moved" page block the undo that takes the page away?** Rule 1 has the link reach
+  the same document, and the page is one. Here taking it away counts as a deletion, which links don't
+  prevent, and the link then reaches the document that's back in the page's place. Blocking would only
+  have someone delete the page by hand.
+- **Should an undo take away a page that a later plan moved?** Here it does, since it goes by document.
+  But such a page stays if a link reaches it, since nothing would take its place.
 
 ## What must always hold
 1. Every link that worked before a move, by a short form or a base too, reaches the same
-   document afterward.
-2. No file is overwritten or lost by a move.
+   document afterward. If that's a page which an undo takes away, it reaches the page's own document.
+2. No file is overwritten or lost by a move. An undo takes away only its plan's unedited pages.
 3. No two names in the tree differ only in letter case, whether they name files or folders.
 4. Text outside the links stays exactly the same.
 5. Nothing moves until a maintainer accepts, and then just what was previewed moves, all of it, once.
@@ -20,6 +22,9 @@
    other, and loses no edit. Every rule that holds for a plan holds for an undo.
 9. A redirect leads in one step to the stored document that last moved away from that path, and never
    hides a stored document.
+10. When a page is left, its link reaches the document that moved away from its path.
+11. Accepting adds and removes just the pages that the preview lists, in the same step as the moves.
+12. A plan that doesn't ask for pages adds and removes no document, and nor does its undo.
 
 ## Other rules
 - Names also collide if they differ only in how an accent is encoded. Case is Unicode's, so ß is ss,
@@ -59,6 +64,14 @@
 - An undo's moves are in the order of the plan's. A document that moved away and came back isn't skipped.
 - `skipped` is worked out for each preview, so a reason may change without making the undo stale.
 - A plan may have several open undos. Accepting one makes the others stale.
+- An old path gets no page if that would collide with a document's new path, as in a swap, a chain or a
+  change of case (rules 2 and 3). The plan is still ready.
+- A page has no `id` in a plan's tree, since it gets one when the plan is accepted.
+- A page is edited once a member saves another text in it, until they save the text that a plan would
+  leave there. A plan's repair isn't an edit. An upload is never a plan's page, whatever it says.
+- `removed_pages` is worked out for each preview, so it may change without making the undo stale.
+- An older release's plans count as accepted in the order of their times, to the millisecond, and then of
+  staging, unless a document's own moves show otherwise.
 - Only `GET /document` says `moved`. For an old path, `GET /document/links` answers `not_found`.
 - A new release finds the links of stored documents again. If that takes the tree over a limit,
   nothing is lost, but uploads and edits are refused until it's back under.
