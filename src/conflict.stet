@@ -9,7 +9,7 @@ pub type Reason =
   | letter_case
   | file_and_folder
   | links_would_change  // Afterward the document wouldn't be read as having the same links.
-  | too_large           // Its longer links would take the document or the tree over a limit.
+  | too_large           // Its longer links, or its page, would take it or the tree over a limit.
 
 pub table reason_for(clash: Clash) -> Reason {
   :same_path       => :same_path

@@ -21,6 +21,10 @@ pub fn format_of(path: Str) -> Format {
 // Such a document is read as Markdown, though it may be any text, in which h[0](event) is no link.
 pub fn may_be_plain_text(path: Str) -> Bool { ending_of(path) is ".txt" | "" }
 
+pub fn has_markdown_ending(path: Str) -> Bool {
+  format_of(path) is :markdown and not may_be_plain_text(path)
+}
+
 // This is in lower case, and is empty if the document's own name has no dot.
 fn ending_of(path: Str) -> Text {
   name = path.cut_last('/').1 else path

@@ -869,6 +869,121 @@ test "whatever fails, an undo and its redirects are saved together or not at all
   })
 }
 
+// `option` is the JSON that's sent as leave_pages.
+fn stage_with_pages(client: TestClient, renames: [(Str, Str)], option: Str = "true") -> Reply {
+  listed = json.encode(renames.map(((from, to)) => TestRename { from, to }))
+  client.post("/plans", `{"renames":` + listed + `,"leave_pages":` + option + `}`)
+}
+
+fn carry_out_with_pages(client: TestClient, renames: [(Str, Str)]) -> Reply {
+  plan = stage_with_pages(client, renames)
+  expect accept(client, plan).status() == 200
+  plan
+}
+
+fn page_to(address: Str) -> Text { "This page has [moved]({address}).\n" }
+
+fn upload_guide(client: TestClient) {
+  documents = [
+    ("README.md", "[s](guides/setup.md#linux)"),
+    ("guides/setup.md", "[h](../README.md)"),
+  ]
+  expect upload(client, documents).status() == 201
+}
+
+fn tree_after(client: TestClient, plan: Reply) -> Reply {
+  client.get("/plans/{plan.text_at("id")}/tree")
+}
+
+test "a plan previews a page at the old path, and leaves it when it's accepted" {
+  with_server(() => {
+    (writer, maintainer) = team()
+    upload_guide(writer)
+    plan = stage_with_pages(writer, [(`guides/{n}.md`, `manual/en/{#:2}-{n}.md`)])
+    expect plan.text_at("status") == "ready" and plan.json_at("new_pages") == `["guides/setup.md"]`
+    expect plan.int_at("moves.size") == 1 and plan.int_at("steps.size") == 1
+    expect plan.int_at("links_to_repair") == 2 and show(writer, plan).body == plan.body
+    expect tree_after(writer, plan).json_at("documents")
+      == `[{"path":"guides/setup.md"},`
+        + `{"id":2,"path":"manual/en/01-setup.md","was":"guides/setup.md"},`
+        + `{"id":1,"path":"README.md"}]`
+
+    expect accept(maintainer, plan).body == `{"map":{"guides/setup.md":"manual/en/01-setup.md"}}`
+    expect redirects(writer) == []
+      and everything(writer) == [
+        "guides/setup.md: This page has [moved](../manual/en/01-setup.md).\n",
+        "manual/en/01-setup.md: [h](../../README.md)",
+        "README.md: [s](manual/en/01-setup.md#linux)",
+      ]
+  })
+}
+
+test "only Markdown documents get pages, whose links are encoded" {
+  with_server(() => {
+    admin = log_in("admin")
+    documents = [("g/a.md", ""), ("g/b.MDX", ""), ("g/c.html", ""), ("g/d.txt", "")]
+    expect upload(admin, documents).status() == 201
+    plan = carry_out_with_pages(admin, [("g/", "new docs/")])
+    expect plan.json_at("new_pages") == `["g/a.md","g/b.MDX"]` and everything(admin).size == 6
+    expect text_of(admin, "g/a.md") == page_to("../new%20docs/a.md")
+    expect links_of(admin, "g/a.md") == `[{"link":"../new%20docs/a.md","reaches":"new docs/a.md"}]`
+    expect upload(admin, [("next", "")]).int_at("documents.0.id") == 7
+  })
+}
+
+test "a page goes by the old name's ending, and links to the full new name" {
+  with_server(() => {
+    admin = log_in("admin")
+    asked = [("2.qmd", "x/index.md"), ("10.Rmd", "c: (é).py"), ("a.markdown", "@a"), ("md", "d.md")]
+    expect upload(admin, asked.map(((from, _)) => (from, ""))).status() == 201
+    expect carry_out_with_pages(admin, asked).json_at("new_pages")
+      == `["2.qmd","10.Rmd","a.markdown"]`
+    expect text_of(admin, "2.qmd") == page_to("x/index.md")
+    expect text_of(admin, "10.Rmd") == page_to("c%3A%20%28é%29.py")
+    expect text_of(admin, "a.markdown") == page_to("@a")
+  })
+}
+
+test "a later plan repairs a page's link, and its path has no redirect until it's deleted" {
+  with_server(() => {
+    admin = log_in("admin")
+    expect upload(admin, [("a.md", "")]).status() == 201
+    _ = carry_out_with_pages(admin, [("a.md", "b.md")])
+    rename(admin, "b.md", "x/c.md")
+    expect text_of(admin, "a.md") == page_to("x/c.md") and redirects(admin) == ["b.md > x/c.md"]
+    delete(admin, "a.md")
+    expect redirects(admin) == ["a.md > x/c.md", "b.md > x/c.md"]
+  })
+}
+
+test "a staged plan leaves no page yet, and still asks for one after a restart" {
+  with_server(() => {
+    admin = log_in("admin")
+    expect upload(admin, [("a.md", "A")]).status() == 201
+    plan = stage_with_pages(admin, [("a.md", "b.md")])
+    expect everything(admin) == ["a.md: A"]
+    kill()
+    start([])
+    expect accept(admin, plan).status() == 200 and text_of(admin, "a.md") == page_to("b.md")
+  })
+}
+
+test "leave_pages is true or false, and false leaves none" {
+  with_server(() => {
+    admin = log_in("admin")
+    expect upload(admin, [("a.md", "A")]).status() == 201
+    for option in [`"yes"`, `"true"`, "1", "null"] {
+      expect stage_with_pages(admin, [("a.md", "b.md")], option).status() == 400
+    }
+
+    expect admin.get("/plans").int_at("plans.size") == 0
+    plan = stage_with_pages(admin, [("a.md", "b.md")], "false")
+    expect accept(admin, plan).status() == 200
+    expect everything(admin) == ["b.md: A"] and redirects(admin) == ["a.md > b.md"]
+    expect not plan.contains("pages") and not undo(admin, plan).contains("pages")
+  })
+}
+
 // Everyone shares the one tree, so a "customer" is just some members and a folder that they use.
 // This sends each route a request that works, for the next two tests to vary.
 fn set_up_customer(name: Str) -> Customer {

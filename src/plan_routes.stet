@@ -5,6 +5,7 @@ import server/http { Created, Reply, Request, Response, SignedIn, Staff }
 import server/verbs { Verbs }
 import ./base
 import ./conflict { Conflict }
+import ./doc_path { DocPath }
 import ./layout { DocId }
 import ./plans { Acceptance, Details }
 import ./preview
@@ -48,6 +49,7 @@ data PlanView is Json {
   swaps: List<Swap>? = none,
   steps: List<Step>? = none,
   links_to_repair: Int? = none,
+  new_pages: List<DocPath>? = none,
 }
 
 fn preview_view(state: State, asked: [Rename], undoes: Text?, proposal: Proposal) -> PlanView {
@@ -69,21 +71,26 @@ fn preview_view(state: State, asked: [Rename], undoes: Text?, proposal: Proposal
     swaps: found.schedule.swaps,
     steps: found.schedule.steps,
     links_to_repair: found.relinked.sum(document => document.repaired),
+    new_pages: if proposal.leaves_pages {
+      found.new_pages.map(page => page.move.from)
+    } else {
+      none
+    },
   }
 }
 
 type Renames = List<Rename> where 1 <= it.size <= 1_000
-data NewPlan is Json { renames: Renames }
+data NewPlan is Json { renames: Renames, leave_pages: Bool = false }
 
 // The tree may change between the read and the write, as it may at any time later. So nothing
 // that's read here is relied on when the plan is accepted.
 fn stage(caller: SignedIn<Text>, request: Request, new: NewPlan) -> Response {
   view = database.read(request, state => {
     proposal = renames.propose(new.renames, state.tree.layout) catch bad { fail refusal_of(bad) }
-    preview_view(state, new.renames, none, proposal)
+    preview_view(state, new.renames, none, Proposal { ..proposal, leaves_pages: new.leave_pages })
   })
 
-  save(caller, request, view)
+  save(caller, request, view, leaves_pages: new.leave_pages)
 }
 
 fn stage_undo(caller: SignedIn<Text>, request: Request, id: Str) -> Response {
@@ -91,10 +98,10 @@ fn stage_undo(caller: SignedIn<Text>, request: Request, id: Str) -> Response {
     preview_view(state, [], id, state.plans.propose_undo(id, state.tree.layout))
   })
 
-  save(caller, request, view)
+  save(caller, request, view, leaves_pages: false)
 }
 
-fn save(caller: SignedIn<Text>, request: Request, view: PlanView) -> Response {
+fn save(caller: SignedIn<Text>, request: Request, view: PlanView, leaves_pages: Bool) -> Response {
   database.write(request, caller, (state, tx) => {
     // This is inside the write, so that a retry gets its first reply even once the undo is
     // accepted.
@@ -102,7 +109,13 @@ fn save(caller: SignedIn<Text>, request: Request, view: PlanView) -> Response {
       fail error.conflict("No document is where the plan put it.", code: "nothing_to_undo")
     }
 
-    details = Details { renames: view.renames, moves: view.moves, undoes: view.undoes }
+    details = Details {
+      renames: view.renames,
+      moves: view.moves,
+      undoes: view.undoes,
+      leaves_pages,
+    }
+
     id = state.plans.stage(edit tx, details)
     Created(PlanView { ..view, id }).respond()
   })
@@ -138,19 +151,25 @@ fn open_proposal(state: State, id: Str) -> Proposal {
   state.plans.proposal(state.plans.details_of(id), state.tree.layout) else fail plans.stale()
 }
 
-data Placed is Json { id: DocId, path: Text, was: Text? }
+// A new page has no id until the plan is accepted.
+data Placed is Json { id: DocId?, path: Text, was: Text? }
 data TreeView is Json { documents: List<Placed> }
 
 // A blocked plan has a tree too, in which documents may share a path.
 fn show_tree(_: SignedIn<Text>, request: Request, id: Str) -> TreeView {
   database.read(request, state => {
-    moved = renames.path_map(open_proposal(state, id).moves)
-    documents = state.tree.layout.paths.all()
+    proposal = open_proposal(state, id)
+    moved = renames.path_map(proposal.moves)
+    var documents = state.tree.layout.paths.all()
       .to_list()
       .map(((document, path)) => match moved.get(path) {
         some(to) => Placed { id: document, path: to, was: path }
         none => Placed { id: document, path, was: none }
       })
+
+    for page in preview.new_pages_of(state.tree, proposal) {
+      documents.push(Placed { id: none, path: page.move.from, was: none })
+    }
 
     TreeView { documents: documents.sorted_by(placed => layout.sort_key(placed.path)) }
   })

@@ -19,8 +19,12 @@ pub data Plan { author: Text, staged_at: Moment, accepted: Acceptance? = none }
 
 // What the writer asked for, and the moves that it came to when it was staged. An undo has another
 // plan's id in place of renames.
-pub data Details { renames: List<Rename>, moves: List<Move>, undoes: Text? = none }
-  where undoes is none or renames.is_empty()
+pub data Details {
+  renames: List<Rename>,
+  moves: List<Move>,
+  undoes: Text? = none,
+  leaves_pages: Bool = false,
+} where undoes is none or renames.is_empty()
 
 pub data PlanIndexes { open_by_author: store.Index<Text> }
 
@@ -160,6 +164,7 @@ pub fn Plans.accept(edit self, edit tree: Tree, tx: Tx, id: Str) -> List<Move> {
   if not found.conflicts.is_empty() { fail blocked() }
 
   tree.reorganize(proposal.moves, found.relinked)
+  tree.add_pages(found.new_pages)
   proof layout.no_collision_means_distinct(tree.layout)
   @staged.put(id, Plan { ..plan, accepted: Acceptance { by: tx.user_id, at: tx.now } })
   @redirects.record(proposal.moves)
@@ -207,7 +212,11 @@ pub fn Plans.proposal(self, staged: Details, layout: Layout) -> Proposal? {
   fresh = if staged.undoes is some(other) {
     undo.propose(@moves_made_by(other), layout)
   } else {
-    renames.propose(staged.renames, layout) catch _ { panic("the renames were read when staged") }
+    renamed = renames.propose(staged.renames, layout) catch _ {
+      panic("the renames were read when staged")
+    }
+
+    Proposal { ..renamed, leaves_pages: staged.leaves_pages }
   }
 
   if fresh.moves == staged.moves { fresh } else { none }

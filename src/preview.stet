@@ -6,6 +6,7 @@ import ./conflict { Conflict }
 import ./content { Content }
 import ./layout { DocId, Layout }
 import ./link { Link }
+import ./moved_pages { NewPage }
 import ./quota
 import ./rehearsal { Schedule }
 import ./renames { Move, Proposal }
@@ -13,11 +14,12 @@ import ./repair { Relocation }
 import ./route { Place }
 import ./tree { Relinked, Tree }
 
-// The schedule and the links are only filled in if there are no conflicts.
+// The schedule, the links and the pages are only filled in if there are no conflicts.
 pub data Preview {
   conflicts: List<Conflict>,
   schedule: Schedule = Schedule {},
   relinked: List<Relinked> = [],
+  new_pages: List<NewPage> = [],
 }
 
 pub fn of(tree: Tree, proposal: Proposal) -> Preview {
@@ -54,9 +56,19 @@ pub fn of(tree: Tree, proposal: Proposal) -> Preview {
     return Preview { conflicts: proposal.conflicts + collisions }
   }
 
-  relocation = Relocation(tree.layout.all_paths(), renames.path_map(proposal.moves))
+  new_pages = if proposal.leaves_pages {
+    rehearsal.pages_beside(after, proposal.moves, tree.last_id)
+  } else {
+    List<NewPage>()
+  }
+
+  added = new_pages.map(page => page.move.from)
+  relocation = Relocation(tree.layout.all_paths(), renames.path_map(proposal.moves), added)
   (relinked, conflicts) = relink(tree, relocation)
   if not conflicts.is_empty() { return Preview { conflicts } }
+  if first_over_limit(tree, relinked, new_pages) is some(over) {
+    return Preview { conflicts: [over] }
+  }
 
   prove every moved: Tree {
     if tree.layout.has_distinct_paths()
@@ -71,7 +83,31 @@ pub fn of(tree: Tree, proposal: Proposal) -> Preview {
     keeps_links_true(relocation, relinked, tree, moved)
   }
 
-  Preview { conflicts, schedule: rehearsal.schedule(tree.layout, after, proposal.moves), relinked }
+  schedule = rehearsal.schedule(tree.layout, after, proposal.moves)
+  Preview { conflicts, schedule, relinked, new_pages }
+}
+
+// The pages that a plan would leave, even if it's blocked. This follows no links.
+pub fn new_pages_of(tree: Tree, proposal: Proposal) -> List<NewPage> {
+  if not proposal.leaves_pages { return [] }
+  (after, _) = rehearsal.place(tree.layout, proposal.moves)
+  rehearsal.pages_beside(after, proposal.moves, tree.last_id)
+}
+
+// The first page that the tree has no room for, once its links are repaired.
+fn first_over_limit(tree: Tree, relinked: [Relinked], pages: [NewPage]) -> Conflict? {
+  if pages.is_empty() { return none }
+
+  var usage = tree.usage
+  usage.link_bytes += relinked.sum(document => tree.link_growth(document))
+  for page in pages {
+    usage = usage.plus(quota.usage_of(page.body))
+    if not usage.fits_in_tree() {
+      return Conflict { reason: :too_large, path: page.move.from, to: page.move.to }
+    }
+  }
+
+  none
 }
 
 // A document that stays where it is may link to one that moves, so every one is looked at.

@@ -51,3 +51,21 @@ test "nor can it take the tree's links over theirs" {
   found = preview_of(paths.map(path => (path[..], text[..])), "0", "!".repeat(512))
   expect found.conflicts == [Conflict { reason: :too_large, path: "27", to: "27" }]
 }
+
+fn preview_with_pages(sample: Tree, asked: [(Str, Str)]) -> Preview {
+  proposal = renames.propose(asked.map(((from, to)) => Rename { from, to }), sample.layout)
+  of(sample, Proposal { ..proposal, leaves_pages: true })
+}
+
+test "an old path gets no page if that would collide with a new one" {
+  sample = tree_of([("g/a.md", ""), ("z.md", "")])
+  to = each("g/a.md", "g/A.md", "G/z.md", "g/a.md/z.md", "g")
+  found = preview_with_pages(sample, [("g/a.md", "b.md"), ("z.md", to)])
+  expect found.conflicts == [] and found.new_pages.map(page => page.move.from) == ["z.md"]
+}
+
+test "a link that would reach a page instead of its document is repaired" {
+  (address, from, to) = each(("g/", "g/index.md", "g/README.md"), ("x", "x/index.md", "x.md"))
+  found = preview_with_pages(tree_of([("n.md", "[]({address})"), (from, "")]), [(from, to)])
+  expect found.relinked.map(each => each.links[0].written) == [to]
+}

@@ -1,8 +1,10 @@
 // Tries a plan's moves on a copy of the layout, to find what collides and what has to be swapped.
 import json { Json }
 import ./conflict { Conflict }
+import ./content
 import ./doc_path { DocPath }
 import ./layout { DocId, Layout }
+import ./moved_pages { NewPage }
 import ./renames { Move }
 import ./taken_names { TakenNames, collide }
 
@@ -41,6 +43,18 @@ pub fn place(before: Layout, moves: [Move]) -> (Layout, List<Conflict>) {
   }
 
   (after, collisions)
+}
+
+// A page for each Markdown document's old path, unless it would collide with what's been placed.
+pub fn pages_beside(placed: Layout, moves: [Move], last_id: DocId) -> List<NewPage> {
+  var taken = names_in(placed), pages = List<NewPage>()
+  for move in moves {
+    if content.has_markdown_ending(move.from) and taken.add(move.from) {
+      pages.push(NewPage(last_id + 1 + pages.size, move))
+    }
+  }
+
+  pages
 }
 
 fn names_in(saved: Layout) -> TakenNames {

@@ -31,7 +31,12 @@ pub fn path_map(moves: [Move]) -> Map<Text, Text> {
 }
 
 // `matches` has the number of documents that each rename applied to.
-pub data Proposal { moves: List<Move> = [], conflicts: List<Conflict> = [], matches: List<Int> }
+pub data Proposal {
+  moves: List<Move> = [],
+  conflicts: List<Conflict> = [],
+  matches: List<Int>,
+  leaves_pages: Bool = false,
+}
 
 pub data BadRename { index: Size, mistake: Mistake }
 

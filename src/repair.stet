@@ -15,7 +15,13 @@ pub type Relocation {
   claim every path in @after { DocPath.of(path) is not none }
   claim doc_path.are_short(@before) and doc_path.are_short(@after)
 
-pub fn Relocation.new(take before: Set<Text>, take moved: Map<Text, Text>) -> Relocation {
+// `added` has the paths of new documents, which a link to a folder or a short one might reach
+// first.
+pub fn Relocation.new(
+  take before: Set<Text>,
+  take moved: Map<Text, Text>,
+  added: [DocPath] = [],
+) -> Relocation {
   proved require every path in before { DocPath.of(path) is not none }
   proved require every _, path in moved { DocPath.of(path) is not none }
   claim identical(result.before, before) and identical(result.moved, moved)
@@ -23,7 +29,7 @@ pub fn Relocation.new(take before: Set<Text>, take moved: Map<Text, Text>) -> Re
     any was in result.before { result.destination(was) == path }
   }
 
-  after = Set.of(before.map(path => "{moved.get(path) else path}"))
+  after = Set.of(before.map(path => "{moved.get(path) else path}") + added.map(path => "{path}"))
   Relocation { before, after, moved }
 }
 

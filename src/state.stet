@@ -4,8 +4,8 @@ import server/saved_state { Tx }
 import server/store
 import ./base
 import ./content
-import ./layout { Layout }
-import ./plans { Plans }
+import ./layout { DocId, Layout }
+import ./plans { Details, Plans }
 import ./redirects { Redirects }
 import ./renames { Move }
 import ./roles
@@ -65,13 +65,19 @@ pub State is saved_state.Stored {
       return
     }
 
-    moves =
-      newly_accepted(before.plans, after.plans).flat_map(id => before.plans.details_of(id).moves)
-    tx.guard_rule("just what was previewed moves", has_just(moves, before.tree.layout, tree.layout))
+    accepted = newly_accepted(before.plans, after.plans).map(id => before.plans.details_of(id))
+    moves = accepted.flat_map(plan => plan.moves)
+    pages = accepted.flat_map(plan => pages_left_by(plan, before.tree, tree))
+    tx.guard_rule(
+      "just what was previewed moves",
+      has_just(moves, pages, before.tree.layout, tree.layout),
+    )
 
     keeps_prose = tx.keeps_rule(
       "a move leaves the prose alone",
-      tree.prose.all_changes(before.tree.prose, (_, _, _) => false),
+      tree.prose.all_changes(before.tree.prose, (id, _, _) => {
+        not (before.tree.layout.paths.has(id) and tree.layout.paths.has(id))
+      }),
     )
     proved require keeps_prose
 
@@ -111,9 +117,21 @@ fn has_no_moves(before: Layout, after: Layout) -> Bool {
   after.paths.all_changes(before.paths, (_, was, now) => was is none or now is none)
 }
 
-// Whether each move was made, and no other document was moved, added or removed.
-fn has_just(moves: [Move], before: Layout, after: Layout) -> Bool {
-  ids = Set.of(moves.map(move => move.id))
+// The new documents that the plan may add. Each is at a path that it left, and leads to the new
+// one.
+fn pages_left_by(plan: Details, before: Tree, after: Tree) -> List<DocId> {
+  if not plan.leaves_pages { return [] }
+  paths = after.layout.all_paths()
+  plan.moves.filter_map(move => {
+    id = try after.layout.find(move.from)
+    leads_on = base.reach_all(after.links_of(id), move.from, paths) is [some(to)] and to == move.to
+    if leads_on and not before.layout.paths.has(id) { id } else { none }
+  })
+}
+
+// Whether each move was made, and no other document but these pages was moved, added or removed.
+fn has_just(moves: [Move], pages: [DocId], before: Layout, after: Layout) -> Bool {
+  ids = Set.of(moves.map(move => move.id) + pages)
   moves.all(move => before.paths.get(move.id) == move.from and after.paths.get(move.id) == move.to)
     and after.paths.all_changes(before.paths, (id, _, _) => ids.has(id))
 }

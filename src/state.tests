@@ -96,3 +96,23 @@ test "an accepted plan is final" {
   saved_state.run_rules(before, State {}, edit tx)
   expect tx.broken_rule?.text() == "an accepted plan is final"
 }
+
+test "a plan adds no document but a page that it asked for, which leads to the new path" {
+  var before = State { tree: tree_of([("a.md", "")]) }
+  var tx = saved_state.fake_tx("max", Moment.epoch(), 1)
+  (asked, leaves_pages) = ([Rename { from: "a.md", to: "b.md" }], each(true, false))
+  moves = renames.propose(asked, before.tree.layout).moves
+  id = before.plans.stage(edit tx, Details { renames: asked, moves, leaves_pages })
+
+  var after = copy before
+  after.accept(id)
+  if leaves_pages { after.tree.remove("a.md", after.tree.version(2)) }
+  (path, address) = (each("a.md", "c.md"), each("b.md", "a.md", "gone.md"))
+  _ = after.tree.add(path, content.read(path, "This page has [moved]({address}).\n"))
+  saved_state.run_rules(before, after, edit tx)
+  if leaves_pages and path == "a.md" and address == "b.md" {
+    expect tx.broken_rule is none
+  } else {
+    expect tx.broken_rule?.text() == "just what was previewed moves"
+  }
+}

@@ -8,6 +8,7 @@ import ./content { Content }
 import ./doc_path { DocPath }
 import ./layout { DocId, Layout }
 import ./link { Link }
+import ./moved_pages { NewPage }
 import ./quota { Usage }
 import ./renames { Move }
 import ./route { Place, folder_above }
@@ -17,7 +18,7 @@ pub type Tree {
   pub readonly prose: store.Table<DocId, List<Text>> = store.Table(),
   pub readonly links: store.Table<DocId, List<Link>> = store.Table(),
   pub readonly usage: Usage = Usage {},
-  last_id: DocId = 0,
+  pub readonly last_id: DocId = 0,
 }
 
 pub Tree is store.Tables
@@ -133,9 +134,23 @@ pub fn Tree.reorganize(edit self, moves: [Move], relinked: [Relinked]) {
   }
 
   for document in relinked {
-    @usage.link_bytes += quota.link_bytes(document.links) - quota.link_bytes(@links_of(document.id))
+    @usage.link_bytes += @link_growth(document)
     @links.put(document.id, document.links)
   }
+}
+
+pub fn Tree.link_growth(self, document: Relinked) -> Int {
+  quota.link_bytes(document.links) - quota.link_bytes(@links_of(document.id))
+}
+
+// The plan's preview has found that there's room for them.
+pub fn Tree.add_pages(edit self, pages: [NewPage]) {
+  for page in pages {
+    @layout.paths.insert(page.id, page.move.from)
+    @store_content(page.id, page.body)
+  }
+
+  @last_id += pages.size
 }
 
 // No document is lost or added, none has its prose touched, and each has followed the moves.

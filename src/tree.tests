@@ -1,3 +1,5 @@
+import ./conflict { Conflict }
+import ./preview
 import ./samples { tree_of }
 
 fn Tree.write(edit self, path: Str, text: Str) { _ = @add(path, content.read(path, text)) }
@@ -50,4 +52,28 @@ test "a misread document is read again, with the same text and version, even in 
   expect sample.text(id) == text and sample.version(id) == version
   expect sample.usage
     == Usage { documents: 2, prose_bytes: 20, links: quota.tree_limit.links + 1, link_bytes: 2 }
+}
+
+test "a plan's pages may fill the tree, along with its longer links, but not take it over a limit" {
+  (limit, room) = (quota.tree_limit, each(0, -1))
+  usage = each(
+    Usage { documents: limit.documents - 2 - room },
+    Usage { prose_bytes: limit.prose_bytes - "[]()This page has [moved]().\n".size - room },
+    Usage { links: limit.links - 2 - room },
+    Usage { link_bytes: limit.link_bytes - 2 * "bb.md".size - room },
+  )
+
+  var sample = Tree { usage }
+  sample.write("a.md", "[](a.md)")
+  moves = [Move { id: 1, from: "a.md", to: "bb.md" }]
+  found = preview.of(sample, renames.Proposal { moves, matches: [], leaves_pages: true })
+  if room == 0 {
+    expect found.conflicts == []
+    sample.reorganize(moves, found.relinked)
+    sample.add_pages(found.new_pages)
+    expect sample.usage
+      == usage.plus(Usage { documents: 2, prose_bytes: 29, links: 2, link_bytes: 10 })
+  } else {
+    expect found.conflicts == [Conflict { reason: :too_large, path: "a.md", to: "bb.md" }]
+  }
 }

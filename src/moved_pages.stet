@@ -1,0 +1,30 @@
+// The one-line pages that a plan may leave at its documents' old paths.
+import ./content { Content }
+import ./layout { DocId }
+import ./link { Link }
+import ./renames { Move }
+import ./route { Style }
+
+// It goes at the path that `move` leaves. The id only holds if the plan is accepted now.
+pub data NewPage { id: DocId, move: Move, body: Content }
+
+pub fn NewPage.new(id: DocId, move: Move) -> NewPage {
+  onward = link_between(move.from, move.to)
+  body = content.read(move.from, text_with(onward))
+  if body.links != [onward] { panic("an escaped address is read as it's written") }
+  NewPage { id, move, body }
+}
+
+const plain_style = Style {
+  syntax: :markdown,
+  is_base: false,
+  is_rooted: false,
+  starts_with_dot: false,
+  final_slash: :without,
+}
+
+fn link_between(page: Str, document: Str) -> Link {
+  route.to_file(route.folder_of(page), document, plain_style)
+}
+
+fn text_with(onward: Link) -> Text { "This page has [moved]({onward.written}).\n" }
