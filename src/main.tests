@@ -984,6 +984,93 @@ test "leave_pages is true or false, and false leaves none" {
   })
 }
 
+test "an undo takes away its plan's page, even after a restart, and leaves none of its own" {
+  with_server(() => {
+    admin = log_in("admin")
+    upload_guide(admin)
+    at_first = everything(admin)
+    plan = carry_out_with_pages(admin, [(`guides/{n}.md`, `manual/en/{#:2}-{n}.md`)])
+    kill()
+    start([])
+
+    back = undo(admin, plan)
+    expect back.text_at("status") == "ready" and back.int_at("moves.size") == 1
+    expect back.json_at("removed_pages") == `["guides/setup.md"]` and not back.contains("new_pages")
+    expect back.int_at("steps.size") == 1 and back.int_at("links_to_repair") == 2
+    expect paths_of(tree_after(admin, back)) == ["guides/setup.md", "README.md"]
+    expect accept(admin, back).status() == 200 and everything(admin) == at_first
+    expect redirects(admin) == ["manual/en/01-setup.md > guides/setup.md"]
+
+    expect accept(admin, undo(admin, back)).status() == 200
+    expect paths_of(admin.get("/documents")) == ["manual/en/01-setup.md", "README.md"]
+  })
+}
+
+fn rewrite(client: TestClient, path: Str, text: Str) {
+  version = client.get("/document?path={path}").text_at("version")
+  expect save(client, path, version, text).status() == 200
+}
+
+// Stores a.md, and moves it to b.md with a page.
+fn leave_one_page(client: TestClient) -> Reply {
+  expect upload(client, [("a.md", "A")]).status() == 201
+  carry_out_with_pages(client, [("a.md", "b.md")])
+}
+
+test "an edited page blocks an undo, even one that's staged, until the edit is taken back" {
+  with_server(() => {
+    admin = log_in("admin")
+    back = undo(admin, leave_one_page(admin))
+    for text in [page_to("b.md") + "Ask Ann.", page_to("c.md"), page_to("./b.md")] {
+      rewrite(admin, "a.md", text)
+      expect show(admin, back).text_at("conflicts.0.reason") == "same_path"
+      expect accept(admin, back).text_at("error") == "blocked" and text_of(admin, "a.md") == text
+    }
+
+    rewrite(admin, "a.md", page_to("b.md"))
+    expect accept(admin, back).status() == 200 and everything(admin) == ["a.md: A"]
+  })
+}
+
+test "an upload isn't taken for the page that it replaced" {
+  with_server(() => {
+    admin = log_in("admin")
+    back = undo(admin, leave_one_page(admin))
+    delete(admin, "a.md")
+    expect show(admin, back).json_at("removed_pages") == "[]"
+    expect upload(admin, [("a.md", page_to("b.md"))]).status() == 201
+    expect accept(admin, back).text_at("error") == "blocked"
+  })
+}
+
+test "a link to a page that's taken away reaches the document that's back in its place" {
+  with_server(() => {
+    admin = log_in("admin")
+    expect upload(admin, [("g/index.md", "I"), ("g/README.md", "R"), ("n.txt", "")]).status() == 201
+    plan = carry_out_with_pages(admin, [("g/index.md", "i.md"), ("n.txt", "x/n.txt")])
+    rewrite(admin, "x/n.txt", "[](../g/) [](../g/index.md)")
+    expect accept(admin, undo(admin, plan)).status() == 200
+    expect everything(admin) == ["g/index.md: I", "g/README.md: R", "n.txt: [](g/) [](g/index.md)"]
+  })
+}
+
+test "a page that has been moved and repaired is taken away too, unless a link reaches it" {
+  with_server(() => {
+    admin = log_in("admin")
+    back = undo(admin, leave_one_page(admin))
+    rename(admin, "a.md", "old/a.md")
+    expect show(admin, back).json_at("removed_pages") == `["old/a.md"]`
+    if each(false, true) {
+      rewrite(admin, "b.md", "[](old/a.md)")
+      expect show(admin, back).json_at("removed_pages") == "[]"
+      expect accept(admin, back).status() == 200
+      expect everything(admin) == ["a.md: [](old/a.md)", "old/a.md: {page_to("../a.md")}"]
+    } else {
+      expect accept(admin, back).status() == 200 and everything(admin) == ["a.md: A"]
+    }
+  })
+}
+
 // Everyone shares the one tree, so a "customer" is just some members and a folder that they use.
 // This sends each route a request that works, for the next two tests to vary.
 fn set_up_customer(name: Str) -> Customer {

@@ -1,5 +1,6 @@
 // The one-line pages that a plan may leave at its documents' old paths.
 import ./content { Content }
+import ./doc_path { DocPath }
 import ./layout { DocId }
 import ./link { Link }
 import ./renames { Move }
@@ -14,6 +15,15 @@ pub fn NewPage.new(id: DocId, move: Move) -> NewPage {
   if body.links != [onward] { panic("an escaped address is read as it's written") }
   NewPage { id, move, body }
 }
+
+// Which plan left a stored page, and for which document.
+pub data PageRecord { plan: Text, document: DocId, is_edited: Bool = false }
+
+// A page that an undo takes away, and the move that brings its document back.
+pub data RemovedPage { id: DocId, path: DocPath, move: Move }
+
+// What a plan would write at the path `page`, for the document at the path `document`.
+pub fn text_of(page: Str, document: Str) -> Text { text_with(link_between(page, document)) }
 
 const plain_style = Style {
   syntax: :markdown,

@@ -6,7 +6,7 @@ import server/verbs { Verbs }
 import ./base
 import ./conflict { Conflict }
 import ./doc_path { DocPath }
-import ./layout { DocId }
+import ./layout { DocId, Layout }
 import ./plans { Acceptance, Details }
 import ./preview
 import ./rehearsal { Step, Swap }
@@ -50,6 +50,7 @@ data PlanView is Json {
   steps: List<Step>? = none,
   links_to_repair: Int? = none,
   new_pages: List<DocPath>? = none,
+  removed_pages: List<DocPath>? = none,
 }
 
 fn preview_view(state: State, asked: [Rename], undoes: Text?, proposal: Proposal) -> PlanView {
@@ -76,6 +77,11 @@ fn preview_view(state: State, asked: [Rename], undoes: Text?, proposal: Proposal
     } else {
       none
     },
+    removed_pages: if undoes is some(other) and state.plans.leaves_pages(other) {
+      proposal.removed_pages.map(page => page.path)
+    } else {
+      none
+    },
   }
 }
 
@@ -95,7 +101,7 @@ fn stage(caller: SignedIn<Text>, request: Request, new: NewPlan) -> Response {
 
 fn stage_undo(caller: SignedIn<Text>, request: Request, id: Str) -> Response {
   view = database.read(request, state => {
-    preview_view(state, [], id, state.plans.propose_undo(id, state.tree.layout))
+    preview_view(state, [], id, state.plans.propose_undo(id, state.tree))
   })
 
   save(caller, request, view, leaves_pages: false)
@@ -142,13 +148,13 @@ fn view_of(state: State, id: Str) -> PlanView {
   }
 
   if state.plans.get(id).accepted is not none { return PlanView { ..staged, status: :accepted } }
-  proposal = state.plans.proposal(details, state.tree.layout) else return staged
+  proposal = state.plans.proposal(details, state.tree) else return staged
   PlanView { ..preview_view(state, details.renames, details.undoes, proposal), id }
 }
 
 fn open_proposal(state: State, id: Str) -> Proposal {
   _ = state.plans.get_open(id)
-  state.plans.proposal(state.plans.details_of(id), state.tree.layout) else fail plans.stale()
+  state.plans.proposal(state.plans.details_of(id), state.tree) else fail plans.stale()
 }
 
 // A new page has no id until the plan is accepted.
@@ -160,12 +166,11 @@ fn show_tree(_: SignedIn<Text>, request: Request, id: Str) -> TreeView {
   database.read(request, state => {
     proposal = open_proposal(state, id)
     moved = renames.path_map(proposal.moves)
-    var documents = state.tree.layout.paths.all()
-      .to_list()
-      .map(((document, path)) => match moved.get(path) {
-        some(to) => Placed { id: document, path: to, was: path }
-        none => Placed { id: document, path, was: none }
-      })
+    kept = rehearsal.without(proposal.removed_pages, state.tree.layout)
+    var documents = kept.paths.all().to_list().map(((document, path)) => match moved.get(path) {
+      some(to) => Placed { id: document, path: to, was: path }
+      none => Placed { id: document, path, was: none }
+    })
 
     for page in preview.new_pages_of(state.tree, proposal) {
       documents.push(Placed { id: none, path: page.move.from, was: none })
@@ -184,16 +189,18 @@ data LinksView is Json { documents: List<DocumentLinks> }
 // The reply may be 80 MB, so it's encoded inside the read, where other requests get their turns.
 fn show_links(_: SignedIn<Text>, request: Request, id: Str) -> Response {
   database.read(request, state => {
-    found = preview.of(state.tree, open_proposal(state, id))
+    proposal = open_proposal(state, id)
+    found = preview.of(state.tree, proposal)
     if not found.conflicts.is_empty() { fail plans.blocked() }
-    http.json_of(200, LinksView { documents: link_report(state.tree, found.relinked) })
+    kept = rehearsal.without(proposal.removed_pages, state.tree.layout)
+    http.json_of(200, LinksView { documents: link_report(state.tree, kept, found.relinked) })
   })
 }
 
-fn link_report(tree: Tree, relinked: [Relinked]) -> List<DocumentLinks> {
+fn link_report(tree: Tree, kept: Layout, relinked: [Relinked]) -> List<DocumentLinks> {
   repaired = Map.of(relinked, document => (document.id, document.links))
   paths = tree.layout.all_paths()
-  tree.layout.paths.all_by(it => it.key).to_list().filter_map(((id, path)) => {
+  kept.paths.all_by(it => it.key).to_list().filter_map(((id, path)) => {
     var entry = DocumentLinks { path }
     old_links = tree.links_of(id)
     reached = base.reach_all(old_links, path, paths)

@@ -4,7 +4,7 @@ import json { Json }
 import server/saved_state { Tx }
 import server/store
 import ./history
-import ./layout { Layout }
+import ./layout
 import ./preview
 import ./redirects { Redirects }
 import ./renames { Move, Proposal, Rename }
@@ -64,13 +64,22 @@ pub fn Plans.undone_by(self, id: Str) -> Text? {
   try @details.read(id, details => copy details.undoes)
 }
 
-// What an undo of this plan would move now.
-pub fn Plans.propose_undo(self, id: Str, layout: Layout) -> Proposal {
+pub fn Plans.leaves_pages(self, id: Str) -> Bool {
+  @details.read(id, details => details.leaves_pages) == true
+}
+
+// What an undo of this plan would move and take away now.
+pub fn Plans.propose_undo(self, id: Str, tree: Tree) -> Proposal {
   if @get(id).accepted is none {
     fail error.conflict("Only an accepted plan can be undone.", code: "not_accepted")
   }
 
-  undo.propose(@moves_made_by(id), layout)
+  @undo_of(id, tree)
+}
+
+fn Plans.undo_of(self, id: Str, tree: Tree) -> Proposal {
+  back = undo.propose(@moves_made_by(id), tree.layout)
+  Proposal { ..back, removed_pages: undo.pages_to_remove(id, back.moves, tree) }
 }
 
 pub fn Plans.moves_made_by(self, id: Str) -> List<Move> {
@@ -149,7 +158,7 @@ pub fn Plans.accept(edit self, edit tree: Tree, tx: Tx, id: Str) -> List<Move> {
       and was.accepted is none
       and old @details.row(id) is some(staged) {
     succeeds
-      == ((old self).proposal(staged, (old tree).layout) is some(current)
+      == ((old self).proposal(staged, old tree) is some(current)
         and current.conflicts.is_empty()
         and preview.of(old tree, current).conflicts.is_empty())
   }
@@ -159,12 +168,13 @@ pub fn Plans.accept(edit self, edit tree: Tree, tx: Tx, id: Str) -> List<Move> {
   }
 
   plan = @get_open(id)
-  proposal = @proposal(@details_of(id), tree.layout) else fail stale()
+  proposal = @proposal(@details_of(id), tree) else fail stale()
   found = preview.of(tree, proposal)
   if not found.conflicts.is_empty() { fail blocked() }
 
+  tree.remove_pages(proposal.removed_pages)
   tree.reorganize(proposal.moves, found.relinked)
-  tree.add_pages(found.new_pages)
+  tree.add_pages(found.new_pages, id)
   proof layout.no_collision_means_distinct(tree.layout)
   @staged.put(id, Plan { ..plan, accepted: Acceptance { by: tx.user_id, at: tx.now } })
   @redirects.record(proposal.moves)
@@ -201,18 +211,18 @@ pub fn blocked() -> error.Error {
 
 // Returns none if the plan is stale: asking again wouldn't come to the moves that were previewed,
 // because documents have since been added, deleted or moved.
-pub fn Plans.proposal(self, staged: Details, layout: Layout) -> Proposal? {
+pub fn Plans.proposal(self, staged: Details, tree: Tree) -> Proposal? {
   claim if result is some(current) { current.moves == staged.moves }
   claim if result is not none {
     every move in staged.moves {
-      layout.paths.row(move.id) == move.from and not move.nests_a_folder(staged.renames)
+      tree.layout.paths.row(move.id) == move.from and not move.nests_a_folder(staged.renames)
     }
   }
 
   fresh = if staged.undoes is some(other) {
-    undo.propose(@moves_made_by(other), layout)
+    @undo_of(other, tree)
   } else {
-    renamed = renames.propose(staged.renames, layout) catch _ {
+    renamed = renames.propose(staged.renames, tree.layout) catch _ {
       panic("the renames were read when staged")
     }
 

@@ -6,7 +6,7 @@ import ./conflict { Conflict }
 import ./content { Content }
 import ./layout { DocId, Layout }
 import ./link { Link }
-import ./moved_pages { NewPage }
+import ./moved_pages { NewPage, RemovedPage }
 import ./quota
 import ./rehearsal { Schedule }
 import ./renames { Move, Proposal }
@@ -51,7 +51,8 @@ pub fn of(tree: Tree, proposal: Proposal) -> Preview {
     }
   }
 
-  (after, collisions) = rehearsal.place(tree.layout, proposal.moves)
+  cleared = rehearsal.without(proposal.removed_pages, tree.layout)
+  (after, collisions) = rehearsal.place(cleared, proposal.moves)
   if not proposal.conflicts.is_empty() or not collisions.is_empty() {
     return Preview { conflicts: proposal.conflicts + collisions }
   }
@@ -63,8 +64,8 @@ pub fn of(tree: Tree, proposal: Proposal) -> Preview {
   }
 
   added = new_pages.map(page => page.move.from)
-  relocation = Relocation(tree.layout.all_paths(), renames.path_map(proposal.moves), added)
-  (relinked, conflicts) = relink(tree, relocation)
+  relocation = Relocation(tree.layout.all_paths(), destinations(proposal), added)
+  (relinked, conflicts) = relink(tree, relocation, proposal.removed_pages)
   if not conflicts.is_empty() { return Preview { conflicts } }
   if first_over_limit(tree, relinked, new_pages) is some(over) {
     return Preview { conflicts: [over] }
@@ -83,8 +84,15 @@ pub fn of(tree: Tree, proposal: Proposal) -> Preview {
     keeps_links_true(relocation, relinked, tree, moved)
   }
 
-  schedule = rehearsal.schedule(tree.layout, after, proposal.moves)
+  schedule = rehearsal.schedule(cleared, after, proposal.moves)
   Preview { conflicts, schedule, relinked, new_pages }
+}
+
+// Where the links to each path have to lead. Those to a page that's taken away go to its document.
+fn destinations(proposal: Proposal) -> Map<Text, Text> {
+  var paths = renames.path_map(proposal.moves)
+  for page in proposal.removed_pages { paths[page.path] = page.move.to }
+  paths
 }
 
 // The pages that a plan would leave, even if it's blocked. This follows no links.
@@ -111,16 +119,23 @@ fn first_over_limit(tree: Tree, relinked: [Relinked], pages: [NewPage]) -> Confl
 }
 
 // A document that stays where it is may link to one that moves, so every one is looked at.
-fn relink(tree: Tree, relocation: Relocation) -> (List<Relinked>, List<Conflict>) {
+fn relink(
+  tree: Tree,
+  relocation: Relocation,
+  removed: [RemovedPage],
+) -> (List<Relinked>, List<Conflict>) {
   claim if result.1.is_empty() { repairs_all(relocation, result.0, tree) }
 
   var relinked = List<Relinked>(), conflicts = List<Conflict>(), link_bytes = 0
+  gone = Set.of(removed.map(page => page.id))
   rows = tree.layout.paths.all().to_list()
   for done, (id, path) in rows {
     invariant every document in relinked { repairs(relocation, tree, document.id, document.links) }
     invariant if conflicts.is_empty() {
       every i in 0..done { is_seen_to(relocation, relinked, tree, rows[i].0) }
     }
+
+    if gone.has(id) { continue }
 
     to = relocation.new_path(path)
     old_links = tree.links_of(id)

@@ -4,9 +4,16 @@ import ./conflict { Conflict }
 import ./content
 import ./doc_path { DocPath }
 import ./layout { DocId, Layout }
-import ./moved_pages { NewPage }
+import ./moved_pages { NewPage, RemovedPage }
 import ./renames { Move }
 import ./taken_names { TakenNames, collide }
+
+// An undo's pages go first, so that their paths are free for its moves.
+pub fn without(pages: [RemovedPage], before: Layout) -> Layout {
+  var cleared = copy before
+  for page in pages { cleared.paths.remove(page.id) }
+  cleared
+}
 
 // Returns the layout after the moves, which lacks any document whose move collides. A name that
 // another document is leaving is free.

@@ -3,6 +3,7 @@ import json { Json }
 import ./conflict { Conflict }
 import ./doc_path { DocPath, case_key }
 import ./layout { DocId, Layout }
+import ./moved_pages { RemovedPage }
 import ./pattern { Mistake, Pattern, Template }
 
 type Written = Text where 1 <= it.size <= doc_path.max_size
@@ -36,6 +37,7 @@ pub data Proposal {
   conflicts: List<Conflict> = [],
   matches: List<Int>,
   leaves_pages: Bool = false,
+  removed_pages: List<RemovedPage> = [],
 }
 
 pub data BadRename { index: Size, mistake: Mistake }

@@ -67,7 +67,10 @@ pub State is saved_state.Stored {
 
     accepted = newly_accepted(before.plans, after.plans).map(id => before.plans.details_of(id))
     moves = accepted.flat_map(plan => plan.moves)
-    pages = accepted.flat_map(plan => pages_left_by(plan, before.tree, tree))
+    pages = accepted.flat_map(plan => {
+      pages_left_by(plan, before.tree, tree) + pages_undone_by(plan, before.tree, tree)
+    })
+
     tx.guard_rule(
       "just what was previewed moves",
       has_just(moves, pages, before.tree.layout, tree.layout),
@@ -129,6 +132,16 @@ fn pages_left_by(plan: Details, before: Tree, after: Tree) -> List<DocId> {
   })
 }
 
+// The documents that have gone, and that an undo may take away.
+fn pages_undone_by(plan: Details, before: Tree, after: Tree) -> List<DocId> {
+  undone = plan.undoes else return []
+  returned = Set.of(plan.moves.map(move => move.id))
+  before.pages.all().to_list().filter_map(((id, page)) => {
+    may_go = page.plan == undone and returned.has(page.document) and not page.is_edited
+    if may_go and not after.layout.paths.has(id) { id } else { none }
+  })
+}
+
 // Whether each move was made, and no other document but these pages was moved, added or removed.
 fn has_just(moves: [Move], pages: [DocId], before: Layout, after: Layout) -> Bool {
   ids = Set.of(moves.map(move => move.id) + pages)
@@ -144,12 +157,14 @@ fn records_just(moves: [Move], before: Redirects, after: Redirects) -> Bool {
 }
 
 // Whether each link that worked reaches the document with the same id, and the rest name the
-// same places or are left as they're written.
+// same places or are left as they're written. Only pages may have gone.
 fn keeps_links(before: Tree, after: Tree) -> Bool {
   (old_paths, new_paths) = (before.layout.all_paths(), after.layout.all_paths())
   old_ids = Map.of(before.layout.paths.all().to_list(), ((id, path)) => ("{path}", id))
   new_ids = Map.of(after.layout.paths.all().to_list(), ((id, path)) => ("{path}", id))
   for old_path, id in old_ids {
+    if successor(id, before, after) != id { continue }
+
     new_path = after.layout.paths.get(id) else return false
     (old_links, new_links) = (before.links_of(id), after.links_of(id))
     if new_links.size != old_links.size { return false }
@@ -164,8 +179,8 @@ fn keeps_links(before: Tree, after: Tree) -> Bool {
       now = new_links[i]
       (from, to) = if was.is_base { own } else { based }
       is_kept = match route.reach(was, from, old_paths) {
-        some(target) =>
-          route.reach(now, to, new_paths) is some(reached) and new_ids[reached] == old_ids[target]
+        some(target) => route.reach(now, to, new_paths) is some(reached)
+          and new_ids[reached] == successor(old_ids[target], before, after)
         none if leaves_broken or was.may_be_placeholder() => now == was
         none if is_still and not was.is_base => now == was
         none => route.follow(now.decoded(), to) == route.follow(was.decoded(), from)
@@ -176,4 +191,13 @@ fn keeps_links(before: Tree, after: Tree) -> Bool {
   }
 
   true
+}
+
+// A page that has gone is succeeded by the document that it was left for.
+fn successor(id: DocId, before: Tree, after: Tree) -> DocId {
+  if before.pages.get(id) is some(page) and not after.layout.paths.has(id) {
+    page.document
+  } else {
+    id
+  }
 }

@@ -97,12 +97,17 @@ test "an accepted plan is final" {
   expect tx.broken_rule?.text() == "an accepted plan is final"
 }
 
+fn State.stage(edit self, edit tx: Tx, from: Str, to: Str, leaves_pages: Bool) -> Text {
+  asked = [Rename { from, to }]
+  moves = renames.propose(asked, @tree.layout).moves
+  @plans.stage(edit tx, Details { renames: asked, moves, leaves_pages })
+}
+
 test "a plan adds no document but a page that it asked for, which leads to the new path" {
   var before = State { tree: tree_of([("a.md", "")]) }
   var tx = saved_state.fake_tx("max", Moment.epoch(), 1)
-  (asked, leaves_pages) = ([Rename { from: "a.md", to: "b.md" }], each(true, false))
-  moves = renames.propose(asked, before.tree.layout).moves
-  id = before.plans.stage(edit tx, Details { renames: asked, moves, leaves_pages })
+  leaves_pages = each(true, false)
+  id = before.stage(edit tx, "a.md", "b.md", leaves_pages)
 
   var after = copy before
   after.accept(id)
@@ -115,4 +120,27 @@ test "a plan adds no document but a page that it asked for, which leads to the n
   } else {
     expect tx.broken_rule?.text() == "just what was previewed moves"
   }
+}
+
+test "an undo takes away no page that's edited, another plan's, or a skipped document's" {
+  var before = State { tree: tree_of([("a.md", ""), ("g/b.md", "")]) }
+  var tx = saved_state.fake_tx("max", Moment.epoch(), 1)
+  before.accept(before.stage(edit tx, "a.md", "g/c.md", true))
+  plan = before.stage(edit tx, "g/", "m/", true)
+  before.accept(plan)
+  before.accept(before.stage(edit tx, "m/b.md", "z.md", false))
+  before.accept(before.stage(edit tx, "g/c.md", "edited.md", false))
+  _ = before.tree.replace_text("edited.md", before.tree.version(5), content.read("edited.md", "Hi"))
+  moves = before.plans.propose_undo(plan, before.tree).moves
+  back = before.plans.stage(edit tx, Details { renames: [], moves, undoes: plan })
+
+  var after = copy before
+  after.accept(back)
+  saved_state.run_rules(before, after, edit tx)
+  expect tx.broken_rule is none
+
+  (path, id) = each(("edited.md", 5), ("a.md", 3), ("g/b.md", 4))
+  after.tree.remove(path, after.tree.version(id))
+  saved_state.run_rules(before, after, edit tx)
+  expect tx.broken_rule?.text() == "just what was previewed moves"
 }

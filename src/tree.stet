@@ -8,7 +8,7 @@ import ./content { Content }
 import ./doc_path { DocPath }
 import ./layout { DocId, Layout }
 import ./link { Link }
-import ./moved_pages { NewPage }
+import ./moved_pages { NewPage, PageRecord, RemovedPage }
 import ./quota { Usage }
 import ./renames { Move }
 import ./route { Place, folder_above }
@@ -17,6 +17,7 @@ pub type Tree {
   pub readonly layout: Layout = Layout {},
   pub readonly prose: store.Table<DocId, List<Text>> = store.Table(),
   pub readonly links: store.Table<DocId, List<Link>> = store.Table(),
+  pub readonly pages: store.Table<DocId, PageRecord> = store.Table(),
   pub readonly usage: Usage = Usage {},
   pub readonly last_id: DocId = 0,
 }
@@ -97,17 +98,30 @@ pub fn Tree.version(self, id: DocId) -> Text {
 
 pub fn Tree.replace_text(edit self, path: Str, version: Str, take body: Content) -> DocId {
   id = @find_version(path, version)
+  @note_edit(id, body)
   @usage = @usage.minus(quota.usage_of(@content(id)))
   @put_content(id, body)
   id
 }
 
-pub fn Tree.remove(edit self, path: Str, version: Str) {
-  id = @find_version(path, version)
+// A page's text can't show whether a member changed its link or a plan did, so that's recorded.
+fn Tree.note_edit(edit self, id: DocId, body: Content) {
+  page = @pages.get(id) else return
+  document = @layout.paths.get(page.document) else return  // No undo brings a deleted one back.
+  if body == @content(id) { return }
+
+  is_edited = body.text() != moved_pages.text_of(@layout.path(id), document)
+  @pages.put(id, PageRecord { ..page, is_edited })
+}
+
+pub fn Tree.remove(edit self, path: Str, version: Str) { @discard(@find_version(path, version)) }
+
+fn Tree.discard(edit self, id: DocId) {
   @usage = @usage.minus(quota.usage_of(@content(id)))
   @layout.paths.remove(id)
   @prose.remove(id)
   @links.remove(id)
+  @pages.remove(id)
 }
 
 fn Tree.find_version(self, path: Str, version: Str) -> DocId {
@@ -144,13 +158,18 @@ pub fn Tree.link_growth(self, document: Relinked) -> Int {
 }
 
 // The plan's preview has found that there's room for them.
-pub fn Tree.add_pages(edit self, pages: [NewPage]) {
+pub fn Tree.add_pages(edit self, pages: [NewPage], plan: Str) {
   for page in pages {
     @layout.paths.insert(page.id, page.move.from)
     @store_content(page.id, page.body)
+    @pages.insert(page.id, PageRecord { plan, document: page.move.id })
   }
 
   @last_id += pages.size
+}
+
+pub fn Tree.remove_pages(edit self, pages: [RemovedPage]) {
+  for page in pages { @discard(page.id) }
 }
 
 // No document is lost or added, none has its prose touched, and each has followed the moves.

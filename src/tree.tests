@@ -70,7 +70,7 @@ test "a plan's pages may fill the tree, along with its longer links, but not tak
   if room == 0 {
     expect found.conflicts == []
     sample.reorganize(moves, found.relinked)
-    sample.add_pages(found.new_pages)
+    sample.add_pages(found.new_pages, "plan")
     expect sample.usage
       == usage.plus(Usage { documents: 2, prose_bytes: 29, links: 2, link_bytes: 10 })
   } else {

@@ -1,8 +1,11 @@
 // Takes back an accepted plan's moves. It goes by each document's id, so one that has since taken a
 // path that the plan gave stays where it is.
 import json { Json }
+import ./base
 import ./layout { DocId, Layout }
+import ./moved_pages { RemovedPage }
 import ./renames { Move, Proposal }
+import ./tree { Tree }
 
 // Sends back each document that's at the path that `made` gave it.
 pub fn propose(made: [Move], layout: Layout) -> Proposal {
@@ -25,6 +28,34 @@ pub fn propose(made: [Move], layout: Layout) -> Proposal {
   }
 
   Proposal { moves, matches: [] }
+}
+
+// The pages that `plan` left for the documents that come back, in the order of their moves. One
+// that's been edited stays, so that no edit is lost.
+pub fn pages_to_remove(plan: Str, back: [Move], tree: Tree) -> List<RemovedPage> {
+  unedited =
+    tree.pages.all().to_list().filter(((_, page)) => page.plan == plan and not page.is_edited)
+  page_of = Map.of(unedited, ((id, page)) => (page.document, id))
+  pages = back.filter_map(move => {
+    id = try page_of.get(move.id)
+    RemovedPage { id, path: tree.layout.path(id), move }
+  })
+
+  if pages.all(page => page.path == page.move.to) { return pages }
+
+  // Its document won't take the place of a page that has moved, so that stays if a link needs it.
+  linked = linked_paths(tree)
+  pages.filter(page => page.path == page.move.to or not linked.has(page.path))
+}
+
+fn linked_paths(tree: Tree) -> Set<Text> {
+  var linked = Set<Text>()
+  paths = tree.layout.all_paths()
+  for (id, path) in tree.layout.paths.all().to_list() {
+    linked.extend(base.reach_all(tree.links_of(id), path, paths).filter_map(reached => reached))
+  }
+
+  linked
 }
 
 pub type Reason = moved | deleted

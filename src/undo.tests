@@ -129,7 +129,7 @@ fn World.take_step(edit self, edit tx: saved_state.Tx, step: Step) {
     :undo(choice, stays_open) => if not @accepted.is_empty() {
       plan = @accepted.reversed()[choice % @accepted.size]
       expect skipped(plan.details.moves, @state.tree.layout) == @skipped_of(plan)
-      moves = @state.plans.propose_undo(plan.id, @state.tree.layout).moves
+      moves = @state.plans.propose_undo(plan.id, @state.tree).moves
       @stage(edit tx, Details { renames: [], moves, undoes: plan.id }, stays_open)
     }
     :accept(choice) => if not @open.is_empty() { @accept(choice % @open.size) }
