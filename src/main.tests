@@ -1071,6 +1071,46 @@ test "a page that has been moved and repaired is taken away too, unless a link r
   })
 }
 
+test "whatever fails, a page comes or goes together with its document's move" {
+  with_server(() => {
+    admin = log_in("admin")
+    expect upload(admin, [("a.md", "A")]).status() == 201
+    var plan = stage_with_pages(admin, [("a.md", "b.md")])
+    is_undo = each(false, true)
+    if is_undo {
+      expect accept(admin, plan).status() == 200
+      plan = undo(admin, plan)
+    }
+
+    reply = simulate(() => accept(admin, plan))
+    is_accepted = show(admin, plan).text_at("status") == "accepted"
+    if reply.end is :status(200) { expect is_accepted }
+    if is_accepted == is_undo {
+      expect everything(admin) == ["a.md: A"]
+    } else {
+      expect everything(admin) == ["a.md: {page_to("b.md")}", "b.md: A"]
+    }
+  })
+}
+
+test "when an edit to a page races the undo that takes it away, the loser is refused" {
+  with_server(() => {
+    admin = log_in("admin")
+    back = undo(admin, leave_one_page(admin))
+    version = admin.get("/document?path=a.md").text_at("version")
+    statuses = simulate(only: [], () => tasks.map_index(2, i => {
+      if i == 0 {
+        accept(admin, back).status()
+      } else {
+        save(admin, "a.md", version, "new").status()
+      }
+    }))
+
+    outcome = (statuses, everything(admin))
+    expect outcome == ([200, 409], ["a.md: A"]) or outcome == ([409, 200], ["a.md: new", "b.md: A"])
+  })
+}
+
 // Everyone shares the one tree, so a "customer" is just some members and a folder that they use.
 // This sends each route a request that works, for the next two tests to vary.
 fn set_up_customer(name: Str) -> Customer {
@@ -1090,7 +1130,8 @@ fn set_up_customer(name: Str) -> Customer {
   expect accept(maintainer, swapped).status() == 200
   expect undo(writer, swapped).status() == 201
   expect writer.get("/document/links?path={b}").status() == 200
-  plan = stage(writer, [("{name}/", "{name}2/")]).text_at("id")
+  expect upload(writer, [("{name}/d.md", name)]).status() == 201
+  plan = stage_with_pages(writer, [("{name}/", "{name}2/")]).text_at("id")
   expect writer.get("/plans/{plan}/tree").status() == 200
   expect writer.get("/plans/{plan}/links").status() == 200
 

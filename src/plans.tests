@@ -100,7 +100,7 @@ fn Page.blank(self, number: Int) -> Text {
 }
 
 // Uploads the pages, and stages their moves.
-fn staged_site(pages: [Page]) -> (State, Text) {
+fn staged_site(pages: [Page], leaves_pages: Bool = false) -> (State, Text) {
   var state = State {}, tx = saved_state.fake_tx("wendy", Moment.epoch(), 0)
   for number, page in pages {
     text = site.filled_in(page.blank(number), page.addresses())
@@ -109,7 +109,7 @@ fn staged_site(pages: [Page]) -> (State, Text) {
 
   asked = pages.map(page => Rename { from: page.from.path(), to: page.end().path() })
   moves = renames.propose(asked, state.tree.layout).moves
-  id = state.plans.stage(edit tx, Details { renames: asked, moves })
+  id = state.plans.stage(edit tx, Details { renames: asked, moves, leaves_pages })
   (state, id)
 }
 
@@ -126,14 +126,25 @@ fn expect_blocked(pages: [Page]) {
   expect code == "blocked"
 }
 
-fn expect_reorganized(pages: [Page]) {
-  (before, id) = staged_site(pages)
+fn expect_reorganized(pages: [Page], leaves_pages: Bool = false) {
+  (before, id) = staged_site(pages, leaves_pages)
   var after = copy before, tx = saved_state.fake_tx("max", Moment.epoch(), 1)
   _ = after.plans.accept(edit after.tree, tx, id)
   saved_state.run_rules(before, after, edit tx)
-  expect tx.broken_rule is none and after.tree.layout.paths.size() == pages.size
 
   (sources, targets) = (pages.map(page => page.from.path()), pages.map(page => page.end().path()))
+  left = sources.filter(path => {
+    leaves_pages and path.ends_with(".md") and not targets.any(other => cannot_coexist(path, other))
+  })
+
+  stored = targets + left
+  expect tx.broken_rule is none and after.tree.layout.paths.size() == stored.size
+  for path in left {
+    text = after.tree.text(after.tree.layout.find(path) else panic("a page is left"))
+    onward = site.addresses_in(text, "This page has [moved](~).\n")[0]
+    expect site.reached(path, onward, stored) == sources.find(path)
+  }
+
   for number, page in pages {
     text = after.tree.text(after.tree.layout.find(targets[number]) else panic("it has moved"))
     new_addresses = site.addresses_in(text, page.blank(number))
@@ -151,8 +162,8 @@ fn expect_reorganized(pages: [Page]) {
       new_address = new_addresses[i]
       expect new_address.starts_with("/") == address.starts_with("/")
       if site.reached(from, address, sources) is some(wanted) {
-        expect site.reached(to, new_address, targets) == wanted
-        if site.reached(to, address, targets) == wanted { expect new_address == address }
+        expect site.reached(to, new_address, stored) == wanted
+        if site.reached(to, address, stored) == wanted { expect new_address == address }
       } else if is_left {
         expect new_address == address
       } else {
@@ -185,7 +196,7 @@ test "a site with pages, links to folders and broken links is reorganized, or el
     }
   }
 
-  expect_reorganized(kept)
+  for leaves_pages in [false, true] { expect_reorganized(kept, leaves_pages) }
 }
 
 test "wherever one document goes, the links to its old and new folders are kept" {
@@ -204,7 +215,7 @@ test "wherever one document goes, the links to its old and new folders are kept"
   if moved.end().path() == "a/b" {
     expect_blocked([readme, home, moved])
   } else {
-    expect_reorganized([readme, home, moved])
+    expect_reorganized([readme, home, moved], leaves_pages: each(false, true))
   }
 }
 
