@@ -7,6 +7,7 @@ import time
 
 sys.path.insert(0, os.path.join(os.path.dirname(os.path.abspath(__file__)), "..", "test"))
 from full_tree import DOCUMENTS, Server, reorganize
+from many_pages import leave_and_undo
 
 MIB = 1 << 20
 
@@ -96,6 +97,14 @@ def most_pictures():
         carry_out(server, renames, links_to_repair=25 * DOCUMENTS)
 
 
+def longest_pages():
+    # Each ! takes three bytes in a page's link, so the tree ends close to its limits on links too.
+    old, new = ("é" * 7 + "/") * 31, ("!" * 15 + "/") * 30
+    text = f"[](/{'p' * 14}.png)" * 49
+    documents = {f"{old}{'é' * 12}{n:05}.md": text for n in range(DOCUMENTS // 2)}
+    leave_and_undo(documents, old, new)
+
+
 def longest_bases():
     with Server() as server:
         for number, base in enumerate(["a/" * 400_000, "a" * 800_000 + "/"] * 12):
@@ -126,7 +135,7 @@ def most_renames():
 
 
 for case in [hostile_markup, densest_uploads, most_uploaded_at_once, most_renames, longest_paths,
-             most_pictures, longest_bases, most_text]:
+             most_pictures, longest_pages, longest_bases, most_text]:
     if len(sys.argv) == 1 or case.__name__ in sys.argv:
         print(case.__name__)
         os.environ["DATA"] = case.__name__
