@@ -4,12 +4,14 @@ import ./doc_path { DocPath }
 import ./layout { DocId }
 import ./link { Link }
 import ./renames { Move }
-import ./route { Style }
+import ./route { Style, folder_above }
 
 // It goes at the path that `move` leaves. The id only holds if the plan is accepted now.
 pub data NewPage { id: DocId, move: Move, body: Content }
 
 pub fn NewPage.new(id: DocId, move: Move) -> NewPage {
+  claim result.id == id and result.move == move and result.is_true()
+
   onward = link_between(move.from, move.to)
   body = content.read(move.from, text_with(onward))
   if body.links != [onward] { panic("an escaped address is read as it's written") }
@@ -38,3 +40,17 @@ fn link_between(page: Str, document: Str) -> Link {
 }
 
 fn text_with(onward: Link) -> Text { "This page has [moved]({onward.written}).\n" }
+
+// Its text has one link, which means the document's new path sooner than any other.
+pub spec fn NewPage.is_true(self) -> Bool {
+  content.is_reading(content.format_of(@move.from), @body.prose, @body.links)
+    and @body.links is [onward]
+    and not onward.is_base
+    and every other: Text {
+      route.prefers(onward, folder_above(@move.from), @move.to, other)
+    }
+}
+
+pub spec fn comes_or_goes(id: DocId, added: [NewPage], removed: [RemovedPage]) -> Bool {
+  added.any(page => page.id == id) or removed.any(page => page.id == id)
+}

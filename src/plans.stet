@@ -4,7 +4,7 @@ import json { Json }
 import server/saved_state { Tx }
 import server/store
 import ./history
-import ./layout
+import ./layout { DocId }
 import ./preview
 import ./redirects { Redirects }
 import ./renames { Move, Proposal, Rename }
@@ -122,8 +122,39 @@ pub fn Plans.accept(edit self, edit tree: Tree, tx: Tx, id: Str) -> List<Move> {
     old @details.row(id) is some(staged) and result == staged.moves
   }
 
-  claim if succeeds { tree.is_after(result, old tree) }
   claim if fails { identical(tree, old tree) }
+
+  // Just the pages that the preview lists come and go. No other document is lost or added.
+  claim if succeeds and old @details.row(id) is some(staged) {
+    (old self).proposal(staged, old tree) is some(current)
+      and tree.is_after(
+        result,
+        old tree,
+        preview.of(old tree, current).new_pages,
+        current.removed_pages,
+      )
+  }
+
+  // Whatever is added is a page that was asked for, and its link reaches the document that left.
+  claim if succeeds and old @details.row(id) is some(staged) {
+    every page: DocId {
+      if (old tree).layout.paths.row(page) is none and tree.layout.paths.row(page) is not none {
+        staged.leaves_pages
+          and staged.undoes is none
+          and any move in result { tree.points_after(page, move) }
+      }
+    }
+  }
+
+  // Whatever goes is an unedited page, which the undone plan left for a document that comes back.
+  claim if succeeds and old @details.row(id) is some(staged) {
+    every page: DocId {
+      if (old tree).layout.paths.row(page) is not none and tree.layout.paths.row(page) is none {
+        staged.undoes is some(other)
+          and any move in result { undo.may_remove(other, page, move, old tree) }
+      }
+    }
+  }
 
   // No two documents end at one path, at paths that differ only in case, or one inside the other.
   claim if succeeds {
@@ -131,7 +162,12 @@ pub fn Plans.accept(edit self, edit tree: Tree, tx: Tx, id: Str) -> List<Move> {
   }
 
   // Every link that worked reaches the same document, and every other is left as it was.
-  claim if succeeds and (old tree).layout.has_distinct_paths() { tree.keeps_links_of(old tree) }
+  claim if succeeds
+      and (old tree).layout.has_distinct_paths()
+      and old @details.row(id) is some(staged) {
+    (old self).proposal(staged, old tree) is some(current)
+      and tree.keeps_links_of(old tree, current.removed_pages)
+  }
 
   // The stored links are still those of the text.
   claim if succeeds and (old tree).layout.has_distinct_paths() and (old tree).has_true_links() {
@@ -146,7 +182,8 @@ pub fn Plans.accept(edit self, edit tree: Tree, tx: Tx, id: Str) -> List<Move> {
   // An undo puts back each document that it doesn't skip, and moves no other.
   claim if succeeds and old @details.row(id) is some(staged) and staged.undoes is some(other) {
     (old self).details.row(other) is some(undone)
-      and undo.has_taken_back(undone.moves, (old tree).layout, tree.layout)
+      and (old self).proposal(staged, old tree) is some(current)
+      and undo.has_taken_back(undone.moves, (old tree).layout, tree.layout, current.removed_pages)
   }
 
   // Each path that a document leaves is recorded as that document's.
@@ -172,9 +209,7 @@ pub fn Plans.accept(edit self, edit tree: Tree, tx: Tx, id: Str) -> List<Move> {
   found = preview.of(tree, proposal)
   if not found.conflicts.is_empty() { fail blocked() }
 
-  tree.remove_pages(proposal.removed_pages)
-  tree.reorganize(proposal.moves, found.relinked)
-  tree.add_pages(found.new_pages, id)
+  tree.carry_out(id, proposal.moves, found.relinked, found.new_pages, proposal.removed_pages)
   proof layout.no_collision_means_distinct(tree.layout)
   @staged.put(id, Plan { ..plan, accepted: Acceptance { by: tx.user_id, at: tx.now } })
   @redirects.record(proposal.moves)
@@ -217,6 +252,14 @@ pub fn Plans.proposal(self, staged: Details, tree: Tree) -> Proposal? {
     every move in staged.moves {
       tree.layout.paths.row(move.id) == move.from and not move.nests_a_folder(staged.renames)
     }
+  }
+
+  claim if result is some(current) {
+    current.starts_from(tree.layout)
+      and current.leaves_pages == (staged.leaves_pages and staged.undoes is none)
+      and every page in current.removed_pages {
+        staged.undoes is some(other) and undo.may_remove(other, page.id, page.move, tree)
+      }
   }
 
   fresh = if staged.undoes is some(other) {

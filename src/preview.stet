@@ -24,29 +24,29 @@ pub data Preview {
 
 pub fn of(tree: Tree, proposal: Proposal) -> Preview {
   claim if result.conflicts.is_empty() { proposal.conflicts.is_empty() }
-  claim if result.conflicts.is_empty() {
-    every moved: Tree {
-      if moved.is_after(proposal.moves, tree) { moved.layout.has_no_collision() }
-    }
+  claim proposal.leaves_pages or result.new_pages.is_empty()
+  claim every page in result.new_pages {
+    page.is_true() and proposal.moves.has(page.move) and content.has_markdown_ending(page.move.from)
   }
 
-  claim if result.conflicts.is_empty()
-      and tree.layout.has_distinct_paths()
-      and every move in proposal.moves { tree.layout.paths.row(move.id) == move.from } {
+  spec removed = proposal.removed_pages
+  claim if result.conflicts.is_empty() {
     every moved: Tree {
-      if moved.is_after(proposal.moves, tree) and moved.has_links(result.relinked, tree) {
-        moved.keeps_links_of(tree)
+      if moved.is_after(proposal.moves, tree, result.new_pages, removed) {
+        moved.layout.has_no_collision()
+          and every page in result.new_pages { moved.points_after(page.id, page.move) }
       }
     }
   }
 
   claim if result.conflicts.is_empty()
       and tree.layout.has_distinct_paths()
-      and tree.has_true_links()
-      and every move in proposal.moves { tree.layout.paths.row(move.id) == move.from } {
+      and proposal.starts_from(tree.layout) {
     every moved: Tree {
-      if moved.is_after(proposal.moves, tree) and moved.has_links(result.relinked, tree) {
-        moved.has_true_links()
+      if moved.is_after(proposal.moves, tree, result.new_pages, removed)
+          and moved.has_links(result.relinked, tree, result.new_pages, removed) {
+        moved.keeps_links_of(tree, removed)
+          and (moved.has_true_links() or not tree.has_true_links())
       }
     }
   }
@@ -72,16 +72,26 @@ pub fn of(tree: Tree, proposal: Proposal) -> Preview {
   }
 
   prove every moved: Tree {
+    if moved.is_after(proposal.moves, tree, new_pages, removed) { moved.layout.has_no_collision() }
+  } by {
+    prove every id: DocId {
+      new_pages.any(page => page.id == id) or moved.layout.paths.row(id) == after.paths.row(id)
+    }
+
+    pages_collide_with_nothing(new_pages, after, moved.layout)
+  }
+
+  prove every moved: Tree {
     if tree.layout.has_distinct_paths()
-        and (every move in proposal.moves { tree.layout.paths.row(move.id) == move.from })
-        and moved.is_after(proposal.moves, tree)
-        and moved.has_links(relinked, tree) {
-      moved.keeps_links_of(tree) and (moved.has_true_links() or not tree.has_true_links())
+        and proposal.starts_from(tree.layout)
+        and moved.is_after(proposal.moves, tree, new_pages, removed)
+        and moved.has_links(relinked, tree, new_pages, removed) {
+      moved.keeps_links_of(tree, removed) and (moved.has_true_links() or not tree.has_true_links())
     }
   } by {
-    follows_the_moves(relocation, proposal.moves, tree.layout, moved.layout)
-    keeps_every_link(relocation, relinked, tree, moved)
-    keeps_links_true(relocation, relinked, tree, moved)
+    follows_the_moves(relocation, proposal, new_pages, tree, moved)
+    keeps_every_link(relocation, relinked, tree, moved, new_pages, removed)
+    keeps_links_true(relocation, relinked, proposal, new_pages, tree, moved)
   }
 
   schedule = rehearsal.schedule(cleared, after, proposal.moves)
@@ -90,6 +100,8 @@ pub fn of(tree: Tree, proposal: Proposal) -> Preview {
 
 // Where the links to each path have to lead. Those to a page that's taken away go to its document.
 fn destinations(proposal: Proposal) -> Map<Text, Text> {
+  claim maps_just(proposal, result)
+
   var paths = renames.path_map(proposal.moves)
   for page in proposal.removed_pages { paths[page.path] = page.move.to }
   paths
@@ -124,7 +136,7 @@ fn relink(
   relocation: Relocation,
   removed: [RemovedPage],
 ) -> (List<Relinked>, List<Conflict>) {
-  claim if result.1.is_empty() { repairs_all(relocation, result.0, tree) }
+  claim if result.1.is_empty() { repairs_all(relocation, result.0, tree, removed) }
 
   var relinked = List<Relinked>(), conflicts = List<Conflict>(), link_bytes = 0
   gone = Set.of(removed.map(page => page.id))
@@ -132,7 +144,9 @@ fn relink(
   for done, (id, path) in rows {
     invariant every document in relinked { repairs(relocation, tree, document.id, document.links) }
     invariant if conflicts.is_empty() {
-      every i in 0..done { is_seen_to(relocation, relinked, tree, rows[i].0) }
+      every i in 0..done {
+        gone.has(rows[i].0) or is_seen_to(relocation, relinked, tree, rows[i].0)
+      }
     }
 
     if gone.has(id) { continue }

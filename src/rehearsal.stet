@@ -10,6 +10,11 @@ import ./taken_names { TakenNames, collide }
 
 // An undo's pages go first, so that their paths are free for its moves.
 pub fn without(pages: [RemovedPage], before: Layout) -> Layout {
+  claim every page in pages { result.paths.row(page.id) is none }
+  claim every id: DocId {
+    pages.any(page => page.id == id) or result.paths.row(id) == before.paths.row(id)
+  }
+
   var cleared = copy before
   for page in pages { cleared.paths.remove(page.id) }
   cleared
@@ -54,8 +59,17 @@ pub fn place(before: Layout, moves: [Move]) -> (Layout, List<Conflict>) {
 
 // A page for each Markdown document's old path, unless it would collide with what's been placed.
 pub fn pages_beside(placed: Layout, moves: [Move], last_id: DocId) -> List<NewPage> {
+  claim every page in result {
+    page.is_true() and moves.has(page.move) and content.has_markdown_ending(page.move.from)
+  }
+
+  claim fit_beside(result, placed)
+
   var taken = names_in(placed), pages = List<NewPage>()
   for move in moves {
+    invariant has_all(taken, placed) and every page in pages { taken.has(page.move.from) }
+    invariant fit_beside(pages, placed)
+
     if content.has_markdown_ending(move.from) and taken.add(move.from) {
       pages.push(NewPage(last_id + 1 + pages.size, move))
     }
@@ -83,6 +97,20 @@ fn names_in(saved: Layout) -> TakenNames {
 
 spec fn has_all(taken: TakenNames, placed: Layout) -> Bool {
   every id: DocId { placed.paths.row(id) is not some(path) or taken.has(path) }
+}
+
+// No page collides with a document, or with another page.
+pub spec fn fit_beside(pages: [NewPage], placed: Layout) -> Bool {
+  every page in pages {
+    (every other in pages {
+      other.id == page.id or not collide(page.move.from, other.move.from)
+    })
+      and every id: DocId {
+        if placed.paths.row(id) is some(path) {
+          not collide(page.move.from, path) and not collide(path, page.move.from)
+        }
+      }
+  }
 }
 
 // Each move's document is where that sends it, and the rest are where they were.

@@ -219,6 +219,14 @@ fn Renamer.rename_whole(edit self, name: Str) -> Renamed? {
   Renamed { from: name, to }
 }
 
+// Each document is where the proposal says, and each page that goes is for one of its moves.
+pub spec fn Proposal.starts_from(self, layout: Layout) -> Bool {
+  (every move in @moves { layout.paths.row(move.id) == move.from })
+    and every page in @removed_pages {
+      layout.paths.row(page.id) == page.path and @moves.has(page.move)
+    }
+}
+
 // Whether the move comes from a folder's rename, and leaves the document deeper in that folder.
 pub spec fn Move.nests_a_folder(self, renames: [Rename]) -> Bool {
   any index, rename in renames {

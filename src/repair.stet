@@ -25,8 +25,9 @@ pub fn Relocation.new(
   proved require every path in before { DocPath.of(path) is not none }
   proved require every _, path in moved { DocPath.of(path) is not none }
   claim identical(result.before, before) and identical(result.moved, moved)
+  claim every path in added { result.after.has(path) }
   claim every path in result.after {
-    any was in result.before { result.destination(was) == path }
+    added.any(new => new == path) or any was in result.before { result.destination(was) == path }
   }
 
   after = Set.of(before.map(path => "{moved.get(path) else path}") + added.map(path => "{path}"))

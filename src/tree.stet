@@ -8,7 +8,7 @@ import ./content { Content }
 import ./doc_path { DocPath }
 import ./layout { DocId, Layout }
 import ./link { Link }
-import ./moved_pages { NewPage, PageRecord, RemovedPage }
+import ./moved_pages { NewPage, PageRecord, RemovedPage, comes_or_goes }
 import ./quota { Usage }
 import ./renames { Move }
 import ./route { Place, folder_above }
@@ -136,11 +136,29 @@ fn Tree.find_version(self, path: Str, version: Str) -> DocId {
 // A document's links, of which `repaired` have been rewritten.
 pub data Relinked { id: DocId, links: List<Link>, repaired: Size }
 
+// Does all that a plan's preview lists.
+pub fn Tree.carry_out(
+  edit self,
+  plan: Str,
+  moves: [Move],
+  relinked: [Relinked],
+  added: [NewPage],
+  removed: [RemovedPage],
+) {
+  proved require added.is_empty() or removed.is_empty()  // An undo leaves no pages.
+  claim @is_after(moves, old self, added, removed)
+  claim @has_links(relinked, old self, added, removed)
+
+  @remove_pages(removed)
+  @reorganize(moves, relinked)
+  @add_pages(added, plan)
+}
+
 // The moves take effect together, in one change to the store, so a swap needs no temporary name
 // here.
 pub fn Tree.reorganize(edit self, moves: [Move], relinked: [Relinked]) {
-  claim @is_after(moves, old self)
-  claim @has_links(relinked, old self)
+  claim @is_after(moves, old self, [], [])
+  claim @has_links(relinked, old self, [], [])
 
   for move in moves {
     if not @layout.paths.has(move.id) { panic("a move is of a document") }
@@ -158,8 +176,22 @@ pub fn Tree.link_growth(self, document: Relinked) -> Int {
 }
 
 // The plan's preview has found that there's room for them.
-pub fn Tree.add_pages(edit self, pages: [NewPage], plan: Str) {
-  for page in pages {
+fn Tree.add_pages(edit self, pages: [NewPage], plan: Str) {
+  claim every page in pages {
+    (old self).layout.paths.row(page.id) is none and @has_page(page)
+  }
+
+  claim every id: DocId { pages.any(page => page.id == id) or @has_same(id, old self) }
+
+  for done, page in pages {
+    invariant every added in pages[..done] {
+      (old self).layout.paths.row(added.id) is none and @has_page(added)
+    }
+
+    invariant every id: DocId {
+      pages[..done].any(added => added.id == id) or @has_same(id, old self)
+    }
+
     @layout.paths.insert(page.id, page.move.from)
     @store_content(page.id, page.body)
     @pages.insert(page.id, PageRecord { plan, document: page.move.id })
@@ -168,16 +200,51 @@ pub fn Tree.add_pages(edit self, pages: [NewPage], plan: Str) {
   @last_id += pages.size
 }
 
-pub fn Tree.remove_pages(edit self, pages: [RemovedPage]) {
+fn Tree.remove_pages(edit self, pages: [RemovedPage]) {
+  claim every page in pages { @layout.paths.row(page.id) is none }
+  claim every id: DocId { pages.any(page => page.id == id) or @has_same(id, old self) }
+
   for page in pages { @discard(page.id) }
 }
 
-// No document is lost or added, none has its prose touched, and each has followed the moves.
-pub spec fn Tree.is_after(self, moves: [Move], before: Tree) -> Bool {
-  identical(@prose, before.prose) and every id: DocId {
-    (@layout.paths.row(id) is none) == (before.layout.paths.row(id) is none)
-      and has_followed(moves, id, before.layout.paths.row(id), @layout.paths.row(id))
-  }
+// These pages have come and gone. No other document is lost or added, none has its prose touched,
+// and each has followed the moves.
+pub spec fn Tree.is_after(
+  self,
+  moves: [Move],
+  before: Tree,
+  added: [NewPage],
+  removed: [RemovedPage],
+) -> Bool {
+  (every page in added { before.layout.paths.row(page.id) is none and @has_page(page) })
+    and (every page in removed { @layout.paths.row(page.id) is none })
+    and (every move in moves { not comes_or_goes(move.id, added, removed) })
+    and every id: DocId {
+      if not comes_or_goes(id, added, removed) {
+        @prose.row(id) == before.prose.row(id)
+          and (@layout.paths.row(id) is none) == (before.layout.paths.row(id) is none)
+          and has_followed(moves, id, before.layout.paths.row(id), @layout.paths.row(id))
+      }
+    }
+}
+
+spec fn Tree.has_page(self, page: NewPage) -> Bool {
+  @layout.paths.row(page.id) == page.move.from
+    and @prose.row(page.id) == page.body.prose
+    and @links.row(page.id) == page.body.links
+}
+
+spec fn Tree.has_same(self, id: DocId, before: Tree) -> Bool {
+  @layout.paths.row(id) == before.layout.paths.row(id)
+    and @prose.row(id) == before.prose.row(id)
+    and @links.row(id) == before.links.row(id)
+}
+
+// The document `id` is at the path that the move left, and its one link reaches the moved document.
+pub spec fn Tree.points_after(self, id: DocId, move: Move) -> Bool {
+  @layout.paths.row(id) == move.from
+    and @links.row(id) is some([onward])
+    and @layout.leads(onward, folder_above(move.from), move.id)
 }
 
 // A document ends up where a move sends it, or else stays where it was.
@@ -189,24 +256,34 @@ spec fn has_followed(moves: [Move], id: DocId, was: DocPath?, now: DocPath?) -> 
   }
 }
 
-// Each document has the links that are listed for it, or else those that it had.
-pub spec fn Tree.has_links(self, relinked: [Relinked], before: Tree) -> Bool {
+// Apart from these pages, each document has the links that are listed for it, or else those that it
+// had.
+pub spec fn Tree.has_links(
+  self,
+  relinked: [Relinked],
+  before: Tree,
+  added: [NewPage],
+  removed: [RemovedPage],
+) -> Bool {
   every id: DocId {
-    if relinked.any(document => document.id == id) {
-      relinked.any(document => document.id == id and @links.row(id) == document.links)
-    } else {
-      @links.row(id) == before.links.row(id)
-    }
+    comes_or_goes(id, added, removed)
+      or if relinked.any(document => document.id == id) {
+        relinked.any(document => document.id == id and @links.row(id) == document.links)
+      } else {
+        @links.row(id) == before.links.row(id)
+      }
   }
 }
 
-// Each document has as many links as it had, and each of them is kept.
-pub spec fn Tree.keeps_links_of(self, before: Tree) -> Bool {
+// Each document that stays has as many links as it had, and each of them is kept.
+pub spec fn Tree.keeps_links_of(self, before: Tree, removed: [RemovedPage]) -> Bool {
   every id: DocId {
-    if before.layout.paths.row(id) is some(path) and before.links.row(id) is some(was) {
+    if before.layout.paths.row(id) is some(path)
+        and before.links.row(id) is some(was)
+        and not removed.any(page => page.id == id) {
       @layout.paths.row(id) is some(new_path)
         and @links.row(id) is some(now)
-        and are_kept(was, path, before.layout, now, new_path, @layout)
+        and are_kept(was, path, before.layout, now, new_path, @layout, removed)
     }
   }
 }
@@ -218,12 +295,22 @@ pub spec fn are_kept(
   now: [Link],
   new_path: Str,
   after: Layout,
+  removed: [RemovedPage],
 ) -> Bool {
   opaque
 
   now.size == was.size and every i in 0..was.size {
     (from, to) = (origin(was[i], was, path), origin(now[i], now, new_path))
-    is_kept(was[i], from, before, now[i], to, after, leaves_broken_links(was, path, before))
+    is_kept(
+      was[i],
+      from,
+      before,
+      now[i],
+      to,
+      after,
+      removed,
+      leaves_broken_links(was, path, before),
+    )
   }
 }
 
@@ -243,13 +330,29 @@ pub spec fn is_kept(
   now: Link,
   to: Place,
   after: Layout,
+  removed: [RemovedPage],
   leaves_broken: Bool,
 ) -> Bool {
   (every target: DocId {
-    if before.leads(was, from, target) { after.leads(now, to, target) }
+    if before.leads(was, from, target) { still_leads(now, to, after, target, removed) }
   })
     and (route.keeps_place(was, from, now, to, leaves_broken)
       or any target: DocId { before.leads(was, from, target) })
+}
+
+// A link to a page that has been taken away reaches the document that the page was left for.
+pub spec fn still_leads(
+  now: Link,
+  from: Place,
+  after: Layout,
+  target: DocId,
+  removed: [RemovedPage],
+) -> Bool {
+  if removed.any(page => page.id == target) {
+    any page in removed { page.id == target and after.leads(now, from, page.move.id) }
+  } else {
+    after.leads(now, from, target)
+  }
 }
 
 // Each document's stored links are the ones that a reader of its text would find.

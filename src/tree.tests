@@ -69,8 +69,7 @@ test "a plan's pages may fill the tree, along with its longer links, but not tak
   found = preview.of(sample, renames.Proposal { moves, matches: [], leaves_pages: true })
   if room == 0 {
     expect found.conflicts == []
-    sample.reorganize(moves, found.relinked)
-    sample.add_pages(found.new_pages, "plan")
+    sample.carry_out("plan", moves, found.relinked, found.new_pages, [])
     expect sample.usage
       == usage.plus(Usage { documents: 2, prose_bytes: 29, links: 2, link_bytes: 10 })
   } else {

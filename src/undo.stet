@@ -33,6 +33,12 @@ pub fn propose(made: [Move], layout: Layout) -> Proposal {
 // The pages that `plan` left for the documents that come back, in the order of their moves. One
 // that's been edited stays, so that no edit is lost.
 pub fn pages_to_remove(plan: Str, back: [Move], tree: Tree) -> List<RemovedPage> {
+  claim every page in result {
+    tree.layout.paths.row(page.id) == page.path
+      and back.has(page.move)
+      and may_remove(plan, page.id, page.move, tree)
+  }
+
   unedited =
     tree.pages.all().to_list().filter(((_, page)) => page.plan == plan and not page.is_edited)
   page_of = Map.of(unedited, ((id, page)) => (page.document, id))
@@ -76,14 +82,27 @@ spec fn reverses(back: Move, move: Move) -> Bool {
   back.id == move.id and back.from == move.to and back.to == move.from
 }
 
+// Whether `id` is a page that `plan` left for the move's document, and that nobody has edited.
+pub spec fn may_remove(plan: Str, id: DocId, back: Move, tree: Tree) -> Bool {
+  tree.pages.row(id) is some(page)
+    and page.plan == plan
+    and page.document == back.id
+    and not page.is_edited
+}
+
 // Each document that was where `made` put it is back where that found it, and no other has moved.
-pub spec fn has_taken_back(made: [Move], before: Layout, after: Layout) -> Bool {
+pub spec fn has_taken_back(
+  made: [Move],
+  before: Layout,
+  after: Layout,
+  removed: [RemovedPage],
+) -> Bool {
   every id: DocId {
     (was, now) = (before.paths.row(id), after.paths.row(id))
     if made.any(move => move.id == id and was == move.to) {
       made.any(move => move.id == id and now == move.from)
     } else {
-      now == was
+      now == was or now is none and removed.any(page => page.id == id)
     }
   }
 }

@@ -20,43 +20,88 @@ spec fn is_seen_to(relocation: Relocation, relinked: [Relinked], before: Tree, i
     or before.links.row(id) is some(was) and repairs(relocation, before, id, was)
 }
 
-spec fn repairs_all(relocation: Relocation, relinked: [Relinked], before: Tree) -> Bool {
+spec fn repairs_all(
+  relocation: Relocation,
+  relinked: [Relinked],
+  before: Tree,
+  removed: [RemovedPage],
+) -> Bool {
   (every document in relinked { repairs(relocation, before, document.id, document.links) })
     and every id: DocId {
-      before.layout.paths.row(id) is none or is_seen_to(relocation, relinked, before, id)
+      before.layout.paths.row(id) is none
+        or removed.any(page => page.id == id)
+        or is_seen_to(relocation, relinked, before, id)
     }
 }
 
+proof fn pages_collide_with_nothing(pages: [NewPage], placed: Layout, after: Layout) {
+  require placed.has_no_collision(), rehearsal.fit_beside(pages, placed)
+  require every page in pages { after.paths.row(page.id) == page.move.from }
+  require every id: DocId {
+    pages.any(page => page.id == id) or after.paths.row(id) == placed.paths.row(id)
+  }
+
+  claim after.has_no_collision()
+}
+
+spec fn maps_just(proposal: Proposal, paths: Map<Text, Text>) -> Bool {
+  (every move in proposal.moves { paths.has(move.from) })
+    and (every page in proposal.removed_pages { paths.has(page.path) })
+    and every from, to in paths {
+      (any move in proposal.moves { move.from == from and move.to == to })
+        or any page in proposal.removed_pages { page.path == from and page.move.to == to }
+    }
+}
+
+// Whether the document is at `path`, or if it's a page that has gone, the one that it was left for.
+spec fn ends_at(id: DocId, path: Str, after: Layout, removed: [RemovedPage]) -> Bool {
+  if removed.any(page => page.id == id) {
+    any page in removed {
+      page.id == id and after.paths.row(page.move.id) is some(now) and now == path
+    }
+  } else {
+    after.paths.row(id) is some(now) and now == path
+  }
+}
+
 // Whether the relocation, which only knows paths, describes how the documents have moved.
-spec fn describes(relocation: Relocation, before: Layout, after: Layout) -> Bool {
+spec fn describes(
+  relocation: Relocation,
+  before: Layout,
+  after: Layout,
+  removed: [RemovedPage],
+) -> Bool {
   before.is_listed_by(relocation.before)
     and after.is_listed_by(relocation.after)
     and every id: DocId {
-      match before.paths.row(id) {
-        some(was) => after.paths.row(id) is some(now) and now == relocation.destination(was)
-        none => after.paths.row(id) is none
+      if before.paths.row(id) is some(was) {
+        ends_at(id, relocation.destination(was), after, removed)
       }
     }
 }
 
-proof fn follows_the_moves(relocation: Relocation, moves: [Move], before: Layout, after: Layout) {
-  require before.has_distinct_paths(), before.is_listed_by(relocation.before)
-  require every move in moves { before.paths.row(move.id) == move.from }
-  require rehearsal.has_made(moves, before, after)
-  require every move in moves { relocation.moved.has(move.from) }
-  require every from, to in relocation.moved {
-    any move in moves { move.from == from and move.to == to }
-  }
-
+proof fn follows_the_moves(
+  relocation: Relocation,
+  proposal: Proposal,
+  added: [NewPage],
+  before: Tree,
+  after: Tree,
+) {
+  require before.layout.has_distinct_paths(), before.layout.is_listed_by(relocation.before)
+  require proposal.starts_from(before.layout), maps_just(proposal, relocation.moved)
+  require after.is_after(proposal.moves, before, added, proposal.removed_pages)
+  require every move in proposal.moves { after.layout.paths.row(move.id) == move.to }
+  require every page in added { relocation.after.has(page.move.from) }
   require every path in relocation.after {
-    any was in relocation.before { relocation.destination(was) == path }
+    added.any(page => page.move.from == path)
+      or any was in relocation.before { relocation.destination(was) == path }
   }
 
-  claim describes(relocation, before, after)
+  claim describes(relocation, before.layout, after.layout, proposal.removed_pages)
 
   prove every id: DocId {
-    if before.paths.row(id) is some(was) {
-      after.paths.row(id) is some(now) and now == relocation.destination(was)
+    if before.layout.paths.row(id) is some(was) {
+      ends_at(id, relocation.destination(was), after.layout, proposal.removed_pages)
     }
   }
 }
@@ -81,13 +126,15 @@ proof fn keeps_one_link(
   now: Link,
   to: Place,
   after: Layout,
+  removed: [RemovedPage],
   leaves_broken: Bool,
 ) {
-  require describes(relocation, before, after), relocation.keeps(was, from, now, to, leaves_broken)
-  claim tree.is_kept(was, from, before, now, to, after, leaves_broken)
+  require describes(relocation, before, after, removed),
+    relocation.keeps(was, from, now, to, leaves_broken)
+  claim tree.is_kept(was, from, before, now, to, after, removed, leaves_broken)
 
   prove every target: DocId {
-    if before.leads(was, from, target) { after.leads(now, to, target) }
+    if before.leads(was, from, target) { tree.still_leads(now, to, after, target, removed) }
   } by {
     leads_by_path(before, relocation.before, was, from, target)
   }
@@ -100,43 +147,76 @@ proof fn keeps_one_document(
   before: Layout,
   now: [Link],
   after: Layout,
+  removed: [RemovedPage],
 ) {
-  require describes(relocation, before, after), relocation.keeps_all(was, path, now)
-  claim tree.are_kept(was, path, before, now, relocation.destination(path), after)
+  require describes(relocation, before, after, removed), relocation.keeps_all(was, path, now)
+  claim tree.are_kept(was, path, before, now, relocation.destination(path), after, removed)
 
   (new_path, leaves) = (relocation.destination(path), relocation.leaves_broken(was, path))
   prove leaves == tree.leaves_broken_links(was, path, before)
   prove every i in 0..was.size {
     (from, to) = (origin(was[i], was, path), origin(now[i], now, new_path))
-    tree.is_kept(was[i], from, before, now[i], to, after, leaves)
+    tree.is_kept(was[i], from, before, now[i], to, after, removed, leaves)
   } by {
     (start, end) = (origin(was[i], was, path), origin(now[i], now, new_path))
-    keeps_one_link(relocation, was[i], start, before, now[i], end, after, leaves)
+    keeps_one_link(relocation, was[i], start, before, now[i], end, after, removed, leaves)
   }
 }
 
-proof fn keeps_every_link(relocation: Relocation, relinked: [Relinked], before: Tree, after: Tree) {
-  require describes(relocation, before.layout, after.layout)
-  require repairs_all(relocation, relinked, before), after.has_links(relinked, before)
-  claim after.keeps_links_of(before)
+proof fn keeps_every_link(
+  relocation: Relocation,
+  relinked: [Relinked],
+  before: Tree,
+  after: Tree,
+  added: [NewPage],
+  removed: [RemovedPage],
+) {
+  require describes(relocation, before.layout, after.layout, removed)
+  require every page in added { before.layout.paths.row(page.id) is none }
+  require repairs_all(relocation, relinked, before, removed)
+  require after.has_links(relinked, before, added, removed)
+  claim after.keeps_links_of(before, removed)
 
   prove every id: DocId {
     if before.layout.paths.row(id) is some(path)
         and before.links.row(id) is some(was)
-        and after.links.row(id) is some(now) {
-      tree.are_kept(was, path, before.layout, now, relocation.destination(path), after.layout)
+        and after.links.row(id) is some(now)
+        and not removed.any(page => page.id == id) {
+      tree.are_kept(
+        was,
+        path,
+        before.layout,
+        now,
+        relocation.destination(path),
+        after.layout,
+        removed,
+      )
     }
   } by {
     if before.layout.paths.row(id) is some(from)
         and before.links.row(id) is some(had)
-        and after.links.row(id) is some(has) {
-      keeps_one_document(relocation, from, had, before.layout, has, after.layout)
+        and after.links.row(id) is some(has)
+        and not removed.any(page => page.id == id) {
+      keeps_one_document(relocation, from, had, before.layout, has, after.layout, removed)
     }
   }
 }
 
-proof fn keeps_links_true(relocation: Relocation, relinked: [Relinked], before: Tree, after: Tree) {
-  require describes(relocation, before.layout, after.layout), identical(after.prose, before.prose)
-  require repairs_all(relocation, relinked, before), after.has_links(relinked, before)
+proof fn keeps_links_true(
+  relocation: Relocation,
+  relinked: [Relinked],
+  proposal: Proposal,
+  added: [NewPage],
+  before: Tree,
+  after: Tree,
+) {
+  spec removed = proposal.removed_pages
+
+  require describes(relocation, before.layout, after.layout, removed)
+  require after.is_after(proposal.moves, before, added, removed),
+    every page in added { page.is_true() }
+  require repairs_all(relocation, relinked, before, removed)
+  require after.has_links(relinked, before, added, removed)
+
   claim if before.has_true_links() { after.has_true_links() }
 }
