@@ -73,12 +73,6 @@ pub fn of(tree: Tree, proposal: Proposal) -> Preview {
 
   prove every moved: Tree {
     if moved.is_after(proposal.moves, tree, new_pages, removed) { moved.layout.has_no_collision() }
-  } by {
-    prove every id: DocId {
-      new_pages.any(page => page.id == id) or moved.layout.paths.row(id) == after.paths.row(id)
-    }
-
-    pages_collide_with_nothing(new_pages, after, moved.layout)
   }
 
   prove every moved: Tree {

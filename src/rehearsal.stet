@@ -68,7 +68,6 @@ pub fn pages_beside(placed: Layout, moves: [Move], last_id: DocId) -> List<NewPa
   var taken = names_in(placed), pages = List<NewPage>()
   for move in moves {
     invariant has_all(taken, placed) and every page in pages { taken.has(page.move.from) }
-    invariant fit_beside(pages, placed)
 
     if content.has_markdown_ending(move.from) and taken.add(move.from) {
       pages.push(NewPage(last_id + 1 + pages.size, move))

@@ -184,10 +184,6 @@ fn Tree.add_pages(edit self, pages: [NewPage], plan: Str) {
   claim every id: DocId { pages.any(page => page.id == id) or @has_same(id, old self) }
 
   for done, page in pages {
-    invariant every added in pages[..done] {
-      (old self).layout.paths.row(added.id) is none and @has_page(added)
-    }
-
     invariant every id: DocId {
       pages[..done].any(added => added.id == id) or @has_same(id, old self)
     }

@@ -34,16 +34,6 @@ spec fn repairs_all(
     }
 }
 
-proof fn pages_collide_with_nothing(pages: [NewPage], placed: Layout, after: Layout) {
-  require placed.has_no_collision(), rehearsal.fit_beside(pages, placed)
-  require every page in pages { after.paths.row(page.id) == page.move.from }
-  require every id: DocId {
-    pages.any(page => page.id == id) or after.paths.row(id) == placed.paths.row(id)
-  }
-
-  claim after.has_no_collision()
-}
-
 spec fn maps_just(proposal: Proposal, paths: Map<Text, Text>) -> Bool {
   (every move in proposal.moves { paths.has(move.from) })
     and (every page in proposal.removed_pages { paths.has(page.path) })
