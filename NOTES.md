@@ -64,9 +64,6 @@
 - An undo's moves are in the order of the plan's. A document that moved away and came back isn't skipped.
 - `skipped` is worked out for each preview, so a reason may change without making the undo stale.
 - A plan may have several open undos. Accepting one makes the others stale.
-- An old path gets no page if that would collide with a document's new path, as in a swap, a chain or a
-  change of case (rules 2 and 3). The plan is still ready.
-- A page has no `id` in a plan's tree, since it gets one when the plan is accepted.
 - A page is edited once a member saves another text in it, until they save the text that a plan would
   leave there. A plan's repair isn't an edit. An upload is never a plan's page, whatever it says.
 - `removed_pages` is worked out for each preview, so it may change without making the undo stale.

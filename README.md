@@ -3,7 +3,7 @@
 An HTTP service that keeps a team's text documents, renames and moves them in bulk, and repairs the
 links between them. A writer stages a plan of rename patterns and gets a preview. A maintainer
 accepts it, and then all the files move and all the links are rewritten in one step. A plan can be
-undone, and each old path says where its document is today.
+undone, and each old path says where its document is today, by a redirect or a "moved" page.
 
 ## Running it
 
@@ -31,6 +31,10 @@ The two `ADMIN_` settings create the first member. In another shell:
     UNDO=$(api /plans/$PLAN/undo -X POST | jq -r .id)
     api /plans/$UNDO/accept -X POST                 # {"map":{"manual/en/01-setup.md":"guides/setup.md"}}
 
+    PLAN=$(api /plans --json '{"renames": [{"from": "guides/", "to": "manual/"}], "leave_pages": true}' | jq -r .id)
+    api /plans/$PLAN/accept -X POST
+    api '/document?path=guides/setup.md' | jq -r .text    # This page has [moved](../manual/setup.md).
+
 ## Routes
 
 Every route but login and `GET /healthz` needs a member's token. Errors look like
@@ -49,7 +53,7 @@ Every route but login and `GET /healthz` needs a member's token. Errors look lik
 | `GET /document?path=` | Returns a document's `text` and `version`, or says where it has `moved` |
 | `GET /document/links?path=` | Lists its links, and the document that each reaches |
 | `PUT /document?path=` `{version, text}`, `DELETE /document?path=&version=` | Edits or deletes it, unless it has changed or moved since that version |
-| `POST /plans` `{renames: [{from, to}]}` | Stages a plan, and returns its preview |
+| `POST /plans` `{renames: [{from, to}], leave_pages}` | Stages a plan, and returns its preview. `leave_pages` is false if it's left out |
 | `GET /plans?from=&limit=` | Lists plans, newest first. Pass a page's `next` as `from` |
 | `GET /plans/:id` | Previews a plan against the tree as it is now |
 | `GET /plans/:id/tree` | Shows the resulting tree, with where each moved document `was` |
@@ -114,6 +118,28 @@ follows a redirect, and an old path is free for uploads and moves.
 
 Undo and redirects also work for the plans that an older release accepted.
 
+## "Moved" pages
+
+For readers on a host that can't serve redirects, a plan with `"leave_pages": true` leaves a page at each
+old path that ends in .md, .markdown, .mdx, .qmd or .rmd, in any case. Its text is
+`This page has [moved](LINK).` and a newline, where LINK is the shortest way to the document's full new name.
+
+- The `ready` preview lists them in `new_pages`, in the order of the moves. They're in the plan's tree,
+  with no `id` or `was`, but not in `moves`, `steps`, the `map` or `links_to_repair`.
+- A path gets no page if that would collide with a document's new path, as in a swap or a change of case.
+- Links follow their documents, and never stop at a new page. So if g/index.md becomes g/README.md and
+  leaves a page, a link to `g/` is repaired.
+- Pages count toward the tree's limits, and a plan whose pages don't fit is blocked as `too_large`.
+- From then on a page is a document like any other. Later plans repair its link, and its path has no
+  redirect while it's there.
+
+An undo leaves no pages, and takes away those that its plan left for the documents that it brings back.
+If the plan asked for pages, the undo's `ready` preview lists their present paths in `removed_pages`. A
+link to such a page then reaches the document that's back in its place. **A page that a member has edited
+stays,** so at its old path it blocks the undo until it's moved or deleted. A page that has been moved
+stays if a link reaches it. To mirror a plan on a disk, remove `removed_pages` before the `steps`, and
+write `new_pages` after them.
+
 ## Links
 
 A document is read by the ending of its name, whatever the letter case.
@@ -157,15 +183,24 @@ Moving every document of a full tree took 6 to 8 seconds, or 20 with the longest
 700 MB of memory. Other writes wait meanwhile. Each start reads every document again, which took
 about a second for a full tree, or 8 when an older release had misread all of it. Old paths are kept
 for good, in memory. Finding the 200,000 in an older release's plans took under a second, once. Back the
-data up before an upgrade, since a release that doesn't know about redirects refuses what this one saves.
+data up before an upgrade, since a release that doesn't know about pages refuses what this one saves.
+Leaving 10,000 pages, or taking them away, took under a second, or 4 seconds with the longest paths.
 
 ## What's proved, and what's only checked or tested
 
 **Proved of accepting a plan,** or an undo
-- It works only for a maintainer, and only once. It makes just the moves that were staged, loses no
-  document and changes no prose. A refusal leaves the tree as it was.
+- It works only for a maintainer, and only once. It makes just the moves that were staged, adds and
+  removes just the pages that a preview of that moment has, loses no other document and changes no prose.
+  A refusal leaves the tree as it was.
+- It adds a document only if the plan asked for pages and isn't an undo. Each is at a path that a document
+  left, and its one link reaches that document. A page's wording, and that every path that should get one
+  does, are only tested.
+- It removes a document only in an undo, and only one that's recorded as an unedited page, left by the
+  undone plan for a document that comes back. Keeping that record, and that every page that should go
+  does, are only tested.
 - Every link that was found, and that worked, reaches the same document afterward, by a short form or
-  a base too. A broken one stays as written where "Links" says so. Any other names the same place
+  a base too. If that's a page which is taken away, it reaches the document that the page was left for.
+  A broken one stays as written where "Links" says so. Any other names the same place
   afterward, and is only rewritten if it has to be. Where a link leads is defined apart from the code
   that repairs it, which is proved to agree. Finding links and bases, undoing Markdown's and HTML's
   escapes, spotting a placeholder and reading a name's ending are only tested.
@@ -198,10 +233,11 @@ which saves nothing.
 - A document that's rewritten, or whose new ending has it read another way, is read again, and has to
   have the same prose and just the repaired links. Given that check, it's proved that accepting a plan
   leaves the stored links those of the text, if they were before.
+- A new page's text is read like an upload's, and has to have just the link that was meant.
 - No change leaves two names that collide. For a plan that's a second opinion, which shares only
   case-folding with the planner. An upload is refused by the same search that this check makes.
 - A change that accepts a plan makes and records just its moves, and keeps every link, whichever route
-  made it.
+  made it. It adds and removes no document but a page that the plan may.
 
 **Only tested**
 - Finding links, that an upload or an edit stores those of the text that was sent, and that a start
@@ -212,10 +248,11 @@ which saves nothing.
   races, crashes and disk faults.
 - An undo's `skipped`, the order and pages of redirects, and working out the order in which an older
   release accepted its plans (see NOTES.md). test/older_data.py starts on data that one really saved.
-- Sign-in, roles and the limits. test/full_tree.py, test/many_redirects.py and slow/extremes.py run the
-  largest inputs through the built server.
+- Sign-in, roles and the limits. test/full_tree.py, test/many_redirects.py, test/many_pages.py and
+  slow/extremes.py run the largest inputs through the built server.
 
 Matching, collisions, steps and whole reorganizations are compared with plain models, which cover
 Markdown, HTML pages, bases, short links, links to folders and broken links. Undos and redirects are
-compared with a log of every move. test/python_reading.py has Python's own HTML parser, URL rules and
-Unicode tables judge the built server. No other Markdown parser is compared.
+compared with a log of every move, and "moved" pages with a model of their own. test/python_reading.py
+has Python's own HTML parser, URL rules and Unicode tables judge the built server. No other Markdown
+parser is compared.
