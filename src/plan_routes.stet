@@ -22,8 +22,12 @@ pub fn add_routes(edit router: http.Router<Text>) {
   // These go through the whole tree, which takes about half of this memory if it has the longest
   // paths.
   router.with(http.Options { max_body: 2 << 20, time_limit: 120s, memory: 1 << 30 }, group => {
-    group.write("POST /plans", stage)
-    group.write("POST /plans/:id/undo", stage_undo)
+    // Saving the largest plan and encoding its reply can take more than the usual 250 ms.
+    group.with(http.Options { cpu: 2s }, staging => {
+      staging.write("POST /plans", stage)
+      staging.write("POST /plans/:id/undo", stage_undo)
+    })
+
     group.read("GET /plans/:id", show)
     group.read("GET /plans/:id/tree", show_tree)
     group.read("GET /plans/:id/links", show_links)
