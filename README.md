@@ -188,35 +188,41 @@ Leaving 10,000 pages, or taking them away, took under a second, or 4 seconds wit
 
 ## What's proved, and what's only checked or tested
 
+The proofs are about the links that the server finds, and "prose" below is all the rest of a text.
+**Finding links is only tested.** A link that's missed can break in a move, and text that's mistaken for
+one, such as the formula `$$L[f](s)$$`, can be rewritten. REVIEWS.md has the known cases.
+
 **Proved of accepting a plan,** or an undo
-- It works only for a maintainer, and only once. It makes just the moves that were staged, adds and
-  removes just the pages that a preview of that moment has, loses no other document and changes no prose.
-  A refusal leaves the tree as it was.
-- It adds a document only if the plan asked for pages and isn't an undo. Each is at a path that a document
-  left, and its one link reaches that document. A page's wording, and that every path that should get one
-  does, are only tested.
-- It removes a document only in an undo, and only one that's recorded as an unedited page, left by the
-  undone plan for a document that comes back. Keeping that record, and that every page that should go
-  does, are only tested.
-- Every link that was found, and that worked, reaches the same document afterward, by a short form or
-  a base too. If that's a page which is taken away, it reaches the document that the page was left for.
-  A broken one stays as written where "Links" says so. Any other names the same place
-  afterward, and is only rewritten if it has to be. Where a link leads is defined apart from the code
-  that repairs it, which is proved to agree. Finding links and bases, undoing Markdown's and HTML's
-  escapes, spotting a placeholder and reading a name's ending are only tested.
+- It works only for a maintainer, and only once. A refusal leaves the tree as it was.
+- It makes just the moves that were staged, and changes no prose.
+- It adds and removes just the pages that a preview would list at that moment, and loses no other
+  document. An undo's earlier preview may have listed other pages to remove.
+- It adds a page only if the plan asked for pages and isn't an undo. Each is at a path that a document
+  left, and its one link reaches that document. A page's wording, and that none is left out, are only
+  tested.
+- It removes a page only in an undo, and only one that's recorded as unedited, and as left by the undone
+  plan for a document that comes back. Keeping that record, and that no such page is left behind, are
+  only tested.
+- Every link that worked reaches the same document afterward, by a short form or a base too. A link to a
+  page that's taken away reaches the document that the page was left for.
+- A broken link names the same place afterward, and is only rewritten if it has to be. The exceptions
+  are those that "Links" says stay as written, and they do.
+- Those two rules rest on a definition of where a link leads that's apart from the code that repairs it.
+  Undoing Markdown's and HTML's escapes, spotting a base or a placeholder, and reading a name's ending
+  are only tested.
 - No two documents end at one path, with one as a folder of the other, or under names that differ
   only in case. Which names those are is proved for ASCII, and only tested for the rest of Unicode.
 - No folder's rename leaves a document deeper inside that same folder. Matching a pattern is only
   tested, and so is catching a folder that's spelled in another case, as in `a/` to `A/b/`.
 - An undo puts back each document that's where its plan put it, and moves no other.
 - Each path that a document leaves is recorded as that document's, and no other path's record changes.
-- A maintainer's acceptance of an open plan is refused just when the plan is stale or its preview has
-  a conflict. That a preview lists no false conflict, and doesn't panic, is only tested.
+- A maintainer's acceptance of an open plan is refused just when the plan is found to be stale or its
+  preview has a conflict. That no good plan is called stale or given a conflict is only tested.
 
 **Proved of every route,** and checked again as each change is saved
 - Only a maintainer accepts a plan. A plan's renames, moves and `undoes` never change, and an accepted
   plan is never altered or withdrawn.
-- No document moves unless a plan is accepted, and a change that accepts one touches no prose.
+- No document moves unless a plan is accepted, and accepting one changes the prose of none that stays.
 - No change gives two documents exactly the same path.
 - Once an older release's plans are recorded, only accepting a plan changes who last left a path.
 
@@ -240,8 +246,8 @@ which saves nothing.
   made it. It adds and removes no document but a page that the plan may.
 
 **Only tested**
-- Finding links, that an upload or an edit stores those of the text that was sent, and that a start
-  finds again those that an older release stored.
+- That an upload or an edit stores the links of the text that was sent, and that a start finds again
+  those that an older release stored.
 - Patterns, counters and the order of a preview's steps, and that a repaired link keeps its style and
   its short form, and takes the shortest way.
 - That a preview shows what accepting then does, and that a plan is saved whole or not at all through
