@@ -222,7 +222,7 @@ one, such as the formula `$$L[f](s)$$`, can be rewritten. REVIEWS.md has the kno
 **Proved of every route,** and checked again as each change is saved
 - Only a maintainer accepts a plan. A plan's renames, moves and `undoes` never change, and an accepted
   plan is never altered or withdrawn.
-- No document moves unless a plan is accepted, and accepting one changes the prose of none that stays.
+- No document moves unless a plan is accepted, and accepting one changes no document's prose.
 - No change gives two documents exactly the same path.
 - Once an older release's plans are recorded, only accepting a plan changes who last left a path.
 
