@@ -88,3 +88,67 @@ Each of these follows README.md or NOTES.md, or isn't covered by them, but could
   it's `h[0](sub/event)`. If instead g/event.md is renamed to g/e.md, it's `h[0](e)`.
 - **Two gaps that you've settled do harm, as expected.** Front matter's `pattern: "^v[0-9](alpha|beta)$"`
   became `"^v[0-9](../g/alpha%7Cbeta)$"`. Links in reStructuredText, CSS and wiki brackets broke unlisted.
+
+## 2027-01-07, a second review, at 9ba45eb
+
+The code is the same as above, so those bugs stand. This looked elsewhere, again in the built server.
+
+- **Patterns and counters:** 4,800 random plans agreed with Python's regular expressions on their moves,
+  `matches` and status. The steps of 1,366 of them were replayed on a real disk, and overwrote nothing.
+- **Real documents:** 6,497 files from the documentation of Rust, Go, Node and others were all moved, and
+  moved back. By Python's parser, all 110,419 working links in their HTML and SVG reached the same
+  documents after the move. Hand-written templates and SVG found the bugs below.
+- **Upgrades:** 75 random histories were saved by builds of 84e798c, e268a10 and ba61ac4. This release kept
+  their texts and versions, gave the right redirects, and accepted each undo that was `ready`.
+- **The server:** odd names and JSON, a reused idempotency key, password changes, a removed member's name
+  given to a newcomer, paging through 450 plans, and an acceptance with no room to save. Nothing was wrong.
+- **Size:** full trees of the longest paths in Korean, Greek and quotes, withdrawing the largest plan,
+  eight large previews at once, and reads and edits during an acceptance. Nothing was wrong.
+
+### Bugs, worst first
+
+In both the plan is `ready`, and accepting it gets 200.
+
+**1. A move destroys a placeholder in `srcset` if it has a comma, and an undo doesn't restore it.**
+- Input: g/a.html is `<img srcset="{{ url_for('static', filename='a.png') }} 2x">`. Rename `g/` to `h/`.
+- Right: the text stays the same, as it does when that placeholder is in `src`. README.md says that a
+  broken link that holds `{` or `<` stays as written, and SPEC.md that text outside the links does.
+- Got: `{{ url_for('static', ../g/filename%3D%27a.png%27%29 }} 2x`, which Jinja refuses as a syntax error.
+  The same happens to Sphinx's `{{ pathto('a.png', 1) }}`, to `<?= thumb($a, 200) ?>`, and in a .md file
+  to Liquid's `{{ '/a.png' | replace: '.png', '@2x.png' }}`.
+
+**2. In SVG, a move silently breaks a link whose prefix isn't `xlink`, and a link to a style sheet.**
+- Input: icons.svg is stored, and a.svg is this, which is how Python's ElementTree saves an `xlink:href`.
+  Rename icons.svg to art/icons.svg.
+
+  ```
+  <ns0:svg xmlns:ns0="http://www.w3.org/2000/svg" xmlns:ns1="http://www.w3.org/1999/xlink"><ns0:use ns1:href="icons.svg#x" /></ns0:svg>
+  ```
+- Right: `ns1:href="art/icons.svg#x"`. In XML that's the same attribute as `xlink:href`, which is
+  repaired. Missing it follows from README.md's reading .svg as HTML, but SPEC.md says that the link
+  reaches the same document afterward, and README.md doesn't list it among the links that aren't seen.
+- Got: it still says `icons.svg#x`, and the plan's links don't list it.
+- Also, a.svg begins with `<?xml-stylesheet href="s.css"?>`. Renaming the stored s.css to css/s.css leaves
+  that as it is, and `links_to_repair` is 0.
+
+### For the owner to decide
+
+Each of these follows README.md or NOTES.md, or isn't covered by them, but could hurt a user.
+
+- **An undo can break a picture, if the plan changed an ending to or from .txt.** g/a.md is `![p](p.png)`,
+  and the picture isn't stored. Rename it to a.txt and undo that, and g/a.md is `![p](g/p.png)`. The other
+  way round, g/a.txt to a.md and back, gives `![p](../p.png)`.
+- **One line can hide the reference definitions under it.** `[s]: s.md` is neither repaired nor listed if
+  it comes straight after Jekyll's `[home]: {{ site.url }}/`, MkDocs' `*[API]: An interface`, or the `+++`
+  that ends Hugo's front matter. CommonMark reads it as text there.
+- **More links that work on a host count as broken, and don't follow their target.** They are `s` to
+  s.html, `q.html` to q.qmd, `r/index.html` to r/README.md, and `r/` to r/readme.md. The plan's links do
+  list them as `broken`.
+- **A picture's link can be taken for a short link.** `![p](p.png)` names a picture that isn't stored, and
+  p.png.md describes it. Rename p.png.md to about.md, and the link is `![p](about)`.
+- **PHP in a .html file can be rewritten,** once its block has had a `>`. Moving
+  `<?php if ($a->b) { echo '<a href="' . $url . '">'; } ?>` from g/ to h/ gives
+  `href="../g/%27%20.%20%24url%20.%20%27"`.
+- **A writer's uploads can stop everyone's plans.** Store 24 pages that each have a base of 500 names of 500
+  bytes, and 19,999 `<a href=x>`. Staging the rename of one unrelated file then got 503 after 2 minutes.
+  No real page is like that, and NOTES.md trusts writers, but it speaks only of a plan that's slow itself.
