@@ -1,12 +1,7 @@
 # Notes
 
 ## Open questions
-- **Should a link to a "moved" page block the undo that takes the page away?** Rule 1 has the link reach
-  the same document, and the page is one. Here taking it away counts as a deletion, which links don't
-  prevent, and the link then reaches the document that's back in the page's place. Blocking would only
-  have someone delete the page by hand.
-- **Should an undo take away a page that a later plan moved?** Here it does, since it goes by document.
-  But such a page stays if a link reaches it, since nothing would take its place.
+None.
 
 ## What must always hold
 1. Every link that worked before a move, by a short form or a base too, reaches the same
@@ -66,6 +61,8 @@
 - A plan may have several open undos. Accepting one makes the others stale.
 - A page is edited once a member saves another text in it, until they save the text that a plan would
   leave there. A plan's repair isn't an edit. An upload is never a plan's page, whatever it says.
+- A link to a page doesn't block the undo that takes the page away.
+- An undo goes by document, so it also takes away a page that a later plan moved, unless a link reaches it.
 - `removed_pages` is worked out for each preview, so it may change without making the undo stale.
 - An older release's plans count as accepted in the order of their times, to the millisecond, and then of
   staging, unless a document's own moves show otherwise.
