@@ -458,6 +458,35 @@ test "links are repaired in MkDocs' Markdown elements and definitions, but not i
   })
 }
 
+test "a formula stays as it's written, and a picture beside it is repaired" {
+  with_server(() => {
+    admin = log_in("admin")
+    (inline, display) = (`$$\mathcal{L}[f](s)$$`, "$$\na\n+ L[f](s)\n$$")
+    documents = [("g/a.qmd", inline), ("g/b.md", "$E[X](t)$ and ![p](p.png)"), ("g/c.md", display)]
+    expect upload(admin, documents).status() == 201
+    expect carry_out(admin, [("g/", "h/")]).int_at("links_to_repair") == 1
+    expect everything(admin)
+      == ["h/a.qmd: {inline}", "h/b.md: $E[X](t)$ and ![p](../g/p.png)", "h/c.md: {display}"]
+  })
+}
+
+test "a link between dollar signs follows its document, and prices make no formula" {
+  with_server(() => {
+    admin = log_in("admin")
+    documents = [
+      ("g/get.md", ""),
+      ("g/post.md", ""),
+      ("g/q.md", "[$.get](get.md) and [$.post](post.md)"),
+      ("g/p.md", "From $5 ![p](p.png) to $10."),
+    ]
+
+    expect upload(admin, documents).status() == 201
+    _ = carry_out(admin, [("g/q.md", "h/q.md"), ("g/p.md", "h/p.md")])
+    expect text_of(admin, "h/q.md") == "[$.get](../g/get.md) and [$.post](../g/post.md)"
+    expect text_of(admin, "h/p.md") == "From $5 ![p](../g/p.png) to $10."
+  })
+}
+
 // A text with `address` for each ~, as it's stored by a release that finds just those links.
 fn misread(text: Str, address: Str, syntax: link.Syntax = :markdown) -> content.Content {
   content.Content {
