@@ -12,7 +12,7 @@ None.
 5. Nothing moves until a maintainer accepts, and then just what was previewed moves, all of it, once.
 6. A folder is never moved inside itself.
 7. A relative link to something that isn't stored leads to the same place afterward, unless it or its
-   base may be a placeholder, or it's in a .txt file or one whose name has no dot.
+   base may be a placeholder, or it's in a formula, a .txt file or one whose name has no dot.
 8. An accepted undo puts every document that it doesn't skip back where it was before the plan, moves no
    other, and loses no edit. Every rule that holds for a plan holds for an undo.
 9. A redirect leads in one step to the stored document that last moved away from that path, and never
@@ -53,6 +53,9 @@ None.
 - A block of HTML inside such an element, as `<figcaption>` is, needs a `markdown` attribute of its own.
 - A block of HTML in Markdown doesn't end inside a comment, a script or the like. One of those that's
   never closed hides only the rest of its block.
+- A link is in a formula if its address begins there. Formulas are found from left to right, a tab or a
+  line break is a space, and a `$$` that isn't closed begins none.
+- For a dollar sign, code includes `<code>`, `<pre>`, scripts, styles and comments.
 - Front matter is read as Markdown, and `</pre>` doesn't end a script.
 - A counter takes names that have the same number, such as `01` and `1`, in order of spelling.
 - Editing a document doesn't make a plan stale. Links are repaired as they are when it's accepted.

@@ -166,6 +166,11 @@ stored documents move, so a folder's rename doesn't move that place. If the link
 rewritten by the shortest way, and is also in `repairs` and `links_to_repair`. But if it holds `{`, `<`
 or a line break, or begins with `@`, `~` or `$`, it may be a placeholder, and stays as written.
 
+So does a broken link in a formula, such as `$L[f](s)$`, but one that reaches a document is still
+repaired. In Markdown, a formula runs from `$$` to the next `$$`, or from a `$` with no space after it to
+the next `$`, if that has no space before it. It holds no blank line. A dollar sign that's escaped, or in
+code, doesn't count.
+
 An HTML document's first `<base href>` is followed as a browser follows it. The base is repaired like any
 link, and the page's other links are followed, and written, from where it leads. If it names another
 site, the page has no links here. If it's left as a placeholder, so are the page's other broken links.
@@ -190,7 +195,7 @@ Leaving 10,000 pages, or taking them away, took under a second, or 4 seconds wit
 
 The proofs are about the links that the server finds, and "prose" below is all the rest of a text.
 **Finding links is only tested.** A link that's missed can break in a move, and text that's mistaken for
-one, such as the formula `$$L[f](s)$$`, can be rewritten. REVIEWS.md has the known cases.
+one, such as `<code>h[0](event)</code>`, can be rewritten. REVIEWS.md has the known cases.
 
 **Proved of accepting a plan,** or an undo
 - It works only for a maintainer, and only once. A refusal leaves the tree as it was.

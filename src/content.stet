@@ -69,6 +69,7 @@ fn cut(text: Str, spans: [Span]) -> Content {
       written: text[span.start..span.end],
       syntax: span.syntax,
       is_base: span.is_base,
+      is_in_formula: span.is_in_formula,
     })
 
     at = span.end

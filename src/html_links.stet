@@ -95,7 +95,11 @@ pub fn Closers.comment_end(edit self, source: [u8], start: Size) -> Size? {
 
 // Returns where the element's end tag begins, if it holds text and has one.
 pub fn Closers.text_end(edit self, source: [u8], tag: StartTag) -> Size? {
-  if not tag.holds_text() or @missing.has(tag.name) { return none }
+  if tag.holds_text() { @end_tag(source, tag) } else { none }
+}
+
+pub fn Closers.end_tag(edit self, source: [u8], tag: StartTag) -> Size? {
+  if tag.is_empty or @missing.has(tag.name) { return none }
   end = scan.raw_text_end(source, tag.end, tag.name)
   if end < source.size { return end }
   @missing.push(tag.name)

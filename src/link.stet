@@ -4,10 +4,21 @@ import html
 pub type Syntax = markdown | html
 
 // The path in a link's address, exactly as the document has it. An HTML document may have one base.
-pub data Link { written: Text, syntax: Syntax, is_base: Bool = false }
+pub data Link { written: Text, syntax: Syntax, is_base: Bool = false, is_in_formula: Bool = false }
+
+// Rewriting a link that has a dollar sign can put others in or out of a formula, so that's ignored.
+pub fn Link.is_same_as(self, other: Link) -> Bool {
+  @written == other.written and @syntax == other.syntax and @is_base == other.is_base
+}
 
 // Where the address of a link is in a document's bytes.
-pub data Span { start: Size, end: Size, syntax: Syntax, is_base: Bool = false }
+pub data Span {
+  start: Size,
+  end: Size,
+  syntax: Syntax,
+  is_base: Bool = false,
+  is_in_formula: Bool = false,
+}
 
 // Returns what the escape at the start of `written` stands for, and how many bytes it takes.
 fn read_escape(written: [u8], syntax: Syntax) -> (Text, Int)? {
@@ -63,9 +74,11 @@ pub fn add_address(edit spans: List<Span>, source: [u8], span: Span) {
   }
 }
 
-// A site's generator may replace such a link, as it does {{site.url}}/a.png or @site/a.png.
+// A site's generator may replace such a link, as it does {{site.url}}/a.png or @site/a.png. One in
+// a formula, as in $L[f](s)$, is treated the same way.
 pub fn Link.may_be_placeholder(self) -> Bool {
-  @written.bytes.first() is some('@' | '~' | '$')
+  @is_in_formula
+    or @written.bytes.first() is some('@' | '~' | '$')
     or @written.bytes.any(byte => byte is '{' | '<' | '\r' | '\n')
 }
 

@@ -1,5 +1,6 @@
 // Finds the links in a Markdown document, by dividing it into blocks as CommonMark does. That tells
 // an indented paragraph of a list from indented code, whose text has to be left alone.
+import ./formulas
 import ./html_links
 import ./link { Span }
 import ./markdown_html { Element, Markup, Scanner }
@@ -7,8 +8,8 @@ import ./markdown_inlines as inlines
 import ./markdown_lines as lines
 import ./markdown_lines { Fence, HtmlEnd }
 import ./markdown_syntax as syntax
+import ./markdown_syntax { Stretch }
 
-const line_breaks = ascii_set("\r\n")
 const byte_order_mark = "\u{feff}"
 
 // Returns the links in the order that they're written.
@@ -16,15 +17,17 @@ pub fn find_links(text: Str) -> List<Span> {
   var reader = Reader { source: copy text.bytes }
   var start = if text.starts_with(byte_order_mark) { byte_order_mark.size } else { 0 }
   while start < text.size {
-    end = start + (text.bytes[start..].find_in(line_breaks) else text.size - start)
+    end = syntax.line_end(text, start)
     reader.read_line(Line.new(text.bytes[..end], start))
-    start = end + if text.bytes[end..].starts_with("\r\n") { 2 } else { 1 }
+    start = syntax.next_line(text, end)
   }
 
-  links_in_blocks(reader.source, reader.blocks)
+  var spans = links_in_blocks(reader.source, reader.blocks, edit reader.code)
+  formulas.mark(edit spans, reader.source, reader.code)
+  spans
 }
 
-fn links_in_blocks(source: [u8], take blocks: List<Block>) -> List<Span> {
+fn links_in_blocks(source: [u8], take blocks: List<Block>, edit code: List<Stretch>) -> List<Span> {
   // A label may be defined after it's used, so the definitions are read first.
   var spans = List<Span>(), labels = Set<Text>()
   for edit block in blocks {
@@ -38,7 +41,7 @@ fn links_in_blocks(source: [u8], take blocks: List<Block>) -> List<Span> {
 
   for Block { kind, start, end } in blocks {
     match kind {
-      :paragraph | :phrase => inlines.add_links(edit spans, source[..end], start, labels)
+      :paragraph | :phrase => inlines.add_links(edit spans, edit code, source[..end], start, labels)
       :html => html_links.add_links(edit spans, source[..end], start)
     }
   }
@@ -102,6 +105,7 @@ type Open = nothing | paragraph(last_line: Size) | rows | code(Fence) | html(Htm
 type Reader {
   source: List<u8>,
   blocks: List<Block> = [],
+  code: List<Stretch> = [],
   containers: List<Container> = [],
   open: Open = :nothing,
   html: Scanner = Scanner(),
@@ -133,6 +137,7 @@ fn Reader.read_part(edit self, edit line: Line, continued: Size) -> Size? {
   match @open {
     :code(fence) if depth == @containers.size => {
       if not line.is_indented() and fence.is_closed_by(line.rest()) { @open = :nothing }
+      @add_code(line)
       return none
     }
     :html(ending) if depth == @containers.size or @html.hides(line.at) =>
@@ -339,6 +344,7 @@ fn Reader.read_text(edit self, line: Line, depth: Size) {
     @open = :paragraph(line.at)
   } else if line.is_indented() {
     @close_to(depth)
+    @add_code(line)
   } else if @open is :rows and depth == @containers.size {
     @add_cells(line.at, end)
   } else {
@@ -359,6 +365,7 @@ fn Reader.open_special_block(edit self, line: Line, depth: Size) -> Bool {
     @blocks.push(Block { kind: :phrase, start, end })
   } else if lines.opening_fence(text) is some(fence) {
     @close_to(depth)
+    @add_code(line)
     @open = :code(fence)
   } else if lines.opening_html(text, @open is :paragraph(_)) is some(ending) {
     @close_to(depth)
@@ -374,6 +381,10 @@ fn Reader.open_special_block(edit self, line: Line, depth: Size) -> Bool {
   }
 
   true
+}
+
+fn Reader.add_code(edit self, line: Line) {
+  @code.push(Stretch { start: line.at, end: line.source.size })
 }
 
 fn Reader.add_cells(edit self, row_start: Size, row_end: Size) {

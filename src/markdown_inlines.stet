@@ -4,12 +4,10 @@ import unicode
 import ./html_links
 import ./link { Span }
 import ./markdown_syntax as syntax
-import ./markdown_syntax { blanks }
+import ./markdown_syntax { Stretch, blanks, ends_line }
 
 // A line such as `[setup]: guides/setup.md "Setting up"`.
 pub data Definition { label: Text, address: Span, end: Size }
-
-const spaces = ascii_set(" \t")
 
 pub fn definition(source: [u8], start: Size) -> Definition? {
   open = source.skip(start, blanks)
@@ -27,10 +25,6 @@ pub fn definition(source: [u8], start: Size) -> Definition? {
   if ends_line(source, end) { Definition { label, address, end } } else { none }
 }
 
-fn ends_line(source: [u8], at: Size) -> Bool {
-  source.get(source.skip(at, spaces)) is none | some('\r' | '\n')
-}
-
 const max_label_size = 4 * 999  // CommonMark allows 999 characters.
 
 // Labels match whatever their case and spacing. One that's blank or too long gets "".
@@ -39,13 +33,23 @@ fn label_key(label: [u8]) -> Text {
   unicode.fold_full(label.utf8_lossy()).words().list().join(" ")
 }
 
-// `labels` are the ones that the document defines.
-pub fn add_links(edit spans: List<Span>, source: [u8], start: Size, labels: Set<Text>) {
+// `labels` are the ones that the document defines. The code spans are added to `code`.
+pub fn add_links(
+  edit spans: List<Span>,
+  edit code: List<Stretch>,
+  source: [u8],
+  start: Size,
+  labels: Set<Text>,
+) {
   last_runs = last_backtick_runs(source, start)
   var at = start, brackets = Brackets {}, may_have_comment = true, closers = html_links.Closers()
   while at < source.size {
     match source[at..] {
-      ['`', ..] => at = skip_code(source, at, last_runs)
+      ['`', ..] => {
+        end = skip_code(source, at, last_runs)
+        code.push(Stretch { start: at, end })
+        at = end
+      }
       ['<', '!', '-', '-', ..] if may_have_comment => match source[at + 2..].find_bytes("-->") {
         some(offset) => at += offset + 5
         none => may_have_comment = false

@@ -1,6 +1,6 @@
 fn links_in(paragraph: Str) -> List<Text> {
-  var spans = List<Span>()
-  add_links(edit spans, paragraph, 0, Set.of(["known label"]))
+  var spans = List<Span>(), code = List<Stretch>()
+  add_links(edit spans, edit code, paragraph, 0, Set.of(["known label"]))
   spans.map(span => "{paragraph[span.start..span.end]}")
 }
 

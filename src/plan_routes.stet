@@ -209,7 +209,7 @@ fn link_report(tree: Tree, kept: Layout, relinked: [Relinked]) -> List<DocumentL
     old_links = tree.links_of(id)
     reached = base.reach_all(old_links, path, paths)
     for i, link in old_links {
-      if repaired.get(id) is some(links) and links[i] != link {
+      if repaired.get(id) is some(links) and not links[i].is_same_as(link) {
         entry.repairs.push(Repair { from: link.written, to: links[i].written })
       }
 

@@ -159,27 +159,39 @@ fn relink(
     body = Content { prose: tree.prose_of(id), links }
     if not quota.usage_of(body).fits_in_document() {
       conflicts.push(Conflict { reason: :too_large, path, to })
-    } else if not reads_back(body, to) {
+      continue
+    }
+
+    found = read_back(body, to) else {
       conflicts.push(Conflict { reason: :links_would_change, path, to })
-    } else if links != old_links {
+      continue
+    }
+
+    if found != old_links {
       var repaired = 0
-      for i, written in links {
-        if written != old_links[i] { repaired += 1 }
+      for i, written in found {
+        if not written.is_same_as(old_links[i]) { repaired += 1 }
       }
 
-      relinked.push(Relinked { id, links, repaired })
+      relinked.push(Relinked { id, links: found, repaired })
     }
   }
 
   (relinked, conflicts)
 }
 
-// Whether a reader of the new text would find just these links. That can fail if a new name gives
-// it another format, or if an old address had a bracket or a quote that paired with one outside it.
-fn reads_back(body: Content, path: Str) -> Bool {
-  claim if result {
-    content.is_reading(content.format_of(path), body.prose, body.links)
+// Returns the links that a reader of the new text would find, if they're just these. That can fail
+// if a new name gives it another format, or if an old address had a bracket or a quote that paired
+// with one outside it.
+fn read_back(body: Content, path: Str) -> List<Link>? {
+  claim if result is some(links) {
+    content.is_reading(content.format_of(path), body.prose, links) and are_same(links, body.links)
   }
 
-  content.read(path, body.text()) == body
+  Content { prose, links } = content.read(path, body.text())
+  if prose == body.prose and are_same(links, body.links) { links } else { none }
+}
+
+fn are_same(links: [Link], others: [Link]) -> Bool {
+  links.size == others.size and every i in 0..links.size { links[i].is_same_as(others[i]) }
 }

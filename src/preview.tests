@@ -38,6 +38,15 @@ test "a repair that would change how the text around it is read is refused" {
   expect found.conflicts == [Conflict { reason: :links_would_change, path: "a.md", to: "a.md" }]
 }
 
+test "a link that only goes in or out of a formula isn't repaired, and blocks nothing" {
+  (text, from, to, repaired) =
+    each(("[](a$) [](s)$", "a$", "b", 1), ("$<a href=s>$", "n.md", "n.html", 0))
+
+  found = preview_of([("n.md", text), ("a$", "")], from, to)
+  expect found.conflicts == [] and found.relinked.map(each => each.repaired) == [repaired]
+  expect found.relinked[0].links.last() is some(Link { written: "s", is_in_formula: false, .. })
+}
+
 test "a move can't take a document over its limit" {
   text = "[b](b)".pad_end((1 << 20) - 1)
   expect preview_of([("a", text), ("b", "")], "b", "bb").conflicts == []

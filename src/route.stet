@@ -270,7 +270,7 @@ pub spec fn rank(written: Link, from: Place, path: Str) -> Int? {
 // does so, if it may be a placeholder, or if its document leaves all such links alone.
 pub spec fn keeps_place(was: Link, from: Place, now: Link, to: Place, leaves_broken: Bool) -> Bool {
   if leaves_broken or was.may_be_placeholder() or place_of(was, to) == place_of(was, from) {
-    now == was
+    now.is_same_as(was)
   } else {
     place_of(now, to) == place_of(was, from)
   }
