@@ -487,6 +487,54 @@ test "a link between dollar signs follows its document, and prices make no formu
   })
 }
 
+// The ~ stands for the address of each link.
+const mdx_elements = """
+  <Note>
+  See [one](~).
+  </Note>
+
+  <Tabs>
+    <TabItem value="a">
+
+      See [two](~).
+
+    </TabItem>
+  </Tabs>
+  """
+
+test "an element's links are repaired in MDX, and only there" {
+  with_server(() => {
+    admin = log_in("admin")
+    text = mdx_elements.replace("~", "setup.md")
+    expect upload(admin, [("setup.md", ""), ("a.mdx", text), ("a.md", text)]).status() == 201
+    expect carry_out(admin, [("setup.md", "install.md")]).int_at("links_to_repair") == 2
+    expect text_of(admin, "a.mdx") == mdx_elements.replace("~", "install.md")
+    expect text_of(admin, "a.md") == text
+  })
+}
+
+const mdx_code = """
+  export const x = fns[0](arg)
+
+  Is \{fns[0](arg)} so?
+
+  <Note onClick=\{() => fns[0](arg)}>
+      ```
+      [a](a.md)
+      ```
+      ![p](~)
+  </Note>
+  """
+
+test "MDX's JavaScript and fences stay as they're written" {
+  with_server(() => {
+    admin = log_in("admin")
+    expect upload(admin, [("g/x.mdx", mdx_code.replace("~", "p.png"))]).status() == 201
+    expect carry_out(admin, [("g/", "h/")]).int_at("links_to_repair") == 1
+    expect text_of(admin, "h/x.mdx") == mdx_code.replace("~", "../g/p.png")
+  })
+}
+
 // A text with `address` for each ~, as it's stored by a release that finds just those links.
 fn misread(text: Str, address: Str, syntax: link.Syntax = :markdown) -> content.Content {
   content.Content {
