@@ -79,3 +79,69 @@ test "a move repairs every link but the broken ones in a formula" (signs: List<S
 
   expect moved("a.md", text) == wanted
 }
+
+// In the pieces below, a ~ stands for a link's address, and an @ for some JavaScript.
+const scripts: List<Text> = [
+  "f[0](s)",
+  "[\n  f[0](s),\n\n+ f[1](s) ||\n# f[2](s)]",
+  "(\{\n\n[s]: s\n\n}, f[0](s))",
+  "'}' + f[0](s) + \"\\\"\{\"",
+  "`}\n<img src=s>$\{f[0](s)}`",
+  "/* } <img src=s>\n\n*/ f[0](s) // it's }\n",
+  "a < b && <p>Don't <img src='~' /> f[0](s)</p>",
+  "<A onClick=\{() => f[0](s)} icon=\{<img src=\"~\"/>} href=\"~\" />",
+]
+
+const mdx_blocks: List<Text> = [
+  "[x](~)",
+  "        ![x](~)",
+  "[x]: ~",
+  "# [x](~) \{@}",
+  "\{@}",
+  "\{@} [a \{@} b](~)",
+  "a | b\n-|-\n\{@} | [x](~)",
+  "<b>[x](~)</b><A \{...[@]} b=\{@} title='[x](s) `' href='~' /> [x](~) `a`",
+  "[\n<img src='~' />\n](~)",
+  "    ```\n    \{ [x](s) <a href=s>\n\n      ```\n[x](~)",
+  "`\{` [x](~) `}` \\\{ [x](~) \\} `[x](s)\n<a href=s>` \{@}",
+  "a ` \{@} [x](~)",
+  "\{'\{'} [x](~) \{'}'}",
+  "a <!-- \{ [x](s)\n\n<a href=s> --> [x](~)",
+  "<script src='~'>\n\nf[0](s) }\n</script><style>a[b](s) \{</style>\n[x]: ~",
+  "a\nimport [x](~)\n- export [x](~)",
+]
+
+// What's before some blocks, at the start of each of their lines, and after them.
+const mdx_wrappers: List<(Text, Text, Text)> = [
+  ("<Note>\n", "", "\n</Note>"),
+  ("<div>\n", "    ", "\n</div>"),
+  ("<Tabs.Item\n  a=\{@}\n\n  b='\{'\n>\n\n", "\t\t", "\n\n</Tabs.Item>"),
+  ("<><Title>\n", " ", "\n</Title></>"),
+  ("- item\n\n", "  ", ""),
+  ("", "> ", ""),
+]
+
+data MdxPart { block: u8, wrappers: List<u8>, script: u8, follows_module: Bool }
+
+fn MdxPart.text(self) -> Text {
+  var text = mdx_blocks[@block % mdx_blocks.size].replace("@", scripts[@script % scripts.size])
+  for choice in @wrappers.first_items(4) {
+    (before, indent, after) = mdx_wrappers[choice % mdx_wrappers.size]
+    text = before + text.lines().map(line => "{indent}{line}").join("\n") + after
+    text = text.replace("@", scripts[@script % scripts.size])
+  }
+
+  module = "import a from '\{'\nexport const b = () => \{@}\n- f[0](s) + <a href='~' />\n\n"
+  if @follows_module { module.replace("@", scripts[@script % scripts.size]) + text } else { text }
+}
+
+test "a move repairs MDX's links wherever they are, and changes nothing else" (
+  parts: List<MdxPart>,
+  has_returns: Bool,
+) {
+  text = parts
+    .map(part => part.text())
+    .join("\n\n")
+    .replace("\n", if has_returns { "\r\n" } else { "\n" })
+  expect moved("a.mdx", text.replace("~", "b.md")) == text.replace("~", "../g/b.md")
+}
