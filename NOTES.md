@@ -55,7 +55,13 @@ None.
   never closed hides only the rest of its block.
 - A link is in a formula if its address begins there. Formulas are found from left to right, a tab or a
   line break is a space, and a `$$` that isn't closed begins none.
-- For a dollar sign, code includes `<code>`, `<pre>`, scripts, styles and comments.
+- For a dollar sign, code includes `<code>`, `<pre>`, scripts, styles, comments, and MDX's tags and
+  JavaScript.
+- In MDX, an `import` or an `export` counts only at the very start of a line, and not inside a paragraph
+  or a table. A blank line between its braces doesn't end it.
+- A brace doesn't count if it's escaped, in code, never closed, or in a JavaScript string or comment.
+- A tag in MDX's JavaScript has its links, unless it's in a comment or in backticks.
+- In MDX even `<pre>` holds Markdown, and a line that has only tags and JavaScript ends a paragraph.
 - Front matter is read as Markdown, and `</pre>` doesn't end a script.
 - A counter takes names that have the same number, such as `01` and `1`, in order of spelling.
 - Editing a document doesn't make a plan stale. Links are repaired as they are when it's accepted.

@@ -146,7 +146,8 @@ A document is read by the ending of its name, whatever the letter case.
 
 | Ending | Read as |
 |-|-|
-| .md, .markdown, .mdx, .qmd, .rmd | Markdown |
+| .md, .markdown, .qmd, .rmd | Markdown |
+| .mdx | Markdown, with MDX's elements and JavaScript |
 | .html, .htm, .xhtml, .svg | HTML |
 | .txt, or a name with no dot | Markdown, but if it has such a name before a move, its broken links stay as written |
 | Any other | Text that has no links |
@@ -155,6 +156,10 @@ The links that are repaired are Markdown's links, images and reference definitio
 that hold addresses, such as `href`, `src`, `srcset` and a form's `action`, and a redirect by
 `<meta http-equiv="refresh">`. A Markdown document's links may be in a definition list, or in an element
 with a `markdown` attribute other than "0". Code, scripts, styles and comments are left alone.
+
+In a .mdx document, every element's content is Markdown, with or without blank lines, and an indent never
+makes code. Square brackets make no link in JavaScript. That's what stands between braces, or a block that
+begins with `import ` or `export `, up to the next blank line.
 
 A link reaches the document that it names, or else the index page of the folder that it names. Failing
 those, `x` or `x.html` with no final slash reaches x.md. A repair keeps that short form if it reaches the

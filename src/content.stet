@@ -8,11 +8,12 @@ import ./markdown
 pub data Content { prose: List<Text>, links: List<Link> } where prose.size == links.size + 1
 
 // Any other file, such as source code, has no links.
-pub type Format = markdown | html | other
+pub type Format = markdown | mdx | html | other
 
 pub fn format_of(path: Str) -> Format {
   match ending_of(path) {
-    ".md" | ".markdown" | ".mdx" | ".qmd" | ".rmd" | ".txt" | "" => :markdown
+    ".md" | ".markdown" | ".qmd" | ".rmd" | ".txt" | "" => :markdown
+    ".mdx" => :mdx
     ".html" | ".htm" | ".xhtml" | ".svg" => :html
     else => :other
   }
@@ -22,7 +23,7 @@ pub fn format_of(path: Str) -> Format {
 pub fn may_be_plain_text(path: Str) -> Bool { ending_of(path) is ".txt" | "" }
 
 pub fn has_markdown_ending(path: Str) -> Bool {
-  format_of(path) is :markdown and not may_be_plain_text(path)
+  format_of(path) is :markdown | :mdx and not may_be_plain_text(path)
 }
 
 // This is in lower case, and is empty if the document's own name has no dot.
@@ -49,7 +50,7 @@ fn read_as(format: Format, text: Str) -> Content {
   claim result.bytes() == text.bytes
 
   spans = match format {
-    :markdown => markdown.find_links(text)
+    :markdown | :mdx => markdown.find_links(text, is_mdx: format is :mdx)
     :html => html_links.find_links(text)
     :other => List<Span>()
   }

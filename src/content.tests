@@ -75,11 +75,15 @@ const fragments: List<Text> = [
   "http-equiv=refresh ",
   "0;",
   "url=",
+  "\{",
+  "}",
+  "$",
+  "export ",
 ]
 
-test "any jumble of markup reads back exactly" (picks: List<u8>, is_page: Bool) {
+test "any jumble of markup reads back exactly" (picks: List<u8>) {
   text = picks.map(pick => fragments[pick % fragments.size]).join("")
-  expect read(if is_page { "a.html" } else { "a.md" }, text).text() == text
+  for path in ["a.html", "a.md", "a.mdx"] { expect read(path, text).text() == text }
 }
 
 test "so does every short one" {
@@ -88,6 +92,7 @@ test "so does every short one" {
       for c in fragments {
         text = "[x]({a}{b}{c})"
         expect read("a.md", text).text() == text and read("a.html", text[4..]).text() == text[4..]
+        expect read("a.mdx", text).text() == text
       }
     }
   }

@@ -2,6 +2,7 @@
 // an indented paragraph of a list from indented code, whose text has to be left alone.
 import ./formulas
 import ./html_links
+import ./javascript
 import ./link { Span }
 import ./markdown_html { Element, Markup, Scanner }
 import ./markdown_inlines as inlines
@@ -9,27 +10,36 @@ import ./markdown_lines as lines
 import ./markdown_lines { Fence, HtmlEnd }
 import ./markdown_syntax as syntax
 import ./markdown_syntax { Stretch }
+import ./mdx
 
 const byte_order_mark = "\u{feff}"
 
 // Returns the links in the order that they're written.
-pub fn find_links(text: Str) -> List<Span> {
+pub fn find_links(text: Str, is_mdx: Bool = false) -> List<Span> {
   var reader = Reader { source: copy text.bytes }
   var start = if text.starts_with(byte_order_mark) { byte_order_mark.size } else { 0 }
   while start < text.size {
-    end = syntax.line_end(text, start)
-    reader.read_line(Line.new(text.bytes[..end], start))
+    var end = syntax.line_end(text, start)
+    line = Line.new(text.bytes[..end], start, is_mdx)
+    if is_mdx { end = reader.read_mdx_line(line, text) } else { reader.read_line(line) }
     start = syntax.next_line(text, end)
   }
 
-  var spans = links_in_blocks(reader.source, reader.blocks, edit reader.code)
-  formulas.mark(edit spans, reader.source, reader.code)
+  var Reader { source, blocks, code, spans, .. } = take reader
+  add_links_in_blocks(edit spans, edit code, source, blocks)
+  spans = in_order(spans)
+  formulas.mark(edit spans, source, code)
   spans
 }
 
-fn links_in_blocks(source: [u8], take blocks: List<Block>, edit code: List<Stretch>) -> List<Span> {
+fn add_links_in_blocks(
+  edit spans: List<Span>,
+  edit code: List<Stretch>,
+  source: [u8],
+  take blocks: List<Block>,
+) {
   // A label may be defined after it's used, so the definitions are read first.
-  var spans = List<Span>(), labels = Set<Text>()
+  var labels = Set<Text>()
   for edit block in blocks {
     while block.kind is :paragraph
         and inlines.definition(source[..block.end], block.start) is some(found) {
@@ -45,8 +55,18 @@ fn links_in_blocks(source: [u8], take blocks: List<Block>, edit code: List<Stret
       :html => html_links.add_links(edit spans, source[..end], start)
     }
   }
+}
 
+// In MDX an address may hold what looks like a tag, whose own address is then no link.
+fn in_order(take spans: List<Span>) -> List<Span> {
   spans.sort_by_int(span => span.start)
+  var end = 0
+  spans.retain(span => {
+    is_apart = span.start >= end
+    if is_apart { end = span.end }
+    is_apart
+  })
+
   spans
 }
 
@@ -56,13 +76,13 @@ data Block { kind: BlockKind, start: Size, end: Size }
 
 // The part of a line that's still to be read. `source` ends where the line does, and `at` is its
 // next byte that isn't a space. The containers so far have taken up the columns before `margin`.
-type Line { source: [u8], at: Size, column: Int = 0, margin: Int = 0 }
+type Line { source: [u8], at: Size, is_mdx: Bool, column: Int = 0, margin: Int = 0 }
 
 const tab_size = 4
 const code_indent = 4
 
-fn Line.new(source: [u8], start: Size) -> Line {
-  var line = Line { source, at: start }
+fn Line.new(source: [u8], start: Size, is_mdx: Bool) -> Line {
+  var line = Line { source, at: start, is_mdx }
   line.advance(0)
   line
 }
@@ -71,7 +91,7 @@ fn Line.rest(self) -> [u8] { @source[@at..] }
 
 fn Line.is_blank(self) -> Bool { @at == @source.size }
 
-fn Line.is_indented(self) -> Bool { @column - @margin >= code_indent }
+fn Line.is_indented(self) -> Bool { not @is_mdx and @column - @margin >= code_indent }
 
 // Passes a marker and the spaces after it.
 fn Line.advance(edit self, marker_size: Size) {
@@ -106,6 +126,8 @@ type Reader {
   source: List<u8>,
   blocks: List<Block> = [],
   code: List<Stretch> = [],
+  spans: List<Span> = [],  // the links that `mdx` has found
+  mdx: mdx.Scanner = mdx.Scanner(),
   containers: List<Container> = [],
   open: Open = :nothing,
   html: Scanner = Scanner(),
@@ -133,27 +155,61 @@ fn Reader.begin_markdown(edit self, edit line: Line) {
 
 // Returns where it stopped, if the line changes between HTML and Markdown.
 fn Reader.read_part(edit self, edit line: Line, continued: Size) -> Size? {
-  var depth = continued
-  match @open {
-    :code(fence) if depth == @containers.size => {
-      if not line.is_indented() and fence.is_closed_by(line.rest()) { @open = :nothing }
-      @add_code(line)
-      return none
-    }
-    :html(ending) if depth == @containers.size or @html.hides(line.at) =>
-      return @read_html(line, ending)
-    else => {}
+  if @read_fenced(line, continued) { return none }
+  if @open is :html(ending) and (continued == @containers.size or @html.hides(line.at)) {
+    return @read_html(line, ending)
   }
 
+  depth = @open_containers(edit line, continued)
+  if line.is_blank() { @is_html_interrupted = false }
+  @read_text(line, depth)
+  if @open is :html(ending) { @read_html(line, ending) } else { @read_tags_in_text(line) }
+}
+
+// MDX has no blocks of HTML. Returns where the line ends, after any markup that runs on from it.
+fn Reader.read_mdx_line(edit self, take line: Line, text: [u8]) -> Size {
+  continued = @continue_containers(edit line)
+  if @read_fenced(line, continued) { return line.source.size }
+
+  depth = @open_containers(edit line, continued)
+  if @open is not :paragraph(_) or lines.is_heading(line.rest()) {
+    @mdx.begin_block(quotes: @containers[..depth].count(each => each is :quote))
+  }
+
+  if @open is :nothing | :code(_) and line.column == 0 and javascript.begins_module(line.rest()) {
+    @close_to(depth)
+    return @mdx.read_module(edit @spans, edit @source, line.at)
+  }
+
+  if lines.opening_fence(line.rest()) is none {
+    (end, is_text) = @mdx.read_line(edit @spans, edit @source, line.at)
+    line.source = text[..end]
+    if not is_text { line.at = end }  // Like a blank line, it ends a paragraph.
+  }
+
+  @read_text(line, depth)
+  line.source.size
+}
+
+// Returns whether the line is inside a fence.
+fn Reader.read_fenced(edit self, line: Line, depth: Size) -> Bool {
+  :code(fence) = @open else return false
+  if depth < @containers.size { return false }
+  if not line.is_indented() and fence.is_closed_by(line.rest()) { @open = :nothing }
+  @add_code(line)
+  true
+}
+
+// Returns how many containers the line is in, with the ones that it opens.
+fn Reader.open_containers(edit self, edit line: Line, continued: Size) -> Size {
+  var depth = continued
   while depth < max_containers and @open_container(edit line, depth) is some(container) {
     @close_to(depth)
     @containers.push(container)
     depth += 1
   }
 
-  if line.is_blank() { @is_html_interrupted = false }
-  @read_text(line, depth)
-  if @open is :html(ending) { @read_html(line, ending) } else { @read_tags_in_text(line) }
+  depth
 }
 
 fn Reader.close_to(edit self, depth: Size) {
@@ -367,7 +423,7 @@ fn Reader.open_special_block(edit self, line: Line, depth: Size) -> Bool {
     @close_to(depth)
     @add_code(line)
     @open = :code(fence)
-  } else if lines.opening_html(text, @open is :paragraph(_)) is some(ending) {
+  } else if not line.is_mdx and lines.opening_html(text, @open is :paragraph(_)) is some(ending) {
     @close_to(depth)
     @open_html(start, ending)
   } else if is_under_text

@@ -79,7 +79,7 @@ pub fn add_links(
 }
 
 // Returns where the last run of each length starts, so that a run with no match needs no search.
-fn last_backtick_runs(source: [u8], start: Size) -> Map<Int, Int> {
+pub fn last_backtick_runs(source: [u8], start: Size) -> Map<Int, Int> {
   var runs = Map<Int, Int>(), at = start
   while source[at..].find('`') is some(offset) {
     run = at + offset

@@ -133,7 +133,10 @@ fn attribute_end(source: [u8], start: Size) -> Size? {
   equals = source.skip(name_end, blanks)
   if source.get(equals) != '=' { return name_end }
 
-  value = source.skip(equals + 1, blanks)
+  value_end(source, source.skip(equals + 1, blanks))
+}
+
+pub fn value_end(source: [u8], value: Size) -> Size? {
   first = try source.get(value)
   if first is '"' | '\'' { return value + 2 + try source[value + 1..].find(first) }
   size = try source[value..].find_in(unquoted_value_stops)

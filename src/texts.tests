@@ -78,6 +78,7 @@ test "a move repairs every link but the broken ones in a formula" (signs: List<S
   }
 
   expect moved("a.md", text) == wanted
+  if not signs.has(:indented) { expect moved("a.mdx", text) == wanted }
 }
 
 // In the pieces below, a ~ stands for a link's address, and an @ for some JavaScript.
@@ -104,7 +105,7 @@ const mdx_blocks: List<Text> = [
   "[\n<img src='~' />\n](~)",
   "    ```\n    \{ [x](s) <a href=s>\n\n      ```\n[x](~)",
   "`\{` [x](~) `}` \\\{ [x](~) \\} `[x](s)\n<a href=s>` \{@}",
-  "a ` \{@} [x](~)",
+  "a `` \{@} [x](~)",
   "\{'\{'} [x](~) \{'}'}",
   "a <!-- \{ [x](s)\n\n<a href=s> --> [x](~)",
   "<script src='~'>\n\nf[0](s) }\n</script><style>a[b](s) \{</style>\n[x]: ~",
