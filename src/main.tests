@@ -535,6 +535,17 @@ test "MDX's JavaScript and fences stay as they're written" {
   })
 }
 
+test "a placeholder in a srcset stays whole, and the set's other links are repaired" {
+  with_server(() => {
+    admin = log_in("admin")
+    middle = `{{ url_for('static', filename='a.png') }} 2x, <?= thumb($a->b, 200) ?> 3x`
+    expect upload(admin, [("g/a.html", "<img srcset=\"a.png 1x, {middle}, d.png 4x\">")]).status()
+      == 201
+    expect carry_out(admin, [("g/", "h/")]).int_at("links_to_repair") == 2
+    expect text_of(admin, "h/a.html") == "<img srcset=\"../g/a.png 1x, {middle}, ../g/d.png 4x\">"
+  })
+}
+
 // A text with `address` for each ~, as it's stored by a release that finds just those links.
 fn misread(text: Str, address: Str, syntax: link.Syntax = :markdown) -> content.Content {
   content.Content {
