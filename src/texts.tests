@@ -146,3 +146,39 @@ test "a move repairs MDX's links wherever they are, and changes nothing else" (
     .replace("\n", if has_returns { "\r\n" } else { "\n" })
   expect moved("a.mdx", text.replace("~", "b.md")) == text.replace("~", "../g/b.md")
 }
+
+const placeholders: List<(Text, Text)> = [
+  (`{`, `}`),
+  (`{{`, `}}`),
+  (`{%`, `%}`),
+  ("<?php", "?>"),
+  ("<%=", "%>"),
+]
+
+const fillings: List<Text> = [" ", ",", ", s", "\ns", "f(s", "'s')", `{s, s}`, "s?", "#", "&amp;"]
+
+// One picture of a set. Its placeholder may be in any part of it, or there may be none.
+type Slot = nowhere | whole | name | query | width
+data Picture { slot: Slot, kind: u8, filling: List<u8>, has_width: Bool }
+
+fn Picture.text(self) -> Text {
+  (opener, closer) = placeholders[@kind % placeholders.size]
+  inner = @filling.map(choice => fillings[choice % fillings.size]).join("")
+  width = if @has_width { " 2x" } else { "" }
+  match @slot {
+    :nowhere => "~{width}"
+    :whole => "{opener}{inner}{closer}{width}"
+    :name => "a,b/{opener}{inner}{closer}.png{width}"
+    :query => "~?v={opener}{inner}{closer}{width}"
+    :width => "~ {opener}{inner}{closer}w"
+  }
+}
+
+test "a move repairs a set's pictures, and changes none of its placeholders" (
+  pictures: List<Picture>,
+) {
+  text = "<img srcset=\"{pictures.map(picture => picture.text()).join(", ")}\">"
+  for name in ["a.html", "a.md", "a.mdx"] {
+    expect moved(name, text.replace("~", "p.png")) == text.replace("~", "../g/p.png")
+  }
+}
