@@ -42,6 +42,7 @@ None.
 - A broken link that would come to begin with `@` or `~` gets a `./`, so that the next move doesn't
   take it for a placeholder.
 - Only a link's path can make it a placeholder, so the path in `../a.png?v={{version}}` is rewritten.
+- In a `srcset`, a `{`, `<?` or `<%` that its tag doesn't close begins no placeholder.
 - A base that ends in `.` or `..` gets a final slash if it comes to end in a name.
 - If a placeholder base comes to lead above the tree, its links to documents get a leading `/`.
 - In Markdown a base is only another link, so a document with one can't change to or from HTML.

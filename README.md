@@ -169,12 +169,14 @@ A link that reaches no stored document, such as one to a picture that's kept els
 `broken`. If it's relative, it names the same place after a move, even above the top of the tree. Only
 stored documents move, so a folder's rename doesn't move that place. If the link has to change, it's
 rewritten by the shortest way, and is also in `repairs` and `links_to_repair`. But if it holds `{`, `<`
-or a line break, or begins with `@`, `~` or `$`, it may be a placeholder, and stays as written.
+or a line break, or begins with `@`, `~` or `$`, it may be a placeholder, and stays as written. In a
+`srcset`, a placeholder runs from `{` to its matching `}`, from `<?` to `?>`, or from `<%` to `%>`, and its
+commas and spaces divide nothing.
 
-So does a broken link in a formula, such as `$L[f](s)$`, but one that reaches a document is still
-repaired. In Markdown, a formula runs from `$$` to the next `$$`, or from a `$` with no space after it to
-the next `$`, if that has no space before it. It holds no blank line. A dollar sign that's escaped, or in
-code, doesn't count.
+A broken link in a formula, such as `$L[f](s)$`, stays as written too, but one that reaches a document is
+still repaired. In Markdown, a formula runs from `$$` to the next `$$`, or from a `$` with no space after it
+to the next `$`, if that has no space before it. It holds no blank line. A dollar sign that's escaped, or
+in code, doesn't count.
 
 An HTML document's first `<base href>` is followed as a browser follows it. The base is repaired like any
 link, and the page's other links are followed, and written, from where it leads. If it names another

@@ -111,10 +111,20 @@ pub fn add_addresses(edit spans: List<Span>, source: [u8], tag: StartTag) {
     and tag.value(source, "http-equiv") is some(kind)
     and lower(source[kind.start..kind.end]) == "refresh"
 
+  var placeholders: Map<Size, Size>? = none
   for attribute in tag.attributes {
     value = Span { start: attribute.value_start, end: attribute.value_end, syntax: :html }
     match lower(source[attribute.name_start..attribute.name_end]) {
-      "srcset" | "imagesrcset" => add_source_set(edit spans, source[..value.end], value.start)
+      "srcset" | "imagesrcset" => {
+        // A quote in a placeholder, as in f(a, b, "c"), ends the value but not the tag.
+        if placeholders is none {
+          placeholders = placeholder_ends(source[..tag.end], value.start)
+        }
+
+        if placeholders is some(ends) {
+          add_source_set(edit spans, source[..value.end], value.start, ends)
+        }
+      }
       "content" if is_refresh => add_redirect(edit spans, source[..value.end], value.start)
       other => if is_address(other, tag.name) { link.add_address(edit spans, source, value) }
     }
@@ -138,15 +148,45 @@ fn is_address(attribute: Str, element: Str) -> Bool {
 const blanks = ascii_set(" \t\r\n")
 const separators = ascii_set(" \t\r\n,")
 
-// A srcset lists pictures, as in "small.png 1x, large.png 2x".
-fn add_source_set(edit spans: List<Span>, source: [u8], from: Size) {
+// A srcset lists pictures, as in "small.png 1x, large.png 2x". Nothing in a placeholder divides it.
+fn add_source_set(edit spans: List<Span>, source: [u8], from: Size, placeholders: Map<Size, Size>) {
   var start = source.skip(from, separators)
   while start < source.size {
-    var end = start + (source[start..].find_in(blanks) else source.size - start)
+    var end = find_outside(placeholders, source, start, blanks)
     while source[end - 1] == ',' { end -= 1 }
     link.add_address(edit spans, source, Span { start, end, syntax: :html })
-    start = source.skip(end + source[end..].find_or_end(','), separators)
+    start = source.skip(find_outside(placeholders, source, end, ","), separators)
   }
+}
+
+fn find_outside(placeholders: Map<Size, Size>, source: [u8], from: Size, stops: AsciiSet) -> Size {
+  var at = from
+  while at < source.size and not stops.has(source[at]) { at = placeholders.get(at) else at + 1 }
+  min(at, source.size)
+}
+
+// Returns where each placeholder ends, by where it starts. One that isn't closed is only text.
+fn placeholder_ends(source: [u8], from: Size) -> Map<Size, Size> {
+  var ends = Map<Size, Size>(), braces = List<Size>(), missing = List<u8>(), at = from
+  while at < source.size {
+    start = at
+    at += 1
+    match source[start..] {
+      ['{', ..] => braces.push(start)
+      ['}', ..] => if braces.pop() is some(open) { ends[open] = at }
+      ['<', mark, ..] if mark is '?' | '%' and not missing.has(mark) => if source[start
+            + 2..].find_bytes([mark, '>'])
+          is some(size) {
+        at = start + size + "<??>".size
+        ends[start] = at
+      } else {
+        missing.push(mark)
+      }
+      else => {}
+    }
+  }
+
+  ends
 }
 
 const delay_bytes = ascii_set("0123456789.")

@@ -8,6 +8,12 @@ expect links_in(`<a HREF="a.md">x</a><img alt=">" src='b.png'><a href=c>`) == ["
 expect links_in(`<a href=" a b.md ">`) == ["a b.md"]
 expect links_in(`<img srcset="a.png 1x, b,c.png 2x,d, e">`) == ["a.png", "b,c.png", "d", "e"]
 
+test "what isn't closed in a srcset is no placeholder, unless the rest of its tag closes it" {
+  opener = each(`{`, "<%", `{{a}`)
+  expect links_in("<img srcset='a{opener} 1x, b 2x'>}%>") == ["a{opener}", "b"]
+  expect links_in(`<img srcset="a, {{ f(b, c, "d") }}">`) == ["a", `{{ f(b, c,`]
+}
+
 test "a link ends before its query or fragment, however that's spelled" {
   expect links_in("<a href='a.md{each("#top", "?x=1&amp;y#z", "&#35;top", "&quest;")}'>")
     == ["a.md"]
