@@ -546,6 +546,21 @@ test "a placeholder in a srcset stays whole, and the set's other links are repai
   })
 }
 
+fn refresh_to(address: Str) -> Text { "<meta http-equiv=\"refresh\" content=\"0; url={address}\">" }
+
+test "a redirect's escaped quotes are quotes, and keep their spelling" {
+  with_server(() => {
+    admin = log_in("admin")
+    (near, far) = (refresh_to("&#39;new.html&#39;"), refresh_to("&quot;https://example.com/&quot;"))
+    expect upload(admin, [("g/new.html", ""), ("g/old.html", near), ("g/out.html", far)]).status()
+      == 201
+    rename(admin, "g/", "h/")
+    expect everything(admin) == ["h/new.html: ", "h/old.html: {near}", "h/out.html: {far}"]
+    rename(admin, "h/new.html", "x/new.html")
+    expect text_of(admin, "h/old.html") == refresh_to("&#39;../x/new.html&#39;")
+  })
+}
+
 // A text with `address` for each ~, as it's stored by a release that finds just those links.
 fn misread(text: Str, address: Str, syntax: link.Syntax = :markdown) -> content.Content {
   content.Content {
