@@ -182,3 +182,39 @@ test "a move repairs a set's pictures, and changes none of its placeholders" (
     expect moved(name, text.replace("~", "p.png")) == text.replace("~", "../g/p.png")
   }
 }
+
+// A browser undoes a value's escapes before it looks for the addresses in it.
+const values: List<(Text, Text)> = [
+  ("meta http-equiv=refresh content", "0; url='~' x"),
+  ("meta http-equiv=refresh content", ` 1.5 , URL = "~#it's"`),
+  ("meta http-equiv=refresh content", "5;'~"),
+  ("meta http-equiv=refresh content", "0;url=~"),
+  ("meta http-equiv=refresh content", `0;url="//host/a"`),
+  ("img srcset", " ~ 1x,~,, //host/a 2x, ~"),
+]
+
+const named_escapes =
+  Map.of_pairs<Char, Text>([('\'', "&apos;"), (',', "&comma;"), ('=', "&equals;")])
+
+type Spelling = plain | decimal | hex | named
+
+fn spelled(char: Char, spelling: Spelling) -> Text {
+  match spelling {
+    _ if char == '~' => "~"
+    :decimal => "&#{Int(char)};"
+    :hex => "&#x{Int(char).hex(4)};"
+    _ if char == '"' => "&quot;"
+    :named => named_escapes.get(char) else "{char}"
+    :plain => "{char}"
+  }
+}
+
+test "a move repairs the addresses in a value, however the rest is escaped" (
+  choice: u8,
+  spellings: [Spelling; 32],
+) {
+  (start, value) = values[choice % values.size]
+  escaped = List.filled_by(value.size, i => spelled(Char(value[i]), spellings[i])).join("")
+  text = "<{start}=\"{escaped}\">"
+  expect moved("a.html", text.replace("~", "b.md")) == text.replace("~", "../g/b.md")
+}
