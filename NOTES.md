@@ -43,6 +43,8 @@ None.
   take it for a placeholder.
 - Only a link's path can make it a placeholder, so the path in `../a.png?v={{version}}` is rewritten.
 - In a `srcset`, a `{`, `<?` or `<%` that its tag doesn't close begins no placeholder.
+- In a redirect or a `srcset`, an escaped quote, comma, space or the like counts as that character, and keeps
+  its spelling.
 - A base that ends in `.` or `..` gets a final slash if it comes to end in a name.
 - If a placeholder base comes to lead above the tree, its links to documents get a leading `/`.
 - In Markdown a base is only another link, so a document with one can't change to or from HTML.

@@ -1,6 +1,7 @@
 // Finds the links in HTML, whether it's a whole page or a part of a Markdown document. Any of it
 // may be SVG or XHTML, where <title/> is empty and a CDATA section is text.
 import html/scan
+import ./html_values
 import ./link { Link, Span }
 
 // Returns the links of a whole page. If its base names another site, they all lead there.
@@ -111,24 +112,27 @@ pub fn add_addresses(edit spans: List<Span>, source: [u8], tag: StartTag) {
     and tag.value(source, "http-equiv") is some(kind)
     and lower(source[kind.start..kind.end]) == "refresh"
 
-  var placeholders: Map<Size, Size>? = none
+  // A quote in a placeholder, as in f(a, b, "c"), ends a srcset's value but not its tag.
+  first_set =
+    tag.attributes.first_where(each => is_source_set(source[each.name_start..each.name_end]))
+  placeholders = match first_set {
+    some(set) => html_values.placeholder_ends(source[..tag.end], set.value_start)
+    none => Map<Size, Size>()
+  }
+
   for attribute in tag.attributes {
     value = Span { start: attribute.value_start, end: attribute.value_end, syntax: :html }
     match lower(source[attribute.name_start..attribute.name_end]) {
-      "srcset" | "imagesrcset" => {
-        // A quote in a placeholder, as in f(a, b, "c"), ends the value but not the tag.
-        if placeholders is none {
-          placeholders = placeholder_ends(source[..tag.end], value.start)
-        }
-
-        if placeholders is some(ends) {
-          add_source_set(edit spans, source[..value.end], value.start, ends)
-        }
-      }
-      "content" if is_refresh => add_redirect(edit spans, source[..value.end], value.start)
+      name if is_source_set(name) =>
+        html_values.add_source_set(edit spans, source, value, placeholders)
+      "content" if is_refresh => html_values.add_redirect(edit spans, source, value)
       other => if is_address(other, tag.name) { link.add_address(edit spans, source, value) }
     }
   }
+}
+
+fn is_source_set(attribute: [u8]) -> Bool {
+  attribute.equals_no_case_ascii("srcset") or attribute.equals_no_case_ascii("imagesrcset")
 }
 
 pub fn lower(word: [u8]) -> Text { word.utf8_lossy().lower_ascii() }
@@ -143,71 +147,4 @@ fn is_address(attribute: Str, element: Str) -> Bool {
     "background" => element is "body" | "table" | "thead" | "tbody" | "tfoot" | "tr" | "th" | "td"
     else => false
   }
-}
-
-const blanks = ascii_set(" \t\r\n")
-const separators = ascii_set(" \t\r\n,")
-
-// A srcset lists pictures, as in "small.png 1x, large.png 2x". Nothing in a placeholder divides it.
-fn add_source_set(edit spans: List<Span>, source: [u8], from: Size, placeholders: Map<Size, Size>) {
-  var start = source.skip(from, separators)
-  while start < source.size {
-    var end = find_outside(placeholders, source, start, blanks)
-    while source[end - 1] == ',' { end -= 1 }
-    link.add_address(edit spans, source, Span { start, end, syntax: :html })
-    start = source.skip(find_outside(placeholders, source, end, ","), separators)
-  }
-}
-
-fn find_outside(placeholders: Map<Size, Size>, source: [u8], from: Size, stops: AsciiSet) -> Size {
-  var at = from
-  while at < source.size and not stops.has(source[at]) { at = placeholders.get(at) else at + 1 }
-  min(at, source.size)
-}
-
-// Returns where each placeholder ends, by where it starts. One that isn't closed is only text.
-fn placeholder_ends(source: [u8], from: Size) -> Map<Size, Size> {
-  var ends = Map<Size, Size>(), braces = List<Size>(), missing = List<u8>(), at = from
-  while at < source.size {
-    start = at
-    at += 1
-    match source[start..] {
-      ['{', ..] => braces.push(start)
-      ['}', ..] => if braces.pop() is some(open) { ends[open] = at }
-      ['<', mark, ..] if mark is '?' | '%' and not missing.has(mark) => if source[start
-            + 2..].find_bytes([mark, '>'])
-          is some(size) {
-        at = start + size + "<??>".size
-        ends[start] = at
-      } else {
-        missing.push(mark)
-      }
-      else => {}
-    }
-  }
-
-  ends
-}
-
-const delay_bytes = ascii_set("0123456789.")
-
-// A refresh has a delay and then perhaps an address, as in "0; url=new.html".
-fn add_redirect(edit spans: List<Span>, source: [u8], from: Size) {
-  delay = source.skip(from, blanks)
-  delay_end = source.skip(delay, delay_bytes)
-  var start = source.skip(delay_end, blanks), end = source.size
-  if source.get(start) is some(';' | ',') { start = source.skip(start + 1, blanks) }
-  if delay_end == delay or start == delay_end { return }
-
-  if source[start..].first_items(3).equals_no_case_ascii("url") {
-    equals = source.skip(start + 3, blanks)
-    if source.get(equals) == '=' { start = source.skip(equals + 1, blanks) }
-  }
-
-  if source.get(start) is some(quote) and quote is '"' | '\'' {
-    start += 1
-    end = start + source[start..].find_or_end(quote)
-  }
-
-  link.add_address(edit spans, source, Span { start, end, syntax: :html })
 }
