@@ -561,6 +561,21 @@ test "a redirect's escaped quotes are quotes, and keep their spelling" {
   })
 }
 
+fn drawing(style: Str, icons: Str) -> Text {
+  "<?xml-stylesheet href=\"{style}\"?><svg xmlns:ns1=\"http://www.w3.org/1999/xlink\">"
+    + "<use ns1:href=\"{icons}#x\" v-bind:href=\"icons.svg\"/></svg>"
+}
+
+test "a drawing's style sheet is repaired, and so is a link by any prefix for XLink" {
+  with_server(() => {
+    admin = log_in("admin")
+    text = drawing("s.css", "icons.svg")
+    expect upload(admin, [("icons.svg", ""), ("s.css", ""), ("a.svg", text)]).status() == 201
+    _ = carry_out(admin, [("icons.svg", "art/icons.svg"), ("s.css", "css/s.css")])
+    expect text_of(admin, "a.svg") == drawing("css/s.css", "art/icons.svg")
+  })
+}
+
 // A text with `address` for each ~, as it's stored by a release that finds just those links.
 fn misread(text: Str, address: Str, syntax: link.Syntax = :markdown) -> content.Content {
   content.Content {
