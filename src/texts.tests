@@ -218,3 +218,59 @@ test "a move repairs the addresses in a value, however the rest is escaped" (
   text = "<{start}=\"{escaped}\">"
   expect moved("a.html", text.replace("~", "b.md")) == text.replace("~", "../g/b.md")
 }
+
+table Prefix | spelling: Str {
+  usual      | "xlink"
+  numbered   | "ns1"
+  capital    | "NS1"
+  template   | "v-bind"
+}
+
+table Namespace | address: Str                           | is_xlink: Bool {
+  xlink         | "http://www.w3.org/1999/xlink"         | true
+  escaped       | "http:&#47;&#47;www.w3.org/1999/xlink" | true
+  longer        | "http://www.w3.org/1999/xlink#2"       | false
+  svg           | "http://www.w3.org/2000/svg"           | false
+}
+
+type Xml =
+  | binding(Prefix, Namespace)
+  | binding_in_comment(Prefix)
+  | href(Prefix)
+  | title(Prefix)
+  | style_sheet
+  | other_instruction
+
+fn Xml.text(self) -> Text {
+  match self {
+    :binding(prefix, namespace) => "<g xmlns:{prefix.spelling}='{namespace.address}'/>"
+    :binding_in_comment(prefix) => "<!--{Xml.binding(prefix, :xlink).text()}-->"
+    :href(prefix) => "<use {prefix.spelling}:href='~#x'/>"
+    :title(prefix) => "<use {prefix.spelling}:title='~'/>"
+    :style_sheet => "<?xml-stylesheet\nmedia='(width > 5em)' src='s' href='~'?>"
+    :other_instruction => "<?xml-stylesheets href='~'?>"
+  }
+}
+
+fn Xml.is_link(self, whole: [Xml]) -> Bool {
+  :href(prefix) = self else return self is :style_sheet
+  prefix is :usual
+    or whole.any(
+      each => each is :binding(bound, namespace) and bound == prefix and namespace.is_xlink
+    )
+}
+
+test "a move repairs what XML takes for a link, and nothing else" (pieces: List<Xml>) {
+  text = "<div>" + pieces.map(piece => piece.text().replace("~", "b.md")).join("")
+  wanted = "<div>"
+    + pieces
+      .map(piece => {
+        piece.text().replace("~", if piece.is_link(pieces) { "../g/b.md" } else { "b.md" })
+      })
+      .join("")
+
+  expect moved("a.svg", text) == wanted and moved("a.md", text) == wanted
+  if not pieces.has(:style_sheet) {
+    for name in ["a.md", "a.mdx"] { expect moved(name, "a {text}") == "a {wanted}" }
+  }
+}
