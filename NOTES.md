@@ -49,6 +49,9 @@ None.
 - If a placeholder base comes to lead above the tree, its links to documents get a leading `/`.
 - In Markdown a base is only another link, so a document with one can't change to or from HTML.
 - As in SVG and XHTML, a tag that ends in `/>` is empty, and a CDATA section is text.
+- A prefix's letter case has to match its binding's, as in XML.
+- `<?xml-stylesheet?>` is followed from a page's base, like its other links. In Markdown it's a link only
+  in a block of HTML.
 - Markdown is CommonMark, with GitHub's tables and footnotes and MkDocs' admonitions, tabs and
   definition lists.
 - In an element that holds Markdown, an indent counts from the element's tag, and `<pre>` is always

@@ -154,8 +154,10 @@ A document is read by the ending of its name, whatever the letter case.
 
 The links that are repaired are Markdown's links, images and reference definitions, HTML's attributes
 that hold addresses, such as `href`, `src`, `srcset` and a form's `action`, and a redirect by
-`<meta http-equiv="refresh">`. A Markdown document's links may be in a definition list, or in an element
-with a `markdown` attribute other than "0". Code, scripts, styles and comments are left alone.
+`<meta http-equiv="refresh">`. So are the `href` of `<?xml-stylesheet?>`, and one whose prefix is `xlink` or
+is bound to XLink's namespace anywhere in the document. A Markdown document's links may be in a definition
+list, or in an element with a `markdown` attribute other than "0". Code, scripts, styles and comments are
+left alone.
 
 In a .mdx document, every element's content is Markdown, with or without blank lines, and an indent never
 makes code. Square brackets make no link in JavaScript. That's what stands between braces, or a block that

@@ -1,13 +1,16 @@
 // Finds the links in HTML, whether it's a whole page or a part of a Markdown document. Any of it
 // may be SVG or XHTML, where <title/> is empty and a CDATA section is text.
 import html/scan
+import ./findings { Findings }
 import ./html_values
 import ./link { Link, Span }
 
 // Returns the links of a whole page. If its base names another site, they all lead there.
 pub fn find_links(page: Str) -> List<Span> {
-  var spans = List<Span>()
-  href = read_markup(edit spans, page, 0) else return spans
+  var findings = Findings {}
+  base = read_markup(edit findings, page, 0)
+  var spans = findings.finish()
+  href = base else return spans
   address = Link { written: page[href.start..href.end].trim(), syntax: :html }.unescaped()
   scheme = lower(address[..address.find(':') else 0])
   if scheme is "data" | "javascript" { return spans }  // A browser ignores such a base.
@@ -18,18 +21,18 @@ pub fn find_links(page: Str) -> List<Span> {
 }
 
 // Adds the links from `start` to the end of `source`, in which a base is only another link.
-pub fn add_links(edit spans: List<Span>, source: [u8], start: Size) {
-  _ = read_markup(edit spans, source, start)
+pub fn add_links(edit findings: Findings, source: [u8], start: Size) {
+  _ = read_markup(edit findings, source, start)
 }
 
 // Returns the href of the first base that has one, and that isn't in a template.
-fn read_markup(edit spans: List<Span>, source: [u8], start: Size) -> Span? {
+fn read_markup(edit findings: Findings, source: [u8], start: Size) -> Span? {
   var at = start, closers = Closers(), base: Span? = none, open_templates = 0
   while at < source.size {
     at = match scan.markup_at(source, at) {
       :start_tag => {
         tag = start_tag(source, at) else break
-        add_addresses(edit spans, source, tag)
+        add_addresses(edit findings, source, tag)
         if tag.name == "template" and not tag.is_empty { open_templates += 1 }
         if tag.name == "base" and base is none and open_templates == 0 {
           base = tag.value(source, "href")
@@ -40,6 +43,13 @@ fn read_markup(edit spans: List<Span>, source: [u8], start: Size) -> Span? {
       :end_tag if open_templates > 0 and scan.is_end_tag(source, at, "template") => {
         open_templates -= 1
         scan.text_end(source, at)
+      }
+      :comment if style_sheet(source, at) is some(tag) => {
+        if tag.value(source, "href") is some(href) {
+          link.add_address(edit findings.spans, source, href)
+        }
+
+        tag.end
       }
       :comment => closers.comment_end(source, at) else scan.comment(source, at).end
       :end_tag | :empty_end_tag | :text => scan.text_end(source, at)
@@ -58,6 +68,13 @@ pub fn start_tag(source: [u8], start: Size) -> StartTag? {
   tag = try scan.tag(source, start + 1, edit attributes)
   name = lower(source[start + 1..tag.name_end])
   StartTag { name, attributes, is_empty: tag.is_self_closing, end: tag.end }
+}
+
+// Reads <?xml-stylesheet href="a.css"?> as if it were a tag. XML allows no other < in it.
+fn style_sheet(source: [u8], start: Size) -> StartTag? {
+  rest = try source[start..].strip_prefix("<?xml-stylesheet")
+  if rest.first()?.is_space() != true { return none }
+  start_tag(source[..source.size - rest.size + rest.find_or_end('<')], start)
 }
 
 pub fn StartTag.value(self, source: [u8], name: Str) -> Span? {
@@ -107,10 +124,10 @@ pub fn Closers.end_tag(edit self, source: [u8], tag: StartTag) -> Size? {
   none
 }
 
-pub fn add_addresses(edit spans: List<Span>, source: [u8], tag: StartTag) {
+pub fn add_addresses(edit findings: Findings, source: [u8], tag: StartTag) {
   is_refresh = tag.name == "meta"
     and tag.value(source, "http-equiv") is some(kind)
-    and lower(source[kind.start..kind.end]) == "refresh"
+    and lower(html_values.unescaped(source, kind)) == "refresh"
 
   // A quote in a placeholder, as in f(a, b, "c"), ends a srcset's value but not its tag.
   first_set =
@@ -122,12 +139,29 @@ pub fn add_addresses(edit spans: List<Span>, source: [u8], tag: StartTag) {
 
   for attribute in tag.attributes {
     value = Span { start: attribute.value_start, end: attribute.value_end, syntax: :html }
-    match lower(source[attribute.name_start..attribute.name_end]) {
-      name if is_source_set(name) =>
-        html_values.add_source_set(edit spans, source, value, placeholders)
-      "content" if is_refresh => html_values.add_redirect(edit spans, source, value)
-      other => if is_address(other, tag.name) { link.add_address(edit spans, source, value) }
+    name = source[attribute.name_start..attribute.name_end]
+    match lower(name) {
+      _ if is_source_set(name) =>
+        html_values.add_source_set(edit findings.spans, source, value, placeholders)
+      "content" if is_refresh => html_values.add_redirect(edit findings.spans, source, value)
+      known if is_address(known, tag.name) => link.add_address(edit findings.spans, source, value)
+      else => add_prefixed(edit findings, source, name, value)
     }
+  }
+}
+
+const xlink_namespace = "http://www.w3.org/1999/xlink"
+
+// As in XML, a prefix's case matters.
+fn add_prefixed(edit findings: Findings, source: [u8], name: [u8], value: Span) {
+  (prefix, some(local)) = name.cut(':') else return
+  if prefix.equals_no_case_ascii("xmlns") {
+    if html_values.unescaped(source, value) == xlink_namespace {
+      findings.xlink_prefixes.add(local)
+    }
+  } else if local.equals_no_case_ascii("href") {
+    edit hrefs = findings.prefixed.get_or_insert(prefix, [])
+    link.add_address(edit hrefs, source, value)
   }
 }
 

@@ -1,7 +1,7 @@
 fn links_in(page: Str) -> List<Text> {
-  var spans = List<Span>()
-  add_links(edit spans, page, 0)
-  spans.map(span => "{page[span.start..span.end]}")
+  var findings = Findings {}
+  add_links(edit findings, page, 0)
+  findings.finish().map(span => "{page[span.start..span.end]}")
 }
 
 expect links_in(`<a HREF="a.md">x</a><img alt=">" src='b.png'><a href=c>`) == ["a.md", "b.png", "c"]

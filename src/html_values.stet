@@ -6,7 +6,7 @@ import ./link { Span }
 // written, and then where it ends.
 type Value { text: List<u8> = [], starts: List<Size> = [] }
 
-// Each of the placeholders is read as one letter.
+// A placeholder is read as one letter, and so is an escape that isn't of ASCII.
 fn Value.new(source: [u8], span: Span, placeholders: Map<Size, Size>) -> Value {
   var value = Value {}, at = span.start
   while at < span.end {
@@ -17,7 +17,7 @@ fn Value.new(source: [u8], span: Span, placeholders: Map<Size, Size>) -> Value {
     } else if source[at] == '&'
         and html.parse_reference(source[at + 1..span.end], in_attribute: true)
           is some((text, size)) {
-      value.text.push(text[0])  // Only ASCII divides a value, so the first byte will do.
+      value.text.push(if text.size == 1 { text[0] } else { 'x' })
       at += 1 + size
     } else {
       value.text.push(source[at])
@@ -28,6 +28,8 @@ fn Value.new(source: [u8], span: Span, placeholders: Map<Size, Size>) -> Value {
   value.starts.push(span.end)
   value
 }
+
+pub fn unescaped(source: [u8], span: Span) -> List<u8> { Value(source, span, Map()).text }
 
 fn Value.span(self, start: Size, end: Size) -> Span {
   Span { start: @starts[start], end: @starts[end], syntax: :html }

@@ -1,5 +1,6 @@
 // Finds the links in a Markdown document, by dividing it into blocks as CommonMark does. That tells
 // an indented paragraph of a list from indented code, whose text has to be left alone.
+import ./findings { Findings }
 import ./formulas
 import ./html_links
 import ./javascript
@@ -25,15 +26,15 @@ pub fn find_links(text: Str, is_mdx: Bool = false) -> List<Span> {
     start = syntax.next_line(text, end)
   }
 
-  var Reader { source, blocks, code, spans, .. } = take reader
-  add_links_in_blocks(edit spans, edit code, source, blocks)
-  spans = in_order(spans)
+  var Reader { source, blocks, code, findings, .. } = take reader
+  add_links_in_blocks(edit findings, edit code, source, blocks)
+  var spans = findings.finish()
   formulas.mark(edit spans, source, code)
   spans
 }
 
 fn add_links_in_blocks(
-  edit spans: List<Span>,
+  edit findings: Findings,
   edit code: List<Stretch>,
   source: [u8],
   take blocks: List<Block>,
@@ -44,30 +45,18 @@ fn add_links_in_blocks(
     while block.kind is :paragraph
         and inlines.definition(source[..block.end], block.start) is some(found) {
       labels.add(found.label)
-      link.add_address(edit spans, source, found.address)
+      link.add_address(edit findings.spans, source, found.address)
       block.start = found.end
     }
   }
 
   for Block { kind, start, end } in blocks {
     match kind {
-      :paragraph | :phrase => inlines.add_links(edit spans, edit code, source[..end], start, labels)
-      :html => html_links.add_links(edit spans, source[..end], start)
+      :paragraph | :phrase =>
+        inlines.add_links(edit findings, edit code, source[..end], start, labels)
+      :html => html_links.add_links(edit findings, source[..end], start)
     }
   }
-}
-
-// In MDX an address may hold what looks like a tag, whose own address is then no link.
-fn in_order(take spans: List<Span>) -> List<Span> {
-  spans.sort_by_int(span => span.start)
-  var end = 0
-  spans.retain(span => {
-    is_apart = span.start >= end
-    if is_apart { end = span.end }
-    is_apart
-  })
-
-  spans
 }
 
 // A phrase is a heading, an aside's first line or a table's cell.
@@ -126,7 +115,7 @@ type Reader {
   source: List<u8>,
   blocks: List<Block> = [],
   code: List<Stretch> = [],
-  spans: List<Span> = [],  // the links that `mdx` has found
+  findings: Findings = Findings {},  // what `mdx` has found
   mdx: mdx.Scanner = mdx.Scanner(),
   containers: List<Container> = [],
   open: Open = :nothing,
@@ -178,11 +167,11 @@ fn Reader.read_mdx_line(edit self, take line: Line, text: [u8]) -> Size {
 
   if @open is :nothing | :code(_) and line.column == 0 and javascript.begins_module(line.rest()) {
     @close_to(depth)
-    return @mdx.read_module(edit @spans, edit @source, line.at)
+    return @mdx.read_module(edit @findings, edit @source, line.at)
   }
 
   if lines.opening_fence(line.rest()) is none {
-    (end, is_text) = @mdx.read_line(edit @spans, edit @source, line.at)
+    (end, is_text) = @mdx.read_line(edit @findings, edit @source, line.at)
     line.source = text[..end]
     if not is_text { line.at = end }  // Like a blank line, it ends a paragraph.
   }

@@ -1,6 +1,7 @@
 // Finds the links in one paragraph, heading or table cell of Markdown. In each function, `source`
 // ends where that block does.
 import unicode
+import ./findings { Findings }
 import ./html_links
 import ./link { Span }
 import ./markdown_syntax as syntax
@@ -35,7 +36,7 @@ fn label_key(label: [u8]) -> Text {
 
 // `labels` are the ones that the document defines. The code spans are added to `code`.
 pub fn add_links(
-  edit spans: List<Span>,
+  edit findings: Findings,
   edit code: List<Stretch>,
   source: [u8],
   start: Size,
@@ -56,7 +57,7 @@ pub fn add_links(
       }
       ['<', ..] => if syntax.tag_end(source, at) is some(end) {
         at = if html_links.start_tag(source[..end], at) is some(tag) {
-          html_links.add_addresses(edit spans, source, tag)
+          html_links.add_addresses(edit findings, source, tag)
           closers.text_end(source, tag) else end
         } else {
           end
@@ -72,7 +73,7 @@ pub fn add_links(
         brackets.open.push(Bracket { at, is_image: false })
         at += 1
       }
-      [']', ..] => at = brackets.close(edit spans, source, at, labels)
+      [']', ..] => at = brackets.close(edit findings, source, at, labels)
       else => at += syntax.character_size(source, at)
     }
   }
@@ -111,7 +112,7 @@ type Brackets { open: List<Bracket> = [], last_link: Size = 0 }
 // Handles the ] at `at`, and returns where the text resumes.
 fn Brackets.close(
   edit self,
-  edit spans: List<Span>,
+  edit findings: Findings,
   source: [u8],
   at: Size,
   labels: Set<Text>,
@@ -120,7 +121,7 @@ fn Brackets.close(
   if not opener.is_image and opener.at < @last_link { return at + 1 }
 
   end = if inline_target(source, at + 1) is some((address, target_end)) {
-    link.add_address(edit spans, source, address)
+    link.add_address(edit findings.spans, source, address)
     target_end
   } else {
     reference_end(source, opener.at, at + 1, labels) else return at + 1

@@ -1,7 +1,7 @@
 fn links_in(paragraph: Str) -> List<Text> {
-  var spans = List<Span>(), code = List<Stretch>()
-  add_links(edit spans, edit code, paragraph, 0, Set.of(["known label"]))
-  spans.map(span => "{paragraph[span.start..span.end]}")
+  var findings = Findings {}, code = List<Stretch>()
+  add_links(edit findings, edit code, paragraph, 0, Set.of(["known label"]))
+  findings.finish().map(span => "{paragraph[span.start..span.end]}")
 }
 
 expect links_in("[![logo](a.png)](b.md) <img src='c.png'>") == ["a.png", "b.md", "c.png"]

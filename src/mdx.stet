@@ -1,9 +1,9 @@
 // Goes through the text of an MDX document a line at a time, before that's read as Markdown. It
 // adds the links in tags, and masks the tags' attributes, JavaScript, comments, scripts and styles.
 import html/scan
+import ./findings { Findings }
 import ./html_links { Closers, StartTag }
 import ./javascript { Braces }
-import ./link { Span }
 import ./markdown_inlines as inlines
 import ./markdown_syntax as syntax
 
@@ -28,12 +28,12 @@ pub fn Scanner.begin_block(edit self, quotes: Size) {
 // Reads an import or an export, and returns where its last line ends.
 pub fn Scanner.read_module(
   edit self,
-  edit spans: List<Span>,
+  edit findings: Findings,
   edit source: [u8],
   start: Size,
 ) -> Size {
   end = source[..javascript.module_end(source, start, edit @braces)].trim_end().size
-  @add_script(edit spans, source[..end], start)
+  @add_script(edit findings, source[..end], start)
   syntax.mask(edit source[start..end])
   syntax.line_end(source, end)
 }
@@ -42,13 +42,13 @@ pub fn Scanner.read_module(
 // it's part of a text. A line that has only markup isn't, unless it's in a link's brackets.
 pub fn Scanner.read_line(
   edit self,
-  edit spans: List<Span>,
+  edit findings: Findings,
   edit source: [u8],
   start: Size,
 ) -> (Size, Bool) {
   var at = start, is_text = @open_brackets > 0
   while source.get(at) is some(byte) and byte is not '\r' | '\n' {
-    if @backticks == 0 and @read_markup(edit spans, edit source, at) is some(end) {
+    if @backticks == 0 and @read_markup(edit findings, edit source, at) is some(end) {
       at = end
     } else {
       is_text = is_text or not byte.is_space()
@@ -85,10 +85,15 @@ fn Scanner.pass_backticks(edit self, source: [u8], start: Size) -> Size {
 }
 
 // What's masked keeps its braces or angle brackets, since it may be a link's address instead.
-fn Scanner.read_markup(edit self, edit spans: List<Span>, edit source: [u8], start: Size) -> Size? {
+fn Scanner.read_markup(
+  edit self,
+  edit findings: Findings,
+  edit source: [u8],
+  start: Size,
+) -> Size? {
   if source[start] == '{' {
     end = try @braces.end(source, start)
-    @add_script(edit spans, source[..end], start)
+    @add_script(edit findings, source[..end], start)
     syntax.mask(edit source[start + 1..end - 1])
     return end
   }
@@ -100,10 +105,10 @@ fn Scanner.read_markup(edit self, edit spans: List<Span>, edit source: [u8], sta
   }
 
   tag = try @tag(source, start)
-  html_links.add_addresses(edit spans, source, tag)
+  html_links.add_addresses(edit findings, source, tag)
   for scan.Attribute { value_start, value_end, .. } in tag.attributes {
     if source[value_start] == '{' and source[value_start - 1] is not '"' | '\'' {
-      @add_script(edit spans, source[..value_end], value_start)
+      @add_script(edit findings, source[..value_end], value_start)
     }
   }
 
@@ -115,13 +120,13 @@ fn Scanner.read_markup(edit self, edit spans: List<Span>, edit source: [u8], sta
 }
 
 // The tags in JavaScript have links like any others, unless they're in a comment or in backticks.
-fn Scanner.add_script(edit self, edit spans: List<Span>, source: [u8], start: Size) {
+fn Scanner.add_script(edit self, edit findings: Findings, source: [u8], start: Size) {
   var at = start
   while at < source.size {
     end = javascript.token_end(source, at)
     for inner in at..end {
       if source[at] is not '/' | '`' and source[inner] == '<' and @tag(source, inner) is some(tag) {
-        html_links.add_addresses(edit spans, source, tag)
+        html_links.add_addresses(edit findings, source, tag)
       }
     }
 
