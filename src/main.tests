@@ -956,6 +956,21 @@ test "redirects are in the order of documents and then of bytes, up to 10,000 to
   })
 }
 
+test "a list's `from` is a page's `next`, or is empty" {
+  with_server(() => {
+    admin = log_in("admin")
+    expect upload(admin, [("d/a.md", ""), ("d/b.md", "")]).status() == 201
+    rename(admin, "d/", "e/")
+    expect admin.get("/redirects?from=d/b.md").status() == 400
+    expect admin.get("/plans?from=zzz").status() == 400
+
+    first = admin.get("/redirects?limit=1&from=")
+    second = admin.get("/redirects?limit=1&from={first.text_at("next")}")
+    expect redirects_in(first) == ["d/a.md > e/a.md"]
+      and redirects_in(second) == ["d/b.md > e/b.md"]
+  })
+}
+
 test "no edit, deletion or link follows a redirect" {
   with_server(() => {
     admin = log_in("admin")
