@@ -971,6 +971,35 @@ test "a list's `from` is a page's `next`, or is empty" {
   })
 }
 
+test "a list goes on from its own `next`, even once its rows are gone, and from nothing else" (
+  words: [Text; 4],
+) {
+  set_time_limit(120s)
+  with_server(() => {
+    admin = log_in("admin")
+    strays = words.map(word => "{word}a") + ["README", "Makefile", "a".repeat(48)]
+    for list in ["plans", "redirects"] {
+      expect admin.get("/{list}?from=").status() == 200
+      for stray in strays {
+        expect admin.get("/{list}?from={stray.percent_encode()}").status() == 400
+      }
+    }
+
+    expect upload(admin, [("d/a", ""), ("d/b", "")]).status() == 201
+    rename(admin, "d/", "e/")
+    newest = stage(admin, [("a", "b")]).text_at("id")
+    nexts = ["plans", "redirects"].map(list => admin.get("/{list}?limit=1").text_at("next"))
+    expect admin.delete("/plans/{newest}").status() == 204
+    delete(admin, "e/a")
+    for i, list in ["plans", "redirects"] {
+      expect admin.get("/{list}?from={nexts[i]}").int_at("{list}.size") == 1
+      for stray in strays + [nexts[1 - i], nexts[i][1..], "{nexts[i]}AAAA", newest] {
+        expect admin.get("/{list}?from={stray.percent_encode()}").status() == 400
+      }
+    }
+  })
+}
+
 test "no edit, deletion or link follows a redirect" {
   with_server(() => {
     admin = log_in("admin")
