@@ -40,7 +40,8 @@ The two `ADMIN_` settings create the first member. In another shell:
 Every route but login and `GET /healthz` needs a member's token. Errors look like
 `{"error": "code", "message": "…"}`. A write to documents or plans can be retried safely under an
 `idempotency-key` header. If its reply was too large to keep, the retry gets 409 `already_done`, and
-`GET /plans/:id` has an accepted plan's moves.
+`GET /plans/:id` has an accepted plan's moves. A list's `from` is empty for the first page, and gets 400
+if it's anything but that or a `next` from the same list.
 
 | Route | What it does |
 |-|-|

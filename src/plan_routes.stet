@@ -5,9 +5,10 @@ import server/http { Created, Reply, Request, Response, SignedIn, Staff }
 import server/verbs { Verbs }
 import ./base
 import ./conflict { Conflict }
+import ./cursors
 import ./doc_path { DocPath }
 import ./layout { DocId, Layout }
-import ./plans { Acceptance, Details }
+import ./plans { Acceptance, Details, Plan }
 import ./preview
 import ./rehearsal { Step, Swap }
 import ./renames { BadRename, Move, Proposal, Rename }
@@ -244,9 +245,17 @@ data Listed is Json {
 data Listing { plans: List<Listed>, next: Text? }
 Listing is Json { writes_null = true }
 
+const last_id = "~"  // This sorts after any plan's.
+
 // Newest first.
 fn list(_: SignedIn<Text>, request: Request, wanted: Wanted) -> Listing {
   database.read(request, state => {
+    var probe = copy state.plans.staged
+
+    // allow(lost-edit): The row is only there to try the cursor on.
+    probe.put(last_id, Plan { author: "", staged_at: Moment.epoch() })
+    cursors.check(wanted.from, probe.all().reversed(), lead: last_id)
+
     page = state.plans.staged.all().reversed().page(wanted.from, wanted.limit, (id, plan) => {
       undoes = state.plans.undone_by(id)
       Listed { id, author: plan.author, staged_at: plan.staged_at, accepted: plan.accepted, undoes }

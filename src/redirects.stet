@@ -2,6 +2,7 @@
 import json { Json }
 import system
 import server/store
+import ./cursors
 import ./layout { DocId, Layout }
 import ./renames { Move }
 
@@ -65,6 +66,12 @@ pub data Redirect is Json { from: Text, to: Text }
 
 // A page is only short if it's the last, however long its paths are.
 pub fn Redirects.page(self, cursor: Str, limit: Int, placed: Layout) -> store.Page<Redirect> {
+  var probe = copy @departures
+
+  // allow(lost-edit): The row is only there to try the cursor on.
+  probe.put("", 0)
+  cursors.check(cursor, probe.all_by(it => it.key), lead: "")
+
   @departures
     .all_by(it => it.key)
     .page(
