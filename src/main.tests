@@ -1106,6 +1106,16 @@ test "a page goes by the old name's ending, and links to the full new name" {
   })
 }
 
+test "a change of case shows no page, even in a plan that's blocked" {
+  with_server(() => {
+    admin = log_in("admin")
+    expect upload(admin, [("d/a.md", ""), ("d/b.md", "")]).status() == 201
+    plan = stage_with_pages(admin, [("d/a.md", "D/a.md")])
+    expect plan.text_at("status") == "blocked"
+    expect paths_of(tree_after(admin, plan)) == ["D/a.md", "d/b.md"]
+  })
+}
+
 test "a later plan repairs a page's link, and its path has no redirect until it's deleted" {
   with_server(() => {
     admin = log_in("admin")
