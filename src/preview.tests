@@ -1,5 +1,5 @@
 import ./renames { Rename }
-import ./samples { tree_of }
+import ./samples { SamplePath, cannot_coexist, tree_of }
 
 fn preview_of(documents: [(Str, Str)], from: Str, to: Str) -> Preview {
   sample = tree_of(documents)
@@ -71,6 +71,23 @@ test "an old path gets no page if that would collide with a new one" {
   to = each("g/a.md", "g/A.md", "G/z.md", "g/a.md/z.md", "g")
   found = preview_with_pages(sample, [("g/a.md", "b.md"), ("z.md", to)])
   expect found.conflicts == [] and found.new_pages.map(page => page.move.from) == ["z.md"]
+}
+
+test "blocked or not, a plan shows a page just where that collides with no document's new path" (
+  samples: List<(SamplePath, SamplePath?)>,
+) {
+  var sources = List<Text>(), targets = List<Text>()
+  for (from, to) in samples {
+    if sources.any(other => cannot_coexist(other, "{from.path()}.md")) { continue }
+    sources.push("{from.path()}.md")
+    targets.push("{(to else from).path()}.md")
+  }
+
+  sample = tree_of(sources.map(path => (path[..], "")))
+  asked = List.filled_by(sources.size, i => Rename { from: sources[i], to: targets[i] })
+  proposal = Proposal { ..renames.propose(asked, sample.layout), leaves_pages: true }
+  expect new_pages_of(sample, proposal).map(page => "{page.move.from}").sorted()
+    == sources.filter(path => not targets.any(other => cannot_coexist(path, other))).sorted()
 }
 
 test "a link that would reach a page instead of its document is repaired" {
