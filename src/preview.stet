@@ -104,8 +104,8 @@ fn destinations(proposal: Proposal) -> Map<Text, Text> {
 // The pages that a plan would leave, even if it's blocked. This follows no links.
 pub fn new_pages_of(tree: Tree, proposal: Proposal) -> List<NewPage> {
   if not proposal.leaves_pages { return [] }
-  (after, _) = rehearsal.place(tree.layout, proposal.moves)
-  rehearsal.pages_beside(after, proposal.moves, tree.last_id)
+  (after, collisions) = rehearsal.place(tree.layout, proposal.moves)
+  rehearsal.clear_of(collisions, rehearsal.pages_beside(after, proposal.moves, tree.last_id))
 }
 
 // The first page that the tree has no room for, once its links are repaired.

@@ -77,6 +77,19 @@ pub fn pages_beside(placed: Layout, moves: [Move], last_id: DocId) -> List<NewPa
   pages
 }
 
+// A move that collides isn't placed, but its new path still keeps a page away.
+pub fn clear_of(collisions: [Conflict], pages: [NewPage]) -> List<NewPage> {
+  var kept = Layout {}
+
+  // allow(lost-edit): The layout is only an index of the pages.
+  for page in pages { kept.paths.insert(page.id, page.move.from) }
+  for collision in collisions {
+    while kept.obstacle(collision.to) is some(page) { kept.paths.remove(page.id) }
+  }
+
+  pages.filter(page => kept.paths.has(page.id))
+}
+
 fn names_in(saved: Layout) -> TakenNames {
   claim saved.has_no_collision() and has_all(result, saved)
 
