@@ -21,7 +21,10 @@ def hostile_markup():
               "<a b=c ", "<x:", "&", "\\", "> ", "- ", "- \n", "\n", "|", "a\n|-|\n", "[a]: b 'c\n",
               "[^", "[a]", "<div>\n\n", "<script>", "<![CDATA[>", "<p><!--\n\n", "<p><script>\n\n",
               "<p><![CDATA[\n\n", "> <p a\n", "<p a='\n\n", "<p markdown>", "<p markdown>\n",
-              "<p markdown>!!! a</p>", "<p markdown>a<!--", "<p markdown>a<b c='</p>", "a\n: "]
+              "<p markdown>!!! a</p>", "<p markdown>a<!--", "<p markdown>a<b c='</p>", "a\n: ",
+              "$", "$a ", "$$a\n\n", "$<code>", "$<!--", "{", "{}", "{/*", "{'", "{`", '"<a b={"\n',
+              "<a b={", '<a b="`" {/*`', "import /*\n\n", "export {\n\n", "- `\n", "<a b:href=c>",
+              "<?xml-stylesheet a='>' "]
     texts = [("[d]: e\n\nx " + piece * MIB)[:MIB] for piece in pieces]
     texts += [(piece * MIB)[:MIB] for piece in pieces]
     texts.append("".join("`" * n + " " for n in range(1, 1400)))
@@ -30,8 +33,12 @@ def hostile_markup():
     texts.append("[](" + "&a" * (MIB // 3) + ")")
     texts.append("<a " + " ".join(f"a{n}" for n in range(140_000)) + ">")
     texts.append("<img srcset='" + "a," * (MIB // 3) + "'>")
+    texts += ["<img srcset='" + piece * (MIB // 3) + "'>" for piece in ["{", "<?", "&#"]]
+    texts.append("<img " + "srcset=//{ " * (MIB // 12) + ">")
+    for start in ["<a href={", "<a srcset={", "<a srcset='#' b={"]:
+        texts.append(start * (MIB // 20) + "}>" * (MIB // 20))
     with Server() as server:
-        for ending in ["md", "html"]:
+        for ending in ["md", "mdx", "html"]:
             for number, text in enumerate(texts):
                 document = {"path": f"{number}.{ending}", "text": text}
                 server.timed("POST", "/documents", {"documents": [document]}, 201)

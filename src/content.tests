@@ -97,3 +97,8 @@ test "so does every short one" {
     }
   }
 }
+
+test "tags that are nested as deep as they can be are read in good time" {
+  start = each(`<a href={`, `<a srcset={`, `<a srcset='#' b={`)
+  expect read("a.mdx", start.repeat(50_000) + "a" + "}>".repeat(50_000)).links.size <= 1
+}

@@ -129,20 +129,12 @@ pub fn add_addresses(edit findings: Findings, source: [u8], tag: StartTag) {
     and tag.value(source, "http-equiv") is some(kind)
     and lower(html_values.unescaped(source, kind)) == "refresh"
 
-  // A quote in a placeholder, as in f(a, b, "c"), ends a srcset's value but not its tag.
-  first_set =
-    tag.attributes.first_where(each => is_source_set(source[each.name_start..each.name_end]))
-  placeholders = match first_set {
-    some(set) => html_values.placeholder_ends(source[..tag.end], set.value_start)
-    none => Map<Size, Size>()
-  }
-
-  for attribute in tag.attributes {
+  for i, attribute in tag.attributes {
     value = Span { start: attribute.value_start, end: attribute.value_end, syntax: :html }
     name = source[attribute.name_start..attribute.name_end]
     match lower(name) {
-      _ if is_source_set(name) =>
-        html_values.add_source_set(edit findings.spans, source, value, placeholders)
+      _ if is_source_set(attribute, source) =>
+        html_values.add_source_set(edit findings.spans, source[..tag.set_limit(source, i)], value)
       "content" if is_refresh => html_values.add_redirect(edit findings.spans, source, value)
       known if is_address(known, tag.name) => link.add_address(edit findings.spans, source, value)
       else => add_prefixed(edit findings, source, name, value)
@@ -165,8 +157,18 @@ fn add_prefixed(edit findings: Findings, source: [u8], name: [u8], value: Span) 
   }
 }
 
-fn is_source_set(attribute: [u8]) -> Bool {
-  attribute.equals_no_case_ascii("srcset") or attribute.equals_no_case_ascii("imagesrcset")
+fn is_source_set(attribute: scan.Attribute, source: [u8]) -> Bool {
+  name = source[attribute.name_start..attribute.name_end]
+  name.equals_no_case_ascii("srcset") or name.equals_no_case_ascii("imagesrcset")
+}
+
+// How far a placeholder in that attribute may run. A quote in one, as in f(a, b, "c"), ends the
+// value but not the tag. Stopping at the next set or < keeps a run of them from taking quadratic
+// time.
+fn StartTag.set_limit(self, source: [u8], position: Size) -> Size {
+  next_set = @attributes[position + 1..].first_where(each => is_source_set(each, source))
+  from = @attributes[position].value_end
+  from + source[from..next_set?.name_start else @end].find_or_end('<')
 }
 
 pub fn lower(word: [u8]) -> Text { word.utf8_lossy().lower_ascii() }

@@ -39,13 +39,8 @@ const blanks = ascii_set(" \t\r\n")
 const separators = ascii_set(" \t\r\n,")
 
 // A srcset lists pictures, as in "small.png 1x, large.png 2x". Nothing in a placeholder divides it.
-pub fn add_source_set(
-  edit spans: List<Span>,
-  source: [u8],
-  span: Span,
-  placeholders: Map<Size, Size>,
-) {
-  value = Value(source, span, placeholders)
+pub fn add_source_set(edit spans: List<Span>, source: [u8], span: Span) {
+  value = Value(source, span, placeholder_ends(source, span.start))
   text = value.text
   var start = text.skip(0, separators)
   while start < text.size {
@@ -57,7 +52,7 @@ pub fn add_source_set(
 }
 
 // Returns where each placeholder ends, by where it starts. One that isn't closed is only text.
-pub fn placeholder_ends(source: [u8], from: Size) -> Map<Size, Size> {
+fn placeholder_ends(source: [u8], from: Size) -> Map<Size, Size> {
   var ends = Map<Size, Size>(), braces = List<Size>(), missing = List<u8>(), at = from
   while at < source.size {
     start = at

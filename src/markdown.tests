@@ -254,7 +254,7 @@ test "in MDX, what isn't closed or only resembles markup hides no link" {
 }
 
 expect links_in_mdx(`[x](<a b.md>) [x]({url}/a) <img src={b}>`) == ["a b.md", `{url}/a`, `{b}`]
-expect links_in_mdx("[x](<img src=a>)") == ["img src=a"]
+expect links_in_mdx(`[x](<img src=a>) <A src={<img src=b />} />`) == ["img src=a", "b"]
 
 test "MDX's rules are for it alone" {
   expect links_in("export [x](a.md)\n\n\{[x](b.md)}") == ["a.md", "b.md"]

@@ -105,10 +105,10 @@ fn Scanner.read_markup(
   }
 
   tag = try @tag(source, start)
-  html_links.add_addresses(edit findings, source, tag)
-  for scan.Attribute { value_start, value_end, .. } in tag.attributes {
-    if source[value_start] == '{' and source[value_start - 1] is not '"' | '\'' {
-      @add_script(edit findings, source[..value_end], value_start)
+  add_addresses(edit findings, source, tag)
+  for attribute in tag.attributes {
+    if is_script(attribute, source) {
+      @add_script(edit findings, source[..attribute.value_end], attribute.value_start)
     }
   }
 
@@ -126,12 +126,25 @@ fn Scanner.add_script(edit self, edit findings: Findings, source: [u8], start: S
     end = javascript.token_end(source, at)
     for inner in at..end {
       if source[at] is not '/' | '`' and source[inner] == '<' and @tag(source, inner) is some(tag) {
-        html_links.add_addresses(edit findings, source, tag)
+        add_addresses(edit findings, source, tag)
       }
     }
 
     at = end
   }
+}
+
+// A value such as {url} is a placeholder, but one that may hold tags is only searched for theirs.
+fn add_addresses(edit findings: Findings, source: [u8], tag: StartTag) {
+  attributes = tag.attributes.filter(each => {
+    not (is_script(each, source) and source[each.value_start..each.value_end].has('<'))
+  })
+
+  html_links.add_addresses(edit findings, source, StartTag { ..tag, attributes })
+}
+
+fn is_script(attribute: scan.Attribute, source: [u8]) -> Bool {
+  source[attribute.value_start] == '{' and source[attribute.value_start - 1] is not '"' | '\''
 }
 
 const name_bytes =
