@@ -3,7 +3,7 @@
 import html/scan
 import ./findings { Findings }
 import ./html_values
-import ./link { Link, Span }
+import ./link { Span }
 
 // Returns the links of a whole page. If its base names another site, they all lead there.
 pub fn find_links(page: Str) -> List<Span> {
@@ -11,7 +11,7 @@ pub fn find_links(page: Str) -> List<Span> {
   base = read_markup(edit findings, page, 0)
   var spans = findings.finish()
   href = base else return spans
-  address = Link { written: page[href.start..href.end].trim(), syntax: :html }.unescaped()
+  address = link.unescaped(page[href.start..href.end].trim(), :html)
   scheme = lower(address[..address.find(':') else 0])
   if scheme is "data" | "javascript" { return spans }  // A browser ignores such a base.
   if link.is_external(address) { return [] }

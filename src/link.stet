@@ -87,17 +87,17 @@ pub fn Link.decoded(self) -> List<u8> {
   claim result == @address()
 
   if @written.bytes.any(byte => byte is '\\' | '&' | '?' | '#') {
-    @unescaped().percent_decode_lenient()
+    unescaped(@written, @syntax).percent_decode_lenient()
   } else {
     @written.percent_decode_lenient()
   }
 }
 
-pub fn Link.unescaped(self) -> List<u8> { unescape_path(@written, @syntax).0 }
+pub fn unescaped(written: Str, syntax: Syntax) -> List<u8> { unescape_path(written, syntax).0 }
 
 // The path that a browser would ask for.
 pub spec fn Link.address(self) -> List<u8> {
-  path = if is_plain(@written) { @written.bytes } else { @unescaped() }
+  path = if is_plain(@written) { @written.bytes } else { unescaped(@written, @syntax) }
   path.percent_decoded_leniently(false)
 }
 

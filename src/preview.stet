@@ -167,6 +167,7 @@ fn relink(
       continue
     }
 
+    proof keeps_same_links(relocation, old_links, path, body.links, found)
     if found != old_links {
       var repaired = 0
       for i, written in found {

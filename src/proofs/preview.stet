@@ -210,3 +210,42 @@ proof fn keeps_links_true(
 
   claim if before.has_true_links() { after.has_true_links() }
 }
+
+// Whether a link is now in a formula makes no difference to where it leads.
+proof fn keeps_same_links(
+  relocation: Relocation,
+  was: [Link],
+  path: Str,
+  now: [Link],
+  same: [Link],
+) {
+  require relocation.keeps_all(was, path, now), are_same(same, now)
+  claim relocation.keeps_all(was, path, same)
+
+  (new_path, leaves) = (relocation.destination(path), relocation.leaves_broken(was, path))
+  prove same.size == was.size
+  prove every i in 0..was.size {
+    (from, to) = (origin(was[i], was, path), origin(same[i], same, new_path))
+    relocation.keeps(was[i], from, same[i], to, leaves)
+  } by {
+    (start, end) = (origin(was[i], was, path), origin(now[i], now, new_path))
+    prove origin(same[i], same, new_path) == end
+    keeps_same_link(relocation, was[i], start, now[i], same[i], end, leaves)
+  }
+}
+
+proof fn keeps_same_link(
+  relocation: Relocation,
+  was: Link,
+  from: Place,
+  now: Link,
+  same: Link,
+  to: Place,
+  leaves_broken: Bool,
+) {
+  require relocation.keeps(was, from, now, to, leaves_broken), same.is_same_as(now)
+  claim relocation.keeps(was, from, same, to, leaves_broken)
+
+  prove same.address() == now.address()
+  prove every path: Text { route.rank(same, to, path) == route.rank(now, to, path) }
+}
