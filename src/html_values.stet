@@ -60,13 +60,14 @@ fn placeholder_ends(source: [u8], from: Size) -> Map<Size, Size> {
     match source[start..] {
       ['{', ..] => braces.push(start)
       ['}', ..] => if braces.pop() is some(open) { ends[open] = at }
-      ['<', mark, ..] if mark is '?' | '%' and not missing.has(mark) => if source[start
-            + 2..].find_bytes([mark, '>'])
-          is some(size) {
+      ['<', mark, ..] if mark is '?' | '%' and not missing.has(mark) => {
+        size = source[start + 2..].find_bytes([mark, '>']) else {
+          missing.push(mark)
+          continue
+        }
+
         at = start + size + "<??>".size
         ends[start] = at
-      } else {
-        missing.push(mark)
       }
       else => {}
     }

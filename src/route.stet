@@ -77,6 +77,8 @@ pub fn to_file(from: Place, target: Str, style: Style) -> Link {
   proof parts_of_joined(steps)
   proof parts_rejoin(target, names, "/")
   made = link_of(steps, style)
+
+  // Following the link comes to just the target's names.
   prove if is_path {
     made.address().parts('/') == steps and place_of(made, from) == names
   }
@@ -135,7 +137,7 @@ fn link_of(steps: [[u8]], style: Style) -> Link {
   proof joined_spelling(escaped, steps)
   proof strict_is_lenient(escaped.join("/"))
   made = Link { written: escaped.join("/"), syntax: style.syntax, is_base: style.is_base }
-  prove link.is_plain(made.written)
+  prove link.is_plain(made.written)  // So only its percent signs are escapes.
   made
 }
 

@@ -246,6 +246,5 @@ proof fn keeps_same_link(
   require relocation.keeps(was, from, now, to, leaves_broken), same.is_same_as(now)
   claim relocation.keeps(was, from, same, to, leaves_broken)
 
-  prove same.address() == now.address()
   prove every path: Text { route.rank(same, to, path) == route.rank(now, to, path) }
 }
