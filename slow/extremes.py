@@ -37,8 +37,9 @@ def hostile_markup():
     texts.append("<img " + "srcset=//{ " * (MIB // 12) + ">")
     for start in ["<a href={", "<a srcset={", "<a srcset='#' b={"]:
         texts.append(start * (MIB // 20) + "}>" * (MIB // 20))
-    with Server() as server:
-        for ending in ["md", "mdx", "html"]:
+    for ending in ["md", "mdx", "html"]:
+        os.environ["DATA"] = "hostile_" + ending  # Together they'd be more than a tree holds.
+        with Server() as server:
             for number, text in enumerate(texts):
                 document = {"path": f"{number}.{ending}", "text": text}
                 server.timed("POST", "/documents", {"documents": [document]}, 201)
@@ -112,6 +113,27 @@ def longest_pages():
     leave_and_undo(documents, old, new)
 
 
+def most_blocked_pages():
+    # One document keeps the folder's old case, so every move collides, and none gets a page.
+    folder = ("é" * 7 + "/") * 31
+    with Server() as server:
+        paths = [f"{folder}{n}.md" for n in range(DOCUMENTS - 1)] + [folder + "stays"]
+        server.upload(dict.fromkeys(paths, ""), batch=4000)
+        renames = [{"from": "{top}/{rest:path}.md", "to": "{top:upper}/{rest}.md"}]
+        plan = server.timed("POST", "/plans", {"renames": renames, "leave_pages": True}, 201)
+        assert len(plan["conflicts"]) == DOCUMENTS - 1
+        assert len(server.timed("GET", f"/plans/{plan['id']}/tree")["documents"]) == DOCUMENTS
+
+
+def most_mdx():
+    block = "<Note a={f[0](x)} b='c'>\n    Some $E[X](t)$, {props.words} and `code`.\n</Note>\n"
+    text = block * 24 + "\n![p](p.png)\n\n" + block.replace("[X]", "") * 140
+    with Server() as server:
+        server.upload({f"g/{n}.mdx": text for n in range(DOCUMENTS)}, batch=500)
+        carry_out(server, [{"from": "g/", "to": "h/"}], links_to_repair=DOCUMENTS)
+        assert server.text("h/0.mdx") == text.replace("p.png", "../g/p.png")
+
+
 def longest_bases():
     with Server() as server:
         for number, base in enumerate(["a/" * 400_000, "a" * 800_000 + "/"] * 12):
@@ -142,7 +164,7 @@ def most_renames():
 
 
 for case in [hostile_markup, densest_uploads, most_uploaded_at_once, most_renames, longest_paths,
-             most_pictures, longest_pages, longest_bases, most_text]:
+             most_pictures, longest_pages, most_blocked_pages, most_mdx, longest_bases, most_text]:
     if len(sys.argv) == 1 or case.__name__ in sys.argv:
         print(case.__name__)
         os.environ["DATA"] = case.__name__

@@ -79,6 +79,8 @@ pub fn pages_beside(placed: Layout, moves: [Move], last_id: DocId) -> List<NewPa
 
 // A move that collides isn't placed, but its new path still keeps a page away.
 pub fn clear_of(collisions: [Conflict], pages: [NewPage]) -> List<NewPage> {
+  if collisions.is_empty() { return pages }
+
   var kept = Layout {}
 
   // allow(lost-edit): The layout is only an index of the pages.
