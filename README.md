@@ -194,12 +194,12 @@ The tree holds 20,000 documents, with 500,000 links of 24 MiB in all, and 256 Mi
 document has at most 1 MiB and 20,000 links, and a path 512 bytes and 32 levels. An upload is at most
 8 MiB. A plan has at most 1,000 renames, and a member 20 open plans.
 
-Moving every document of a full tree took 6 to 8 seconds, or 20 with the longest paths, and under
-700 MB of memory. Other writes wait meanwhile. Each start reads every document again, which took
-about a second for a full tree, or 8 when an older release had misread all of it. Old paths are kept
-for good, in memory. Finding the 200,000 in an older release's plans took under a second, once. Back the
-data up before an upgrade, since a release that doesn't know about pages refuses what this one saves.
-Leaving 10,000 pages, or taking them away, took under a second, or 4 seconds with the longest paths.
+Moving every document of a full tree took 6 to 8 seconds, or 20 with the longest paths, and under 700 MB
+of memory. Other writes wait meanwhile. Each start reads every document again, which took 1 to 4 seconds
+for a full tree, or up to 17 when an older release had misread all of it. Old paths are kept for good,
+in memory. Finding the 200,000 in an older release's plans took under a second, once. Back the data up
+before an upgrade, since an older release refuses what this one saves. Leaving 10,000 pages, or taking
+them away, took under a second, or 4 seconds with the longest paths.
 
 ## What's proved, and what's only checked or tested
 
@@ -223,8 +223,8 @@ one, such as `<code>h[0](event)</code>`, can be rewritten. REVIEWS.md has the kn
 - A broken link names the same place afterward, and is only rewritten if it has to be. The exceptions
   are those that "Links" says stay as written, and they do.
 - Those two rules rest on a definition of where a link leads that's apart from the code that repairs it.
-  Undoing Markdown's and HTML's escapes, spotting a base or a placeholder, and reading a name's ending
-  are only tested.
+  Undoing Markdown's and HTML's escapes, spotting a base, a placeholder or a formula, and reading a
+  name's ending are only tested.
 - No two documents end at one path, with one as a folder of the other, or under names that differ
   only in case. Which names those are is proved for ASCII, and only tested for the rest of Unicode.
 - No folder's rename leaves a document deeper inside that same folder. Matching a pattern is only
@@ -267,13 +267,15 @@ which saves nothing.
   its short form, and takes the shortest way.
 - That a preview shows what accepting then does, and that a plan is saved whole or not at all through
   races, crashes and disk faults.
-- An undo's `skipped`, the order and pages of redirects, and working out the order in which an older
-  release accepted its plans (see NOTES.md). test/older_data.py starts on data that one really saved.
+- An undo's `skipped`, the pages in a blocked plan's tree, the order of redirects, paging through a list,
+  and working out the order in which an older release accepted its plans (see NOTES.md).
+  test/older_data.py starts on data that two of those really saved.
 - Sign-in, roles and the limits. test/full_tree.py, test/many_redirects.py, test/many_pages.py and
   slow/extremes.py run the largest inputs through the built server.
 
 Matching, collisions, steps and whole reorganizations are compared with plain models, which cover
 Markdown, HTML pages, bases, short links, links to folders and broken links. Undos and redirects are
 compared with a log of every move, and "moved" pages with a model of their own. test/python_reading.py
-has Python's own HTML parser, URL rules and Unicode tables judge the built server. No other Markdown
-parser is compared.
+has Python's own HTML parser, URL rules and Unicode tables judge the built server. Formulas, MDX,
+placeholders in a `srcset`, escaped values and XML's prefixes are tested by moving generated texts, whose
+every byte is then checked. No other Markdown or MDX parser is compared.

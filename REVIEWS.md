@@ -15,7 +15,7 @@ All of this was run against the built server.
   file that's cut short stops the next start, or after a crash is trimmed, with a line in the log.
 - **Size:** slow/extremes.py passes. 60 plans in a row, of 20,000 moves each, didn't slow the server.
 
-### Bugs, worst first
+### Bugs, worst first, all since fixed
 
 The first two follow from NOTES.md's "Markdown is CommonMark", but break SPEC.md's promises in files
 whose endings README.md lists. In all three the plan is `ready`, and accepting it gets 200.
@@ -105,7 +105,7 @@ The code is the same as above, so those bugs stand. This looked elsewhere, again
 - **Size:** full trees of the longest paths in Korean, Greek and quotes, withdrawing the largest plan,
   eight large previews at once, and reads and edits during an acceptance. Nothing was wrong.
 
-### Bugs, worst first
+### Bugs, worst first, both since fixed
 
 In both the plan is `ready`, and accepting it gets 200.
 
