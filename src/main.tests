@@ -1,73 +1,21 @@
 // These tests run the real server on a simulated network, disk and clock.
-import json
 import tasks
 import server/access_test { Customer }
 import server/request_search
-import server/scenarios { Reply, TestClient, anonymous, as_user, kill, start }
+import server/scenarios { Reply, TestClient, anonymous, kill, start }
 import ./content
 import ./link { Link }
+import ./scenes/requests {
+  accept, add_member, carry_out, delete, everything, links_of, log_in, paths_of, redirects,
+  redirects_in, rewrite, save, show, show_links, show_tree, stage, team, text_of, undo, upload,
+  version_of,
+}
 
 with scenarios
 
 const first_admin: List<Str> = ["ADMIN_NAME=admin", "ADMIN_PASSWORD=admin password"]
 
 fn with_server(scene: fn()) { scenarios.run(main, settings: first_admin, scene) }
-
-fn log_in(name: Str) -> TestClient {
-  as_user(name)
-    .with_login(anonymous().post("/login", "name={name}&password={name}+password", :form))
-}
-
-fn add_member(by: TestClient, name: Str, role: Str) -> Reply {
-  member = json.object().put("name", name).put("password", "{name} password").put("role", role)
-  by.post("/members", member.finish())
-}
-
-// Returns a writer and a maintainer.
-fn team() -> (TestClient, TestClient) {
-  admin = log_in("admin")
-  expect add_member(admin, "wendy", "writer").status() == 201
-  expect add_member(admin, "max", "maintainer").status() == 201
-  (log_in("wendy"), log_in("max"))
-}
-
-data TestDocument is json.Json { path: Text, text: Text }
-
-fn upload(client: TestClient, documents: [(Str, Str)]) -> Reply {
-  listed = documents.map(((path, text)) => TestDocument { path, text })
-  client.post("/documents", json.object().put("documents", listed).finish())
-}
-
-fn paths_of(listing: Reply) -> List<Text> {
-  List.filled_by(listing.int_at("documents.size"), i => listing.text_at("documents.{i}.path"))
-}
-
-fn save(client: TestClient, path: Str, version: Str, text: Str) -> Reply {
-  client.put(
-    "/document?path={path}",
-    json.object().put("version", version).put("text", text).finish(),
-  )
-}
-
-data TestRename is json.Json { from: Text, to: Text }
-
-fn stage(client: TestClient, renames: [(Str, Str)]) -> Reply {
-  listed = renames.map(((from, to)) => TestRename { from, to })
-  client.post("/plans", json.object().put("renames", listed).finish())
-}
-
-fn accept(client: TestClient, plan: Reply) -> Reply {
-  client.post("/plans/{plan.text_at("id")}/accept", "")
-}
-
-fn text_of(client: TestClient, path: Str) -> Text {
-  client.get("/document?path={path.percent_encode()}").text_at("text")
-}
-
-// Returns every document as "path: text".
-fn everything(client: TestClient) -> List<Text> {
-  paths_of(client.get("/documents")).map(path => "{path}: {text_of(client, path)}")
-}
 
 test "an upload survives a crash, and another can't overwrite it" {
   with_server(() => {
@@ -140,7 +88,7 @@ test "documents are listed, read, edited and deleted" {
     first = admin.get("/document?path=b.md")
     expect first.text_at("text") == "one\r\n"
     version = save(admin, "b.md", first.text_at("version"), "two").text_at("version")
-    expect admin.get("/document?path=b.md").text_at("text") == "two"
+    expect text_of(admin, "b.md") == "two"
 
     expect admin.delete("/document?path=b.md&version={first.text_at("version")}").status() == 409
     expect admin.delete("/document?path=b.md&version={version}").status() == 204
@@ -153,7 +101,7 @@ test "a document with an odd name can be read" {
     admin = log_in("admin")
     for path in ["a b/é#?.md", "100%.md", "%2e%2e/%2F", "a;b:c", "...", " x ", "a./b.", "..;/a"] {
       expect upload(admin, [(path, path)]).status() == 201
-      expect admin.get("/document?path={path.percent_encode()}").text_at("text") == path
+      expect text_of(admin, path) == path
     }
   })
 }
@@ -162,13 +110,13 @@ test "of two edits to one version, just one is saved" {
   with_server(() => {
     admin = log_in("admin")
     expect upload(admin, [("a.md", "")]).status() == 201
-    version = admin.get("/document?path=a.md").text_at("version")
+    version = version_of(admin, "a.md")
     statuses = simulate(only: [], () => {
       tasks.map_index(2, i => save(admin, "a.md", version, "{i}").status())
     })
 
     expect statuses.sorted() == [200, 409]
-    expect admin.get("/document?path=a.md").text_at("text") == "{statuses.find(200) else -1}"
+    expect text_of(admin, "a.md") == "{statuses.find(200) else -1}"
   })
 }
 
@@ -176,7 +124,7 @@ test "a document's links are listed with what they reach" {
   with_server(() => {
     admin = log_in("admin")
     expect upload(admin, [("a/b.md", "[c](../c.md#top) [d](d.md)"), ("c.md", "")]).status() == 201
-    expect admin.get("/document/links?path=a/b.md").json_at("links")
+    expect links_of(admin, "a/b.md")
       == `[{"link":"../c.md","reaches":"c.md"},{"link":"d.md","reaches":null}]`
   })
 }
@@ -193,8 +141,8 @@ test "a staged swap is previewed, and moves nothing" {
 
     kill()
     start([])
-    expect writer.get("/plans/{plan.text_at("id")}").body == plan.body
-    expect writer.get("/document?path=b.md").text_at("text") == "B"
+    expect show(writer, plan).body == plan.body
+    expect text_of(writer, "b.md") == "B"
   })
 }
 
@@ -202,16 +150,16 @@ test "a preview follows the tree as it changes" {
   with_server(() => {
     (writer, _) = team()
     expect upload(writer, [("old/a.md", "")]).status() == 201
-    plan = "/plans/{stage(writer, [("old/", "new/")]).text_at("id")}"
+    plan = stage(writer, [("old/", "new/")])
 
     expect upload(writer, [("other.md", "")]).status() == 201
-    expect writer.get(plan).text_at("status") == "ready"
+    expect show(writer, plan).text_at("status") == "ready"
     expect upload(writer, [("new/A.md", "")]).status() == 201
-    expect writer.get(plan).text_at("status") == "blocked"
-    expect writer.get(plan).json_at("conflicts")
+    expect show(writer, plan).text_at("status") == "blocked"
+    expect show(writer, plan).json_at("conflicts")
       == `[{"reason":"letter_case","path":"old/a.md","to":"new/a.md","other":"new/A.md"}]`
     expect upload(writer, [("old/b.md", "")]).status() == 201
-    expect writer.get(plan).text_at("status") == "stale"
+    expect show(writer, plan).text_at("status") == "stale"
   })
 }
 
@@ -261,7 +209,7 @@ test "a maintainer accepts a plan once, which moves the files and repairs their 
 
     expect accept(maintainer, plan).text_at("error") == "accepted"
     expect maintainer.delete("/plans/{plan.text_at("id")}").text_at("error") == "accepted"
-    record = writer.get("/plans/{plan.text_at("id")}")
+    record = show(writer, plan)
     expect record.text_at("status") == "accepted"
       and record.json_at("moves") == plan.json_at("moves")
     expect writer.get("/plans").text_at("plans.0.accepted.by")
@@ -300,22 +248,11 @@ test "an edited document's links are found again, as HTML or as Markdown by its 
     admin = log_in("admin")
     expect upload(admin, [("a", ""), ("c.html", "<a href=c.md>"), ("c.md", "[x](c.md)")]).status()
       == 201
-    for path in ["c.html", "c.md"] {
-      version = admin.get("/document?path={path}").text_at("version")
-      expect save(admin, path, version, "[x](a) `<a href=a>`").status() == 200
-    }
+    for path in ["c.html", "c.md"] { rewrite(admin, path, "[x](a) `<a href=a>`") }
 
-    expect accept(admin, stage(admin, [("a", "b")])).status() == 200
+    _ = carry_out(admin, [("a", "b")])
     expect everything(admin) == ["b: ", "c.html: [x](a) `<a href=b>`", "c.md: [x](b) `<a href=a>`"]
   })
-}
-
-fn rename(client: TestClient, from: Str, to: Str) {
-  expect accept(client, stage(client, [(from, to)])).status() == 200
-}
-
-fn links_of(client: TestClient, path: Str) -> Text {
-  client.get("/document/links?path={path}").json_at("links")
 }
 
 const code_sample = "t[k](README) h[0](event)"
@@ -325,7 +262,7 @@ test "source code has no links, and a text file can't lose its own by becoming c
     admin = log_in("admin")
     documents = [("g/x.py", code_sample), ("g/n.txt", code_sample), ("g/README", "")]
     expect upload(admin, documents).status() == 201
-    expect accept(admin, stage(admin, [("g/x.py", "x.py"), ("g/n.txt", "n.txt")])).status() == 200
+    _ = carry_out(admin, [("g/x.py", "x.py"), ("g/n.txt", "n.txt")])
     expect text_of(admin, "x.py") == code_sample and links_of(admin, "x.py") == "[]"
     expect text_of(admin, "n.txt") == "t[k](g/README) h[0](event)"
 
@@ -343,7 +280,7 @@ test "links to what isn't stored lead to the same places after their page moves"
     plan = stage(admin, [("g/a.md", "m/n/a.md")])
     expect plan.int_at("links_to_repair") == 3
 
-    listed = admin.get("/plans/{plan.text_at("id")}/links")
+    listed = show_links(admin, plan)
     expect listed.json_at("documents.0.repairs")
       == `[{"from":"../img/x.png","to":"../../img/x.png"},{"from":"../d/","to":"../../d/"},`
         + `{"from":"../../src/m.c","to":"../../../src/m.c"}]`
@@ -361,7 +298,7 @@ test "a folder's rename doesn't move what isn't stored" {
     admin = log_in("admin")
     fixed = "![q](../img/q.png) [b](b) [h](b.html)"
     expect upload(admin, [("g/a.md", "![p](img/p.png) {fixed}"), ("g/b.md", "")]).status() == 201
-    rename(admin, "g/", "m/")
+    _ = carry_out(admin, [("g/", "m/")])
     expect text_of(admin, "m/a.md") == "![p](../g/img/p.png) {fixed}"
   })
 }
@@ -374,9 +311,9 @@ test "a short link follows its document, and stays short while that reaches it" 
     expect links_of(admin, "a.md")
       == `[{"link":"b","reaches":"b.md"},{"link":"b.html","reaches":"b.md"}]`
 
-    rename(admin, "b.md", "c.md")
+    _ = carry_out(admin, [("b.md", "c.md")])
     expect text_of(admin, "a.md") == "[b](c) [h](c.html#x)"
-    rename(admin, "c.md", "d.md")
+    _ = carry_out(admin, [("c.md", "d.md")])
     expect text_of(admin, "a.md") == "[b](d) [h](d.md#x)"
   })
 }
@@ -389,13 +326,13 @@ test "a page's links are followed from its base, which is repaired like any link
     documents = [("p.html", page), ("e.html", elsewhere), ("g/q.html", ""), ("q.html", "")]
     expect upload(admin, documents).status() == 201
 
-    rename(admin, "q.html", "z.html")
+    _ = carry_out(admin, [("q.html", "z.html")])
     expect text_of(admin, "p.html") == page and text_of(admin, "e.html") == elsewhere
-    rename(admin, "g/q.html", "h/q.html")
+    _ = carry_out(admin, [("g/q.html", "h/q.html")])
     expect text_of(admin, "p.html") == `<base href="g/"><a href="../h/q.html">`
 
     plan = stage(admin, [("p.html", "k/p.html")])
-    expect admin.get("/plans/{plan.text_at("id")}/links").json_at("documents")
+    expect show_links(admin, plan).json_at("documents")
       == `[{"path":"p.html","repairs":[{"from":"g/","to":"../g/"}],"broken":["g/"]}]`
     expect accept(admin, plan).status() == 200
     expect text_of(admin, "k/p.html") == `<base href="../g/"><a href="../h/q.html">`
@@ -422,7 +359,7 @@ test "a comment or a script with a blank line in it isn't rewritten" {
       """
 
     expect upload(admin, [("a.md", "{block}\n\n[b](b.md)"), ("b.md", "")]).status() == 201
-    rename(admin, "b.md", "c.md")
+    _ = carry_out(admin, [("b.md", "c.md")])
     expect text_of(admin, "a.md") == "{block}\n\n[b](c.md)"
   })
 }
@@ -453,7 +390,7 @@ test "links are repaired in MkDocs' Markdown elements and definitions, but not i
   with_server(() => {
     admin = log_in("admin")
     expect upload(admin, [("a.md", mkdocs_page.replace("~", "b.md")), ("b.md", "")]).status() == 201
-    rename(admin, "b.md", "c.md")
+    _ = carry_out(admin, [("b.md", "c.md")])
     expect text_of(admin, "a.md") == mkdocs_page.replace("~", "c.md")
   })
 }
@@ -554,9 +491,9 @@ test "a redirect's escaped quotes are quotes, and keep their spelling" {
     (near, far) = (refresh_to("&#39;new.html&#39;"), refresh_to("&quot;https://example.com/&quot;"))
     expect upload(admin, [("g/new.html", ""), ("g/old.html", near), ("g/out.html", far)]).status()
       == 201
-    rename(admin, "g/", "h/")
+    _ = carry_out(admin, [("g/", "h/")])
     expect everything(admin) == ["h/new.html: ", "h/old.html: {near}", "h/out.html: {far}"]
-    rename(admin, "h/new.html", "x/new.html")
+    _ = carry_out(admin, [("h/new.html", "x/new.html")])
     expect text_of(admin, "h/old.html") == refresh_to("&#39;../x/new.html&#39;")
   })
 }
@@ -610,7 +547,7 @@ test "a link that an older release missed is repaired" {
   scenarios.run(main_after_older_release, settings: first_admin, () => {
     admin = log_in("admin")
     expect upload(admin, [("a", "")]).status() == 201
-    expect accept(admin, stage(admin, [("a", "b")])).status() == 200
+    _ = carry_out(admin, [("a", "b")])
     expect text_of(admin, "b") == "" and text_of(admin, "c") == "[x](b)"
   })
 }
@@ -630,8 +567,8 @@ test "an edit begun before a swap can't land on the other document, even one wit
   with_server(() => {
     admin = log_in("admin")
     expect upload(admin, [("a", "same"), ("b", "same")]).status() == 201
-    version = admin.get("/document?path=a").text_at("version")
-    expect accept(admin, stage(admin, [("a", "b"), ("b", "a")])).status() == 200
+    version = version_of(admin, "a")
+    _ = carry_out(admin, [("a", "b"), ("b", "a")])
     expect save(admin, "a", version, "edited").text_at("error") == "outdated"
   })
 }
@@ -642,19 +579,18 @@ test "a preview shows the resulting tree, and each link that's repaired or alrea
     documents = [("a", "[x](b) [x](c) [x](gone)"), ("b", ""), ("c", "[x](c)")]
     expect upload(admin, documents).status() == 201
     plan = stage(admin, [("b", "z/b")])
-    address = "/plans/{plan.text_at("id")}"
-    expect admin.get("{address}/tree").json_at("documents")
+    expect show_tree(admin, plan).json_at("documents")
       == `[{"id":1,"path":"a"},{"id":3,"path":"c"},{"id":2,"path":"z/b","was":"b"}]`
-    expect admin.get("{address}/links").json_at("documents")
+    expect show_links(admin, plan).json_at("documents")
       == `[{"path":"a","repairs":[{"from":"b","to":"z/b"}],"broken":["gone"]}]`
 
-    blocked = "/plans/{stage(admin, [("b", "a")]).text_at("id")}"
-    expect paths_of(admin.get("{blocked}/tree")) == ["a", "a", "c"]
-    expect admin.get("{blocked}/links").text_at("error") == "blocked"
+    blocked = stage(admin, [("b", "a")])
+    expect paths_of(show_tree(admin, blocked)) == ["a", "a", "c"]
+    expect show_links(admin, blocked).text_at("error") == "blocked"
 
     expect accept(admin, plan).status() == 200
-    expect admin.get("{address}/tree").text_at("error") == "accepted"
-    expect admin.get("{blocked}/tree").text_at("error") == "stale"
+    expect show_tree(admin, plan).text_at("error") == "accepted"
+    expect show_tree(admin, blocked).text_at("error") == "stale"
   })
 }
 
@@ -701,7 +637,7 @@ test "whatever fails, a swap is made whole or not at all, and a retry doesn't sw
     retrying = admin.with_header("idempotency-key", "swap")
     reply = simulate(() => accept(retrying, plan))
 
-    is_accepted = admin.get("/plans/{plan.text_at("id")}").text_at("status") == "accepted"
+    is_accepted = show(admin, plan).text_at("status") == "accepted"
     if reply.end is :status(200) { expect is_accepted }
     expect everything(admin) == if is_accepted { after_swap } else { before_swap }
 
@@ -709,33 +645,6 @@ test "whatever fails, a swap is made whole or not at all, and a retry doesn't sw
     expect everything(admin) == after_swap
   })
 }
-
-fn undo(client: TestClient, plan: Reply) -> Reply {
-  client.post("/plans/{plan.text_at("id")}/undo", "")
-}
-
-fn show(client: TestClient, plan: Reply) -> Reply { client.get("/plans/{plan.text_at("id")}") }
-
-// Stages a plan, accepts it, and returns its preview.
-fn carry_out(client: TestClient, renames: [(Str, Str)]) -> Reply {
-  plan = stage(client, renames)
-  expect accept(client, plan).status() == 200
-  plan
-}
-
-fn delete(client: TestClient, path: Str) {
-  version = client.get("/document?path={path}").text_at("version")
-  expect client.delete("/document?path={path}&version={version}").status() == 204
-}
-
-// Returns a page's redirects, each as "from > to".
-fn redirects_in(page: Reply) -> List<Text> {
-  List.filled_by(page.int_at("redirects.size"), i => {
-    "{page.text_at("redirects.{i}.from")} > {page.text_at("redirects.{i}.to")}"
-  })
-}
-
-fn redirects(client: TestClient) -> List<Text> { redirects_in(client.get("/redirects")) }
 
 test "an undo puts a document back, keeps its edits, and repairs newer links too" {
   with_server(() => {
@@ -755,9 +664,8 @@ test "an undo puts a document back, keeps its edits, and repairs newer links too
     expect back.int_at("moves.size") == 1 and back.int_at("links_to_repair") == 5
     for field in ["skipped", "renames", "matches"] { expect back.json_at(field) == "[]" }
     expect show(writer, back).body == back.body and everything(writer) == before
-    address = "/plans/{back.text_at("id")}"
-    expect writer.get("{address}/tree").text_at("documents.0.was") == "manual/en/01-setup.md"
-    expect writer.get("{address}/links").int_at("documents.size") == 3
+    expect show_tree(writer, back).text_at("documents.0.was") == "manual/en/01-setup.md"
+    expect show_links(writer, back).int_at("documents.size") == 3
 
     expect accept(writer, back).status() == 403
     expect accept(maintainer, back).body == `{"map":{"manual/en/01-setup.md":"guides/setup.md"}}`
@@ -801,7 +709,7 @@ test "an undo skips what has moved or been deleted, and leaves a newcomer where 
     admin = log_in("admin")
     expect upload(admin, [("g/a.md", "A"), ("g/b.md", "B"), ("g/c.md", "C")]).status() == 201
     plan = carry_out(admin, [("g/", "m/")])
-    rename(admin, "m/b.md", "z.md")
+    _ = carry_out(admin, [("m/b.md", "z.md")])
     delete(admin, "m/c.md")
     expect upload(admin, [("m/c.md", "new")]).status() == 201
 
@@ -839,10 +747,10 @@ test "an undo follows the tree as it changes, and names its plan in every status
     expect accept(admin, back).status() == 409
     delete(admin, "A.md")
     ready = show(admin, back)
-    rename(admin, "b.md", "c.md")
+    _ = carry_out(admin, [("b.md", "c.md")])
     stale = show(admin, back)
     expect accept(admin, back).text_at("error") == "stale"
-    rename(admin, "c.md", "b.md")
+    _ = carry_out(admin, [("c.md", "b.md")])
     expect accept(admin, back).status() == 200
 
     views = [back, ready, stale, show(admin, back)]
@@ -857,10 +765,10 @@ test "an undo is stale once a document that it skipped comes back" {
     admin = log_in("admin")
     expect upload(admin, [("g/a", ""), ("g/b", "")]).status() == 201
     plan = carry_out(admin, [("g/", "m/")])
-    rename(admin, "m/b", "m/B")
+    _ = carry_out(admin, [("m/b", "m/B")])
     back = undo(admin, plan)
     expect back.json_at("skipped") == `[{"path":"m/b","reason":"moved"}]`
-    rename(admin, "m/B", "m/b")
+    _ = carry_out(admin, [("m/B", "m/b")])
     expect show(admin, back).text_at("status") == "stale"
   })
 }
@@ -905,8 +813,8 @@ test "an old path leads in one step to the document that last left it, or else n
   with_server(() => {
     admin = log_in("admin")
     expect upload(admin, [("a.md", "")]).status() == 201
-    rename(admin, "a.md", "b.md")
-    rename(admin, "b.md", "c.md")
+    _ = carry_out(admin, [("a.md", "b.md")])
+    _ = carry_out(admin, [("b.md", "c.md")])
     kill()
     start([])
     expect redirects(admin) == ["a.md > c.md", "b.md > c.md"]
@@ -916,7 +824,7 @@ test "an old path leads in one step to the document that last left it, or else n
 
     expect upload(admin, [("a.md", "new")]).status() == 201
     expect redirects(admin) == ["b.md > c.md"] and text_of(admin, "a.md") == "new"
-    rename(admin, "a.md", "d.md")
+    _ = carry_out(admin, [("a.md", "d.md")])
     expect redirects(admin) == ["a.md > d.md", "b.md > c.md"]
     delete(admin, "d.md")
     expect upload(admin, [("d.md", "another")]).status() == 201
@@ -942,7 +850,7 @@ test "redirects are in the order of documents and then of bytes, up to 10,000 to
     admin = log_in("admin")
     paths: List<Text> = ["b", "a-", "B", "a/z", "a", "C", "end"]
     expect upload(admin, [("b", "")]).status() == 201
-    for i in 1..paths.size { rename(admin, paths[i - 1], paths[i]) }
+    for i in 1..paths.size { _ = carry_out(admin, [(paths[i - 1], paths[i])]) }
 
     var cursor = ""
     for path in ["a", "a/z", "a-", "B", "b"] {
@@ -960,7 +868,7 @@ test "a list's `from` is a page's `next`, or is empty" {
   with_server(() => {
     admin = log_in("admin")
     expect upload(admin, [("d/a.md", ""), ("d/b.md", "")]).status() == 201
-    rename(admin, "d/", "e/")
+    _ = carry_out(admin, [("d/", "e/")])
     expect admin.get("/redirects?from=d/b.md").status() == 400
     expect admin.get("/plans?from=zzz").status() == 400
 
@@ -986,7 +894,7 @@ test "a list goes on from its own `next`, even once its rows are gone, and from 
     }
 
     expect upload(admin, [("d/a", ""), ("d/b", "")]).status() == 201
-    rename(admin, "d/", "e/")
+    _ = carry_out(admin, [("d/", "e/")])
     newest = stage(admin, [("a", "b")]).text_at("id")
     nexts = ["plans", "redirects"].map(list => admin.get("/{list}?limit=1").text_at("next"))
     expect admin.delete("/plans/{newest}").status() == 204
@@ -1004,15 +912,15 @@ test "no edit, deletion or link follows a redirect" {
   with_server(() => {
     admin = log_in("admin")
     expect upload(admin, [("a.md", "A")]).status() == 201
-    rename(admin, "a.md", "b.md")
-    version = admin.get("/document?path=b.md").text_at("version")
+    _ = carry_out(admin, [("a.md", "b.md")])
+    version = version_of(admin, "b.md")
     expect save(admin, "a.md", version, "edited").text_at("error") == "not_found"
     expect admin.delete("/document?path=a.md&version={version}").text_at("error") == "not_found"
     expect admin.get("/document/links?path=a.md").text_at("error") == "not_found"
 
     expect upload(admin, [("n.md", "[a](a.md)")]).status() == 201
     expect links_of(admin, "n.md") == `[{"link":"a.md","reaches":null}]`
-    rename(admin, "b.md", "c.md")
+    _ = carry_out(admin, [("b.md", "c.md")])
     expect everything(admin) == ["c.md: A", "n.md: [a](a.md)"]
   })
 }
@@ -1031,18 +939,6 @@ test "whatever fails, an undo and its redirects are saved together or not at all
   })
 }
 
-// `option` is the JSON that's sent as leave_pages.
-fn stage_with_pages(client: TestClient, renames: [(Str, Str)], option: Str = "true") -> Reply {
-  listed = json.encode(renames.map(((from, to)) => TestRename { from, to }))
-  client.post("/plans", `{"renames":` + listed + `,"leave_pages":` + option + `}`)
-}
-
-fn carry_out_with_pages(client: TestClient, renames: [(Str, Str)]) -> Reply {
-  plan = stage_with_pages(client, renames)
-  expect accept(client, plan).status() == 200
-  plan
-}
-
 fn page_to(address: Str) -> Text { "This page has [moved]({address}).\n" }
 
 fn upload_guide(client: TestClient) {
@@ -1053,19 +949,15 @@ fn upload_guide(client: TestClient) {
   expect upload(client, documents).status() == 201
 }
 
-fn tree_after(client: TestClient, plan: Reply) -> Reply {
-  client.get("/plans/{plan.text_at("id")}/tree")
-}
-
 test "a plan previews a page at the old path, and leaves it when it's accepted" {
   with_server(() => {
     (writer, maintainer) = team()
     upload_guide(writer)
-    plan = stage_with_pages(writer, [(`guides/{n}.md`, `manual/en/{#:2}-{n}.md`)])
+    plan = stage(writer, [(`guides/{n}.md`, `manual/en/{#:2}-{n}.md`)], leave_pages: true)
     expect plan.text_at("status") == "ready" and plan.json_at("new_pages") == `["guides/setup.md"]`
     expect plan.int_at("moves.size") == 1 and plan.int_at("steps.size") == 1
     expect plan.int_at("links_to_repair") == 2 and show(writer, plan).body == plan.body
-    expect tree_after(writer, plan).json_at("documents")
+    expect show_tree(writer, plan).json_at("documents")
       == `[{"path":"guides/setup.md"},`
         + `{"id":2,"path":"manual/en/01-setup.md","was":"guides/setup.md"},`
         + `{"id":1,"path":"README.md"}]`
@@ -1085,7 +977,7 @@ test "only Markdown documents get pages, whose links are encoded" {
     admin = log_in("admin")
     documents = [("g/a.md", ""), ("g/b.MDX", ""), ("g/c.html", ""), ("g/d.txt", "")]
     expect upload(admin, documents).status() == 201
-    plan = carry_out_with_pages(admin, [("g/", "new docs/")])
+    plan = carry_out(admin, [("g/", "new docs/")], leave_pages: true)
     expect plan.json_at("new_pages") == `["g/a.md","g/b.MDX"]` and everything(admin).size == 6
     expect text_of(admin, "g/a.md") == page_to("../new%20docs/a.md")
     expect links_of(admin, "g/a.md") == `[{"link":"../new%20docs/a.md","reaches":"new docs/a.md"}]`
@@ -1098,7 +990,7 @@ test "a page goes by the old name's ending, and links to the full new name" {
     admin = log_in("admin")
     asked = [("2.qmd", "x/index.md"), ("10.Rmd", "c: (é).py"), ("a.markdown", "@a"), ("md", "d.md")]
     expect upload(admin, asked.map(((from, _)) => (from, ""))).status() == 201
-    expect carry_out_with_pages(admin, asked).json_at("new_pages")
+    expect carry_out(admin, asked, leave_pages: true).json_at("new_pages")
       == `["2.qmd","10.Rmd","a.markdown"]`
     expect text_of(admin, "2.qmd") == page_to("x/index.md")
     expect text_of(admin, "10.Rmd") == page_to("c%3A%20%28é%29.py")
@@ -1110,9 +1002,9 @@ test "a change of case shows no page, even in a plan that's blocked" {
   with_server(() => {
     admin = log_in("admin")
     expect upload(admin, [("d/a.md", ""), ("d/b.md", "")]).status() == 201
-    plan = stage_with_pages(admin, [("d/a.md", "D/a.md")])
+    plan = stage(admin, [("d/a.md", "D/a.md")], leave_pages: true)
     expect plan.text_at("status") == "blocked"
-    expect paths_of(tree_after(admin, plan)) == ["D/a.md", "d/b.md"]
+    expect paths_of(show_tree(admin, plan)) == ["D/a.md", "d/b.md"]
   })
 }
 
@@ -1120,8 +1012,8 @@ test "a later plan repairs a page's link, and its path has no redirect until it'
   with_server(() => {
     admin = log_in("admin")
     expect upload(admin, [("a.md", "")]).status() == 201
-    _ = carry_out_with_pages(admin, [("a.md", "b.md")])
-    rename(admin, "b.md", "x/c.md")
+    _ = carry_out(admin, [("a.md", "b.md")], leave_pages: true)
+    _ = carry_out(admin, [("b.md", "x/c.md")])
     expect text_of(admin, "a.md") == page_to("x/c.md") and redirects(admin) == ["b.md > x/c.md"]
     delete(admin, "a.md")
     expect redirects(admin) == ["a.md > x/c.md", "b.md > x/c.md"]
@@ -1132,7 +1024,7 @@ test "a staged plan leaves no page yet, and still asks for one after a restart" 
   with_server(() => {
     admin = log_in("admin")
     expect upload(admin, [("a.md", "A")]).status() == 201
-    plan = stage_with_pages(admin, [("a.md", "b.md")])
+    plan = stage(admin, [("a.md", "b.md")], leave_pages: true)
     expect everything(admin) == ["a.md: A"]
     kill()
     start([])
@@ -1145,11 +1037,12 @@ test "leave_pages is true or false, and false leaves none" {
     admin = log_in("admin")
     expect upload(admin, [("a.md", "A")]).status() == 201
     for option in [`"yes"`, `"true"`, "1", "null"] {
-      expect stage_with_pages(admin, [("a.md", "b.md")], option).status() == 400
+      sent = `{"renames":[{"from":"a.md","to":"b.md"}],"leave_pages":` + option + `}`
+      expect admin.post("/plans", sent).status() == 400
     }
 
     expect admin.get("/plans").int_at("plans.size") == 0
-    plan = stage_with_pages(admin, [("a.md", "b.md")], "false")
+    plan = stage(admin, [("a.md", "b.md")], leave_pages: false)
     expect accept(admin, plan).status() == 200
     expect everything(admin) == ["b.md: A"] and redirects(admin) == ["a.md > b.md"]
     expect not plan.contains("pages") and not undo(admin, plan).contains("pages")
@@ -1161,7 +1054,7 @@ test "an undo takes away its plan's page, even after a restart, and leaves none 
     admin = log_in("admin")
     upload_guide(admin)
     at_first = everything(admin)
-    plan = carry_out_with_pages(admin, [(`guides/{n}.md`, `manual/en/{#:2}-{n}.md`)])
+    plan = carry_out(admin, [(`guides/{n}.md`, `manual/en/{#:2}-{n}.md`)], leave_pages: true)
     kill()
     start([])
 
@@ -1169,7 +1062,7 @@ test "an undo takes away its plan's page, even after a restart, and leaves none 
     expect back.text_at("status") == "ready" and back.int_at("moves.size") == 1
     expect back.json_at("removed_pages") == `["guides/setup.md"]` and not back.contains("new_pages")
     expect back.int_at("steps.size") == 1 and back.int_at("links_to_repair") == 2
-    expect paths_of(tree_after(admin, back)) == ["guides/setup.md", "README.md"]
+    expect paths_of(show_tree(admin, back)) == ["guides/setup.md", "README.md"]
     expect accept(admin, back).status() == 200 and everything(admin) == at_first
     expect redirects(admin) == ["manual/en/01-setup.md > guides/setup.md"]
 
@@ -1178,15 +1071,10 @@ test "an undo takes away its plan's page, even after a restart, and leaves none 
   })
 }
 
-fn rewrite(client: TestClient, path: Str, text: Str) {
-  version = client.get("/document?path={path}").text_at("version")
-  expect save(client, path, version, text).status() == 200
-}
-
 // Stores a.md, and moves it to b.md with a page.
 fn leave_one_page(client: TestClient) -> Reply {
   expect upload(client, [("a.md", "A")]).status() == 201
-  carry_out_with_pages(client, [("a.md", "b.md")])
+  carry_out(client, [("a.md", "b.md")], leave_pages: true)
 }
 
 test "an edited page blocks an undo, even one that's staged, until the edit is taken back" {
@@ -1219,7 +1107,7 @@ test "a link to a page that's taken away reaches the document that's back in its
   with_server(() => {
     admin = log_in("admin")
     expect upload(admin, [("g/index.md", "I"), ("g/README.md", "R"), ("n.txt", "")]).status() == 201
-    plan = carry_out_with_pages(admin, [("g/index.md", "i.md"), ("n.txt", "x/n.txt")])
+    plan = carry_out(admin, [("g/index.md", "i.md"), ("n.txt", "x/n.txt")], leave_pages: true)
     rewrite(admin, "x/n.txt", "[](../g/) [](../g/index.md)")
     expect accept(admin, undo(admin, plan)).status() == 200
     expect everything(admin) == ["g/index.md: I", "g/README.md: R", "n.txt: [](g/) [](g/index.md)"]
@@ -1230,7 +1118,7 @@ test "a page that has been moved and repaired is taken away too, unless a link r
   with_server(() => {
     admin = log_in("admin")
     back = undo(admin, leave_one_page(admin))
-    rename(admin, "a.md", "old/a.md")
+    _ = carry_out(admin, [("a.md", "old/a.md")])
     expect show(admin, back).json_at("removed_pages") == `["old/a.md"]`
     if each(false, true) {
       rewrite(admin, "b.md", "[](old/a.md)")
@@ -1247,7 +1135,7 @@ test "whatever fails, a page comes or goes together with its document's move" {
   with_server(() => {
     admin = log_in("admin")
     expect upload(admin, [("a.md", "A")]).status() == 201
-    var plan = stage_with_pages(admin, [("a.md", "b.md")])
+    var plan = stage(admin, [("a.md", "b.md")], leave_pages: true)
     is_undo = each(false, true)
     if is_undo {
       expect accept(admin, plan).status() == 200
@@ -1269,7 +1157,7 @@ test "when an edit to a page races the undo that takes it away, the loser is ref
   with_server(() => {
     admin = log_in("admin")
     back = undo(admin, leave_one_page(admin))
-    version = admin.get("/document?path=a.md").text_at("version")
+    version = version_of(admin, "a.md")
     statuses = simulate(only: [], () => tasks.map_index(2, i => {
       if i == 0 {
         accept(admin, back).status()
@@ -1295,7 +1183,7 @@ fn set_up_customer(name: Str) -> Customer {
 
   (a, b, c) = ("{name}/a", "{name}/b", "{name}/c")
   expect upload(writer, [(a, "{name} [x](b)"), (b, name), (c, name)]).status() == 201
-  version = writer.get("/document?path={c}").text_at("version")
+  version = version_of(writer, c)
   edited = save(writer, c, version, "by {name}").text_at("version")
   expect writer.delete("/document?path={c}&version={edited}").status() == 204
   swapped = stage(writer, [(a, b), (b, a)])
@@ -1303,9 +1191,9 @@ fn set_up_customer(name: Str) -> Customer {
   expect undo(writer, swapped).status() == 201
   expect writer.get("/document/links?path={b}").status() == 200
   expect upload(writer, [("{name}/d.md", name)]).status() == 201
-  plan = stage_with_pages(writer, [("{name}/", "{name}2/")]).text_at("id")
-  expect writer.get("/plans/{plan}/tree").status() == 200
-  expect writer.get("/plans/{plan}/links").status() == 200
+  plan = stage(writer, [("{name}/", "{name}2/")], leave_pages: true)
+  expect show_tree(writer, plan).status() == 200
+  expect show_links(writer, plan).status() == 200
 
   Customer {
     people: [maintainer, writer],
