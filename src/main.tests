@@ -1,124 +1,18 @@
 // These tests run the real server on a simulated network, disk and clock.
 import tasks
-import server/access_test { Customer }
-import server/request_search
-import server/scenarios { Reply, TestClient, anonymous, kill, start }
+import server/scenarios { Reply, TestClient, kill, start }
 import ./content
 import ./link { Link }
 import ./scenes/requests {
-  accept, add_member, carry_out, delete, everything, links_of, log_in, paths_of, redirects,
-  redirects_in, rewrite, save, show, show_links, show_tree, stage, team, text_of, undo, upload,
-  version_of,
+  accept, carry_out, delete, everything, links_of, log_in, paths_of, redirects, redirects_in,
+  rewrite, save, show, show_links, show_tree, stage, team, text_of, undo, upload, version_of,
 }
 
 with scenarios
 
 const first_admin: List<Str> = ["ADMIN_NAME=admin", "ADMIN_PASSWORD=admin password"]
 
-fn with_server(scene: fn()) { scenarios.run(main, settings: first_admin, scene) }
-
-test "an upload survives a crash, and another can't overwrite it" {
-  with_server(() => {
-    admin = log_in("admin")
-    expect upload(admin, [("a.md", "first")]).status() == 201
-
-    kill()
-    start([])
-    expect upload(admin, [("b.md", ""), ("a.md", "second")]).status() == 409
-    expect upload(admin, [("b.md", "")]).status() == 201
-  })
-}
-
-test "an upload needs a login and a valid path" {
-  with_server(() => {
-    expect upload(anonymous(), [("a.md", "")]).status() == 401
-    expect upload(log_in("admin"), [("../a.md", "")]).status() == 400
-  })
-}
-
-test "nobody can give a role above their own, and a writer can't add anyone" {
-  with_server(() => {
-    (writer, maintainer) = team()
-    expect add_member(writer, "ann", "writer").status() == 403
-    expect add_member(maintainer, "ann", "admin").status() == 403
-    expect add_member(maintainer, "ann", "maintainer").status() == 201
-    expect writer.get("/members").text_at("members.3.role") == "maintainer"
-  })
-}
-
-test "a member is removed only by someone who outranks them, and is then shut out" {
-  with_server(() => {
-    (writer, maintainer) = team()
-    listed = writer.get("/members")
-    expect maintainer.delete("/members/{listed.text_at("members.0.id")}").status() == 403
-    expect maintainer.delete("/members/{listed.text_at("members.1.id")}").status() == 204
-    expect upload(writer, [("a.md", "")]).status() == 401
-  })
-}
-
-test "a member can replace the password that they were given" {
-  with_server(() => {
-    (writer, _) = team()
-    passwords = `{"old_password":"wendy password","new_password":"only wendy knows"}`
-    expect writer.post("/password", passwords).status() == 200
-    expect anonymous().post("/login", "name=wendy&password=wendy+password", :form).status() == 401
-    expect anonymous().post("/login", "name=wendy&password=only+wendy+knows", :form).status() == 200
-  })
-}
-
-test "an upload that collides is refused, and is told with what" {
-  with_server(() => {
-    admin = log_in("admin")
-    expect upload(admin, [("Docs/a.md", "")]).status() == 201
-    for path in ["Docs/A.md", "docs/b.md", "Docs", "Docs/a.md/\{other}"] {
-      refusal = upload(admin, [(path, "")])
-      expect refusal.status() == 409 and refusal.text_at("error") == "collision"
-      expect refusal.text_at("message") == "{path} collides with Docs/a.md"
-    }
-  })
-}
-
-test "documents are listed, read, edited and deleted" {
-  with_server(() => {
-    admin = log_in("admin")
-    expect upload(admin, [("b.md", "one\r\n"), ("C.md", ""), ("a/z.md", "")]).status() == 201
-    expect paths_of(admin.get("/documents")) == ["a/z.md", "b.md", "C.md"]
-    expect admin.get("/document?path=B.md").status() == 404
-
-    first = admin.get("/document?path=b.md")
-    expect first.text_at("text") == "one\r\n"
-    version = save(admin, "b.md", first.text_at("version"), "two").text_at("version")
-    expect text_of(admin, "b.md") == "two"
-
-    expect admin.delete("/document?path=b.md&version={first.text_at("version")}").status() == 409
-    expect admin.delete("/document?path=b.md&version={version}").status() == 204
-    expect paths_of(admin.get("/documents")) == ["a/z.md", "C.md"]
-  })
-}
-
-test "a document with an odd name can be read" {
-  with_server(() => {
-    admin = log_in("admin")
-    for path in ["a b/é#?.md", "100%.md", "%2e%2e/%2F", "a;b:c", "...", " x ", "a./b.", "..;/a"] {
-      expect upload(admin, [(path, path)]).status() == 201
-      expect text_of(admin, path) == path
-    }
-  })
-}
-
-test "of two edits to one version, just one is saved" {
-  with_server(() => {
-    admin = log_in("admin")
-    expect upload(admin, [("a.md", "")]).status() == 201
-    version = version_of(admin, "a.md")
-    statuses = simulate(only: [], () => {
-      tasks.map_index(2, i => save(admin, "a.md", version, "{i}").status())
-    })
-
-    expect statuses.sorted() == [200, 409]
-    expect text_of(admin, "a.md") == "{statuses.find(200) else -1}"
-  })
-}
+pub fn with_server(scene: fn()) { scenarios.run(main, settings: first_admin, scene) }
 
 test "a document's links are listed with what they reach" {
   with_server(() => {
@@ -560,16 +454,6 @@ test "what an older release stored keeps its text, and has the links that this o
     expect text_of(admin, "g/x.py") == code_sample and links_of(admin, "g/x.py") == "[]"
     expect links_of(admin, "p.html")
       == `[{"link":"g/README","reaches":"g/README"},{"link":"g/README","reaches":null}]`
-  })
-}
-
-test "an edit begun before a swap can't land on the other document, even one with the same text" {
-  with_server(() => {
-    admin = log_in("admin")
-    expect upload(admin, [("a", "same"), ("b", "same")]).status() == 201
-    version = version_of(admin, "a")
-    _ = carry_out(admin, [("a", "b"), ("b", "a")])
-    expect save(admin, "a", version, "edited").text_at("error") == "outdated"
   })
 }
 
@@ -1169,44 +1053,4 @@ test "when an edit to a page races the undo that takes it away, the loser is ref
     outcome = (statuses, everything(admin))
     expect outcome == ([200, 409], ["a.md: A"]) or outcome == ([409, 200], ["a.md: new", "b.md: A"])
   })
-}
-
-// Everyone shares the one tree, so a "customer" is just some members and a folder that they use.
-// This sends each route a request that works, for the next two tests to vary.
-fn set_up_customer(name: Str) -> Customer {
-  admin = log_in("admin")
-  expect add_member(admin, "{name}-a", "admin").status() == 201
-  expect add_member(admin, "{name}-m", "maintainer").status() == 201
-  maintainer = log_in("{name}-m")
-  expect add_member(maintainer, "{name}-w", "writer").status() == 201
-  writer = log_in("{name}-w")
-
-  (a, b, c) = ("{name}/a", "{name}/b", "{name}/c")
-  expect upload(writer, [(a, "{name} [x](b)"), (b, name), (c, name)]).status() == 201
-  version = version_of(writer, c)
-  edited = save(writer, c, version, "by {name}").text_at("version")
-  expect writer.delete("/document?path={c}&version={edited}").status() == 204
-  swapped = stage(writer, [(a, b), (b, a)])
-  expect accept(maintainer, swapped).status() == 200
-  expect undo(writer, swapped).status() == 201
-  expect writer.get("/document/links?path={b}").status() == 200
-  expect upload(writer, [("{name}/d.md", name)]).status() == 201
-  plan = stage(writer, [("{name}/", "{name}2/")], leave_pages: true)
-  expect show_tree(writer, plan).status() == 200
-  expect show_links(writer, plan).status() == 200
-
-  Customer {
-    people: [maintainer, writer],
-    refused: [(writer, "POST /plans/:id/accept"), (writer, "POST DELETE /members/*")],
-  }
-}
-
-test "a guest is shown nothing, and a writer can't do a maintainer's work" {
-  set_time_limit(5m)
-  access_test.run(with_server, set_up_customer, [:shared("/*")])
-}
-
-test "no sequence of requests breaks a rule or causes a panic" (seed: request_search.Seed) {
-  set_time_limit(5m)
-  request_search.run(with_server, seed, set_up_customer)
 }
