@@ -3,6 +3,7 @@ import tasks
 import server/scenarios { Reply, TestClient, kill, start }
 import ./content
 import ./link { Link }
+import ./scenes/formats { code_sample, mkdocs_page }
 import ./scenes/requests {
   accept, carry_out, delete, everything, links_of, log_in, paths_of, redirects, redirects_in,
   rewrite, save, show, show_links, show_tree, stage, team, text_of, undo, upload, version_of,
@@ -13,15 +14,6 @@ with scenarios
 const first_admin: List<Str> = ["ADMIN_NAME=admin", "ADMIN_PASSWORD=admin password"]
 
 pub fn with_server(scene: fn()) { scenarios.run(main, settings: first_admin, scene) }
-
-test "a document's links are listed with what they reach" {
-  with_server(() => {
-    admin = log_in("admin")
-    expect upload(admin, [("a/b.md", "[c](../c.md#top) [d](d.md)"), ("c.md", "")]).status() == 201
-    expect links_of(admin, "a/b.md")
-      == `[{"link":"../c.md","reaches":"c.md"},{"link":"d.md","reaches":null}]`
-  })
-}
 
 test "a staged swap is previewed, and moves nothing" {
   with_server(() => {
@@ -123,287 +115,6 @@ test "a plan that's blocked or stale can't be accepted" {
     expect upload(admin, [("a/3", "three")]).status() == 201
     expect accept(admin, plan).text_at("error") == "stale"
     expect everything(admin) == ["a/1: one", "a/3: three", "B/2: two"]
-  })
-}
-
-test "a link that's written after the preview is repaired too" {
-  with_server(() => {
-    admin = log_in("admin")
-    expect upload(admin, [("a", "")]).status() == 201
-    plan = stage(admin, [("a", "b")])
-    expect upload(admin, [("c", "[x](a)")]).status() == 201
-    expect accept(admin, plan).status() == 200
-    expect everything(admin) == ["b: ", "c: [x](b)"]
-  })
-}
-
-test "an edited document's links are found again, as HTML or as Markdown by its name" {
-  with_server(() => {
-    admin = log_in("admin")
-    expect upload(admin, [("a", ""), ("c.html", "<a href=c.md>"), ("c.md", "[x](c.md)")]).status()
-      == 201
-    for path in ["c.html", "c.md"] { rewrite(admin, path, "[x](a) `<a href=a>`") }
-
-    _ = carry_out(admin, [("a", "b")])
-    expect everything(admin) == ["b: ", "c.html: [x](a) `<a href=b>`", "c.md: [x](b) `<a href=a>`"]
-  })
-}
-
-const code_sample = "t[k](README) h[0](event)"
-
-test "source code has no links, and a text file can't lose its own by becoming code" {
-  with_server(() => {
-    admin = log_in("admin")
-    documents = [("g/x.py", code_sample), ("g/n.txt", code_sample), ("g/README", "")]
-    expect upload(admin, documents).status() == 201
-    _ = carry_out(admin, [("g/x.py", "x.py"), ("g/n.txt", "n.txt")])
-    expect text_of(admin, "x.py") == code_sample and links_of(admin, "x.py") == "[]"
-    expect text_of(admin, "n.txt") == "t[k](g/README) h[0](event)"
-
-    expect stage(admin, [("n.txt", "n.py")]).text_at("conflicts.0.reason") == "links_would_change"
-    expect stage(admin, [("n.txt", "n.md")]).text_at("status") == "ready"
-  })
-}
-
-test "links to what isn't stored lead to the same places after their page moves" {
-  with_server(() => {
-    admin = log_in("admin")
-    fixed = `[r](/img/x.png) [t]({{site.url}}/x)`
-    text = "![x](../img/x.png) [d](../d/) [s](../../src/m.c#L3) {fixed}"
-    expect upload(admin, [("g/a.md", text)]).status() == 201
-    plan = stage(admin, [("g/a.md", "m/n/a.md")])
-    expect plan.int_at("links_to_repair") == 3
-
-    listed = show_links(admin, plan)
-    expect listed.json_at("documents.0.repairs")
-      == `[{"from":"../img/x.png","to":"../../img/x.png"},{"from":"../d/","to":"../../d/"},`
-        + `{"from":"../../src/m.c","to":"../../../src/m.c"}]`
-    expect listed.json_at("documents.0.broken")
-      == `["../img/x.png","../d/","../../src/m.c","/img/x.png","{{site.url}}/x"]`
-
-    expect accept(admin, plan).status() == 200
-    expect text_of(admin, "m/n/a.md")
-      == "![x](../../img/x.png) [d](../../d/) [s](../../../src/m.c#L3) {fixed}"
-  })
-}
-
-test "a folder's rename doesn't move what isn't stored" {
-  with_server(() => {
-    admin = log_in("admin")
-    fixed = "![q](../img/q.png) [b](b) [h](b.html)"
-    expect upload(admin, [("g/a.md", "![p](img/p.png) {fixed}"), ("g/b.md", "")]).status() == 201
-    _ = carry_out(admin, [("g/", "m/")])
-    expect text_of(admin, "m/a.md") == "![p](../g/img/p.png) {fixed}"
-  })
-}
-
-test "a short link follows its document, and stays short while that reaches it" {
-  with_server(() => {
-    admin = log_in("admin")
-    documents = [("a.md", "[b](b) [h](b.html#x)"), ("b.md", ""), ("d.html", "")]
-    expect upload(admin, documents).status() == 201
-    expect links_of(admin, "a.md")
-      == `[{"link":"b","reaches":"b.md"},{"link":"b.html","reaches":"b.md"}]`
-
-    _ = carry_out(admin, [("b.md", "c.md")])
-    expect text_of(admin, "a.md") == "[b](c) [h](c.html#x)"
-    _ = carry_out(admin, [("c.md", "d.md")])
-    expect text_of(admin, "a.md") == "[b](d) [h](d.md#x)"
-  })
-}
-
-test "a page's links are followed from its base, which is repaired like any link" {
-  with_server(() => {
-    admin = log_in("admin")
-    page = `<base href="g/"><a href="q.html">`
-    elsewhere = `<base href="https://example.com/"><a href="q.html">`
-    documents = [("p.html", page), ("e.html", elsewhere), ("g/q.html", ""), ("q.html", "")]
-    expect upload(admin, documents).status() == 201
-
-    _ = carry_out(admin, [("q.html", "z.html")])
-    expect text_of(admin, "p.html") == page and text_of(admin, "e.html") == elsewhere
-    _ = carry_out(admin, [("g/q.html", "h/q.html")])
-    expect text_of(admin, "p.html") == `<base href="g/"><a href="../h/q.html">`
-
-    plan = stage(admin, [("p.html", "k/p.html")])
-    expect show_links(admin, plan).json_at("documents")
-      == `[{"path":"p.html","repairs":[{"from":"g/","to":"../g/"}],"broken":["g/"]}]`
-    expect accept(admin, plan).status() == 200
-    expect text_of(admin, "k/p.html") == `<base href="../g/"><a href="../h/q.html">`
-    expect links_of(admin, "k/p.html")
-      == `[{"link":"../g/","reaches":null},{"link":"../h/q.html","reaches":"h/q.html"}]`
-  })
-}
-
-test "a comment or a script with a blank line in it isn't rewritten" {
-  with_server(() => {
-    admin = log_in("admin")
-    block = """
-      <div>
-      <!-- old
-
-      <a href="b.md">b</a>
-      -->
-      <script>
-      let s;
-
-      s = '<a href="b.md">';
-      </script>
-      </div>
-      """
-
-    expect upload(admin, [("a.md", "{block}\n\n[b](b.md)"), ("b.md", "")]).status() == 201
-    _ = carry_out(admin, [("b.md", "c.md")])
-    expect text_of(admin, "a.md") == "{block}\n\n[b](c.md)"
-  })
-}
-
-// The ~ stands for the address of each real link.
-const mkdocs_page = """
-  <figure markdown>
-    ![1](~)
-  </figure>
-
-  <div markdown="1">
-  [2](~) `[3](b.md)`
-  </div>
-
-  <div>
-  [4](b.md)
-  </div>
-
-  Term
-  :   One [5](~)
-
-      Two [6](~)
-
-          [7](b.md)
-  """
-
-test "links are repaired in MkDocs' Markdown elements and definitions, but not in their code" {
-  with_server(() => {
-    admin = log_in("admin")
-    expect upload(admin, [("a.md", mkdocs_page.replace("~", "b.md")), ("b.md", "")]).status() == 201
-    _ = carry_out(admin, [("b.md", "c.md")])
-    expect text_of(admin, "a.md") == mkdocs_page.replace("~", "c.md")
-  })
-}
-
-test "a formula stays as it's written, and a picture beside it is repaired" {
-  with_server(() => {
-    admin = log_in("admin")
-    (inline, display) = (`$$\mathcal{L}[f](s)$$`, "$$\na\n+ L[f](s)\n$$")
-    documents = [("g/a.qmd", inline), ("g/b.md", "$E[X](t)$ and ![p](p.png)"), ("g/c.md", display)]
-    expect upload(admin, documents).status() == 201
-    expect carry_out(admin, [("g/", "h/")]).int_at("links_to_repair") == 1
-    expect everything(admin)
-      == ["h/a.qmd: {inline}", "h/b.md: $E[X](t)$ and ![p](../g/p.png)", "h/c.md: {display}"]
-  })
-}
-
-test "a link between dollar signs follows its document, and prices make no formula" {
-  with_server(() => {
-    admin = log_in("admin")
-    documents = [
-      ("g/get.md", ""),
-      ("g/post.md", ""),
-      ("g/q.md", "[$.get](get.md) and [$.post](post.md)"),
-      ("g/p.md", "From $5 ![p](p.png) to $10."),
-    ]
-
-    expect upload(admin, documents).status() == 201
-    _ = carry_out(admin, [("g/q.md", "h/q.md"), ("g/p.md", "h/p.md")])
-    expect text_of(admin, "h/q.md") == "[$.get](../g/get.md) and [$.post](../g/post.md)"
-    expect text_of(admin, "h/p.md") == "From $5 ![p](../g/p.png) to $10."
-  })
-}
-
-// The ~ stands for the address of each link.
-const mdx_elements = """
-  <Note>
-  See [one](~).
-  </Note>
-
-  <Tabs>
-    <TabItem value="a">
-
-      See [two](~).
-
-    </TabItem>
-  </Tabs>
-  """
-
-test "an element's links are repaired in MDX, and only there" {
-  with_server(() => {
-    admin = log_in("admin")
-    text = mdx_elements.replace("~", "setup.md")
-    expect upload(admin, [("setup.md", ""), ("a.mdx", text), ("a.md", text)]).status() == 201
-    expect carry_out(admin, [("setup.md", "install.md")]).int_at("links_to_repair") == 2
-    expect text_of(admin, "a.mdx") == mdx_elements.replace("~", "install.md")
-    expect text_of(admin, "a.md") == text
-  })
-}
-
-const mdx_code = """
-  export const x = fns[0](arg)
-
-  Is \{fns[0](arg)} so?
-
-  <Note onClick=\{() => fns[0](arg)}>
-      ```
-      [a](a.md)
-      ```
-      ![p](~)
-  </Note>
-  """
-
-test "MDX's JavaScript and fences stay as they're written" {
-  with_server(() => {
-    admin = log_in("admin")
-    expect upload(admin, [("g/x.mdx", mdx_code.replace("~", "p.png"))]).status() == 201
-    expect carry_out(admin, [("g/", "h/")]).int_at("links_to_repair") == 1
-    expect text_of(admin, "h/x.mdx") == mdx_code.replace("~", "../g/p.png")
-  })
-}
-
-test "a placeholder in a srcset stays whole, and the set's other links are repaired" {
-  with_server(() => {
-    admin = log_in("admin")
-    middle = `{{ url_for('static', filename='a.png') }} 2x, <?= thumb($a->b, 200) ?> 3x`
-    expect upload(admin, [("g/a.html", "<img srcset=\"a.png 1x, {middle}, d.png 4x\">")]).status()
-      == 201
-    expect carry_out(admin, [("g/", "h/")]).int_at("links_to_repair") == 2
-    expect text_of(admin, "h/a.html") == "<img srcset=\"../g/a.png 1x, {middle}, ../g/d.png 4x\">"
-  })
-}
-
-fn refresh_to(address: Str) -> Text { "<meta http-equiv=\"refresh\" content=\"0; url={address}\">" }
-
-test "a redirect's escaped quotes are quotes, and keep their spelling" {
-  with_server(() => {
-    admin = log_in("admin")
-    (near, far) = (refresh_to("&#39;new.html&#39;"), refresh_to("&quot;https://example.com/&quot;"))
-    expect upload(admin, [("g/new.html", ""), ("g/old.html", near), ("g/out.html", far)]).status()
-      == 201
-    _ = carry_out(admin, [("g/", "h/")])
-    expect everything(admin) == ["h/new.html: ", "h/old.html: {near}", "h/out.html: {far}"]
-    _ = carry_out(admin, [("h/new.html", "x/new.html")])
-    expect text_of(admin, "h/old.html") == refresh_to("&#39;../x/new.html&#39;")
-  })
-}
-
-fn drawing(style: Str, icons: Str) -> Text {
-  "<?xml-stylesheet href=\"{style}\"?><svg xmlns:ns1=\"http://www.w3.org/1999/xlink\">"
-    + "<use ns1:href=\"{icons}#x\" v-bind:href=\"icons.svg\"/></svg>"
-}
-
-test "a drawing's style sheet is repaired, and so is a link by any prefix for XLink" {
-  with_server(() => {
-    admin = log_in("admin")
-    text = drawing("s.css", "icons.svg")
-    expect upload(admin, [("icons.svg", ""), ("s.css", ""), ("a.svg", text)]).status() == 201
-    _ = carry_out(admin, [("icons.svg", "art/icons.svg"), ("s.css", "css/s.css")])
-    expect text_of(admin, "a.svg") == drawing("css/s.css", "art/icons.svg")
   })
 }
 
