@@ -4,6 +4,7 @@ import server/scenarios { Reply, TestClient, kill, start }
 import ./content
 import ./link { Link }
 import ./scenes/formats { code_sample, mkdocs_page }
+import ./scenes/plans { before_swap, stage_swap, upload_pair }
 import ./scenes/requests {
   accept, carry_out, delete, everything, links_of, log_in, paths_of, redirects, redirects_in,
   rewrite, save, show, show_links, show_tree, stage, team, text_of, undo, upload, version_of,
@@ -14,109 +15,6 @@ with scenarios
 const first_admin: List<Str> = ["ADMIN_NAME=admin", "ADMIN_PASSWORD=admin password"]
 
 pub fn with_server(scene: fn()) { scenarios.run(main, settings: first_admin, scene) }
-
-test "a staged swap is previewed, and moves nothing" {
-  with_server(() => {
-    (writer, _) = team()
-    expect upload(writer, [("a.md", "[b](b.md)"), ("b.md", "B")]).status() == 201
-    plan = stage(writer, [("a.md", "b.md"), ("b.md", "a.md"), ("typo.md", "c.md")])
-    expect plan.status() == 201 and plan.text_at("status") == "ready"
-    expect plan.json_at("matches") == "[1,1,0]" and plan.int_at("links_to_repair") == 1
-    expect plan.json_at("swaps") == `[{"from":"a.md","via":".moving-1","to":"b.md"}]`
-    expect plan.int_at("steps.size") == 3
-
-    kill()
-    start([])
-    expect show(writer, plan).body == plan.body
-    expect text_of(writer, "b.md") == "B"
-  })
-}
-
-test "a preview follows the tree as it changes" {
-  with_server(() => {
-    (writer, _) = team()
-    expect upload(writer, [("old/a.md", "")]).status() == 201
-    plan = stage(writer, [("old/", "new/")])
-
-    expect upload(writer, [("other.md", "")]).status() == 201
-    expect show(writer, plan).text_at("status") == "ready"
-    expect upload(writer, [("new/A.md", "")]).status() == 201
-    expect show(writer, plan).text_at("status") == "blocked"
-    expect show(writer, plan).json_at("conflicts")
-      == `[{"reason":"letter_case","path":"old/a.md","to":"new/a.md","other":"new/A.md"}]`
-    expect upload(writer, [("old/b.md", "")]).status() == 201
-    expect show(writer, plan).text_at("status") == "stale"
-  })
-}
-
-test "a pattern that can't be read is refused with advice" {
-  with_server(() => {
-    refusal = stage(log_in("admin"), [("a", "b"), (`{a}`, `{b}`)])
-    expect refusal.status() == 400 and refusal.text_at("error") == "bad_pattern"
-    expect refusal.text_at("message") == "renames[1]: `to` uses a name that `from` doesn't capture"
-  })
-}
-
-test "a plan is withdrawn by its author or a maintainer, which makes room for another" {
-  with_server(() => {
-    (writer, maintainer) = team()
-    ids = List.filled_by(20, _ => stage(writer, [("a", "b")]).text_at("id"))
-    expect stage(writer, [("a", "b")]).text_at("error") == "too_many_plans"
-    newest = stage(maintainer, [("a", "b")]).text_at("id")
-    expect writer.get("/plans").text_at("plans.0.id") == newest
-
-    expect writer.delete("/plans/{newest}").status() == 403
-    expect writer.delete("/plans/{ids[0]}").status() == 204
-    expect maintainer.delete("/plans/{ids[1]}").status() == 204
-    expect writer.get("/plans/{ids[1]}").status() == 404
-    expect stage(writer, [("a", "b")]).status() == 201
-  })
-}
-
-test "a maintainer accepts a plan once, which moves the files and repairs their links" {
-  with_server(() => {
-    (writer, maintainer) = team()
-    documents = [
-      ("README.md", "See [setup](guides/setup.md#mac \"Setup\"), not `guides/setup.md`.\r\n"),
-      ("guides/setup.md", "[Home](../README.md), [use]\n\n[use]: ./use.html"),
-      ("guides/use.html", "<a href='setup.md?print'>setup.md</a>"),
-    ]
-
-    expect upload(writer, documents).status() == 201
-    plan = stage(writer, [(`guides/{name}`, `manual/en/{#:2}-{name}`)])
-    expect accept(writer, plan).status() == 403
-    expect accept(maintainer, plan).json_at("map")
-      == `{"guides/setup.md":"manual/en/01-setup.md","guides/use.html":"manual/en/02-use.html"}`
-    expect everything(writer) == [
-      "manual/en/01-setup.md: [Home](../../README.md), [use]\n\n[use]: ./02-use.html",
-      "manual/en/02-use.html: <a href='01-setup.md?print'>setup.md</a>",
-      "README.md: See [setup](manual/en/01-setup.md#mac \"Setup\"), not `guides/setup.md`.\r\n",
-    ]
-
-    expect accept(maintainer, plan).text_at("error") == "accepted"
-    expect maintainer.delete("/plans/{plan.text_at("id")}").text_at("error") == "accepted"
-    record = show(writer, plan)
-    expect record.text_at("status") == "accepted"
-      and record.json_at("moves") == plan.json_at("moves")
-    expect writer.get("/plans").text_at("plans.0.accepted.by")
-      == writer.get("/members").text_at("members.2.id")
-  })
-}
-
-test "a plan that's blocked or stale can't be accepted" {
-  with_server(() => {
-    admin = log_in("admin")
-    expect upload(admin, [("a/1", "one")]).status() == 201
-    expect accept(admin, stage(admin, [("a/", "a/b/")])).text_at("error") == "blocked"
-
-    plan = stage(admin, [("a/", "b/")])
-    expect upload(admin, [("B/2", "two")]).status() == 201
-    expect accept(admin, plan).text_at("error") == "blocked"
-    expect upload(admin, [("a/3", "three")]).status() == 201
-    expect accept(admin, plan).text_at("error") == "stale"
-    expect everything(admin) == ["a/1: one", "a/3: three", "B/2: two"]
-  })
-}
 
 // A text with `address` for each ~, as it's stored by a release that finds just those links.
 fn misread(text: Str, address: Str, syntax: link.Syntax = :markdown) -> content.Content {
@@ -165,79 +63,6 @@ test "what an older release stored keeps its text, and has the links that this o
     expect text_of(admin, "g/x.py") == code_sample and links_of(admin, "g/x.py") == "[]"
     expect links_of(admin, "p.html")
       == `[{"link":"g/README","reaches":"g/README"},{"link":"g/README","reaches":null}]`
-  })
-}
-
-test "a preview shows the resulting tree, and each link that's repaired or already broken" {
-  with_server(() => {
-    admin = log_in("admin")
-    documents = [("a", "[x](b) [x](c) [x](gone)"), ("b", ""), ("c", "[x](c)")]
-    expect upload(admin, documents).status() == 201
-    plan = stage(admin, [("b", "z/b")])
-    expect show_tree(admin, plan).json_at("documents")
-      == `[{"id":1,"path":"a"},{"id":3,"path":"c"},{"id":2,"path":"z/b","was":"b"}]`
-    expect show_links(admin, plan).json_at("documents")
-      == `[{"path":"a","repairs":[{"from":"b","to":"z/b"}],"broken":["gone"]}]`
-
-    blocked = stage(admin, [("b", "a")])
-    expect paths_of(show_tree(admin, blocked)) == ["a", "a", "c"]
-    expect show_links(admin, blocked).text_at("error") == "blocked"
-
-    expect accept(admin, plan).status() == 200
-    expect show_tree(admin, plan).text_at("error") == "accepted"
-    expect show_tree(admin, blocked).text_at("error") == "stale"
-  })
-}
-
-const before_swap: List<Text> = ["a: first [x](b)", "b: second [x](a)"]
-const after_swap: List<Text> = ["a: second [x](b)", "b: first [x](a)"]
-
-fn stage_swap(client: TestClient) -> Reply { stage(client, [("a", "b"), ("b", "a")]) }
-
-fn upload_pair(client: TestClient) {
-  expect upload(client, [("a", "first [x](b)"), ("b", "second [x](a)")]).status() == 201
-}
-
-test "of two plans for one swap, each accepted twice at once, just one swap happens" {
-  with_server(() => {
-    admin = log_in("admin")
-    upload_pair(admin)
-    plans = [stage_swap(admin), stage_swap(admin)]
-    statuses =
-      simulate(only: [], () => tasks.map_index(4, i => accept(admin, plans[i % 2]).status()))
-    expect statuses.sorted() == [200, 409, 409, 409]
-    expect everything(admin) == after_swap
-  })
-}
-
-test "when an upload races a move for one name, the loser is refused" {
-  with_server(() => {
-    admin = log_in("admin")
-    expect upload(admin, [("a", "old")]).status() == 201
-    plan = stage(admin, [("a", "b")])
-    statuses = simulate(only: [], () => tasks.map_index(2, i => {
-      if i == 0 { accept(admin, plan).status() } else { upload(admin, [("b", "new")]).status() }
-    }))
-
-    outcome = (statuses, everything(admin))
-    expect outcome == ([200, 409], ["b: old"]) or outcome == ([409, 201], ["a: old", "b: new"])
-  })
-}
-
-test "whatever fails, a swap is made whole or not at all, and a retry doesn't swap it back" {
-  with_server(() => {
-    admin = log_in("admin")
-    upload_pair(admin)
-    plan = stage_swap(admin)
-    retrying = admin.with_header("idempotency-key", "swap")
-    reply = simulate(() => accept(retrying, plan))
-
-    is_accepted = show(admin, plan).text_at("status") == "accepted"
-    if reply.end is :status(200) { expect is_accepted }
-    expect everything(admin) == if is_accepted { after_swap } else { before_swap }
-
-    expect accept(retrying, plan).json_at("map") == `{"a":"b","b":"a"}`
-    expect everything(admin) == after_swap
   })
 }
 
@@ -437,69 +262,6 @@ test "redirects go by the order in which plans were accepted, not staged" {
     for _ in 0..2 { _ = carry_out(admin, [("a.md", "b.md"), ("b.md", "a.md")]) }
     expect accept(admin, first).status() == 200
     expect redirects(admin) == ["a.md > p.md"]
-  })
-}
-
-test "redirects are in the order of documents and then of bytes, up to 10,000 to a page" {
-  with_server(() => {
-    admin = log_in("admin")
-    paths: List<Text> = ["b", "a-", "B", "a/z", "a", "C", "end"]
-    expect upload(admin, [("b", "")]).status() == 201
-    for i in 1..paths.size { _ = carry_out(admin, [(paths[i - 1], paths[i])]) }
-
-    var cursor = ""
-    for path in ["a", "a/z", "a-", "B", "b"] {
-      page = admin.get("/redirects?limit=1&from={cursor}")
-      expect redirects_in(page) == ["{path} > end"]
-      cursor = page.text_at("next")
-    }
-
-    expect redirects_in(admin.get("/redirects?limit=10000&from={cursor}")) == ["C > end"]
-    for limit in [0, 10_001] { expect admin.get("/redirects?limit={limit}").status() == 400 }
-  })
-}
-
-test "a list's `from` is a page's `next`, or is empty" {
-  with_server(() => {
-    admin = log_in("admin")
-    expect upload(admin, [("d/a.md", ""), ("d/b.md", "")]).status() == 201
-    _ = carry_out(admin, [("d/", "e/")])
-    expect admin.get("/redirects?from=d/b.md").status() == 400
-    expect admin.get("/plans?from=zzz").status() == 400
-
-    first = admin.get("/redirects?limit=1&from=")
-    second = admin.get("/redirects?limit=1&from={first.text_at("next")}")
-    expect redirects_in(first) == ["d/a.md > e/a.md"]
-      and redirects_in(second) == ["d/b.md > e/b.md"]
-  })
-}
-
-test "a list goes on from its own `next`, even once its rows are gone, and from nothing else" (
-  words: [Text; 4],
-) {
-  set_time_limit(120s)
-  with_server(() => {
-    admin = log_in("admin")
-    strays = words.map(word => "{word}a") + ["README", "Makefile", "a".repeat(48)]
-    for list in ["plans", "redirects"] {
-      expect admin.get("/{list}?from=").status() == 200
-      for stray in strays {
-        expect admin.get("/{list}?from={stray.percent_encode()}").status() == 400
-      }
-    }
-
-    expect upload(admin, [("d/a", ""), ("d/b", "")]).status() == 201
-    _ = carry_out(admin, [("d/", "e/")])
-    newest = stage(admin, [("a", "b")]).text_at("id")
-    nexts = ["plans", "redirects"].map(list => admin.get("/{list}?limit=1").text_at("next"))
-    expect admin.delete("/plans/{newest}").status() == 204
-    delete(admin, "e/a")
-    for i, list in ["plans", "redirects"] {
-      expect admin.get("/{list}?from={nexts[i]}").int_at("{list}.size") == 1
-      for stray in strays + [nexts[1 - i], nexts[i][1..], "{nexts[i]}AAAA", newest] {
-        expect admin.get("/{list}?from={stray.percent_encode()}").status() == 400
-      }
-    }
   })
 }
 
