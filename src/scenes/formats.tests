@@ -1,7 +1,10 @@
 // What counts as a link in each kind of document, and what has to stay as it's written.
 import server/scenarios
 import ../main { with_server }
-import ./requests { carry_out, everything, links_of, log_in, rewrite, stage, text_of, upload }
+import ./requests {
+  accept, carry_out, everything, links_of, log_in, rewrite, show_links, stage, text_of, undo,
+  upload,
+}
 
 with scenarios
 
@@ -99,6 +102,20 @@ test "a formula stays as it's written, and a picture beside it is repaired" {
   })
 }
 
+test "a formula's broken link is listed but not repaired, by a plan with pages or by its undo" {
+  with_server(() => {
+    admin = log_in("admin")
+    expect upload(admin, [("g/b.md", ""), ("g/a.md", "$L[f](s)$ and $[b](b.md)$")]).status() == 201
+    plan = stage(admin, [("g/a.md", "h/a.md")], leave_pages: true)
+    expect show_links(admin, plan).json_at("documents")
+      == `[{"path":"g/a.md","repairs":[{"from":"b.md","to":"../g/b.md"}],"broken":["s"]}]`
+
+    expect accept(admin, plan).status() == 200
+    expect accept(admin, undo(admin, plan)).status() == 200
+    expect everything(admin) == ["g/a.md: $L[f](s)$ and $[b](../g/b.md)$", "g/b.md: "]
+  })
+}
+
 test "a link between dollar signs follows its document, and prices make no formula" {
   with_server(() => {
     admin = log_in("admin")
@@ -139,6 +156,22 @@ test "an element's links are repaired in MDX, and only there" {
     expect carry_out(admin, [("setup.md", "install.md")]).int_at("links_to_repair") == 2
     expect text_of(admin, "a.mdx") == mdx_elements.replace("~", "install.md")
     expect text_of(admin, "a.md") == text
+  })
+}
+
+test "a document can become MDX only if that leaves it the same links" {
+  with_server(() => {
+    admin = log_in("admin")
+    documents = [("s.md", ""), ("b.md", "[s](s.md)"), ("a.md", "<Note>\n[s](s.md)\n</Note>")]
+    expect upload(admin, documents).status() == 201
+
+    blocked = stage(admin, [("a.md", "a.mdx")])
+    expect blocked.text_at("status") == "blocked"
+    expect blocked.json_at("conflicts")
+      == `[{"reason":"links_would_change","path":"a.md","to":"a.mdx"}]`
+
+    ready = stage(admin, [("b.md", "b.mdx")])
+    expect ready.text_at("status") == "ready" and ready.int_at("links_to_repair") == 0
   })
 }
 

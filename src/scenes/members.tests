@@ -1,7 +1,7 @@
 // Adding and removing members, and signing in.
 import server/scenarios { anonymous }
 import ../main { with_server }
-import ./requests { add_member, team, upload }
+import ./requests { accept, add_member, log_in, stage, team, upload }
 
 with scenarios
 
@@ -32,5 +32,19 @@ test "a member can replace the password that they were given" {
     expect writer.post("/password", passwords).status() == 200
     expect anonymous().post("/login", "name=wendy&password=wendy+password", :form).status() == 401
     expect anonymous().post("/login", "name=wendy&password=only+wendy+knows", :form).status() == 200
+  })
+}
+
+test "a removed member's plan can still be accepted, and logging out ends a session" {
+  with_server(() => {
+    admin = log_in("admin")
+    expect upload(admin, [("a.md", "")]).status() == 201
+    member = add_member(admin, "wendy", "writer").text_at("id")
+    plan = stage(log_in("wendy"), [("a.md", "b.md")])
+    expect admin.delete("/members/{member}").status() == 204
+    expect accept(admin, plan).body == `{"map":{"a.md":"b.md"}}`
+
+    expect admin.post("/logout", "").status() == 204
+    expect admin.get("/documents").status() == 401
   })
 }

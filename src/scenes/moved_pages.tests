@@ -91,6 +91,16 @@ test "a page goes by the old name's ending, and links to the full new name" {
   })
 }
 
+test "a page in MDX reaches a name that would otherwise be JavaScript or a formula" {
+  with_server(() => {
+    admin = log_in("admin")
+    expect upload(admin, [("a.mdx", "")]).status() == 201
+    _ = carry_out(admin, [("a.mdx", `{{$x$}}.mdx`)], leave_pages: true)
+    expect text_of(admin, "a.mdx") == "This page has [moved](%7B%24x%24%7D.mdx).\n"
+    expect links_of(admin, "a.mdx") == `[{"link":"%7B%24x%24%7D.mdx","reaches":"{$x$}.mdx"}]`
+  })
+}
+
 test "a change of case shows no page, even in a plan that's blocked" {
   with_server(() => {
     admin = log_in("admin")
@@ -159,6 +169,23 @@ test "an edited page blocks an undo, even one that's staged, until the edit is t
 
     rewrite(admin, "a.md", page_to("b.md"))
     expect accept(admin, back).status() == 200 and everything(admin) == ["a.md: A"]
+  })
+}
+
+test "a blocked undo lists no pages to remove, and its tree has just the page that was edited" {
+  with_server(() => {
+    admin = log_in("admin")
+    expect upload(admin, [("a.md", ""), ("b.md", "")]).status() == 201
+    plan = carry_out(admin, [(`{n}.md`, `m/{n}.md`)], leave_pages: true)
+    rewrite(admin, "b.md", "Mine")
+
+    back = undo(admin, plan)
+    expect back.text_at("status") == "blocked" and not back.contains("removed_pages")
+    expect back.json_at("conflicts")
+      == `[{"reason":"same_path","path":"m/b.md","to":"b.md","other":"b.md"}]`
+    expect show_tree(admin, back).json_at("documents")
+      == `[{"id":1,"path":"a.md","was":"m/a.md"},{"id":2,"path":"b.md","was":"m/b.md"},`
+        + `{"id":4,"path":"b.md"}]`
   })
 }
 

@@ -1,9 +1,30 @@
 // Going through the lists of plans and of redirects, some rows at a time.
-import server/scenarios
+import server/scenarios { Reply, kill, start }
 import ../main { with_server }
 import ./requests { carry_out, delete, log_in, redirects_in, stage, upload }
 
 with scenarios
+
+fn plan_ids_in(listing: Reply) -> List<Text> {
+  List.filled_by(listing.int_at("plans.size"), i => listing.text_at("plans.{i}.id"))
+}
+
+test "plans are listed newest first, up to 200 at a time, and a `next` outlasts a restart" {
+  with_server(() => {
+    admin = log_in("admin")
+    ids = List.filled_by(3, _ => stage(admin, [("a", "b")]).text_at("id"))
+    first = admin.get("/plans?limit=2")
+    expect plan_ids_in(first) == [ids[2], ids[1]]
+
+    kill()
+    start([])
+    second = admin.get("/plans?limit=2&from={first.text_at("next")}")
+    expect plan_ids_in(second) == [ids[0]] and second.json_at("next") == "null"
+
+    expect admin.get("/plans?limit=200").status() == 200
+    for limit in [0, 201] { expect admin.get("/plans?limit={limit}").status() == 400 }
+  })
+}
 
 test "redirects are in the order of documents and then of bytes, up to 10,000 to a page" {
   with_server(() => {
