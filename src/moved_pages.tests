@@ -2,11 +2,12 @@
 import server/saved_state
 import ./plans { Details }
 import ./preview
+import ./quota
 import ./renames { Rename }
 import ./samples { cannot_coexist }
 import ./site
+import ./staging
 import ./state { State }
-import ./quota
 
 table Spot | path: Str {
   a        | "a.md"
@@ -89,7 +90,7 @@ fn World.carry_out(edit self, edit tx: saved_state.Tx, plan: Details) {
   expect proposal.removed_pages.map(page => "{page.path}") == removed
 
   (before, targets) = (copy @state, List.filled_by(@documents.size, i => @target_of(i + 1)))
-  _ = @state.plans.accept(edit @state.tree, tx, id)
+  staging.accept(edit @state, id)
   saved_state.run_rules(before, @state, edit tx)
   expect tx.broken_rule is none
   @documents = documents
@@ -134,13 +135,11 @@ fn World.take_step(edit self, edit tx: saved_state.Tx, step: Step) {
         Rename { from: to.path, to: "z/{to.path}" },
       ]
 
-      moves = renames.propose(asked, @state.tree.layout).moves
-      @carry_out(edit tx, Details { renames: asked, moves, leaves_pages })
+      @carry_out(edit tx, staging.plan_of(@state, asked, leaves_pages))
     }
     :undo(choice) => if not @accepted.is_empty() {
       undoes = @accepted.reversed()[choice % @accepted.size]
-      moves = @state.plans.propose_undo(undoes, @state.tree).moves
-      @carry_out(edit tx, Details { renames: [], moves, undoes })
+      @carry_out(edit tx, staging.undo_of(@state, undoes))
     }
   }
 }
@@ -149,7 +148,7 @@ test "pages come and go as the model says, and every link and the usage stay tru
   steps: List<Step>,
 ) {
   set_time_limit(120s)
-  var world = World {}, tx = saved_state.fake_tx("max", Moment.epoch(), 1)
+  var world = World {}, tx = staging.as_maintainer()
   first: List<Step> = [:upload(:index, :a), :upload(:text, :index), :rename(0, :b, true)]
   for step in first + steps {
     world.take_step(edit tx, step)

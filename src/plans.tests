@@ -2,6 +2,7 @@
 import ./content
 import ./samples { SamplePath, cannot_coexist }
 import ./site { Place }
+import ./staging { as_maintainer, as_writer }
 import ./state { State }
 
 // Each document links to every one, in these forms by turns. The ~ stands for the address.
@@ -56,23 +57,20 @@ test "an accepted plan keeps every document, every link and all other text" (
     targets.push(to)
   }
 
-  var tree = Tree(), plans = Plans(), tx = saved_state.fake_tx("max", Moment.epoch(), 1)
+  var state = State {}, tx = as_maintainer()
   for number, path in sources {
     addresses = kept.map(other => {
       "{if other.is_linked_from_top { "/" } else { "../".repeat(path.count("/")) }}{other.from.path()}"
     })
 
-    _ = tree.add(path, content.read(path, text_with(number, addresses)))
+    _ = state.tree.add(path, content.read(path, text_with(number, addresses)))
   }
 
   asked = List.filled_by(sources.size, i => Rename { from: sources[i], to: targets[i] })
-  id = plans.stage(edit tx, Details {
-    renames: asked,
-    moves: renames.propose(asked, tree.layout).moves,
-  })
+  id = staging.stage(edit state, edit tx, asked)
+  moved = renames.path_map(state.plans.accept(edit state.tree, tx, id))
 
-  moved = renames.path_map(plans.accept(edit tree, tx, id))
-
+  tree = state.tree
   expect tree.layout.paths.size() == targets.size
   for number, path in targets {
     expect (moved.get(sources[number]) else sources[number]) == path
@@ -101,23 +99,21 @@ fn Page.blank(self, number: Int) -> Text {
 
 // Uploads the pages, and stages their moves.
 fn staged_site(pages: [Page], leaves_pages: Bool = false) -> (State, Text) {
-  var state = State {}, tx = saved_state.fake_tx("wendy", Moment.epoch(), 0)
+  var state = State {}, tx = as_writer()
   for number, page in pages {
     text = site.filled_in(page.blank(number), page.addresses())
     _ = state.tree.add(page.from.path(), content.read(page.from.path(), text))
   }
 
   asked = pages.map(page => Rename { from: page.from.path(), to: page.end().path() })
-  moves = renames.propose(asked, state.tree.layout).moves
-  id = state.plans.stage(edit tx, Details { renames: asked, moves, leaves_pages })
+  id = staging.stage(edit state, edit tx, asked, leaves_pages)
   (state, id)
 }
 
 fn expect_blocked(pages: [Page]) {
   var (state, id) = staged_site(pages)
-  tx = saved_state.fake_tx("max", Moment.epoch(), 1)
   code = {
-    _ = state.plans.accept(edit state.tree, tx, id)
+    staging.accept(edit state, id)
     "none"
   } catch refusal {
     "{refusal.client_code()}"
@@ -128,8 +124,8 @@ fn expect_blocked(pages: [Page]) {
 
 fn expect_reorganized(pages: [Page], leaves_pages: Bool = false) {
   (before, id) = staged_site(pages, leaves_pages)
-  var after = copy before, tx = saved_state.fake_tx("max", Moment.epoch(), 1)
-  _ = after.plans.accept(edit after.tree, tx, id)
+  var after = copy before, tx = as_maintainer()
+  staging.accept(edit after, id)
   saved_state.run_rules(before, after, edit tx)
 
   (sources, targets) = (pages.map(page => page.from.path()), pages.map(page => page.end().path()))
@@ -237,8 +233,8 @@ test "whatever a page's base is, its links are kept when it and an index page mo
 // The other rules are broken on purpose in state.tests, but only this module can edit the details.
 test "the store refuses to change what a plan was staged with, even once it's accepted" {
   var (before, id) = staged_site([])
-  var tx = saved_state.fake_tx("max", Moment.epoch(), 1)
-  if each(false, true) { _ = before.plans.accept(edit before.tree, tx, id) }
+  var tx = as_maintainer()
+  if each(false, true) { staging.accept(edit before, id) }
 
   var after = copy before
   after.plans.details.remove(id)
@@ -253,27 +249,21 @@ test "the store refuses to change what a plan was staged with, even once it's ac
 test "the store refuses an acceptance that loses a redirect, or makes one up" {
   from = Place { folder: :top, file: :short }
   (before, id) = staged_site([Page { from, to: Place { ..from, folder: :a }, turn: 0 }])
-  var after = copy before, tx = saved_state.fake_tx("max", Moment.epoch(), 1)
-  _ = after.plans.accept(edit after.tree, tx, id)
+  var after = copy before, tx = as_maintainer()
+  staging.accept(edit after, id)
   after.plans.redirects.record([Move { id: 2, from: each("b.md", "other.md"), to: "x" }])
 
   saved_state.run_rules(before, after, edit tx)
   expect tx.broken_rule?.text() == "just the moves leave redirects"
 }
 
-fn State.carry_out(edit self, edit tx: Tx, from: Str, to: Str) -> Text {
-  asked = [Rename { from, to }]
-  moves = renames.propose(asked, @tree.layout).moves
-  id = @plans.stage(edit tx, Details { renames: asked, moves })
-  _ = @plans.accept(edit @tree, tx, id)
-  id
-}
-
 test "an older release's plans are recorded one at a time, and then the store refuses any more" {
   var state = State { tree: samples.tree_of([("a", "")]) }
-  var tx = saved_state.fake_tx("max", Moment.epoch(), 1)
-  ids = [state.carry_out(edit tx, "a", "b"), state.carry_out(edit tx, "b", "c")]
-  _ = state.plans.stage(edit tx, Details { renames: [], moves: [] })
+  var tx = as_maintainer()
+  ids = [("a", "b"), ("b", "c")].map(
+    ((from, to)) => staging.carry_out(edit state, edit tx, from, to)
+  )
+  _ = staging.stage(edit state, edit tx, [])
   expect state.plans.unrecorded() == []
 
   state.plans.redirects = Redirects()

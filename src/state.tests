@@ -2,9 +2,9 @@
 // would notice if a rule were weakened or removed.
 import ./content
 import ./link { Link }
-import ./plans { Details }
 import ./renames { Rename }
 import ./samples { tree_of }
+import ./staging { accept, as_maintainer, carry_out, stage }
 import ./tree { Relinked }
 
 // Starts with a staged plan to swap a and b, and returns the rule that a change by this role
@@ -22,8 +22,7 @@ fn broken_rule(role: Int, change: fn(edit State, Str)) -> Text? {
 
   var tx = saved_state.fake_tx("ann", Moment.epoch(), role)
   swap = [Rename { from: "a", to: "b" }, Rename { from: "b", to: "a" }]
-  moves = renames.propose(swap, before.tree.layout).moves
-  id = before.plans.stage(edit tx, Details { renames: swap, moves })
+  id = stage(edit before, edit tx, swap)
 
   var after = copy before
   change(edit after, id)
@@ -31,20 +30,16 @@ fn broken_rule(role: Int, change: fn(edit State, Str)) -> Text? {
   tx.broken_rule.map(broken => "{broken.text()}")
 }
 
-fn State.accept(edit self, id: Str) {
-  _ = @plans.accept(edit @tree, saved_state.fake_tx("max", Moment.epoch(), 1), id)
-}
-
 fn broken_by_accepting_and(change: fn(edit Tree)) -> Text? {
   broken_rule(1, (state, id) => {
-    state.accept(id)
+    accept(edit state, id)
     change(edit state.tree)
   })
 }
 
 test "only a maintainer accepts a plan" {
-  expect broken_rule(1, (state, id) => state.accept(id)) is none
-  expect broken_rule(0, (state, id) => state.accept(id)) == "only a maintainer accepts a plan"
+  expect broken_rule(1, (state, id) => accept(edit state, id)) is none
+  expect broken_rule(0, (state, id) => accept(edit state, id)) == "only a maintainer accepts a plan"
 }
 
 test "nothing moves until a plan is accepted" {
@@ -91,26 +86,21 @@ test "a link to what isn't stored names the same place, and a placeholder is as 
 }
 
 test "an accepted plan is final" {
-  var before = State {}, tx = saved_state.fake_tx("max", Moment.epoch(), 1)
-  before.accept(before.plans.stage(edit tx, Details { renames: [], moves: [] }))
+  var before = State {}, tx = as_maintainer()
+  id = stage(edit before, edit tx, [])
+  accept(edit before, id)
   saved_state.run_rules(before, State {}, edit tx)
   expect tx.broken_rule?.text() == "an accepted plan is final"
 }
 
-fn State.stage(edit self, edit tx: Tx, from: Str, to: Str, leaves_pages: Bool) -> Text {
-  asked = [Rename { from, to }]
-  moves = renames.propose(asked, @tree.layout).moves
-  @plans.stage(edit tx, Details { renames: asked, moves, leaves_pages })
-}
-
 test "a plan adds no document but a page that it asked for, which leads to the new path" {
   var before = State { tree: tree_of([("a.md", "")]) }
-  var tx = saved_state.fake_tx("max", Moment.epoch(), 1)
+  var tx = as_maintainer()
   leaves_pages = each(true, false)
-  id = before.stage(edit tx, "a.md", "b.md", leaves_pages)
+  id = stage(edit before, edit tx, [Rename { from: "a.md", to: "b.md" }], leaves_pages)
 
   var after = copy before
-  after.accept(id)
+  accept(edit after, id)
   if leaves_pages { after.tree.remove("a.md", after.tree.version(2)) }
   (path, address) = (each("a.md", "c.md"), each("b.md", "a.md", "gone.md"))
   _ = after.tree.add(path, content.read(path, "This page has [moved]({address}).\n"))
@@ -124,18 +114,16 @@ test "a plan adds no document but a page that it asked for, which leads to the n
 
 test "an undo takes away no page that's edited, another plan's, or a skipped document's" {
   var before = State { tree: tree_of([("a.md", ""), ("g/b.md", "")]) }
-  var tx = saved_state.fake_tx("max", Moment.epoch(), 1)
-  before.accept(before.stage(edit tx, "a.md", "g/c.md", true))
-  plan = before.stage(edit tx, "g/", "m/", true)
-  before.accept(plan)
-  before.accept(before.stage(edit tx, "m/b.md", "z.md", false))
-  before.accept(before.stage(edit tx, "g/c.md", "edited.md", false))
+  var tx = as_maintainer()
+  _ = carry_out(edit before, edit tx, "a.md", "g/c.md", leaves_pages: true)
+  plan = carry_out(edit before, edit tx, "g/", "m/", leaves_pages: true)
+  _ = carry_out(edit before, edit tx, "m/b.md", "z.md")
+  _ = carry_out(edit before, edit tx, "g/c.md", "edited.md")
   _ = before.tree.replace_text("edited.md", before.tree.version(5), content.read("edited.md", "Hi"))
-  moves = before.plans.propose_undo(plan, before.tree).moves
-  back = before.plans.stage(edit tx, Details { renames: [], moves, undoes: plan })
+  back = before.plans.stage(edit tx, staging.undo_of(before, plan))
 
   var after = copy before
-  after.accept(back)
+  accept(edit after, back)
   saved_state.run_rules(before, after, edit tx)
   expect tx.broken_rule is none
 

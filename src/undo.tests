@@ -7,6 +7,7 @@ import ./plans { Details }
 import ./redirects { Redirects }
 import ./renames { Rename }
 import ./samples { cannot_coexist }
+import ./staging
 import ./state { State }
 
 // These are in the order that redirects are listed.
@@ -80,9 +81,9 @@ fn World.accept(edit self, at: Int) {
     and paths.all(path => paths.count(other => cannot_coexist(path, other)) == 1)
 
   // Every two acceptances share a millisecond.
-  var tx = saved_state.fake_tx("max", Moment.from_ms(@accepted.size / 2), 1)
+  now = Moment.from_ms(@accepted.size / 2)
   was_accepted = {
-    _ = @state.plans.accept(edit @state.tree, tx, plan.id)
+    staging.accept(edit @state, plan.id, now)
     true
   } catch _ {
     false
@@ -123,14 +124,12 @@ fn World.take_step(edit self, edit tx: saved_state.Tx, step: Step) {
       from = @chosen_path(choice) else return
       if from == to.path { return }
       asked = [Rename { from, to: to.path }, Rename { from: to.path, to: from }]
-      moves = renames.propose(asked, @state.tree.layout).moves
-      @stage(edit tx, Details { renames: asked, moves }, stays_open)
+      @stage(edit tx, staging.plan_of(@state, asked), stays_open)
     }
     :undo(choice, stays_open) => if not @accepted.is_empty() {
       plan = @accepted.reversed()[choice % @accepted.size]
       expect skipped(plan.details.moves, @state.tree.layout) == @skipped_of(plan)
-      moves = @state.plans.propose_undo(plan.id, @state.tree).moves
-      @stage(edit tx, Details { renames: [], moves, undoes: plan.id }, stays_open)
+      @stage(edit tx, staging.undo_of(@state, plan.id), stays_open)
     }
     :accept(choice) => if not @open.is_empty() { @accept(choice % @open.size) }
   }
@@ -167,7 +166,7 @@ fn World.recorded_afresh(self) -> Redirects {
 
 test "undos and redirects agree with a log of every move" (steps: List<Step>) {
   set_time_limit(120s)
-  var world = World {}, tx = saved_state.fake_tx("wendy", Moment.epoch(), 0)
+  var world = World {}, tx = staging.as_writer()
   for spot in [Spot.a, :b] { world.take_step(edit tx, :upload(spot)) }
   for step in steps {
     world.take_step(edit tx, step)
