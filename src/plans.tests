@@ -1,6 +1,6 @@
 // Reorganizes generated trees, and judges the result by a model that reads only paths and texts.
 import ./content
-import ./samples { SamplePath, cannot_coexist }
+import ./samples { SamplePath, cannot_coexist, without_clashes }
 import ./site { Place }
 import ./staging { as_maintainer, as_writer }
 import ./state { State }
@@ -43,19 +43,17 @@ fn resolve(from: Str, address: Str) -> Text {
 // A document is renamed to `to`, or else stays. With `is_odd`, its new name needs escapes.
 data Sample { from: SamplePath, to: SamplePath?, is_odd: Bool, is_linked_from_top: Bool }
 
+fn Sample.source(self) -> Text { @from.path() }
+
+fn Sample.target(self) -> Text {
+  "{(@to else @from).path()}{if @is_odd { " (é#?%&'\">).md" } else { "" }}"
+}
+
 test "an accepted plan keeps every document, every link and all other text" (
   samples: List<Sample>,
 ) {
-  var kept = List<Sample>(), sources = List<Text>(), targets = List<Text>()
-  for sample in samples {
-    from = sample.from.path()
-    to = "{(sample.to else sample.from).path()}{if sample.is_odd { " (é#?%&'\">).md" } else { "" }}"
-    if sources.any(other => cannot_coexist(other, from)) { continue }
-    if targets.any(other => cannot_coexist(other, to)) { continue }
-    kept.push(sample)
-    sources.push(from)
-    targets.push(to)
-  }
+  kept = without_clashes(samples, sample => [sample.source(), sample.target()])
+  (sources, targets) = (kept.map(sample => sample.source()), kept.map(sample => sample.target()))
 
   var state = State {}, tx = as_maintainer()
   for number, path in sources {

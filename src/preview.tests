@@ -1,5 +1,5 @@
 import ./renames { Rename }
-import ./samples { SamplePath, cannot_coexist, tree_of }
+import ./samples { SamplePath, cannot_coexist, tree_of, without_clashes }
 
 fn preview_of(documents: [(Str, Str)], from: Str, to: Str) -> Preview {
   sample = tree_of(documents)
@@ -76,12 +76,9 @@ test "an old path gets no page if that would collide with a new one" {
 test "blocked or not, a plan shows a page just where that collides with no document's new path" (
   samples: List<(SamplePath, SamplePath?)>,
 ) {
-  var sources = List<Text>(), targets = List<Text>()
-  for (from, to) in samples {
-    if sources.any(other => cannot_coexist(other, "{from.path()}.md")) { continue }
-    sources.push("{from.path()}.md")
-    targets.push("{(to else from).path()}.md")
-  }
+  kept = without_clashes(samples, ((from, _)) => ["{from.path()}.md"])
+  sources = kept.map(((from, _)) => "{from.path()}.md")
+  targets = kept.map(((from, to)) => "{(to else from).path()}.md")
 
   sample = tree_of(sources.map(path => (path[..], "")))
   asked = List.filled_by(sources.size, i => Rename { from: sources[i], to: targets[i] })

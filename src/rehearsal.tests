@@ -1,4 +1,4 @@
-import ./samples { SamplePath, cannot_coexist, layout_of }
+import ./samples { SamplePath, cannot_coexist, layout_of, without_clashes }
 
 // Each document is given as its path before and after.
 fn moves_of(documents: [(Str, Str)]) -> List<Move> {
@@ -65,34 +65,28 @@ fn has_clash(paths: [Text]) -> Bool {
   false
 }
 
+fn paths_of(samples: [(SamplePath, SamplePath)]) -> List<(Text, Text)> {
+  samples.map(((from, to)) => ("{from.path()}", "{to.path()}"))
+}
+
 test "a collision is found just when there is one" (samples: List<(SamplePath, SamplePath)>) {
-  var sources = List<Text>(), targets = List<Text>()
-  for (from, to) in samples {
-    if sources.any(other => cannot_coexist(other, from.path())) { continue }
-    sources.push(from.path())
-    targets.push(to.path())
-    documents = List.filled_by(sources.size, i => (sources[i][..], targets[i][..]))
-    expect collisions(documents).is_empty() == not has_clash(targets)
+  kept = without_clashes(paths_of(samples), ((from, _)) => [from])
+  documents = kept.map(((from, to)) => (from[..], to[..]))
+  targets = kept.map(((_, to)) => to)
+  for count in 1..=kept.size {
+    expect collisions(documents[..count]).is_empty() == not has_clash(targets[..count])
   }
 }
 
 test "the steps reach the new tree, and never collide on the way" (
   samples: List<(SamplePath, SamplePath)>,
 ) {
-  var sources = List<Text>(), targets = List<Text>()
-  for (from, to) in samples {
-    if has_clash(sources + ["{from.path()}"]) or has_clash(targets + ["{to.path()}"]) { continue }
-    sources.push(from.path())
-    targets.push(to.path())
-  }
-
-  var paths = copy sources
-  for step in schedule_of(
-    List.filled_by(sources.size, i => (sources[i][..], targets[i][..]))
-  ).steps {
+  kept = without_clashes(paths_of(samples), ((from, to)) => [from, to])
+  var paths = kept.map(((from, _)) => from)
+  for step in schedule_of(kept.map(((from, to)) => (from[..], to[..]))).steps {
     expect not paths.any(path => cannot_coexist(path, step.to))
     paths[paths.find(step.from) else panic("a step moves a document")] = step.to
   }
 
-  expect paths == targets
+  expect paths == kept.map(((_, to)) => to)
 }

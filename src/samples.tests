@@ -41,6 +41,23 @@ pub fn cannot_coexist(a: Str, b: Str) -> Bool {
   }))
 }
 
+// Keeps each sample unless it would clash with one that's been kept. `paths_of` gives a sample's
+// path in each tree that has to be free of clashes, such as before a move and after it.
+pub fn without_clashes<T: Copy>(samples: [T], paths_of: fn(T) -> List<Text>) -> List<T> {
+  var kept = List<T>(), taken = List<List<Text>>()
+  for sample in samples {
+    paths = paths_of(sample)
+    if taken.any(others => any i in 0..paths.size { cannot_coexist(others[i], paths[i]) }) {
+      continue
+    }
+
+    kept.push(sample)
+    taken.push(paths)
+  }
+
+  kept
+}
+
 fn needed_names(path: Str) -> List<Text> {
   var names: List<Text> = [path]
   for at, byte in path.bytes {
