@@ -6,8 +6,8 @@ import sys
 import time
 
 sys.path.insert(0, os.path.join(os.path.dirname(os.path.abspath(__file__)), "..", "test"))
-from full_tree import DOCUMENTS, Server, reorganize
-from many_pages import leave_and_undo
+from support.large_trees import DOCUMENTS, leave_and_undo, reorganize
+from support.server import Server
 
 MIB = 1 << 20
 

@@ -1,6 +1,7 @@
 #!/usr/bin/env python3
 """Moves a full tree ten times, reads all of its redirects, and undoes the last plan."""
-from full_tree import DOCUMENTS, Server
+from support.large_trees import DOCUMENTS
+from support.server import Server
 
 names = [f"{n}.md" for n in range(DOCUMENTS)]
 

@@ -3,7 +3,7 @@
 import os
 import zipfile
 
-from full_tree import Server
+from support.server import Server
 
 
 def use_data(name):

@@ -7,7 +7,7 @@ from html import escape
 from html.parser import HTMLParser
 from urllib.parse import quote, unquote, urljoin, urlsplit
 
-from full_tree import Server
+from support.server import Server
 
 FOLDERS = ["a", "A", "straße", "STRASSE", "\u00e9 (1)", "e\u0301 (1)", "x&y#?", "ΟΔΟΣ", "οδος", "c:"]
 FILES = ["index.html", "Index.html", "page.html", "100%41.htm", "it's \"<b>\".html", "日本.xhtml"]
