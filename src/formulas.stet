@@ -1,6 +1,7 @@
 // Finds the formulas in Markdown, by README.md's rule. One may run over several blocks, as when a
 // line of it begins with "+ ".
-import ./html_links { Closers }
+import ./closers { Closers }
+import ./html_tags
 import ./link { Span }
 import ./markdown_syntax as syntax
 import ./markdown_syntax { Stretch }
@@ -28,7 +29,7 @@ fn mask_html_code(edit source: List<u8>) {
 
 fn html_code_end(source: [u8], start: Size, edit closers: Closers) -> Size? {
   if closers.comment_end(source, start) is some(end) { return end }
-  tag = try html_links.start_tag(source[..try syntax.tag_end(source, start)], start)
+  tag = try html_tags.start_tag(source[..try syntax.tag_end(source, start)], start)
   if tag.name is "code" | "pre" | "script" | "style" { closers.end_tag(source, tag) } else { none }
 }
 

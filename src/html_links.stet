@@ -1,7 +1,9 @@
 // Finds the links in HTML, whether it's a whole page or a part of a Markdown document. Any of it
 // may be SVG or XHTML, where <title/> is empty and a CDATA section is text.
 import html/scan
+import ./closers { Closers }
 import ./findings { Findings }
+import ./html_tags { StartTag, lower, start_tag }
 import ./html_values
 import ./link { Span }
 
@@ -59,69 +61,11 @@ fn read_markup(edit findings: Findings, source: [u8], start: Size) -> Span? {
   base
 }
 
-pub data StartTag { name: Text, attributes: List<scan.Attribute>, is_empty: Bool, end: Size }
-
-// Returns none if the tag at `start` is an end tag, or if `source` ends inside it.
-pub fn start_tag(source: [u8], start: Size) -> StartTag? {
-  if source[start + 1] == '/' { return none }
-  var attributes = List<scan.Attribute>()
-  tag = try scan.tag(source, start + 1, edit attributes)
-  name = lower(source[start + 1..tag.name_end])
-  StartTag { name, attributes, is_empty: tag.is_self_closing, end: tag.end }
-}
-
 // Reads <?xml-stylesheet href="a.css"?> as if it were a tag. XML allows no other < in it.
 fn style_sheet(source: [u8], start: Size) -> StartTag? {
   rest = try source[start..].strip_prefix("<?xml-stylesheet")
   if rest.first()?.is_space() != true { return none }
   start_tag(source[..source.size - rest.size + rest.find_or_end('<')], start)
-}
-
-pub fn StartTag.value(self, source: [u8], name: Str) -> Span? {
-  found = try @attributes.first_where(attribute => {
-    source[attribute.name_start..attribute.name_end].equals_no_case_ascii(name)
-  })
-
-  Span { start: found.value_start, end: found.value_end, syntax: :html }
-}
-
-// These hold text, even where it looks like a tag.
-pub fn StartTag.holds_text(self) -> Bool {
-  not @is_empty and @name is "script" | "style" | "textarea" | "title" | "xmp"
-}
-
-// Finds where the comments and scripts of one text end. It remembers each closer that's missing
-// from the rest of that text, so that a run of openers doesn't take quadratic time.
-pub type Closers { missing: List<Text> = [] }
-
-pub fn Closers.new() -> Closers { Closers {} }
-
-// Returns none unless a comment or a CDATA section begins at `start`, and is closed.
-pub fn Closers.comment_end(edit self, source: [u8], start: Size) -> Size? {
-  rest = source[start..]
-  if rest.starts_with("<![CDATA[") and not @missing.has("]]>") {
-    if rest.find_bytes("]]>") is some(size) { return start + size + "]]>".size }
-    @missing.push("]]>")
-  } else if rest.starts_with("<!--") and not @missing.has("-->") {
-    end = scan.comment(source, start).end
-    if end < source.size or source.ends_with("-->") { return end }
-    @missing.push("-->")
-  }
-
-  none
-}
-
-// Returns where the element's end tag begins, if it holds text and has one.
-pub fn Closers.text_end(edit self, source: [u8], tag: StartTag) -> Size? {
-  if tag.holds_text() { @end_tag(source, tag) } else { none }
-}
-
-pub fn Closers.end_tag(edit self, source: [u8], tag: StartTag) -> Size? {
-  if tag.is_empty or @missing.has(tag.name) { return none }
-  end = scan.raw_text_end(source, tag.end, tag.name)
-  if end < source.size { return end }
-  @missing.push(tag.name)
-  none
 }
 
 pub fn add_addresses(edit findings: Findings, source: [u8], tag: StartTag) {
@@ -134,7 +78,7 @@ pub fn add_addresses(edit findings: Findings, source: [u8], tag: StartTag) {
     name = source[attribute.name_start..attribute.name_end]
     match lower(name) {
       _ if is_source_set(attribute, source) =>
-        html_values.add_source_set(edit findings.spans, source[..tag.set_limit(source, i)], value)
+        html_values.add_source_set(edit findings.spans, source[..set_limit(source, tag, i)], value)
       "content" if is_refresh => html_values.add_redirect(edit findings.spans, source, value)
       known if is_address(known, tag.name) => link.add_address(edit findings.spans, source, value)
       else => add_prefixed(edit findings, source, name, value)
@@ -165,13 +109,11 @@ fn is_source_set(attribute: scan.Attribute, source: [u8]) -> Bool {
 // How far a placeholder in that attribute may run. A quote in one, as in f(a, b, "c"), ends the
 // value but not the tag. Stopping at the next set or < keeps a run of them from taking quadratic
 // time.
-fn StartTag.set_limit(self, source: [u8], position: Size) -> Size {
-  next_set = @attributes[position + 1..].first_where(each => is_source_set(each, source))
-  from = @attributes[position].value_end
-  from + source[from..next_set?.name_start else @end].find_or_end('<')
+fn set_limit(source: [u8], tag: StartTag, position: Size) -> Size {
+  next_set = tag.attributes[position + 1..].first_where(each => is_source_set(each, source))
+  from = tag.attributes[position].value_end
+  from + source[from..next_set?.name_start else tag.end].find_or_end('<')
 }
-
-pub fn lower(word: [u8]) -> Text { word.utf8_lossy().lower_ascii() }
 
 // A name that's also an everyday word only counts on the elements that HTML gives it to.
 fn is_address(attribute: Str, element: Str) -> Bool {

@@ -1,5 +1,6 @@
 // Finds the addresses in the attributes that hold more than an address.
 import html
+import ./closers { Closers }
 import ./link { Span }
 
 // A value as a browser reads it, with its escapes undone. `starts` has where each of its bytes is
@@ -53,20 +54,16 @@ pub fn add_source_set(edit spans: List<Span>, source: [u8], span: Span) {
 
 // Returns where each placeholder ends, by where it starts. One that isn't closed is only text.
 fn placeholder_ends(source: [u8], from: Size) -> Map<Size, Size> {
-  var ends = Map<Size, Size>(), braces = List<Size>(), missing = List<u8>(), at = from
+  var ends = Map<Size, Size>(), braces = List<Size>(), closers = Closers(), at = from
   while at < source.size {
     start = at
     at += 1
     match source[start..] {
       ['{', ..] => braces.push(start)
       ['}', ..] => if braces.pop() is some(open) { ends[open] = at }
-      ['<', mark, ..] if mark is '?' | '%' and not missing.has(mark) => {
-        size = source[start + 2..].find_bytes([mark, '>']) else {
-          missing.push(mark)
-          continue
-        }
-
-        at = start + size + "<??>".size
+      ['<', mark, ..] if mark is '?' | '%' => {
+        closer: Str = if mark == '?' { "?>" } else { "%>" }
+        at = closers.end_of(closer, source, start + 2) else continue
         ends[start] = at
       }
       else => {}

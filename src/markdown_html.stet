@@ -1,7 +1,8 @@
 // Goes through the HTML in a Markdown document a line at a time, since its tags and comments affect
 // where a block ends.
 import html/scan
-import ./html_links { Closers, StartTag }
+import ./closers { Closers }
+import ./html_tags { StartTag }
 import ./markdown_lines as lines
 import ./markdown_syntax as syntax
 
@@ -120,10 +121,10 @@ pub fn Scanner.next_in_text(edit self, source: [u8], end: Size) -> (Markup, Size
 fn Scanner.finish_tag(edit self, source: [u8], start: Size) -> Markup {
   @tag_start = none
   if source[start..].strip_prefix("</") is some(rest) {
-    return :closes(html_links.lower(rest[..rest.skip(0, name_bytes)]))
+    return :closes(html_tags.lower(rest[..rest.skip(0, name_bytes)]))
   }
 
-  tag = html_links.start_tag(source[..@at], start) else return :other
+  tag = html_tags.start_tag(source[..@at], start) else return :other
   if @closers.text_end(source, tag) is some(end) { @hide_to(end) }
   if element_of(tag, source) is some(element) { :opens(element) } else { :other }
 }

@@ -1,8 +1,10 @@
 // Finds the links in one paragraph, heading or table cell of Markdown. In each function, `source`
 // ends where that block does.
 import unicode
+import ./closers { Closers }
 import ./findings { Findings }
 import ./html_links
+import ./html_tags
 import ./link { Span }
 import ./markdown_syntax as syntax
 import ./markdown_syntax { Stretch, blanks, ends_line }
@@ -43,7 +45,7 @@ pub fn add_links(
   labels: Set<Text>,
 ) {
   last_runs = last_backtick_runs(source, start)
-  var at = start, brackets = Brackets {}, may_have_comment = true, closers = html_links.Closers()
+  var at = start, brackets = Brackets {}, closers = Closers()
   while at < source.size {
     match source[at..] {
       ['`', ..] => {
@@ -51,12 +53,11 @@ pub fn add_links(
         code.push(Stretch { start: at, end })
         at = end
       }
-      ['<', '!', '-', '-', ..] if may_have_comment => match source[at + 2..].find_bytes("-->") {
-        some(offset) => at += offset + 5
-        none => may_have_comment = false
-      }
+      // This isn't `comment_end`, which reads HTML as a browser does. In a paragraph only --> ends
+      // a comment, as CommonMark says, and a CDATA section hides no link.
+      ['<', '!', '-', '-', ..] if closers.end_of("-->", source, at + 2) is some(end) => at = end
       ['<', ..] => if syntax.tag_end(source, at) is some(end) {
-        at = if html_links.start_tag(source[..end], at) is some(tag) {
+        at = if html_tags.start_tag(source[..end], at) is some(tag) {
           html_links.add_addresses(edit findings, source, tag)
           closers.text_end(source, tag) else end
         } else {

@@ -46,6 +46,11 @@ test "what only looks like a link is left out" {
   expect links_in(paragraph) == []
 }
 
+test "in a paragraph only --> ends a comment, and a CDATA section hides nothing" {
+  expect links_in("<!-- --!> [x](b.md) --> <!--> [x](a.md) -->") == ["a.md"]
+  expect links_in("<![CDATA[ [x](a.md) ]]>") == ["a.md"]
+}
+
 test "a definition takes up whole lines" {
   line = each("[A  b]: a.md", "[a b]:\n  a.md\n  'title'", "[a b]: <a.md> (title) ")
   found = definition("{line}\nmore", 0) else panic("it's a definition")

@@ -1,4 +1,5 @@
 // What a line of Markdown begins. Each function is given the line without its indent.
+import ./html_tags
 import ./markdown_syntax as syntax
 
 const spaces = ascii_set(" \t")
@@ -137,7 +138,7 @@ pub fn opening_html(line: [u8], in_paragraph: Bool) -> HtmlEnd? {
 
   tag = rest.strip_prefix("/") else rest
   size = tag.skip(0, syntax.tag_name_bytes)
-  name = tag[..size].utf8_lossy().lower_ascii()
+  name = html_tags.lower(tag[..size])
   is_named = ends_word(tag, size) or tag[size] == '>' or tag[size..].starts_with("/>")
   if is_named and tag.size == rest.size and verbatim_tags.has(name) {
     return :line_with("</{name}>")

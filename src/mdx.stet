@@ -1,8 +1,10 @@
 // Goes through the text of an MDX document a line at a time, before that's read as Markdown. It
 // adds the links in tags, and masks the tags' attributes, JavaScript, comments, scripts and styles.
 import html/scan
+import ./closers { Closers }
 import ./findings { Findings }
-import ./html_links { Closers, StartTag }
+import ./html_links
+import ./html_tags { StartTag }
 import ./javascript { Braces }
 import ./markdown_inlines as inlines
 import ./markdown_syntax as syntax
@@ -161,7 +163,7 @@ fn Scanner.tag(edit self, source: [u8], start: Size) -> StartTag? {
     at = @skip_blanks(source, try @add_attribute(edit attributes, source, at))
   }
 
-  (name, is_empty) = (html_links.lower(source[start + 1..name_end]), source[at] == '/')
+  (name, is_empty) = (html_tags.lower(source[start + 1..name_end]), source[at] == '/')
   StartTag { name, attributes, is_empty, end: at + if is_empty { 2 } else { 1 } }
 }
 
