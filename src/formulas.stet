@@ -4,12 +4,12 @@ import ./closers { Closers }
 import ./html_tags
 import ./link { Span }
 import ./markdown_syntax as syntax
-import ./markdown_syntax { Stretch }
+import ./source_text { Stretch }
 
 // Marks each link whose address begins in a formula. `code` has the code blocks and code spans.
 pub fn mark(edit spans: List<Span>, take source: List<u8>, code: [Stretch]) {
   if spans.is_empty() or not source.has('$') { return }
-  for Stretch { start, end } in code { syntax.mask(edit source[start..end]) }
+  for Stretch { start, end } in code { source_text.mask(edit source[start..end]) }
   mask_html_code(edit source)
 
   formulas = find(source)
@@ -23,7 +23,7 @@ fn mask_html_code(edit source: List<u8>) {
   var at = 0, closers = Closers()
   while syntax.find_unescaped(source, at, "<") is some(start) {
     at = html_code_end(source, start, edit closers) else start + 1
-    syntax.mask(edit source[start..at])
+    source_text.mask(edit source[start..at])
   }
 }
 
@@ -36,7 +36,7 @@ fn html_code_end(source: [u8], start: Size, edit closers: Closers) -> Size? {
 fn find(source: [u8]) -> List<Stretch> {
   var formulas = List<Stretch>(), at = 0, blank_line = 0
   while syntax.find_unescaped(source, at, "$") is some(start) {
-    if start >= blank_line { blank_line = syntax.next_blank_line(source, start) }
+    if start >= blank_line { blank_line = source_text.next_blank_line(source, start) }
     is_double = source[start..].starts_with("$$")
     at = start + if is_double { 2 } else { 1 }
     text = source[..blank_line]

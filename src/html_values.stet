@@ -2,6 +2,7 @@
 import html
 import ./closers { Closers }
 import ./link { Span }
+import ./source_text { blanks }
 
 // A value as a browser reads it, with its escapes undone. `starts` has where each of its bytes is
 // written, and then where it ends.
@@ -36,7 +37,6 @@ fn Value.span(self, start: Size, end: Size) -> Span {
   Span { start: @starts[start], end: @starts[end], syntax: :html }
 }
 
-const blanks = ascii_set(" \t\r\n")
 const separators = ascii_set(" \t\r\n,")
 
 // A srcset lists pictures, as in "small.png 1x, large.png 2x". Nothing in a placeholder divides it.

@@ -1,5 +1,6 @@
 // Finds where a piece of JavaScript ends in MDX. A brace in a string or a comment doesn't count.
 import ./markdown_syntax as syntax
+import ./source_text
 
 // A quote or a slash after anything else is an element's text, as in <p>Don't</p>.
 const before_operand = ascii_set(" \t\r\n\{([,;:=+?&|!")
@@ -15,7 +16,7 @@ pub fn token_end(source: [u8], start: Size) -> Size {
     _ if not may_be_operand => none
     ['\'', ..] => string_end(source, start, single_quote_stops)
     ['"', ..] => string_end(source, start, double_quote_stops)
-    ['/', '/', ..] if not source[..start].ends_with(":") => syntax.line_end(source, start)
+    ['/', '/', ..] if not source[..start].ends_with(":") => source_text.line_end(source, start)
     ['/', '*', ..] => match source[start + 2..].find_bytes("*/") {
       some(size) => start + size + "/**/".size
       none => source.size
@@ -62,11 +63,11 @@ pub fn begins_module(line: [u8]) -> Bool {
 
 // An import or an export runs to the next blank line that isn't between braces.
 pub fn module_end(source: [u8], start: Size, edit braces: Braces) -> Size {
-  var at = start, end = syntax.next_blank_line(source, start)
+  var at = start, end = source_text.next_blank_line(source, start)
   while at < end {
     closed = if source[at] == '{' { braces.end(source, at) } else { none }
     at = closed else token_end(source[..end], at)
-    if at > end { end = syntax.next_blank_line(source, at) }
+    if at > end { end = source_text.next_blank_line(source, at) }
   }
 
   end

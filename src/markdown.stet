@@ -10,7 +10,7 @@ import ./markdown_inlines as inlines
 import ./markdown_lines as lines
 import ./markdown_lines { Fence, HtmlEnd }
 import ./markdown_syntax as syntax
-import ./markdown_syntax { Stretch }
+import ./source_text { Stretch }
 import ./mdx
 
 const byte_order_mark = "\u{feff}"
@@ -20,10 +20,10 @@ pub fn find_links(text: Str, is_mdx: Bool = false) -> List<Span> {
   var reader = Reader { source: copy text.bytes }
   var start = if text.starts_with(byte_order_mark) { byte_order_mark.size } else { 0 }
   while start < text.size {
-    var end = syntax.line_end(text, start)
+    var end = source_text.line_end(text, start)
     line = Line.new(text.bytes[..end], start, is_mdx)
     if is_mdx { end = reader.read_mdx_line(line, text) } else { reader.read_line(line) }
-    start = syntax.next_line(text, end)
+    start = source_text.next_line(text, end)
   }
 
   var Reader { source, blocks, code, findings, .. } = take reader
@@ -271,7 +271,7 @@ fn Reader.read_html(edit self, line: Line, take ending: HtmlEnd) -> Size? {
     if @markdown_element(end + 1) is none { continue }
 
     ending = :blank_line
-    if line.source.skip(@html.at, syntax.blanks) < end {
+    if line.source.skip(@html.at, source_text.blanks) < end {
       @blocks[@blocks.size - 1].end = @html.at
       @interrupt_html()
       return @html.at

@@ -7,7 +7,7 @@ import ./html_links
 import ./html_tags
 import ./link { Span }
 import ./markdown_syntax as syntax
-import ./markdown_syntax { Stretch, blanks, ends_line }
+import ./source_text { Stretch, blanks, ends_line }
 
 // A line such as `[setup]: guides/setup.md "Setting up"`.
 pub data Definition { label: Text, address: Span, end: Size }

@@ -1,8 +1,8 @@
 // What a line of Markdown begins. Each function is given the line without its indent.
 import ./html_tags
 import ./markdown_syntax as syntax
+import ./source_text { spaces }
 
-const spaces = ascii_set(" \t")
 const digits = ascii_set("0123456789")
 
 fn ends_word(line: [u8], at: Size) -> Bool { line.get(at) is none | some(' ' | '\t') }

@@ -8,6 +8,7 @@ import ./html_tags { StartTag }
 import ./javascript { Braces }
 import ./markdown_inlines as inlines
 import ./markdown_syntax as syntax
+import ./source_text
 
 pub type Scanner {
   braces: Braces = Braces(),
@@ -36,8 +37,8 @@ pub fn Scanner.read_module(
 ) -> Size {
   end = source[..javascript.module_end(source, start, edit @braces)].trim_end().size
   @add_script(edit findings, source[..end], start)
-  syntax.mask(edit source[start..end])
-  syntax.line_end(source, end)
+  source_text.mask(edit source[start..end])
+  source_text.line_end(source, end)
 }
 
 // Returns where the line ends, which is on a later one if its markup runs on. Also returns whether
@@ -72,7 +73,7 @@ fn Scanner.pass_text(edit self, source: [u8], at: Size) -> Size {
 // Backticks that aren't matched before a blank line are text.
 fn Scanner.pass_backticks(edit self, source: [u8], start: Size) -> Size {
   if start >= @blank_line {
-    @blank_line = syntax.next_blank_line(source, start)
+    @blank_line = source_text.next_blank_line(source, start)
     @last_runs = inlines.last_backtick_runs(source[..@blank_line], start)
   }
 
@@ -96,13 +97,13 @@ fn Scanner.read_markup(
   if source[start] == '{' {
     end = try @braces.end(source, start)
     @add_script(edit findings, source[..end], start)
-    syntax.mask(edit source[start + 1..end - 1])
+    source_text.mask(edit source[start + 1..end - 1])
     return end
   }
 
   if source[start] != '<' { return none }
   if @closers.comment_end(source, start) is some(end) {
-    syntax.mask(edit source[start..end])
+    source_text.mask(edit source[start..end])
     return end
   }
 
@@ -117,7 +118,7 @@ fn Scanner.read_markup(
   // A <Title> is a component like any other, so the Markdown reader mustn't see that name.
   text_end = if tag.name is "script" | "style" { @closers.text_end(source, tag) } else { none }
   from = start + 1 + if tag.holds_text() { 0 } else { tag.name.size }
-  syntax.mask(edit source[from..text_end else (tag.end - if tag.is_empty { 2 } else { 1 })])
+  source_text.mask(edit source[from..text_end else (tag.end - if tag.is_empty { 2 } else { 1 })])
   text_end else tag.end
 }
 
