@@ -222,6 +222,12 @@ test "an element's Markdown begins and ends at its tags, wherever they are in a 
   expect links_in(text.replace("\n", each("\n", "\r\n"))) == ["a.md"]
 }
 
+test "a backtick that's never matched hides an element's end tag, but none of MDX's markup" {
+  expect links_in("<div markdown>a ` </div>[x](a.md)") == ["a.md"]
+  expect links_in("<div markdown>a </div>[x](a.md)") == []
+  expect links_in_mdx("a ` \{f[0](s)} [x](a.md)\n\n`") == ["a.md"]
+}
+
 test "code in an element is indented further than its tag, and a span doesn't begin with code" {
   text = each(
     "<div>\n    <div markdown>\n      [x](a.md)\n\n        [x](b.md)\n    </div>\n[x](b.md)",

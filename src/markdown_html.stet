@@ -2,6 +2,7 @@
 // where a block ends.
 import html/scan
 import ./closers { Closers }
+import ./code_spans { CodeSpans }
 import ./html_tags { StartTag }
 import ./markdown_lines as lines
 import ./markdown_syntax as syntax
@@ -43,7 +44,7 @@ pub type Scanner {
   pub readonly at: Size = 0,
   tag_start: Size? = none,  // of a tag that isn't finished yet
   hidden_end: Size = 0,     // of the last comment, or the text of the last script or the like
-  backticks: Size = 0,      // how many began the code span that's open
+  code_spans: CodeSpans = CodeSpans(),
   closers: Closers = Closers(),
 }
 
@@ -53,7 +54,7 @@ pub fn Scanner.start_at(edit self, start: Size) {
   @at = start
   @tag_start = none
   @hidden_end = 0
-  @backticks = 0
+  @code_spans.begin_block()
 }
 
 pub fn Scanner.is_in_tag(self) -> Bool { @tag_start is not none }
@@ -91,19 +92,14 @@ pub fn Scanner.next(edit self, source: [u8], end: Size) -> Markup? {
 }
 
 // Returns the next markup in a line of Markdown, and where it starts. One in code doesn't count.
+// This can't look ahead for a span's last backticks, since the tags that it finds decide where the
+// block ends. So backticks that are never matched hide the tags in the rest of their block.
 pub fn Scanner.next_in_text(edit self, source: [u8], end: Size) -> (Markup, Size)? {
   line = source[..end]
   while @at < end {
     start = @at
-    if line[start] == '`' {
-      @at = line.skip(start, "`")
-      if @backticks == 0 {
-        @backticks = @at - start
-      } else if @backticks == @at - start {
-        @backticks = 0
-      }
-    } else if @backticks > 0 {
-      @at += 1
+    if @code_spans.pass(line, start) is some(next) {
+      @at = next
     } else if @closers.comment_end(source, start) is some(comment_end) {
       @hide_to(comment_end)
       return (:other, start)

@@ -2,6 +2,7 @@
 // ends where that block does.
 import unicode
 import ./closers { Closers }
+import ./code_spans { CodeSpans }
 import ./findings { Findings }
 import ./html_links
 import ./html_tags
@@ -44,12 +45,12 @@ pub fn add_links(
   start: Size,
   labels: Set<Text>,
 ) {
-  last_runs = last_backtick_runs(source, start)
-  var at = start, brackets = Brackets {}, closers = Closers()
+  var at = start, brackets = Brackets {}, closers = Closers(), code_spans = CodeSpans()
+  code_spans.look_ahead(source, start)
   while at < source.size {
     match source[at..] {
       ['`', ..] => {
-        end = skip_code(source, at, last_runs)
+        end = code_spans.pass_span(source, at)
         code.push(Stretch { start: at, end })
         at = end
       }
@@ -77,30 +78,6 @@ pub fn add_links(
       [']', ..] => at = brackets.close(edit findings, source, at, labels)
       else => at += syntax.character_size(source, at)
     }
-  }
-}
-
-// Returns where the last run of each length starts, so that a run with no match needs no search.
-pub fn last_backtick_runs(source: [u8], start: Size) -> Map<Int, Int> {
-  var runs = Map<Int, Int>(), at = start
-  while source[at..].find('`') is some(offset) {
-    run = at + offset
-    at = source.skip(run, "`")
-    runs[at - run] = run
-  }
-
-  runs
-}
-
-// Code ends at the next run of as many backticks as began it. With none, the backticks are text.
-fn skip_code(source: [u8], start: Size, last_runs: Map<Int, Int>) -> Size {
-  var at = source.skip(start, "`")
-  length = at - start
-  if last_runs.get(length) is not some(last) or last <= start { return at }
-  loop {
-    run = at + (source[at..].find('`') else panic("a later run has this length"))
-    at = source.skip(run, "`")
-    if at - run == length { return at }
   }
 }
 

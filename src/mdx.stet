@@ -2,29 +2,28 @@
 // adds the links in tags, and masks the tags' attributes, JavaScript, comments, scripts and styles.
 import html/scan
 import ./closers { Closers }
+import ./code_spans { CodeSpans }
 import ./findings { Findings }
 import ./html_links
 import ./html_tags { StartTag }
 import ./javascript { Braces }
-import ./markdown_inlines as inlines
 import ./markdown_syntax as syntax
 import ./source_text
 
 pub type Scanner {
   braces: Braces = Braces(),
   closers: Closers = Closers(),
+  code_spans: CodeSpans = CodeSpans(),
   quotes: Size = 0,         // how many quotes the line is in
-  backticks: Size = 0,      // how many began the code span that's open
   open_brackets: Size = 0,  // in the paragraph so far
-  blank_line: Size = 0,     // `last_runs` has the runs of backticks as far as this
-  last_runs: Map<Int, Int> = Map(),
+  blank_line: Size = 0,     // as far as `code_spans` has looked ahead
 }
 
 pub fn Scanner.new() -> Scanner { Scanner {} }
 
 pub fn Scanner.begin_block(edit self, quotes: Size) {
   @quotes = quotes
-  @backticks = 0
+  @code_spans.begin_block()
   @open_brackets = 0
 }
 
@@ -51,7 +50,7 @@ pub fn Scanner.read_line(
 ) -> (Size, Bool) {
   var at = start, is_text = @open_brackets > 0
   while source.get(at) is some(byte) and byte is not '\r' | '\n' {
-    if @backticks == 0 and @read_markup(edit findings, edit source, at) is some(end) {
+    if not @code_spans.is_open() and @read_markup(edit findings, edit source, at) is some(end) {
       at = end
     } else {
       is_text = is_text or not byte.is_space()
@@ -63,28 +62,16 @@ pub fn Scanner.read_line(
 }
 
 fn Scanner.pass_text(edit self, source: [u8], at: Size) -> Size {
-  if source[at] == '`' { return @pass_backticks(source, at) }
-  if @backticks > 0 { return at + 1 }
+  // Where the block ends isn't known yet, but it can't run past a blank line.
+  if source[at] == '`' and at >= @blank_line {
+    @blank_line = source_text.next_blank_line(source, at)
+    @code_spans.look_ahead(source[..@blank_line], at)
+  }
+
+  if @code_spans.pass(source, at) is some(next) { return next }
   if source[at] == '[' { @open_brackets += 1 }
   if source[at] == ']' and @open_brackets > 0 { @open_brackets -= 1 }
   at + syntax.character_size(source, at)
-}
-
-// Backticks that aren't matched before a blank line are text.
-fn Scanner.pass_backticks(edit self, source: [u8], start: Size) -> Size {
-  if start >= @blank_line {
-    @blank_line = source_text.next_blank_line(source, start)
-    @last_runs = inlines.last_backtick_runs(source[..@blank_line], start)
-  }
-
-  end = source.skip(start, "`")
-  if @backticks == end - start {
-    @backticks = 0
-  } else if @backticks == 0 and @last_runs.get(end - start) is some(last) and last > start {
-    @backticks = end - start
-  }
-
-  end
 }
 
 // What's masked keeps its braces or angle brackets, since it may be a link's address instead.
