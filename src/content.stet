@@ -3,6 +3,7 @@
 import ./html_links
 import ./link { Link, Span }
 import ./markdown
+import ./mdx
 
 // There's a piece of prose before each link, and one at the end.
 pub data Content { prose: List<Text>, links: List<Link> } where prose.size == links.size + 1
@@ -50,7 +51,8 @@ fn read_as(format: Format, text: Str) -> Content {
   claim result.bytes() == text.bytes
 
   spans = match format {
-    :markdown | :mdx => markdown.find_links(text, is_mdx: format is :mdx)
+    :markdown => markdown.find_links(text)
+    :mdx => mdx.find_links(text)
     :html => html_links.find_links(text)
     :other => List<Span>()
   }

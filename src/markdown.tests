@@ -222,10 +222,9 @@ test "an element's Markdown begins and ends at its tags, wherever they are in a 
   expect links_in(text.replace("\n", each("\n", "\r\n"))) == ["a.md"]
 }
 
-test "a backtick that's never matched hides an element's end tag, but none of MDX's markup" {
+test "a backtick that's never matched hides an element's end tag" {
   expect links_in("<div markdown>a ` </div>[x](a.md)") == ["a.md"]
   expect links_in("<div markdown>a </div>[x](a.md)") == []
-  expect links_in_mdx("a ` \{f[0](s)} [x](a.md)\n\n`") == ["a.md"]
 }
 
 test "code in an element is indented further than its tag, and a span doesn't begin with code" {
@@ -239,28 +238,6 @@ test "code in an element is indented further than its tag, and a span doesn't be
 
   expect links_in(text) == ["a.md"]
 }
-
-fn links_in_mdx(text: Str) -> List<Text> {
-  find_links(text, is_mdx: true).map(span => "{text[span.start..span.end]}")
-}
-
-test "in MDX, what isn't closed or only resembles markup hides no link" {
-  text = each(
-    "a \{ b\n\n[x](a.md) \{f[0](s)}",
-    "a < b <c [x](a.md) > d <!--",
-    "$a<b$ [x](a.md) $c>d$",
-    "<script>\n\n[x](a.md)",
-    "import a\n\n[x](a.md)",
-    "<Note>\n  export [x](a.md)\n</Note>",
-    "a | b\n-|-\nexport it | [x](a.md)",
-    "[x](<a.md>) [x](<mailto:a>) <https://example.com>",
-  )
-
-  expect links_in_mdx(text) == ["a.md"]
-}
-
-expect links_in_mdx(`[x](<a b.md>) [x]({url}/a) <img src={b}>`) == ["a b.md", `{url}/a`, `{b}`]
-expect links_in_mdx(`[x](<img src=a>) <A src={<img src=b />} />`) == ["img src=a", "b"]
 
 test "MDX's rules are for it alone" {
   expect links_in("export [x](a.md)\n\n\{[x](b.md)}") == ["a.md", "b.md"]

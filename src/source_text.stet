@@ -13,6 +13,13 @@ pub fn mask(edit text: [u8]) {
   }
 }
 
+const byte_order_mark = "\u{feff}"
+
+// Returns where the first line begins.
+pub fn first_line(source: [u8]) -> Size {
+  if source.starts_with(byte_order_mark) { byte_order_mark.size } else { 0 }
+}
+
 pub fn line_end(source: [u8], at: Size) -> Size {
   at + (source[at..].find_in(line_breaks) else source.size - at)
 }
