@@ -9,7 +9,7 @@ pub type Closers { missing: List<Text> = [] }
 pub fn Closers.new() -> Closers { Closers {} }
 
 // Returns where the next `closer` ends.
-pub fn Closers.end_of(edit self, closer: Str, source: [u8], from: Size) -> Size? {
+pub inline fn Closers.end_of(edit self, closer: Str, source: [u8], from: Size) -> Size? {
   if @missing.has(closer) { return none }
   if source[from..].find_bytes(closer) is some(size) { return from + size + closer.size }
   @missing.push(closer)

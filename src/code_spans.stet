@@ -27,7 +27,7 @@ pub fn CodeSpans.is_open(self) -> Bool { @backticks > 0 }
 pub fn CodeSpans.begin_block(edit self) { @backticks = 0 }
 
 // Passes a run of backticks or one byte of code. Returns none if there's neither at `at`.
-pub fn CodeSpans.pass(edit self, source: [u8], at: Size) -> Size? {
+pub inline fn CodeSpans.pass(edit self, source: [u8], at: Size) -> Size? {
   if source[at] == '`' { return @pass_backticks(source, at) }
   if @is_open() { at + 1 } else { none }
 }
@@ -44,7 +44,7 @@ pub fn CodeSpans.pass_span(edit self, source: [u8], start: Size) -> Size {
   at
 }
 
-fn CodeSpans.pass_backticks(edit self, source: [u8], start: Size) -> Size {
+inline fn CodeSpans.pass_backticks(edit self, source: [u8], start: Size) -> Size {
   end = source.skip(start, "`")
   if @backticks == end - start {
     @backticks = 0

@@ -157,7 +157,7 @@ fn Blocks.pass_quote_mark(edit self, edit line: Line) -> Bool {
 }
 
 fn Blocks.open_container(edit self, edit line: Line, depth: Size) -> Container? {
-  if @is_indented(line) { return none }
+  if line.is_blank() or @is_indented(line) { return none }
   if @pass_quote_mark(edit line) { return :quote }
   if lines.opens_aside(line.rest()) {
     @found.push(Block { kind: :phrase, start: line.at, end: line.source.size })

@@ -61,7 +61,7 @@ pub fn Scanner.read_line(
   (at, is_text)
 }
 
-fn Scanner.pass_text(edit self, source: [u8], at: Size) -> Size {
+inline fn Scanner.pass_text(edit self, source: [u8], at: Size) -> Size {
   // Where the block ends isn't known yet, but it can't run past a blank line.
   if source[at] == '`' and at >= @blank_line {
     @blank_line = source_text.next_blank_line(source, at)
