@@ -10,8 +10,9 @@ import ./doc_path { DocPath }
 import ./layout { DocId, Layout }
 import ./plans { Acceptance, Details, Plan }
 import ./preview
+import ./proposals { Asked, Proposal }
 import ./rehearsal { Step, Swap }
-import ./renames { BadRename, Move, Proposal, Rename }
+import ./renames { BadRename, Move, Rename }
 import ./state { database, State }
 import ./tree { Relinked, Tree }
 import ./undo
@@ -25,7 +26,7 @@ pub fn add_routes(edit router: http.Router<Text>) {
   router.with(http.Options { max_body: 2 << 20, time_limit: 120s, memory: 1 << 30 }, group => {
     // Saving the largest plan and encoding its reply can take more than the usual 250 ms.
     group.with(http.Options { cpu: 2s }, staging => {
-      staging.write("POST /plans", stage)
+      staging.write("POST /plans", stage_renames)
       staging.write("POST /plans/:id/undo", stage_undo)
     })
 
@@ -45,8 +46,8 @@ type Status = ready | blocked | stale | accepted
 data PlanView is Json {
   id: Text = "",
   status: Status,
-  undoes: Text?,
-  renames: List<Rename>,
+  undoes: Text? = none,
+  renames: List<Rename> = [],
   moves: List<Move>,
   matches: List<Int>? = none,
   skipped: List<undo.Skipped>? = none,
@@ -58,73 +59,63 @@ data PlanView is Json {
   removed_pages: List<DocPath>? = none,
 }
 
-fn preview_view(state: State, asked: [Rename], undoes: Text?, proposal: Proposal) -> PlanView {
+fn preview_view(state: State, proposal: Proposal) -> PlanView {
   found = preview.of(state.tree, proposal)
-  view = PlanView {
-    status: :blocked,
-    undoes,
-    renames: asked,
+  is_ready = found.conflicts.is_empty()
+  var view = PlanView {
+    status: if is_ready { :ready } else { :blocked },
     moves: proposal.moves,
     matches: proposal.matches,
-    skipped: undoes.map(other => undo.skipped(state.plans.moves_made_by(other), state.tree.layout)),
     conflicts: found.conflicts,
   }
 
-  if not found.conflicts.is_empty() { return view }
-  PlanView {
-    ..view,
-    status: :ready,
-    swaps: found.schedule.swaps,
-    steps: found.schedule.steps,
-    links_to_repair: found.relinked.sum(document => document.repaired),
-    new_pages: if proposal.leaves_pages {
-      found.new_pages.map(page => page.move.from)
-    } else {
-      none
-    },
-    removed_pages: if undoes is some(other) and state.plans.leaves_pages(other) {
-      proposal.removed_pages.map(page => page.path)
-    } else {
-      none
-    },
+  if is_ready {
+    view.swaps = found.schedule.swaps
+    view.steps = found.schedule.steps
+    view.links_to_repair = found.relinked.sum(document => document.repaired)
   }
+
+  match proposal.asked {
+    :renames(asked, leaves_pages) => {
+      view.renames = asked
+      if is_ready and leaves_pages { view.new_pages = found.new_pages.map(page => page.move.from) }
+    }
+    :undo(other) => {
+      view.undoes = other
+      view.skipped = undo.skipped(state.plans.moves_made_by(other), state.tree.layout)
+      if is_ready and state.plans.leaves_pages(other) {
+        view.removed_pages = proposal.removed_pages.map(page => page.path)
+      }
+    }
+  }
+
+  view
 }
 
 type Renames = List<Rename> where 1 <= it.size <= 1_000
 data NewPlan is Json { renames: Renames, leave_pages: Bool = false }
 
-// The tree may change between the read and the write, as it may at any time later. So nothing
-// that's read here is relied on when the plan is accepted.
-fn stage(caller: SignedIn<Text>, request: Request, new: NewPlan) -> Response {
-  view = database.read(request, state => {
-    proposal = renames.propose(new.renames, state.tree.layout) catch bad { fail refusal_of(bad) }
-    preview_view(state, new.renames, none, Proposal { ..proposal, leaves_pages: new.leave_pages })
-  })
-
-  save(caller, request, view, leaves_pages: new.leave_pages)
+fn stage_renames(caller: SignedIn<Text>, request: Request, new: NewPlan) -> Response {
+  stage(caller, request, :renames(new.renames, new.leave_pages))
 }
 
 fn stage_undo(caller: SignedIn<Text>, request: Request, id: Str) -> Response {
-  view = database.read(request, state => {
-    preview_view(state, [], id, state.plans.propose_undo(id, state.tree))
-  })
-
-  save(caller, request, view, leaves_pages: false)
+  stage(caller, request, :undo(id))
 }
 
-fn save(caller: SignedIn<Text>, request: Request, view: PlanView, leaves_pages: Bool) -> Response {
+// The tree may change between the read and the write, as it may at any time later. So nothing
+// that's read here is relied on when the plan is accepted.
+fn stage(caller: SignedIn<Text>, request: Request, asked: Asked) -> Response {
+  (view, details) = database.read(request, state => {
+    proposal = state.plans.propose(asked, state.tree) catch BadRename(bad) { fail refusal_of(bad) }
+    (preview_view(state, proposal), Details(proposal))
+  })
+
   database.write(request, caller, (state, tx) => {
     // This is inside the write, so that a retry gets its first reply even once the undo is
     // accepted.
-    if view.undoes is not none and view.moves.is_empty() {
+    if asked is :undo(_) and details.moves.is_empty() {
       fail error.conflict("No document is where the plan put it.", code: "nothing_to_undo")
-    }
-
-    details = Details {
-      renames: view.renames,
-      moves: view.moves,
-      undoes: view.undoes,
-      leaves_pages,
     }
 
     id = state.plans.stage(edit tx, details)
@@ -154,7 +145,7 @@ fn view_of(state: State, id: Str) -> PlanView {
 
   if state.plans.get(id).accepted is not none { return PlanView { ..staged, status: :accepted } }
   proposal = state.plans.proposal(details, state.tree) else return staged
-  PlanView { ..preview_view(state, details.renames, details.undoes, proposal), id }
+  PlanView { ..preview_view(state, proposal), id }
 }
 
 fn open_proposal(state: State, id: Str) -> Proposal {

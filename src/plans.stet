@@ -6,8 +6,9 @@ import server/store
 import ./history
 import ./layout { DocId }
 import ./preview
+import ./proposals { Asked, Proposal }
 import ./redirects { Redirects }
-import ./renames { Move, Proposal, Rename }
+import ./renames { Move, Rename, Renaming }
 import ./roles
 import ./tree { Tree }
 import ./undo
@@ -17,14 +18,26 @@ pub const max_open_plans = 20  // for each member
 pub data Acceptance is Json { by: Text, at: Moment }
 pub data Plan { author: Text, staged_at: Moment, accepted: Acceptance? = none }
 
-// What the writer asked for, and the moves that it came to when it was staged. An undo has another
-// plan's id in place of renames.
+// What was asked for, and the moves that it came to when it was staged. This is how it's saved, so
+// the fields of `Asked` are laid out as older releases had them.
 pub data Details {
   renames: List<Rename>,
   moves: List<Move>,
   undoes: Text? = none,
   leaves_pages: Bool = false,
 } where undoes is none or renames.is_empty()
+
+pub fn Details.new(take proposal: Proposal) -> Details {
+  Proposal { asked, moves, .. } = take proposal
+  match take asked {
+    :renames(renames, leaves_pages) => Details { renames, moves, leaves_pages }
+    :undo(plan) => Details { renames: [], moves, undoes: plan }
+  }
+}
+
+fn Details.asked(self) -> Asked {
+  if @undoes is some(plan) { :undo(plan) } else { :renames(@renames, @leaves_pages) }
+}
 
 pub data PlanIndexes { open_by_author: store.Index<Text> }
 
@@ -68,18 +81,24 @@ pub fn Plans.leaves_pages(self, id: Str) -> Bool {
   @details.read(id, details => details.leaves_pages) == true
 }
 
-// What an undo of this plan would move and take away now.
-pub fn Plans.propose_undo(self, id: Str, tree: Tree) -> Proposal {
-  if @get(id).accepted is none {
-    fail error.conflict("Only an accepted plan can be undone.", code: "not_accepted")
+pub fn Plans.propose(self, asked: Asked, tree: Tree) -> Proposal {
+  claim if succeeds and asked is :undo(_) { result.conflicts.is_empty() }
+
+  match asked {
+    :renames(wanted, _) => {
+      Renaming { moves, conflicts, matches } = renames.propose(wanted, tree.layout)
+      Proposal { asked, moves, conflicts, matches }
+    }
+    :undo(id) => {
+      if @get(id).accepted is none {
+        fail error.conflict("Only an accepted plan can be undone.", code: "not_accepted")
+      }
+
+      moves = undo.propose(@moves_made_by(id), tree.layout)
+      removed_pages = undo.pages_to_remove(id, moves, tree)
+      Proposal { asked, moves, removed_pages }
+    }
   }
-
-  @undo_of(id, tree)
-}
-
-fn Plans.undo_of(self, id: Str, tree: Tree) -> Proposal {
-  back = undo.propose(@moves_made_by(id), tree.layout)
-  Proposal { ..back, removed_pages: undo.pages_to_remove(id, back.moves, tree) }
 }
 
 pub fn Plans.moves_made_by(self, id: Str) -> List<Move> {
@@ -256,20 +275,14 @@ pub fn Plans.proposal(self, staged: Details, tree: Tree) -> Proposal? {
 
   claim if result is some(current) {
     current.starts_from(tree.layout)
-      and current.leaves_pages == (staged.leaves_pages and staged.undoes is none)
+      and current.leaves_pages() == (staged.leaves_pages and staged.undoes is none)
       and every page in current.removed_pages {
         staged.undoes is some(other) and undo.may_remove(other, page.id, page.move, tree)
       }
   }
 
-  fresh = if staged.undoes is some(other) {
-    @undo_of(other, tree)
-  } else {
-    renamed = renames.propose(staged.renames, tree.layout) catch _ {
-      panic("the renames were read when staged")
-    }
-
-    Proposal { ..renamed, leaves_pages: staged.leaves_pages }
+  fresh = @propose(staged.asked(), tree) catch _ {
+    panic("what's asked was checked when it was staged")
   }
 
   if fresh.moves == staged.moves { fresh } else { none }

@@ -7,9 +7,10 @@ import ./content { Content }
 import ./layout { DocId, Layout }
 import ./link { Link }
 import ./moved_pages { NewPage, RemovedPage }
+import ./proposals { Proposal }
 import ./quota
 import ./rehearsal { Schedule }
-import ./renames { Move, Proposal }
+import ./renames { Move }
 import ./repair { Relocation }
 import ./route { Place }
 import ./tree { Relinked, Tree }
@@ -24,7 +25,7 @@ pub data Preview {
 
 pub fn of(tree: Tree, proposal: Proposal) -> Preview {
   claim if result.conflicts.is_empty() { proposal.conflicts.is_empty() }
-  claim proposal.leaves_pages or result.new_pages.is_empty()
+  claim proposal.leaves_pages() or result.new_pages.is_empty()
   claim every page in result.new_pages {
     page.is_true() and proposal.moves.has(page.move) and content.has_markdown_ending(page.move.from)
   }
@@ -57,7 +58,7 @@ pub fn of(tree: Tree, proposal: Proposal) -> Preview {
     return Preview { conflicts: proposal.conflicts + collisions }
   }
 
-  new_pages = if proposal.leaves_pages {
+  new_pages = if proposal.leaves_pages() {
     rehearsal.pages_beside(after, proposal.moves, tree.last_id)
   } else {
     List<NewPage>()
@@ -103,7 +104,7 @@ fn destinations(proposal: Proposal) -> Map<Text, Text> {
 
 // The pages that a plan would leave, even if it's blocked. This follows no links.
 pub fn new_pages_of(tree: Tree, proposal: Proposal) -> List<NewPage> {
-  if not proposal.leaves_pages { return [] }
+  if not proposal.leaves_pages() { return [] }
   (after, collisions) = rehearsal.place(tree.layout, proposal.moves)
   rehearsal.clear_of(collisions, rehearsal.pages_beside(after, proposal.moves, tree.last_id))
 }

@@ -1,9 +1,8 @@
-import ./renames { Rename }
-import ./samples { SamplePath, cannot_coexist, tree_of, without_clashes }
+import ./samples { SamplePath, cannot_coexist, proposal_of, tree_of, without_clashes }
 
 fn preview_of(documents: [(Str, Str)], from: Str, to: Str) -> Preview {
   sample = tree_of(documents)
-  of(sample, renames.propose([Rename { from, to }], sample.layout))
+  of(sample, proposal_of(sample, [(from, to)]))
 }
 
 test "links are repaired in documents that move and in those that stay" {
@@ -62,8 +61,7 @@ test "nor can it take the tree's links over theirs" {
 }
 
 fn preview_with_pages(sample: Tree, asked: [(Str, Str)]) -> Preview {
-  proposal = renames.propose(asked.map(((from, to)) => Rename { from, to }), sample.layout)
-  of(sample, Proposal { ..proposal, leaves_pages: true })
+  of(sample, proposal_of(sample, asked, leaves_pages: true))
 }
 
 test "an old path gets no page if that would collide with a new one" {
@@ -81,8 +79,8 @@ test "blocked or not, a plan shows a page just where that collides with no docum
   targets = kept.map(((from, to)) => "{(to else from).path()}.md")
 
   sample = tree_of(sources.map(path => (path[..], "")))
-  asked = List.filled_by(sources.size, i => Rename { from: sources[i], to: targets[i] })
-  proposal = Proposal { ..renames.propose(asked, sample.layout), leaves_pages: true }
+  asked = List.filled_by(sources.size, i => (sources[i][..], targets[i][..]))
+  proposal = proposal_of(sample, asked, leaves_pages: true)
   expect new_pages_of(sample, proposal).map(page => "{page.move.from}").sorted()
     == sources.filter(path => not targets.any(other => cannot_coexist(path, other))).sorted()
 }

@@ -3,7 +3,6 @@ import json { Json }
 import ./conflict { Conflict }
 import ./doc_path { DocPath, case_key }
 import ./layout { DocId, Layout }
-import ./moved_pages { RemovedPage }
 import ./pattern { Mistake, Pattern, Template }
 
 type Written = Text where 1 <= it.size <= doc_path.max_size
@@ -32,18 +31,12 @@ pub fn path_map(moves: [Move]) -> Map<Text, Text> {
 }
 
 // `matches` has the number of documents that each rename applied to.
-pub data Proposal {
-  moves: List<Move> = [],
-  conflicts: List<Conflict> = [],
-  matches: List<Int>,
-  leaves_pages: Bool = false,
-  removed_pages: List<RemovedPage> = [],
-}
+pub data Renaming { moves: List<Move> = [], conflicts: List<Conflict> = [], matches: List<Int> }
 
 pub data BadRename { index: Size, mistake: Mistake }
 
 // Every rename looks at the tree as it is now, and a document follows the first that matches it.
-pub fn propose(renames: [Rename], layout: Layout) -> Proposal {
+pub fn propose(renames: [Rename], layout: Layout) -> Renaming {
   claim if succeeds {
     every move in result.moves {
       layout.paths.row(move.id) == move.from and not move.nests_a_folder(renames)
@@ -57,18 +50,18 @@ pub fn propose(renames: [Rename], layout: Layout) -> Proposal {
     renamers.push(Renamer(rename) catch mistake { fail BadRename { index, mistake } })
   }
 
-  var proposal = Proposal { matches: List.filled(renames.size, 0) }
+  var renaming = Renaming { matches: List.filled(renames.size, 0) }
   rows = layout.paths.all().to_list().sorted_by(((_, path)) => doc_path.reading_order(path))
   prove every (id, from) in rows { layout.paths.row(id) == from }
   for (id, from) in rows {
     invariant renamers.size == renames.size
     invariant every i in 0..renames.size { renamers[i].rename == renames[i] }
-    invariant every move in proposal.moves {
+    invariant every move in renaming.moves {
       layout.paths.row(move.id) == move.from and not move.nests_a_folder(renames)
     }
 
     (index, renamed) = apply_first(edit renamers, from) else continue
-    proposal.matches[index] += 1
+    renaming.matches[index] += 1
     prove every i in 0..index { not renames[i].applies_to(from) }
     prove renames[index].takes(from, renamed.from.size)
     prove every i in 0..renames.size {
@@ -80,10 +73,10 @@ pub fn propose(renames: [Rename], layout: Layout) -> Proposal {
       }
     }
 
-    proposal.add(id, from, renamed)
+    renaming.add(id, from, renamed)
   }
 
-  proposal
+  renaming
 }
 
 fn apply_first(edit renamers: List<Renamer>, path: Str) -> (Size, Renamed)? {
@@ -106,7 +99,7 @@ fn apply_first(edit renamers: List<Renamer>, path: Str) -> (Size, Renamed)? {
 // The start of a document's path that a rename matched, and what takes its place.
 data Renamed { from: Text, to: Text }
 
-fn Proposal.add(edit self, id: DocId, from: DocPath, renamed: Renamed) {
+fn Renaming.add(edit self, id: DocId, from: DocPath, renamed: Renamed) {
   proved require from.starts_with(renamed.from)
 
   // A document that can't move blocks the plan, and isn't just left out of it.
@@ -217,14 +210,6 @@ fn Renamer.rename_whole(edit self, name: Str) -> Renamed? {
   to = @template.fill(parts, @rename.start + count * @rename.step)
   count += 1
   Renamed { from: name, to }
-}
-
-// Each document is where the proposal says, and each page that goes is for one of its moves.
-pub spec fn Proposal.starts_from(self, layout: Layout) -> Bool {
-  (every move in @moves { layout.paths.row(move.id) == move.from })
-    and every page in @removed_pages {
-      layout.paths.row(page.id) == page.path and @moves.has(page.move)
-    }
 }
 
 // Whether the move comes from a folder's rename, and leaves the document deeper in that folder.

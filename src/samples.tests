@@ -2,6 +2,9 @@
 import ./content
 import ./doc_path { DocPath }
 import ./layout { Layout }
+import ./plans { Plans }
+import ./proposals { Proposal }
+import ./renames { Rename }
 import ./tree { Tree }
 
 pub fn layout_of(paths: [Str]) -> Layout {
@@ -15,6 +18,12 @@ pub fn tree_of(documents: [(Str, Str)]) -> Tree {
   var made = Tree()
   for (path, text) in documents { _ = made.add(path, content.read(path, text)) }
   made
+}
+
+// Each rename is given as its `from` and its `to`.
+pub fn proposal_of(sample: Tree, renames: [(Str, Str)], leaves_pages: Bool = false) -> Proposal {
+  asked = renames.map(((from, to)) => Rename { from, to })
+  Plans().propose(:renames(asked, leaves_pages), sample)
 }
 
 // Generated paths are made from so few names that they often clash.

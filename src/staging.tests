@@ -10,12 +10,12 @@ pub fn as_maintainer(now: Moment = Moment.epoch()) -> Tx { saved_state.fake_tx("
 
 // The plan that these renames would be staged as now.
 pub fn plan_of(state: State, asked: [Rename], leaves_pages: Bool = false) -> Details {
-  Details { renames: asked, moves: renames.propose(asked, state.tree.layout).moves, leaves_pages }
+  Details(state.plans.propose(:renames(asked, leaves_pages), state.tree))
 }
 
 // The plan that an undo would be staged as now.
 pub fn undo_of(state: State, plan: Str) -> Details {
-  Details { renames: [], moves: state.plans.propose_undo(plan, state.tree).moves, undoes: plan }
+  Details(state.plans.propose(:undo(plan), state.tree))
 }
 
 // Returns the plan's id.

@@ -1,13 +1,12 @@
 // Puts a document together from generated pieces, moves it, and says what its whole text has to be.
 // That covers the finding of links, which the proofs take for granted.
 import ./preview
-import ./renames { Rename }
-import ./samples { tree_of }
+import ./samples { proposal_of, tree_of }
 
 // Moves the document from g/ to h/, and returns its text. Only g/b.md and g/$.md are stored too.
 fn moved(name: Str, text: Str) -> Text {
   var tree = tree_of([("g/{name}", text), ("g/b.md", ""), ("g/$.md", "")])
-  proposal = renames.propose([Rename { from: "g/{name}", to: "h/{name}" }], tree.layout)
+  proposal = proposal_of(tree, [("g/{name}", "h/{name}")])
   found = preview.of(tree, proposal)
   expect found.conflicts == []
   tree.reorganize(proposal.moves, found.relinked)

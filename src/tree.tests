@@ -1,6 +1,6 @@
 import ./conflict { Conflict }
 import ./preview
-import ./samples { tree_of }
+import ./samples { proposal_of, tree_of }
 
 fn Tree.write(edit self, path: Str, text: Str) { _ = @add(path, content.read(path, text)) }
 
@@ -65,11 +65,11 @@ test "a plan's pages may fill the tree, along with its longer links, but not tak
 
   var sample = Tree { usage }
   sample.write("a.md", "[](a.md)")
-  moves = [Move { id: 1, from: "a.md", to: "bb.md" }]
-  found = preview.of(sample, renames.Proposal { moves, matches: [], leaves_pages: true })
+  proposal = proposal_of(sample, [("a.md", "bb.md")], leaves_pages: true)
+  found = preview.of(sample, proposal)
   if room == 0 {
     expect found.conflicts == []
-    sample.carry_out("plan", moves, found.relinked, found.new_pages, [])
+    sample.carry_out("plan", proposal.moves, found.relinked, found.new_pages, [])
     expect sample.usage
       == usage.plus(Usage { documents: 2, prose_bytes: 29, links: 2, link_bytes: 10 })
   } else {

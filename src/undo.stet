@@ -4,19 +4,18 @@ import json { Json }
 import ./base
 import ./layout { DocId, Layout }
 import ./moved_pages { RemovedPage }
-import ./renames { Move, Proposal }
+import ./renames { Move }
 import ./tree { Tree }
 
 // Sends back each document that's at the path that `made` gave it.
-pub fn propose(made: [Move], layout: Layout) -> Proposal {
-  claim result.conflicts.is_empty()
-  claim every back in result.moves {
+pub fn propose(made: [Move], layout: Layout) -> List<Move> {
+  claim every back in result {
     layout.paths.row(back.id) == back.from and any move in made { reverses(back, move) }
   }
 
   claim every move in made {
     if layout.paths.row(move.id) == move.to {
-      any back in result.moves { reverses(back, move) }
+      any back in result { reverses(back, move) }
     }
   }
 
@@ -27,7 +26,7 @@ pub fn propose(made: [Move], layout: Layout) -> Proposal {
     }
   }
 
-  Proposal { moves, matches: [] }
+  moves
 }
 
 // The pages that `plan` left for the documents that come back, in the order of their moves. One
