@@ -3,18 +3,15 @@ import error
 import json { Json }
 import server/http { Created, Reply, Request, Response, SignedIn, Staff }
 import server/verbs { Verbs }
-import ./base
 import ./conflict { Conflict }
 import ./cursors
 import ./doc_path { DocPath }
-import ./layout { DocId, Layout }
 import ./plans { Acceptance, Details, Plan }
-import ./preview
+import ./preview { DocumentLinks, Placed }
 import ./proposals { Asked, Proposal }
 import ./rehearsal { Step, Swap }
 import ./renames { BadRename, Move, Rename }
 import ./state { database, State }
-import ./tree { Relinked, Tree }
 import ./undo
 
 pub fn add_routes(edit router: http.Router<Text>) {
@@ -153,62 +150,22 @@ fn open_proposal(state: State, id: Str) -> Proposal {
   state.plans.proposal(state.plans.details_of(id), state.tree) else fail plans.stale()
 }
 
-// A new page has no id until the plan is accepted.
-data Placed is Json { id: DocId?, path: Text, was: Text? }
 data TreeView is Json { documents: List<Placed> }
 
-// A blocked plan has a tree too, in which documents may share a path.
 fn show_tree(_: SignedIn<Text>, request: Request, id: Str) -> TreeView {
   database.read(request, state => {
-    proposal = open_proposal(state, id)
-    moved = renames.path_map(proposal.moves)
-    kept = rehearsal.without(proposal.removed_pages, state.tree.layout)
-    var documents = kept.paths.all().to_list().map(((document, path)) => match moved.get(path) {
-      some(to) => Placed { id: document, path: to, was: path }
-      none => Placed { id: document, path, was: none }
-    })
-
-    for page in preview.new_pages_of(state.tree, proposal) {
-      documents.push(Placed { id: none, path: page.move.from, was: none })
-    }
-
-    TreeView { documents: documents.sorted_by(placed => layout.sort_key(placed.path)) }
+    TreeView { documents: preview.tree_after(state.tree, open_proposal(state, id)) }
   })
 }
 
-data Repair is Json { from: Text, to: Text }
-
-// `broken` has the links that reach no document now. One that's rewritten is in `repairs` too.
-data DocumentLinks is Json { path: Text, repairs: List<Repair> = [], broken: List<Text> = [] }
 data LinksView is Json { documents: List<DocumentLinks> }
 
 // The reply may be 80 MB, so it's encoded inside the read, where other requests get their turns.
 fn show_links(_: SignedIn<Text>, request: Request, id: Str) -> Response {
   database.read(request, state => {
-    proposal = open_proposal(state, id)
-    found = preview.of(state.tree, proposal)
+    found = preview.of(state.tree, open_proposal(state, id))
     if not found.conflicts.is_empty() { fail plans.blocked() }
-    kept = rehearsal.without(proposal.removed_pages, state.tree.layout)
-    http.json_of(200, LinksView { documents: link_report(state.tree, kept, found.relinked) })
-  })
-}
-
-fn link_report(tree: Tree, kept: Layout, relinked: [Relinked]) -> List<DocumentLinks> {
-  repaired = Map.of(relinked, document => (document.id, document.links))
-  paths = tree.layout.all_paths()
-  kept.paths.all_by(it => it.key).to_list().filter_map(((id, path)) => {
-    var entry = DocumentLinks { path }
-    old_links = tree.links_of(id)
-    reached = base.reach_all(old_links, path, paths)
-    for i, link in old_links {
-      if repaired.get(id) is some(links) and not links[i].is_same_as(link) {
-        entry.repairs.push(Repair { from: link.written, to: links[i].written })
-      }
-
-      if reached[i] is none { entry.broken.push(link.written) }
-    }
-
-    if entry.repairs.is_empty() and entry.broken.is_empty() { none } else { entry }
+    http.json_of(200, LinksView { documents: found.link_report(state.tree) })
   })
 }
 

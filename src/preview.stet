@@ -1,6 +1,7 @@
 // Works out all that a set of moves would do to the tree, without changing it.
 part proofs/preview
 
+import json { Json }
 import ./base { origin }
 import ./conflict { Conflict }
 import ./content { Content }
@@ -15,9 +16,11 @@ import ./repair { Relocation }
 import ./route { Place }
 import ./tree { Relinked, Tree }
 
-// The schedule, the links and the pages are only filled in if there are no conflicts.
+// If there are conflicts, nothing else is filled in. `kept` has the documents that stay stored, at
+// their present paths.
 pub data Preview {
   conflicts: List<Conflict>,
+  kept: Layout = Layout {},
   schedule: Schedule = Schedule {},
   relinked: List<Relinked> = [],
   new_pages: List<NewPage> = [],
@@ -52,14 +55,14 @@ pub fn of(tree: Tree, proposal: Proposal) -> Preview {
     }
   }
 
-  cleared = rehearsal.without(proposal.removed_pages, tree.layout)
-  (after, collisions) = rehearsal.place(cleared, proposal.moves)
+  kept = rehearsal.without(proposal.removed_pages, tree.layout)
+  (after, collisions) = rehearsal.place(kept, proposal.moves)
   if not proposal.conflicts.is_empty() or not collisions.is_empty() {
     return Preview { conflicts: proposal.conflicts + collisions }
   }
 
   new_pages = if proposal.leaves_pages() {
-    rehearsal.pages_beside(after, proposal.moves, tree.last_id)
+    rehearsal.pages_beside(after, collisions, proposal.moves, tree.last_id)
   } else {
     List<NewPage>()
   }
@@ -89,8 +92,8 @@ pub fn of(tree: Tree, proposal: Proposal) -> Preview {
     keeps_links_true(relocation, relinked, proposal, new_pages, tree, moved)
   }
 
-  schedule = rehearsal.schedule(cleared, after, proposal.moves)
-  Preview { conflicts, schedule, relinked, new_pages }
+  schedule = rehearsal.schedule(kept, after, proposal.moves)
+  Preview { conflicts, kept, schedule, relinked, new_pages }
 }
 
 // Where the links to each path have to lead. Those to a page that's taken away go to its document.
@@ -100,13 +103,6 @@ fn destinations(proposal: Proposal) -> Map<Text, Text> {
   var paths = renames.path_map(proposal.moves)
   for page in proposal.removed_pages { paths[page.path] = page.move.to }
   paths
-}
-
-// The pages that a plan would leave, even if it's blocked. This follows no links.
-pub fn new_pages_of(tree: Tree, proposal: Proposal) -> List<NewPage> {
-  if not proposal.leaves_pages() { return [] }
-  (after, collisions) = rehearsal.place(tree.layout, proposal.moves)
-  rehearsal.clear_of(collisions, rehearsal.pages_beside(after, proposal.moves, tree.last_id))
 }
 
 // The first page that the tree has no room for, once its links are repaired.
@@ -196,4 +192,52 @@ fn read_back(body: Content, path: Str) -> List<Link>? {
 
 fn are_same(links: [Link], others: [Link]) -> Bool {
   links.size == others.size and every i in 0..links.size { links[i].is_same_as(others[i]) }
+}
+
+// A new page has no id until the plan is accepted.
+pub data Placed is Json { id: DocId?, path: Text, was: Text? }
+
+// A blocked plan has a tree too, in which documents may share a path. This is apart from `of`, so
+// that showing a tree needn't follow every link.
+pub fn tree_after(tree: Tree, proposal: Proposal) -> List<Placed> {
+  kept = rehearsal.without(proposal.removed_pages, tree.layout)
+  moved = renames.path_map(proposal.moves)
+  var documents = kept.paths.all().to_list().map(((id, path)) => match moved.get(path) {
+    some(to) => Placed { id, path: to, was: path }
+    none => Placed { id, path, was: none }
+  })
+
+  if proposal.leaves_pages() {
+    (after, collisions) = rehearsal.place(kept, proposal.moves)
+    for page in rehearsal.pages_beside(after, collisions, proposal.moves, tree.last_id) {
+      documents.push(Placed { id: none, path: page.move.from, was: none })
+    }
+  }
+
+  documents.sorted_by(placed => layout.sort_key(placed.path))
+}
+
+pub data Repair is Json { from: Text, to: Text }
+
+// `broken` has the links that reach no document now. One that's rewritten is in `repairs` too.
+pub data DocumentLinks is Json { path: Text, repairs: List<Repair> = [], broken: List<Text> = [] }
+
+// Lists each document that has a link to repair or a broken one, in order of path.
+pub fn Preview.link_report(self, tree: Tree) -> List<DocumentLinks> {
+  repaired = Map.of(@relinked, document => (document.id, document.links))
+  paths = tree.layout.all_paths()
+  @kept.paths.all_by(it => it.key).to_list().filter_map(((id, path)) => {
+    var entry = DocumentLinks { path }
+    old_links = tree.links_of(id)
+    reached = base.reach_all(old_links, path, paths)
+    for i, link in old_links {
+      if repaired.get(id) is some(links) and not links[i].is_same_as(link) {
+        entry.repairs.push(Repair { from: link.written, to: links[i].written })
+      }
+
+      if reached[i] is none { entry.broken.push(link.written) }
+    }
+
+    if entry.repairs.is_empty() and entry.broken.is_empty() { none } else { entry }
+  })
 }

@@ -81,7 +81,8 @@ test "blocked or not, a plan shows a page just where that collides with no docum
   sample = tree_of(sources.map(path => (path[..], "")))
   asked = List.filled_by(sources.size, i => (sources[i][..], targets[i][..]))
   proposal = proposal_of(sample, asked, leaves_pages: true)
-  expect new_pages_of(sample, proposal).map(page => "{page.move.from}").sorted()
+  pages = tree_after(sample, proposal).filter(placed => placed.id is none)
+  expect pages.map(page => page.path).sorted()
     == sources.filter(path => not targets.any(other => cannot_coexist(path, other))).sorted()
 }
 

@@ -57,8 +57,14 @@ pub fn place(before: Layout, moves: [Move]) -> (Layout, List<Conflict>) {
   (after, collisions)
 }
 
-// A page for each Markdown document's old path, unless it would collide with what's been placed.
-pub fn pages_beside(placed: Layout, moves: [Move], last_id: DocId) -> List<NewPage> {
+// A page for each Markdown document's old path, unless it would collide with a document's new one.
+// `placed` and `collisions` are what `place` returned for the moves.
+pub fn pages_beside(
+  placed: Layout,
+  collisions: [Conflict],
+  moves: [Move],
+  last_id: DocId,
+) -> List<NewPage> {
   claim every page in result {
     page.is_true() and moves.has(page.move) and content.has_markdown_ending(page.move.from)
   }
@@ -74,11 +80,11 @@ pub fn pages_beside(placed: Layout, moves: [Move], last_id: DocId) -> List<NewPa
     }
   }
 
-  pages
+  clear_of(collisions, pages)
 }
 
 // A move that collides isn't placed, but its new path still keeps a page away.
-pub fn clear_of(collisions: [Conflict], pages: [NewPage]) -> List<NewPage> {
+fn clear_of(collisions: [Conflict], take pages: List<NewPage>) -> List<NewPage> {
   if collisions.is_empty() { return pages }
 
   var kept = Layout {}
