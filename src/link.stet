@@ -6,9 +6,16 @@ pub type Syntax = markdown | html
 // The path in a link's address, exactly as the document has it. An HTML document may have one base.
 pub data Link { written: Text, syntax: Syntax, is_base: Bool = false, is_in_formula: Bool = false }
 
-// Rewriting a link that has a dollar sign can put others in or out of a formula, so that's ignored.
-pub fn Link.is_same_as(self, other: Link) -> Bool {
+// Whether two links have the same address, read in the same way. Ask this of a link before and
+// after a repair, and keep `==` for whether a stored link is up to date. That also compares
+// `is_in_formula`, which depends on the text around the link. Repairing another link that has a
+// dollar sign can change it, and so can a new ending, though this link stays as it's written.
+pub fn Link.is_written_like(self, other: Link) -> Bool {
   @written == other.written and @syntax == other.syntax and @is_base == other.is_base
+}
+
+pub fn are_written_alike(links: [Link], others: [Link]) -> Bool {
+  links.size == others.size and every i in 0..links.size { links[i].is_written_like(others[i]) }
 }
 
 // Where the address of a link is in a document's bytes.
@@ -74,13 +81,15 @@ pub fn add_address(edit spans: List<Span>, source: [u8], span: Span) {
   }
 }
 
-// A site's generator may replace such a link, as it does {{site.url}}/a.png or @site/a.png. One in
-// a formula, as in $L[f](s)$, is treated the same way.
+// A site's generator may replace such a link, as it does {{site.url}}/a.png or @site/a.png.
 pub fn Link.may_be_placeholder(self) -> Bool {
-  @is_in_formula
-    or @written.bytes.first() is some('@' | '~' | '$')
+  @written.bytes.first() is some('@' | '~' | '$')
     or @written.bytes.any(byte => byte is '{' | '<' | '\r' | '\n')
 }
+
+// A placeholder, or a part of a formula such as $L[f](s)$, may not be an address at all. So unless
+// it reaches a document, it stays as it's written.
+pub fn Link.is_left_if_broken(self) -> Bool { @is_in_formula or @may_be_placeholder() }
 
 // Returns the path with all its escapes undone, which needn't be text.
 pub fn Link.decoded(self) -> List<u8> {

@@ -69,7 +69,7 @@ fn preview_view(state: State, proposal: Proposal) -> PlanView {
   if is_ready {
     view.swaps = found.schedule.swaps
     view.steps = found.schedule.steps
-    view.links_to_repair = found.relinked.sum(document => document.repaired)
+    view.links_to_repair = found.relinked.sum(document => document.repaired.size)
   }
 
   match proposal.asked {

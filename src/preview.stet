@@ -151,7 +151,11 @@ fn relink(
       break
     }
 
-    if links == old_links and content.format_of(to) == content.format_of(path) { continue }
+    repaired = repaired_among(links, old_links)
+    if repaired.is_empty() and content.format_of(to) == content.format_of(path) {
+      proof keeps_same_links(relocation, old_links, path, links, old_links)
+      continue
+    }
 
     body = Content { prose: tree.prose_of(id), links }
     if not quota.usage_of(body).fits_in_document() {
@@ -165,33 +169,39 @@ fn relink(
     }
 
     proof keeps_same_links(relocation, old_links, path, body.links, found)
-    if found != old_links {
-      var repaired = 0
-      for i, written in found {
-        if not written.is_same_as(old_links[i]) { repaired += 1 }
-      }
 
-      relinked.push(Relinked { id, links: found, repaired })
-    }
+    // Even with no repair, a link may have gone in or out of a formula, and that has to be stored.
+    if found != old_links { relinked.push(Relinked { id, links: found, repaired }) }
   }
 
   (relinked, conflicts)
 }
 
+// The positions of the links that a preview counts and lists as repairs.
+fn repaired_among(links: [Link], old_links: [Link]) -> List<Size> {
+  require links.size == old_links.size
+  claim result.is_empty() == link.are_written_alike(old_links, links)
+
+  var positions = List<Size>()
+  for i, now in links {
+    if not now.is_written_like(old_links[i]) { positions.push(i) }
+  }
+
+  positions
+}
+
 // Returns the links that a reader of the new text would find, if they're just these. That can fail
 // if a new name gives it another format, or if an old address had a bracket or a quote that paired
-// with one outside it.
+// with one outside it. They only have to be written alike, since it's this reading that says which
+// of them are now in a formula.
 fn read_back(body: Content, path: Str) -> List<Link>? {
   claim if result is some(links) {
-    content.is_reading(content.format_of(path), body.prose, links) and are_same(links, body.links)
+    content.is_reading(content.format_of(path), body.prose, links)
+      and link.are_written_alike(links, body.links)
   }
 
   Content { prose, links } = content.read(path, body.text())
-  if prose == body.prose and are_same(links, body.links) { links } else { none }
-}
-
-fn are_same(links: [Link], others: [Link]) -> Bool {
-  links.size == others.size and every i in 0..links.size { links[i].is_same_as(others[i]) }
+  if prose == body.prose and link.are_written_alike(links, body.links) { links } else { none }
 }
 
 // A new page has no id until the plan is accepted.
@@ -224,18 +234,18 @@ pub data DocumentLinks is Json { path: Text, repairs: List<Repair> = [], broken:
 
 // Lists each document that has a link to repair or a broken one, in order of path.
 pub fn Preview.link_report(self, tree: Tree) -> List<DocumentLinks> {
-  repaired = Map.of(@relinked, document => (document.id, document.links))
+  positions = Map.of_pairs(List.filled_by(@relinked.size, at => (@relinked[at].id, at)))
   paths = tree.layout.all_paths()
   @kept.paths.all_by(it => it.key).to_list().filter_map(((id, path)) => {
     var entry = DocumentLinks { path }
     old_links = tree.links_of(id)
-    reached = base.reach_all(old_links, path, paths)
-    for i, link in old_links {
-      if repaired.get(id) is some(links) and not links[i].is_same_as(link) {
-        entry.repairs.push(Repair { from: link.written, to: links[i].written })
-      }
+    if positions.get(id) is some(at) {
+      Relinked { links, repaired, .. } = @relinked[at]
+      entry.repairs = repaired.map(i => Repair { from: old_links[i].written, to: links[i].written })
+    }
 
-      if reached[i] is none { entry.broken.push(link.written) }
+    for i, reached in base.reach_all(old_links, path, paths) {
+      if reached is none { entry.broken.push(old_links[i].written) }
     }
 
     if entry.repairs.is_empty() and entry.broken.is_empty() { none } else { entry }

@@ -9,7 +9,7 @@ test "links are repaired in documents that move and in those that stay" {
   documents = [("a.md", "[b](b.md) [gone](gone.md)"), ("b.md", "[a](a.md)"), ("c.md", "[b](b.md)")]
   found = preview_of(documents, "a.md", "x/a.md")
   expect found.conflicts == [] and found.schedule.steps.size == 1
-  expect found.relinked.map(each => (each.id, each.repaired)) == [(1, 2), (2, 1)]
+  expect found.relinked.map(each => (each.id, each.repaired.size)) == [(1, 2), (2, 1)]
   expect found.relinked.flat_map(each => each.links.map(one => one.written))
     == ["../b.md", "../gone.md", "x/a.md"]
 }
@@ -42,7 +42,7 @@ test "a link that only goes in or out of a formula isn't repaired, and blocks no
     each(("[](a$) [](s)$", "a$", "b", 1), ("$<a href=s>$", "n.md", "n.html", 0))
 
   found = preview_of([("n.md", text), ("a$", "")], from, to)
-  expect found.conflicts == [] and found.relinked.map(each => each.repaired) == [repaired]
+  expect found.conflicts == [] and found.relinked.map(each => each.repaired.size) == [repaired]
   expect found.relinked[0].links.last() is some(Link { written: "s", is_in_formula: false, .. })
 }
 

@@ -129,7 +129,7 @@ fn to_same_place(written: Link, from: Place, to: Place) -> Link {
 
   address = written.decoded()
   place = route.follow(address, from)
-  if written.may_be_placeholder() or route.follow(address, to) == place { return written }
+  if written.is_left_if_broken() or route.follow(address, to) == place { return written }
 
   style = style_of(written, address)
   shortest = route.to_place(to, place, style)

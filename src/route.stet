@@ -269,10 +269,11 @@ pub spec fn rank(written: Link, from: Place, path: Str) -> Int? {
 }
 
 // A link that reaches no document names the same place from its new folder. It's unchanged if that
-// does so, if it may be a placeholder, or if its document leaves all such links alone.
+// does so, if it may be a placeholder or is in a formula, or if its document leaves all such links
+// alone.
 pub spec fn keeps_place(was: Link, from: Place, now: Link, to: Place, leaves_broken: Bool) -> Bool {
-  if leaves_broken or was.may_be_placeholder() or place_of(was, to) == place_of(was, from) {
-    now.is_same_as(was)
+  if leaves_broken or was.is_left_if_broken() or place_of(was, to) == place_of(was, from) {
+    now.is_written_like(was)
   } else {
     place_of(now, to) == place_of(was, from)
   }

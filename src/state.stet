@@ -181,8 +181,8 @@ fn keeps_links(before: Tree, after: Tree) -> Bool {
       is_kept = match route.reach(was, from, old_paths) {
         some(target) => route.reach(now, to, new_paths) is some(reached)
           and new_ids[reached] == successor(old_ids[target], before, after)
-        none if leaves_broken or was.may_be_placeholder() => now.is_same_as(was)
-        none if is_still and not was.is_base => now.is_same_as(was)
+        none if leaves_broken or was.is_left_if_broken() => now.is_written_like(was)
+        none if is_still and not was.is_base => now.is_written_like(was)
         none => route.follow(now.decoded(), to) == route.follow(was.decoded(), from)
       }
 

@@ -73,7 +73,7 @@ test "every link reaches the same document" {
   addresses: List<Text> = each(["a", "z"], ["nowhere", "z"], ["b", "y"], ["b"])
   links = addresses.map(written => Link { written, syntax: :markdown })
   expect broken_by_accepting_and(
-    edited => edited.reorganize([], [Relinked { id: 3, links, repaired: 1 }])
+    edited => edited.reorganize([], [Relinked { id: 3, links, repaired: [0] }])
   ) == "every link reaches the same document"
 }
 
@@ -81,7 +81,7 @@ test "a link to what isn't stored names the same place, and a placeholder is as 
   addresses: List<Text> = each(["q.png", "@x"], ["../p.png", "@x"], ["p.png", "./@x"])
   links = addresses.map(written => Link { written, syntax: :markdown })
   expect broken_by_accepting_and(
-    edited => edited.reorganize([], [Relinked { id: 5, links, repaired: 1 }])
+    edited => edited.reorganize([], [Relinked { id: 5, links, repaired: [0] }])
   ) == "every link reaches the same document"
 }
 

@@ -133,8 +133,9 @@ fn Tree.find_version(self, path: Str, version: Str) -> DocId {
   id
 }
 
-// A document's links, of which `repaired` have been rewritten.
-pub data Relinked { id: DocId, links: List<Link>, repaired: Size }
+// A document's links as they're to be stored. `repaired` has the positions of those that were
+// rewritten.
+pub data Relinked { id: DocId, links: List<Link>, repaired: List<Size> }
 
 // Does all that a plan's preview lists.
 pub fn Tree.carry_out(

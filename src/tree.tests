@@ -9,7 +9,7 @@ test "usage follows every kind of change" {
   expect sample.usage == Usage { documents: 2, prose_bytes: 9, links: 1, link_bytes: 1 }
   sample.reorganize(
     [],
-    [Relinked { id: 1, links: [Link { written: "./b", syntax: :markdown }], repaired: 1 }],
+    [Relinked { id: 1, links: [Link { written: "./b", syntax: :markdown }], repaired: [0] }],
   )
   _ = sample.replace_text("b", sample.version(2), content.read("b", "[](aa)"))
   expect sample.usage == Usage { documents: 2, prose_bytes: 9, links: 2, link_bytes: 5 }

@@ -219,7 +219,7 @@ proof fn keeps_same_links(
   now: [Link],
   same: [Link],
 ) {
-  require relocation.keeps_all(was, path, now), are_same(same, now)
+  require relocation.keeps_all(was, path, now), link.are_written_alike(same, now)
   claim relocation.keeps_all(was, path, same)
 
   (new_path, leaves) = (relocation.destination(path), relocation.leaves_broken(was, path))
@@ -243,7 +243,7 @@ proof fn keeps_same_link(
   to: Place,
   leaves_broken: Bool,
 ) {
-  require relocation.keeps(was, from, now, to, leaves_broken), same.is_same_as(now)
+  require relocation.keeps(was, from, now, to, leaves_broken), same.is_written_like(now)
   claim relocation.keeps(was, from, same, to, leaves_broken)
 
   prove every path: Text { route.rank(same, to, path) == route.rank(now, to, path) }
