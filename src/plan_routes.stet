@@ -193,16 +193,11 @@ data Listed is Json {
 data Listing { plans: List<Listed>, next: Text? }
 Listing is Json { writes_null = true }
 
-const last_id = "~"  // This sorts after any plan's.
-
 // Newest first.
 fn list(_: SignedIn<Text>, request: Request, wanted: Wanted) -> Listing {
   database.read(request, state => {
-    var probe = copy state.plans.staged
-
-    // allow(lost-edit): The row is only there to try the cursor on.
-    probe.put(last_id, Plan { author: "", staged_at: Moment.epoch() })
-    cursors.check(wanted.from, probe.all().reversed(), lead: last_id)
+    any_row = Plan { author: "", staged_at: Moment.epoch() }
+    cursors.check(wanted.from, state.plans.staged, any_row, rows => rows.all().reversed())
 
     page = state.plans.staged.all().reversed().page(wanted.from, wanted.limit, (id, plan) => {
       undoes = state.plans.undone_by(id)

@@ -66,11 +66,7 @@ pub data Redirect is Json { from: Text, to: Text }
 
 // A page is only short if it's the last, however long its paths are.
 pub fn Redirects.page(self, cursor: Str, limit: Int, placed: Layout) -> store.Page<Redirect> {
-  var probe = copy @departures
-
-  // allow(lost-edit): The row is only there to try the cursor on.
-  probe.put("", 0)
-  cursors.check(cursor, probe.all_by(it => it.key), lead: "")
+  cursors.check(cursor, @departures, any_row: 0, rows => rows.all_by(it => it.key))
 
   @departures
     .all_by(it => it.key)
