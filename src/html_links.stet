@@ -13,7 +13,7 @@ pub fn find_links(page: Str) -> List<Span> {
   base = read_markup(edit findings, page, 0)
   var spans = findings.finish()
   href = base else return spans
-  address = link.unescaped(page[href.start..href.end].trim(), :html)
+  address = link.unescaped_path(page[href.start..href.end].trim(), :html)
   scheme = lower(address[..address.find(':') else 0])
   if scheme is "data" | "javascript" { return spans }  // A browser ignores such a base.
   if link.is_external(address) { return [] }
@@ -71,7 +71,7 @@ fn style_sheet(source: [u8], start: Size) -> StartTag? {
 pub fn add_addresses(edit findings: Findings, source: [u8], tag: StartTag) {
   is_refresh = tag.name == "meta"
     and tag.value(source, "http-equiv") is some(kind)
-    and lower(html_values.unescaped(source, kind)) == "refresh"
+    and lower(html_values.read_value(source, kind)) == "refresh"
 
   for i, attribute in tag.attributes {
     value = Span { start: attribute.value_start, end: attribute.value_end, syntax: :html }
@@ -79,7 +79,7 @@ pub fn add_addresses(edit findings: Findings, source: [u8], tag: StartTag) {
     match lower(name) {
       _ if is_source_set(attribute, source) =>
         html_values.add_source_set(edit findings.spans, source[..set_limit(source, tag, i)], value)
-      "content" if is_refresh => html_values.add_redirect(edit findings.spans, source, value)
+      "content" if is_refresh => html_values.add_refresh(edit findings.spans, source, value)
       known if is_address(known, tag.name) => link.add_address(edit findings.spans, source, value)
       else => add_prefixed(edit findings, source, name, value)
     }
@@ -92,7 +92,7 @@ const xlink_namespace = "http://www.w3.org/1999/xlink"
 fn add_prefixed(edit findings: Findings, source: [u8], name: [u8], value: Span) {
   (prefix, some(local)) = name.cut(':') else return
   if prefix.equals_no_case_ascii("xmlns") {
-    if html_values.unescaped(source, value) == xlink_namespace {
+    if html_values.read_value(source, value) == xlink_namespace {
       findings.xlink_prefixes.add(local)
     }
   } else if local.equals_no_case_ascii("href") {

@@ -103,7 +103,7 @@ test "a page's links are those of its pieces, whatever comes before them" (piece
   expect links_in(page) == wanted
 }
 
-test "a page that redirects has a link to where it leads" {
+test "a page with a meta refresh has a link to where it leads" {
   expect links_in(`<meta http-equiv="refresh" content="0; URL=a.html">`) == ["a.html"]
 }
 

@@ -31,7 +31,8 @@ fn Value.new(source: [u8], span: Span, placeholders: Map<Size, Size>) -> Value {
   value
 }
 
-pub fn unescaped(source: [u8], span: Span) -> List<u8> { Value(source, span, Map()).text }
+// Returns a whole value for comparing with a keyword, which is why it needs only ASCII's escapes.
+pub fn read_value(source: [u8], span: Span) -> List<u8> { Value(source, span, Map()).text }
 
 fn Value.span(self, start: Size, end: Size) -> Span {
   Span { start: @starts[start], end: @starts[end], syntax: :html }
@@ -75,8 +76,9 @@ fn placeholder_ends(source: [u8], from: Size) -> Map<Size, Size> {
 
 const delay_bytes = ascii_set("0123456789.")
 
-// A refresh has a delay and then perhaps an address, as in "0; url=new.html".
-pub fn add_redirect(edit spans: List<Span>, source: [u8], span: Span) {
+// The content of a <meta http-equiv="refresh"> has a delay and then perhaps an address, as in
+// "0; url=new.html".
+pub fn add_refresh(edit spans: List<Span>, source: [u8], span: Span) {
   value = Value(source, span, Map())
   text = value.text
   delay = text.skip(0, blanks)

@@ -45,7 +45,7 @@ pub fn is_punctuation(byte: u8) -> Bool { byte is '!'..='/' | ':'..='@' | '['..=
 
 // Undoes the escapes of an address as far as its ?query or #fragment. Returns that part, and how
 // many bytes it takes in `written`.
-fn unescape_path(written: [u8], syntax: Syntax) -> (List<u8>, Size) {
+fn read_path(written: [u8], syntax: Syntax) -> (List<u8>, Size) {
   var path = List<u8>(), at = 0
   while at < written.size and written[at] is not '?' | '#' {
     if read_escape(written[at..], syntax) is some((text, size)) {
@@ -75,7 +75,7 @@ pub fn is_external(address: [u8]) -> Bool { has_scheme(address) or address.start
 pub fn add_address(edit spans: List<Span>, source: [u8], span: Span) {
   written = source[span.start..span.end].trim_start()
   start = span.end - written.size
-  (path, size) = unescape_path(written.trim_end(), span.syntax)
+  (path, size) = read_path(written.trim_end(), span.syntax)
   if not path.is_empty() and not is_external(path) {
     spans.push(Span { start, end: start + size, syntax: span.syntax })
   }
@@ -96,17 +96,18 @@ pub fn Link.decoded(self) -> List<u8> {
   claim result == @address()
 
   if @written.bytes.any(byte => byte is '\\' | '&' | '?' | '#') {
-    unescaped(@written, @syntax).percent_decode_lenient()
+    unescaped_path(@written, @syntax).percent_decode_lenient()
   } else {
     @written.percent_decode_lenient()
   }
 }
 
-pub fn unescaped(written: Str, syntax: Syntax) -> List<u8> { unescape_path(written, syntax).0 }
+// This leaves percent signs as they are.
+pub fn unescaped_path(written: Str, syntax: Syntax) -> List<u8> { read_path(written, syntax).0 }
 
 // The path that a browser would ask for.
 pub spec fn Link.address(self) -> List<u8> {
-  path = if is_plain(@written) { @written.bytes } else { unescaped(@written, @syntax) }
+  path = if is_plain(@written) { @written.bytes } else { unescaped_path(@written, @syntax) }
   path.percent_decoded_leniently(false)
 }
 

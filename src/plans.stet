@@ -128,11 +128,15 @@ pub fn Plans.withdraw(edit self, tx: Tx, id: Str) {
   @details.remove(id)
 }
 
+// The claims below have a maintainer's level for themselves, and don't ask roles.stet as the code
+// does. Otherwise a slip there that let writers accept plans would leave the claims true.
+const maintainer_level = 1
+
 // Returns the moves that were made. Links are repaired in the documents as they are now, so those
 // may have been edited since the preview.
 pub fn Plans.accept(edit self, edit tree: Tree, tx: Tx, id: Str) -> List<Move> {
   // Only a maintainer accepts a plan, and only once.
-  claim if succeeds { tx.role >= 1 }
+  claim if succeeds { tx.role >= maintainer_level }
   claim if succeeds { old @staged.row(id) is some(was) and was.accepted is none }
   claim if succeeds { @staged.row(id) is some(now) and now.accepted is not none }
 
@@ -180,7 +184,8 @@ pub fn Plans.accept(edit self, edit tree: Tree, tx: Tx, id: Str) -> List<Move> {
     tree.layout.has_no_collision() and tree.layout.has_distinct_paths()
   }
 
-  // Every link that worked reaches the same document, and every other is left as it was.
+  // Every link that worked reaches the same document. A broken one is rewritten if it needs that to
+  // name the same place, unless it's one of those that `route.keeps_place` leaves as written.
   claim if succeeds
       and (old tree).layout.has_distinct_paths()
       and old @details.row(id) is some(staged) {
@@ -209,7 +214,7 @@ pub fn Plans.accept(edit self, edit tree: Tree, tx: Tx, id: Str) -> List<Move> {
   claim if succeeds { @redirects.is_after(result, old @redirects) }
 
   // A maintainer's acceptance of an open plan is refused just when it's stale or has a conflict.
-  claim if tx.role >= 1
+  claim if tx.role >= maintainer_level
       and old @staged.row(id) is some(was)
       and was.accepted is none
       and old @details.row(id) is some(staged) {

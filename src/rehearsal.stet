@@ -150,21 +150,26 @@ pub data Schedule { steps: List<Step> = [], swaps: List<Swap> = [] }
 // Orders the moves so that they can be made one at a time, and none lands on a name that's in use.
 // `after` is what `place` returned for them, with no collisions.
 pub fn schedule(before: Layout, after: Layout, moves: [Move]) -> Schedule {
-  var stage = Stage { now: copy before, after: copy after }
+  var run = DryRun { now: copy before, after: copy after }
   for move in moves {
     // allow(lost-edit): Only the schedule is wanted from this dry run.
-    if stage.now.path(move.id) != move.to { stage.bring_home(move.id) }
+    if run.now.path(move.id) != move.to { run.bring_home(move.id) }
   }
 
-  stage.schedule
+  run.schedule
 }
 
-type Stage { now: Layout, after: Layout, schedule: Schedule = Schedule {}, last_temporary: Int = 0 }
+type DryRun {
+  now: Layout,
+  after: Layout,
+  schedule: Schedule = Schedule {},
+  last_temporary: Int = 0,
+}
 
 // Moves a document to its new path, after those that are in its way. Nothing collides in `after`,
 // so each of those has yet to move. If one is itself waiting, they form a cycle, which parking it
 // breaks.
-fn Stage.bring_home(edit self, first: DocId) {
+fn DryRun.bring_home(edit self, first: DocId) {
   var chain: List<DocId> = [first], waiting = Set.of([first])
   while chain.last() is some(id) {
     home = @after.path(id)
@@ -181,14 +186,14 @@ fn Stage.bring_home(edit self, first: DocId) {
   }
 }
 
-fn Stage.park(edit self, id: DocId) {
+fn DryRun.park(edit self, id: DocId) {
   via = @temporary_name()
   @schedule.swaps.push(Swap { from: @now.path(id), via, to: @after.path(id) })
   @step(id, via)
 }
 
 // The name is free now, and no move will need it.
-fn Stage.temporary_name(edit self) -> DocPath {
+fn DryRun.temporary_name(edit self) -> DocPath {
   loop {
     @last_temporary += 1
     name: DocPath = ".moving-{@last_temporary}"
@@ -196,7 +201,7 @@ fn Stage.temporary_name(edit self) -> DocPath {
   }
 }
 
-fn Stage.step(edit self, id: DocId, to: DocPath) {
+fn DryRun.step(edit self, id: DocId, to: DocPath) {
   @schedule.steps.push(Step { from: @now.path(id), to })
   @now.paths.put(id, to)
 }

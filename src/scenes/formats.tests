@@ -210,7 +210,7 @@ test "a placeholder in a srcset stays whole, and the set's other links are repai
 
 fn refresh_to(address: Str) -> Text { "<meta http-equiv=\"refresh\" content=\"0; url={address}\">" }
 
-test "a redirect's escaped quotes are quotes, and keep their spelling" {
+test "a meta refresh's escaped quotes are quotes, and keep their spelling" {
   with_server(() => {
     admin = log_in("admin")
     (near, far) = (refresh_to("&#39;new.html&#39;"), refresh_to("&quot;https://example.com/&quot;"))
