@@ -236,8 +236,8 @@ fn stored(wanted: [u8], paths: Set<Text>) -> Text? {
   if paths.has(path) { path } else { none }
 }
 
-// The rest of this file says where a link leads, as NOTES.md does, without the code above. Only
-// undoing Markdown's and HTML's escapes is shared.
+// The rest of this file says where a link leads, as README.md and NOTES.md do, without the code
+// above. Only undoing Markdown's and HTML's escapes is shared.
 
 pub spec fn reaches(written: Link, from: Place, paths: Set<Text>, path: Str) -> Bool {
   paths.has(path) and every other in paths { prefers(written, from, path, other) }

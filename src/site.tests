@@ -1,5 +1,5 @@
-// A model of a small site, written from NOTES.md. It reads only paths and texts, and calls none of
-// the code that finds, follows or repairs links.
+// A model of a small site, written from README.md and NOTES.md. It reads only paths and texts, and
+// calls none of the code that finds, follows or repairs links.
 
 // There are so few places that index pages often come and go, and names often collide.
 pub table Folder | spelling: Str {
