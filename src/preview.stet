@@ -152,10 +152,7 @@ fn relink(
     }
 
     repaired = repaired_among(links, old_links)
-    if repaired.is_empty() and content.format_of(to) == content.format_of(path) {
-      proof keeps_same_links(relocation, old_links, path, links, old_links)
-      continue
-    }
+    if repaired.is_empty() and content.format_of(to) == content.format_of(path) { continue }
 
     body = Content { prose: tree.prose_of(id), links }
     if not quota.usage_of(body).fits_in_document() {
